@@ -1,0 +1,40 @@
+# Notes
+
+## Open questions
+- **May an editor approve their own story?** Today they may, so that a newsroom with one editor can work. Each approval records who gave it.
+- **Should readers be warned while a correction waits?** Today they aren't, since a warning would change a published page without an editor's approval. So a false statement stays up until an editor acts.
+- **Is a renamed row the same row?** Today it isn't, unless only its capitals or accents differ. The app can't tell "CDMX" becoming "Ciudad de México" from "Jalisco" becoming "Colima", so it flags the statements and a person ties them again.
+
+## Rules that must always hold
+Who may do what:
+- Anyone, signed in or not, may read the published stories and their corrections. Drafts, tables, flags and editors' comments are only for the newsroom.
+- Someone who joins is a reader until they're given another role.
+- A reporter may see everything in the newsroom, add and revise any table, and write stories in their own name.
+- Only its author or an editor may change a story's draft.
+- Only an editor may publish a story, approve a correction or send a draft back. An admin is an editor who also gives out roles.
+
+What readers can rely on:
+- Published wording never changes without an editor's approval, and an editor approves only the wording and the numbers that they were shown.
+- Nothing is published while one of its tied statements is false of the latest table, or can't be checked.
+- Every change to published wording comes with a note to readers.
+- Nothing in a story's history is ever rewritten or removed, and nor are the numbers that it was checked against.
+
+What is flagged:
+- A figure is flagged only when its rounded value changes or can't be calculated. Any other movement is harmless.
+- A claim of being highest fails on a tie.
+- Missing data never counts as zero. One missing number means that its column has no total and no highest row.
+
+## Other rules that a user would notice
+- A story is tied to one table, which is chosen when the story is started.
+- Rows and columns are found by name, so putting them in another order changes nothing.
+- Numbers are written as in Mexico: 12,400.5. "12,4" is refused, and not guessed at. A blank, a dash, "ND" or "NA" is missing.
+- A table has up to 200 rows and 12 columns of numbers. A number has up to 14 digits and 4 decimals.
+- A total adds up every row, so a table shouldn't have a row for its own total.
+- Halves round away from zero, and only the final figure is rounded. "Highest" compares unrounded numbers.
+- A percent change can't be calculated from a start of zero or less.
+- A drafted correction follows the table, and goes away if the numbers go back. Once a person has saved it or sent it back, it changes only when someone edits it.
+- The app leaves a statement for a person to reword if it's tied for highest, can't be calculated or has changed sign. It puts a new leader's name in a claim only if the old name is plainly in its words, and no figure in that paragraph is about the old leader.
+- The note to readers is drafted in the story's language. A note that a person writes takes its place.
+- Changing only what the words are tied to needs an editor's approval too, but readers see no correction.
+- An editor may approve a draft that hasn't been sent to them.
+- A story can be deleted until it's published. A table can be deleted by whoever added it or by an editor, while no story uses it.
