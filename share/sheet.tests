@@ -1,0 +1,32 @@
+// Each row is a state, with its rents in 2025 and 2026.
+pub fn rents_of(rows: [(Name, Number?, Number?)]) -> Sheet {
+  Sheet {
+    title: "Rents",
+    source: "Housing survey",
+    row_heading: "State",
+    columns: ["2025", "2026"],
+    rows: rows.map(((name, earlier, later)) => Row { name, cells: [earlier, later] }),
+  }
+}
+
+// Rents rise by 10% in Jalisco, 12.5% in Yucatán and 5% in Nuevo León, where they're highest. They
+// add up to 38,000 and 41,000.
+pub fn rents(jalisco: Number? = 11_000, yucatan: Number? = 9_000) -> Sheet {
+  rents_of([
+    ("Jalisco", 10_000, jalisco),
+    ("Yucatán", 8_000, yucatan),
+    ("Nuevo León", 20_000, 21_000),
+  ])
+}
+
+test "a name is found whatever its capitals and accents, but not by a part of it" {
+  expect rents().find_row(each("Yucatán", "YUCATAN", " yucatan ")) == 1
+  expect rents().find_row("León") is none
+  expect rents().find_column("2026") == 1
+}
+
+test "names that differ only in their accents are repeats" {
+  expect rents().repeated_name() is none
+  expect rents_of([("México", 1, 2), ("mexico", 3, 4)]).repeated_name() == "mexico"
+  expect Sheet { ..rents(), columns: ["Año", "año"] }.repeated_name() == "año"
+}
