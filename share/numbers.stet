@@ -1,0 +1,59 @@
+// Reading and writing numbers as they're written in Mexico, such as 12,400.5.
+import ./sheet { Amount, Number }
+
+pub data NotANumber {}
+
+// What agencies print where they have no number.
+const marks_for_missing: [Str] = ["", "-", "–", "—", "nd", "n/d", "n.d.", "na", "n/a", "n.a."]
+
+// Returns none for a missing number. It may have a "$" before it or a "%" after it.
+pub fn read_cell(typed: Str) -> Number? {
+  text = typed.replace("−", "-").replace("\u{a0}", " ").trim().lower_ascii()
+  if marks_for_missing.has(text) { return none }
+
+  sign = if text.starts_with("-") { "-" } else { "" }
+  unsigned = text.strip_prefix("-") else text[..]
+  digits = (unsigned.strip_prefix("$") else unsigned.strip_suffix("%") else unsigned).trim()
+  (whole, fraction) = digits.cut('.')
+  if not is_whole_part(whole) or not digits.bytes.any(byte => byte.is_digit()) {
+    fail NotANumber {}
+  }
+
+  amount = Amount.read("{sign}0{whole.replace(",", "")}.{fraction else "0"}")
+    else fail NotANumber {}
+  Number.of(amount) else fail NotANumber {}
+}
+
+// A comma has to separate thousands. "12,4" and "0,125" probably have a decimal comma, and reading
+// them as 124 and 125 would be far off.
+fn is_whole_part(text: Str) -> Bool {
+  if not text.bytes.all(byte => byte.is_digit() or byte == ',') { return false }
+  (first, some(rest)) = text.cut(',') else return true
+  1 <= first.size <= 3 and first[0] != '0' and rest.split(',').list().all(group => group.size == 3)
+}
+
+// Writes `units` with its last `places` digits after the point, so 124005 and 1 give 12,400.5.
+pub fn written(units: i128, places: Size) -> Text {
+  digits = "{units.abs()}".pad_start(places + 1, '0')
+  whole_digits = digits.size - places
+  var text = if units < 0 { "-" } else { "" }
+  for at, digit in digits.bytes {
+    if at == whole_digits { text.add(".") }
+    if 0 < at < whole_digits and (whole_digits - at) % 3 == 0 { text.add(",") }
+    text.push_char(Char(digit))
+  }
+
+  text
+}
+
+// Writes a number in full, with no more decimals than it needs. A missing one is blank.
+pub fn cell_text(cell: Number?) -> Text {
+  number = cell else return ""
+  var units = number.units, places: Size = 4
+  while places > 0 and units % 10 == 0 {
+    units /= 10
+    places -= 1
+  }
+
+  written(units, places)
+}

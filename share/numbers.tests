@@ -1,0 +1,33 @@
+test "numbers are read as agencies print them" {
+  expect read_cell(each("12400.5", "12,400.50", " $12,400.5 ", "12400.5 %")) == some(12_400.5)
+  expect read_cell(each("-0.25", "−.25", "-$0.25")) == some(-0.25)
+}
+
+test "a missing number isn't zero" {
+  expect read_cell(each("", "  ", "-", "—", "ND", "n.d.", "N/A")) is none
+  expect read_cell("0") == some(0)
+}
+
+test "what could be misread is refused" {
+  expect read_cell(each("12,4", "0,125", "1.234,5", "1,23,456", ",123", "1 2")) fails NotANumber {}
+}
+
+test "what isn't a number is refused" {
+  expect read_cell(each("1e3", "--1", "$", "%", ".", "doce", "1.-2")) fails NotANumber {}
+}
+
+test "a number that's too long is refused, and not rounded" {
+  expect read_cell(each("0.12345", "100,000,000,000,000")) fails NotANumber {}
+  expect cell_text(read_cell("99999999999999.9999")) == "99,999,999,999,999.9999"
+}
+
+test "numbers are written with commas, and with just the decimals asked for" {
+  expect written(124_005, 1) == "12,400.5"
+  expect written(-5, 2) == "-0.05"
+  expect written(0, 1) == "0.0"
+  expect written(-123_456, 0) == "-123,456"
+}
+
+test "any cell reads back as it was written" (cell: Number?) {
+  expect read_cell(cell_text(cell)) == cell
+}
