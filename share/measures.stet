@@ -1,0 +1,92 @@
+// What a story can measure in a table, worked out exactly. Nothing here guesses at a missing
+// number.
+import ./sheet { Name, Number, Row, Sheet }
+
+// Either the numbers in one column, or their percent change from one column to another.
+pub type Measure = column(name: Name) | growth(from: Name, to: Name)
+
+// Why something can't be calculated.
+pub type Gap =
+  | no_column(name: Text)
+  | no_row(name: Text)
+  | missing(row: Text)
+  | no_start  // A percent change would start from zero or less.
+
+// An exact fraction, so that nothing is rounded twice, and a tie is really a tie.
+pub data Ratio { top: i128, bottom: i128 } where bottom > 0
+
+pub fn Ratio.is_above(self, other: Ratio) -> Bool { @top * other.bottom > other.top * @bottom }
+
+pub fn Ratio.equals(self, other: Ratio) -> Bool { @in_lowest_terms() == other.in_lowest_terms() }
+
+// Totals are too large to cross-multiply, so they're compared in this form.
+fn Ratio.in_lowest_terms(self) -> Ratio {
+  var divisor = @bottom, rest = @top.abs()
+  while rest != 0 { (divisor, rest) = (rest, divisor % rest) }
+
+  Ratio { top: @top / divisor, bottom: @bottom / divisor }
+}
+
+const units_in_one = 10_000
+
+// Adds up one column of these rows, in ten-thousandths.
+fn add_up(rows: [Row], column: Size) -> i128 {
+  require every row in rows { column < row.cells.size }
+
+  // Missing data never counts as zero.
+  claim succeeds == every row in rows { row.cells[column] is not none }
+  claim if succeeds { result == rows.sum(row => row.cells[column]?.units else 0) }
+
+  var sum: i128 = 0
+  for row in rows {
+    number = row.cells[column] else fail Gap.missing(row.name)
+    sum += number.units
+  }
+
+  sum
+}
+
+fn column_of(numbers: Sheet, name: Str) -> Size {
+  numbers.find_column(name) else fail Gap.no_column(name)
+}
+
+// Measures some of a table's rows together. A change is a fraction, so 5% is 1/20.
+fn Measure.of_rows(self, numbers: Sheet, rows: [Row]) -> Ratio {
+  match self {
+    :column(name) => Ratio { top: add_up(rows, column_of(numbers, name)), bottom: units_in_one }
+    :growth(from, to) => {
+      start = add_up(rows, column_of(numbers, from))
+      end = add_up(rows, column_of(numbers, to))
+      if start <= 0 { fail Gap.no_start }
+      Ratio { top: end - start, bottom: start }
+    }
+  }
+}
+
+pub fn Measure.total(self, numbers: Sheet) -> Ratio { @of_rows(numbers, numbers.rows) }
+
+pub fn Measure.at(self, numbers: Sheet, row: Size) -> Ratio {
+  @of_rows(numbers, numbers.rows[row..row + 1])
+}
+
+pub fn Measure.value(self, numbers: Sheet, row: Str) -> Ratio {
+  @at(numbers, numbers.find_row(row) else fail Gap.no_row(row))
+}
+
+// Measures every row by itself, in the table's order.
+pub fn Measure.values(self, numbers: Sheet) -> List<Ratio> {
+  var values = List<Ratio>()
+  for row in 0..numbers.rows.size { values.push(@at(numbers, row)) }
+
+  values
+}
+
+// The positions of the values that no other is above. If there are several, they're tied.
+pub fn leaders(values: [Ratio]) -> List<Size> {
+  var found = List<Size>()
+  for at, value in values {
+    if not values.any(other => other.is_above(value)) { found.push(at) }
+  }
+
+  found
+}

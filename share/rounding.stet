@@ -1,0 +1,32 @@
+// How a story prints a figure.
+import ./measures { Measure, Ratio }
+import ./numbers
+
+pub type Places = Size where it <= 4
+
+pub table Scale | size: Int {
+  ones          | 1
+  thousands     | 1_000
+  millions      | 1_000_000
+  billions      | 1_000_000_000
+}
+
+// `is_fall` is for words such as "fell by 3.2%", which print -3.2 with its sign turned round.
+pub data Rounding { places: Places = 0, scale: Scale = :ones, is_fall: Bool = false }
+
+// The figure as the story prints it. Two figures differ just when their rounded values do.
+pub fn Rounding.print(self, measure: Measure, exact: Ratio) -> Text {
+  percent = if measure is :growth(_, _) { 100 } else { 1 }
+  rounded = nearest(exact.top * percent * 10.pow(@places), exact.bottom * @scale.size)
+  numbers.written(if @is_fall { -rounded } else { rounded }, @places)
+}
+
+// The whole number that's nearest to top / bottom. A half goes away from zero.
+fn nearest(top: i128, bottom: i128) -> i128 {
+  require bottom > 0
+  claim if top >= 0 { -bottom < 2 * (result * bottom - top) <= bottom }
+  claim if top < 0 { -bottom <= 2 * (result * bottom - top) < bottom }
+
+  size = (2 * top.abs() + bottom) / (2 * bottom)
+  if top < 0 { -size } else { size }
+}
