@@ -1,0 +1,80 @@
+// What some words in a story say about its table, and whether that's true.
+import ./measures { Gap, Measure, Ratio }
+import ./rounding { Rounding }
+import ./sheet { Name, Sheet }
+
+pub type Kind =
+  | value(row: Name, rounding: Rounding)
+  | total(rounding: Rounding)
+  | highest(row: Name)
+
+pub type TieNumber = Int where 1 <= it <= 9_999
+
+// The story's text refers to a tie by its number.
+pub data Tie { number: TieNumber, measure: Measure, kind: Kind }
+
+pub type Verdict =
+  | holds
+  | changed(figure: Text)
+  | overtaken(leaders: List<Text>)
+  | tied(others: List<Text>)
+  | incalculable(gap: Gap)
+  | untied  // The words are marked with a number that no tie has.
+
+// The figure as the story should print it, or none if this is a claim of being highest.
+pub fn Tie.figure(self, numbers: Sheet) -> Text? {
+  match @kind {
+    :value(row, style) => style.print(@measure, @measure.value(numbers, row))
+    :total(style) => style.print(@measure, @measure.total(numbers))
+    :highest(_) => none
+  }
+}
+
+// It's the printed `words` of a figure that are checked, so no other copy of it can drift from
+// them.
+pub fn Tie.check(self, words: Str, numbers: Sheet) -> Verdict {
+  if @kind is :highest(row) {
+    return check_highest(@measure, row, numbers) catch gap { :incalculable(gap) }
+  }
+
+  printed = @figure(numbers) catch gap { return :incalculable(gap) }
+  figure = printed else panic("only a claim has no figure")
+  if figure == words { :holds } else { :changed(figure) }
+}
+
+fn check_highest(measure: Measure, row: Str, numbers: Sheet) -> Verdict {
+  claimed = numbers.find_row(row) else fail Gap.no_row(row)
+  values = measure.values(numbers)
+  if is_above_the_rest(values, claimed) { return :holds }
+
+  leaders = measures.leaders(values)
+  others = leaders.filter(at => at != claimed).map(at => Text(numbers.rows[at].name))
+  if leaders.has(claimed) { :tied(others) } else { :overtaken(others) }
+}
+
+fn is_above_the_rest(values: [Ratio], claimed: Size) -> Bool {
+  for at, other in values {
+    if at != claimed and not values[claimed].is_above(other) { return false }
+  }
+
+  true
+}
+
+// Whether the exact numbers behind a tie differ between two revisions, even if no reader could
+// tell.
+pub fn Tie.has_moved(self, before: Sheet, after: Sheet) -> Bool {
+  is_same = match @kind {
+    :value(row, _) => is_same_in(@measure, row, before, after)
+    :total(_) => @measure.total(before).equals(@measure.total(after))
+    :highest(_) => before.rows.size == after.rows.size
+      and after.rows.all(row => is_same_in(@measure, row.name, before, after))
+  } catch _ {
+    false
+  }
+
+  not is_same
+}
+
+fn is_same_in(measure: Measure, row: Str, before: Sheet, after: Sheet) -> Bool {
+  measure.value(before, row).equals(measure.value(after, row))
+}
