@@ -1,0 +1,91 @@
+// A story's text with its ties, and how each tied statement stands against a table.
+import ./marks
+import ./sheet { Sheet }
+import ./ties { Tie, TieNumber, Verdict }
+
+pub type Headline = Text
+  where not it.is_blank() and it.char_count() <= 300, "Enter a headline of up to 300 characters."
+
+pub type Body = Text where it.char_count() <= 30_000, "Keep the story to 30,000 characters."
+
+// The headline and the body both have marks in them, as marks.stet describes.
+pub data Wording { headline: Headline, body: Body = "", ties: List<Tie> = [] }
+  where ties.size <= 200, "A story can have up to 200 ties."
+
+// A story's text as readers see it.
+pub data Article { headline: Text, paragraphs: List<Text> }
+
+pub fn Wording.article(self) -> Article {
+  Article {
+    headline: marks.plain(@headline).trim(),
+    paragraphs: marks.paragraphs(marks.plain(@body)),
+  }
+}
+
+// Some marked words. `tie` is none if the story has no tie with their number.
+pub data Statement { number: TieNumber, words: Text, tie: Tie? }
+
+pub fn Wording.tie(self, number: TieNumber) -> Tie? {
+  @ties.first_where(tie => tie.number == number)
+}
+
+// The statements in one part of this story, such as a paragraph.
+pub fn Wording.statements_in(self, text: Str) -> List<Statement> {
+  marks.pieces(text).filter_map(piece => {
+    number = try piece.tie
+    some(Statement { number, words: piece.words, tie: @tie(number) })
+  })
+}
+
+pub fn Wording.statements(self) -> List<Statement> {
+  @statements_in(@headline) + @statements_in(@body)
+}
+
+pub fn Statement.check(self, numbers: Sheet) -> Verdict {
+  if @tie is some(tie) { tie.check(@words, numbers) } else { :untied }
+}
+
+pub fn Wording.has_broken_mark(self) -> Bool {
+  marks.has_broken_mark(@headline) or marks.has_broken_mark(@body)
+}
+
+pub fn Wording.is_true_of(self, numbers: Sheet) -> Bool {
+  not @has_broken_mark() and @statements().all(statement => statement.check(numbers) is :holds)
+}
+
+// Drops the ties whose words have been deleted.
+pub fn Wording.without_unused_ties(self) -> Wording {
+  used = @statements().map(statement => statement.number)
+  Wording { ..self, ties: @ties.filter(tie => used.has(tie.number)) }
+}
+
+// What a revision has done to a statement. The last three are flagged.
+pub type Outcome = unchanged | harmless | changed | overturned | unchecked
+
+pub fn Outcome.is_flagged(self) -> Bool { self is :changed | :overturned | :unchecked }
+
+pub data Finding { statement: Statement, verdict: Verdict, outcome: Outcome }
+
+// Checks each statement against the `latest` numbers. The story was written from the `earlier`
+// ones.
+pub fn Wording.findings(self, earlier: Sheet, latest: Sheet) -> List<Finding> {
+  is_revised = earlier != latest
+  @statements().map(statement => {
+    verdict = statement.check(latest)
+    has_moved = is_revised and statement.tie is some(tie) and tie.has_moved(earlier, latest)
+    Finding { statement, outcome: outcome_of(verdict, has_moved), verdict }
+  })
+}
+
+table outcome_of(verdict: Verdict, has_moved: Bool) -> Outcome {
+  :holds                      | false => :unchanged
+  :holds                      | true  => :harmless
+  :changed(_)                 | _     => :changed
+  :overtaken(_) or :tied(_)   | _     => :overturned
+  :incalculable(_) or :untied | _     => :unchecked
+}
+
+// Movement alone never raises a flag, and never hides one.
+pub proof fn flags_follow_verdicts(verdict: Verdict, has_moved: Bool) {
+  claim outcome_of(verdict, has_moved).is_flagged() == (verdict is not :holds)
+}

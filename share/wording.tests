@@ -1,0 +1,41 @@
+import ./sheet { rents }
+import ./ties { all_rents, fastest, jaliscos_rise }
+
+// Each statement is true of `rents()`.
+pub fn rents_story() -> Wording {
+  Wording {
+    headline: "[[1|Rents rose fastest in Yucatán]]",
+    body: "In Jalisco they rose [[2|10.0]]%. Tenants are worried.\n\nOne flat in each state costs [[3|41]] thousand pesos.",
+    ties: [fastest, jaliscos_rise, all_rents],
+  }
+}
+
+fn outcomes(latest: Sheet) -> List<Outcome> {
+  rents_story().findings(rents(), latest).map(finding => finding.outcome)
+}
+
+test "harmless movement is told from changed figures and overturned claims" {
+  expect outcomes(rents()) == [:unchanged, :unchanged, :unchanged]
+  expect outcomes(rents(yucatan: 9_010)) == [:harmless, :unchanged, :harmless]
+  expect outcomes(rents(jalisco: 11_300)) == [:overturned, :changed, :harmless]
+  expect outcomes(rents(yucatan: none)) == [:unchecked, :unchanged, :unchecked]
+}
+
+test "readers get the words without their marks" {
+  expect rents_story().article() == Article {
+    headline: "Rents rose fastest in Yucatán",
+    paragraphs: [
+      "In Jalisco they rose 10.0%. Tenants are worried.",
+      "One flat in each state costs 41 thousand pesos.",
+    ],
+  }
+}
+
+test "a story isn't true while a mark is broken or has no tie" {
+  expect rents_story().is_true_of(rents())
+  expect not Wording { ..rents_story(), body: each("[[2|10.0]", "[[9|10.0]]") }.is_true_of(rents())
+}
+
+test "a tie goes with the last of its words" {
+  expect Wording { ..rents_story(), body: "" }.without_unused_ties().ties == [fastest]
+}
