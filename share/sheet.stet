@@ -43,6 +43,18 @@ pub fn Sheet.find_row(self, name: Str) -> Size? {
   @rows.find_where(row => name_key(row.name) == wanted)
 }
 
+// The cell at these names, or none if the table has no such row or column.
+pub fn Sheet.cell(self, row: Str, column: Str) -> Number?? {
+  some(@rows[try @find_row(row)].cells[try @find_column(column)])
+}
+
+// The columns and the rows that `other` doesn't have.
+pub fn Sheet.names_not_in(self, other: Sheet) -> List<Text> {
+  columns = @columns.filter(name => other.find_column(name) is none)
+  rows = @rows.filter(row => other.find_row(row.name) is none)
+  columns.map(name => Text(name)) + rows.map(row => Text(row.name))
+}
+
 // Returns a name that two columns or two rows share, since a tie couldn't tell them apart.
 pub fn Sheet.repeated_name(self) -> Text? {
   if first_repeat(@columns) is some(name) { return name }

@@ -46,7 +46,8 @@ fn set_up_users(name: Str) -> Customer {
   (reporter, editor) = (invited(name, :reporter).0, invited("editor-{name}", :editor).0)
   (leaver, leaver_id) = invited("left-{name}", :editor)
   admin.send(Server.people.set_disabled(leaver_id, true))
-  _ = reporter.send(Server.tables.add(rents()))
+  table_id = reporter.send(Server.tables.add(rents()))
+  reporter.send(Server.tables.revise(table_id, 1, rents(jalisco: 11_001)))
   Customer {
     people: [reporter],
     staff: [admin, copy editor],

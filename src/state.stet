@@ -57,5 +57,11 @@ pub State is saved_state.Stored {
 
     by_newsroom = revisions.all_changes(before.revisions, (_, _, _) => is_journalist)
     tx.guard_rule("only the newsroom can change a table", by_newsroom)
+
+    are_appended = revisions.all_changes(before.revisions, (key, old_row, _) => {
+      old_row is none and key.1 == before.revisions.count_under(key.0) + 1
+    })
+
+    tx.guard_rule("a table's past numbers are never rewritten", are_appended)
   }
 }

@@ -30,3 +30,8 @@ test "only the newsroom can change a table" {
   expect is_allowed("beto", :reporter, db => db.revisions.put(("rents", 2), revision_of(rents())))
   expect not is_allowed("rita", :reader, db => db.revisions.put(("rents", 2), revision_of(rents())))
 }
+
+test "a table's past numbers are never rewritten" {
+  revised = revision_of(rents(jalisco: 1))
+  expect not is_allowed("elena", :admin, db => db.revisions.put(("rents", each(0, 1, 3)), revised))
+}

@@ -1,10 +1,11 @@
 // The newsroom's tables.
 import calls
 import fields
-import server/backend { Tx, User }
+import server/backend { Now, Tx, User }
 import server/private_rows { Private }
 import ../share/sheet { Sheet }
 import ./access { Journalist }
+import ./account { name_of }
 import ./state { newsroom, Revision, State }
 
 pub data ListedTable {
@@ -34,10 +35,52 @@ export query list(user: User, db: State) -> List<ListedTable> {
   })
 }
 
+pub data Saving { key number: Int, by: Text, at: Moment }
+
+// One revision, with the one before it. `history` has them all, newest first.
+pub data TableView { number: Int, sheet: Sheet, previous: Sheet?, history: List<Saving> }
+
+// With no `revision`, this gives the latest.
+export query get(user: User, db: State, id: Text, revision: Int? = none) -> TableView {
+  me = access.journalist(user)
+  latest = db.revisions.count_under(id)
+  number = revision else latest
+  TableView {
+    number,
+    sheet: access.revision(db, me, id, number).sheet,
+    previous: if number > 1 { access.revision(db, me, id, number - 1).sheet } else { none },
+    history: List.filled_by(latest, back => {
+      saved = access.revision(db, me, id, latest - back)
+      Saving { number: latest - back, by: name_of(db, saved.saved_by), at: saved.saved_at }
+    }),
+  }
+}
+
 export mutation add(user: User, edit db: State, edit tx: Tx, sheet: Sheet) -> Text {
   id = tx.new_id()
   add_revision(edit db, access.journalist(user), id, sheet, tx.now)
   id
+}
+
+// `based_on` is the revision that the person began from, so they can't undo one that they never
+// saw.
+export mutation revise(
+  user: User,
+  edit db: State,
+  now: Now,
+  id: Text,
+  based_on: Int,
+  sheet: Sheet,
+) {
+  me = access.journalist(user)
+  if sheet == access.latest_revision(db, me, id).sheet { return }
+  if based_on != db.revisions.count_under(id) {
+    fail calls.invalid(
+      "Someone else revised this table while you were editing it, so nothing was saved."
+    )
+  }
+
+  add_revision(edit db, me, id, sheet, now)
 }
 
 pub fn add_revision(edit db: State, me: Journalist, id: Str, sheet: Sheet, now: Moment) {

@@ -1,8 +1,8 @@
 // A user's own account.
 import ../../src/account
-import ./layout { Field, Layout }
+import ./layout { Field, Narrow }
 
-view AccountScreen() at "/account" in Layout {
+view AccountScreen() at "/account" in Narrow {
   live me = await Server.account.me()
   var is_changed = false
 

@@ -2,9 +2,9 @@
 import ../../src/account
 import ../../src/people { Person }
 import ../../src/roles { Role }
-import ./layout { Field, Layout }
+import ./layout { Field, Narrow }
 
-view PeopleScreen() at "/people" in Layout {
+view PeopleScreen() at "/people" in Narrow {
   live everyone = await Server.people.list()
   live me = await Server.account.me()
 

@@ -2,7 +2,7 @@
 import messages
 import extra/data_table { DataTable }
 import ../../src/tables
-import ./layout { Layout }
+import ./layout { Newsroom }
 
 table Say   | text: Literal? {
   tables    | `Tables`
@@ -16,7 +16,7 @@ table Say   | text: Literal? {
 
 Say is translated
 
-view TablesScreen() at "/tables" in Layout {
+view TablesScreen() at "/tables" in Newsroom {
   live listed = await Server.tables.list()
   live columns = [
     data_table.column("title", say(:table), cell_class: "wrap"),

@@ -1,0 +1,105 @@
+// One revision of a table, with what it changed.
+import locale
+import messages
+import extra/data_table
+import ../../share/numbers { cell_text }
+import ../../share/sheet { Number, Sheet }
+import ../../src/tables { Saving, TableView }
+import ./grid_rows { grid_row, letters }
+import ./layout { Newsroom }
+
+table Say               | text: Literal? {
+  revise                | `Revise the numbers`
+  history               | `Revisions`
+  revision(number: Int) | `Revision {number}`
+  is_old(number: Int)   | `This is revision {number}, which has since been replaced.`
+  removed(names: Text)  | `Removed in this revision: {names}`
+  missing               | `missing`
+  added                 | `new`
+}
+
+Say is translated
+
+view TableScreen(id: Text, revision: Int? = none) at "/tables/{id}" in Newsroom {
+  live shown = await Server.tables.get(id, revision)
+
+  <title>{@shown.sheet.title}</title>
+  <header>
+    <hgroup><h1>{@shown.sheet.title}</h1><p>{@shown.sheet.source}</p></hgroup>
+  </header>
+  if @shown.number < @shown.history.size {
+    <p class="alert warning">{say(:is_old(@shown.number))}</p>
+  }
+  <div class="with-aside">
+    <div class="stack">
+      <Numbers
+        key={@shown.number}
+        sheet={@shown.sheet}
+        previous={@shown.previous else @shown.sheet}
+      />
+    </div>
+    <aside class="stack">
+      <h2>{say(:history)}</h2>
+      <History id={id} history={@shown.history} current={@shown.number}/>
+    </aside>
+  </div>
+}
+
+view Numbers(sheet: Sheet, previous: Sheet) {
+  live columns = [data_table.column("name", sheet.row_heading)] + List.filled_by(
+    sheet.columns.size,
+    at => data_table.column(letters[at], sheet.columns[at], numeric: true),
+  )
+  live rows = List.filled_by(
+    sheet.rows.size,
+    at => grid_row(at, sheet.rows[at].name, sheet.rows[at].cells, none),
+  )
+  live list = data_table.table(@rows, row => row.name, @columns, is_paged: false)
+  live removed = previous.names_not_in(sheet)
+
+  if not @removed.is_empty() {
+    <p class="alert">{say(:removed(locale.list(@removed)))}</p>
+  }
+  <data_table.Table
+    table={@list}
+    label={sheet.title}
+    cards={false}
+    class="pin-first"
+    style.max-height="75vh"
+  >
+    view cell(row, field) {
+      if letters.find(field) is some(at) {
+        if previous.cell(row.name, sheet.columns[at]) is some(was) and was != row.cells()[at] {
+          <del class="muted"><Cell number={was}/></del> " "
+          <ins><Cell number={row.cells()[at]}/></ins>
+        } else {
+          <Cell number={row.cells()[at]}/>
+        }
+      } else {
+        {row.name}
+        if previous.find_row(row.name) is none { " " <span class="badge">{say(:added)}</span> }
+      }
+    }
+  </data_table.Table>
+}
+
+pub view Cell(number: Number?) {
+  if number is none { <span class="missing">{say(:missing)}</span> } else { {cell_text(number)} }
+}
+
+view History(id: Text, history: List<Saving>, current: Int) {
+  <ol class="list" aria-label={say(:history)}>
+    for saving in history {
+      <li>
+        <div>
+          if saving.number == current {
+            <strong>{say(:revision(saving.number))}</strong>
+          } else {
+            <a href="/tables/{id}?revision={saving.number}">{say(:revision(saving.number))}</a>
+          }
+          <small>"{saving.by} · {locale.date_time(saving.at)}"</small>
+        </div>
+      </li>
+    }
+  </ol>
+}
