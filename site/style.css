@@ -28,3 +28,6 @@ fieldset[name=code] { display: contents }
 }
 
 .missing { color: var(--muted-foreground); font-style: italic }
+.headings { display: flex; flex-flow: row wrap; gap: .5rem }
+.headings > :is(input, .input) { width: 10.5rem }
+.pasted { height: 14rem; font-family: monospace; white-space: pre; field-sizing: fixed }

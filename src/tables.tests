@@ -1,5 +1,5 @@
 import tasks
-import test_tabs { BrowserTab, css }
+import test_tabs { BrowserTab, css, in_row, role, wait }
 import server/scenarios { anonymous }
 import ../share/sheet { Number, rents, rents_of }
 import ./account { joined }
@@ -59,5 +59,67 @@ test "of three people who revise a table at once, just one is saved" {
 
     expect replies.count(reply => reply.status() == 200) == 1
     expect reporters[0].send(Server.tables.get(id)).number == 2
+  })
+}
+
+// ## Through the editor
+
+// Types in the grid's cell that shows `shown`.
+pub fn retype(tab: BrowserTab, shown: Str, typed: Str) {
+  tab.double_click(css("td", text: shown))
+  tab.type(css("td input:not([type=checkbox])"), typed)
+  tab.press("enter")
+}
+
+test "a reporter pastes a table, is told of a bad cell, and mends it" with test_tabs {
+  play(() => {
+    tab = invited("ana", :reporter).0.open_tab("/tables")
+    expect tab.is_visible("There are no tables yet.")
+    tab.click("New table")
+    tab.type("Title", "Rents")
+    tab.type("Source", "Housing survey")
+    tab.click("Paste a whole table")
+    tab.paste("Cells from a spreadsheet, or CSV", "State\t2026\nColima\t12,4\nSonora\tND")
+    tab.click("Use these cells")
+    tab.click("Save the table")
+    expect tab.has_text(css("form"), "“12,4” (Colima, 2026) isn’t a number")
+
+    retype(tab, "12,4", "12.4")
+    tab.click("Save the table")
+    expect tab.is_visible("Revision 1") and rows_shown(tab) == ["Colima 12.4", "Sonora missing"]
+  })
+}
+
+test "rows and columns are removed and added" with test_tabs {
+  play(() => {
+    (ana, _) = invited("ana", :reporter)
+    tab = ana.open_tab("/tables/{ana.send(Server.tables.add(rents()))}/revise")
+    tab.click("Remove column 1")
+    tab.click("Add a column")
+    tab.type("Column 2", "2027")
+    tab.click(in_row("Yucatán", role(:checkbox)))
+    tab.click("Remove the ticked rows")
+    tab.click("Add a row")
+    tab.click("Save the table")
+    expect rows_shown(tab) == ["Jalisco 11,000 missing", "Nuevo León 21,000 missing"]
+    expect tab.is_visible("Removed in this revision: 2025 and Yucatán")
+  })
+}
+
+test "a grid that's out of date saves nothing until the person chooses" with test_tabs {
+  play(() => {
+    (ana, beto) = (invited("ana", :reporter).0, invited("beto", :reporter).0)
+    id = ana.send(Server.tables.add(rents()))
+    tab = ana.open_tab("/tables/{id}/revise")
+    retype(tab, "11,000", "11001")
+    beto.send(Server.tables.revise(id, 1, rents(yucatan: 9_001)))
+    wait(2s)
+    tab.click("Save the table")
+    expect tab.has_text(css("form"), "Someone else revised this table")
+
+    tab.click("Start again from theirs")
+    retype(tab, "11,000", "11001")
+    tab.click("Save the table")
+    expect ana.send(Server.tables.get(id)).sheet == rents(11_001, 9_001)
   })
 }

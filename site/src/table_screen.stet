@@ -26,6 +26,7 @@ view TableScreen(id: Text, revision: Int? = none) at "/tables/{id}" in Newsroom 
   <title>{@shown.sheet.title}</title>
   <header>
     <hgroup><h1>{@shown.sheet.title}</h1><p>{@shown.sheet.source}</p></hgroup>
+    <a class="button primary" href="/tables/{id}/revise">{say(:revise)}</a>
   </header>
   if @shown.number < @shown.history.size {
     <p class="alert warning">{say(:is_old(@shown.number))}</p>

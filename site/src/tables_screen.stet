@@ -11,6 +11,8 @@ table Say   | text: Literal? {
   rows      | `Rows`
   revision  | `Revision`
   saved     | `Last saved`
+  about     | `When an agency revises its numbers, revise them here, and every story is checked again.`
+  new_table | `New table`
   no_tables | `There are no tables yet.`
 }
 
@@ -28,7 +30,10 @@ view TablesScreen() at "/tables" in Newsroom {
   live list = data_table.table(@listed, row => row.id, @columns, default_sort: "-saved_at")
 
   <title>{say(:tables)}</title>
-  <h1>{say(:tables)}</h1>
+  <header>
+    <hgroup><h1>{say(:tables)}</h1><p>{say(:about)}</p></hgroup>
+    <a class="button primary" href="/tables/new">{say(:new_table)}</a>
+  </header>
   <DataTable table={@list} label={say(:tables)} empty={say(:no_tables)}>
     view cell(row, field) {
       match field {

@@ -1,0 +1,172 @@
+// The controls for typing or pasting a table's columns and rows.
+import calls
+import icons { Icon }
+import messages
+import extra/data_table
+import extra/data_table/grid
+import widgets/dialog
+import ../../share/numbers
+import ../../share/sheet { max_columns, max_rows, Number }
+import ./grid_rows { grid_row, GridRow, letters }
+import ./table_screen { Cell }
+import ./typed_sheet { TypedRow, TypedSheet }
+
+table Say                    | text: Literal? {
+  columns                    | `Column headings`
+  row_heading                | `Heading for the rows`
+  row_example                | `State`
+  column(number: Int)        | `Column {number}`
+  remove_column(number: Int) | `Remove column {number}`
+  add_column                 | `Add a column`
+  add_row                    | `Add a row`
+  remove_rows                | `Remove the ticked rows`
+  numbers                    | `Numbers`
+  hint                       | `Click a cell and type, or paste a block. A blank cell is missing, and never counts as zero.`
+  paste                      | `Paste a whole table`
+  pasted                     | `Cells from a spreadsheet, or CSV`
+  paste_hint                 | `Put the headings in the first row, and the names in the first column. This replaces all that’s in the grid.`
+  use_pasted                 | `Use these cells`
+  cancel                     | `Cancel`
+}
+
+Say is translated
+
+pub view ColumnFields(edit typed: TypedSheet) {
+  <fieldset class="headings">
+    <legend>{say(:columns)}</legend>
+    <input
+      aria-label={say(:row_heading)}
+      placeholder={say(:row_example)}
+      value={edit @typed.row_heading}
+    />
+    for at, _ in @typed.columns key at {
+      <div class="input">
+        <input
+          aria-label={say(:column(at + 1))}
+          placeholder={say(:column(at + 1))}
+          value={edit @typed.columns[at]}
+        />
+        <button
+          type="button"
+          class="ghost icon small"
+          aria-label={say(:remove_column(at + 1))}
+          disabled={@typed.columns.size == 1}
+          on.click={@typed.remove_column(at)}
+        >
+          <Icon name={icons.x}/>
+        </button>
+      </div>
+    }
+    <button
+      type="button"
+      class="ghost"
+      disabled={@typed.columns.size == max_columns}
+      on.click={@typed.add_column()}
+    >
+      <Icon name={icons.plus}/>{say(:add_column)}
+    </button>
+  </fieldset>
+}
+
+pub view CellGrid(edit typed: TypedSheet) {
+  var is_pasting = false
+  live columns = [data_table.column("name", @typed.row_heading, sortable: false, width: 200)]
+    + List.filled_by(@typed.columns.size, at => {
+      data_table.column(letters[at], @typed.columns[at], sortable: false, width: 140, numeric: true)
+    })
+
+  live rows = @typed.rows.map(row => grid_row(row.id, row.name, row.cells, Text("")))
+  live list =
+    data_table.table(@rows, row => "{row.id}", @columns, is_paged: false, selectable: true)
+  live cursor = grid.cursor(
+    @list,
+    can_edit: (_, _) => true,
+    on.edit: for change in value { keep(change.after) },
+  )
+
+  fn keep(edited: GridRow<Text>) {
+    at = @typed.rows.find_where(row => row.id == edited.id) else return
+    cells = edited.cells()
+    @typed.rows[at] = TypedRow {
+      id: edited.id,
+      name: edited.name,
+      cells: cells[..@typed.columns.size],
+    }
+  }
+
+  fn remove_ticked() {
+    ticked = @list.selected_rows().map(row => row.id)
+    @typed.rows.retain(row => not ticked.has(row.id))
+    @list.clear_selection()
+  }
+
+  <div class="row">
+    <button type="button" disabled={@typed.rows.size == max_rows} on.click={@typed.add_row()}>
+      <Icon name={icons.plus}/>{say(:add_row)}
+    </button>
+    if not @list.selected.is_empty() {
+      <button type="button" on.click={remove_ticked()}>{say(:remove_rows)}</button>
+    }
+    <button type="button" class="end" on.click={@is_pasting = true}>
+      <Icon name={icons.clipboard_paste}/>{say(:paste)}
+    </button>
+  </div>
+  <small class="muted">{say(:hint)}</small>
+  <grid.Grid table={@list} cursor={@cursor} label={say(:numbers)} style.max-height="65vh">
+    view cell(row, field) {
+      if letters.find(field) is some(at) {
+        <TypedCell typed={row.cells()[at]}/>
+      } else {
+        {row.name}
+      }
+    }
+  </grid.Grid>
+  if @is_pasting {
+    <PasteDialog
+      on.close={@is_pasting = false}
+      on.read={
+        @typed = value
+        @list.clear_selection()
+        @is_pasting = false
+      }
+    />
+  }
+}
+
+// Shows a cell as it will be understood.
+view TypedCell(typed: Text) {
+  live reading: Number?? = some(numbers.read_cell(typed)) catch _ { none }
+
+  if @reading is some(number) {
+    <Cell number={number}/>
+  } else {
+    <span class="badge danger">{typed}</span>
+  }
+}
+
+view PasteDialog(on.read: TypedSheet, on.close) {
+  fn read_table(pasted: Text) {
+    on.read(typed_sheet.from_pasted(pasted) catch problem {
+      fail calls.invalid(typed_sheet.say(problem))
+    })
+  }
+
+  <dialog.Dialog aria-label={say(:paste)} on.close={on.close()}>
+    <form on.submit={read_table(form)}>
+      <h2>{say(:paste)}</h2>
+      <p class="muted">{say(:paste_hint)}</p>
+      <textarea
+        class="pasted"
+        name="pasted"
+        aria-label={say(:pasted)}
+        placeholder={say(:pasted)}
+        required
+        autofocus
+      ></textarea>
+      <footer>
+        <button class="primary">{say(:use_pasted)}</button>
+        <button type="button" on.click={on.close()}>{say(:cancel)}</button>
+      </footer>
+    </form>
+  </dialog.Dialog>
+}

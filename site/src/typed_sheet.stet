@@ -1,0 +1,104 @@
+// A table while it's being typed, when any cell may hold anything.
+import csv
+import messages
+import ../../share/numbers
+import ../../share/sheet { max_columns, max_rows, Name, Number, Row, Sheet, Title }
+
+// `id` stays with a row while others are added and removed.
+pub data TypedRow { id: Int, name: Text, cells: List<Text> }
+
+pub data TypedSheet { row_heading: Text, columns: List<Text>, rows: List<TypedRow> = [] }
+
+pub table Problem       | text: Literal? {
+  column_name           | `Give each column a name of up to 80 characters.`
+  row_name(number: Int) | `Give row {number} a name of up to 80 characters.`
+  not_a_number(typed: Text, row: Text, column: Text) | `“{typed}” ({row}, {column}) isn’t a number like 12,400.5, with up to 14 digits and 4 decimals.`
+  size                  | `A table has 1 to 200 rows and 1 to 12 columns of numbers.`
+  uneven(row: Text)     | `The row “{row}” doesn’t have one cell for each heading.`
+  unreadable            | `That can’t be read as a table. Check its quotation marks.`
+}
+
+pub Problem is translated
+
+pub fn blank() -> TypedSheet {
+  var typed = TypedSheet { row_heading: "", columns: ["", ""] }
+  for _ in 0..5 { typed.add_row() }
+
+  typed
+}
+
+pub fn from_saved(saved: Sheet) -> TypedSheet {
+  var typed = TypedSheet {
+    row_heading: saved.row_heading,
+    columns: saved.columns.map(name => Text(name)),
+  }
+
+  for id, row in saved.rows {
+    typed.rows.push(TypedRow { id, name: row.name, cells: row.cells.map(numbers.cell_text) })
+  }
+
+  typed
+}
+
+// Reads cells copied from a spreadsheet, or CSV. The first line has the headings.
+pub fn from_pasted(text: Str) -> TypedSheet {
+  separator: csv.Separator = if text.has('\t') { '\t' } else { csv.guess_separator(text) }
+  var lines = csv.rows(text, separator) catch _ { fail Problem.unreadable }
+  lines.retain(line => not line.all(cell => cell.is_blank()))
+  if not (1 <= lines.size - 1 <= max_rows and 1 <= lines[0].size - 1 <= max_columns) {
+    fail Problem.size
+  }
+
+  var typed = TypedSheet { row_heading: lines[0][0], columns: lines[0][1..] }
+  for id, line in lines[1..] {
+    if line.size != lines[0].size { fail Problem.uneven(line[0]) }
+    typed.rows.push(TypedRow { id, name: line[0], cells: line[1..] })
+  }
+
+  typed
+}
+
+pub fn TypedSheet.add_row(edit self) {
+  id = (@rows.last()?.id else -1) + 1
+  @rows.push(TypedRow { id, name: "", cells: List.filled(@columns.size, Text("")) })
+}
+
+pub fn TypedSheet.add_column(edit self) {
+  @columns.push("")
+  for edit row in @rows { row.cells.push("") }
+}
+
+pub fn TypedSheet.remove_column(edit self, at: Size) {
+  _ = @columns.remove(at)
+  for edit row in @rows { _ = row.cells.remove(at) }
+}
+
+// Rows that were left entirely blank are dropped.
+pub fn TypedSheet.read(self, title: Title, source: Title) -> Sheet {
+  row_heading = name_in(@row_heading) else fail Problem.column_name
+  columns = @columns.map(column => name_in(column) else fail Problem.column_name)
+  var rows = List<Row>()
+  for at, row in @rows {
+    if row.name.is_blank() and row.cells.all(cell => cell.is_blank()) { continue }
+    name = name_in(row.name) else fail Problem.row_name(at + 1)
+    rows.push(Row { name, cells: @read_cells(row) })
+  }
+
+  if not (1 <= rows.size <= max_rows and 1 <= columns.size <= max_columns) { fail Problem.size }
+  Sheet { title, source, row_heading, columns, rows }
+}
+
+fn name_in(typed: Str) -> Name? { Name.of(typed.trim()) }
+
+fn TypedSheet.read_cells(self, row: TypedRow) -> List<Number?> {
+  var cells = List<Number?>()
+  for at, typed in row.cells {
+    cell = numbers.read_cell(typed) catch _ {
+      fail Problem.not_a_number(typed, row.name, @columns[at])
+    }
+
+    cells.push(cell)
+  }
+
+  cells
+}
