@@ -22,8 +22,9 @@ pub fn Wording.article(self) -> Article {
   }
 }
 
-// Some marked words. `tie` is none if the story has no tie with their number.
-pub data Statement { number: TieNumber, words: Text, tie: Tie? }
+// Some marked words, and the sentence that they're in. `tie` is none if the story has no tie with
+// their number.
+pub data Statement { number: TieNumber, words: Text, sentence: Text, tie: Tie? }
 
 pub fn Wording.tie(self, number: TieNumber) -> Tie? {
   @ties.first_where(tie => tie.number == number)
@@ -31,10 +32,32 @@ pub fn Wording.tie(self, number: TieNumber) -> Tie? {
 
 // The statements in one part of this story, such as a paragraph.
 pub fn Wording.statements_in(self, text: Str) -> List<Statement> {
-  marks.pieces(text).filter_map(piece => {
-    number = try piece.tie
-    some(Statement { number, words: piece.words, tie: @tie(number) })
-  })
+  plain = marks.plain(text)
+  var found = List<Statement>(), start = 0
+  for piece in marks.pieces(text) {
+    end = start + piece.words.size
+    if piece.tie is some(number) {
+      sentence = sentence_around(plain, start, end)
+      found.push(Statement { number, words: piece.words, sentence, tie: @tie(number) })
+    }
+
+    start = end
+  }
+
+  found
+}
+
+// An abbreviation such as "Sr." ends a sentence too, which only makes a quotation shorter.
+fn sentence_around(text: [u8], start: Int, end: Int) -> Text {
+  var first = start, last = end
+  while first > 0 and not ends_sentence(text, first - 1) { first -= 1 }
+  while last < text.size and not ends_sentence(text, last) { last += 1 }
+
+  text[first..last].utf8_lossy().trim()
+}
+
+fn ends_sentence(text: [u8], at: Int) -> Bool {
+  text[at] == '\n' or (text[at] == ' ' and at > 0 and text[at - 1] is '.' | '?' | '!')
 }
 
 pub fn Wording.statements(self) -> List<Statement> {

@@ -1,0 +1,97 @@
+// Drafts a story's wording anew from revised numbers. What can't be mended safely is left as it is,
+// and so stays flagged until a person rewords it.
+import ./marks { Piece }
+import ./sheet { name_key, Name, Sheet }
+import ./ties { Tie }
+import ./wording { Body, Headline, Wording }
+
+pub fn corrected(story: Wording, numbers: Sheet) -> Wording {
+  var draft = story
+  for tie in story.ties {
+    mended = if tie.kind is :highest(row) {
+      with_new_leader(draft, tie, row, numbers)
+    } else {
+      with_new_figure(draft, tie, numbers)
+    }
+
+    if mended is some(better) { draft = better }
+  }
+
+  draft
+}
+
+fn with_new_figure(story: Wording, tie: Tie, numbers: Sheet) -> Wording? {
+  figure = try (tie.figure(numbers) catch _ { none })
+
+  // If the sign has turned, then so must a word such as "rose".
+  reworded(story, tie, words => if words.starts_with("-") == figure.starts_with("-") {
+    figure
+  } else {
+    words
+  })
+}
+
+fn with_new_leader(story: Wording, tie: Tie, old_leader: Str, numbers: Sheet) -> Wording? {
+  :overtaken([new_leader]) = tie.check("", numbers) else return none
+
+  // Every use of the tie has to be renamed, or moving it would clear the flag on a false one.
+  uses = story.statements().filter(statement => statement.number == tie.number)
+  if not uses.all(statement => plainly_names(statement.words, old_leader, numbers)) { return none }
+  if is_beside_figure_of(story, tie, old_leader) { return none }
+
+  moved = Tie { ..tie, kind: :highest(try Name.of(new_leader)) }
+  reworded(story, moved, words => words.replace(old_leader, new_leader))
+}
+
+// Whether the words have this name once, as whole words, and name no other row. So "Baja
+// California" isn't found in "Baja California Sur".
+fn plainly_names(words: Str, name: Str, numbers: Sheet) -> Bool {
+  [before, after] = words.split_text(name).list() else return false
+  is_whole = not is_in_word(before.bytes.last()) and not is_in_word(after.bytes.first())
+  is_whole and rival_named_in(words, name, numbers) is none
+}
+
+fn is_in_word(neighbor: u8?) -> Bool {
+  neighbor is some('a'..='z' | 'A'..='Z' | '0'..='9' | 0x80..=0xff)
+}
+
+// Another row whose name is in the words of a claim about `row`.
+pub fn rival_named_in(words: Str, row: Str, numbers: Sheet) -> Text? {
+  (text, own) = (name_key(words), name_key(row))
+  rival = try numbers.rows.first_where(other => {
+    text.contains(name_key(other.name)) and not own.contains(name_key(other.name))
+  })
+
+  rival.name
+}
+
+// In "rents rose fastest in Yucatán, by 12.5%", a new name would take over the old leader's figure.
+fn is_beside_figure_of(story: Wording, tie: Tie, row: Str) -> Bool {
+  marks.paragraphs("{story.headline}\n{story.body}").any(paragraph => {
+    statements = story.statements_in(paragraph)
+    statements.any(statement => statement.number == tie.number)
+      and statements.any(
+        statement => statement.tie?.kind is some(:value(name, _))
+          and name_key(name) == name_key(row)
+      )
+  })
+}
+
+// Puts `tie` in place of the one with its number, and rewrites its words. It's none if the story
+// would be too long.
+pub fn reworded(story: Wording, tie: Tie, rewrite: fn(Text) -> Text) -> Wording? {
+  Wording {
+    headline: try Headline.of(rewrite_marks(story.headline, tie, rewrite)),
+    body: try Body.of(rewrite_marks(story.body, tie, rewrite)),
+    ties: story.ties.map(other => if other.number == tie.number { tie } else { other }),
+  }
+}
+
+fn rewrite_marks(text: Str, tie: Tie, rewrite: fn(Text) -> Text) -> Text {
+  marks.pieces(text)
+    .map(piece => {
+      if piece.tie != tie.number { return piece.marked() }
+      Piece { ..piece, words: rewrite(piece.words) }.marked()
+    })
+    .join("")
+}

@@ -1,0 +1,83 @@
+// Drafts the note that tells readers what a story got wrong.
+import ./sheet { Sheet }
+import ./ties { Verdict }
+import ./wording { Statement, Wording }
+
+pub table Language | code: Literal | conjunction: Str {
+  spanish          | "es"          | "y"
+  english          | "en"          | "and"
+}
+
+// There's a line for each sentence of the `published` story that the numbers have made false. It
+// leaves out words that the `draft` keeps and has tied again, as after a row is renamed.
+pub fn drafted(published: Wording, draft: Wording, numbers: Sheet, language: Language) -> Text {
+  kept = draft.statements().filter(statement => statement.check(numbers) is :holds)
+  var faults = Map<Text, List<Text>>()
+  for statement in published.statements() {
+    if kept.any(other => other.words == statement.words and other.sentence == statement.sentence) {
+      continue
+    }
+
+    fault = fault_in(statement, statement.check(numbers)) else continue
+    faults.get_or_insert(statement.sentence, []).push(clause(language, fault))
+  }
+
+  faults
+    .map(
+      (sentence, clauses) => line(
+        language,
+        sentence.strip_suffix(".") else sentence[..],
+        clauses.join("; "),
+      )
+    )
+    .join("\n")
+}
+
+type Fault =
+  | figure(was: Text, now: Text)
+  | not_a_fall(fall: Text, rise: Text)
+  | overtaken(row: Text, leaders: List<Text>)
+  | tied(row: Text, others: List<Text>)
+  | unconfirmed(words: Text)
+
+fn fault_in(statement: Statement, verdict: Verdict) -> Fault? {
+  match (verdict, try statement.tie?.kind) {
+    (:holds, _) => none
+    (:changed(now), :value(_, style) | :total(style)) if style.is_fall and now.starts_with("-") =>
+      :not_a_fall(statement.words, now.replace("-", ""))
+    (:changed(now), _) => :figure(statement.words, now)
+    (:overtaken(leaders), :highest(row)) => :overtaken(row, leaders)
+    (:tied(others), :highest(row)) => :tied(row, others)
+    else => :unconfirmed(statement.words)
+  }
+}
+
+fn line(language: Language, sentence: Str, clauses: Str) -> Text {
+  match language {
+    :spanish => "Una versión anterior decía: “{sentence}”. Con los datos revisados, {clauses}."
+    :english => "An earlier version said: “{sentence}”. In the revised data, {clauses}."
+  }
+}
+
+fn clause(language: Language, fault: Fault) -> Text {
+  match (language, fault) {
+    (:spanish, :figure(was, now)) => "la cifra es {now}, no {was}"
+    (:english, :figure(was, now)) => "the figure is {now}, not {was}"
+    (:spanish, :not_a_fall(fall, rise)) => "hay un alza de {rise}, no una baja de {fall}"
+    (:english, :not_a_fall(fall, rise)) => "there is a rise of {rise}, not a fall of {fall}"
+    (:spanish, :overtaken(row, leaders)) =>
+      "el primer lugar es de {listed(language, leaders)}, no de {row}"
+    (:english, :overtaken(row, leaders)) =>
+      "first place goes to {listed(language, leaders)}, not {row}"
+    (:spanish, :tied(row, others)) =>
+      "{row} comparte el primer lugar con {listed(language, others)}"
+    (:english, :tied(row, others)) => "{row} shares first place with {listed(language, others)}"
+    (:spanish, :unconfirmed(words)) => "ya no es posible confirmar “{words}”"
+    (:english, :unconfirmed(words)) => "“{words}” can no longer be confirmed"
+  }
+}
+
+fn listed(language: Language, names: [Text]) -> Text {
+  if names.size < 2 { return names.join("") }
+  "{names[..names.size - 1].join(", ")} {language.conjunction} {names[names.size - 1]}"
+}

@@ -1,0 +1,49 @@
+import ./measures { rise }
+import ./rounding { Rounding }
+import ./sheet { rents }
+import ./ties { all_rents, fastest, jaliscos_rise, Tie }
+import ./wording { rents_story }
+
+fn note_for(numbers: Sheet, language: Language = :english) -> Text {
+  drafted(rents_story(), rents_story(), numbers, language)
+}
+
+test "harmless movement needs no note" { expect note_for(rents(yucatan: 9_010)) == "" }
+
+test "each false sentence is quoted, with what's true now" {
+  expect note_for(rents(jalisco: 11_300)).lines() == [
+    "An earlier version said: “Rents rose fastest in Yucatán”. In the revised data, first place goes to Jalisco, not Yucatán.",
+    "An earlier version said: “In Jalisco they rose 10.0%”. In the revised data, the figure is 13.0, not 10.0.",
+  ]
+}
+
+test "a tie and a gap are explained, in the story's language" {
+  expect note_for(rents(yucatan: 8_800), :spanish)
+    == "Una versión anterior decía: “Rents rose fastest in Yucatán”. Con los datos revisados, Yucatán comparte el primer lugar con Jalisco."
+  expect note_for(rents(yucatan: none)).ends_with("“41” can no longer be confirmed.")
+}
+
+test "a sentence with two mistakes is quoted once" {
+  story = Wording {
+    ..rents_story(),
+    headline: "Rents",
+    body: "Why? Up [[2|10.0]]% to [[3|41]]. Ouch.",
+  }
+
+  expect drafted(story, story, rents(jalisco: 12_000), :english)
+    == "An earlier version said: “Up 10.0% to 41”. In the revised data, the figure is 20.0, not 10.0; the figure is 42, not 41."
+}
+
+test "a fall that has become a rise is called one" {
+  fall = Tie { number: 1, measure: rise, kind: :value("Jalisco", Rounding { is_fall: true }) }
+  story = Wording { headline: "Down [[1|3]]%", ties: [fall] }
+  expect drafted(story, story, rents(), :english).ends_with("a rise of 10, not a fall of 3.")
+}
+
+test "words that are tied again to a renamed row need no note" {
+  var renamed = rents()
+  renamed.rows[1].name = "Yuc."
+  ties: List<Tie> = [Tie { ..fastest, kind: :highest("Yuc.") }, jaliscos_rise, all_rents]
+  expect note_for(renamed) != ""
+  expect drafted(rents_story(), Wording { ..rents_story(), ties }, renamed, :english) == ""
+}
