@@ -3,8 +3,10 @@
 import calls
 import server/backend { User }
 import server/private_rows { Private }
+import ./account { name_of }
 import ./roles { Role }
 import ./state { newsroom, Revision, State }
+import ./story_file { StoryFile }
 
 // Someone who works in the newsroom. Only this module can make one, so an export can't skip the
 // test.
@@ -38,4 +40,29 @@ pub fn revision(db: State, me: Journalist, table_id: Str, number: Int) -> Revisi
 
 pub fn latest_revision(db: State, me: Journalist, table_id: Str) -> Revision {
   revision(db, me, table_id, db.revisions.count_under(table_id))
+}
+
+// ## Stories
+
+pub fn story(db: State, me: Journalist, id: Str) -> StoryFile {
+  saved = db.stories.get(id) else fail calls.not_found("There's no such story.")
+  StoryFile {
+    id,
+    author: name_of(db, saved.author_id),
+    language: saved.language,
+    table_id: saved.table_id,
+    revision: db.revisions.count_under(saved.table_id),
+    sheet: latest_revision(db, me, saved.table_id).sheet,
+    manuscript: open(me, db.drafts.get(id) else panic("a story starts with a draft")).manuscript,
+    may_edit: me.is_editor or saved.author_id == me.id,
+  }
+}
+
+pub fn story_to_edit(db: State, me: Journalist, id: Str) -> StoryFile {
+  file = story(db, me, id)
+  if not file.may_edit {
+    fail calls.forbidden("Only its author or an editor can change this story.")
+  }
+
+  file
 }

@@ -6,6 +6,7 @@ import ./account_mail
 import ./people
 import ./reset
 import ./state { database }
+import ./stories
 import ./tables
 
 // To keep one user from filling the server, add `calls_per_tenant` (`stet doc OVERLOAD`).
@@ -20,6 +21,7 @@ pub fn add(edit router: backend.Router) {
   account.add_routes(edit router)
   people.add_routes(edit router)
   reset.add_routes(edit router)
+  stories.add_routes(edit router)
   tables.add_routes(edit router)
   backend.add_sign_out(edit router, database)
   router.background(() => account_mail.send_codes(database))

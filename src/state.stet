@@ -4,6 +4,8 @@ import server/members
 import server/private_rows { Private }
 import server/saved_state
 import server/store
+import ../share/manuscript { Manuscript }
+import ../share/notes { Language }
 import ../share/sheet { Sheet }
 import ./roles { Role }
 
@@ -14,6 +16,12 @@ pub type UserName = Text
 // A table as someone saved it. Revising a table adds one of these.
 pub data Revision { sheet: Sheet, saved_by: Text, saved_at: Moment }
 
+// What never changes about a story. Its words are in its draft.
+pub data Story { author_id: Text, table_id: Text, language: Language }
+
+// Words that someone has saved, and that readers can't see yet.
+pub data Draft { manuscript: Manuscript }
+
 // The owner of every private row, since the whole newsroom shares them.
 pub const newsroom = "newsroom"
 
@@ -23,6 +31,10 @@ pub type State {
 
   // By the table's id and the revision's number, which counts from 1.
   pub revisions: store.Table<(Text, Int), Private<Revision>> = store.Table(),
+
+  // Both are by the story's id.
+  pub stories: store.Table<Text, Story> = store.Table(),
+  pub drafts: store.Table<Text, Private<Draft>> = store.Table(),
 }
 
 pub State is store.Tables
@@ -48,7 +60,7 @@ pub State is saved_state.Stored {
   // This runs after every change, whichever mutation, job or sign-up made it. If a rule is broken,
   // nothing is saved.
   fn rules(before: State, after: State, edit tx: saved_state.Tx) {
-    State { names, revisions } = after
+    State { names, revisions, stories, drafts } = after
     is_journalist = tx.role >= Role.reporter.rank()
     is_editor = tx.role >= Role.editor.rank()
 
@@ -63,5 +75,19 @@ pub State is saved_state.Stored {
     })
 
     tx.guard_rule("a table's past numbers are never rewritten", are_appended)
+
+    own_stories = stories.all_changes(before.stories, (_, old_story, new_story) => {
+      story = new_story else return true
+      old_story is none and story.author_id == tx.user_id and is_journalist
+    })
+
+    tx.guard_rule("a story is started in its author's name, and keeps its table", own_stories)
+
+    own_drafts = drafts.all_changes(before.drafts, (id, _, _) => {
+      story = before.stories.get(id) else stories.get(id) else return false
+      is_editor or (is_journalist and story.author_id == tx.user_id)
+    })
+
+    tx.guard_rule("only its author or an editor can change a draft", own_drafts)
   }
 }

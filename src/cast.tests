@@ -1,0 +1,36 @@
+// The people and the story that most scenes begin with.
+import calls { Edit }
+import server/scenarios { TestClient }
+import ../share/manuscript { Manuscript, Note }
+import ../share/sheet { rents, Sheet }
+import ../share/wording { rents_story, Wording }
+import ./people { invited }
+import ./stories
+import ./story_file { StoryFile }
+import ./tables
+
+// Ana is a reporter, and Elena is an editor. The story is Ana's.
+pub data Cast { ana: TestClient, elena: TestClient, table_id: Text, story_id: Text }
+
+pub fn with_draft(reporter: Str = "ana", editor: Str = "elena") -> Cast {
+  (ana, elena) = (invited(reporter, :reporter).0, invited(editor, :editor).0)
+  table_id = ana.send(Server.tables.add(rents()))
+  story_id = ana.send(Server.stories.start("Rents", table_id, :english))
+  cast = Cast { ana, elena, table_id, story_id }
+  cast.write(rents_story())
+  cast
+}
+
+pub fn Cast.file(self) -> StoryFile { @ana.send(Server.stories.get(@story_id)) }
+
+pub fn Cast.edit_to(self, story: Wording, note: Note = "") -> Edit<Manuscript> {
+  Edit.of(@file().manuscript, Manuscript { wording: story, note })
+}
+
+pub fn Cast.write(self, story: Wording, note: Note = "") {
+  _ = @ana.send(Server.stories.save(@story_id, @edit_to(story, note)))
+}
+
+pub fn Cast.revise(self, numbers: Sheet) {
+  @ana.send(Server.tables.revise(@table_id, @file().revision, numbers))
+}
