@@ -31,3 +31,58 @@ fieldset[name=code] { display: contents }
 .headings { display: flex; flex-flow: row wrap; gap: .5rem }
 .headings > :is(input, .input) { width: 10.5rem }
 .pasted { height: 14rem; font-family: monospace; white-space: pre; field-sizing: fixed }
+
+/* Stories */
+.story { font: 1.15rem/1.65 var(--font-serif); overflow-wrap: anywhere; display: grid; gap: 1rem }
+.story.card { padding: clamp(1rem, 3vw, 2rem) }
+.story :is(h1, h2) { font-size: 1.7rem; line-height: 1.3 }
+.writing { font: 1.1rem/1.6 var(--font-serif) }
+textarea.writing { min-height: 14rem; max-height: 55vh }
+
+/* Each outcome has a color, which its words in the story share with its card. */
+.is-unchanged { --outcome: light-dark(#1f7044, #6fcf97) }
+.is-harmless { --outcome: light-dark(#1d5fa8, #8ab8f0) }
+.is-changed { --outcome: light-dark(#96560a, #f2b75c) }
+.is-overturned { --outcome: light-dark(#b3261e, #ff958c) }
+.is-unchecked { --outcome: light-dark(#7040a8, #c7a6f2) }
+
+.tied {
+  color: inherit;
+  padding: 0;
+  border-radius: 0;
+  background: color-mix(in srgb, var(--outcome) 13%, transparent);
+  border-bottom: 2px solid var(--outcome);
+}
+
+.tied::after {
+  content: attr(data-tie);
+  padding-inline: .15em;
+  font: 700 .7rem/1 var(--font-sans);
+  vertical-align: super;
+  color: var(--outcome);
+}
+
+.findings { display: grid; gap: .6rem; margin: 0; padding: 0; list-style: none }
+
+.finding {
+  display: grid;
+  gap: .3rem;
+  padding: .75rem .9rem;
+  border: 1px solid var(--border);
+  border-radius: var(--radius);
+  background: var(--card);
+  overflow-wrap: anywhere;
+}
+
+.finding q { font: 1.1rem/1.35 var(--font-serif) }
+.outcome, .verdict { color: var(--outcome); font-weight: 600 }
+.outcome { font-size: .8rem }
+
+.tie-number {
+  min-width: 1.25rem;
+  border-radius: 1rem;
+  background: var(--outcome);
+  color: var(--card);
+  font: 700 .75rem/1.25rem var(--font-sans);
+  text-align: center;
+}

@@ -4,9 +4,11 @@ import calls { CallError }
 import site
 import ./layout { Narrow }
 import ./account_screen
+import ./new_story_screen
 import ./people_screen
 import ./reset_screens
 import ./sign_in { SignInForm }
+import ./story_editor
 import ./table_editor
 import ./table_screen
 import ./tables_screen

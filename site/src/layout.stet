@@ -1,5 +1,6 @@
 // What the screens share.
 import avatar { Avatar }
+import drafts
 import icons { Icon }
 import messages
 import router
@@ -42,7 +43,7 @@ pub view Narrow(children: view()) in Layout { <main class="flow narrow">children
 pub view Newsroom(children: view()) in Layout {
   task live { await Server.follow_changes() }
 
-  <main class="flow">children()</main>
+  <main class="flow"><drafts.UnsavedDrafts/>children()</main>
 }
 
 view Header(me: Me?) {

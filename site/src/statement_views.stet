@@ -1,0 +1,139 @@
+// How the newsroom is shown a story's tied statements, and how each stands.
+import locale
+import messages
+import ../../share/corrections
+import ../../share/marks
+import ../../share/measures { Gap, Measure }
+import ../../share/rounding { Scale }
+import ../../share/sheet { Sheet }
+import ../../share/ties { Tie, Verdict }
+import ../../share/wording { Finding, Outcome, Wording }
+
+table Say                              | text: Literal? {
+  unchanged                            | `Matches`
+  harmless                             | `Harmless movement`
+  changed                              | `Changed figure`
+  overturned                           | `Overturned claim`
+  unchecked                            | `Can’t be checked`
+  value_of(row: Text, measure: Text)   | `{row} · {measure}`
+  total_of(measure: Text)              | `All rows · {measure}`
+  highest_in(row: Text, measure: Text) | `{row} is highest · {measure}`
+  growth(from: Text, to: Text)         | `% change from {from} to {to}`
+  ones                                 | `as it is`
+  thousands                            | `in thousands`
+  millions                             | `in millions`
+  billions                             | `in billions`
+  figure_is(figure: Text)              | `The table gives {figure}.`
+  overtaken(names: Text)               | `First place goes to {names}.`
+  tied(names: Text)                    | `It’s tied with {names}.`
+  no_column(name: Text)                | `The table has no column “{name}”.`
+  no_row(name: Text)                   | `The table has no row “{name}”.`
+  missing(row: Text)                   | `A number for {row} is missing.`
+  no_start                             | `A percent change can’t start from zero or less.`
+  untied                               | `These words are marked, but aren’t tied to anything.`
+  names_rival(rival: Text, row: Text)  | `These words name {rival}, but it’s {row} that is checked.`
+}
+
+Say is translated
+
+// The story with its tied words colored by how they stand.
+pub view MarkedStory(story: Wording, findings: List<Finding>, ...article) {
+  <article class="story card" ...>
+    <h2><MarkedText text={story.headline} findings={findings}/></h2>
+    for at, paragraph in marks.paragraphs(story.body) key at {
+      <p><MarkedText text={paragraph} findings={findings}/></p>
+    }
+  </article>
+}
+
+view MarkedText(text: Text, findings: List<Finding>) {
+  for at, piece in marks.pieces(text) key at {
+    found = findings.first_where(
+      it => piece.tie == it.statement.number and piece.words == it.statement.words
+    )
+    if found is some(finding) {
+      <mark class="tied is-{finding.outcome.name}" data-tie={finding.statement.number}>
+        {piece.words}
+      </mark>
+    } else {
+      {piece.words}
+    }
+  }
+}
+
+pub view FindingCard(finding: Finding, sheet: Sheet, children: view()) {
+  live statement = finding.statement
+
+  <li class="finding is-{finding.outcome.name}">
+    <div class="row">
+      <span class="tie-number">"{@statement.number}"</span>
+      <span class="outcome">{say(outcome_label(finding.outcome))}</span>
+    </div>
+    <q>{@statement.words}</q>
+    if @statement.tie is some(tie) {
+      <small class="muted">{tie_text(tie)}</small>
+      if tie.kind is :highest(row)
+          and corrections.rival_named_in(@statement.words, row, sheet) is some(rival) {
+        <small class="warning">{say(:names_rival(rival, row))}</small>
+      }
+    }
+    if verdict_text(finding.verdict) is some(text) { <p class="verdict">{text}</p> }
+    children()
+  </li>
+}
+
+table outcome_label(outcome: Outcome) -> Say {
+  :unchanged  => :unchanged
+  :harmless   => :harmless
+  :changed    => :changed
+  :overturned => :overturned
+  :unchecked  => :unchecked
+}
+
+fn tie_text(tie: Tie) -> Text {
+  measure = measure_text(tie.measure)
+  (what, scale) = match tie.kind {
+    :value(row, style) => (say(:value_of(row, measure)), style.scale)
+    :total(style) => (say(:total_of(measure)), style.scale)
+    :highest(row) => (say(:highest_in(row, measure)), Scale.ones)
+  }
+
+  if scale is :ones { what } else { "{what} · {scale_text(scale)}" }
+}
+
+fn measure_text(measure: Measure) -> Text {
+  match measure {
+    :column(name) => name
+    :growth(from, to) => say(:growth(from, to))
+  }
+}
+
+pub fn scale_text(scale: Scale) -> Text {
+  say(match scale {
+    :ones => :ones
+    :thousands => :thousands
+    :millions => :millions
+    :billions => :billions
+  })
+}
+
+// Says what's wrong, or none if nothing is.
+pub fn verdict_text(verdict: Verdict) -> Text? {
+  match verdict {
+    :holds => none
+    :changed(figure) => say(:figure_is(figure))
+    :overtaken(leaders) => say(:overtaken(locale.list(leaders)))
+    :tied(others) => say(:tied(locale.list(others)))
+    :incalculable(gap) => gap_text(gap)
+    :untied => say(:untied)
+  }
+}
+
+fn gap_text(gap: Gap) -> Text {
+  match gap {
+    :no_column(name) => say(:no_column(name))
+    :no_row(name) => say(:no_row(name))
+    :missing(row) => say(:missing(row))
+    :no_start => say(:no_start)
+  }
+}
