@@ -3,6 +3,9 @@ import ./marks
 import ./sheet { Sheet }
 import ./ties { Tie, TieNumber, Verdict }
 
+// Each statement is checked whenever the desk is shown, so there's a limit to them.
+pub const max_ties = 200
+
 pub type Headline = Text
   where not it.is_blank() and it.char_count() <= 300, "Enter a headline of up to 300 characters."
 
@@ -10,7 +13,7 @@ pub type Body = Text where it.char_count() <= 30_000, "Keep the story to 30,000 
 
 // The headline and the body both have marks in them, as marks.stet describes.
 pub data Wording { headline: Headline, body: Body = "", ties: List<Tie> = [] }
-  where ties.size <= 200, "A story can have up to 200 ties."
+  where ties.size <= max_ties, "A story can have up to 200 ties."
 
 // A story's text as readers see it.
 pub data Article { headline: Text, paragraphs: List<Text> }

@@ -10,9 +10,6 @@ import ./access { Journalist }
 import ./state { Draft, newsroom, State, Story }
 import ./story_file { StoryFile }
 
-// Each statement is checked whenever the desk is shown, so there's a limit to them.
-const max_statements = 200
-
 export query get(user: User, db: State, id: Text) -> StoryFile {
   access.story(db, access.journalist(user), id)
 }
@@ -39,7 +36,7 @@ export mutation start(
 export mutation save(user: User, edit db: State, id: Text, change: Edit<Manuscript>) -> Manuscript {
   file = access.story_to_edit(db, access.journalist(user), id)
   typed = change.over(file.manuscript)
-  if typed.wording.statements().size > max_statements {
+  if typed.wording.statements().size > wording.max_ties {
     fail calls.invalid("A story can have up to 200 ties.")
   }
 
