@@ -71,8 +71,7 @@ fn is_beside_figure_of(story: Wording, tie: Tie, row: Str) -> Bool {
     statements = story.statements_in(paragraph)
     statements.any(statement => statement.number == tie.number)
       and statements.any(
-        statement => statement.tie?.kind is some(:value(name, _))
-          and name_key(name) == name_key(row)
+        statement => statement.tie?.kind is some(:value(name)) and name_key(name) == name_key(row)
       )
   })
 }

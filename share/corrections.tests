@@ -40,7 +40,13 @@ test "a state's name is told from a longer one that has it" {
 }
 
 test "a new leader isn't given the old leader's figure" {
-  its_rise = Tie { number: 2, measure: rise, kind: :value("Yucatán", Rounding { places: 1 }) }
+  its_rise = Tie {
+    number: 2,
+    measure: rise,
+    kind: :value("Yucatán"),
+    rounding: Rounding { places: 1 },
+  }
+
   story = Wording { headline: "[[1|Yucatán leads]], up [[2|12.5]]%", ties: [fastest, its_rise] }
   expect corrected(story, rents(jalisco: 12_000)) == story
 }

@@ -2,8 +2,8 @@
 // number.
 import ./sheet { Name, Number, Row, Sheet }
 
-// Either the numbers in one column, or their percent change from one column to another.
-pub type Measure = column(name: Name) | growth(from: Name, to: Name)
+// The numbers in `column`, or else their percent change from those in the column `since`.
+pub data Measure { column: Name, since: Name? = none }
 
 // Why something can't be calculated.
 pub type Gap =
@@ -52,15 +52,11 @@ fn column_of(numbers: Sheet, name: Str) -> Size {
 
 // Measures some of a table's rows together. A change is a fraction, so 5% is 1/20.
 fn Measure.of_rows(self, numbers: Sheet, rows: [Row]) -> Ratio {
-  match self {
-    :column(name) => Ratio { top: add_up(rows, column_of(numbers, name)), bottom: units_in_one }
-    :growth(from, to) => {
-      start = add_up(rows, column_of(numbers, from))
-      end = add_up(rows, column_of(numbers, to))
-      if start <= 0 { fail Gap.no_start }
-      Ratio { top: end - start, bottom: start }
-    }
-  }
+  end = add_up(rows, column_of(numbers, @column))
+  since = @since else return Ratio { top: end, bottom: units_in_one }
+  start = add_up(rows, column_of(numbers, since))
+  if start <= 0 { fail Gap.no_start }
+  Ratio { top: end - start, bottom: start }
 }
 
 pub fn Measure.total(self, numbers: Sheet) -> Ratio { @of_rows(numbers, numbers.rows) }

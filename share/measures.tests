@@ -1,8 +1,8 @@
 import ./rounding { Rounding }
 import ./sheet { max_rows, rents, rents_of }
 
-pub const rent: Measure = :column("2026")
-pub const rise: Measure = :growth("2025", "2026")
+pub const rent = Measure { column: "2026" }
+pub const rise = Measure { column: "2026", since: "2025" }
 
 const two_places = Rounding { places: 2 }
 
@@ -25,7 +25,7 @@ test "a missing number spoils its own value and the total, and nothing else" {
 
 test "a row or a column that has gone can't be measured" {
   expect rent.value(rents(), "Colima") fails Gap.no_row("Colima")
-  expect Measure.growth("2024", "2026").total(rents()) fails Gap.no_column("2024")
+  expect Measure { ..rise, since: "2024" }.total(rents()) fails Gap.no_column("2024")
 }
 
 test "there's no percent change from zero or less" {

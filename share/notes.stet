@@ -41,9 +41,10 @@ type Fault =
   | unconfirmed(words: Text)
 
 fn fault_in(statement: Statement, verdict: Verdict) -> Fault? {
-  match (verdict, try statement.tie?.kind) {
+  tie = try statement.tie
+  match (verdict, tie.kind) {
     (:holds, _) => none
-    (:changed(now), :value(_, style) | :total(style)) if style.is_fall and now.starts_with("-") =>
+    (:changed(now), _) if tie.rounding.is_fall and now.starts_with("-") =>
       :not_a_fall(statement.words, now.replace("-", ""))
     (:changed(now), _) => :figure(statement.words, now)
     (:overtaken(leaders), :highest(row)) => :overtaken(row, leaders)

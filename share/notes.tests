@@ -35,7 +35,13 @@ test "a sentence with two mistakes is quoted once" {
 }
 
 test "a fall that has become a rise is called one" {
-  fall = Tie { number: 1, measure: rise, kind: :value("Jalisco", Rounding { is_fall: true }) }
+  fall = Tie {
+    number: 1,
+    measure: rise,
+    kind: :value("Jalisco"),
+    rounding: Rounding { is_fall: true },
+  }
+
   story = Wording { headline: "Down [[1|3]]%", ties: [fall] }
   expect drafted(story, story, rents(), :english).ends_with("a rise of 10, not a fall of 3.")
 }

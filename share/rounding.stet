@@ -16,7 +16,7 @@ pub data Rounding { places: Places = 0, scale: Scale = :ones, is_fall: Bool = fa
 
 // The figure as the story prints it. Two figures differ just when their rounded values do.
 pub fn Rounding.print(self, measure: Measure, exact: Ratio) -> Text {
-  percent = if measure is :growth(_, _) { 100 } else { 1 }
+  percent = if measure.since is none { 1 } else { 100 }
   rounded = nearest(exact.top * percent * 10.pow(@places), exact.bottom * @scale.size)
   numbers.written(if @is_fall { -rounded } else { rounded }, @places)
 }

@@ -3,15 +3,11 @@ import ./measures { Gap, Measure, Ratio }
 import ./rounding { Rounding }
 import ./sheet { Name, Sheet }
 
-pub type Kind =
-  | value(row: Name, rounding: Rounding)
-  | total(rounding: Rounding)
-  | highest(row: Name)
-
+pub type Kind = value(row: Name) | total | highest(row: Name)
 pub type TieNumber = Int where 1 <= it <= 9_999
 
-// The story's text refers to a tie by its number.
-pub data Tie { number: TieNumber, measure: Measure, kind: Kind }
+// The story's text refers to a tie by its number. A claim of being highest isn't rounded.
+pub data Tie { number: TieNumber, measure: Measure, kind: Kind, rounding: Rounding = Rounding {} }
 
 pub type Verdict =
   | holds
@@ -24,8 +20,8 @@ pub type Verdict =
 // The figure as the story should print it, or none if this is a claim of being highest.
 pub fn Tie.figure(self, numbers: Sheet) -> Text? {
   match @kind {
-    :value(row, style) => style.print(@measure, @measure.value(numbers, row))
-    :total(style) => style.print(@measure, @measure.total(numbers))
+    :value(row) => @rounding.print(@measure, @measure.value(numbers, row))
+    :total => @rounding.print(@measure, @measure.total(numbers))
     :highest(_) => none
   }
 }
@@ -64,8 +60,8 @@ fn is_above_the_rest(values: [Ratio], claimed: Size) -> Bool {
 // tell.
 pub fn Tie.has_moved(self, before: Sheet, after: Sheet) -> Bool {
   is_same = match @kind {
-    :value(row, _) => is_same_in(@measure, row, before, after)
-    :total(_) => @measure.total(before).equals(@measure.total(after))
+    :value(row) => is_same_in(@measure, row, before, after)
+    :total => @measure.total(before).equals(@measure.total(after))
     :highest(_) => before.rows.size == after.rows.size
       and after.rows.all(row => is_same_in(@measure, row.name, before, after))
   } catch _ {

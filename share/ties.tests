@@ -6,10 +6,16 @@ pub const fastest = Tie { number: 1, measure: rise, kind: :highest("Yucatán") }
 pub const jaliscos_rise = Tie {
   number: 2,
   measure: rise,
-  kind: :value("Jalisco", Rounding { places: 1 }),
+  kind: :value("Jalisco"),
+  rounding: Rounding { places: 1 },
 }
 
-pub const all_rents = Tie { number: 3, measure: rent, kind: :total(Rounding { scale: :thousands }) }
+pub const all_rents = Tie {
+  number: 3,
+  measure: rent,
+  kind: :total,
+  rounding: Rounding { scale: :thousands },
+}
 
 test "a figure is flagged when its rounded value changes, and not just before" {
   expect jaliscos_rise.check("10.0", rents(jalisco: each(10_995, 11_004.9999))) is :holds
@@ -52,7 +58,7 @@ test "verdicts match a plain model" (a: Small?, b: Small?, c: Small?) {
   cells = [a, b, c].map(cell => cell.map(number => Number(number)))
   numbers = rents_of([("A", 1, cells[0]), ("B", 1, cells[1]), ("C", 1, cells[2])])
   highest = Tie { number: 1, measure: each(rent, rise), kind: :highest("B") }.check("", numbers)
-  total = Tie { number: 2, measure: rent, kind: :total(Rounding {}) }.check("1", numbers)
+  total = Tie { number: 2, measure: rent, kind: :total }.check("1", numbers)
 
   (some(x), some(y), some(z)) = (a, b, c) else {
     expect highest is :incalculable(_) and total is :incalculable(_)

@@ -37,7 +37,8 @@ fieldset[name=code] { display: contents }
 .story.card { padding: clamp(1rem, 3vw, 2rem) }
 .story :is(h1, h2) { font-size: 1.7rem; line-height: 1.3 }
 .writing { font: 1.1rem/1.6 var(--font-serif) }
-textarea.writing { min-height: 14rem; max-height: 55vh }
+#headline { min-height: 0; font-weight: 700 }
+#body { min-height: 14rem; max-height: 50vh }
 
 /* Each outcome has a color, which its words in the story share with its card. */
 .is-unchanged { --outcome: light-dark(#1f7044, #6fcf97) }
@@ -86,3 +87,13 @@ textarea.writing { min-height: 14rem; max-height: 55vh }
   font: 700 .75rem/1.25rem var(--font-sans);
   text-align: center;
 }
+
+.ranking { display: grid; gap: .35rem; margin: .2rem 0; padding: 0; font-size: .8rem }
+.ranking li { display: grid; grid-template-columns: 1fr auto; gap: .1rem .5rem }
+.ranking .bar { grid-column: 1 / -1; height: .35rem; border-radius: 1rem; background: var(--input) }
+.ranking .claimed { font-weight: 700 }
+.ranking .claimed .bar { background: var(--outcome, var(--primary)) }
+
+.choices { --column-width: 9rem; --gap: .75rem }
+.reading { display: grid; gap: .2rem; padding: .75rem 1rem; border-radius: var(--radius); background: var(--muted) }
+.reading strong { font: 700 1.6rem var(--font-serif) }

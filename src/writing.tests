@@ -1,6 +1,9 @@
 // Scenes in the story editor.
 import test_tabs { BrowserTab, css }
 import server/scenarios
+import ../share/sheet { rents }
+import ../share/ties { fastest }
+import ../share/wording { Wording }
 import ./cast { with_draft }
 import ./main { play }
 
@@ -33,5 +36,65 @@ test "a new story opens in the editor, and typing outlasts a reload" {
     tab.type("Story", "Otra vez.")
     tab.reload()
     expect tab.value("Headline") == "Suben las rentas" and tab.value("Story") == "Otra vez."
+  })
+}
+
+// Types a story, and selects its last `count` characters.
+fn write_and_select(tab: BrowserTab, field: Str, text: Str, count: Int) {
+  tab.type(field, text)
+  for _ in 0..count { tab.press("shift+left") }
+
+  tab.click("Tie the selected words")
+}
+
+test "a reporter ties a figure, which is written as the table has it" {
+  play(() => {
+    team = with_draft()
+    team.write(Wording { headline: "Rents" })
+    tab = team.ana.open_tab("/desk/{team.story_id}/edit")
+    write_and_select(tab, "Story", "Subió 12.9%", 5)
+    tab.type("Row", "Yucatán")
+    expect tab.texts(css(".reading strong")) == ["9,000.0"]
+    tab.click("As a percent change from another column")
+    tab.click("Tie")
+    expect tab.value("Story") == "Subió [[1|12.5]]%"
+
+    tab.reload()
+    expect tab.texts(css(".outcome")) == ["Matches"]
+    tab.click("Change tie 1")
+    tab.click("A total")
+    tab.click("Tie")
+    expect tab.value("Story") == "Subió [[1|7.9]]%"
+    tab.click("Untie 1")
+    expect tab.value("Story") == "Subió 7.9%"
+  })
+}
+
+test "a reporter ties a claim in the headline, and sees how the rows rank" {
+  play(() => {
+    team = with_draft()
+    team.write(Wording { headline: "Rents" })
+    tab = team.ana.open_tab("/desk/{team.story_id}/edit")
+    write_and_select(tab, "Headline", "Gana Yucatán", 12)
+    expect tab.is_visible("First place goes to Nuevo León.")
+    expect tab.texts(css(".ranking li")) == ["Nuevo León 21,000", "Jalisco 11,000", "Yucatán 9,000"]
+
+    tab.click("As a percent change from another column")
+    expect tab.texts(css(".ranking li")) == ["Yucatán 12.50%", "Jalisco 10.00%", "Nuevo León 5.00%"]
+    expect tab.attribute(css(".ranking li:nth-child(2) .bar"), "style")?.contains("80%") == true
+    tab.click("Tie")
+    tab.click("Save the draft")
+    expect team.file().manuscript.wording
+      == Wording { headline: "[[1|Gana Yucatán]]", ties: [fastest] }
+  })
+}
+
+test "a draft's figures are brought up to date with one press" {
+  play(() => {
+    team = with_draft()
+    team.revise(rents(jalisco: 11_100))
+    tab = team.ana.open_tab("/desk/{team.story_id}/edit")
+    tab.click("Update from the table")
+    expect tab.value("Story").starts_with("In Jalisco they rose [[2|11.0]]%.")
   })
 }

@@ -8,6 +8,7 @@ import ../../share/rounding { Scale }
 import ../../share/sheet { Sheet }
 import ../../share/ties { Tie, Verdict }
 import ../../share/wording { Finding, Outcome, Wording }
+import ./ranking { Ranking }
 
 table Say                              | text: Literal? {
   unchanged                            | `Matches`
@@ -78,6 +79,9 @@ pub view FindingCard(finding: Finding, sheet: Sheet, children: view()) {
       }
     }
     if verdict_text(finding.verdict) is some(text) { <p class="verdict">{text}</p> }
+    if @statement.tie is some(tie) and tie.kind is :highest(row) {
+      <Ranking measure={tie.measure} claimed={row} sheet={sheet}/>
+    }
     children()
   </li>
 }
@@ -91,21 +95,15 @@ table outcome_label(outcome: Outcome) -> Say {
 }
 
 fn tie_text(tie: Tie) -> Text {
-  measure = measure_text(tie.measure)
-  (what, scale) = match tie.kind {
-    :value(row, style) => (say(:value_of(row, measure)), style.scale)
-    :total(style) => (say(:total_of(measure)), style.scale)
-    :highest(row) => (say(:highest_in(row, measure)), Scale.ones)
+  Measure { column, since } = tie.measure
+  measure: Text = if since is some(start) { say(:growth(start, column)) } else { column }
+  what = match tie.kind {
+    :value(row) => say(:value_of(row, measure))
+    :total => say(:total_of(measure))
+    :highest(row) => say(:highest_in(row, measure))
   }
 
-  if scale is :ones { what } else { "{what} · {scale_text(scale)}" }
-}
-
-fn measure_text(measure: Measure) -> Text {
-  match measure {
-    :column(name) => name
-    :growth(from, to) => say(:growth(from, to))
-  }
+  if tie.rounding.scale is :ones { what } else { "{what} · {scale_text(tie.rounding.scale)}" }
 }
 
 pub fn scale_text(scale: Scale) -> Text {

@@ -1,23 +1,37 @@
 // Where a story is written and tied to its table.
+import calls
 import drafts
 import editing { Draft }
+import icons { Icon }
 import messages
 import router
-import ../../share/wording { Body, Headline, Wording }
+import ../../share/corrections
+import ../../share/sheet { Sheet }
+import ../../share/wording { Body, Finding, Headline, Statement, Wording }
 import ../../src/stories
 import ./layout { Newsroom }
+import ./selection
 import ./statement_views { FindingCard, MarkedStory }
+import ./tie_dialog { Target, Tying }
+import ./tying { Part }
 
-table Say       | text: Literal? {
-  title         | `Edit the story`
-  is_private    | `Readers see none of this until an editor approves it.`
-  headline      | `Headline`
-  body          | `Story`
-  save          | `Save the draft`
-  cancel        | `Cancel`
-  preview       | `Preview`
-  statements    | `Tied statements`
-  no_statements | `Nothing is tied yet. Select a figure or a claim in the text, and tie it to the table.`
+table Say                   | text: Literal? {
+  title                     | `Edit the story`
+  is_private                | `Readers see none of this until an editor approves it.`
+  headline                  | `Headline`
+  body                      | `Story`
+  save                      | `Save the draft`
+  cancel                    | `Cancel`
+  preview                   | `Preview`
+  statements                | `Tied statements`
+  tie                       | `Tie the selected words`
+  tie_hint                  | `Tied words get a mark, as in [[1|12.5]], which readers never see.`
+  update                    | `Update from the table`
+  change                    | `Change`
+  change_tie(number: Int)   | `Change tie {number}`
+  untie                     | `Untie`
+  untie_number(number: Int) | `Untie {number}`
+  no_statements             | `Nothing is tied yet. Select a figure or a claim in the text, and tie it to the table.`
 }
 
 Say is translated
@@ -35,6 +49,23 @@ view StoryEditor(id: Text) at "/desk/{id}/edit" in Newsroom {
 
   live findings = @story.findings(@file.sheet, @file.sheet)
 
+  var part_in_focus = Part.body
+  var target: Target? = none
+
+  fn ask_about_selection() {
+    selected = selection.in_field(@part_in_focus) else return
+    if selected.touches_mark() { fail calls.invalid(tying.say(:already_tied)) }
+    @target = :selected(selected)
+  }
+
+  // A field is only set if it has changed, so that one which doesn't fit keeps what was typed.
+  fn rewrite(new: Wording) {
+    earlier = copy @story
+    if new.headline != earlier.headline { @draft.wording.headline.set(new.headline) }
+    if new.body != earlier.body { @draft.wording.body.set(new.body) }
+    @draft.wording.ties.set(new.ties)
+  }
+
   <title>{say(:title)}</title>
   <header><hgroup><h1>{say(:title)}</h1><p>{say(:is_private)}</p></hgroup></header>
   <div class="with-aside">
@@ -46,28 +77,26 @@ view StoryEditor(id: Text) at "/desk/{id}/edit" in Newsroom {
         router.push("/desk/{id}")
       }
     >
-      <div>
-        <label>
-          {say(:headline)}
-          <input
-            id="headline"
-            class="writing"
-            lang={@file.language.code}
-            value={edit @draft.wording.headline}
-            required
-          />
-        </label>
-      </div>
-      <div>
-        <label>
-          {say(:body)}
-          <textarea
-            id="body"
-            class="writing"
-            lang={@file.language.code}
-            value={edit @draft.wording.body}
-          ></textarea>
-        </label>
+      <WritingField
+        label={say(:headline)}
+        id="headline"
+        rows="1"
+        lang={@file.language.code}
+        value={edit @draft.wording.headline}
+        on.focus={@part_in_focus = :headline}
+      />
+      <WritingField
+        label={say(:body)}
+        id="body"
+        lang={@file.language.code}
+        value={edit @draft.wording.body}
+        on.focus={@part_in_focus = :body}
+      />
+      <div class="row">
+        <button type="button" on.click={ask_about_selection()}>
+          <Icon name={icons.anchor}/>{say(:tie)}
+        </button>
+        <small class="muted">{say(:tie_hint)}</small>
       </div>
       <drafts.Autosave name="story"/>
       <footer>
@@ -85,14 +114,68 @@ view StoryEditor(id: Text) at "/desk/{id}/edit" in Newsroom {
       </footer>
       <MarkedStory story={@story} findings={@findings} aria-label={say(:preview)}/>
     </form>
-    <aside class="stack">
-      <h2>{say(:statements)}</h2>
-      if @findings.is_empty() { <p class="empty">{say(:no_statements)}</p> }
-      <ol class="findings" tabindex="-1">
-        for at, finding in @findings key at {
-          <FindingCard finding={finding} sheet={@file.sheet}></FindingCard>
-        }
-      </ol>
-    </aside>
+    <Statements
+      story={@story}
+      findings={@findings}
+      sheet={@file.sheet}
+      on.retie={@target = :tied(value)}
+      on.rewrite={rewrite(value)}
+    />
   </div>
+  if @target is some(target) {
+    <Tying
+      target={target}
+      story={@story}
+      sheet={@file.sheet}
+      on.rewrite={rewrite(value)}
+      on.close={@target = none}
+    />
+  }
+}
+
+view WritingField(label: Text, ...textarea) {
+  <div><label>{label}<textarea class="writing" ...></textarea></label></div>
+}
+
+view Statements(
+  story: Wording,
+  findings: List<Finding>,
+  sheet: Sheet,
+  on.retie: Statement,
+  on.rewrite: Wording,
+) {
+  live updated = corrections.corrected(story, sheet)
+
+  <aside class="stack">
+    <h2>{say(:statements)}</h2>
+    if findings.is_empty() { <p class="empty">{say(:no_statements)}</p> }
+    if @updated.article() != story.article() {
+      <button on.click={on.rewrite(@updated)}><Icon name={icons.refresh_cw}/>{say(:update)}</button>
+    }
+    <ol class="findings" tabindex="-1">
+      for at, finding in findings key at {
+        number = finding.statement.number
+        <FindingCard finding={finding} sheet={sheet}>
+          <div class="row">
+            if finding.statement.tie is not none {
+              <button
+                class="small"
+                aria-label={say(:change_tie(number))}
+                on.click={on.retie(finding.statement)}
+              >
+                {say(:change)}
+              </button>
+            }
+            <button
+              class="small ghost"
+              aria-label={say(:untie_number(number))}
+              on.click={on.rewrite(tying.untied(story, number))}
+            >
+              {say(:untie)}
+            </button>
+          </div>
+        </FindingCard>
+      }
+    </ol>
+  </aside>
 }

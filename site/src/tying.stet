@@ -46,7 +46,7 @@ pub fn tied(story: Wording, selection: Selection, tie: Tie, numbers: Sheet) -> W
 
   if spot.words.is_empty() or spot.words.has('\n') { fail Problem.no_words }
 
-  var result = story.without_unused_ties()
+  var result = story
   if result.ties.size == wording.max_ties { fail Problem.too_long }
   result.ties.push(tie)
   text = spot.before + Piece { words: spot.words, tie: tie.number }.marked() + spot.after

@@ -1,0 +1,55 @@
+// Bars for the rows that lead in a measure, so that a person can see how close a claim is.
+import ../../share/measures { Measure, Ratio }
+import ../../share/rounding { Rounding }
+import ../../share/sheet { Sheet }
+
+const leaders_shown = 3
+
+data Bar { key name: Text, figure: Text, percent: Int, is_claimed: Bool }
+
+// The claimed row has a bar too, however far down it is. There are none if a number is missing.
+fn bars(measure: Measure, claimed: Str, numbers: Sheet) -> List<Bar> {
+  values = measure.values(numbers) catch _ { return [] }
+  var order = List.filled_by(values.size, at => at)
+  order.sort_with((a, b) => values[a].is_above(values[b]))
+
+  own = numbers.find_row(claimed)
+  order.truncate(leaders_shown)
+  if own is some(at) and not order.has(at) { order.push(at) }
+
+  most = as_float(values[order[0]])
+  order.map(at => Bar {
+    name: numbers.rows[at].name,
+    figure: label(measure, values[at]),
+    percent: if most > 0.0 {
+      (100.0 * as_float(values[at]) / most).round().to_int_clamped(0, 100)
+    } else {
+      0
+    },
+    is_claimed: own == at,
+  })
+}
+
+fn as_float(exact: Ratio) -> F64 { F64(exact.top) / F64(exact.bottom) }
+
+fn label(measure: Measure, exact: Ratio) -> Text {
+  if measure.since is not none { return "{Rounding { places: 2 }.print(measure, exact)}%" }
+
+  var text = Rounding { places: 4 }.print(measure, exact)
+  while text.has('.') and (text.ends_with("0") or text.ends_with(".")) {
+    text.truncate(text.size - 1)
+  }
+
+  text
+}
+
+pub view Ranking(measure: Measure, claimed: Text, sheet: Sheet) {
+  <ol class="ranking">
+    for bar in bars(measure, claimed, sheet) {
+      <li class.claimed={bar.is_claimed}>
+        <span>{bar.name}</span> " " <span class="number">{bar.figure}</span>
+        <span class="bar" style.width="{bar.percent}%"></span>
+      </li>
+    }
+  </ol>
+}
