@@ -3,10 +3,13 @@
 import calls
 import server/backend { User }
 import server/private_rows { Private }
+import ../share/corrections
+import ../share/manuscript { Manuscript }
+import ../share/sheet { Sheet }
+import ../share/story_file { Published, StoryFile }
 import ./account { name_of }
 import ./roles { Role }
 import ./state { newsroom, Revision, State }
-import ./story_file { StoryFile }
 
 // Someone who works in the newsroom. Only this module can make one, so an export can't skip the
 // test.
@@ -20,6 +23,17 @@ pub fn journalist(user: User) -> Journalist {
   }
 
   Journalist { id: user.id, is_editor: user.role >= Role.editor.rank() }
+}
+
+pub fn editor(user: User) -> Journalist {
+  claim succeeds == (user.role >= Role.editor.rank())
+
+  me = journalist(user)
+  if not me.is_editor {
+    fail calls.forbidden("Only an editor can approve a story or send it back.")
+  }
+
+  me
 }
 
 pub fn open<T: Copy + Owned>(_me: Journalist, stored: Private<T>) -> T {
@@ -46,16 +60,36 @@ pub fn latest_revision(db: State, me: Journalist, table_id: Str) -> Revision {
 
 pub fn story(db: State, me: Journalist, id: Str) -> StoryFile {
   saved = db.stories.get(id) else fail calls.not_found("There's no such story.")
+  sheet = latest_revision(db, me, saved.table_id).sheet
+  published = latest_edition(db, me, id, saved.table_id)
+  draft = db.drafts.get(id).map(stored => open(me, stored))
   StoryFile {
     id,
     author: name_of(db, saved.author_id),
     language: saved.language,
     table_id: saved.table_id,
     revision: db.revisions.count_under(saved.table_id),
-    sheet: latest_revision(db, me, saved.table_id).sheet,
-    manuscript: open(me, db.drafts.get(id) else panic("a story starts with a draft")).manuscript,
+    manuscript: draft?.manuscript else drafted_correction(published, sheet),
+    stage: draft?.stage,
+    note_revision: draft?.note_revision else 0,
+    sheet,
+    published,
     may_edit: me.is_editor or saved.author_id == me.id,
+    may_approve: me.is_editor,
   }
+}
+
+fn latest_edition(db: State, me: Journalist, id: Str, table_id: Str) -> Published? {
+  number = db.editions.count_under(id)
+  edition = try db.editions.get((id, number))
+  sheet = revision(db, me, table_id, edition.revision).sheet
+  Published { edition: number, wording: edition.wording, revision: edition.revision, sheet }
+}
+
+// This is worked out each time, and never saved, so it can't fall behind the table.
+fn drafted_correction(published: Published?, sheet: Sheet) -> Manuscript {
+  wording = published?.wording else panic("a story has a draft until it's published")
+  Manuscript { wording: corrections.corrected(wording, sheet) }
 }
 
 pub fn story_to_edit(db: State, me: Journalist, id: Str) -> StoryFile {

@@ -3,9 +3,11 @@ import server/scenarios { anonymous }
 import server/two_worlds
 import ../share/sheet { rents }
 import ./account { joined, signed_in }
+import ./approvals
+import ./cast { with_draft }
 import ./main { play }
 import ./people { invited }
-import ./tables
+import ./stories
 
 // The newsroom shares its work, so what this tests is the roles. It finds each export by itself,
 // and fails if one serves a role that isn't listed for it below.
@@ -43,15 +45,20 @@ const only_for_newsroom = """
 fn set_up_users(name: Str) -> Customer {
   (reader, signed_out, admin) = (joined("reader-{name}"), joined("old-{name}"), signed_in("admin"))
   expect signed_out.post("/_calls/sign_out", "").status() == 204
-  (reporter, editor) = (invited(name, :reporter).0, invited("editor-{name}", :editor).0)
   (leaver, leaver_id) = invited("left-{name}", :editor)
   admin.send(Server.people.set_disabled(leaver_id, true))
-  table_id = reporter.send(Server.tables.add(rents()))
-  reporter.send(Server.tables.revise(table_id, 1, rents(jalisco: 11_001)))
+
+  team = with_draft(name, "editor-{name}")
+  (reporter, editor) = (team.ana, team.elena)
+  editor.send(Server.approvals.send_back(team.seen(), "Check it, {name}."))
+  reporter.send(Server.stories.submit(team.seen()))
+  team.approve()
+  team.revise(rents(jalisco: 11_100))
+  reporter.send(Server.stories.discard(team.seen()))
   Customer {
     people: [reporter],
     staff: [admin, copy editor],
-    staff_only: ["/_calls/people/*"],
+    staff_only: ["/_calls/people/*", "/_calls/approvals/*"],
     refused: [
       (signed_out, only_for_newsroom),
       (leaver, only_for_newsroom),

@@ -1,12 +1,13 @@
 // The people and the story that most scenes begin with.
-import calls { Edit }
+import calls { Edit, Seen }
 import server/scenarios { TestClient }
 import ../share/manuscript { Manuscript, Note }
 import ../share/sheet { rents, Sheet }
+import ../share/story_file { Proposal, StoryFile }
 import ../share/wording { rents_story, Wording }
+import ./approvals
 import ./people { invited }
 import ./stories
-import ./story_file { StoryFile }
 import ./tables
 
 // Ana is a reporter, and Elena is an editor. The story is Ana's.
@@ -18,6 +19,12 @@ pub fn with_draft(reporter: Str = "ana", editor: Str = "elena") -> Cast {
   story_id = ana.send(Server.stories.start("Rents", table_id, :english))
   cast = Cast { ana, elena, table_id, story_id }
   cast.write(rents_story())
+  cast
+}
+
+pub fn with_published() -> Cast {
+  cast = with_draft()
+  cast.approve()
   cast
 }
 
@@ -34,3 +41,7 @@ pub fn Cast.write(self, story: Wording, note: Note = "") {
 pub fn Cast.revise(self, numbers: Sheet) {
   @ana.send(Server.tables.revise(@table_id, @file().revision, numbers))
 }
+
+pub fn Cast.seen(self) -> Seen<Proposal> { Seen.of(@file().proposal()) }
+
+pub fn Cast.approve(self) { @elena.send(Server.approvals.approve(@seen())) }

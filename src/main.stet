@@ -17,8 +17,9 @@ import ./people
 import ./routes
 import ./state { database }
 
-// Only access.open can look inside a table or a draft, and it takes a Journalist.
-claim never uses private_rows.read_as except [access.open]
+// Apart from the rules, only access.open can look inside a table or a draft, and it takes a
+// Journalist.
+claim never uses private_rows.read_as except [access.open, state.State.rules]
 
 fn main() {
   system.private_file_modes()  // so that this machine's other users can't read what it saves

@@ -4,9 +4,10 @@ import server/members
 import server/private_rows { Private }
 import server/saved_state
 import server/store
-import ../share/manuscript { Manuscript }
+import ../share/manuscript { Manuscript, Stage }
 import ../share/notes { Language }
 import ../share/sheet { Sheet }
+import ../share/wording { Wording }
 import ./roles { Role }
 
 // A form shows the message that follows each `where`.
@@ -16,11 +17,37 @@ pub type UserName = Text
 // A table as someone saved it. Revising a table adds one of these.
 pub data Revision { sheet: Sheet, saved_by: Text, saved_at: Moment }
 
-// What never changes about a story. Its words are in its draft.
+// What never changes about a story. Its words are in its draft and its editions.
 pub data Story { author_id: Text, table_id: Text, language: Language }
 
-// Words that someone has saved, and that readers can't see yet.
-pub data Draft { manuscript: Manuscript }
+// Words that someone has saved, and that readers can't see yet. `note_revision` is the revision
+// that the table was at when the note was last changed.
+pub data Draft { manuscript: Manuscript, stage: Stage = :writing, note_revision: Int = 0 }
+
+// A story as an editor approved it. It has its own copy of all that readers are shown, so that no
+// other change can alter that. `note` is blank unless this is a correction.
+pub data Edition {
+  wording: Wording,
+  note: Text,
+  byline: Text,
+  language: Language,
+  table_title: Text,
+  source: Text,
+  revision: Int,
+  approved_by: Text,
+  approved_at: Moment,
+}
+
+pub data EditionIndexes { published: store.Index<Moment>, corrected: store.Index<Moment> }
+
+pub EditionIndexes is store.Indexes<(Text, Int), Edition> {
+  fn add_keys(edit self, key: (Text, Int), edition: Edition) {
+    if key.1 == 1 { @published.add(edition.approved_at) }
+    if not edition.note.is_blank() { @corrected.add(edition.approved_at) }
+  }
+}
+
+pub type Editions = store.Table<(Text, Int), Edition, store.InMemory, EditionIndexes>
 
 // The owner of every private row, since the whole newsroom shares them.
 pub const newsroom = "newsroom"
@@ -35,6 +62,9 @@ pub type State {
   // Both are by the story's id.
   pub stories: store.Table<Text, Story> = store.Table(),
   pub drafts: store.Table<Text, Private<Draft>> = store.Table(),
+
+  // By the story's id and the edition's number, which counts from 1.
+  pub editions: Editions = store.Table(),
 }
 
 pub State is store.Tables
@@ -60,7 +90,7 @@ pub State is saved_state.Stored {
   // This runs after every change, whichever mutation, job or sign-up made it. If a rule is broken,
   // nothing is saved.
   fn rules(before: State, after: State, edit tx: saved_state.Tx) {
-    State { names, revisions, stories, drafts } = after
+    State { names, revisions, stories, drafts, editions } = after
     is_journalist = tx.role >= Role.reporter.rank()
     is_editor = tx.role >= Role.editor.rank()
 
@@ -76,12 +106,15 @@ pub State is saved_state.Stored {
 
     tx.guard_rule("a table's past numbers are never rewritten", are_appended)
 
-    own_stories = stories.all_changes(before.stories, (_, old_story, new_story) => {
-      story = new_story else return true
+    own_stories = stories.all_changes(before.stories, (id, old_story, new_story) => {
+      story = new_story else return editions.count_under(id) == 0
       old_story is none and story.author_id == tx.user_id and is_journalist
     })
 
-    tx.guard_rule("a story is started in its author's name, and keeps its table", own_stories)
+    tx.guard_rule(
+      "a story keeps its real author and its table, and stays once published",
+      own_stories,
+    )
 
     own_drafts = drafts.all_changes(before.drafts, (id, _, _) => {
       story = before.stories.get(id) else stories.get(id) else return false
@@ -89,5 +122,36 @@ pub State is saved_state.Stored {
     })
 
     tx.guard_rule("only its author or an editor can change a draft", own_drafts)
+
+    history_grows = editions.all_changes(before.editions, (key, old_edition, _) => {
+      old_edition is none and key.1 == before.editions.count_under(key.0) + 1
+    })
+
+    tx.guard_rule("a story's history is never rewritten", history_grows)
+
+    are_approved = editions.all_changes(before.editions, (_, _, edition) => {
+      is_editor and edition?.approved_by == tx.user_id
+    })
+
+    tx.guard_rule("published wording never changes without an editor's approval", are_approved)
+
+    are_true = editions.all_changes(before.editions, (key, _, added) => {
+      edition = added else return true
+      story = before.stories.get(key.0) else return false
+      latest = before.revisions.count_under(story.table_id)
+      stored = before.revisions.get((story.table_id, latest)) else return false
+      revision = stored.read(private_rows.read_as(newsroom)) else return false
+      edition.revision == latest and edition.wording.is_true_of(revision.sheet)
+    })
+
+    tx.guard_rule("what's published is true of the latest table", are_true)
+
+    are_explained = editions.all_changes(before.editions, (key, _, added) => {
+      edition = added else return true
+      previous = before.editions.get((key.0, key.1 - 1)) else return true
+      not edition.note.is_blank() or edition.wording.article() == previous.wording.article()
+    })
+
+    tx.guard_rule("every change to published wording has a note", are_explained)
   }
 }

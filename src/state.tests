@@ -1,7 +1,7 @@
 // These tests break each rule in `State.rules` on purpose. The mutations never do, so nothing else
 // would notice if a rule were weakened or removed.
 import ../share/sheet { rents }
-import ../share/wording { rents_story }
+import ../share/wording { Body, rents_story }
 
 fn revision_of(numbers: Sheet) -> Private<Revision> {
   Private(newsroom, Revision { sheet: numbers, saved_by: "ana", saved_at: Moment.epoch() })
@@ -17,7 +17,27 @@ fn sample_state() -> State {
     manuscript: Manuscript { wording: rents_story() },
   }))
 
+  db.stories.insert("out", anas_story)
+  db.editions.insert(("out", 1), edition_of(rents_story(), ""))
   db
+}
+
+fn edition_of(story: Wording, note: Str = "A typo.") -> Edition {
+  Edition {
+    wording: story,
+    note,
+    byline: "Ana",
+    language: :english,
+    table_title: "Rents",
+    source: "Survey",
+    revision: 1,
+    approved_by: "elena",
+    approved_at: Moment.epoch(),
+  }
+}
+
+fn edition_saying(body: Body, note: Str = "A typo.") -> Edition {
+  edition_of(Wording { ..rents_story(), body }, note)
 }
 
 fn is_allowed(user_id: Str, role: Role, make_edit: fn(edit State)) -> Bool {
@@ -44,7 +64,8 @@ test "a table's past numbers are never rewritten" {
   expect not is_allowed("elena", :admin, db => db.revisions.put(("rents", each(0, 1, 3)), revised))
 }
 
-test "a story is started in its author's name, and keeps its table" {
+test "a story keeps its real author and its table, and stays once published" {
+  expect not is_allowed("elena", :admin, db => db.stories.remove("out"))
   expect is_allowed("ana", :reporter, db => db.stories.put("new", anas_story))
   expect not is_allowed("ana", :reader, db => db.stories.put("new", anas_story))
   expect not is_allowed("elena", :editor, db => db.stories.put("new", anas_story))
@@ -59,4 +80,38 @@ test "only its author or an editor can change a draft" {
   expect is_allowed("elena", :editor, db => db.drafts.remove("story"))
   expect not is_allowed("beto", :reporter, db => db.drafts.remove("story"))
   expect not is_allowed("ana", :reader, db => db.drafts.remove("story"))
+}
+
+test "published wording never changes without an editor's approval" {
+  key = each(("out", 2), ("story", 1))
+  expect is_allowed("elena", :editor, db => db.editions.put(key, edition_saying("New.")))
+  expect not is_allowed("elena", :reporter, db => db.editions.put(key, edition_saying("New.")))
+  expect not is_allowed("eva", :editor, db => db.editions.put(key, edition_saying("New.")))
+}
+
+test "a story's history is never rewritten" {
+  expect not is_allowed("elena", :admin, db => db.editions.remove(("out", 1)))
+  expect not is_allowed(
+    "elena",
+    :admin,
+    db => db.editions.put(("out", each(0, 1, 3)), edition_saying("New.")),
+  )
+}
+
+test "what's published is true of the latest table" {
+  wrong = each(edition_saying("[[2|10.1]]"), Edition { ..edition_saying("New."), revision: 0 })
+  expect not is_allowed("elena", :editor, db => db.editions.put(("out", 2), wrong))
+}
+
+test "every change to published wording has a note" {
+  expect is_allowed(
+    "elena",
+    :editor,
+    db => db.editions.put(("out", 2), edition_of(rents_story(), "")),
+  )
+  expect not is_allowed(
+    "elena",
+    :editor,
+    db => db.editions.put(("out", 2), edition_saying("New.", " ")),
+  )
 }

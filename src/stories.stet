@@ -3,12 +3,12 @@
 import calls { Edit, Seen }
 import server/backend { Tx, User }
 import server/private_rows { Private }
-import ../share/manuscript { Manuscript }
+import ../share/manuscript { Manuscript, Stage }
 import ../share/notes { Language }
+import ../share/story_file { Proposal, StoryFile }
 import ../share/wording { Headline, Wording }
-import ./access { Journalist }
+import ./access
 import ./state { Draft, newsroom, State, Story }
-import ./story_file { StoryFile }
 
 export query get(user: User, db: State, id: Text) -> StoryFile {
   access.story(db, access.journalist(user), id)
@@ -42,6 +42,34 @@ export mutation save(user: User, edit db: State, id: Text, change: Edit<Manuscri
 
   if typed == file.manuscript { return typed }
   saved = Manuscript { ..typed, wording: typed.wording.without_unused_ties() }
-  db.drafts.put(id, Private(newsroom, Draft { manuscript: saved }))
+  note_revision = if typed.note == file.manuscript.note {
+    file.note_revision
+  } else {
+    file.revision
+  }
+
+  draft = Draft { manuscript: saved, stage: file.stage else :writing, note_revision }
+  db.drafts.put(id, Private(newsroom, draft))
   saved
+}
+
+// Puts a draft in the editors' queue.
+export mutation submit(user: User, edit db: State, seen: Seen<Proposal>) {
+  file = access.story_to_edit(db, access.journalist(user), seen.value.id)
+  seen.check_unchanged(file.proposal())
+  if file.obstacle() is some(obstacle) { fail calls.invalid(obstacle.message) }
+  set_stage(edit db, file, :submitted)
+}
+
+pub fn set_stage(edit db: State, file: StoryFile, stage: Stage) {
+  draft = Draft { manuscript: file.manuscript, stage, note_revision: file.note_revision }
+  db.drafts.put(file.id, Private(newsroom, draft))
+}
+
+// A story that has never been published goes with its draft.
+export mutation discard(user: User, edit db: State, seen: Seen<Proposal>) {
+  id = seen.value.id
+  seen.check_unchanged(access.story_to_edit(db, access.journalist(user), id).proposal())
+  db.drafts.remove(id)
+  if db.editions.count_under(id) == 0 { db.stories.remove(id) }
 }

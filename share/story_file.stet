@@ -1,0 +1,87 @@
+// All that the newsroom knows about one story, and what an editor would be approving. The page and
+// the server both work from this, so the page offers just what the server would accept.
+import ./manuscript { Manuscript, Stage }
+import ./notes { Language }
+import ./sheet { Sheet }
+import ./wording { Finding, Wording }
+
+// What readers see now, with the revision of the table that it was approved against.
+pub data Published { edition: Int, wording: Wording, revision: Int, sheet: Sheet }
+
+pub data StoryFile {
+  id: Text,
+  author: Text,
+  language: Language,
+  table_id: Text,
+  revision: Int,  // This is the table's latest, whose numbers are in `sheet`.
+  sheet: Sheet,
+  published: Published?,
+
+  // If nobody has saved a draft, `stage` is none, and `manuscript` is the published wording with
+  // whatever corrections the app could draft.
+  manuscript: Manuscript,
+  stage: Stage?,
+  note_revision: Int,
+
+  may_edit: Bool,
+  may_approve: Bool,
+}
+
+// How the published statements stand against the latest numbers.
+pub fn StoryFile.findings(self) -> List<Finding> {
+  published = @published else return []
+  published.wording.findings(published.sheet, @sheet)
+}
+
+// Everything that a decision about a story depends on. `edition` counts the approvals so far.
+pub data Proposal {
+  id: Text,
+  edition: Int,
+  revision: Int,
+  stage: Stage?,
+  wording: Wording,
+  note: Text,
+}
+
+pub fn StoryFile.proposal(self) -> Proposal {
+  Proposal {
+    id: @id,
+    edition: @published?.edition else 0,
+    revision: @revision,
+    stage: @stage,
+    wording: @manuscript.wording,
+    note: @note(),
+  }
+}
+
+// The note that readers would get. A first edition has none.
+pub fn StoryFile.note(self) -> Text {
+  if @published is none { return "" }
+  if @manuscript.note.is_blank() { @drafted_note(@manuscript.wording) } else { @manuscript.note }
+}
+
+pub fn StoryFile.drafted_note(self, draft: Wording) -> Text {
+  published = @published else return ""
+  notes.drafted(published.wording, draft, @sheet, @language)
+}
+
+pub table Obstacle | message: Literal {
+  no_text          | "The story has no text yet."
+  broken_mark      | "A tie’s mark is damaged. Mend or remove the stray [[ or ]] in the text."
+  flagged          | "Some tied words aren’t true of the table, or can’t be checked. Reword them or change their ties."
+  no_change        | "This is the same as what readers already see."
+  no_note          | "The wording has changed, so readers need a note that says how."
+}
+
+// Why the manuscript can't be approved, or none if it can.
+pub fn StoryFile.obstacle(self) -> Obstacle? {
+  draft = @manuscript.wording
+  if draft.body.is_blank() { return :no_text }
+  if draft.has_broken_mark() { return :broken_mark }
+  if not draft.is_true_of(@sheet) { return :flagged }
+
+  published = @published else return none
+  if not @note().is_blank() { return none }
+  if draft == published.wording { return :no_change }
+  if draft.article() == published.wording.article() { none } else { :no_note }
+}

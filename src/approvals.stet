@@ -1,0 +1,39 @@
+// An editor's decisions. Each takes the Proposal that the editor was shown, and is refused if the
+// wording or the numbers have changed since.
+import calls { Seen }
+import server/backend { Tx, User }
+import ../share/manuscript { Comment }
+import ../share/story_file { Obstacle, Proposal }
+import ./access
+import ./state { Edition, State }
+import ./stories
+
+// This is the only way that words reach readers.
+export mutation approve(user: User, edit db: State, edit tx: Tx, seen: Seen<Proposal>) {
+  (me, id) = (access.editor(user), seen.value.id)
+  file = access.story(db, me, id)
+  seen.check_unchanged(file.proposal())
+  if file.obstacle() is some(obstacle) { fail calls.invalid(obstacle.message) }
+
+  edition = Edition {
+    wording: file.manuscript.wording,
+    note: file.note(),
+    byline: file.author,
+    language: file.language,
+    table_title: file.sheet.title,
+    source: file.sheet.source,
+    revision: file.revision,
+    approved_by: me.id,
+    approved_at: tx.now,
+  }
+
+  db.editions.insert((id, db.editions.count_under(id) + 1), edition)
+  db.drafts.remove(id)
+}
+
+export mutation send_back(user: User, edit db: State, seen: Seen<Proposal>, comment: Comment) {
+  file = access.story(db, access.editor(user), seen.value.id)
+  seen.check_unchanged(file.proposal())
+  if file.obstacle() == :no_change { fail calls.invalid(Obstacle.no_change.message) }
+  stories.set_stage(edit db, file, :returned(comment))
+}

@@ -1,0 +1,124 @@
+import tasks
+import server/scenarios { anonymous, kill, start }
+import ../share/sheet { rents }
+import ../share/wording { rents_story, Wording }
+import ./account { joined }
+import ./cast { Cast, with_draft, with_published }
+import ./main { play }
+import ./people { invited }
+
+with scenarios
+
+fn published_wording(team: Cast) -> Wording? { team.file().published?.wording }
+
+test "only an editor can approve a story or send it back" {
+  play(() => {
+    team = with_draft()
+    for caller in [team.ana, joined("rita")] {
+      expect caller.send(Server.approvals.approve(team.seen())) fails e and e.kind is :forbidden
+      expect caller.send(Server.approvals.send_back(team.seen(), "No.")) fails e
+        and e.kind is :forbidden
+    }
+
+    expect anonymous().send(Server.approvals.approve(team.seen())) fails e and e.kind is :signed_out
+    expect published_wording(team) is none
+  })
+}
+
+test "a colleague can't submit or discard someone else's draft" {
+  play(() => {
+    (team, beto) = (with_draft(), invited("beto", :reporter).0)
+    expect beto.send(Server.stories.submit(team.seen())) fails e and e.kind is :forbidden
+    expect beto.send(Server.stories.discard(team.seen())) fails e and e.kind is :forbidden
+  })
+}
+
+test "a revision drafts a correction, which goes away if the numbers go back" {
+  play(() => {
+    team = with_published()
+    team.revise(rents(jalisco: 11_100))
+    expect team.file().manuscript.wording.body.contains("[[2|11.0]]")
+      and team.file().obstacle() is none
+    expect published_wording(team) == rents_story()
+
+    team.revise(rents(jalisco: 11_001))
+    expect team.approve() fails e and e.message == Obstacle.no_change.message
+  })
+}
+
+test "an editor approves only the wording, the note and the numbers that they saw" {
+  play(() => {
+    team = with_published()
+    team.write(rents_story(), "A clarification.")
+    approving = Server.approvals.approve(team.seen())
+    match each(0..3) {
+      0 => team.write(Wording { ..rents_story(), headline: "Slipped in" }, "A clarification.")
+      1 => team.write(rents_story(), "Another note.")
+      else => team.revise(rents(jalisco: 11_001))
+    }
+
+    expect team.elena.send(approving) fails e and e.code == "changed_elsewhere"
+  })
+}
+
+test "a story isn't published on a tie for highest, a gap or an old figure" {
+  play(() => {
+    team = with_draft()
+    team.revise(each(rents(yucatan: 8_800), rents(yucatan: none), rents(jalisco: 11_100)))
+    expect team.approve() fails e and e.message == Obstacle.flagged.message
+    expect team.ana.send(Server.stories.submit(team.seen())) fails e
+      and e.message == Obstacle.flagged.message
+  })
+}
+
+test "new wording needs a note, even if no number has changed" {
+  play(() => {
+    (team, reworded) =
+      (with_published(), Wording { ..rents_story(), headline: "[[1|Yucatán leads]]" })
+    team.write(reworded)
+    expect team.approve() fails e and e.message == Obstacle.no_note.message
+    team.write(reworded, "The headline has been shortened.")
+    team.approve()
+    expect published_wording(team) == reworded
+  })
+}
+
+test "discarding a draft deletes a story only if it was never published" {
+  play(() => {
+    is_published = each(true, false)
+    team = if is_published { with_published() } else { with_draft() }
+    team.write(Wording { headline: "Second thoughts" })
+    team.ana.send(Server.stories.discard(team.seen()))
+    if is_published {
+      expect team.file().manuscript.wording == rents_story()
+    } else {
+      expect team.file() fails e and e.kind is :not_found
+    }
+  })
+}
+
+test "two editors who approve at once make one correction" {
+  play(() => {
+    team = with_published()
+    editors = [team.elena, invited("eva", :editor).0]
+    team.revise(rents(jalisco: 11_100))
+    approving = Server.approvals.approve(team.seen())
+    replies = simulate(only: [], () => tasks.map_index(2, at => editors[at].post_call(approving)))
+    expect replies.count(reply => reply.status() == 200) == 1
+    expect team.file().published?.edition == 2
+  })
+}
+
+test "an approval is saved once, through crashes and a restart" {
+  set_time_limit(2m)
+  play(() => {
+    team = with_draft()
+    approving = Server.approvals.approve(team.seen())
+    same_call = team.elena.with_header("idempotency-key", "first-approval")
+    _ = simulate(() => same_call.post_call(approving))
+    same_call.send(approving)
+    kill()
+    start([])
+    expect team.file().published?.edition == 1 and team.file().stage is none
+  })
+}
