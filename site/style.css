@@ -35,7 +35,7 @@ fieldset[name=code] { display: contents }
 /* Stories */
 .story { font: 1.15rem/1.65 var(--font-serif); overflow-wrap: anywhere; display: grid; gap: 1rem }
 .story.card { padding: clamp(1rem, 3vw, 2rem) }
-.story :is(h1, h2) { font-size: 1.7rem; line-height: 1.3 }
+.story h2 { font-size: 1.7rem; line-height: 1.3 }
 .writing { font: 1.1rem/1.6 var(--font-serif) }
 #headline { min-height: 0; font-weight: 700 }
 #body { min-height: 14rem; max-height: 50vh }
@@ -97,3 +97,28 @@ fieldset[name=code] { display: contents }
 .choices { --column-width: 9rem; --gap: .75rem }
 .reading { display: grid; gap: .2rem; padding: .75rem 1rem; border-radius: var(--radius); background: var(--muted) }
 .reading strong { font: 700 1.6rem var(--font-serif) }
+
+/* For readers */
+.masthead { padding-block: 1rem 1.5rem; border-bottom: 4px double var(--foreground); text-align: center }
+.masthead h1, .story h1 { font-size: clamp(1.9rem, 5vw, 2.6rem); line-height: 1.15 }
+.masthead p { margin-inline: auto }
+.teaser { gap: .5rem; padding-bottom: 1.5rem; border-bottom: 1px solid var(--border) }
+.teaser h2 a { color: inherit; text-decoration: none }
+.teaser h2 a:hover { color: var(--primary-text) }
+.byline { font: .875rem/1.5 var(--font-sans); color: var(--muted-foreground) }
+.note { font: 1.1rem/1.55 var(--font-serif); white-space: pre-line; overflow-wrap: anywhere }
+.diff { font: 1.1rem/1.6 var(--font-serif) }
+
+.timeline { padding: 0; list-style: none }
+.timeline > li { position: relative; display: grid; gap: .4rem; margin: 0 0 0 .3rem; padding: 0 0 1.5rem 1.25rem; border-left: 2px solid var(--border) }
+.timeline > li:last-child { border-color: transparent }
+
+.timeline > li::before {
+  content: "";
+  position: absolute;
+  inset: .3rem auto auto calc(-.35rem - 1px);
+  width: .7rem;
+  height: .7rem;
+  border-radius: 50%;
+  background: var(--primary);
+}

@@ -8,12 +8,13 @@ import ./cast { with_draft }
 import ./main { play }
 import ./people { invited }
 import ./stories
+import ./tables
 
 // The newsroom shares its work, so what this tests is the roles. It finds each export by itself,
 // and fails if one serves a role that isn't listed for it below.
 test "each route refuses the roles that it isn't for" with scenarios {
   set_time_limit(5m)
-  access_test.run(play, set_up_users, [:shared("/*")])
+  access_test.run(play, set_up_users, [:shared("/*"), :shared_reply("/_calls/reading/*")])
 }
 
 // This plays a scene twice, changing only a secret, and fails if any route then sends an outsider
@@ -28,6 +29,7 @@ test "only editors can tell what someone's email address is" with scenarios {
       () => admin.post_call(Server.people.invite("Ann", "ann@example.com", :reader)),
       () => admin.post_call(Server.people.invite("Ann", "amy@example.com", :reader)),
     )
+    bo.send(Server.tables.revise(bo.send(Server.tables.add(rents())), 1, rents(jalisco: 1)))
   })
 }
 
@@ -38,7 +40,8 @@ const only_for_admins = """
   """
 
 const only_for_newsroom = """
-  /_calls/* except /_calls/account/* /_calls/reset/* /_calls/session /_calls/sign_out
+  /_calls/* except /_calls/account/* /_calls/reset/* /_calls/reading/*
+  /_calls/session /_calls/sign_out
   """
 
 // This is called for each of two reporters, on one server.

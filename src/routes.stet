@@ -5,6 +5,7 @@ import ./account
 import ./account_mail
 import ./approvals
 import ./people
+import ./reading
 import ./reset
 import ./state { database }
 import ./stories
@@ -22,6 +23,7 @@ pub fn add(edit router: backend.Router) {
   account.add_routes(edit router)
   approvals.add_routes(edit router)
   people.add_routes(edit router)
+  reading.add_routes(edit router)
   reset.add_routes(edit router)
   stories.add_routes(edit router)
   tables.add_routes(edit router)

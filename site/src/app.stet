@@ -6,6 +6,7 @@ import ./layout { Narrow }
 import ./account_screen
 import ./new_story_screen
 import ./people_screen
+import ./reader_screens
 import ./reset_screens
 import ./sign_in { SignInForm }
 import ./story_editor

@@ -10,6 +10,8 @@ import ../../src/account { Me }
 import ./sign_in { SignInAgain }
 
 table Say       | text: Literal? {
+  stories       | `Stories`
+  corrections   | `Corrections`
   tables        | `Tables`
   sign_in       | `Newsroom sign-in`
   sign_in_again | `Sign in again`
@@ -52,6 +54,12 @@ view Header(me: Me?) {
   <header>
     <a class="brand" href="/"><Icon name={icons.anchor}/>"Cotejo"</a>
     <nav>
+      <a href="/" aria-current={if @section == "stories" { "page" }}>
+        <Icon name={icons.newspaper}/>{say(:stories)}
+      </a>
+      <a href="/corrections" aria-current={if @section == "corrections" { "page" }}>
+        <Icon name={icons.history}/>{say(:corrections)}
+      </a>
       if me?.is_journalist == true {
         <a href="/tables" aria-current={if @section == "tables" { "page" }}>
           <Icon name={icons.sheet}/>{say(:tables)}

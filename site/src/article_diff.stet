@@ -1,0 +1,18 @@
+// Two versions of a story, with the words that differ marked.
+import extra/diff_view
+import extra/prose_diff { Paragraph, Span }
+import ../../share/wording { Article }
+
+pub view ArticleDiff(before: Article, after: Article, whole_text: Bool = false) {
+  <diff_view.Prose
+    class="diff"
+    before={paragraphs(before)}
+    after={paragraphs(after)}
+    whole_text={whole_text}
+  />
+}
+
+fn paragraphs(article: Article) -> List<Paragraph> {
+  headline = Paragraph { kind: :heading(2), spans: [Span { text: article.headline }] }
+  [headline] + article.paragraphs.map(text => Paragraph { spans: [Span { text }] })
+}
