@@ -27,6 +27,11 @@ pub data StoryFile {
   may_approve: Bool,
 }
 
+// A story goes by the headline that readers know.
+pub fn StoryFile.headline(self) -> Text {
+  (@published?.wording else @manuscript.wording).article().headline
+}
+
 // How the published statements stand against the latest numbers.
 pub fn StoryFile.findings(self) -> List<Finding> {
   published = @published else return []
@@ -84,4 +89,20 @@ pub fn StoryFile.obstacle(self) -> Obstacle? {
   if not @note().is_blank() { return none }
   if draft == published.wording { return :no_change }
   if draft.article() == published.wording.article() { none } else { :no_note }
+}
+
+// What a story needs next. The most pressing come first.
+pub type Status = needs_rewording | waiting | returned | correcting | draft | published
+
+pub fn StoryFile.status(self) -> Status {
+  status_of(@stage, is_published: @published is not none, obstacle: @obstacle())
+}
+
+table status_of(stage: Stage?, is_published: Bool, obstacle: Obstacle?) -> Status {
+  some(:returned(_)) | _     | _                => :returned
+  some(:writing)     | false | _                => :draft
+  some(:writing)     | true  | _                => :correcting
+  none               | _     | some(:no_change) => :published
+  _                  | _     | none             => :waiting
+  _                  | _     | _                => :needs_rewording
 }

@@ -94,6 +94,7 @@ fieldset[name=code] { display: contents }
 .ranking .claimed { font-weight: 700 }
 .ranking .claimed .bar { background: var(--outcome, var(--primary)) }
 
+.proposal { border-top: 3px solid var(--primary) }
 .choices { --column-width: 9rem; --gap: .75rem }
 .reading { display: grid; gap: .2rem; padding: .75rem 1rem; border-radius: var(--radius); background: var(--muted) }
 .reading strong { font: 700 1.6rem var(--font-serif) }

@@ -1,7 +1,9 @@
+import calls { Seen }
 import test_tabs { css, open_tab, wait }
 import server/scenarios { anonymous }
 import server/two_worlds
 import ../share/sheet { rents }
+import ../share/story_file { Proposal }
 import ../share/wording { rents_story, Wording }
 import ./account { joined }
 import ./cast { Cast, with_draft, with_published }
@@ -92,6 +94,17 @@ test "no reader can tell that a table has been revised, or a correction written"
       })))
     })
 
+    guess = Seen.of(Proposal {
+      id: team.story_id,
+      edition: 1,
+      revision: 1,
+      stage: none,
+      wording: rents_story(),
+      note: "",
+    })
+
+    expect rita.send(Server.stories.submit(guess)) fails e and e.kind is :forbidden
+    expect rita.send(Server.stories.discard(guess)) fails e and e.kind is :forbidden
     expect rita.send(Server.tables.revise(team.table_id, 1, rents())) fails e
       and e.kind is :forbidden
   })

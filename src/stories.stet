@@ -14,6 +14,11 @@ export query get(user: User, db: State, id: Text) -> StoryFile {
   access.story(db, access.journalist(user), id)
 }
 
+// The same, but it refuses someone before they type what they couldn't save.
+export query get_to_edit(user: User, db: State, id: Text) -> StoryFile {
+  access.story_to_edit(db, access.journalist(user), id)
+}
+
 export mutation start(
   user: User,
   edit db: State,

@@ -8,6 +8,7 @@ import ./new_story_screen
 import ./people_screen
 import ./reader_screens
 import ./reset_screens
+import ./review_screen
 import ./sign_in { SignInForm }
 import ./story_editor
 import ./table_editor

@@ -3,13 +3,8 @@ import extra/diff_view
 import extra/prose_diff { Paragraph, Span }
 import ../../share/wording { Article }
 
-pub view ArticleDiff(before: Article, after: Article, whole_text: Bool = false) {
-  <diff_view.Prose
-    class="diff"
-    before={paragraphs(before)}
-    after={paragraphs(after)}
-    whole_text={whole_text}
-  />
+pub view ArticleDiff(before: Article, after: Article) {
+  <diff_view.Prose class="diff" before={paragraphs(before)} after={paragraphs(after)}/>
 }
 
 fn paragraphs(article: Article) -> List<Paragraph> {

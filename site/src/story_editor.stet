@@ -6,6 +6,7 @@ import icons { Icon }
 import messages
 import router
 import ../../share/corrections
+import ../../share/manuscript { Note }
 import ../../share/sheet { Sheet }
 import ../../share/wording { Body, Finding, Headline, Statement, Wording }
 import ../../src/stories
@@ -26,6 +27,10 @@ table Say                   | text: Literal? {
   statements                | `Tied statements`
   tie                       | `Tie the selected words`
   tie_hint                  | `Tied words get a mark, as in [[1|12.5]], which readers never see.`
+  note                      | `Your own note to readers`
+  drafted_note              | `Note drafted from the latest numbers`
+  note_is_needed            | `Any change to the wording needs one.`
+  note_is_optional          | `Leave this blank to use the drafted note.`
   update                    | `Update from the table`
   change                    | `Change`
   change_tie(number: Int)   | `Change tie {number}`
@@ -37,7 +42,7 @@ table Say                   | text: Literal? {
 Say is translated
 
 view StoryEditor(id: Text) at "/desk/{id}/edit" in Newsroom {
-  live file = await Server.stories.get(id)
+  live file = await Server.stories.get_to_edit(id)
   var draft = Draft.of(@file.manuscript)
 
   // The preview goes on working while a field holds something that can't be saved.
@@ -98,6 +103,9 @@ view StoryEditor(id: Text) at "/desk/{id}/edit" in Newsroom {
         </button>
         <small class="muted">{say(:tie_hint)}</small>
       </div>
+      if @file.published is not none {
+        <NoteField note={edit @draft.note} drafted={@file.drafted_note(@story)}/>
+      }
       <drafts.Autosave name="story"/>
       <footer>
         <button class="primary">{say(:save)}</button>
@@ -135,6 +143,21 @@ view StoryEditor(id: Text) at "/desk/{id}/edit" in Newsroom {
 
 view WritingField(label: Text, ...textarea) {
   <div><label>{label}<textarea class="writing" ...></textarea></label></div>
+}
+
+view NoteField(edit note: Draft<Note>, drafted: Text) {
+  if not drafted.is_empty() {
+    <div class="reading"><small>{say(:drafted_note)}</small><p class="note">{drafted}</p></div>
+  }
+  <div>
+    <label>
+      {say(:note)}
+      <textarea class="writing" value={edit @note}></textarea>
+      <small>
+        {say(if drafted.is_empty() { :note_is_needed } else { :note_is_optional })}
+      </small>
+    </label>
+  </div>
 }
 
 view Statements(

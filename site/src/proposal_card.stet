@@ -1,0 +1,171 @@
+// What would change for readers, and the buttons that decide on it.
+import calls
+import messages
+import router
+import widgets/dialog
+import widgets/toasts
+import ../../share/story_file { Proposal, Published, StoryFile }
+import ../../src/approvals
+import ../../src/stories
+import ./article_diff { ArticleDiff }
+
+table Say                  | text: Literal? {
+  unpublished              | `Not published yet`
+  drafted                  | `Correction drafted from the revised numbers`
+  proposed                 | `Proposed correction`
+  until_approved           | `Nothing changes for readers until an editor approves it.`
+  sent_back(comment: Text) | `An editor sent this back: “{comment}”`
+  note                     | `Note to readers`
+  old_note                 | `The table has been revised since this note was written, so check what it says.`
+  drafted_note             | `To compare, the note drafted from the latest numbers`
+  untied(words: Text)      | `“{words}” would no longer be tied to the table.`
+  retied(words: Text)      | `“{words}” would be tied to something else. Check that the rest of the story still fits.`
+  publish                  | `Approve and publish`
+  correct                  | `Approve the correction`
+  confirm_approval         | `Show this to readers now?`
+  is_permanent             | `It can be corrected later, but stays in the story’s history.`
+  approve                  | `Approve`
+  approved                 | `Approved. Readers see it now.`
+  submit                   | `Send to an editor`
+  send_back                | `Send back`
+  comment                  | `What needs to change`
+  send                     | `Send`
+  cancel                   | `Cancel`
+  discard                  | `Discard the draft`
+  confirm_discard          | `Discard this draft for good?`
+  yes_discard              | `Discard`
+}
+
+Say is translated
+
+pub view ProposalCard(file: StoryFile) {
+  <div class="card stack proposal">
+    <hgroup>
+      <h2>
+        {say(
+          if file.published is none {
+            :unpublished
+          } else if file.stage is none {
+            :drafted
+          } else {
+            :proposed
+          }
+        )}
+      </h2>
+      <p>{say(:until_approved)}</p>
+    </hgroup>
+    if file.stage is some(:returned(comment)) {
+      <p class="alert warning">{say(:sent_back(comment))}</p>
+    }
+    if file.obstacle() is some(obstacle) {
+      <p class="alert danger">{messages.translate(obstacle.message)}</p>
+    }
+    if file.published is some(published) {
+      <Changes file={file} published={published}/>
+      <ProposedNote file={file}/>
+    }
+    if file.may_edit { <Decisions file={file}/> }
+  </div>
+}
+
+// A change to a tie doesn't show in the words, so it's pointed out.
+view Changes(file: StoryFile, published: Published) {
+  live draft = file.manuscript.wording
+
+  if @draft.article() != published.wording.article() {
+    <ArticleDiff before={published.wording.article()} after={@draft.article()}/>
+  }
+  for at, statement in published.wording.statements() key at {
+    tie = @draft.tie(statement.number)
+    if tie != statement.tie {
+      <p class="alert warning">
+        {say(if tie is none { :untied(statement.words) } else { :retied(statement.words) })}
+      </p>
+    }
+  }
+}
+
+view ProposedNote(file: StoryFile) {
+  live drafted = file.drafted_note(file.manuscript.wording)
+
+  if file.note().is_blank() { return }
+  <div class="reading">
+    <small>{say(:note)}</small><p class="note" lang={file.language.code}>{file.note()}</p>
+  </div>
+  if file.note() != @drafted {
+    if file.note_revision != file.revision { <p class="alert warning">{say(:old_note)}</p> }
+    if not @drafted.is_blank() {
+      <div>
+        <small class="muted">{say(:drafted_note)}</small><p class="note muted">{@drafted}</p>
+      </div>
+    }
+  }
+}
+
+view Decisions(file: StoryFile) {
+  live decision = calls.deciding_on(file.proposal())
+  live is_blocked = file.obstacle() is not none
+  var is_sending_back = false
+
+  fn approve() {
+    if await dialog.confirm(
+      say(:confirm_approval),
+      detail: say(:is_permanent),
+      accept: say(:approve),
+    ) {
+      await Server.approvals.approve(@decision.seen)
+      toasts.show(say(:approved), kind: :success)
+    }
+  }
+
+  fn discard() {
+    is_deleted = file.published is none
+    if await dialog.confirm(
+      say(:confirm_discard),
+      accept: say(:yes_discard),
+      is_destructive: true,
+    ) {
+      await Server.stories.discard(@decision.seen)
+      if is_deleted { router.replace("/desk") }
+    }
+  }
+
+  <div class="row">
+    if file.may_approve {
+      <button class="primary" disabled={@is_blocked} on.click={await approve()}>
+        {say(if file.published is none { :publish } else { :correct })}
+      </button>
+      <button on.click={@is_sending_back = true}>{say(:send_back)}</button>
+    }
+    if file.stage is some(:writing | :returned(_)) {
+      <button
+        class.primary={not file.may_approve}
+        disabled={@is_blocked}
+        on.click={await Server.stories.submit(@decision.seen)}
+      >
+        {say(:submit)}
+      </button>
+    }
+    if file.stage is not none {
+      <button class="ghost end" on.click={await discard()}>{say(:discard)}</button>
+    }
+  </div>
+  if @is_sending_back {
+    <dialog.Dialog aria-label={say(:send_back)} on.close={@is_sending_back = false}>
+      <form
+        on.submit={
+          await Server.approvals.send_back(@decision.seen, form)
+          @is_sending_back = false
+        }
+      >
+        <div>
+          <label>{say(:comment)}<textarea name="comment" required autofocus></textarea></label>
+        </div>
+        <footer>
+          <button class="primary">{say(:send)}</button>
+          <button type="button" on.click={@is_sending_back = false}>{say(:cancel)}</button>
+        </footer>
+      </form>
+    </dialog.Dialog>
+  }
+}

@@ -1,0 +1,94 @@
+// One story as the newsroom sees it: how its statements stand, and what's proposed for it.
+import messages
+import widgets/tabs
+import ../../share/sheet { Sheet }
+import ../../share/story_file { StoryFile }
+import ../../share/wording { Finding, Wording }
+import ../../src/stories
+import ./layout { Newsroom }
+import ./proposal_card { ProposalCard }
+import ./statement_views { FindingCard, MarkedStory }
+import ./status_badge { StatusBadge }
+
+table Say                           | text: Literal? {
+  by(name: Text)                    | `By {name}`
+  table(title: Text, revision: Int) | `{title}, revision {revision}`
+  as_reader                         | `See it as readers do`
+  edit_story                        | `Edit`
+  as_published                      | `As published`
+  as_proposed                       | `As proposed`
+  versions                          | `Versions`
+  statements                        | `Tied statements`
+  no_statements                     | `Nothing in this story is tied to its table, so no revision can flag it.`
+}
+
+Say is translated
+
+view ReviewScreen(id: Text) at "/desk/{id}" in Newsroom {
+  live file = await Server.stories.get(id)
+  live status = @file.status()
+  live has_two_versions = @file.published is not none and @status is not :published
+  var wants_proposed = false
+  live shown: (Wording, List<Finding>) = match @file.published {
+    some(published) if not (@wants_proposed and @has_two_versions) =>
+      (published.wording, @file.findings())
+    else => (@file.manuscript.wording, @file.manuscript.wording.findings(@file.sheet, @file.sheet))
+  }
+
+  <Heading file={@file}/>
+  <div class="with-aside">
+    <div class="stack">
+      if @status is not :published { <ProposalCard file={@file}/> }
+      if @has_two_versions {
+        <tabs.Tabs
+          id="versions"
+          aria-label={say(:versions)}
+          items={[false, true]}
+          selected={@wants_proposed}
+          on.select={@wants_proposed = value}
+        >
+          view label(is_proposed) {
+            {say(if is_proposed { :as_proposed } else { :as_published })}
+          }
+        </tabs.Tabs>
+        <tabs.Panel id="versions"><MarkedStory story={@shown.0} findings={@shown.1}/></tabs.Panel>
+      } else {
+        <MarkedStory story={@shown.0} findings={@shown.1}/>
+      }
+    </div>
+    <Findings findings={@shown.1} sheet={@file.sheet}/>
+  </div>
+}
+
+view Heading(file: StoryFile) {
+  <title>{file.headline()}</title>
+  <header>
+    <hgroup>
+      <h1>{file.headline()}</h1>
+      <p>
+        <StatusBadge status={file.status()}/>
+        " {say(:by(file.author))} · "
+        <a href="/tables/{file.table_id}">{say(:table(file.sheet.title, file.revision))}</a>
+      </p>
+    </hgroup>
+    if file.published is not none {
+      <a class="button ghost" href="/stories/{file.id}">{say(:as_reader)}</a>
+    }
+    if file.may_edit {
+      <a class="button" href="/desk/{file.id}/edit">{say(:edit_story)}</a>
+    }
+  </header>
+}
+
+// The flagged statements come first.
+view Findings(findings: List<Finding>, sheet: Sheet) {
+  <aside class="stack">
+    <h2>{say(:statements)}</h2>
+    if findings.is_empty() { <p class="empty">{say(:no_statements)}</p> }
+    <ol class="findings">
+      for at, finding in findings.sorted_by(it => -Int(it.outcome)) key at {
+        <FindingCard finding={finding} sheet={sheet}></FindingCard>
+      }
+    </ol>
+  </aside>
+}

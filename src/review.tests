@@ -1,0 +1,106 @@
+// Scenes on the screen where a story is reviewed and approved.
+import test_tabs { BrowserTab, css, wait }
+import server/scenarios
+import ../share/sheet { rents }
+import ../share/wording { rents_story }
+import ./cast { Cast, with_draft, with_published }
+import ./main { play }
+import ./people { invited }
+
+with scenarios, test_tabs
+
+fn editors_tab(team: Cast) -> BrowserTab { team.elena.open_tab("/desk/{team.story_id}") }
+
+test "a story goes to an editor, comes back, and is published" {
+  play(() => {
+    team = with_draft()
+    ana = team.ana.open_tab("/desk/{team.story_id}")
+    expect ana.texts(css(".proposal button")) == ["Send to an editor", "Discard the draft"]
+    ana.click("Send to an editor")
+    expect ana.is_visible("Waiting for an editor")
+
+    elena = editors_tab(team)
+    elena.click("Send back")
+    elena.type("What needs to change", "Which tenants?")
+    elena.click("Send")
+    wait(2s)
+    expect ana.is_visible("An editor sent this back: “Which tenants?”")
+
+    ana.click("Send to an editor")
+    elena.reload()
+    elena.click("Approve and publish")
+    elena.click("Approve")
+    expect elena.is_visible("Published") and team.file().published?.edition == 1
+  })
+}
+
+test "a colleague gets no buttons" {
+  play(() => {
+    tab = invited("beto", :reporter).0.open_tab("/desk/{with_draft().story_id}")
+    expect tab.count(css(".proposal button")) == 0 and tab.count(css("main a.button")) == 0
+  })
+}
+
+test "an editor sees what a revision did, and approves it once though the reply is lost" {
+  play(() => {
+    team = with_published()
+    team.revise(rents(jalisco: 11_300))
+    tab = editors_tab(team)
+    expect tab.texts(css(".outcome")) == ["Overturned claim", "Changed figure", "Harmless movement"]
+    expect tab.texts(css(".verdict")) == ["First place goes to Jalisco.", "The table gives 13.0."]
+    expect tab.texts(css("mark.is-changed")) == ["10.0"]
+    expect tab.has_text(css("del"), "Yucatán") and tab.has_text(css("ins"), "Jalisco")
+    tab.click("As proposed")
+    expect tab.texts(css("mark")) == ["Rents rose fastest in Jalisco", "13.0", "41"]
+
+    tab.click("Approve the correction")
+    tab.set_network(:lost_reply(1))
+    tab.click("Approve")
+    wait(45s)
+    expect tab.texts(css(".outcome")) == ["Matches", "Matches", "Matches"]
+    expect team.file().published?.edition == 2
+  })
+}
+
+test "Approve is stopped once if the correction changes while the editor is reading" {
+  play(() => {
+    team = with_published()
+    team.revise(rents(jalisco: 11_100))
+    tab = editors_tab(team)
+    tab.click("Approve the correction")
+    team.revise(rents(jalisco: 11_200))
+    wait(2s)
+    tab.click("Approve")
+    expect tab.has_text(css("body"), "has changed since") and team.file().published?.edition == 1
+  })
+}
+
+test "after a tie for highest, a person rewords the claim, and the note is drafted for them" {
+  play(() => {
+    team = with_published()
+    team.revise(rents(yucatan: 8_800))
+    tab = editors_tab(team)
+    expect tab.is_visible("Needs rewording") and tab.is_visible("It’s tied with Jalisco.")
+    expect tab.is_disabled("Approve the correction")
+
+    tab.click("Edit")
+    tab.type("Headline", "Yucatán and Jalisco lead")
+    expect tab.has_text(css(".note"), "Yucatán shares first place with Jalisco.")
+    tab.click("Save the draft")
+    expect tab.is_visible("“Rents rose fastest in Yucatán” would no longer be tied to the table.")
+    tab.click("Approve the correction")
+    tab.click("Approve")
+    tab.click("See it as readers do")
+    expect tab.has_text(css(".note"), "Yucatán shares first place with Jalisco.")
+  })
+}
+
+test "an editor is warned of a note that's older than the numbers" {
+  play(() => {
+    team = with_published()
+    team.write(rents_story(), "The survey covers cities only.")
+    expect editors_tab(team).count(css(".alert")) == 0
+    team.revise(rents(jalisco: 11_001))
+    expect editors_tab(team).has_text(css(".alert"), "revised since this note was written")
+  })
+}
