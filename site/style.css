@@ -123,3 +123,13 @@ fieldset[name=code] { display: contents }
   border-radius: 50%;
   background: var(--primary);
 }
+
+/* The desk */
+.totals dt::first-letter { text-transform: uppercase }
+.totals dd { font: 700 2.2rem/1.2 var(--font-serif); color: var(--muted-foreground) }
+.totals dd.found { color: var(--outcome) }
+.story-cell { display: grid; padding-block: .35rem }
+.story-cell a { font: 700 1.05rem/1.3 var(--font-serif) }
+.tally { display: flex; flex-wrap: wrap; gap: .15rem .8rem; font-size: .8rem; color: var(--muted-foreground) }
+.tally span::before { content: "● "; color: var(--outcome) }
+.tally .flagged { color: var(--outcome); font-weight: 600 }

@@ -58,6 +58,8 @@ pub fn latest_revision(db: State, me: Journalist, table_id: Str) -> Revision {
 
 // ## Stories
 
+pub fn story_ids(db: State, _me: Journalist) -> List<Text> { db.stories.all().keys() }
+
 pub fn story(db: State, me: Journalist, id: Str) -> StoryFile {
   saved = db.stories.get(id) else fail calls.not_found("There's no such story.")
   sheet = latest_revision(db, me, saved.table_id).sheet

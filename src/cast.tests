@@ -28,6 +28,13 @@ pub fn with_published() -> Cast {
   cast
 }
 
+// The same people, with another draft of Ana's on the same table.
+pub fn Cast.another(self, story: Wording) -> Cast {
+  cast = Cast { ..self, story_id: @ana.send(Server.stories.start("New", @table_id, :english)) }
+  cast.write(story)
+  cast
+}
+
 pub fn Cast.file(self) -> StoryFile { @ana.send(Server.stories.get(@story_id)) }
 
 pub fn Cast.edit_to(self, story: Wording, note: Note = "") -> Edit<Manuscript> {

@@ -6,7 +6,7 @@ import ../share/sheet { rents }
 import ../share/story_file { Proposal }
 import ../share/wording { rents_story, Wording }
 import ./account { joined }
-import ./cast { Cast, with_draft, with_published }
+import ./cast { with_draft, with_published }
 import ./main { play }
 import ./stories
 import ./tables
@@ -70,10 +70,7 @@ test "the front page has the newest stories, and goes on to the older ones" {
   play(() => {
     first = with_published()
     for number in 1..=20 {
-      story_id = first.ana.send(Server.stories.start("New", first.table_id, :english))
-      team = Cast { ..first, story_id }
-      team.write(Wording { headline: "Story {number}", body: "Text." })
-      team.approve()
+      first.another(Wording { headline: "Story {number}", body: "Text." }).approve()
     }
 
     page = anonymous().send(Server.reading.front_page())

@@ -4,6 +4,7 @@ import server/http
 import ./account
 import ./account_mail
 import ./approvals
+import ./desk
 import ./people
 import ./reading
 import ./reset
@@ -22,6 +23,7 @@ pub fn config() -> http.Config {
 pub fn add(edit router: backend.Router) {
   account.add_routes(edit router)
   approvals.add_routes(edit router)
+  desk.add_routes(edit router)
   people.add_routes(edit router)
   reading.add_routes(edit router)
   reset.add_routes(edit router)

@@ -4,6 +4,7 @@ import calls { CallError }
 import site
 import ./layout { Narrow }
 import ./account_screen
+import ./desk_screen
 import ./new_story_screen
 import ./people_screen
 import ./reader_screens

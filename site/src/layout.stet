@@ -12,6 +12,7 @@ import ./sign_in { SignInAgain }
 table Say       | text: Literal? {
   stories       | `Stories`
   corrections   | `Corrections`
+  desk          | `Desk`
   tables        | `Tables`
   sign_in       | `Newsroom sign-in`
   sign_in_again | `Sign in again`
@@ -61,6 +62,9 @@ view Header(me: Me?) {
         <Icon name={icons.history}/>{say(:corrections)}
       </a>
       if me?.is_journalist == true {
+        <a href="/desk" aria-current={if @section == "desk" { "page" }}>
+          <Icon name={icons.inbox}/>{say(:desk)}
+        </a>
         <a href="/tables" aria-current={if @section == "tables" { "page" }}>
           <Icon name={icons.sheet}/>{say(:tables)}
         </a>
@@ -72,7 +76,7 @@ view Header(me: Me?) {
           <Avatar name={user.name}/><span class="wide-only">{user.name}</span>
         </a>
       } else {
-        <a class="button small" href="/account">{say(:sign_in)}</a>
+        <a class="button small" href="/desk">{say(:sign_in)}</a>
       }
     </div>
   </header>
