@@ -56,7 +56,24 @@ pub fn latest_revision(db: State, me: Journalist, table_id: Str) -> Revision {
   revision(db, me, table_id, db.revisions.count_under(table_id))
 }
 
+// Why this person can't delete the table, or none if they can.
+pub fn refusal_to_delete(db: State, me: Journalist, table_id: Str) -> calls.CallError? {
+  if revision(db, me, table_id, 1).saved_by != me.id and not me.is_editor {
+    return calls.forbidden("Only whoever added a table, or an editor, can delete it.")
+  }
+
+  if db.stories.count_by(it => it.table_id, table_id) > 0 {
+    return calls.invalid("A story uses this table, so it can’t be deleted.")
+  }
+
+  none
+}
+
 // ## Stories
+
+pub fn story_ids_on(db: State, _me: Journalist, table_id: Str) -> List<Text> {
+  db.stories.all_with_key(it => it.table_id, table_id).keys()
+}
 
 pub fn story_ids(db: State, _me: Journalist) -> List<Text> { db.stories.all().keys() }
 

@@ -1,3 +1,4 @@
+import calls { Seen }
 import server/access_test { Customer }
 import server/scenarios { anonymous }
 import server/two_worlds
@@ -58,6 +59,7 @@ fn set_up_users(name: Str) -> Customer {
   team.approve()
   team.revise(rents(jalisco: 11_100))
   reporter.send(Server.stories.discard(team.seen()))
+  reporter.send(Server.tables.delete(reporter.send(Server.tables.add(rents())), Seen.of(1)))
   Customer {
     people: [reporter],
     staff: [admin, copy editor],

@@ -20,6 +20,12 @@ pub data Revision { sheet: Sheet, saved_by: Text, saved_at: Moment }
 // What never changes about a story. Its words are in its draft and its editions.
 pub data Story { author_id: Text, table_id: Text, language: Language }
 
+pub data StoryIndexes { table_id: store.Index<Text> }
+
+pub StoryIndexes is store.Indexes<Text, Story> {
+  fn add_keys(edit self, _id: Text, story: Story) { @table_id.add(story.table_id) }
+}
+
 // Words that someone has saved, and that readers can't see yet. `note_revision` is the revision
 // that the table was at when the note was last changed.
 pub data Draft { manuscript: Manuscript, stage: Stage = :writing, note_revision: Int = 0 }
@@ -60,7 +66,7 @@ pub type State {
   pub revisions: store.Table<(Text, Int), Private<Revision>> = store.Table(),
 
   // Both are by the story's id.
-  pub stories: store.Table<Text, Story> = store.Table(),
+  pub stories: store.Table<Text, Story, store.InMemory, StoryIndexes> = store.Table(),
   pub drafts: store.Table<Text, Private<Draft>> = store.Table(),
 
   // By the story's id and the edition's number, which counts from 1.
@@ -100,11 +106,15 @@ pub State is saved_state.Stored {
     by_newsroom = revisions.all_changes(before.revisions, (_, _, _) => is_journalist)
     tx.guard_rule("only the newsroom can change a table", by_newsroom)
 
-    are_appended = revisions.all_changes(before.revisions, (key, old_row, _) => {
+    are_appended = revisions.all_changes(before.revisions, (key, old_row, new_row) => {
+      if new_row is none {
+        return before.stories.count_by(it => it.table_id, key.0) == 0
+      }
+
       old_row is none and key.1 == before.revisions.count_under(key.0) + 1
     })
 
-    tx.guard_rule("a table's past numbers are never rewritten", are_appended)
+    tx.guard_rule("past numbers are never rewritten, or deleted from under a story", are_appended)
 
     own_stories = stories.all_changes(before.stories, (id, old_story, new_story) => {
       story = new_story else return editions.count_under(id) == 0

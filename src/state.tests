@@ -59,7 +59,8 @@ test "only the newsroom can change a table" {
   expect not is_allowed("rita", :reader, db => db.revisions.put(("rents", 2), revision_of(rents())))
 }
 
-test "a table's past numbers are never rewritten" {
+test "past numbers are never rewritten, or deleted from under a story" {
+  expect not is_allowed("elena", :admin, db => db.revisions.remove(("rents", 1)))
   revised = revision_of(rents(jalisco: 1))
   expect not is_allowed("elena", :admin, db => db.revisions.put(("rents", each(0, 1, 3)), revised))
 }

@@ -1,9 +1,10 @@
 // The newsroom's tables.
-import calls
+import calls { Seen }
 import fields
 import server/backend { Now, Tx, User }
 import server/private_rows { Private }
 import ../share/sheet { Sheet }
+import ../share/story_file { Published }
 import ./access { Journalist }
 import ./account { name_of }
 import ./state { newsroom, Revision, State }
@@ -38,7 +39,13 @@ export query list(user: User, db: State) -> List<ListedTable> {
 pub data Saving { key number: Int, by: Text, at: Moment }
 
 // One revision, with the one before it. `history` has them all, newest first.
-pub data TableView { number: Int, sheet: Sheet, previous: Sheet?, history: List<Saving> }
+pub data TableView {
+  number: Int,
+  sheet: Sheet,
+  previous: Sheet?,
+  history: List<Saving>,
+  may_delete: Bool,
+}
 
 // With no `revision`, this gives the latest.
 export query get(user: User, db: State, id: Text, revision: Int? = none) -> TableView {
@@ -49,11 +56,22 @@ export query get(user: User, db: State, id: Text, revision: Int? = none) -> Tabl
     number,
     sheet: access.revision(db, me, id, number).sheet,
     previous: if number > 1 { access.revision(db, me, id, number - 1).sheet } else { none },
+    may_delete: access.refusal_to_delete(db, me, id) is none,
     history: List.filled_by(latest, back => {
       saved = access.revision(db, me, id, latest - back)
       Saving { number: latest - back, by: name_of(db, saved.saved_by), at: saved.saved_at }
     }),
   }
+}
+
+pub data TiedStory { key id: Text, headline: Text, published: Published? }
+
+export query tied_stories(user: User, db: State, id: Text) -> List<TiedStory> {
+  me = access.journalist(user)
+  access.story_ids_on(db, me, id).reversed().map(story_id => {
+    file = access.story(db, me, story_id)
+    TiedStory { id: story_id, headline: file.headline(), published: file.published }
+  })
 }
 
 export mutation add(user: User, edit db: State, edit tx: Tx, sheet: Sheet) -> Text {
@@ -81,6 +99,13 @@ export mutation revise(
   }
 
   add_revision(edit db, me, id, sheet, now)
+}
+
+export mutation delete(user: User, edit db: State, id: Text, seen_revision: Seen<Int>) {
+  if access.refusal_to_delete(db, access.journalist(user), id) is some(refusal) { fail refusal }
+  latest = db.revisions.count_under(id)
+  seen_revision.check_unchanged(latest)
+  for number in 1..=latest { db.revisions.remove((id, number)) }
 }
 
 pub fn add_revision(edit db: State, me: Journalist, id: Str, sheet: Sheet, now: Moment) {

@@ -3,6 +3,7 @@ import test_tabs { BrowserTab, css, in_row, role, wait }
 import server/scenarios { anonymous }
 import ../share/sheet { Number, rents, rents_of }
 import ./account { joined }
+import ./cast { with_draft, with_published }
 import ./main { play }
 import ./people { invited }
 
@@ -65,7 +66,7 @@ test "of three people who revise a table at once, just one is saved" {
 // ## Through the editor
 
 // Types in the grid's cell that shows `shown`.
-pub fn retype(tab: BrowserTab, shown: Str, typed: Str) {
+fn retype(tab: BrowserTab, shown: Str, typed: Str) {
   tab.double_click(css("td", text: shown))
   tab.type(css("td input:not([type=checkbox])"), typed)
   tab.press("enter")
@@ -121,5 +122,34 @@ test "a grid that's out of date saves nothing until the person chooses" with tes
     retype(tab, "11,000", "11001")
     tab.click("Save the table")
     expect ana.send(Server.tables.get(id)).sheet == rents(11_001, 9_001)
+  })
+}
+
+test "a reporter sees what new numbers would do to a story, before saving them" with test_tabs {
+  play(() => {
+    team = with_published()
+    tab = team.ana.open_tab("/tables/{team.table_id}/revise")
+    expect tab.texts(css(".tally span")) == ["3 unchanged"]
+    retype(tab, "11,000", "11,100")
+    expect tab.texts(css(".tally span")) == ["1 changed figure", "2 harmless movements"]
+    expect team.file().revision == 1
+
+    tab.click("Save the table")
+    expect tab.is_visible("Revision 2") and tab.is_visible("1 changed figure")
+  })
+}
+
+test "whoever added a table can delete it, unless a story uses it" with test_tabs {
+  play(() => {
+    (team, beto) = (with_draft(), invited("beto", :reporter).0)
+    spare = team.ana.send(Server.tables.add(rents()))
+    expect beto.send(Server.tables.delete(spare, Seen.of(1))) fails e and e.kind is :forbidden
+    expect team.elena.send(Server.tables.delete(team.table_id, Seen.of(1))) fails e
+      and e.message.starts_with("A story uses")
+
+    tab = team.ana.open_tab("/tables/{spare}")
+    tab.click("Delete the table")
+    tab.click("Delete")
+    expect tab.address() == "/tables" and tab.count(css("tbody a")) == 1
   })
 }

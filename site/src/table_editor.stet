@@ -3,9 +3,10 @@ import calls
 import messages
 import router
 import ../../share/sheet { Sheet, Title }
-import ../../src/tables
+import ../../src/tables { TiedStory }
 import ./layout { Field, Newsroom }
 import ./sheet_grid { CellGrid, ColumnFields }
+import ./tied_stories { TiedStories }
 import ./typed_sheet { TypedSheet }
 
 table Say               | text: Literal? {
@@ -18,6 +19,8 @@ table Say               | text: Literal? {
   leave                 | `Leave without saving this table?`
   overtaken(name: Text) | `{name} has saved a newer revision since you began.`
   see_theirs            | `See what changed`
+  effects               | `If you save these numbers`
+  unreadable            | `This will show once every name and number can be read.`
   take_theirs           | `Start again from theirs`
   keep_mine             | `Keep my numbers`
 }
@@ -46,6 +49,7 @@ view NewTable() at "/tables/new" in Newsroom {
 
 view ReviseTable(id: Text) at "/tables/{id}/revise" in Newsroom {
   live latest = await Server.tables.get(id)
+  live stories = await Server.tables.tied_stories(id)
   var base = @latest
   var typed = typed_sheet.from_saved(@latest.sheet)
   var is_saved = false
@@ -79,6 +83,7 @@ view ReviseTable(id: Text) at "/tables/{id}/revise" in Newsroom {
     typed={edit @typed}
     is_unsaved={not @is_saved and @typed != typed_sheet.from_saved(@base.sheet)}
     on.save={await save(value)}
+    stories={@stories}
   />
 }
 
@@ -87,6 +92,7 @@ view SheetForm(
   saved: Sheet?,
   edit typed: TypedSheet,
   is_unsaved: Bool,
+  stories: List<TiedStory> = [],
   on.save: Sheet,
 ) {
   task ask_before_leaving {
@@ -105,20 +111,38 @@ view SheetForm(
 
   <title>{heading}</title>
   <header><h1>{heading}</h1><button class="primary" form="sheet">{say(:save)}</button></header>
-  <div class="stack">
-    <form id="sheet" on.submit={await save(form)}>
-      <div class="columns">
-        <Field label={say(:title)} name="title" value={saved?.title else ""} required/>
-        <Field
-          label={say(:source)}
-          name="source"
-          value={saved?.source else ""}
-          placeholder={say(:source_example)}
-          required
-        />
-      </div>
-      <ColumnFields typed={edit @typed}/>
-    </form>
-    <CellGrid typed={edit @typed}/>
+  <div class.with-aside={not stories.is_empty()}>
+    <div class="stack">
+      <form id="sheet" on.submit={await save(form)}>
+        <div class="columns">
+          <Field label={say(:title)} name="title" value={saved?.title else ""} required/>
+          <Field
+            label={say(:source)}
+            name="source"
+            value={saved?.source else ""}
+            placeholder={say(:source_example)}
+            required
+          />
+        </div>
+        <ColumnFields typed={edit @typed}/>
+      </form>
+      <CellGrid typed={edit @typed}/>
+    </div>
+    if saved is some(sheet) and not stories.is_empty() {
+      <Effects stories={stories} typed={@typed} saved={sheet}/>
+    }
   </div>
+}
+
+view Effects(stories: List<TiedStory>, typed: TypedSheet, saved: Sheet) {
+  live revised: Sheet? = some(typed.read(saved.title, saved.source)) catch _ { none }
+
+  <aside class="stack">
+    <h2>{say(:effects)}</h2>
+    if @revised is some(sheet) {
+      <TiedStories stories={stories} sheet={sheet}/>
+    } else {
+      <p class="muted">{say(:unreadable)}</p>
+    }
+  </aside>
 }

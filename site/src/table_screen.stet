@@ -1,15 +1,23 @@
 // One revision of a table, with what it changed.
+import calls
 import locale
 import messages
+import router
 import extra/data_table
+import widgets/dialog
 import ../../share/numbers { cell_text }
 import ../../share/sheet { Number, Sheet }
-import ../../src/tables { Saving, TableView }
+import ../../src/tables { Saving }
 import ./grid_rows { grid_row, letters }
 import ./layout { Newsroom }
+import ./tied_stories { TiedStories }
 
 table Say               | text: Literal? {
   revise                | `Revise the numbers`
+  stories               | `Stories tied to it`
+  delete                | `Delete the table`
+  confirm_delete        | `Delete this table and all its revisions?`
+  yes_delete            | `Delete`
   history               | `Revisions`
   revision(number: Int) | `Revision {number}`
   is_old(number: Int)   | `This is revision {number}, which has since been replaced.`
@@ -22,10 +30,12 @@ Say is translated
 
 view TableScreen(id: Text, revision: Int? = none) at "/tables/{id}" in Newsroom {
   live shown = await Server.tables.get(id, revision)
+  live stories = await Server.tables.tied_stories(id)
 
   <title>{@shown.sheet.title}</title>
   <header>
     <hgroup><h1>{@shown.sheet.title}</h1><p>{@shown.sheet.source}</p></hgroup>
+    if @shown.may_delete { <DeleteButton id={id} latest={@shown.history.size}/> }
     <a class="button primary" href="/tables/{id}/revise">{say(:revise)}</a>
   </header>
   if @shown.number < @shown.history.size {
@@ -40,10 +50,27 @@ view TableScreen(id: Text, revision: Int? = none) at "/tables/{id}" in Newsroom 
       />
     </div>
     <aside class="stack">
+      if not @stories.is_empty() and @shown.number == @shown.history.size {
+        <h2>{say(:stories)}</h2>
+        <TiedStories stories={@stories} sheet={@shown.sheet}/>
+      }
       <h2>{say(:history)}</h2>
       <History id={id} history={@shown.history} current={@shown.number}/>
     </aside>
   </div>
+}
+
+view DeleteButton(id: Text, latest: Int) {
+  live decision = calls.deciding_on(latest)
+
+  fn delete() {
+    if await dialog.confirm(say(:confirm_delete), accept: say(:yes_delete), is_destructive: true) {
+      await Server.tables.delete(id, @decision.seen)
+      router.replace("/tables")
+    }
+  }
+
+  <button class="ghost" on.click={await delete()}>{say(:delete)}</button>
 }
 
 view Numbers(sheet: Sheet, previous: Sheet) {
