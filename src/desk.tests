@@ -3,7 +3,7 @@ import server/scenarios
 import ../share/sheet { rents }
 import ../share/ties { all_rents }
 import ../share/wording { rents_story, Wording }
-import ./account { joined }
+import ./account { joined, signed_in }
 import ./cast { with_published }
 import ./main { play }
 
@@ -46,5 +46,16 @@ test "a reader who opens the desk is told how to get in" {
     expect joined("rita")
       .open_tab("/desk")
       .has_text(css("main"), "Ask an admin to make you a reporter.")
+  })
+}
+
+test "an empty desk offers an example, which can be discarded again" {
+  play(() => {
+    tab = signed_in("admin").open_tab("/desk")
+    tab.click("Try it with an example")
+    expect tab.count(css(".finding.is-unchanged")) == 6
+    tab.click("Discard the draft")
+    tab.click("Discard")
+    expect tab.address() == "/desk" and tab.is_visible("Try it with an example")
   })
 }

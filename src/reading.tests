@@ -100,6 +100,8 @@ test "no reader can tell that a table has been revised, or a correction written"
       note: "",
     })
 
+    expect rita.send(Server.tables.delete(team.table_id, Seen.of(1))) fails e
+      and e.kind is :forbidden
     expect rita.send(Server.stories.submit(guess)) fails e and e.kind is :forbidden
     expect rita.send(Server.stories.discard(guess)) fails e and e.kind is :forbidden
     expect rita.send(Server.tables.revise(team.table_id, 1, rents())) fails e

@@ -5,6 +5,7 @@ import ./account
 import ./account_mail
 import ./approvals
 import ./desk
+import ./example
 import ./people
 import ./reading
 import ./reset
@@ -24,6 +25,7 @@ pub fn add(edit router: backend.Router) {
   account.add_routes(edit router)
   approvals.add_routes(edit router)
   desk.add_routes(edit router)
+  example.add_routes(edit router)
   people.add_routes(edit router)
   reading.add_routes(edit router)
   reset.add_routes(edit router)

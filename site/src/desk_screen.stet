@@ -1,9 +1,11 @@
 // The newsroom's first screen, which shows what revised numbers have done to every story.
 import messages
+import router
 import extra/data_table { DataTable, FilterOption }
 import ../../share/story_file { Status }
 import ../../share/wording { Outcome }
 import ../../src/desk { DeskRow }
+import ../../src/example
 import ./layout { Newsroom }
 import ./outcome_views { Tally, Totals }
 import ./status_badge { status_text, StatusBadge }
@@ -16,6 +18,7 @@ table Say    | text: Literal? {
   author     | `Author`
   status     | `Status`
   check      | `Since it was approved`
+  example    | `Try it with an example`
   no_stories | `There are no stories yet. Add a table, write a story from it, and tie its figures to the numbers.`
 }
 
@@ -30,7 +33,17 @@ view DeskScreen() at "/desk" in Newsroom {
     <a class="button primary" href="/desk/new">{say(:new_story)}</a>
   </header>
   if @rows.is_empty() {
-    <div class="empty"><p>{say(:no_stories)}</p></div>
+    <div class="empty">
+      <p>{say(:no_stories)}</p>
+      <button
+        on.click={
+          id = await Server.example.load()
+          router.push("/desk/{id}")
+        }
+      >
+        {say(:example)}
+      </button>
+    </div>
   } else {
     <Totals outcomes={@rows.flat_map(row => row.outcomes)}/>
     <Stories rows={@rows}/>
