@@ -8,8 +8,8 @@ pub table Language | code: Literal | conjunction: Str {
   english          | "en"          | "and"
 }
 
-// There's a line for each sentence of the `published` story that the numbers have made false. It
-// leaves out words that the `draft` keeps and has tied again, as after a row is renamed.
+// There's a paragraph for each sentence of the `published` story that the numbers have made false.
+// It leaves out words that the `draft` keeps and has tied again, as after a row is renamed.
 pub fn drafted(published: Wording, draft: Wording, numbers: Sheet, language: Language) -> Text {
   kept = draft.statements().filter(statement => statement.check(numbers) is :holds)
   var faults = Map<Text, List<Text>>()
@@ -30,7 +30,7 @@ pub fn drafted(published: Wording, draft: Wording, numbers: Sheet, language: Lan
         clauses.join("; "),
       )
     )
-    .join("\n")
+    .join("\n\n")
 }
 
 type Fault =

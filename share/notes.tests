@@ -1,3 +1,4 @@
+import ./marks
 import ./measures { rise }
 import ./rounding { Rounding }
 import ./sheet { rents }
@@ -11,7 +12,7 @@ fn note_for(numbers: Sheet, language: Language = :english) -> Text {
 test "harmless movement needs no note" { expect note_for(rents(yucatan: 9_010)) == "" }
 
 test "each false sentence is quoted, with what's true now" {
-  expect note_for(rents(jalisco: 11_300)).lines() == [
+  expect marks.paragraphs(note_for(rents(jalisco: 11_300))) == [
     "An earlier version said: “Rents rose fastest in Yucatán”. In the revised data, first place goes to Jalisco, not Yucatán.",
     "An earlier version said: “In Jalisco they rose 10.0%”. In the revised data, the figure is 13.0, not 10.0.",
   ]

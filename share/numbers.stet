@@ -46,14 +46,16 @@ pub fn written(units: i128, places: Size) -> Text {
   text
 }
 
-// Writes a number in full, with no more decimals than it needs. A missing one is blank.
-pub fn cell_text(cell: Number?) -> Text {
-  number = cell else return ""
-  var units = number.units, places: Size = 4
-  while places > 0 and units % 10 == 0 {
-    units /= 10
+// Writes a count of ten-thousandths with no more decimals than it needs.
+pub fn in_full(units: i128) -> Text {
+  var digits = units, places: Size = 4
+  while places > 0 and digits % 10 == 0 {
+    digits /= 10
     places -= 1
   }
 
-  written(units, places)
+  written(digits, places)
 }
+
+// A missing number is blank.
+pub fn cell_text(cell: Number?) -> Text { in_full(cell?.units else return "") }

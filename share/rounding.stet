@@ -21,6 +21,12 @@ pub fn Rounding.print(self, measure: Measure, exact: Ratio) -> Text {
   numbers.written(if @is_fall { -rounded } else { rounded }, @places)
 }
 
+// For the newsroom, which gets a number in full, and a percent change to two decimals.
+pub fn in_detail(measure: Measure, exact: Ratio) -> Text {
+  if measure.since is not none { return "{Rounding { places: 2 }.print(measure, exact)}%" }
+  numbers.in_full(exact.top)
+}
+
 // The whole number that's nearest to top / bottom. A half goes away from zero.
 fn nearest(top: i128, bottom: i128) -> i128 {
   require bottom > 0

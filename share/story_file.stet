@@ -6,7 +6,7 @@ import ./sheet { Sheet }
 import ./wording { Finding, Wording }
 
 // What readers see now, with the revision of the table that it was approved against.
-pub data Published { edition: Int, wording: Wording, revision: Int, sheet: Sheet }
+pub data Published { edition: Int, wording: Wording, approver: Text, sheet: Sheet }
 
 pub data StoryFile {
   id: Text,

@@ -17,14 +17,17 @@ pub type Verdict =
   | incalculable(gap: Gap)
   | untied  // The words are marked with a number that no tie has.
 
-// The figure as the story should print it, or none if this is a claim of being highest.
-pub fn Tie.figure(self, numbers: Sheet) -> Text? {
+// This is none for a claim of being highest, which has no figure.
+fn Tie.exact(self, numbers: Sheet) -> Ratio? {
   match @kind {
-    :value(row) => @rounding.print(@measure, @measure.value(numbers, row))
-    :total => @rounding.print(@measure, @measure.total(numbers))
+    :value(row) => @measure.value(numbers, row)
+    :total => @measure.total(numbers)
     :highest(_) => none
   }
 }
+
+// The figure as the story should print it.
+pub fn Tie.figure(self, numbers: Sheet) -> Text? { @rounding.print(@measure, try @exact(numbers)) }
 
 // It's the printed `words` of a figure that are checked, so no other copy of it can drift from
 // them.
@@ -54,6 +57,12 @@ fn is_above_the_rest(values: [Ratio], claimed: Size) -> Bool {
   }
 
   true
+}
+
+// The number behind a figure, before the story rounds it.
+pub fn Tie.in_detail(self, numbers: Sheet) -> Text? {
+  exact = try (@exact(numbers) catch _ { none })
+  rounding.in_detail(@measure, exact)
 }
 
 // Whether the exact numbers behind a tie differ between two revisions, even if no reader could

@@ -30,10 +30,14 @@ fieldset[name=code] { display: contents }
 .missing { color: var(--muted-foreground); font-style: italic }
 .headings { display: flex; flex-flow: row wrap; gap: .5rem }
 .headings > :is(input, .input) { width: 10.5rem }
+.sheet-grid { border: 1px solid var(--border); border-radius: var(--radius) }
+.sheet-grid :is(td, th) { padding-inline: .75rem; border-inline-end: 1px solid var(--border) }
+.sheet-grid tbody tr { --row-background: var(--card) }
 .pasted { height: 14rem; font-family: monospace; white-space: pre; field-sizing: fixed }
 
 /* Stories */
 .story { font: 1.15rem/1.65 var(--font-serif); overflow-wrap: anywhere; display: grid; gap: 1rem }
+.story > * { margin: 0 }
 .story.card { padding: clamp(1rem, 3vw, 2rem) }
 .story h2 { font-size: 1.7rem; line-height: 1.3 }
 .writing { font: 1.1rem/1.6 var(--font-serif) }
@@ -55,12 +59,16 @@ fieldset[name=code] { display: contents }
   border-bottom: 2px solid var(--outcome);
 }
 
-.tied::after {
+/* The number is in a circle, so that it isn't read as a digit or an exponent. */
+.tied::before {
   content: attr(data-tie);
-  padding-inline: .15em;
+  margin-inline-end: .15rem;
+  padding: 0 .25rem;
+  border-radius: 1rem;
+  background: var(--outcome);
+  color: var(--card);
   font: 700 .7rem/1 var(--font-sans);
-  vertical-align: super;
-  color: var(--outcome);
+  vertical-align: .3rem;
 }
 
 .findings { display: grid; gap: .6rem; margin: 0; padding: 0; list-style: none }
@@ -95,6 +103,7 @@ fieldset[name=code] { display: contents }
 .ranking .claimed .bar { background: var(--outcome, var(--primary)) }
 
 .proposal { border-top: 3px solid var(--primary) }
+.proposal .alert { max-width: none }
 .choices { --column-width: 9rem; --gap: .75rem }
 .reading { display: grid; gap: .2rem; padding: .75rem 1rem; border-radius: var(--radius); background: var(--muted) }
 .reading strong { font: 700 1.6rem var(--font-serif) }

@@ -102,7 +102,12 @@ fn latest_edition(db: State, me: Journalist, id: Str, table_id: Str) -> Publishe
   number = db.editions.count_under(id)
   edition = try db.editions.get((id, number))
   sheet = revision(db, me, table_id, edition.revision).sheet
-  Published { edition: number, wording: edition.wording, revision: edition.revision, sheet }
+  Published {
+    edition: number,
+    wording: edition.wording,
+    approver: name_of(db, edition.approved_by),
+    sheet,
+  }
 }
 
 // This is worked out each time, and never saved, so it can't fall behind the table.

@@ -48,6 +48,9 @@ test "an editor sees what a revision did, and approves it once though the reply 
     tab = editors_tab(team)
     expect tab.texts(css(".outcome")) == ["Overturned claim", "Changed figure", "Harmless movement"]
     expect tab.texts(css(".verdict")) == ["First place goes to Jalisco.", "The table gives 13.0."]
+    expect tab.texts(css(".movement")) == ["10.00% → 13.00%", "41,000 → 41,300"]
+    expect tab.has_text(css(".alert"), "would be tied to: Jalisco is highest")
+    expect tab.has_text(css("hgroup"), "Last approved by elena")
     expect tab.texts(css("mark.is-changed")) == ["10.0"]
     expect tab.has_text(css("del"), "Yucatán") and tab.has_text(css("ins"), "Jalisco")
     tab.click("As proposed")

@@ -8,32 +8,33 @@ import ../../share/story_file { Proposal, Published, StoryFile }
 import ../../src/approvals
 import ../../src/stories
 import ./article_diff { ArticleDiff }
+import ./statement_views { tie_text }
 
-table Say                  | text: Literal? {
-  unpublished              | `Not published yet`
-  drafted                  | `Correction drafted from the revised numbers`
-  proposed                 | `Proposed correction`
-  until_approved           | `Nothing changes for readers until an editor approves it.`
-  sent_back(comment: Text) | `An editor sent this back: “{comment}”`
-  note                     | `Note to readers`
-  old_note                 | `The table has been revised since this note was written, so check what it says.`
-  drafted_note             | `To compare, the note drafted from the latest numbers`
-  untied(words: Text)      | `“{words}” would no longer be tied to the table.`
-  retied(words: Text)      | `“{words}” would be tied to something else. Check that the rest of the story still fits.`
-  publish                  | `Approve and publish`
-  correct                  | `Approve the correction`
-  confirm_approval         | `Show this to readers now?`
-  is_permanent             | `It can be corrected later, but stays in the story’s history.`
-  approve                  | `Approve`
-  approved                 | `Approved. Readers see it now.`
-  submit                   | `Send to an editor`
-  send_back                | `Send back`
-  comment                  | `What needs to change`
-  send                     | `Send`
-  cancel                   | `Cancel`
-  discard                  | `Discard the draft`
-  confirm_discard          | `Discard this draft for good?`
-  yes_discard              | `Discard`
+table Say                        | text: Literal? {
+  unpublished                    | `Not published yet`
+  drafted                        | `Correction drafted from the revised numbers`
+  proposed                       | `Proposed correction`
+  until_approved                 | `Nothing changes for readers until an editor approves it.`
+  sent_back(comment: Text)       | `An editor sent this back: “{comment}”`
+  note                           | `Note to readers`
+  old_note                       | `The table has been revised since this note was written, so check what it says.`
+  drafted_note                   | `To compare, the note drafted from the latest numbers`
+  untied(words: Text)            | `“{words}” would no longer be tied to the table.`
+  retied(words: Text, tie: Text) | `“{words}” would be tied to: {tie}. Check that the rest of the story still fits.`
+  publish                        | `Approve and publish`
+  correct                        | `Approve the correction`
+  confirm_approval               | `Show this to readers now?`
+  is_permanent                   | `It can be corrected later, but stays in the story’s history.`
+  approve                        | `Approve`
+  approved                       | `Approved. Readers see it now.`
+  submit                         | `Send to an editor`
+  send_back                      | `Send back`
+  comment                        | `What needs to change`
+  send                           | `Send`
+  cancel                         | `Cancel`
+  discard                        | `Discard the draft`
+  confirm_discard                | `Discard this draft for good?`
+  yes_discard                    | `Discard`
 }
 
 Say is translated
@@ -79,7 +80,13 @@ view Changes(file: StoryFile, published: Published) {
     tie = @draft.tie(statement.number)
     if tie != statement.tie {
       <p class="alert warning">
-        {say(if tie is none { :untied(statement.words) } else { :retied(statement.words) })}
+        {say(
+          if tie is some(new) {
+            :retied(statement.words, tie_text(new))
+          } else {
+            :untied(statement.words)
+          }
+        )}
       </p>
     }
   }

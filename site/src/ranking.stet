@@ -1,6 +1,6 @@
 // Bars for the rows that lead in a measure, so that a person can see how close a claim is.
 import ../../share/measures { Measure, Ratio }
-import ../../share/rounding { Rounding }
+import ../../share/rounding { in_detail }
 import ../../share/sheet { Sheet }
 
 const leaders_shown = 3
@@ -20,7 +20,7 @@ fn bars(measure: Measure, claimed: Str, numbers: Sheet) -> List<Bar> {
   most = as_float(values[order[0]])
   order.map(at => Bar {
     name: numbers.rows[at].name,
-    figure: label(measure, values[at]),
+    figure: in_detail(measure, values[at]),
     percent: if most > 0.0 {
       (100.0 * as_float(values[at]) / most).round().to_int_clamped(0, 100)
     } else {
@@ -31,17 +31,6 @@ fn bars(measure: Measure, claimed: Str, numbers: Sheet) -> List<Bar> {
 }
 
 fn as_float(exact: Ratio) -> F64 { F64(exact.top) / F64(exact.bottom) }
-
-fn label(measure: Measure, exact: Ratio) -> Text {
-  if measure.since is not none { return "{Rounding { places: 2 }.print(measure, exact)}%" }
-
-  var text = Rounding { places: 4 }.print(measure, exact)
-  while text.has('.') and (text.ends_with("0") or text.ends_with(".")) {
-    text.truncate(text.size - 1)
-  }
-
-  text
-}
 
 pub view Ranking(measure: Measure, claimed: Text, sheet: Sheet) {
   <ol class="ranking">

@@ -13,6 +13,7 @@ import ./status_badge { StatusBadge }
 table Say                           | text: Literal? {
   by(name: Text)                    | `By {name}`
   table(title: Text, revision: Int) | `{title}, revision {revision}`
+  approved_by(name: Text)           | `Last approved by {name}`
   as_reader                         | `See it as readers do`
   edit_story                        | `Edit`
   as_published                      | `As published`
@@ -56,7 +57,11 @@ view ReviewScreen(id: Text) at "/desk/{id}" in Newsroom {
         <MarkedStory story={@shown.0} findings={@shown.1}/>
       }
     </div>
-    <Findings findings={@shown.1} sheet={@file.sheet}/>
+    <Findings
+      findings={@shown.1}
+      earlier={@file.published?.sheet else @file.sheet}
+      sheet={@file.sheet}
+    />
   </div>
 }
 
@@ -69,6 +74,7 @@ view Heading(file: StoryFile) {
         <StatusBadge status={file.status()}/>
         " {say(:by(file.author))} · "
         <a href="/tables/{file.table_id}">{say(:table(file.sheet.title, file.revision))}</a>
+        if file.published is some(published) { " · {say(:approved_by(published.approver))}" }
       </p>
     </hgroup>
     if file.published is not none {
@@ -81,14 +87,24 @@ view Heading(file: StoryFile) {
 }
 
 // The flagged statements come first.
-view Findings(findings: List<Finding>, sheet: Sheet) {
+view Findings(findings: List<Finding>, earlier: Sheet, sheet: Sheet) {
   <aside class="stack">
     <h2>{say(:statements)}</h2>
     if findings.is_empty() { <p class="empty">{say(:no_statements)}</p> }
     <ol class="findings">
       for at, finding in findings.sorted_by(it => -Int(it.outcome)) key at {
-        <FindingCard finding={finding} sheet={sheet}></FindingCard>
+        <FindingCard finding={finding} sheet={sheet}>
+          if finding.outcome is :harmless | :changed and finding.statement.tie is some(tie) {
+            <Movement was={tie.in_detail(earlier)} now={tie.in_detail(sheet)}/>
+          }
+        </FindingCard>
       }
     </ol>
   </aside>
+}
+
+view Movement(was: Text?, now: Text?) {
+  if was is some(before) and now is some(after) and before != after {
+    <small class="movement">"{before} → {after}"</small>
+  }
 }

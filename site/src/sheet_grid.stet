@@ -112,7 +112,13 @@ pub view CellGrid(edit typed: TypedSheet) {
     </button>
   </div>
   <small class="muted">{say(:hint)}</small>
-  <grid.Grid table={@list} cursor={@cursor} label={say(:numbers)} style.max-height="65vh">
+  <grid.Grid
+    class="sheet-grid"
+    table={@list}
+    cursor={@cursor}
+    label={say(:numbers)}
+    style.max-height="65vh"
+  >
     view cell(row, field) {
       if letters.find(field) is some(at) {
         <TypedCell typed={row.cells()[at]}/>

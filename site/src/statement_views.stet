@@ -49,7 +49,7 @@ pub view MarkedStory(story: Wording, findings: List<Finding>, ...article) {
 
 view MarkedText(text: Text, findings: List<Finding>) {
   for at, piece in marks.pieces(text) key at {
-    found = findings.first_where(
+    found = copy findings.first_where(
       it => piece.tie == it.statement.number and piece.words == it.statement.words
     )
     if found is some(finding) {
@@ -94,7 +94,7 @@ table outcome_label(outcome: Outcome) -> Say {
   :unchecked  => :unchecked
 }
 
-fn tie_text(tie: Tie) -> Text {
+pub fn tie_text(tie: Tie) -> Text {
   Measure { column, since } = tie.measure
   measure: Text = if since is some(start) { say(:growth(start, column)) } else { column }
   what = match tie.kind {

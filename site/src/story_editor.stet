@@ -8,6 +8,7 @@ import router
 import ../../share/corrections
 import ../../share/manuscript { Note }
 import ../../share/sheet { Sheet }
+import ../../share/story_file { Obstacle }
 import ../../share/wording { Body, Finding, Headline, Statement, Wording }
 import ../../src/stories
 import ./layout { Newsroom }
@@ -105,6 +106,9 @@ view StoryEditor(id: Text) at "/desk/{id}/edit" in Newsroom {
       </div>
       if @file.published is not none {
         <NoteField note={edit @draft.note} drafted={@file.drafted_note(@story)}/>
+      }
+      if @story.has_broken_mark() {
+        <p class="alert danger">{messages.translate(Obstacle.broken_mark.message)}</p>
       }
       <drafts.Autosave name="story"/>
       <footer>

@@ -113,6 +113,7 @@ view SheetForm(
   <header><h1>{heading}</h1><button class="primary" form="sheet">{say(:save)}</button></header>
   <div class.with-aside={not stories.is_empty()}>
     <div class="stack">
+      // allow(unchecked-edit): a save names the revision that it began from, and is refused if that's old.
       <form id="sheet" on.submit={await save(form)}>
         <div class="columns">
           <Field label={say(:title)} name="title" value={saved?.title else ""} required/>

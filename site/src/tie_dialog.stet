@@ -89,6 +89,8 @@ view TieDialog(
 ) {
   var choices = first_choices
   live chosen = @choices.tie(number)
+  live can_tie =
+    @chosen is some(tie) and (tie.kind is :highest(_) or tying.figure_for(tie, sheet) is not none)
 
   <dialog.Dialog aria-label={say(:title)} on.close={on.close()}>
     <form on.submit={if @chosen is some(tie) { await on.tie(tie) }}>
@@ -111,7 +113,7 @@ view TieDialog(
       if @choices.sort is not :highest { <RoundingFields choices={edit @choices}/> }
       if @chosen is some(tie) { <Reading tie={tie} sheet={sheet}/> }
       <footer>
-        <button class="primary" disabled={@chosen is none}>{say(:tie)}</button>
+        <button class="primary" disabled={not @can_tie}>{say(:tie)}</button>
         <button type="button" on.click={on.close()}>{say(:cancel)}</button>
       </footer>
     </form>
