@@ -21,7 +21,7 @@ pub fn corrected(story: Wording, numbers: Sheet) -> Wording {
 }
 
 fn with_new_figure(story: Wording, tie: Tie, numbers: Sheet) -> Wording? {
-  figure = try (tie.figure(numbers) catch _ { none })
+  figure = try tie.figure_if_any(numbers)
 
   // If the sign has turned, then so must a word such as "rose".
   reworded(story, tie, words => if words.starts_with("-") == figure.starts_with("-") {

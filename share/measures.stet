@@ -1,5 +1,6 @@
 // What a story can measure in a table, worked out exactly. Nothing here guesses at a missing
 // number.
+import ./meaning { lacks_number, measured }
 import ./sheet { Name, Number, Row, Sheet }
 
 // The numbers in `column`, or else their percent change from those in the column `since`.
@@ -59,9 +60,21 @@ fn Measure.of_rows(self, numbers: Sheet, rows: [Row]) -> Ratio {
   Ratio { top: end - start, bottom: start }
 }
 
-pub fn Measure.total(self, numbers: Sheet) -> Ratio { @of_rows(numbers, numbers.rows) }
+pub fn Measure.total(self, numbers: Sheet) -> Ratio {
+  claim if succeeds {
+    every row in 0..numbers.rows.size { not lacks_number(self, numbers, row) }
+  }
+
+  @of_rows(numbers, numbers.rows)
+}
 
 pub fn Measure.at(self, numbers: Sheet, row: Size) -> Ratio {
+  require row < numbers.rows.size
+  claim succeeds == (measured(self, numbers, row) is not none)
+  claim if succeeds {
+    measured(self, numbers, row) is some(it) and it.top == result.top and it.bottom == result.bottom
+  }
+
   @of_rows(numbers, numbers.rows[row..row + 1])
 }
 
@@ -71,6 +84,16 @@ pub fn Measure.value(self, numbers: Sheet, row: Str) -> Ratio {
 
 // Measures every row by itself, in the table's order.
 pub fn Measure.values(self, numbers: Sheet) -> List<Ratio> {
+  claim succeeds == every row in 0..numbers.rows.size { measured(self, numbers, row) is not none }
+  claim if succeeds { result.size == numbers.rows.size }
+  claim if succeeds {
+    every row in 0..result.size {
+      measured(self, numbers, row) is some(it)
+        and it.top == result[row].top
+        and it.bottom == result[row].bottom
+    }
+  }
+
   var values = List<Ratio>()
   for row in 0..numbers.rows.size { values.push(@at(numbers, row)) }
 

@@ -1,4 +1,5 @@
 // What some words in a story say about its table, and whether that's true.
+import ./meaning { is_highest, lacks_number }
 import ./measures { Gap, Measure, Ratio }
 import ./rounding { Rounding }
 import ./sheet { Name, Sheet }
@@ -27,11 +28,32 @@ fn Tie.exact(self, numbers: Sheet) -> Ratio? {
 }
 
 // The figure as the story should print it.
-pub fn Tie.figure(self, numbers: Sheet) -> Text? { @rounding.print(@measure, try @exact(numbers)) }
+fn Tie.figure(self, numbers: Sheet) -> Text? { @rounding.print(@measure, try @exact(numbers)) }
+
+// The same, but none if it can't be calculated.
+pub fn Tie.figure_if_any(self, numbers: Sheet) -> Text? {
+  @figure(numbers) catch _ { none }
+}
 
 // It's the printed `words` of a figure that are checked, so no other copy of it can drift from
 // them.
 pub fn Tie.check(self, words: Str, numbers: Sheet) -> Verdict {
+  // A figure is flagged when it no longer rounds to its words or can't be calculated, and only
+  // then.
+  claim if @kind is not :highest(_) { (result is :holds) == (@figure_if_any(numbers) == words) }
+
+  // A claim of being highest holds just when its row is above every other, so it fails on a tie.
+  claim if @kind is :highest(claimed) {
+    (result is :holds) == is_highest(@measure, numbers, claimed)
+  }
+
+  // Missing data never counts as zero, or as anything else.
+  claim every at in 0..numbers.rows.size {
+    if @needs_row(numbers, at) and lacks_number(@measure, numbers, at) {
+      result is :incalculable(_)
+    }
+  }
+
   if @kind is :highest(row) {
     return check_highest(@measure, row, numbers) catch gap { :incalculable(gap) }
   }
@@ -41,7 +63,16 @@ pub fn Tie.check(self, words: Str, numbers: Sheet) -> Verdict {
   if figure == words { :holds } else { :changed(figure) }
 }
 
+spec fn Tie.needs_row(self, numbers: Sheet, at: Int) -> Bool {
+  if @kind is :value(row) { numbers.find_row(row) == at } else { true }
+}
+
 fn check_highest(measure: Measure, row: Str, numbers: Sheet) -> Verdict {
+  claim (succeeds and result is :holds) == is_highest(measure, numbers, row)
+  claim if succeeds {
+    every at in 0..numbers.rows.size { not lacks_number(measure, numbers, at) }
+  }
+
   claimed = numbers.find_row(row) else fail Gap.no_row(row)
   values = measure.values(numbers)
   if is_above_the_rest(values, claimed) { return :holds }
@@ -52,6 +83,12 @@ fn check_highest(measure: Measure, row: Str, numbers: Sheet) -> Verdict {
 }
 
 fn is_above_the_rest(values: [Ratio], claimed: Size) -> Bool {
+  require claimed < values.size
+  claim result == every at in 0..values.size {
+    at == claimed
+      or values[claimed].top * values[at].bottom > values[at].top * values[claimed].bottom
+  }
+
   for at, other in values {
     if at != claimed and not values[claimed].is_above(other) { return false }
   }

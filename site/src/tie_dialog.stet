@@ -90,7 +90,7 @@ view TieDialog(
   var choices = first_choices
   live chosen = @choices.tie(number)
   live can_tie =
-    @chosen is some(tie) and (tie.kind is :highest(_) or tying.figure_for(tie, sheet) is not none)
+    @chosen is some(tie) and (tie.kind is :highest(_) or tie.figure_if_any(sheet) is not none)
 
   <dialog.Dialog aria-label={say(:title)} on.close={on.close()}>
     <form on.submit={if @chosen is some(tie) { await on.tie(tie) }}>
@@ -172,7 +172,7 @@ view RoundingFields(edit choices: Choices) {
 
 view Reading(tie: Tie, sheet: Sheet) {
   <div class="reading" role="status">
-    if tying.figure_for(tie, sheet) is some(figure) {
+    if tie.figure_if_any(sheet) is some(figure) {
       <small>{say(:will_read)}</small> <strong>{figure}</strong>
     } else if verdict_text(tie.check("", sheet)) is some(problem) {
       <p class="danger">{problem}</p>

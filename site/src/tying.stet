@@ -38,7 +38,7 @@ pub fn free_number(story: Wording) -> TieNumber {
 // A claim takes all the selected words. A figure takes just their number, and is written as the
 // table has it.
 pub fn tied(story: Wording, selection: Selection, tie: Tie, numbers: Sheet) -> Wording {
-  spot = if figure_for(tie, numbers) is some(figure) {
+  spot = if tie.figure_if_any(numbers) is some(figure) {
     selection.with_figure(figure)
   } else {
     selection.trimmed()
@@ -59,7 +59,7 @@ pub fn tied(story: Wording, selection: Selection, tie: Tie, numbers: Sheet) -> W
 }
 
 pub fn retied(story: Wording, tie: Tie, numbers: Sheet) -> Wording {
-  figure = figure_for(tie, numbers)
+  figure = tie.figure_if_any(numbers)
   corrections.reworded(story, tie, words => figure else words) else fail Problem.too_long
 }
 
@@ -76,10 +76,6 @@ fn unmarked(text: Str, number: TieNumber) -> Text {
   marks.pieces(text)
     .map(piece => if piece.tie == number { piece.words } else { piece.marked() })
     .join("")
-}
-
-pub fn figure_for(tie: Tie, numbers: Sheet) -> Text? {
-  tie.figure(numbers) catch _ { none }
 }
 
 fn Selection.trimmed(self) -> Selection {
