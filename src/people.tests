@@ -1,4 +1,4 @@
-import test_tabs { open_tab }
+import test_tabs { in_row, open_tab }
 import server/scenarios { TestClient, anonymous, checkpoint }
 import ./account { mailed_code, signed_in }
 import ./main { play }
@@ -32,9 +32,9 @@ test "an admin invites someone as an editor, demotes them, and disables them"
 
     ann = signed_in("ann")
     expect ann.send(Server.people.list()).size == 2
-    office.click("Make ann@example.com reporter")
+    office.click(in_row("ann@example.com", "Make reporter"))
     expect ann.send(Server.people.list()) fails e and e.kind is :forbidden
-    office.click("Disable ann@example.com")
+    office.click(in_row("ann@example.com", "Disable"))
     expect ann.send(Server.people.list()) fails e and e.kind is :signed_out
   })
 }
@@ -47,6 +47,8 @@ test "an editor can't invite an editor, or change another editor or an admin" wi
     for person in ann.send(Server.people.list()) {
       expect ann.send(Server.people.set_disabled(person.id, true)) fails e and e.kind is :forbidden
     }
+
+    ann.send(Server.people.invite("cy", "cy@example.com", :reporter))
   })
 }
 

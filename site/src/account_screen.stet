@@ -1,18 +1,30 @@
 // A user's own account.
+import messages
 import ../../src/account
 import ./layout { Field, Narrow }
+
+table Say  | text: Literal? {
+  title    | `Your account`
+  people   | `People`
+  sign_out | `Sign out`
+  current  | `Current password`
+  new      | `New password`
+  change   | `Change password`
+  changed  | `Your password has been changed.`
+}
+
+Say is translated
 
 view AccountScreen() at "/account" in Narrow {
   live me = await Server.account.me()
   var is_changed = false
 
-  <title>"Your account"</title>
-  <nav class="row">
-    <a href="/">"Back"</a>
-    if @me.is_editor { <a href="/people">"People"</a> }
-    <button class="end" on.click={Server.sign_out("/")}>"Sign out"</button>
-  </nav>
-  <h1>"Your account"</h1>
+  <title>{say(:title)}</title>
+  <header>
+    <hgroup><h1>{say(:title)}</h1><p>{@me.name}</p></hgroup>
+    if @me.is_editor { <a class="button" href="/people">{say(:people)}</a> }
+    <button on.click={Server.sign_out("/")}>{say(:sign_out)}</button>
+  </header>
   <form
     class="card"
     on.submit={
@@ -23,22 +35,22 @@ view AccountScreen() at "/account" in Narrow {
     }
   >
     <Field
-      label="Current password"
+      label={say(:current)}
       name="old_password"
       type="password"
       required
       autocomplete="current-password"
     />
     <Field
-      label="New password"
+      label={say(:new)}
       name="new_password"
       type="password"
       required
       autocomplete="new-password"
     />
-    <button class="primary">"Change password"</button>
+    <button class="primary">{say(:change)}</button>
     <p role="status">
-      if @is_changed { "Your password has been changed." }
+      if @is_changed { {say(:changed)} }
     </p>
   </form>
 }

@@ -1,6 +1,7 @@
 // The page. Each screen is a view with an address. To add one, write it in a file of its own and
 // import that file here.
 import calls { CallError }
+import messages
 import site
 import ./layout { Narrow }
 import ./account_screen
@@ -16,6 +17,12 @@ import ./table_editor
 import ./table_screen
 import ./tables_screen
 
+table Say    | text: Literal? {
+  front_page | `Go to the front page`
+}
+
+Say is translated
+
 // The page's settings, which an ordinary app leaves as they are.
 const config = site.Config {}
 
@@ -27,6 +34,6 @@ view ErrorPage(error: CallError) at else in Narrow {
     <SignInForm/>
   } else {
     <h1>{error.message}</h1>
-    <a href="/">"Go to the front page"</a>
+    <a href="/">{say(:front_page)}</a>
   }
 }

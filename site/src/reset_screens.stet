@@ -1,13 +1,30 @@
 // A form that asks for a link by email, and the form that a reset link or an invitation opens.
+import messages
 import router
 import ../../src/reset
 import ./layout { Field, Narrow }
 
+table Say  | text: Literal? {
+  forgot   | `Forgot your password?`
+  email    | `Email`
+  send     | `Send a link`
+  sent     | `If that address has an account, a link is on its way. We send at most one every ten minutes. If your invitation has expired, ask to be invited again.`
+  back     | `Back`
+  choose   | `Choose a password`
+  is_set   | `Your password has been set.`
+  sign_in  | `Sign in with it`
+  password | `Password`
+  set      | `Set password`
+  new_link | `Get a new link`
+}
+
+Say is translated
+
 view ForgotPassword() at "/forgot-password" in Narrow {
   var is_sent = false
 
-  <title>"Forgot your password?"</title>
-  <h1>"Forgot your password?"</h1>
+  <title>{say(:forgot)}</title>
+  <h1>{say(:forgot)}</h1>
   <form
     class="card"
     on.submit={
@@ -16,14 +33,12 @@ view ForgotPassword() at "/forgot-password" in Narrow {
       @is_sent = true
     }
   >
-    <Field label="Email" name="email" type="email" required autocomplete="email" autofocus/>
-    <button class="primary">"Send a link"</button>
+    <Field label={say(:email)} name="email" type="email" required autocomplete="email" autofocus/>
+    <button class="primary">{say(:send)}</button>
     <p role="status">
-      if @is_sent {
-        "If that address has an account, a link is on its way. We send at most one every ten minutes. If your invitation has expired, ask to be invited again."
-      }
+      if @is_sent { {say(:sent)} }
     </p>
-    <a href="/">"Back"</a>
+    <a href="/">{say(:back)}</a>
   </form>
 }
 
@@ -31,13 +46,13 @@ view ForgotPassword() at "/forgot-password" in Narrow {
 view ChoosePassword() at "/reset" in Narrow {
   var is_set = false
 
-  <title>"Choose a password"</title>
-  <h1>"Choose a password"</h1>
+  <title>{say(:choose)}</title>
+  <h1>{say(:choose)}</h1>
   if @is_set and router.fragment().is_empty() {
-    <p role="status">"Your password has been set."</p>
+    <p role="status">{say(:is_set)}</p>
     // Someone else may be signed in on this browser.
     <button class="primary" autofocus on.click={Server.sign_out("/account")}>
-      "Sign in with it"
+      {say(:sign_in)}
     </button>
   } else {
     <form
@@ -48,9 +63,15 @@ view ChoosePassword() at "/reset" in Narrow {
         router.replace("/reset")
       }
     >
-      <Field label="Password" name="password" type="password" required autocomplete="new-password"/>
-      <button class="primary">"Set password"</button>
-      <a href="/forgot-password">"Get a new link"</a>
+      <Field
+        label={say(:password)}
+        name="password"
+        type="password"
+        required
+        autocomplete="new-password"
+      />
+      <button class="primary">{say(:set)}</button>
+      <a href="/forgot-password">{say(:new_link)}</a>
     </form>
   }
 }
