@@ -1,5 +1,5 @@
 // Scenes on the screen where a story is reviewed and approved.
-import test_tabs { BrowserTab, css, wait }
+import test_tabs { BrowserTab, css, open_blank_tab, wait }
 import server/scenarios
 import ../share/sheet { rents }
 import ../share/wording { rents_story }
@@ -105,5 +105,22 @@ test "an editor is warned of a note that's older than the numbers" {
     expect editors_tab(team).count(css(".alert")) == 0
     team.revise(rents(jalisco: 11_001))
     expect editors_tab(team).has_text(css(".alert"), "revised since this note was written")
+  })
+}
+
+test "a browser that's set to Spanish gets the page in Spanish, and can switch" {
+  play(() => {
+    team = with_published()
+    team.revise(rents(yucatan: 8_800))
+    visitor = open_blank_tab()
+    visitor.set_language(each("es-MX", "es", "es-419"))
+    visitor.visit("/")
+    expect visitor.is_visible("Notas ancladas a los datos")
+
+    tab = editors_tab(team)
+    tab.click("Español")
+    expect tab.is_visible("Empata con Jalisco.") and tab.has_text(css(".alert"), "Reescríbelos")
+    tab.click("English")
+    expect tab.is_visible("It’s tied with Jalisco.")
   })
 }

@@ -2,6 +2,7 @@
 import avatar { Avatar }
 import drafts
 import icons { Icon }
+import locale
 import messages
 import router
 import widgets/dialog
@@ -71,6 +72,11 @@ view Header(me: Me?) {
       }
     </nav>
     <div class="row">
+      if locale.language().starts_with("es") {
+        <a class="button ghost small" href="?lang=en" lang="en" aria-label="English">"EN"</a>
+      } else {
+        <a class="button ghost small" href="?lang=es-MX" lang="es" aria-label="Español">"ES"</a>
+      }
       if me is some(user) {
         <a class="account-link" href="/account" aria-label={user.name}>
           <Avatar name={user.name}/><span class="wide-only">{user.name}</span>
