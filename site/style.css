@@ -27,11 +27,12 @@ fieldset[name=code] { display: contents }
   .with-aside { grid-template-columns: minmax(0, 1fr) 22rem }
 }
 
+td ins { padding: .1rem .3rem; border-radius: 3px; background: light-dark(#fdeec8, #4d3a12); font-weight: 600; text-decoration: none }
 .missing { color: var(--muted-foreground); font-style: italic }
 .headings { display: flex; flex-flow: row wrap; gap: .5rem }
 .headings > :is(input, .input) { width: 10.5rem }
-.sheet-grid { border: 1px solid var(--border); border-radius: var(--radius) }
-.sheet-grid :is(td, th) { padding-inline: .75rem; border-inline-end: 1px solid var(--border) }
+.sheet-grid :is(td, th) { border-inline-end: 1px solid var(--border) }
+.sheet-grid :is(td, th):last-child { padding-inline-end: .75rem }
 .sheet-grid tbody tr { --row-background: var(--card) }
 .pasted { height: 14rem; font-family: monospace; white-space: pre; field-sizing: fixed }
 
@@ -137,6 +138,13 @@ fieldset[name=code] { display: contents }
 .totals dt::first-letter { text-transform: uppercase }
 .totals dd { font: 700 2.2rem/1.2 var(--font-serif); color: var(--muted-foreground) }
 .totals dd.found { color: var(--outcome) }
+
+@media (max-width: 40rem) {
+  .totals { grid-template-columns: 1fr; gap: 0 }
+  .totals > div { display: flex; flex-direction: row; justify-content: space-between; align-items: center; padding-block: .2rem }
+  .totals dd { font-size: 1.2rem }
+}
+
 .story-cell { display: grid; padding-block: .35rem }
 .story-cell a { font: 700 1.05rem/1.3 var(--font-serif) }
 .tally { display: flex; flex-wrap: wrap; gap: .15rem .8rem; font-size: .8rem; color: var(--muted-foreground) }

@@ -153,3 +153,18 @@ test "whoever added a table can delete it, unless a story uses it" with test_tab
     expect tab.address() == "/tables" and tab.count(css("tbody a")) == 1
   })
 }
+
+test "a reporter types a table, and the cell that's still open is saved too" with test_tabs {
+  play(() => {
+    tab = invited("ana", :reporter).0.open_tab("/tables/new")
+    for field in ["Title", "Source", "Heading for the rows", "Column 1", "Column 2"] {
+      tab.type(field, field)
+    }
+
+    tab.click(css("tbody tr[aria-rowindex='2'] > :nth-child(2)"))
+    for key in ["x", "tab", "0", "tab", "7", "5"] { tab.press(key) }
+
+    tab.click("Save the table")
+    expect rows_shown(tab) == ["x 0 75"]
+  })
+}

@@ -152,6 +152,7 @@
   "site/src/proposal_card.Say.drafted: Correction drafted from the revised numbers": "Corrección redactada con los números revisados",
   "site/src/proposal_card.Say.drafted_note: To compare, the note drafted from the latest numbers": "Para comparar, la aclaración redactada con los números más recientes",
   "site/src/proposal_card.Say.is_permanent: It can be corrected later, but stays in the story’s history.": "Se puede corregir después, pero quedará en el historial de la nota.",
+  "site/src/proposal_card.Say.mend: Work on the story": "Trabajar en la nota",
   "site/src/proposal_card.Say.note: Note to readers": "Aclaración para los lectores",
   "site/src/proposal_card.Say.old_note: The table has been revised since this note was written, so check what it says.": "La tabla se revisó después de escribir esta aclaración. Comprueba lo que dice.",
   "site/src/proposal_card.Say.proposed: Proposed correction": "Corrección propuesta",

@@ -21,6 +21,7 @@ table Say                        | text: Literal? {
   drafted_note                   | `To compare, the note drafted from the latest numbers`
   untied(words: Text)            | `“{words}” would no longer be tied to the table.`
   retied(words: Text, tie: Text) | `“{words}” would be tied to: {tie}. Check that the rest of the story still fits.`
+  mend                           | `Work on the story`
   publish                        | `Approve and publish`
   correct                        | `Approve the correction`
   confirm_approval               | `Show this to readers now?`
@@ -138,15 +139,18 @@ view Decisions(file: StoryFile) {
   }
 
   <div class="row">
+    if @is_blocked {
+      <a class="button primary" href="/desk/{file.id}/edit">{say(:mend)}</a>
+    }
     if file.may_approve {
-      <button class="primary" disabled={@is_blocked} on.click={await approve()}>
+      <button class.primary={not @is_blocked} disabled={@is_blocked} on.click={await approve()}>
         {say(if file.published is none { :publish } else { :correct })}
       </button>
       <button on.click={@is_sending_back = true}>{say(:send_back)}</button>
     }
     if file.stage is some(:writing | :returned(_)) {
       <button
-        class.primary={not file.may_approve}
+        class.primary={not file.may_approve and not @is_blocked}
         disabled={@is_blocked}
         on.click={await Server.stories.submit(@decision.seen)}
       >

@@ -68,13 +68,25 @@ pub view ColumnFields(edit typed: TypedSheet) {
   </fieldset>
 }
 
+fn grid_columns(typed: TypedSheet) -> List<data_table.Column> {
+  var columns: List<data_table.Column> = [
+    data_table.column("name", typed.row_heading, sortable: false, width: 200),
+  ]
+  for at, name in typed.columns {
+    label = if name.is_blank() { say(:column(at + 1)) } else { name }
+    longest = typed.rows.map(row => row.cells[at].size).max() else 0
+    width = (12 * longest + 24).clamp(160, 280)
+    columns.push(
+      data_table.column(letters[at], label, sortable: false, width: width, numeric: true)
+    )
+  }
+
+  columns
+}
+
 pub view CellGrid(edit typed: TypedSheet) {
   var is_pasting = false
-  live columns = [data_table.column("name", @typed.row_heading, sortable: false, width: 200)]
-    + List.filled_by(@typed.columns.size, at => {
-      data_table.column(letters[at], @typed.columns[at], sortable: false, width: 140, numeric: true)
-    })
-
+  live columns = grid_columns(@typed)
   live rows = @typed.rows.map(row => grid_row(row.id, row.name, row.cells, Text("")))
   live list =
     data_table.table(@rows, row => "{row.id}", @columns, is_paged: false, selectable: true)
@@ -118,6 +130,7 @@ pub view CellGrid(edit typed: TypedSheet) {
     cursor={@cursor}
     label={say(:numbers)}
     style.max-height="65vh"
+    style.max-width="{data_table.total_width(@columns) + 70}px"
   >
     view cell(row, field) {
       if letters.find(field) is some(at) {

@@ -6,7 +6,7 @@ import router
 import extra/data_table
 import widgets/dialog
 import ../../share/numbers { cell_text }
-import ../../share/sheet { Number, Sheet }
+import ../../share/sheet { max_rows, Number, Sheet }
 import ../../src/tables { Saving }
 import ./grid_rows { grid_row, letters }
 import ./layout { Newsroom }
@@ -82,7 +82,10 @@ view Numbers(sheet: Sheet, previous: Sheet) {
     sheet.rows.size,
     at => grid_row(at, sheet.rows[at].name, sheet.rows[at].cells, none),
   )
-  live list = data_table.table(@rows, row => row.name, @columns, is_paged: false)
+
+  // All the rows are on one page. In a list that scrolls, a long number would be cut off.
+  var query = data_table.Query { page_size: max_rows }
+  live list = data_table.table(@rows, row => row.name, @columns, @query, on.query: @query = value)
   live removed = previous.names_not_in(sheet)
 
   if not @removed.is_empty() {
