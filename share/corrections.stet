@@ -35,8 +35,8 @@ fn with_new_leader(story: Wording, tie: Tie, old_leader: Str, numbers: Sheet) ->
   :overtaken([new_leader]) = tie.check("", numbers) else return none
 
   // Every use of the tie has to be renamed, or moving it would clear the flag on a false one.
-  uses = story.statements().filter(statement => statement.number == tie.number)
-  if not uses.all(statement => plainly_names(statement.words, old_leader, numbers)) { return none }
+  uses = marks.pieces(whole_text(story)).filter(piece => piece.tie == tie.number)
+  if not uses.all(piece => plainly_names(piece.words, old_leader, numbers)) { return none }
   if is_beside_figure_of(story, tie, old_leader) { return none }
 
   moved = Tie { ..tie, kind: :highest(try Name.of(new_leader)) }
@@ -67,14 +67,15 @@ pub fn rival_named_in(words: Str, row: Str, numbers: Sheet) -> Text? {
 
 // In "rents rose fastest in Yucatán, by 12.5%", a new name would take over the old leader's figure.
 fn is_beside_figure_of(story: Wording, tie: Tie, row: Str) -> Bool {
-  marks.paragraphs("{story.headline}\n{story.body}").any(paragraph => {
-    statements = story.statements_in(paragraph)
-    statements.any(statement => statement.number == tie.number)
-      and statements.any(
-        statement => statement.tie?.kind is some(:value(name)) and name_key(name) == name_key(row)
-      )
+  marks.paragraphs(whole_text(story)).any(paragraph => {
+    used = marks.pieces(paragraph).filter_map(piece => piece.tie)
+    used.has(tie.number) and story.ties.any(other => {
+      other.kind is :value(name) and name_key(name) == name_key(row) and used.has(other.number)
+    })
   })
 }
+
+fn whole_text(story: Wording) -> Text { "{story.headline}\n{story.body}" }
 
 // Puts `tie` in place of the one with its number, and rewrites its words. It's none if the story
 // would be too long.

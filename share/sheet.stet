@@ -33,14 +33,15 @@ pub data Sheet {
 // Names are compared without their capitals and accents, so that mending "Queretaro" breaks no tie.
 pub fn name_key(name: Str) -> Text { text_search.fold(name).trim() }
 
+// These try the exact spelling first, since that's usual and is much quicker.
 pub fn Sheet.find_column(self, name: Str) -> Size? {
-  wanted = name_key(name)
-  @columns.find_where(column => name_key(column) == wanted)
+  if @columns.find_where(column => column == name) is some(at) { return at }
+  @columns.find_where(column => name_key(column) == name_key(name))
 }
 
 pub fn Sheet.find_row(self, name: Str) -> Size? {
-  wanted = name_key(name)
-  @rows.find_where(row => name_key(row.name) == wanted)
+  if @rows.find_where(row => row.name == name) is some(at) { return at }
+  @rows.find_where(row => name_key(row.name) == name_key(name))
 }
 
 // The cell at these names, or none if the table has no such row or column.

@@ -1,0 +1,109 @@
+#!/usr/bin/env python3
+"""Publishes and corrects the story with the most ties, on the largest table, on the built server."""
+import http.client
+import json
+import os
+import subprocess
+import time
+import uuid
+
+PORT = int(os.environ["PORT"])
+ADMIN = {"email": "admin@example.com", "password": "a-long-enough-password"}
+cookies = []
+
+
+def call(route, **arguments):
+    connection = http.client.HTTPConnection("127.0.0.1", PORT, timeout=60)
+    headers = {
+        "Content-Type": "application/json",
+        "Cookie": "; ".join(cookies),
+        "Idempotency-Key": str(uuid.uuid4()),
+        "Origin": f"http://127.0.0.1:{PORT}",
+    }
+    started = time.monotonic()
+    connection.request("POST", f"/_calls/{route}", json.dumps(arguments), headers)
+    reply = connection.getresponse()
+    body = reply.read()
+    print(f"{route}: {time.monotonic() - started:.3f} s")
+    assert reply.status == 200, (route, reply.status, body[:500])
+    cookies.extend(cookie.split(";")[0] for cookie in reply.headers.get_all("Set-Cookie", []))
+    return json.loads(body)
+
+
+def sign_in():
+    for _ in range(300):
+        try:
+            return call("account/sign_in", **ADMIN)
+        except ConnectionRefusedError:
+            time.sleep(0.1)
+    raise SystemExit("the server didn't start")
+
+
+def name(number):
+    return f"{number:03}".rjust(80, "ñ")
+
+
+def sheet(revised_row=None):
+    """The last row is the highest in each column, unless another is revised to beat it."""
+    rows = [
+        {"name": name(row), "cells": [f"{99_999_999_999_000 + row}.9999"] * 12}
+        for row in range(200)
+    ]
+    if revised_row is not None:
+        rows[revised_row]["cells"][0] = "99999999999999.9999"
+    columns = [name(column) for column in range(12)]
+    return {"title": "Large", "source": "Test", "row_heading": "Row", "columns": columns, "rows": rows}
+
+
+def wording():
+    """Claims of being highest cost the most to check. Half of them are about the revised column."""
+    rounding = {"places": 0, "scale": "ones", "is_fall": False}
+    ties = [
+        {
+            "number": number,
+            "measure": {"column": name(number % 2), "since": None},
+            "kind": {"highest": name(199)},
+            "rounding": rounding,
+        }
+        for number in range(1, 201)
+    ]
+    body = " ".join(f"[[{tie['number']}|{name(199)}]]" for tie in ties)
+    return {"headline": "Large", "body": body.ljust(30_000, "a"), "ties": ties}
+
+
+def approve(story, edition):
+    file = call("stories/get", id=story)
+    seen = {key: file[key] for key in ("id", "revision", "stage")}
+    call("approvals/approve", seen={**seen, **file["manuscript"], "edition": edition})
+
+
+def save(story, **changes):
+    was = call("stories/get", id=story)["manuscript"]
+    call("stories/save", id=story, change={"was": was, "now": {**was, **changes}})
+
+
+def main():
+    sign_in()
+    table = call("tables/add", sheet=sheet())
+    story = call("stories/start", headline="Large", table_id=table, language="spanish")
+    save(story, wording=wording())
+    approve(story, edition=0)
+
+    call("tables/revise", id=table, based_on=1, sheet=sheet(revised_row=198))
+    [row] = call("desk/overview")
+    assert row["outcomes"] == ["unchanged", "overturned"] * 100
+
+    save(story, note="Corregida.")
+    approve(story, edition=1)
+    published = call("reading/story", id=story)
+    assert published["article"]["paragraphs"][0].count(name(198)) == 100
+    assert len(published["corrections"]) == 1
+
+
+settings = {**os.environ, "ADMIN_EMAIL": ADMIN["email"], "ADMIN_PASSWORD": ADMIN["password"]}
+server = subprocess.Popen([os.environ["PROGRAM"]], env=settings)
+try:
+    main()
+finally:
+    server.terminate()
+    server.wait()
