@@ -14,11 +14,9 @@ pub fn drafted(published: Wording, draft: Wording, numbers: Sheet, language: Lan
   kept = draft.statements().filter(statement => statement.check(numbers) is :holds)
   var faults = Map<Text, List<Text>>()
   for statement in published.statements() {
-    if kept.any(other => other.words == statement.words and other.sentence == statement.sentence) {
-      continue
-    }
-
-    fault = fault_in(statement, statement.check(numbers)) else continue
+    verdict = statement.check(numbers)
+    if kept.any(other => is_tied_again(statement, verdict, other)) { continue }
+    fault = fault_in(statement, verdict) else continue
     faults.get_or_insert(statement.sentence, []).push(clause(language, fault))
   }
 
@@ -31,6 +29,11 @@ pub fn drafted(published: Wording, draft: Wording, numbers: Sheet, language: Lan
       )
     )
     .join("\n\n")
+}
+
+fn is_tied_again(published: Statement, verdict: Verdict, kept: Statement) -> Bool {
+  had_lost_its_numbers = verdict is :incalculable(_) and kept.number == published.number
+  kept.words == published.words and (kept.sentence == published.sentence or had_lost_its_numbers)
 }
 
 type Fault =

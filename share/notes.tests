@@ -54,3 +54,15 @@ test "words that are tied again to a renamed row need no note" {
   expect note_for(renamed) != ""
   expect drafted(rents_story(), Wording { ..rents_story(), ties }, renamed, :english) == ""
 }
+
+test "nor do they if another figure in their sentence is corrected" {
+  var renamed = rents(yucatan: 10_000)
+  renamed.rows[0].name = "Jal."
+  story = Wording { headline: "Up [[2|10.0]]% to [[3|41]]", ties: [jaliscos_rise, all_rents] }
+  draft = Wording {
+    headline: "Up [[2|10.0]]% to [[3|42]]",
+    ties: [Tie { ..jaliscos_rise, kind: :value("Jal.") }, all_rents],
+  }
+
+  expect drafted(story, draft, renamed, :english).ends_with("data, the figure is 42, not 41.")
+}

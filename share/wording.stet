@@ -79,10 +79,10 @@ pub fn Wording.is_true_of(self, numbers: Sheet) -> Bool {
   not @has_broken_mark() and @statements().all(statement => statement.check(numbers) is :holds)
 }
 
-// Drops the ties whose words have been deleted.
+// Drops the ties whose words have been deleted, and any that has the number of an earlier one.
 pub fn Wording.without_unused_ties(self) -> Wording {
   used = @statements().map(statement => statement.number)
-  Wording { ..self, ties: @ties.filter(tie => used.has(tie.number)) }
+  Wording { ..self, ties: @ties.filter(tie => used.has(tie.number) and @tie(tie.number) == tie) }
 }
 
 // What a revision has done to a statement. The last three are flagged.

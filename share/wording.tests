@@ -39,3 +39,8 @@ test "a story isn't true while a mark is broken or has no tie" {
 test "a tie goes with the last of its words" {
   expect Wording { ..rents_story(), body: "" }.without_unused_ties().ties == [fastest]
 }
+
+test "a second tie can't hide behind the number of another" {
+  hidden = Wording { ..rents_story(), ties: rents_story().ties + [Tie { ..all_rents, number: 2 }] }
+  expect hidden.without_unused_ties() == rents_story()
+}
