@@ -1,5 +1,5 @@
 // Joining, signing in, and a user's own account.
-import calls
+import calls { Edit }
 import server/backend { Password, Session, User }
 import ../share/joining { anyone_may_join }
 import ./account_mail
@@ -11,7 +11,7 @@ pub type UserName = state.UserName
 pub fn name_of(db: State, user_id: Str) -> Text { db.names.get(user_id) else "" }
 
 // Who is signed in, and which parts of the app they may use.
-pub data Me { name: Text, is_journalist: Bool, is_editor: Bool, is_admin: Bool }
+pub data Me { name: UserName, is_journalist: Bool, is_editor: Bool, is_admin: Bool }
 
 fn Me.new(db: State, user: User) -> Me {
   Me {
@@ -26,6 +26,13 @@ export query me(user: User, db: State) -> Me { Me(db, user) }
 
 // The same for the header, which visitors see too.
 export query me_if_signed_in(user: User?, db: State) -> Me? by anyone { Me(db, try user) }
+
+// A story that's published keeps its byline until an editor next approves a correction to it.
+export mutation rename(user: User, edit db: State, change: Edit<UserName>) -> UserName {
+  name = change.over(db.names.get(user.id) else panic("every account has a name"))
+  db.names.put(user.id, name)
+  name
+}
 
 // The page calls this twice: the first call mails a code, and the second brings it. Without that, a
 // stranger could take someone's address, and be given their records by staff who go by it. The

@@ -66,6 +66,17 @@ test "tying words again, with no change to them, isn't a correction" {
   })
 }
 
+test "a reporter's new name doesn't change a published byline" with test_tabs {
+  play(() => {
+    team = with_published()
+    tab = team.ana.open_tab("/account")
+    tab.type("Your name, as in a byline", "Ana Ruiz")
+    tab.click("Save your name")
+    expect team.file().author == "Ana Ruiz"
+    expect anonymous().send(Server.reading.story(team.story_id)).byline == "ana"
+  })
+}
+
 test "the front page has the newest stories, and goes on to the older ones" {
   play(() => {
     first = with_published()

@@ -87,11 +87,13 @@
   "deps/extra/diff_view/diff_view.Say.unfold_paragraphs: Show {count, number} unchanged paragraphs": "Mostrar {count, number} párrafos sin cambios",
   "deps/extra/diff_view/diff_view.Say.whole_text: Show the whole text": "Mostrar todo el texto",
   "document: Cotejo": "Cotejo",
+  "site/src/account_screen.Say.byline: Your name, as in a byline": "Tu nombre, como firmas tus notas",
   "site/src/account_screen.Say.change: Change password": "Cambiar la contraseña",
   "site/src/account_screen.Say.changed: Your password has been changed.": "Tu contraseña cambió.",
   "site/src/account_screen.Say.current: Current password": "Contraseña actual",
   "site/src/account_screen.Say.new: New password": "Contraseña nueva",
   "site/src/account_screen.Say.people: People": "Personas",
+  "site/src/account_screen.Say.rename: Save your name": "Guardar tu nombre",
   "site/src/account_screen.Say.sign_out: Sign out": "Cerrar sesión",
   "site/src/account_screen.Say.title: Your account": "Tu cuenta",
   "site/src/app.Say.front_page: Go to the front page": "Ir a la portada",

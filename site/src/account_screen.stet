@@ -1,10 +1,13 @@
 // A user's own account.
+import editing { Draft }
 import messages
-import ../../src/account
+import ../../src/account { UserName }
 import ./layout { Field, Narrow }
 
 table Say  | text: Literal? {
   title    | `Your account`
+  byline   | `Your name, as in a byline`
+  rename   | `Save your name`
   people   | `People`
   sign_out | `Sign out`
   current  | `Current password`
@@ -25,6 +28,7 @@ view AccountScreen() at "/account" in Narrow {
     if @me.is_editor { <a class="button" href="/people">{say(:people)}</a> }
     <button on.click={Server.sign_out("/")}>{say(:sign_out)}</button>
   </header>
+  <NameForm saved={@me.name}/>
   <form
     class="card"
     on.submit={
@@ -52,5 +56,14 @@ view AccountScreen() at "/account" in Narrow {
     <p role="status">
       if @is_changed { {say(:changed)} }
     </p>
+  </form>
+}
+
+view NameForm(saved: UserName) {
+  var draft = Draft.of(saved)
+
+  <form class="card" edits={edit @draft} key={1} on.submit={await Server.account.rename(form)}>
+    <Field label={say(:byline)} value={edit @draft} required autocomplete="name"/>
+    <button>{say(:rename)}</button>
   </form>
 }
