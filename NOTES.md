@@ -25,16 +25,21 @@ What is flagged:
 - Missing data never counts as zero. One missing number means that its column has no total and no highest row.
 
 ## Other rules that a user would notice
+- Headlines can have ties too. A figure is always written as the table gives it, so "12,400" can't be typed as "12400" or "12.4k".
 - A story is tied to one table, which is chosen when the story is started.
 - Rows and columns are found by name, so putting them in another order changes nothing.
 - Numbers are written as in Mexico: 12,400.5. "12,4" is refused, and not guessed at. A blank, a dash, "ND" or "NA" is missing.
 - A table has up to 200 rows and 12 columns of numbers. A number has up to 14 digits and 4 decimals.
 - A total adds up every row, so a table shouldn't have a row for its own total.
 - Halves round away from zero, and only the final figure is rounded. "Highest" compares unrounded numbers.
-- A percent change can't be calculated from a start of zero or less.
+- A percent change can't be calculated from a start of zero or less. If every row has fallen, the one that fell least is highest.
 - A drafted correction follows the table, and goes away if the numbers go back. Once a person has saved it or sent it back, it changes only when someone edits it.
 - The app leaves a statement for a person to reword if it's tied for highest, can't be calculated or has changed sign. It puts a new leader's name in a claim only if the old name is plainly in its words, and no figure in that paragraph is about the old leader.
 - The note to readers is drafted in the story's language. A note that a person writes takes its place.
 - Changing only what the words are tied to needs an editor's approval too, but readers see no correction.
+- Harmless movement is measured from the numbers that the story was last approved against.
+- A story has up to 200 ties and 30,000 characters.
+- A published story keeps its byline and its source line until its next correction.
+- An editor may invite and disable readers and reporters. Mail about accounts is in English.
 - An editor may approve a draft that hasn't been sent to them.
 - A story can be deleted until it's published. A table can be deleted by whoever added it or by an editor, while no story uses it.

@@ -76,6 +76,13 @@ pub fn Wording.has_broken_mark(self) -> Bool {
 }
 
 pub fn Wording.is_true_of(self, numbers: Sheet) -> Bool {
+  // The store's rule and the code that keeps it both call this, so it has a claim of its own.
+  claim if result {
+    every statement in @statements() {
+      statement.tie is some(tie) and tie.check(statement.words, numbers) is :holds
+    }
+  }
+
   not @has_broken_mark() and @statements().all(statement => statement.check(numbers) is :holds)
 }
 
