@@ -33,7 +33,6 @@ td ins { padding: .1rem .3rem; border-radius: 3px; background: light-dark(#fdeec
 .headings > :is(input, .input) { width: 10.5rem }
 .sheet-grid :is(td, th) { border-inline-end: 1px solid var(--border) }
 .sheet-grid :is(td, th):last-child { padding-inline-end: .75rem }
-.sheet-grid tbody tr { --row-background: var(--card) }
 .pasted { height: 14rem; font-family: monospace; white-space: pre; field-sizing: fixed }
 
 /* Stories */
