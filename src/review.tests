@@ -1,7 +1,7 @@
 // Scenes on the screen where a story is reviewed and approved.
 import test_tabs { BrowserTab, css, open_blank_tab, wait }
 import server/scenarios
-import ../share/sheet { rents }
+import ../share/sheet { rents, Row }
 import ../share/wording { rents_story }
 import ./cast { Cast, with_draft, with_published }
 import ./main { play }
@@ -122,5 +122,17 @@ test "a browser that's set to Spanish gets the page in Spanish, and can switch" 
     expect tab.is_visible("Empata con Jalisco.") and tab.has_text(css(".alert"), "Reescríbelos")
     tab.click("English")
     expect tab.is_visible("It’s tied with Jalisco.")
+  })
+}
+
+test "a claim's own row keeps its bar when it falls out of the leaders" {
+  play(() => {
+    team = with_published()
+    var numbers = rents(yucatan: 7_200)
+    numbers.rows.push(Row { name: "Colima", cells: [100, 120] })
+    numbers.rows.push(Row { name: "Sonora", cells: [100, 101] })
+    team.revise(numbers)
+    expect editors_tab(team).texts(css(".ranking li"))
+      == ["Colima 20.00%", "Jalisco 10.00%", "Nuevo León 5.00%", "Yucatán -10.00%"]
   })
 }

@@ -1,7 +1,7 @@
 import tasks
 import test_tabs { BrowserTab, css, in_row, role, wait }
 import server/scenarios { anonymous }
-import ../share/sheet { Number, rents, rents_of }
+import ../share/sheet { Number, rents, rents_of, Row }
 import ./account { joined }
 import ./cast { with_draft, with_published }
 import ./main { play }
@@ -166,5 +166,19 @@ test "a reporter types a table, and the cell that's still open is saved too" wit
 
     tab.click("Save the table")
     expect rows_shown(tab) == ["x 0 75"]
+  })
+}
+
+test "the longest table is counted and shown in full" with test_tabs {
+  play(() => {
+    (ana, _) = invited("ana", :reporter)
+    id = ana.send(Server.tables.add(rents()))
+    rows = List.filled_by(200, at => Row { name: "Town {at}", cells: [Number(at), none] })
+    ana.send(Server.tables.revise(id, 1, Sheet { ..rents(), rows }))
+
+    tab = ana.open_tab("/tables")
+    expect rows_shown(tab)[0].starts_with("Rents Housing survey 200 2 Mar 1, 2027")
+    tab.click("Rents")
+    expect rows_shown(tab).size == 200 and rows_shown(tab)[199] == "Town 199 new 199 missing"
   })
 }
