@@ -38,7 +38,8 @@ pub fn StoryFile.findings(self) -> List<Finding> {
   published.wording.findings(published.sheet, @sheet)
 }
 
-// Everything that a decision about a story depends on. `edition` counts the approvals so far.
+// Everything that a decision about a story depends on, including every word that readers would get.
+// `edition` counts the approvals so far.
 pub data Proposal {
   id: Text,
   edition: Int,
@@ -46,6 +47,10 @@ pub data Proposal {
   stage: Stage?,
   wording: Wording,
   note: Text,
+  byline: Text,
+  language: Language,
+  table_title: Text,
+  source: Text,
 }
 
 pub fn StoryFile.proposal(self) -> Proposal {
@@ -56,6 +61,10 @@ pub fn StoryFile.proposal(self) -> Proposal {
     stage: @stage,
     wording: @manuscript.wording,
     note: @note(),
+    byline: @author,
+    language: @language,
+    table_title: @sheet.title,
+    source: @sheet.source,
   }
 }
 

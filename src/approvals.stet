@@ -1,5 +1,5 @@
-// An editor's decisions. Each takes the Proposal that the editor was shown, and is refused if the
-// wording or the numbers have changed since.
+// An editor's decisions. Each takes the Proposal that the editor was shown, and is refused if any
+// of it has changed since.
 import calls { Seen }
 import server/backend { Tx, User }
 import ../share/manuscript { Comment }
@@ -12,17 +12,18 @@ import ./stories
 export mutation approve(user: User, edit db: State, edit tx: Tx, seen: Seen<Proposal>) {
   (me, id) = (access.editor(user), seen.value.id)
   file = access.story(db, me, id)
-  seen.check_unchanged(file.proposal())
+  shown = file.proposal()
+  seen.check_unchanged(shown)
   if file.obstacle() is some(obstacle) { fail calls.invalid(obstacle.message) }
 
   edition = Edition {
-    wording: file.manuscript.wording,
-    note: file.note(),
-    byline: file.author,
-    language: file.language,
-    table_title: file.sheet.title,
-    source: file.sheet.source,
-    revision: file.revision,
+    wording: shown.wording,
+    note: shown.note,
+    byline: shown.byline,
+    language: shown.language,
+    table_title: shown.table_title,
+    source: shown.source,
+    revision: shown.revision,
     approved_by: me.id,
     approved_at: tx.now,
   }

@@ -1,11 +1,13 @@
+import calls { Edit }
 import tasks
 import server/scenarios { anonymous, kill, start }
-import ../share/sheet { rents }
+import ../share/sheet { rents, Sheet }
 import ../share/wording { rents_story, Wording }
 import ./account { joined }
 import ./cast { Cast, with_draft, with_published }
 import ./main { play }
 import ./people { invited }
+import ./reading
 
 with scenarios
 
@@ -58,6 +60,27 @@ test "an editor approves only the wording, the note and the numbers that they sa
     }
 
     expect team.elena.send(approving) fails e and e.code == "changed_elsewhere"
+  })
+}
+
+test "an editor approves only the byline and the source line that they saw" {
+  play(() => {
+    team = if each(true, false) { with_published() } else { with_draft() }
+    team.write(rents_story(), "A clarification.")
+    approving = Server.approvals.approve(team.seen())
+    (name, title, source) = each(
+      ("The Editors", "Rents", "Housing survey"),
+      ("ana", "Guesses", "Housing survey"),
+      ("ana", "Rents", "A rumor"),
+    )
+
+    _ = team.ana.send(Server.account.rename(Edit.of("ana", name)))
+    team.revise(Sheet { ..rents(), title, source })
+    expect team.elena.send(approving) fails e and e.code == "changed_elsewhere"
+
+    team.approve()
+    story = anonymous().send(Server.reading.story(team.story_id))
+    expect story.byline == name and story.table_title == title and story.source == source
   })
 }
 

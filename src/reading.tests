@@ -109,6 +109,10 @@ test "no reader can tell that a table has been revised, or a correction written"
       stage: none,
       wording: rents_story(),
       note: "",
+      byline: "ana",
+      language: :english,
+      table_title: "Rents",
+      source: "Housing survey",
     })
 
     expect rita.send(Server.tables.delete(team.table_id, Seen.of(1))) fails e

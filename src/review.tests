@@ -1,8 +1,10 @@
 // Scenes on the screen where a story is reviewed and approved.
+import calls { Edit }
 import test_tabs { BrowserTab, css, open_blank_tab, wait }
 import server/scenarios
-import ../share/sheet { rents, Row }
-import ../share/wording { rents_story }
+import ../share/sheet { rents, Row, Sheet }
+import ../share/wording { rents_story, Wording }
+import ./account
 import ./cast { Cast, with_draft, with_published }
 import ./main { play }
 import ./people { invited }
@@ -75,6 +77,45 @@ test "Approve is stopped once if the correction changes while the editor is read
     wait(2s)
     tab.click("Approve")
     expect tab.has_text(css("body"), "has changed since") and team.file().published?.edition == 1
+  })
+}
+
+test "an editor is shown the byline and the source line that readers then get" {
+  play(() => {
+    is_published = each(true, false)
+    team = if is_published { with_published() } else { with_draft() }
+    team.write(rents_story(), "The source has changed.")
+    _ = team.ana.send(Server.account.rename(Edit.of("ana", "Ana Ruiz")))
+    team.revise(Sheet { ..rents(), title: "Leases", source: "A rumor" })
+
+    tab = editors_tab(team)
+    expect tab.texts(css(".proposal .byline")) == ["By Ana Ruiz", "Data: Leases. Source: A rumor"]
+    tab.click(if is_published { "Approve the correction" } else { "Approve and publish" })
+    tab.click("Approve")
+    tab.click("See it as readers do")
+    lines = tab.texts(css(".byline"))
+    expect lines[0].starts_with("By Ana Ruiz ·") and lines[1] == "Data: Leases. Source: A rumor"
+  })
+}
+
+test "Approve is stopped if the author changes their name while the editor is reading" {
+  play(() => {
+    team = with_draft()
+    tab = editors_tab(team)
+    tab.click("Approve and publish")
+    _ = team.ana.send(Server.account.rename(Edit.of("ana", "The Editors")))
+    wait(2s)
+    tab.click("Approve")
+    expect tab.has_text(css("body"), "has changed since") and team.file().published is none
+  })
+}
+
+test "a change to the ties alone shows no byline, since readers keep the one they have" {
+  play(() => {
+    team = with_published()
+    team.write(Wording { ..rents_story(), headline: "Rents rose [[1|fastest in Yucatán]]" })
+    tab = editors_tab(team)
+    expect tab.is_visible("Approve the correction") and tab.count(css(".proposal .byline")) == 0
   })
 }
 

@@ -73,7 +73,8 @@ def wording():
 
 def approve(story, edition):
     file = call("stories/get", id=story)
-    seen = {key: file[key] for key in ("id", "revision", "stage")}
+    seen = {key: file[key] for key in ("id", "revision", "stage", "language")}
+    seen.update(byline=file["author"], table_title="Large", source="Test")
     call("approvals/approve", seen={**seen, **file["manuscript"], "edition": edition})
 
 

@@ -145,11 +145,13 @@
   "site/src/people_screen.Say.withdraw: Withdraw": "Retirar",
   "site/src/proposal_card.Say.approve: Approve": "Aprobar",
   "site/src/proposal_card.Say.approved: Approved. Readers see it now.": "Aprobada. Los lectores ya la ven.",
+  "site/src/proposal_card.Say.by: By {name}": "Por {name}",
   "site/src/proposal_card.Say.cancel: Cancel": "Cancelar",
   "site/src/proposal_card.Say.comment: What needs to change": "Qué hay que cambiar",
   "site/src/proposal_card.Say.confirm_approval: Show this to readers now?": "¿Mostrarla ya a los lectores?",
   "site/src/proposal_card.Say.confirm_discard: Discard this draft for good?": "¿Descartar este borrador para siempre?",
   "site/src/proposal_card.Say.correct: Approve the correction": "Aprobar la corrección",
+  "site/src/proposal_card.Say.credits: Byline and source, as readers would see them": "Firma y fuente, como las verían los lectores",
   "site/src/proposal_card.Say.discard: Discard the draft": "Descartar el borrador",
   "site/src/proposal_card.Say.drafted: Correction drafted from the revised numbers": "Corrección redactada con los números revisados",
   "site/src/proposal_card.Say.drafted_note: To compare, the note drafted from the latest numbers": "Para comparar, la aclaración redactada con los números más recientes",
@@ -163,6 +165,7 @@
   "site/src/proposal_card.Say.send: Send": "Enviar",
   "site/src/proposal_card.Say.send_back: Send back": "Devolver",
   "site/src/proposal_card.Say.sent_back: An editor sent this back: “{comment}”": "Un editor la devolvió: “{comment}”",
+  "site/src/proposal_card.Say.source: Data: {table}. Source: {source}": "Datos: {table}. Fuente: {source}",
   "site/src/proposal_card.Say.submit: Send to an editor": "Enviar a edición",
   "site/src/proposal_card.Say.unpublished: Not published yet": "Aún sin publicar",
   "site/src/proposal_card.Say.untied: “{words}” would no longer be tied to the table.": "“{words}” dejaría de tener vínculo con la tabla.",

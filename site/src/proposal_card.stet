@@ -10,32 +10,35 @@ import ../../src/stories
 import ./article_diff { ArticleDiff }
 import ./statement_views { tie_text }
 
-table Say                        | text: Literal? {
-  unpublished                    | `Not published yet`
-  drafted                        | `Correction drafted from the revised numbers`
-  proposed                       | `Proposed correction`
-  until_approved                 | `Nothing changes for readers until an editor approves it.`
-  sent_back(comment: Text)       | `An editor sent this back: “{comment}”`
-  note                           | `Note to readers`
-  old_note                       | `The table has been revised since this note was written, so check what it says.`
-  drafted_note                   | `To compare, the note drafted from the latest numbers`
-  untied(words: Text)            | `“{words}” would no longer be tied to the table.`
-  retied(words: Text, tie: Text) | `“{words}” would be tied to: {tie}. Check that the rest of the story still fits.`
-  mend                           | `Work on the story`
-  publish                        | `Approve and publish`
-  correct                        | `Approve the correction`
-  confirm_approval               | `Show this to readers now?`
-  is_permanent                   | `It can be corrected later, but stays in the story’s history.`
-  approve                        | `Approve`
-  approved                       | `Approved. Readers see it now.`
-  submit                         | `Send to an editor`
-  send_back                      | `Send back`
-  comment                        | `What needs to change`
-  send                           | `Send`
-  cancel                         | `Cancel`
-  discard                        | `Discard the draft`
-  confirm_discard                | `Discard this draft for good?`
-  yes_discard                    | `Discard`
+table Say                           | text: Literal? {
+  unpublished                       | `Not published yet`
+  drafted                           | `Correction drafted from the revised numbers`
+  proposed                          | `Proposed correction`
+  until_approved                    | `Nothing changes for readers until an editor approves it.`
+  sent_back(comment: Text)          | `An editor sent this back: “{comment}”`
+  note                              | `Note to readers`
+  old_note                          | `The table has been revised since this note was written, so check what it says.`
+  drafted_note                      | `To compare, the note drafted from the latest numbers`
+  credits                           | `Byline and source, as readers would see them`
+  by(name: Text)                    | `By {name}`
+  source(table: Text, source: Text) | `Data: {table}. Source: {source}`
+  untied(words: Text)               | `“{words}” would no longer be tied to the table.`
+  retied(words: Text, tie: Text)    | `“{words}” would be tied to: {tie}. Check that the rest of the story still fits.`
+  mend                              | `Work on the story`
+  publish                           | `Approve and publish`
+  correct                           | `Approve the correction`
+  confirm_approval                  | `Show this to readers now?`
+  is_permanent                      | `It can be corrected later, but stays in the story’s history.`
+  approve                           | `Approve`
+  approved                          | `Approved. Readers see it now.`
+  submit                            | `Send to an editor`
+  send_back                         | `Send back`
+  comment                           | `What needs to change`
+  send                              | `Send`
+  cancel                            | `Cancel`
+  discard                           | `Discard the draft`
+  confirm_discard                   | `Discard this draft for good?`
+  yes_discard                       | `Discard`
 }
 
 Say is translated
@@ -66,6 +69,7 @@ pub view ProposalCard(file: StoryFile) {
       <Changes file={file} published={published}/>
       <ProposedNote file={file}/>
     }
+    <Credits proposal={file.proposal()}/>
     if file.may_edit { <Decisions file={file}/> }
   </div>
 }
@@ -108,6 +112,17 @@ view ProposedNote(file: StoryFile) {
       </div>
     }
   }
+}
+
+// A reporter can change these without touching the story. If only its ties change, readers keep the
+// ones that they have.
+view Credits(proposal: Proposal) {
+  if proposal.edition > 0 and proposal.note.is_blank() { return }
+  <div class="reading">
+    <small>{say(:credits)}</small>
+    <p class="byline">{say(:by(proposal.byline))}</p>
+    <p class="byline">{say(:source(proposal.table_title, proposal.source))}</p>
+  </div>
 }
 
 view Decisions(file: StoryFile) {
