@@ -8,6 +8,7 @@ import ./cast { Cast, with_draft, with_published }
 import ./main { play }
 import ./people { invited }
 import ./reading
+import ./tables
 
 with scenarios
 
@@ -129,6 +130,95 @@ test "two editors who approve at once make one correction" {
     replies = simulate(only: [], () => tasks.map_index(2, at => editors[at].post_call(approving)))
     expect replies.count(reply => reply.status() == 200) == 1
     expect team.file().published?.edition == 2
+  })
+}
+
+// Sends the two calls at once, and returns whether each was accepted. A long scene is tried in few
+// orders, so each call also gets a turn at starting first.
+fn race(approve: fn() -> scenarios.Reply, interfere: fn() -> scenarios.Reply) -> (Bool, Bool) {
+  approval = each(0, 1)
+  replies = simulate(only: [], () => tasks.map_index(2, at => {
+    if at == approval { approve() } else { interfere() }
+  }))
+
+  expect replies.all(reply => reply.status() == 200 or reply.contains("changed_elsewhere"))
+  (replies[approval].status() == 200, replies[1 - approval].status() == 200)
+}
+
+fn as_read(team: Cast) -> reading.PublicStory {
+  anonymous().send(Server.reading.story(team.story_id))
+}
+
+test "an approval that races a revision publishes the numbers that the editor saw, or nothing" {
+  play(() => {
+    team = with_published()
+    team.revise(rents(jalisco: 11_100))
+    approving = Server.approvals.approve(team.seen())
+    revising =
+      Server.tables.revise(team.table_id, 2, Sheet { ..rents(jalisco: 11_200), source: "A rumor" })
+    (is_approved, is_revised) =
+      race(() => team.elena.post_call(approving), () => team.ana.post_call(revising))
+
+    story = as_read(team)
+    (figure, numbers) = if is_approved {
+      ("11.0", rents(jalisco: 11_100))
+    } else {
+      ("10.0", rents())
+    }
+
+    expect story.article.paragraphs[0] == "In Jalisco they rose {figure}%. Tenants are worried."
+    expect story.source == "Housing survey" and team.file().published?.sheet == numbers
+
+    // Either way the revision is kept, and the story is flagged against it.
+    expect is_revised and team.file().findings()[1].verdict == :changed("12.0")
+  })
+}
+
+test "of an approval and a save at once, one is refused, and unseen words aren't published" {
+  play(() => {
+    team = with_published()
+    (shown, unseen) = (
+      Wording { ..rents_story(), headline: "[[1|Yucatán leads]]" },
+      Wording { ..rents_story(), headline: "[[1|Slipped in]]" },
+    )
+    team.write(shown, "Shortened.")
+    approving = Server.approvals.approve(team.seen())
+    saving = Server.stories.save(team.story_id, team.edit_to(unseen, "Unseen."))
+    (is_approved, is_saved) =
+      race(() => team.elena.post_call(approving), () => team.ana.post_call(saving))
+
+    expect is_approved != is_saved
+    expect as_read(team).article == (if is_approved { shown } else { rents_story() }).article()
+    expect as_read(team).corrections.map(it => it.note).join("")
+      == if is_approved { "Shortened." } else { "" }
+    expect team.file().manuscript.wording == if is_saved { unseen } else { shown }
+  })
+}
+
+test "a save that races a first approval is kept as a draft, and isn't published" {
+  play(() => {
+    (team, unseen) = (with_draft(), Wording { ..rents_story(), headline: "[[1|Slipped in]]" })
+    approving = Server.approvals.approve(team.seen())
+    saving = Server.stories.save(team.story_id, team.edit_to(unseen))
+    (is_approved, is_saved) =
+      race(() => team.elena.post_call(approving), () => team.ana.post_call(saving))
+
+    expect published_wording(team) == if is_approved { some(rents_story()) } else { none }
+    expect is_saved and team.file().manuscript.wording == unseen
+  })
+}
+
+test "an approval that races a new name never publishes it" {
+  play(() => {
+    team = with_published()
+    team.revise(rents(jalisco: 11_100))
+    approving = Server.approvals.approve(team.seen())
+    renaming = Server.account.rename(Edit.of("ana", "The Editors"))
+    (is_approved, is_renamed) =
+      race(() => team.elena.post_call(approving), () => team.ana.post_call(renaming))
+
+    expect is_renamed and as_read(team).byline == "ana"
+    expect as_read(team).corrections.size == if is_approved { 1 } else { 0 }
   })
 }
 
