@@ -34,7 +34,7 @@ What is flagged:
 - Halves round away from zero, and only the final figure is rounded. "Highest" compares unrounded numbers.
 - A percent change can't be calculated from a start of zero or less. If every row has fallen, the one that fell least is highest.
 - A drafted correction follows the table, and goes away if the numbers go back. Once a person has saved it or sent it back, it changes only when someone edits it.
-- The app leaves a statement for a person to reword if it's tied for highest, can't be calculated or has changed sign. It puts a new leader's name in a claim only if the old name is plainly in its words, and no figure in that paragraph is about the old leader.
+- The app leaves a statement for a person to reword if it's tied for highest, can't be calculated or has changed sign. It puts a new leader's name in a claim only if the old name is plainly in its words, and no figure in that paragraph is about the old leader. It also leaves a name whose brackets or line break would damage the tie's mark.
 - The note to readers is drafted in the story's language. A note that a person writes takes its place.
 - Changing only what the words are tied to needs an editor's approval too, but readers see no correction.
 - Harmless movement is measured from the numbers that the story was last approved against.

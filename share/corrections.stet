@@ -39,6 +39,10 @@ fn with_new_leader(story: Wording, tie: Tie, old_leader: Str, numbers: Sheet) ->
   if not uses.all(piece => plainly_names(piece.words, old_leader, numbers)) { return none }
   if is_beside_figure_of(story, tie, old_leader) { return none }
 
+  // A name such as "Puebla [1]" could end the mark early, and leave words outside it.
+  renamed = uses.map(piece => Piece { ..piece, words: piece.words.replace(old_leader, new_leader) })
+  if not renamed.all(piece => piece.reads_back()) { return none }
+
   moved = Tie { ..tie, kind: :highest(try Name.of(new_leader)) }
   reworded(story, moved, words => words.replace(old_leader, new_leader))
 }

@@ -1,8 +1,9 @@
-import ./measures { rise }
+import ./measures { Measure, rent, rise }
+import ./notes
 import ./rounding { Rounding }
 import ./sheet { Number, rents, rents_of }
-import ./ties { fastest }
-import ./wording { rents_story }
+import ./ties { fastest, Kind, TieNumber }
+import ./wording { rents_story, Statement }
 
 test "changed figures and a new leader are written in" {
   revised = rents(jalisco: 12_000)
@@ -51,13 +52,20 @@ test "a new leader isn't given the old leader's figure" {
   expect corrected(story, rents(jalisco: 12_000)) == story
 }
 
+test "a new leader's name isn't written in if it would break out of its mark" {
+  var revised = rents(jalisco: 12_000)
+  revised.rows[0].name = each("Puebla [1]", "Nuevo\nLeón", "Oaxaca]], they say [[1|here")
+  story = Wording { headline: rents_story().headline, ties: [fastest] }
+  expect corrected(story, revised) == story
+}
+
 type Rent = Int where 7_000 <= it <= 13_000
 
 test "a draft touches only flagged words, and whatever it writes is true" (
   jalisco: Rent?,
   yucatan: Rent?,
 ) {
-  revised = rents(jalisco.map(rent => Number(rent)), yucatan.map(rent => Number(rent)))
+  revised = rents(jalisco.map(it => Number(it)), yucatan.map(it => Number(it)))
   (story, draft) = (rents_story(), corrected(rents_story(), revised))
   expect untied_words(draft) == untied_words(story)
 
@@ -72,4 +80,161 @@ test "a draft touches only flagged words, and whatever it writes is true" (
 
 fn untied_words(story: Wording) -> List<Piece> {
   marks.pieces("{story.headline}{story.body}").filter(piece => piece.tie is none)
+}
+
+// ## Any story, and any revision of its table
+
+type Position = Size where it < 3
+type Small = Int where -3 <= it <= 9
+
+// One name is inside another, and the later ones have what a mark is made of.
+table State       | title: Str                    | is_ordinary: Bool {
+  jalisco         | "Jalisco"                     | true
+  baja            | "Baja California"             | true
+  baja_sur        | "Baja California Sur"         | true
+  yucatan         | "Yucatán"                     | true
+  with_bar        | "Colima|Sonora"               | true
+  with_footnote   | "Puebla [1]"                  | false
+  with_line_break | "Nuevo\nLeón"                 | false
+  with_mark       | "Oaxaca]], they say [[1|here" | false
+}
+
+data DrawnRow { start: Small, end: Small }
+type Subject = value(Position) | total | highest
+data DrawnTie { subject: Subject, is_change: Bool, rounding: Rounding }
+
+table Phrase | pattern: Str {
+  name_last  | "most in NAME"
+  name_first | "NAME led"
+  no_name    | "it led"
+}
+
+table Filler    | words: Str {
+  same_sentence | " and "
+  new_sentence  | ". "
+  new_paragraph | "\n\n"
+  in_brackets   | "] año ["
+  nothing       | ""
+}
+
+data Mention { tie: Position, phrase: Phrase, filler: Filler }
+
+type Change =
+  | set(row: Position, is_start: Bool, number: Small)
+  | lift(row: Position)
+  | blank(row: Position)
+  | rename(row: Position, state: State)
+  | add_leader(state: State)
+  | reorder
+
+fn table_of(rows: [DrawnRow]) -> Sheet {
+  rents_of(List.filled_by(rows.size, at => {
+    (Name(State.all[at].title), some(Number(rows[at].start + 4)), some(Number(rows[at].end)))
+  }))
+}
+
+fn revised_by(earlier: Sheet, changes: [Change]) -> Sheet {
+  var rows = earlier.rows
+  for change in changes {
+    match change {
+      :set(row, is_start, number) => rows[row].cells[if is_start { 0 } else { 1 }] = Number(number)
+      :lift(row) => rows[row].cells[1] = 2_500
+      :blank(row) => rows[row].cells[1] = none
+      :reorder => rows.reverse()
+
+      // The server refuses a table that has a name twice.
+      :rename(_, state) | :add_leader(state) if rows.any(row => row.name == state.title) => {}
+      :rename(row, state) => rows[row].name = Name(state.title)
+      :add_leader(state) => rows.push(sheet.Row { name: Name(state.title), cells: [1, 5_000] })
+    }
+  }
+
+  Sheet { ..earlier, rows }
+}
+
+// A story that could have been published, since it leaves out whatever isn't true.
+fn story_about(numbers: Sheet, drawn: [DrawnTie], mentions: [Mention]) -> Wording {
+  ties = List.filled_by(drawn.size, at => {
+    measure = if drawn[at].is_change { rise } else { rent }
+    kind: Kind = match drawn[at].subject {
+      :value(row) => :value(numbers.rows[row].name)
+      :total => :total
+      :highest => :highest(numbers.rows[measures.leaders(measure.values(numbers))[0]].name)
+    }
+
+    Tie { number: TieNumber(at + 1), measure, kind, rounding: drawn[at].rounding }
+  })
+
+  parts = mentions.map(mention => {
+    tie = ties[mention.tie]
+    words = true_words(tie, mention.phrase, numbers) else return Text(mention.filler.words)
+    "[[{tie.number}|{words}]]{mention.filler.words}"
+  })
+
+  Wording {
+    headline: Headline("Rents. {parts[0]}"),
+    body: Body(parts[1..].join("")),
+    ties,
+  }.without_unused_ties()
+}
+
+fn true_words(tie: Tie, phrase: Phrase, numbers: Sheet) -> Text? {
+  :highest(row) = tie.kind else return tie.figure_if_any(numbers)
+  if tie.check("", numbers) is :holds { phrase.pattern.replace("NAME", row) } else { none }
+}
+
+// The text with each statement's words left out.
+fn outline(text: Str) -> Text {
+  marks.pieces(text)
+    .map(piece => if piece.tie is some(number) { "<{number}>" } else { piece.words })
+    .join("")
+}
+
+fn expect_sound_draft(story: Wording, revised: Sheet) {
+  draft = corrected(story, revised)
+  expect outline(draft.headline) == outline(story.headline)
+  expect outline(draft.body) == outline(story.body)
+  expect corrected(draft, revised) == draft
+
+  (drafted, note) = (draft.statements(), notes.drafted(story, draft, revised, :english))
+  for at, was in story.statements() {
+    (some(tie), now) = (was.tie, drafted[at]) else panic("every mark is tied")
+    is_kept = now.words == was.words and now.tie == tie
+    match (was.check(revised), tie.kind) {
+      (:changed(figure), _) if figure.has('-') == was.words.has('-') => {
+        expect now.words == figure and now.tie == tie
+      }
+      (:overtaken([leader]), :highest(row)) if not is_kept => {
+        expect now.tie == Tie { ..tie, kind: :highest(Name(leader)) }
+        expect now.words
+          == if was.words == "{row} led" { "{leader} led" } else { "most in {leader}" }
+      }
+      (:overtaken([leader]), :highest(row)) => expect may_need_a_person(story, tie, row, leader)
+      else => expect is_kept
+    }
+
+    if not is_kept {
+      expect now.check(revised) is :holds and note.contains(was.sentence.trim_chars("."))
+    }
+  }
+}
+
+fn may_need_a_person(story: Wording, tie: Tie, row: Name, leader: Str) -> Bool {
+  story.statements().any(it => it.number == tie.number and it.words == Phrase.no_name.pattern)
+    or story.ties.any(other => other.kind == :value(row))
+    or State.all.any(state => state.title == leader and not state.is_ordinary)
+}
+
+test "in any story, a draft mends what it can, touches nothing else, and tells readers" (
+  rows: [DrawnRow; 3],
+  drawn: [DrawnTie; 3],
+  mentions: [Mention; 5],
+  changes: List<Change>,
+) {
+  earlier = table_of(rows)
+  story = story_about(earlier, drawn, mentions)
+  expect story.is_true_of(earlier)
+  for count in 0..=changes.size {
+    expect_sound_draft(story, revised_by(earlier, changes[..count]))
+  }
 }

@@ -8,6 +8,8 @@ pub fn Piece.marked(self) -> Text {
   if @tie is some(number) { "[[{number}|{@words}]]" } else { @words }
 }
 
+pub fn Piece.reads_back(self) -> Bool { pieces(@marked()) == [self] }
+
 // Whatever isn't a whole mark is left as plain words, so nothing that was typed is lost.
 pub fn pieces(text: Str) -> List<Piece> {
   var found = List<Piece>()

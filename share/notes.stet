@@ -11,11 +11,13 @@ pub table Language | code: Literal | conjunction: Str {
 // There's a paragraph for each sentence of the `published` story that the numbers have made false.
 // It leaves out words that the `draft` keeps and has tied again, as after a row is renamed.
 pub fn drafted(published: Wording, draft: Wording, numbers: Sheet, language: Language) -> Text {
-  kept = draft.statements().filter(statement => statement.check(numbers) is :holds)
+  (before, after) = (published.statements(), draft.statements())
+  kept = after.filter(statement => statement.check(numbers) is :holds)
+  is_renumbered = before.map(it => it.number) != after.map(it => it.number)
   var faults = Map<Text, List<Text>>()
-  for statement in published.statements() {
+  for statement in before {
     verdict = statement.check(numbers)
-    if kept.any(other => is_tied_again(statement, verdict, other)) { continue }
+    if kept.any(other => is_tied_again(statement, verdict, other, is_renumbered)) { continue }
     fault = fault_in(statement, verdict) else continue
     faults.get_or_insert(statement.sentence, []).push(clause(language, fault))
   }
@@ -31,7 +33,16 @@ pub fn drafted(published: Wording, draft: Wording, numbers: Sheet, language: Lan
     .join("\n\n")
 }
 
-fn is_tied_again(published: Statement, verdict: Verdict, kept: Statement) -> Bool {
+fn is_tied_again(
+  published: Statement,
+  verdict: Verdict,
+  kept: Statement,
+  is_renumbered: Bool,
+) -> Bool {
+  // While the marks keep their numbers, another number is another statement, however alike it
+  // reads.
+  if kept.number != published.number and not is_renumbered { return false }
+
   had_lost_its_numbers = verdict is :incalculable(_) and kept.number == published.number
   kept.words == published.words and (kept.sentence == published.sentence or had_lost_its_numbers)
 }

@@ -66,3 +66,15 @@ test "nor do they if another figure in their sentence is corrected" {
 
   expect drafted(story, draft, renamed, :english).ends_with("data, the figure is 42, not 41.")
 }
+
+test "a correction isn't left out because another sentence reads the same" {
+  yucatans_rise = Tie { ..jaliscos_rise, number: 4, kind: :value("Yucatán") }
+  story = Wording {
+    headline: "Rents",
+    body: "Jalisco\nUp [[2|10.0]]%.\nYucatán\nUp [[4|10.0]]%.",
+    ties: [jaliscos_rise, yucatans_rise],
+  }
+
+  draft = Wording { ..story, body: "Jalisco\nUp [[2|10.0]]%.\nYucatán\nUp [[4|12.5]]%." }
+  expect drafted(story, draft, rents(), :english).ends_with("the figure is 12.5, not 10.0.")
+}
