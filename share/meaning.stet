@@ -1,7 +1,9 @@
-// What the claims in measures.stet and ties.stet mean, in terms of a table's cells. None of this
-// runs, and it's kept apart from the code that it judges.
-import ./measures { Measure }
+// What the claims about figures and ties mean, in terms of a table's cells. None of this runs, and
+// it's kept apart from the code that it judges.
+import ./measures { Measure, Ratio }
+import ./rounding { Rounding }
 import ./sheet { Sheet }
+import ./ties { Tie }
 
 // A cell's number in ten-thousandths, or none if it's missing.
 pub spec fn number_at(numbers: Sheet, row: Int, column: Str) -> Int? {
@@ -14,6 +16,10 @@ pub spec fn lacks_number(measure: Measure, numbers: Sheet, row: Int) -> Bool {
 }
 
 pub spec data Fraction { top: Int, bottom: Int }
+
+pub spec fn as_fraction(ratio: Ratio) -> Fraction {
+  Fraction { top: ratio.top, bottom: ratio.bottom }
+}
 
 // A row's number, or its change as a share of where it started.
 pub spec fn measured(measure: Measure, numbers: Sheet, row: Int) -> Fraction? {
@@ -30,4 +36,109 @@ pub spec fn is_highest(measure: Measure, numbers: Sheet, row: Str) -> Bool {
       and measured(measure, numbers, at) is some(other)
       and (at == own or claimed.top * other.bottom > other.top * claimed.bottom)
   }
+}
+
+// ## Figures
+
+// A column has no sum if any of its numbers is missing.
+pub spec fn sum_of(numbers: Sheet, column: Str) -> Int? {
+  at = numbers.find_column(column) else return none
+  if any row in numbers.rows { row.cells[at] is none } { return none }
+  numbers.rows.sum(row => row.cells[at]?.units else 0)
+}
+
+// A column's sum, or the change in it as a share of where it started.
+pub spec fn totaled(measure: Measure, numbers: Sheet) -> Fraction? {
+  end = sum_of(numbers, measure.column) else return none
+  since = measure.since else return Fraction { top: end, bottom: 10_000 }
+  start = sum_of(numbers, since) else return none
+  if start > 0 { Fraction { top: end - start, bottom: start } } else { none }
+}
+
+// The number that a figure stands for, or none if it can't be calculated.
+pub spec fn unrounded(tie: Tie, numbers: Sheet) -> Fraction? {
+  match tie.kind {
+    :value(row) => if numbers.find_row(row) is some(at) {
+      measured(tie.measure, numbers, at)
+    } else {
+      none
+    }
+    :total => totaled(tie.measure, numbers)
+    :highest(_) => none
+  }
+}
+
+// This counts in the figure's last place, so 12.4% is 124.
+pub spec fn rounded(style: Rounding, measure: Measure, exact: Fraction) -> Int {
+  require exact.bottom > 0
+
+  steps_in_one = [1, 10, 100, 1_000, 10_000][style.places]
+  amount = exact.top * (if measure.since is none { 1 } else { 100 }) * steps_in_one
+  step = exact.bottom * match style.scale {
+    :ones => 1
+    :thousands => 1_000
+    :millions => 1_000_000
+    :billions => 1_000_000_000
+  }
+
+  if style.is_fall { -whole_steps(amount, step) } else { whole_steps(amount, step) }
+}
+
+// What's left over counts as one more step if it's at least half of one.
+pub spec fn whole_steps(amount: Int, step: Int) -> Int {
+  opaque
+
+  require step > 0
+
+  steps = amount.abs() / step + (if 2 * (amount.abs() % step) >= step { 1 } else { 0 })
+  if amount < 0 { -steps } else { steps }
+}
+
+pub spec fn rounded_value(tie: Tie, numbers: Sheet) -> Int? {
+  exact = unrounded(tie, numbers) else return none
+  rounded(tie.rounding, tie.measure, exact)
+}
+
+// How a rounded value is written, as in -12,400.5.
+pub spec fn spelled(steps: Int, places: Size) -> [u8] {
+  digits = zero_padded(steps.abs(), places + 1)
+  point = digits.size - places
+  whole = (if steps < 0 { "-" } else { "" }) + in_threes(digits[..point])
+  if places == 0 { whole } else { whole + "." + digits[point..] }
+}
+
+// A comma follows each digit that has a multiple of three after it.
+pub spec fn in_threes(digits: [u8]) -> [u8] {
+  if digits.size <= 3 { return digits }
+  [digits[0]] + (if digits[1..].size % 3 == 0 { "," } else { "" }) + in_threes(digits[1..])
+}
+
+// The only words that are true of the table, or none if the figure can't be calculated.
+pub spec fn true_figure(tie: Tie, numbers: Sheet) -> [u8]? {
+  steps = rounded_value(tie, numbers) else return none
+  spelled(steps, tie.rounding.places)
+}
+
+spec fn without_separators(text: [u8]) -> [u8] { text.filter(byte => byte != ',' and byte != '.') }
+
+proof fn commas_hide_no_digit(digits: [u8]) {
+  claim without_separators(in_threes(digits)) == without_separators(digits)
+
+  if digits.size > 3 { commas_hide_no_digit(digits[1..]) }
+}
+
+// A figure reads back as its rounded value, so no two values are written alike.
+pub proof fn spelling_reads_back(steps: Int, places: Size) {
+  claim parsed_int(without_separators(spelled(steps, places))) == steps
+
+  digits = zero_padded(steps.abs(), places + 1)
+  point = digits.size - places
+  width = places + (if steps < 0 { 2 } else { 1 })
+  commas_hide_no_digit(digits[..point])
+  prove every byte in digits { '0' <= byte <= '9' }
+  prove without_separators(digits[..point]) == digits[..point]
+  prove without_separators(digits[point..]) == digits[point..]
+  prove without_separators(spelled(steps, places)) == (if steps < 0 { "-" } else { "" }) + digits
+  prove without_separators(spelled(steps, places)) == zero_padded(steps, width)
+  int_reads_back(steps, width)
 }

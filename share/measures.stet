@@ -1,6 +1,6 @@
 // What a story can measure in a table, worked out exactly. Nothing here guesses at a missing
 // number.
-import ./meaning { lacks_number, measured }
+import ./meaning { as_fraction, lacks_number, measured, totaled }
 import ./sheet { Name, Number, Row, Sheet }
 
 // The numbers in `column`, or else their percent change from those in the column `since`.
@@ -13,8 +13,13 @@ pub type Gap =
   | missing(row: Text)
   | no_start  // A percent change would start from zero or less.
 
+// No cell has this many ten-thousandths, and no change in a column's sum has more than `max_units`.
+const cell_limit: i128 = 1_000_000_000_000_000_000
+const max_units: i128 = cell_limit * 2 * sheet.max_rows
+
 // An exact fraction, so that nothing is rounded twice, and a tie is really a tie.
-pub data Ratio { top: i128, bottom: i128 } where bottom > 0
+pub data Ratio { top: i128, bottom: i128 }
+  where -max_units <= top <= max_units, 0 < bottom <= max_units
 
 pub fn Ratio.is_above(self, other: Ratio) -> Bool { @top * other.bottom > other.top * @bottom }
 
@@ -37,9 +42,12 @@ fn add_up(rows: [Row], column: Size) -> i128 {
   // Missing data never counts as zero.
   claim succeeds == every row in rows { row.cells[column] is not none }
   claim if succeeds { result == rows.sum(row => row.cells[column]?.units else 0) }
+  claim if succeeds { -rows.size * cell_limit <= result <= rows.size * cell_limit }
 
   var sum: i128 = 0
-  for row in rows {
+  for at, row in rows {
+    invariant -at * cell_limit <= sum <= at * cell_limit
+
     number = row.cells[column] else fail Gap.missing(row.name)
     sum += number.units
   }
@@ -61,6 +69,8 @@ fn Measure.of_rows(self, numbers: Sheet, rows: [Row]) -> Ratio {
 }
 
 pub fn Measure.total(self, numbers: Sheet) -> Ratio {
+  claim succeeds == (totaled(self, numbers) is not none)
+  claim if succeeds { totaled(self, numbers) == as_fraction(result) }
   claim if succeeds {
     every row in 0..numbers.rows.size { not lacks_number(self, numbers, row) }
   }
@@ -79,6 +89,11 @@ pub fn Measure.at(self, numbers: Sheet, row: Size) -> Ratio {
 }
 
 pub fn Measure.value(self, numbers: Sheet, row: Str) -> Ratio {
+  claim succeeds == (numbers.find_row(row) is some(at) and measured(self, numbers, at) is not none)
+  claim if succeeds {
+    numbers.find_row(row) is some(at) and measured(self, numbers, at) == as_fraction(result)
+  }
+
   @at(numbers, numbers.find_row(row) else fail Gap.no_row(row))
 }
 

@@ -1,4 +1,5 @@
 // Reading and writing numbers as they're written in Mexico, such as 12,400.5.
+import ./meaning { in_threes, spelled }
 import ./sheet { Amount, Number }
 
 pub data NotANumber {}
@@ -34,16 +35,38 @@ fn is_whole_part(text: Str) -> Bool {
 
 // Writes `units` with its last `places` digits after the point, so 124005 and 1 give 12,400.5.
 pub fn written(units: i128, places: Size) -> Text {
+  claim result == spelled(units, places)
+
   digits = "{units.abs()}".pad_start(places + 1, '0')
   whole_digits = digits.size - places
   var text = if units < 0 { "-" } else { "" }
+  prove "{units.abs()}" == signed_decimal(units.abs())
+  proof ascii_has_a_byte_for_each_character(signed_decimal(units.abs()))
+  prove digits == zero_padded(units.abs(), places + 1)
+  spec whole = text + in_threes(digits.bytes[..whole_digits])
   for at, digit in digits.bytes {
+    invariant if at <= whole_digits {
+      text
+          + (if 0 < at < whole_digits and (whole_digits - at) % 3 == 0 { "," } else { "" })
+          + in_threes(digits.bytes[at..whole_digits])
+        == whole
+    } else {
+      text == whole + "." + digits.bytes[whole_digits..at]
+    }
+
     if at == whole_digits { text.add(".") }
     if 0 < at < whole_digits and (whole_digits - at) % 3 == 0 { text.add(",") }
     text.push_char(Char(digit))
   }
 
   text
+}
+
+proof fn ascii_has_a_byte_for_each_character(text: [u8]) {
+  require every byte in text { byte < 128 }
+  claim text.char_count() == text.size
+
+  if text.size > 0 { ascii_has_a_byte_for_each_character(text[..text.size - 1]) }
 }
 
 // Writes a count of ten-thousandths with no more decimals than it needs.

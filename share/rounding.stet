@@ -1,4 +1,5 @@
 // How a story prints a figure.
+import ./meaning { as_fraction, spelled }
 import ./measures { Measure, Ratio }
 import ./numbers
 
@@ -16,6 +17,9 @@ pub data Rounding { places: Places = 0, scale: Scale = :ones, is_fall: Bool = fa
 
 // The figure as the story prints it. Two figures differ just when their rounded values do.
 pub fn Rounding.print(self, measure: Measure, exact: Ratio) -> Text {
+  claim result == spelled(meaning.rounded(self, measure, as_fraction(exact)), @places)
+
+  prove 10.power(@places) == [1, 10, 100, 1_000, 10_000][@places] by { cases @places }
   percent = if measure.since is none { 1 } else { 100 }
   rounded = nearest(exact.top * percent * 10.pow(@places), exact.bottom * @scale.size)
   numbers.written(if @is_fall { -rounded } else { rounded }, @places)
@@ -30,6 +34,7 @@ pub fn in_detail(measure: Measure, exact: Ratio) -> Text {
 // The whole number that's nearest to top / bottom. A half goes away from zero.
 fn nearest(top: i128, bottom: i128) -> i128 {
   require bottom > 0
+  claim result == meaning.whole_steps(top, bottom)
   claim if top >= 0 { -bottom < 2 * (result * bottom - top) <= bottom }
   claim if top < 0 { -bottom <= 2 * (result * bottom - top) < bottom }
 

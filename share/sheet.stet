@@ -35,11 +35,17 @@ pub fn name_key(name: Str) -> Text { text_search.fold(name).trim() }
 
 // These try the exact spelling first, since that's usual and is much quicker.
 pub fn Sheet.find_column(self, name: Str) -> Size? {
+  claim if result is some(at) { name_key(@columns[at]) == name_key(name) }
+  claim (result is none) == every column in @columns { name_key(column) != name_key(name) }
+
   if @columns.find_where(column => column == name) is some(at) { return at }
   @columns.find_where(column => name_key(column) == name_key(name))
 }
 
 pub fn Sheet.find_row(self, name: Str) -> Size? {
+  claim if result is some(at) { name_key(@rows[at].name) == name_key(name) }
+  claim (result is none) == every row in @rows { name_key(row.name) != name_key(name) }
+
   if @rows.find_where(row => row.name == name) is some(at) { return at }
   @rows.find_where(row => name_key(row.name) == name_key(name))
 }

@@ -1,5 +1,5 @@
 // What some words in a story say about its table, and whether that's true.
-import ./meaning { is_highest, lacks_number }
+import ./meaning { as_fraction, is_highest, lacks_number, rounded_value, true_figure, unrounded }
 import ./measures { Gap, Measure, Ratio }
 import ./rounding { Rounding }
 import ./sheet { Name, Sheet }
@@ -20,6 +20,15 @@ pub type Verdict =
 
 // This is none for a claim of being highest, which has no figure.
 fn Tie.exact(self, numbers: Sheet) -> Ratio? {
+  claim succeeds == (@kind is :highest(_) or unrounded(self, numbers) is not none)
+  claim if succeeds {
+    if result is some(exact) {
+      unrounded(self, numbers) == as_fraction(exact)
+    } else {
+      @kind is :highest(_)
+    }
+  }
+
   match @kind {
     :value(row) => @measure.value(numbers, row)
     :total => @measure.total(numbers)
@@ -32,6 +41,12 @@ fn Tie.figure(self, numbers: Sheet) -> Text? { @rounding.print(@measure, try @ex
 
 // The same, but none if it can't be calculated.
 pub fn Tie.figure_if_any(self, numbers: Sheet) -> Text? {
+  claim if result is some(figure) {
+    true_figure(self, numbers) == some(figure.bytes)
+  } else {
+    true_figure(self, numbers) is none
+  }
+
   @figure(numbers) catch _ { none }
 }
 
@@ -40,7 +55,13 @@ pub fn Tie.figure_if_any(self, numbers: Sheet) -> Text? {
 pub fn Tie.check(self, words: Str, numbers: Sheet) -> Verdict {
   // A figure is flagged when it no longer rounds to its words or can't be calculated, and only
   // then.
-  claim if @kind is not :highest(_) { (result is :holds) == (@figure_if_any(numbers) == words) }
+  claim if @kind is not :highest(_) {
+    match true_figure(self, numbers) {
+      none => result is :incalculable(_)
+      some(right) if right == words => result is :holds
+      some(right) => result is :changed(offered) and offered == right
+    }
+  }
 
   // A claim of being highest holds just when its row is above every other, so it fails on a tie.
   claim if @kind is :highest(claimed) {
@@ -54,6 +75,9 @@ pub fn Tie.check(self, words: Str, numbers: Sheet) -> Verdict {
     }
   }
 
+  claim never panics
+  claim terminates
+
   if @kind is :highest(row) {
     return check_highest(@measure, row, numbers) catch gap { :incalculable(gap) }
   }
@@ -61,6 +85,21 @@ pub fn Tie.check(self, words: Str, numbers: Sheet) -> Verdict {
   printed = @figure(numbers) catch gap { return :incalculable(gap) }
   figure = printed else panic("only a claim has no figure")
   if figure == words { :holds } else { :changed(figure) }
+}
+
+// A figure that was true is flagged by a revision just when its rounded value changes or is lost.
+pub proof fn only_a_new_rounded_value_is_flagged(
+  tie: Tie,
+  words: Str,
+  before: Sheet,
+  after: Sheet,
+) {
+  require tie.kind is not :highest(_), tie.check(words, before) is :holds
+  claim (tie.check(words, after) is :holds)
+    == (rounded_value(tie, after) == rounded_value(tie, before))
+
+  meaning.spelling_reads_back(rounded_value(tie, before) else 0, tie.rounding.places)
+  meaning.spelling_reads_back(rounded_value(tie, after) else 0, tie.rounding.places)
 }
 
 spec fn Tie.needs_row(self, numbers: Sheet, at: Int) -> Bool {
