@@ -119,6 +119,15 @@ pub spec fn true_figure(tie: Tie, numbers: Sheet) -> [u8]? {
   spelled(steps, tie.rounding.places)
 }
 
+// The words of a claim of being highest are for an editor to read, so only its row is judged.
+pub spec fn is_true(tie: Tie, words: [u8], numbers: Sheet) -> Bool {
+  if tie.kind is :highest(row) {
+    is_highest(tie.measure, numbers, row)
+  } else {
+    true_figure(tie, numbers) == some(words)
+  }
+}
+
 spec fn without_separators(text: [u8]) -> [u8] { text.filter(byte => byte != ',' and byte != '.') }
 
 proof fn commas_hide_no_digit(digits: [u8]) {

@@ -1,5 +1,7 @@
 // A story's text with its ties, and how each tied statement stands against a table.
+import ./mark_meaning { mark, opens_mark, unmarked, visible }
 import ./marks
+import ./meaning { is_true }
 import ./sheet { Sheet }
 import ./ties { Tie, TieNumber, Verdict }
 
@@ -19,6 +21,11 @@ pub data Wording { headline: Headline, body: Body = "", ties: List<Tie> = [] }
 pub data Article { headline: Text, paragraphs: List<Text> }
 
 pub fn Wording.article(self) -> Article {
+  // Readers get every word in order, and only the marks and some white space are left out.
+  claim result.headline == unmarked(marks.pieces(@headline)).trim()
+  claim result.paragraphs.flat_map(paragraph => visible(paragraph))
+    == visible(unmarked(marks.pieces(@body)))
+
   Article {
     headline: marks.plain(@headline).trim(),
     paragraphs: marks.paragraphs(marks.plain(@body)),
@@ -33,11 +40,36 @@ pub fn Wording.tie(self, number: TieNumber) -> Tie? {
   @ties.first_where(tie => tie.number == number)
 }
 
+spec fn Statement.is_marked_at(self, text: [u8], at: Int) -> Bool {
+  appears_at(text, mark(@number, @words), at)
+}
+
+// Wherever a mark opens in the text, it has the number and the words of one of these statements.
+spec fn covers_marks(found: [Statement], text: [u8]) -> Bool {
+  every at in 0..text.size {
+    if opens_mark(text, at) {
+      any statement in found { statement.is_marked_at(text, at) }
+    }
+  }
+}
+
+spec fn Wording.gives_tie_of(self, statement: Statement) -> Bool {
+  statement.tie == @ties.first_where(tie => tie.number == statement.number)
+}
+
 // The statements in one part of this story, such as a paragraph.
 pub fn Wording.statements_in(self, text: Str) -> List<Statement> {
-  plain = marks.plain(text)
+  claim if not marks.has_broken_mark(text) { covers_marks(result, text) }
+  claim every statement in result { @gives_tie_of(statement) }
+
+  (plain, pieces) = (marks.plain(text), marks.pieces(text))
   var found = List<Statement>(), start = 0
-  for piece in marks.pieces(text) {
+  for at, piece in pieces {
+    invariant every statement in found { @gives_tie_of(statement) }
+    invariant every done in pieces[..at] {
+      done.tie is none or any it in found { done.tie == it.number and done.words == it.words }
+    }
+
     end = start + piece.words.size
     if piece.tie is some(number) {
       sentence = sentence_around(plain, start, end)
@@ -64,6 +96,12 @@ fn ends_sentence(text: [u8], at: Int) -> Bool {
 }
 
 pub fn Wording.statements(self) -> List<Statement> {
+  claim if not @has_broken_mark() {
+    covers_marks(result, @headline) and covers_marks(result, @body)
+  }
+
+  claim every statement in result { @gives_tie_of(statement) }
+
   @statements_in(@headline) + @statements_in(@body)
 }
 
@@ -76,12 +114,21 @@ pub fn Wording.has_broken_mark(self) -> Bool {
 }
 
 pub fn Wording.is_true_of(self, numbers: Sheet) -> Bool {
-  // The store's rule and the code that keeps it both call this, so it has a claim of its own.
+  // The store's rule and the code that keeps it both call this, so it has claims of its own.
   claim if result {
     every statement in @statements() {
       statement.tie is some(tie) and tie.check(statement.words, numbers) is :holds
     }
   }
+
+  claim if result {
+    covers_marks(@statements(), @headline) and covers_marks(@statements(), @body)
+  }
+
+  claim result
+    == (not @has_broken_mark() and every statement in @statements() {
+      statement.tie is some(tie) and is_true(tie, statement.words, numbers)
+    })
 
   not @has_broken_mark() and @statements().all(statement => statement.check(numbers) is :holds)
 }

@@ -44,3 +44,41 @@ test "a second tie can't hide behind the number of another" {
   hidden = Wording { ..rents_story(), ties: rents_story().ties + [Tie { ..all_rents, number: 2 }] }
   expect hidden.without_unused_ties() == rents_story()
 }
+
+table Phrase | words: Str {
+  figure     | "-12,400.5"
+  accented   | "Yucatán led"
+  with_bar   | "1|2"
+  bracketed  | "[sic] año"
+}
+
+data Run { phrase: Phrase, number: TieNumber?, is_in_brackets: Bool }
+
+// The claims allow a sound mark to be called damaged, and don't say where spaces and breaks go.
+test "any story that's well marked has just its own statements and paragraphs" (
+  lines: List<[Run; 3]>,
+) {
+  var body = "", paragraphs = List<Text>(), tied = List<(TieNumber, Text)>()
+  ending = each("\n", " \r\n\t\n")
+  for line in lines[..min(lines.size, 100)] {
+    var seen = List<Text>()
+    for Run { phrase, number, is_in_brackets } in line {
+      (open, close) = if is_in_brackets { ("[", "]") } else { ("", "") }
+      seen.push("{open}{phrase.words}{close}")
+      if number is some(it) {
+        body.add(" {open}[[{it}|{phrase.words}]]{close}")
+        tied.push((it, phrase.words))
+      } else {
+        body.add(" {open}{phrase.words}{close}")
+      }
+    }
+
+    body.add(ending)
+    paragraphs.push(seen.join(" "))
+  }
+
+  story = Wording { headline: "Rents", body: Body(body) }
+  expect story.has_broken_mark() == body.contains("[[sic]")
+  expect story.statements().map(it => (it.number, it.words)) == tied
+  expect story.article().paragraphs == paragraphs
+}
