@@ -70,6 +70,16 @@ pub State is saved_state.Stored {
       tx.keeps_rule("past numbers are never rewritten, or deleted from under a story", are_appended)
     proved require kept_are_appended
 
+    own_tables = revisions.all_changes(before.revisions, (key, _, new_row) => {
+      if new_row is not none or is_editor { return true }
+      first = before.revisions.get((key.0, 1)) else return false
+      first.read(private_rows.read_as(newsroom))?.saved_by == tx.user_id
+    })
+
+    kept_own_tables =
+      tx.keeps_rule("only whoever added a table, or an editor, can delete it", own_tables)
+    proved require kept_own_tables
+
     own_stories = stories.all_changes(before.stories, (id, old_story, new_story) => {
       story = new_story else return editions.count_under(id) == 0
       old_story is none and story.author_id == tx.user_id and is_journalist
@@ -81,6 +91,14 @@ pub State is saved_state.Stored {
     )
     proved require kept_own_stories
 
+    own_deletions = stories.all_old_rows(before.stories, story => {
+      is_editor or (is_journalist and story.author_id == tx.user_id)
+    })
+
+    kept_own_deletions =
+      tx.keeps_rule("only its author or an editor can delete a story", own_deletions)
+    proved require kept_own_deletions
+
     own_drafts = drafts.all_changes(before.drafts, (id, _, _) => {
       story = before.stories.get(id) else stories.get(id) else return false
       is_editor or (is_journalist and story.author_id == tx.user_id)
@@ -88,5 +106,16 @@ pub State is saved_state.Stored {
 
     kept_own_drafts = tx.keeps_rule("only its author or an editor can change a draft", own_drafts)
     proved require kept_own_drafts
+
+    editors_return = drafts.all_changes(before.drafts, (_, old_row, new_row) => {
+      stored = new_row else return true
+      draft = stored.read(private_rows.read_as(newsroom)) else return false
+      if is_editor or draft.stage is not :returned(_) { return true }
+      earlier = old_row else return false
+      earlier.read(private_rows.read_as(newsroom))?.stage == draft.stage
+    })
+
+    kept_editors_return = tx.keeps_rule("only an editor can send a draft back", editors_return)
+    proved require kept_editors_return
   }
 }

@@ -19,6 +19,8 @@ fn sample_state() -> State {
 
   db.stories.insert("out", anas_story)
   db.editions.insert(("out", 1), edition_of(rents_story(), ""))
+  db.drafts.insert("out", sent_back("Why?"))
+  db.revisions.insert(("unused", 1), revision_of(rents()))
   db
 }
 
@@ -83,6 +85,33 @@ test "only its author or an editor can change a draft" {
   expect not is_allowed("ana", :reader, db => db.drafts.remove("story"))
 }
 
+test "only its author or an editor can delete a story" {
+  expect is_allowed("ana", :reporter, db => db.stories.remove("story"))
+  expect is_allowed("elena", :editor, db => db.stories.remove("story"))
+  expect not is_allowed("beto", :reporter, db => db.stories.remove("story"))
+  expect not is_allowed("ana", :reader, db => db.stories.remove("story"))
+}
+
+test "only whoever added a table, or an editor, can delete it" {
+  expect is_allowed("ana", :reporter, db => db.revisions.remove(("unused", 1)))
+  expect is_allowed("elena", :editor, db => db.revisions.remove(("unused", 1)))
+  expect not is_allowed("beto", :reporter, db => db.revisions.remove(("unused", 1)))
+}
+
+fn sent_back(comment: manuscript.Comment, note: manuscript.Note = "") -> Private<Draft> {
+  Private(newsroom, Draft {
+    manuscript: Manuscript { wording: rents_story(), note },
+    stage: :returned(comment),
+  })
+}
+
+test "only an editor can send a draft back" {
+  expect is_allowed("elena", :editor, db => db.drafts.put("story", sent_back("Why?")))
+  expect not is_allowed("ana", :reporter, db => db.drafts.put("story", sent_back("Why?")))
+  expect is_allowed("ana", :reporter, db => db.drafts.put("out", sent_back("Why?", "Because.")))
+  expect not is_allowed("ana", :reporter, db => db.drafts.put("out", sent_back("Well done.")))
+}
+
 test "published wording never changes without an editor's approval" {
   key = each(("out", 2), ("story", 1))
   expect is_allowed("elena", :editor, db => db.editions.put(key, edition_saying("New.")))
@@ -100,7 +129,15 @@ test "a story's history is never rewritten" {
 }
 
 test "what's published is true of the latest table" {
-  wrong = each(edition_saying("[[2|10.1]]"), Edition { ..edition_saying("New."), revision: 0 })
+  wrong = each(
+    edition_saying("[[2|10.1]]"),
+    edition_saying("[[2|10.0]] and [[[2|10.1]]]"),
+    edition_saying("[[2|10.0]"),
+    edition_saying("[[9|10.0]]"),
+    edition_of(Wording { ..rents_story(), headline: "[[2|10.1]]" }),
+    Edition { ..edition_saying("New."), revision: 0 },
+  )
+
   expect not is_allowed("elena", :editor, db => db.editions.put(("out", 2), wrong))
 }
 
