@@ -89,6 +89,10 @@ pub table Obstacle | message: Literal {
 
 // Why the manuscript can't be approved, or none if it can.
 pub fn StoryFile.obstacle(self) -> Obstacle? {
+  // A true story can always be published, or corrected with a note.
+  spec is_ready = not @manuscript.wording.body.is_blank() and @manuscript.wording.is_true_of(@sheet)
+  claim if @published is none or not @note().is_blank() { (result is none) == is_ready }
+
   draft = @manuscript.wording
   if draft.body.is_blank() { return :no_text }
   if draft.has_broken_mark() { return :broken_mark }

@@ -10,6 +10,20 @@ import ./stories
 
 // This is the only way that words reach readers.
 export mutation approve(user: User, edit db: State, edit tx: Tx, seen: Seen<Proposal>) {
+  // It adds one edition, which has just the words and the numbers that the editor was shown.
+  claim if succeeds {
+    key = (seen.value.id, (old db.editions).count_under(seen.value.id) + 1)
+    db.editions.differs_only_at(old db.editions, key)
+      and db.editions.row(key) is some(added)
+      and is_as_shown(added, seen.value)
+  }
+
+  // An editor is refused only if the proposal has changed, or has an obstacle.
+  claim if access.editor(user) returns editor
+      and access.story(old db, editor, seen.value.id) returns now {
+    succeeds == (seen.check_unchanged(now.proposal()) succeeds and now.obstacle() is none)
+  }
+
   (me, id) = (access.editor(user), seen.value.id)
   file = access.story(db, me, id)
   shown = file.proposal()
@@ -30,6 +44,29 @@ export mutation approve(user: User, edit db: State, edit tx: Tx, seen: Seen<Prop
 
   db.editions.insert((id, db.editions.count_under(id) + 1), edition)
   db.drafts.remove(id)
+}
+
+spec fn is_as_shown(edition: Edition, shown: Proposal) -> Bool {
+  // A new field won't compile until it's listed here.
+  Edition {
+    wording,
+    note,
+    byline,
+    language,
+    table_title,
+    source,
+    revision,
+    approved_by: _,
+    approved_at: _,
+  } = edition
+
+  wording == shown.wording
+    and note == shown.note
+    and byline == shown.byline
+    and language == shown.language
+    and table_title == shown.table_title
+    and source == shown.source
+    and revision == shown.revision
 }
 
 export mutation send_back(user: User, edit db: State, seen: Seen<Proposal>, comment: Comment) {

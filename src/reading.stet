@@ -45,12 +45,64 @@ export query corrections(db: State, before: Text? = none) -> Teasers by anyone {
   newest_corrections(db.editions, before else "")
 }
 
-// A later edition that has no note changed only the story's ties, so readers aren't shown it.
+type Outcome<T, E> = replied(T) | refused(E)
+
+fn outcome<T, E>(reply: fn() -> T fails E) -> Outcome<T, E> {
+  :replied(reply() catch failure { return :refused(failure) })
+}
+
+// Whatever the newsroom's drafts, tables and names are, readers get the same replies and refusals.
+// Nothing calls this, since it's only here to be proved. Add each new query to it.
+pub fn only_editions_reach_readers(
+  db: State,
+  edit changed: State,
+  id: Text,
+  before: Text?,
+) -> ProofOnly<Bool> fails nothing {
+  claim result
+
+  changed.editions = copy db.editions
+  stories = (outcome(() => story(db, id)), outcome(() => story(changed, id)))
+  fronts = (outcome(() => front_page(db, before)), outcome(() => front_page(changed, before)))
+  lists = (outcome(() => corrections(db, before)), outcome(() => corrections(changed, before)))
+  proof_only(
+    identical(stories.0, stories.1)
+      and identical(fronts.0, fronts.1)
+      and identical(lists.0, lists.1)
+  )
+}
+
 fn public_story(editions: Editions, id: Str) -> PublicStory? {
-  all = editions.all().under(id).values()
+  as_published(editions.all().under(id).values())
+}
+
+spec fn PublicStory.shows(self, edition: Edition) -> Bool {
+  @article == edition.wording.article()
+    and @byline == edition.byline
+    and @language == edition.language
+    and @table_title == edition.table_title
+    and @source == edition.source
+}
+
+// A later edition that has no note changed only the story's ties, so readers aren't shown it.
+fn as_published(all: [Edition]) -> PublicStory? {
+  spec noted = all.filter(edition => not edition.note.is_blank())
+  claim (result is none) == all.is_empty()
+
+  // Readers get the latest correction, or else the first edition, and every note, newest first.
+  claim if result is some(shown) { shown.shows(noted.last() else all[0]) }
+  claim if result is some(shown) {
+    shown.corrections.reversed().map(it => it.note) == noted.map(it => it.note)
+  }
+
   first = try all.first()
   var latest = first, history = List<Correction>()
   for at, edition in all {
+    spec so_far = all[..at].filter(it => not it.note.is_blank())
+
+    invariant identical(latest, so_far.last() else all[0])
+    invariant history.map(it => it.note) == so_far.map(it => it.note)
+
     if edition.note.is_blank() { continue }
     (before, after) = (latest.wording.article(), edition.wording.article())
     history.push(Correction {
