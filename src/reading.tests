@@ -1,15 +1,16 @@
 import calls { Seen }
 import test_tabs { css, open_tab, wait }
-import server/scenarios { anonymous }
+import server/scenarios { anonymous, TestClient }
 import server/two_worlds
 import ../share/sheet { rents }
 import ../share/story_file { Proposal }
 import ../share/wording { rents_story, Wording }
 import ./account { joined }
-import ./cast { with_draft, with_published }
+import ./cast { Cast, with_draft, with_published }
 import ./main { play }
 import ./stories
 import ./tables
+import ./approvals
 
 with scenarios
 
@@ -91,6 +92,27 @@ test "the front page has the newest stories, and goes on to the older ones" {
   })
 }
 
+// These writes need several arguments to agree, so two_worlds can't make them up.
+fn expect_writes_refused(rita: TestClient, team: Cast) {
+  guess = Seen.of(Proposal {
+    id: team.story_id,
+    edition: 1,
+    revision: 1,
+    stage: none,
+    wording: rents_story(),
+    note: "",
+    byline: "ana",
+    language: :english,
+    table_title: "Rents",
+    source: "Housing survey",
+  })
+
+  expect rita.send(Server.tables.delete(team.table_id, Seen.of(1))) fails e and e.kind is :forbidden
+  expect rita.send(Server.stories.submit(guess)) fails e and e.kind is :forbidden
+  expect rita.send(Server.stories.discard(guess)) fails e and e.kind is :forbidden
+  expect rita.send(Server.tables.revise(team.table_id, 1, rents())) fails e and e.kind is :forbidden
+}
+
 test "no reader can tell that a table has been revised, or a correction written" {
   set_time_limit(5m)
   two_worlds.run(play, worlds => {
@@ -102,24 +124,19 @@ test "no reader can tell that a table has been revised, or a correction written"
       })))
     })
 
-    guess = Seen.of(Proposal {
-      id: team.story_id,
-      edition: 1,
-      revision: 1,
-      stage: none,
-      wording: rents_story(),
-      note: "",
-      byline: "ana",
-      language: :english,
-      table_title: "Rents",
-      source: "Housing survey",
+    expect_writes_refused(rita, team)
+  })
+}
+
+test "no reader can tell that a story is being written, or what an editor said of it" {
+  set_time_limit(5m)
+  two_worlds.run(play, worlds => {
+    (team, rita) = (with_published(), joined("rita"))
+    _ = worlds.secretly(owner: team.elena, outsiders: [rita, anonymous()], () => {
+      scoop = team.another(Wording { headline: "Embargoed", body: "Text." })
+      team.elena.post_call(Server.approvals.send_back(scoop.seen(), "Ask the lawyer."))
     })
 
-    expect rita.send(Server.tables.delete(team.table_id, Seen.of(1))) fails e
-      and e.kind is :forbidden
-    expect rita.send(Server.stories.submit(guess)) fails e and e.kind is :forbidden
-    expect rita.send(Server.stories.discard(guess)) fails e and e.kind is :forbidden
-    expect rita.send(Server.tables.revise(team.table_id, 1, rents())) fails e
-      and e.kind is :forbidden
+    expect_writes_refused(rita, team)
   })
 }
