@@ -24,6 +24,14 @@ test "a tie and a gap are explained, in the story's language" {
   expect note_for(rents(yucatan: none)).ends_with("“41” can no longer be confirmed.")
 }
 
+test "a note in Spanish has the old and the new the right way round" {
+  expect marks.paragraphs(note_for(rents(jalisco: 11_300), :spanish)) == [
+    "Una versión anterior decía: “Rents rose fastest in Yucatán”. Con los datos revisados, el primer lugar es de Jalisco, no de Yucatán.",
+    "Una versión anterior decía: “In Jalisco they rose 10.0%”. Con los datos revisados, la cifra es 13.0, no 10.0.",
+  ]
+  expect note_for(rents(yucatan: none), :spanish).ends_with("ya no es posible confirmar “41”.")
+}
+
 test "a sentence with two mistakes is quoted once" {
   story = Wording {
     ..rents_story(),
@@ -45,6 +53,7 @@ test "a fall that has become a rise is called one" {
 
   story = Wording { headline: "Down [[1|3]]%", ties: [fall] }
   expect drafted(story, story, rents(), :english).ends_with("a rise of 10, not a fall of 3.")
+  expect drafted(story, story, rents(), :spanish).ends_with("un alza de 10, no una baja de 3.")
 }
 
 test "words that are tied again to a renamed row need no note" {
@@ -53,6 +62,18 @@ test "words that are tied again to a renamed row need no note" {
   ties: List<Tie> = [Tie { ..fastest, kind: :highest("Yuc.") }, jaliscos_rise, all_rents]
   expect note_for(renamed) != ""
   expect drafted(rents_story(), Wording { ..rents_story(), ties }, renamed, :english) == ""
+}
+
+test "nor do they if the new tie has another number" {
+  var renamed = rents()
+  renamed.rows[0].name = "Jal."
+  story = Wording { headline: "Up [[2|10.0]]%", ties: [jaliscos_rise] }
+  draft = Wording {
+    headline: "Up [[1|10.0]]%",
+    ties: [Tie { ..jaliscos_rise, number: 1, kind: :value("Jal.") }],
+  }
+
+  expect drafted(story, draft, renamed, :english) == ""
 }
 
 test "nor do they if another figure in their sentence is corrected" {

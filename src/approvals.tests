@@ -95,6 +95,19 @@ test "a story isn't published on a tie for highest, a gap or an old figure" {
   })
 }
 
+test "a story isn't published with no text, a damaged mark or a mark that has no tie" {
+  play(() => {
+    team = with_draft()
+    (body, obstacle) = each(
+      (" ", Obstacle.no_text),
+      ("Up [[2|99]%", Obstacle.broken_mark),
+      ("Up [[9|99]]%", Obstacle.flagged),
+    )
+    team.write(Wording { ..rents_story(), body: wording.Body(body) })
+    expect team.approve() fails e and e.message == obstacle.message
+  })
+}
+
 test "new wording needs a note, even if no number has changed" {
   play(() => {
     (team, reworded) =

@@ -33,3 +33,12 @@ test "a story needs a table that exists" {
     expect invited("ana", :reporter).0.send(starting) fails e and e.kind is :not_found
   })
 }
+
+test "a story has up to 200 tied statements, even if they share one tie" {
+  play(() => {
+    (team, figure) = (with_draft(), "[[2|10.0]] ")
+    team.write(Wording { ..rents_story(), body: wording.Body(figure.repeat(199)) })
+    expect team.write(Wording { ..rents_story(), body: wording.Body(figure.repeat(200)) }) fails e
+      and e.message == "A story can have up to 200 ties."
+  })
+}
