@@ -18,6 +18,8 @@ pub fn Piece.reads_back(self) -> Bool { pieces(@marked()) == [self] }
 // Whatever isn't a whole mark is left as plain words, so nothing that was typed is lost.
 pub fn pieces(text: Str) -> List<Piece> {
   claim result.flat_map(as_typed) == text
+
+  // No mark is missed, unless some piece is left with stray brackets that give it away.
   claim if every piece in result { is_undamaged(piece.words) } { has_every_mark(result, text) }
 
   parts = text.split_text("[[")
@@ -103,7 +105,6 @@ pub fn paragraphs(text: Str) -> List<Text> {
 
   proof utf8_chars_lines(text, it => not is_blank_char(it))
   lines = text.lines().filter(line => not line.is_blank())
-  prove every line in text.lines() { not line.is_blank() or visible(line).size == 0 }
   proof filter_flat_map(text.lines(), line => not line.is_blank(), line => visible(line))
   prove every line in lines { visible(line.trim()) == visible(line) } by {
     utf8_chars_trimmed(line, it => not is_blank_char(it))

@@ -144,10 +144,7 @@ pub proof fn spelling_reads_back(steps: Int, places: Size) {
   point = digits.size - places
   width = places + (if steps < 0 { 2 } else { 1 })
   commas_hide_no_digit(digits[..point])
-  prove every byte in digits { '0' <= byte <= '9' }
-  prove without_separators(digits[..point]) == digits[..point]
   prove without_separators(digits[point..]) == digits[point..]
   prove without_separators(spelled(steps, places)) == (if steps < 0 { "-" } else { "" }) + digits
   prove without_separators(spelled(steps, places)) == zero_padded(steps, width)
-  int_reads_back(steps, width)
 }

@@ -40,7 +40,6 @@ pub fn written(units: i128, places: Size) -> Text {
   digits = "{units.abs()}".pad_start(places + 1, '0')
   whole_digits = digits.size - places
   var text = if units < 0 { "-" } else { "" }
-  prove "{units.abs()}" == signed_decimal(units.abs())
   proof ascii_has_a_byte_for_each_character(signed_decimal(units.abs()))
   prove digits == zero_padded(units.abs(), places + 1)
   spec whole = text + in_threes(digits.bytes[..whole_digits])

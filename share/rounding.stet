@@ -19,7 +19,7 @@ pub data Rounding { places: Places = 0, scale: Scale = :ones, is_fall: Bool = fa
 pub fn Rounding.print(self, measure: Measure, exact: Ratio) -> Text {
   claim result == spelled(meaning.rounded(self, measure, as_fraction(exact)), @places)
 
-  prove 10.power(@places) == [1, 10, 100, 1_000, 10_000][@places] by { cases @places }
+  prove 10.power(@places) == [1, 10, 100, 1_000, 10_000][@places]
   percent = if measure.since is none { 1 } else { 100 }
   rounded = nearest(exact.top * percent * 10.pow(@places), exact.bottom * @scale.size)
   numbers.written(if @is_fall { -rounded } else { rounded }, @places)

@@ -6,19 +6,12 @@ proof fn parts_make_the_text(text: [u8]) {
   claim text.text_parts("[[").flat_map(part => "[[" + part) == "[[" + text
 
   at = first_split_index(text, "[[", 0)
-  if at >= 0 {
-    parts_make_the_text(text[at + 2..])
-    prove text == text[..at] + "[[" + text[at + 2..]
-  }
+  if at >= 0 { parts_make_the_text(text[at + 2..]) }
 }
 
 proof fn no_bracket_is_doubled(words: [u8]) {
   require not words.contains("[[")
   claim every at in 0..words.size - 1 { not (words[at] == '[' and words[at + 1] == '[') }
-
-  prove every at in 0..words.size - 1 { not (words[at] == '[' and words[at + 1] == '[') } by {
-    prove not appears_at(words, "[[", at)
-  }
 }
 
 // A mark opens just once in the stretch that it begins.
@@ -28,7 +21,6 @@ proof fn opens_once(number: Int, words: [u8], rest: [u8], at: Int) {
   claim at == 0
 
   start = signed_decimal(number).size + 3
-  prove every byte in signed_decimal(number) { byte != '[' }
   prove not appears_at(words, "[[", at - start)
   prove not appears_at(rest, "[[", at - start - words.size - 2)
 }
@@ -53,15 +45,11 @@ proof fn next_mark_is_found(
       any it in more { it.tie is not none and appears_at(text, as_typed(it), at) }
     }
   } by {
-    prove text[start] == '[' and text[start + 1] == '['
     if at < start {
+      // The new stretch begins with two brackets, so no mark opens across its start.
       prove opens_mark(done, at)
-      prove every earlier in found {
-        if appears_at(done, as_typed(earlier), at) { appears_at(text, as_typed(earlier), at) }
-      }
     } else {
       opens_once(piece.tie else 0, piece.words, rest, at - start)
-      prove appears_at(text, as_typed(piece), at)
     }
   }
 }
