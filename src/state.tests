@@ -141,6 +141,12 @@ test "what's published is true of the latest table" {
   expect not is_allowed("elena", :editor, db => db.editions.put(("out", 2), wrong))
 }
 
+test "even a change to the spaces or the paragraphs has a note" {
+  (spacing, body) = (each(("\n\n", " "), ("are worried", "areworried")), rents_story().body)
+  respaced = edition_saying(Body(body.replace(spacing.0, spacing.1)), "")
+  expect not is_allowed("elena", :editor, db => db.editions.put(("out", 2), respaced))
+}
+
 test "every change to published wording has a note" {
   expect is_allowed(
     "elena",
