@@ -4,6 +4,7 @@
 - **May an editor approve their own story?** Today they may, so that a newsroom with one editor can work. Each approval records who gave it.
 - **Should readers be warned while a correction waits?** Today they aren't, since a warning would change a published page without an editor's approval. So a false statement stays up until an editor acts.
 - **Is a renamed row the same row?** Today it isn't, unless only its capitals or accents differ. The app can't tell "CDMX" becoming "Ciudad de México" from "Jalisco" becoming "Colima", so it flags the statements and a person ties them again.
+- **Should readers be told when a correction brings a new byline or source line?** Today the editor sees and approves them, but the history shows only the note and the changes to the text.
 
 ## Rules that must always hold
 Who may do what:
@@ -14,7 +15,7 @@ Who may do what:
 - Only an editor may publish a story, approve a correction or send a draft back. An admin is an editor who also gives out roles.
 
 What readers can rely on:
-- Published wording never changes without an editor's approval, and an editor approves only the wording and the numbers that they were shown.
+- Published wording never changes without an editor's approval, and an editor approves only the wording, the note, the byline, the source line and the numbers that they were shown.
 - Nothing is published while one of its tied statements is false of the latest table, or can't be checked.
 - Every change to published wording comes with a note to readers.
 - Nothing in a story's history is ever rewritten or removed, and nor are the numbers that it was checked against.
@@ -39,7 +40,7 @@ What is flagged:
 - Changing only what the words are tied to needs an editor's approval too, but readers see no correction.
 - Harmless movement is measured from the numbers that the story was last approved against.
 - A story has up to 200 ties and 30,000 characters.
-- A published story keeps its byline and its source line until its next correction.
+- A published story keeps its byline and its source line until its next correction, which takes the author's name and the table's title and source as they are then. The review screen shows them, and if they change meanwhile, the editor has to approve again.
 - An editor may invite and disable readers and reporters. Mail about accounts is in English.
 - An editor may approve a draft that hasn't been sent to them.
 - A story can be deleted until it's published. A table can be deleted by whoever added it or by an editor, while no story uses it.
