@@ -2,7 +2,7 @@
 // it's kept apart from the code that it judges.
 import ./measures { Measure, Ratio }
 import ./rounding { Rounding }
-import ./sheet { Sheet }
+import ./sheet { name_key, Sheet }
 import ./ties { Tie }
 
 // A cell's number in ten-thousandths, or none if it's missing.
@@ -127,6 +127,17 @@ pub spec fn is_true(tie: Tie, words: [u8], numbers: Sheet) -> Bool {
     true_figure(tie, numbers) == some(words)
   }
 }
+
+// ## Revisions
+
+// A total and a claim of being highest need every row. One that's renamed is still there.
+pub spec fn has_lost_a_row(tie: Tie, earlier: Sheet, latest: Sheet) -> Bool {
+  tie.kind is not :value(_) and latest.rows.size < earlier.rows.size and any row in earlier.rows {
+    every kept in latest.rows { name_key(kept.name) != name_key(row.name) }
+  }
+}
+
+// ## Lemmas
 
 spec fn without_separators(text: [u8]) -> [u8] { text.filter(byte => byte != ',' and byte != '.') }
 

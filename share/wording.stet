@@ -1,7 +1,7 @@
 // A story's text with its ties, and how each tied statement stands against a table.
 import ./mark_meaning { mark, opens_mark, unmarked, visible }
 import ./marks
-import ./meaning { is_true }
+import ./meaning { has_lost_a_row, is_true }
 import ./sheet { Sheet }
 import ./ties { Tie, TieNumber, Verdict }
 
@@ -149,6 +149,18 @@ pub data Finding { statement: Statement, verdict: Verdict, outcome: Outcome }
 // Checks each statement against the `latest` numbers. The story was written from the `earlier`
 // ones.
 pub fn Wording.findings(self, earlier: Sheet, latest: Sheet) -> List<Finding> {
+  claim result.map(finding => finding.statement) == @statements()
+
+  // A statement is flagged if it's no longer true, or if a row that it needs is gone, and only
+  // then.
+  claim every finding in result {
+    if finding.statement.tie is some(tie) and not has_lost_a_row(tie, earlier, latest) {
+      finding.outcome.is_flagged() == not is_true(tie, finding.statement.words, latest)
+    } else {
+      finding.outcome is :unchecked
+    }
+  }
+
   is_revised = earlier != latest
   @statements().map(statement => {
     verdict = statement.check(latest)
