@@ -23,7 +23,7 @@ What readers can rely on:
 What is flagged:
 - A figure is flagged only when its rounded value changes or can't be calculated. Any other movement is harmless.
 - A claim of being highest fails on a tie.
-- Missing data never counts as zero. One missing number means that its column has no total and no highest row.
+- Missing data never counts as zero. One missing number means that its column has no total and no highest row. If the table has fewer rows than when a story was approved, its totals and its claims of being highest are flagged, and left for a person.
 
 ## Other rules that a user would notice
 - Headlines can have ties too. A figure is always written as the table gives it, so "12,400" can't be typed as "12400" or "12.4k".
@@ -38,6 +38,7 @@ What is flagged:
 - The app leaves a statement for a person to reword if it's tied for highest, can't be calculated or has changed sign. It puts a new leader's name in a claim only if the old name is plainly in its words, and no figure in that paragraph is about the old leader. It also leaves a name whose brackets or line break would damage the tie's mark.
 - The note to readers is drafted in the story's language. A note that a person writes takes its place.
 - Changing only what the words are tied to needs an editor's approval too, but readers see no correction.
+- A statement can be flagged and still pass against the latest table alone, as when a row is gone. An editor is then warned, and may approve it as it stands, which clears the flag.
 - Harmless movement is measured from the numbers that the story was last approved against.
 - A story has up to 200 ties and 30,000 characters.
 - A published story keeps its byline and its source line until its next correction, which takes the author's name and the table's title and source as they are then. The review screen shows them, and if they change meanwhile, the editor has to approve again.

@@ -5,13 +5,15 @@ import ./sheet { name_key, Name, Sheet }
 import ./ties { Tie }
 import ./wording { Body, Headline, Wording }
 
-pub fn corrected(story: Wording, numbers: Sheet) -> Wording {
+// The story was written from the `earlier` numbers.
+pub fn corrected(story: Wording, earlier: Sheet, latest: Sheet) -> Wording {
   var draft = story
   for tie in story.ties {
-    mended = if tie.kind is :highest(row) {
-      with_new_leader(draft, tie, row, numbers)
-    } else {
-      with_new_figure(draft, tie, numbers)
+    // No figure is blank, so this gives each one that can be calculated.
+    mended = match (tie.recheck("", earlier, latest), tie.kind) {
+      (:changed(figure), _) => with_new_figure(draft, tie, figure)
+      (:overtaken([leader]), :highest(row)) => with_new_leader(draft, tie, row, leader, latest)
+      else => none
     }
 
     if mended is some(better) { draft = better }
@@ -20,9 +22,7 @@ pub fn corrected(story: Wording, numbers: Sheet) -> Wording {
   draft
 }
 
-fn with_new_figure(story: Wording, tie: Tie, numbers: Sheet) -> Wording? {
-  figure = try tie.figure_if_any(numbers)
-
+fn with_new_figure(story: Wording, tie: Tie, figure: Text) -> Wording? {
   // If the sign has turned, then so must a word such as "rose".
   reworded(story, tie, words => if words.starts_with("-") == figure.starts_with("-") {
     figure
@@ -31,9 +31,13 @@ fn with_new_figure(story: Wording, tie: Tie, numbers: Sheet) -> Wording? {
   })
 }
 
-fn with_new_leader(story: Wording, tie: Tie, old_leader: Str, numbers: Sheet) -> Wording? {
-  :overtaken([new_leader]) = tie.check("", numbers) else return none
-
+fn with_new_leader(
+  story: Wording,
+  tie: Tie,
+  old_leader: Str,
+  new_leader: Str,
+  numbers: Sheet,
+) -> Wording? {
   // Every use of the tie has to be renamed, or moving it would clear the flag on a false one.
   uses = marks.pieces(whole_text(story)).filter(piece => piece.tie == tie.number)
   if not uses.all(piece => plainly_names(piece.words, old_leader, numbers)) { return none }

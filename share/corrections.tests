@@ -7,7 +7,7 @@ import ./wording { rents_story, Statement }
 
 test "changed figures and a new leader are written in" {
   revised = rents(jalisco: 12_000)
-  draft = corrected(rents_story(), revised)
+  draft = corrected(rents_story(), rents(), revised)
   expect draft.article().headline == "Rents rose fastest in Jalisco"
   expect draft.article().paragraphs == [
     "In Jalisco they rose 20.0%. Tenants are worried.",
@@ -18,14 +18,14 @@ test "changed figures and a new leader are written in" {
 
 test "a tie for highest, a missing number and a turned sign are left for a person" {
   revised = each(rents(yucatan: 8_800), rents(jalisco: none), rents(9_990, 10_010))
-  expect corrected(rents_story(), revised) == rents_story()
+  expect corrected(rents_story(), rents(), revised) == rents_story()
   expect not rents_story().is_true_of(revised)
 }
 
 test "a claim isn't moved unless every use of it plainly names the old leader" {
   words = each("fastest there", "Yucatán, yes, Yucatán", "Yucatánville", "Yucatán beat Jalisco")
   story = Wording { ..rents_story(), body: "[[1|{words}]]" }
-  expect corrected(story, rents(jalisco: 12_000)) == story
+  expect corrected(story, rents(), rents(jalisco: 12_000)) == story
 }
 
 test "a state's name is told from a longer one that has it" {
@@ -37,7 +37,7 @@ test "a state's name is told from a longer one that has it" {
     ties: [Tie { ..fastest, kind: :highest(row) }],
   }
 
-  expect corrected(story, numbers).headline == expected
+  expect corrected(story, numbers, numbers).headline == expected
 }
 
 test "a new leader isn't given the old leader's figure" {
@@ -49,14 +49,14 @@ test "a new leader isn't given the old leader's figure" {
   }
 
   story = Wording { headline: "[[1|Yucatán leads]], up [[2|12.5]]%", ties: [fastest, its_rise] }
-  expect corrected(story, rents(jalisco: 12_000)) == story
+  expect corrected(story, rents(), rents(jalisco: 12_000)) == story
 }
 
 test "a new leader's name isn't written in if it would break out of its mark" {
   var revised = rents(jalisco: 12_000)
   revised.rows[0].name = each("Puebla [1]", "Nuevo\nLeón", "Oaxaca]], they say [[1|here")
   story = Wording { headline: rents_story().headline, ties: [fastest] }
-  expect corrected(story, revised) == story
+  expect corrected(story, rents(), revised) == story
 }
 
 type Rent = Int where 7_000 <= it <= 13_000
@@ -66,7 +66,7 @@ test "a draft touches only flagged words, and whatever it writes is true" (
   yucatan: Rent?,
 ) {
   revised = rents(jalisco.map(it => Number(it)), yucatan.map(it => Number(it)))
-  (story, draft) = (rents_story(), corrected(rents_story(), revised))
+  (story, draft) = (rents_story(), corrected(rents_story(), rents(), revised))
   expect untied_words(draft) == untied_words(story)
 
   drafted = draft.statements()
@@ -190,17 +190,17 @@ fn outline(text: Str) -> Text {
     .join("")
 }
 
-fn expect_sound_draft(story: Wording, revised: Sheet) {
-  draft = corrected(story, revised)
+fn expect_sound_draft(story: Wording, earlier: Sheet, revised: Sheet) {
+  draft = corrected(story, earlier, revised)
   expect outline(draft.headline) == outline(story.headline)
   expect outline(draft.body) == outline(story.body)
-  expect corrected(draft, revised) == draft
+  expect corrected(draft, earlier, revised) == draft
 
-  (drafted, note) = (draft.statements(), notes.drafted(story, draft, revised, :english))
+  (drafted, note) = (draft.statements(), notes.drafted(story, draft, earlier, revised, :english))
   for at, was in story.statements() {
     (some(tie), now) = (was.tie, drafted[at]) else panic("every mark is tied")
     is_kept = now.words == was.words and now.tie == tie
-    match (was.check(revised), tie.kind) {
+    match (was.recheck(earlier, revised), tie.kind) {
       (:changed(figure), _) if figure.has('-') == was.words.has('-') => {
         expect now.words == figure and now.tie == tie
       }
@@ -235,6 +235,8 @@ test "in any story, a draft mends what it can, touches nothing else, and tells r
   story = story_about(earlier, drawn, mentions)
   expect story.is_true_of(earlier)
   for count in 0..=changes.size {
-    expect_sound_draft(story, revised_by(earlier, changes[..count]))
+    revised = revised_by(earlier, changes[..count])
+    expect_sound_draft(story, earlier, revised)
+    expect_sound_draft(story, earlier, Sheet { ..revised, rows: revised.rows[1..] })
   }
 }

@@ -10,13 +10,19 @@ pub table Language | code: Literal | conjunction: Str {
 
 // There's a paragraph for each sentence of the `published` story that the numbers have made false.
 // It leaves out words that the `draft` keeps and has tied again, as after a row is renamed.
-pub fn drafted(published: Wording, draft: Wording, numbers: Sheet, language: Language) -> Text {
+pub fn drafted(
+  published: Wording,
+  draft: Wording,
+  earlier: Sheet,
+  latest: Sheet,
+  language: Language,
+) -> Text {
   (before, after) = (published.statements(), draft.statements())
-  kept = after.filter(statement => statement.check(numbers) is :holds)
+  kept = after.filter(statement => statement.check(latest) is :holds)
   is_renumbered = before.map(it => it.number) != after.map(it => it.number)
   var faults = Map<Text, List<Text>>()
   for statement in before {
-    verdict = statement.check(numbers)
+    verdict = statement.recheck(earlier, latest)
     if kept.any(other => is_tied_again(statement, verdict, other, is_renumbered)) { continue }
     fault = fault_in(statement, verdict) else continue
     faults.get_or_insert(statement.sentence, []).push(clause(language, fault))

@@ -6,7 +6,7 @@ import ./ties { all_rents, fastest, jaliscos_rise, Tie }
 import ./wording { rents_story }
 
 fn note_for(numbers: Sheet, language: Language = :english) -> Text {
-  drafted(rents_story(), rents_story(), numbers, language)
+  drafted(rents_story(), rents_story(), rents(), numbers, language)
 }
 
 test "harmless movement needs no note" { expect note_for(rents(yucatan: 9_010)) == "" }
@@ -39,7 +39,7 @@ test "a sentence with two mistakes is quoted once" {
     body: "Why? Up [[2|10.0]]% to [[3|41]]. Ouch.",
   }
 
-  expect drafted(story, story, rents(jalisco: 12_000), :english)
+  expect drafted(story, story, rents(), rents(jalisco: 12_000), :english)
     == "An earlier version said: “Up 10.0% to 41”. In the revised data, the figure is 20.0, not 10.0; the figure is 42, not 41."
 }
 
@@ -52,8 +52,10 @@ test "a fall that has become a rise is called one" {
   }
 
   story = Wording { headline: "Down [[1|3]]%", ties: [fall] }
-  expect drafted(story, story, rents(), :english).ends_with("a rise of 10, not a fall of 3.")
-  expect drafted(story, story, rents(), :spanish).ends_with("un alza de 10, no una baja de 3.")
+  expect drafted(story, story, rents(), rents(), :english)
+    .ends_with("a rise of 10, not a fall of 3.")
+  expect drafted(story, story, rents(), rents(), :spanish)
+    .ends_with("un alza de 10, no una baja de 3.")
 }
 
 test "words that are tied again to a renamed row need no note" {
@@ -61,7 +63,7 @@ test "words that are tied again to a renamed row need no note" {
   renamed.rows[1].name = "Yuc."
   ties: List<Tie> = [Tie { ..fastest, kind: :highest("Yuc.") }, jaliscos_rise, all_rents]
   expect note_for(renamed) != ""
-  expect drafted(rents_story(), Wording { ..rents_story(), ties }, renamed, :english) == ""
+  expect drafted(rents_story(), Wording { ..rents_story(), ties }, rents(), renamed, :english) == ""
 }
 
 test "nor do they if the new tie has another number" {
@@ -73,7 +75,7 @@ test "nor do they if the new tie has another number" {
     ties: [Tie { ..jaliscos_rise, number: 1, kind: :value("Jal.") }],
   }
 
-  expect drafted(story, draft, renamed, :english) == ""
+  expect drafted(story, draft, rents(), renamed, :english) == ""
 }
 
 test "nor do they if another figure in their sentence is corrected" {
@@ -85,7 +87,8 @@ test "nor do they if another figure in their sentence is corrected" {
     ties: [Tie { ..jaliscos_rise, kind: :value("Jal.") }, all_rents],
   }
 
-  expect drafted(story, draft, renamed, :english).ends_with("data, the figure is 42, not 41.")
+  expect drafted(story, draft, rents(), renamed, :english)
+    .ends_with("data, the figure is 42, not 41.")
 }
 
 test "a correction isn't left out because another sentence reads the same" {
@@ -97,5 +100,6 @@ test "a correction isn't left out because another sentence reads the same" {
   }
 
   draft = Wording { ..story, body: "Jalisco\nUp [[2|10.0]]%.\nYucatán\nUp [[4|12.5]]%." }
-  expect drafted(story, draft, rents(), :english).ends_with("the figure is 12.5, not 10.0.")
+  expect drafted(story, draft, rents(), rents(), :english)
+    .ends_with("the figure is 12.5, not 10.0.")
 }

@@ -62,6 +62,14 @@ pub fn Sheet.names_not_in(self, other: Sheet) -> List<Text> {
   columns.map(name => Text(name)) + rows.map(row => Text(row.name))
 }
 
+// A row that the `later` table has dropped. If that has as many rows, one was only renamed.
+pub fn Sheet.row_lost_in(self, later: Sheet) -> Text? {
+  if later.rows.size >= @rows.size { return none }
+  kept = later.rows.map(row => name_key(row.name))
+  lost = try @rows.first_where(row => not kept.has(name_key(row.name)))
+  lost.name
+}
+
 // Returns a name that two columns or two rows share, since a tie couldn't tell them apart.
 pub fn Sheet.repeated_name(self) -> Text? {
   if first_repeat(@columns) is some(name) { return name }

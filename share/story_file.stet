@@ -38,6 +38,22 @@ pub fn StoryFile.findings(self) -> List<Finding> {
   published.wording.findings(published.sheet, @sheet)
 }
 
+// The numbers that the story was last approved against, or the latest if it never was.
+pub fn StoryFile.earlier_sheet(self) -> read Sheet {
+  if @published is some(published) { published.sheet } else { @sheet }
+}
+
+// The flagged statements that the manuscript keeps, and that the latest numbers alone would pass.
+// An editor clears these flags by approving it.
+pub fn StoryFile.kept_flags(self) -> List<Finding> {
+  kept = @manuscript.wording.statements().map(statement => statement.words)
+  @findings().filter(it => {
+    it.outcome.is_flagged()
+      and kept.has(it.statement.words)
+      and it.statement.check(@sheet) is :holds
+  })
+}
+
 // Everything that a decision about a story depends on, including every word that readers would get.
 // `edition` counts the approvals so far.
 pub data Proposal {
@@ -76,7 +92,7 @@ pub fn StoryFile.note(self) -> Text {
 
 pub fn StoryFile.drafted_note(self, draft: Wording) -> Text {
   published = @published else return ""
-  notes.drafted(published.wording, draft, @sheet, @language)
+  notes.drafted(published.wording, draft, published.sheet, @sheet, @language)
 }
 
 pub table Obstacle | message: Literal {
@@ -100,7 +116,7 @@ pub fn StoryFile.obstacle(self) -> Obstacle? {
 
   published = @published else return none
   if not @note().is_blank() { return none }
-  if draft == published.wording { return :no_change }
+  if draft == published.wording and @kept_flags().is_empty() { return :no_change }
   if draft.article() == published.wording.article() { none } else { :no_note }
 }
 

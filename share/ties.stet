@@ -135,6 +135,16 @@ fn is_above_the_rest(values: [Ratio], claimed: Size) -> Bool {
   true
 }
 
+// Checks words that were approved against the `earlier` numbers. Some harm only shows beside those.
+pub fn Tie.recheck(self, words: Str, earlier: Sheet, latest: Sheet) -> Verdict {
+  // To go on without a row would be to count it as zero.
+  if @kind is not :value(_) and earlier.row_lost_in(latest) is some(name) {
+    return :incalculable(:no_row(name))
+  }
+
+  @check(words, latest)
+}
+
 // The number behind a figure, before the story rounds it.
 pub fn Tie.in_detail(self, numbers: Sheet) -> Text? {
   exact = try (@exact(numbers) catch _ { none })

@@ -109,6 +109,10 @@ pub fn Statement.check(self, numbers: Sheet) -> Verdict {
   if @tie is some(tie) { tie.check(@words, numbers) } else { :untied }
 }
 
+pub fn Statement.recheck(self, earlier: Sheet, latest: Sheet) -> Verdict {
+  if @tie is some(tie) { tie.recheck(@words, earlier, latest) } else { :untied }
+}
+
 pub fn Wording.has_broken_mark(self) -> Bool {
   marks.has_broken_mark(@headline) or marks.has_broken_mark(@body)
 }
@@ -163,7 +167,7 @@ pub fn Wording.findings(self, earlier: Sheet, latest: Sheet) -> List<Finding> {
 
   is_revised = earlier != latest
   @statements().map(statement => {
-    verdict = statement.check(latest)
+    verdict = statement.recheck(earlier, latest)
     has_moved = is_revised and statement.tie is some(tie) and tie.has_moved(earlier, latest)
     Finding { statement, outcome: outcome_of(verdict, has_moved), verdict }
   })

@@ -112,8 +112,8 @@ fn latest_edition(db: State, me: Journalist, id: Str, table_id: Str) -> Publishe
 
 // This is worked out each time, and never saved, so it can't fall behind the table.
 fn drafted_correction(published: Published?, sheet: Sheet) -> Manuscript {
-  wording = published?.wording else panic("a story has a draft until it's published")
-  Manuscript { wording: corrections.corrected(wording, sheet) }
+  approved = published else panic("a story has a draft until it's published")
+  Manuscript { wording: corrections.corrected(approved.wording, approved.sheet, sheet) }
 }
 
 pub fn story_to_edit(db: State, me: Journalist, id: Str) -> StoryFile {

@@ -139,6 +139,41 @@ test "after a tie for highest, a person rewords the claim, and the note is draft
   })
 }
 
+test "a claim that has lost a rival stays flagged until an editor accepts it" {
+  play(() => {
+    team = with_draft()
+    team.write(Wording { ..rents_story(), body: "Tenants are worried." })
+    team.approve()
+    team.revise(Sheet { ..rents(), rows: rents().rows[..2] })
+    tab = editors_tab(team)
+    expect tab.is_visible("Waiting for an editor")
+    expect tab.has_text(css(".alert"), "would stay as it is. The table has no row “Nuevo León”.")
+
+    tab.click("Approve the correction")
+    tab.click("Approve")
+    expect tab.texts(css(".outcome")) == ["Matches"]
+    tab.click("See it as readers do")
+    expect tab.is_visible("Nothing has been corrected.")
+  })
+}
+
+test "a person can write the total of the rows that are left" {
+  play(() => {
+    team = with_published()
+    team.revise(Sheet { ..rents(), rows: rents().rows[..2] })
+    tab = editors_tab(team)
+    for button in ["Work on the story", "Change tie 3", "Tie", "Save the draft"] {
+      tab.click(button)
+    }
+
+    tab.click("Approve the correction")
+    tab.click("Approve")
+    tab.click("See it as readers do")
+    expect tab.is_visible("One flat in each state costs 20 thousand pesos.")
+    expect tab.has_text(css(".note"), "“41” can no longer be confirmed.")
+  })
+}
+
 test "an editor is warned of a note that's older than the numbers" {
   play(() => {
     team = with_published()

@@ -156,6 +156,7 @@
   "site/src/proposal_card.Say.drafted: Correction drafted from the revised numbers": "Corrección redactada con los números revisados",
   "site/src/proposal_card.Say.drafted_note: To compare, the note drafted from the latest numbers": "Para comparar, la aclaración redactada con los números más recientes",
   "site/src/proposal_card.Say.is_permanent: It can be corrected later, but stays in the story’s history.": "Se puede corregir después, pero quedará en el historial de la nota.",
+  "site/src/proposal_card.Say.kept: “{words}” is flagged, and would stay as it is. {why} Approve only if the words are still right.": "“{words}” tiene una alerta y se quedaría como está. {why} Aprueba solo si el texto sigue siendo correcto.",
   "site/src/proposal_card.Say.mend: Work on the story": "Trabajar en la nota",
   "site/src/proposal_card.Say.note: Note to readers": "Aclaración para los lectores",
   "site/src/proposal_card.Say.old_note: The table has been revised since this note was written, so check what it says.": "La tabla se revisó después de escribir esta aclaración. Comprueba lo que dice.",

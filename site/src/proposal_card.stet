@@ -8,7 +8,7 @@ import ../../share/story_file { Proposal, Published, StoryFile }
 import ../../src/approvals
 import ../../src/stories
 import ./article_diff { ArticleDiff }
-import ./statement_views { tie_text }
+import ./statement_views { tie_text, verdict_text }
 
 table Say                           | text: Literal? {
   unpublished                       | `Not published yet`
@@ -24,6 +24,7 @@ table Say                           | text: Literal? {
   source(table: Text, source: Text) | `Data: {table}. Source: {source}`
   untied(words: Text)               | `“{words}” would no longer be tied to the table.`
   retied(words: Text, tie: Text)    | `“{words}” would be tied to: {tie}. Check that the rest of the story still fits.`
+  kept(words: Text, why: Text)      | `“{words}” is flagged, and would stay as it is. {why} Approve only if the words are still right.`
   mend                              | `Work on the story`
   publish                           | `Approve and publish`
   correct                           | `Approve the correction`
@@ -67,6 +68,7 @@ pub view ProposalCard(file: StoryFile) {
     }
     if file.published is some(published) {
       <Changes file={file} published={published}/>
+      <KeptFlags file={file}/>
       <ProposedNote file={file}/>
     }
     <Credits proposal={file.proposal()}/>
@@ -94,6 +96,13 @@ view Changes(file: StoryFile, published: Published) {
         )}
       </p>
     }
+  }
+}
+
+view KeptFlags(file: StoryFile) {
+  for at, finding in file.kept_flags() key at {
+    why = verdict_text(finding.verdict) else panic("a flag has a reason")
+    <p class="alert warning">{say(:kept(finding.statement.words, why))}</p>
   }
 }
 

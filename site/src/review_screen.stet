@@ -57,11 +57,7 @@ view ReviewScreen(id: Text) at "/desk/{id}" in Newsroom {
         <MarkedStory story={@shown.0} findings={@shown.1}/>
       }
     </div>
-    <Findings
-      findings={@shown.1}
-      earlier={@file.published?.sheet else @file.sheet}
-      sheet={@file.sheet}
-    />
+    <Findings findings={@shown.1} earlier={@file.earlier_sheet()} sheet={@file.sheet}/>
   </div>
 }
 

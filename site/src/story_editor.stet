@@ -129,6 +129,7 @@ view StoryEditor(id: Text) at "/desk/{id}/edit" in Newsroom {
     <Statements
       story={@story}
       findings={@findings}
+      earlier={@file.earlier_sheet()}
       sheet={@file.sheet}
       on.retie={@target = :tied(value)}
       on.rewrite={rewrite(value)}
@@ -167,11 +168,12 @@ view NoteField(edit note: Draft<Note>, drafted: Text) {
 view Statements(
   story: Wording,
   findings: List<Finding>,
+  earlier: Sheet,
   sheet: Sheet,
   on.retie: Statement,
   on.rewrite: Wording,
 ) {
-  live updated = corrections.corrected(story, sheet)
+  live updated = corrections.corrected(story, earlier, sheet)
 
   <aside class="stack">
     <h2>{say(:statements)}</h2>
