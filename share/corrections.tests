@@ -22,6 +22,17 @@ test "a tie for highest, a missing number and a turned sign are left for a perso
   expect not rents_story().is_true_of(revised)
 }
 
+test "once every rent has fallen, no state's rose fastest" {
+  (jalisco, yucatan) = each((90, 99), (99, 90))
+  fallen = rents_of([
+    ("Jalisco", 100, Number(jalisco)),
+    ("Yucatán", 100, Number(yucatan)),
+    ("Nuevo León", 100, 80),
+  ])
+  expect rents_story().findings(rents(), fallen)[0].outcome is :overturned
+  expect corrected(rents_story(), rents(), fallen).headline == rents_story().headline
+}
+
 test "a claim isn't moved unless every use of it plainly names the old leader" {
   words = each("fastest there", "Yucatán, yes, Yucatán", "Yucatánville", "Yucatán beat Jalisco")
   story = Wording { ..rents_story(), body: "[[1|{words}]]" }
