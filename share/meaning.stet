@@ -137,6 +137,17 @@ pub spec fn has_lost_a_row(tie: Tie, earlier: Sheet, latest: Sheet) -> Bool {
   }
 }
 
+// A claim's row rose and no longer does, or the like. Its words will have said which way it went.
+pub spec fn has_turned(tie: Tie, earlier: Sheet, latest: Sheet) -> Bool {
+  tie.kind is :highest(row)
+    and tie.measure.since is not none
+    and earlier.find_row(row) is some(earlier_row)
+    and latest.find_row(row) is some(latest_row)
+    and measured(tie.measure, earlier, earlier_row) is some(was)
+    and measured(tie.measure, latest, latest_row) is some(now)
+    and ((was.top > 0) != (now.top > 0) or (was.top < 0) != (now.top < 0))
+}
+
 // ## Lemmas
 
 spec fn without_separators(text: [u8]) -> [u8] { text.filter(byte => byte != ',' and byte != '.') }

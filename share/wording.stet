@@ -1,7 +1,7 @@
 // A story's text with its ties, and how each tied statement stands against a table.
 import ./mark_meaning { mark, opens_mark, unmarked, visible }
 import ./marks
-import ./meaning { has_lost_a_row, is_true }
+import ./meaning { has_lost_a_row, has_turned, is_true }
 import ./sheet { Sheet }
 import ./ties { Tie, TieNumber, Verdict }
 
@@ -155,11 +155,11 @@ pub data Finding { statement: Statement, verdict: Verdict, outcome: Outcome }
 pub fn Wording.findings(self, earlier: Sheet, latest: Sheet) -> List<Finding> {
   claim result.map(finding => finding.statement) == @statements()
 
-  // A statement is flagged if it's no longer true, or if a row that it needs is gone, and only
-  // then.
+  // A statement is flagged just when it's no longer true, has turned round or has lost a row.
   claim every finding in result {
     if finding.statement.tie is some(tie) and not has_lost_a_row(tie, earlier, latest) {
-      finding.outcome.is_flagged() == not is_true(tie, finding.statement.words, latest)
+      finding.outcome.is_flagged()
+        == (not is_true(tie, finding.statement.words, latest) or has_turned(tie, earlier, latest))
     } else {
       finding.outcome is :unchecked
     }
