@@ -22,7 +22,7 @@ What readers can rely on:
 
 What is flagged:
 - A figure is flagged only when its rounded value changes or can't be calculated. Any other movement is harmless.
-- A claim of being highest fails on a tie.
+- A claim of being highest fails on a tie. One about a percent change is also overturned if its row rose and no longer does, or fell and no longer does.
 - Missing data never counts as zero. One missing number means that its column has no total and no highest row. If the table has fewer rows than when a story was approved, its totals and its claims of being highest are flagged, and left for a person.
 
 ## Other rules that a user would notice
@@ -33,7 +33,7 @@ What is flagged:
 - A table has up to 200 rows and 12 columns of numbers. A number has up to 14 digits and 4 decimals.
 - A total adds up every row, so a table shouldn't have a row for its own total.
 - Halves round away from zero, and only the final figure is rounded. "Highest" compares unrounded numbers.
-- A percent change can't be calculated from a start of zero or less. If every row has fallen, the one that fell least is highest.
+- A percent change can't be calculated from a start of zero or less. If every row has fallen, the one that fell least is highest, but the app only drafts a new leader from one rise to another.
 - A drafted correction follows the table, and goes away if the numbers go back. Once a person has saved it or sent it back, it changes only when someone edits it.
 - The app leaves a statement for a person to reword if it's tied for highest, can't be calculated or has changed sign. It puts a new leader's name in a claim only if the old name is plainly in its words, and no figure in that paragraph is about the old leader. It also leaves a name whose brackets or line break would damage the tie's mark.
 - The note to readers is drafted in the story's language. A note that a person writes takes its place.

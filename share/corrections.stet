@@ -12,7 +12,9 @@ pub fn corrected(story: Wording, earlier: Sheet, latest: Sheet) -> Wording {
     // No figure is blank, so this gives each one that can be calculated.
     mended = match (tie.recheck("", earlier, latest), tie.kind) {
       (:changed(figure), _) => with_new_figure(draft, tie, figure)
-      (:overtaken([leader]), :highest(row)) => with_new_leader(draft, tie, row, leader, latest)
+      (:overtaken([leader]), :highest(row))
+        if not has_no_rise(tie, row, earlier) and not has_no_rise(tie, leader, latest) =>
+          with_new_leader(draft, tie, row, leader, latest)
       else => none
     }
 
@@ -20,6 +22,12 @@ pub fn corrected(story: Wording, earlier: Sheet, latest: Sheet) -> Wording {
   }
 
   draft
+}
+
+// The words for a change's leader, such as "rose fastest", only carry over from one rise to
+// another.
+fn has_no_rise(tie: Tie, row: Str, numbers: Sheet) -> Bool {
+  tie.measure.direction(numbers, row) is some(:flat | :fall)
 }
 
 fn with_new_figure(story: Wording, tie: Tie, figure: Text) -> Wording? {

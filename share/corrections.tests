@@ -217,10 +217,14 @@ fn expect_sound_draft(story: Wording, earlier: Sheet, revised: Sheet) {
       }
       (:overtaken([leader]), :highest(row)) if not is_kept => {
         expect now.tie == Tie { ..tie, kind: :highest(Name(leader)) }
+        expect tie.measure == rent or (has_risen(earlier, row) and has_risen(revised, leader))
         expect now.words
           == if was.words == "{row} led" { "{leader} led" } else { "most in {leader}" }
       }
-      (:overtaken([leader]), :highest(row)) => expect may_need_a_person(story, tie, row, leader)
+      (:overtaken([leader]), :highest(row)) => {
+        expect may_need_a_person(story, tie, row, leader)
+          or (tie.measure == rise and not (has_risen(earlier, row) and has_risen(revised, leader)))
+      }
       else => expect is_kept
     }
 
@@ -228,6 +232,12 @@ fn expect_sound_draft(story: Wording, earlier: Sheet, revised: Sheet) {
       expect now.check(revised) is :holds and note.contains(was.sentence.trim_chars("."))
     }
   }
+}
+
+fn has_risen(numbers: Sheet, name: Str) -> Bool {
+  numbers.rows.any(
+    row => row.name == name and row.cells is [some(start), some(end)] and end > start
+  )
 }
 
 fn may_need_a_person(story: Wording, tie: Tie, row: Name, leader: Str) -> Bool {

@@ -97,6 +97,15 @@ pub fn Measure.value(self, numbers: Sheet, row: Str) -> Ratio {
   @at(numbers, numbers.find_row(row) else fail Gap.no_row(row))
 }
 
+pub type Direction = rise | flat | fall
+
+// Which way a row's percent change went. It's none for another measure, or if there's a gap.
+pub fn Measure.direction(self, numbers: Sheet, row: Str) -> Direction? {
+  if @since is none { return none }
+  change = @value(numbers, row) catch _ { return none }
+  if change.top > 0 { :rise } else if change.top < 0 { :fall } else { :flat }
+}
+
 // Measures every row by itself, in the table's order.
 pub fn Measure.values(self, numbers: Sheet) -> List<Ratio> {
   claim succeeds == every row in 0..numbers.rows.size { measured(self, numbers, row) is not none }

@@ -1,4 +1,5 @@
 // Drafts the note that tells readers what a story got wrong.
+import ./measures { Direction }
 import ./sheet { Sheet }
 import ./ties { Verdict }
 import ./wording { Statement, Wording }
@@ -58,6 +59,7 @@ type Fault =
   | not_a_fall(fall: Text, rise: Text)
   | overtaken(row: Text, leaders: List<Text>)
   | tied(row: Text, others: List<Text>)
+  | turned(row: Text, was: Direction, now: Direction)
   | unconfirmed(words: Text)
 
 fn fault_in(statement: Statement, verdict: Verdict) -> Fault? {
@@ -69,6 +71,7 @@ fn fault_in(statement: Statement, verdict: Verdict) -> Fault? {
     (:changed(now), _) => :figure(statement.words, now)
     (:overtaken(leaders), :highest(row)) => :overtaken(row, leaders)
     (:tied(others), :highest(row)) => :tied(row, others)
+    (:turned(was, now), :highest(row)) => :turned(row, was, now)
     else => :unconfirmed(statement.words)
   }
 }
@@ -93,9 +96,22 @@ fn clause(language: Language, fault: Fault) -> Text {
     (:spanish, :tied(row, others)) =>
       "{row} comparte el primer lugar con {listed(language, others)}"
     (:english, :tied(row, others)) => "{row} shares first place with {listed(language, others)}"
+    (:spanish, :turned(row, was, now)) =>
+      "{row} registra {noun(language, now)}, no {noun(language, was)}"
+    (:english, :turned(row, was, now)) =>
+      "{row} shows {noun(language, now)}, not {noun(language, was)}"
     (:spanish, :unconfirmed(words)) => "ya no es posible confirmar “{words}”"
     (:english, :unconfirmed(words)) => "“{words}” can no longer be confirmed"
   }
+}
+
+table noun(language: Language, direction: Direction) -> Str {
+  :spanish | :rise => "un alza"
+  :spanish | :flat => "una variación nula"
+  :spanish | :fall => "una baja"
+  :english | :rise => "a rise"
+  :english | :flat => "a change of zero"
+  :english | :fall => "a fall"
 }
 
 fn listed(language: Language, names: [Text]) -> Text {

@@ -1,7 +1,7 @@
 import ./marks
 import ./measures { rise }
 import ./rounding { Rounding }
-import ./sheet { rents }
+import ./sheet { rents, rents_of }
 import ./ties { all_rents, fastest, jaliscos_rise, Tie }
 import ./wording { rents_story }
 
@@ -56,6 +56,16 @@ test "a fall that has become a rise is called one" {
     .ends_with("a rise of 10, not a fall of 3.")
   expect drafted(story, story, rents(), rents(), :spanish)
     .ends_with("un alza de 10, no una baja de 3.")
+}
+
+test "so is a fastest rise that has become a fall, whichever state fell least" {
+  jalisco = sheet.Number(each(80, 90, 99))
+  fallen = rents_of([("Jalisco", 100, jalisco), ("Yucatán", 100, 90), ("Nuevo León", 100, 70)])
+  (story, draft) = (Wording { ..rents_story(), body: "" }, Wording { headline: "Rents fell" })
+  expect drafted(story, draft, rents(), fallen, :english)
+    .ends_with("Yucatán shows a fall, not a rise.")
+  expect drafted(story, draft, rents(), fallen, :spanish)
+    .ends_with("Yucatán registra una baja, no un alza.")
 }
 
 test "words that are tied again to a renamed row need no note" {

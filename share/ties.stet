@@ -1,6 +1,6 @@
 // What some words in a story say about its table, and whether that's true.
 import ./meaning { as_fraction, is_highest, lacks_number, rounded_value, true_figure, unrounded }
-import ./measures { Gap, Measure, Ratio }
+import ./measures { Direction, Gap, Measure, Ratio }
 import ./rounding { Rounding }
 import ./sheet { Name, Sheet }
 
@@ -15,6 +15,7 @@ pub type Verdict =
   | changed(figure: Text)
   | overtaken(leaders: List<Text>)
   | tied(others: List<Text>)
+  | turned(was: Direction, now: Direction)
   | incalculable(gap: Gap)
   | untied  // The words are marked with a number that no tie has.
 
@@ -142,7 +143,18 @@ pub fn Tie.recheck(self, words: Str, earlier: Sheet, latest: Sheet) -> Verdict {
     return :incalculable(:no_row(name))
   }
 
-  @check(words, latest)
+  verdict = @check(words, latest)
+  :highest(row) = @kind else return verdict
+  leader: Text = match verdict {
+    :holds | :tied(_) => row
+    :overtaken(leaders) => leaders[0]
+    else => return verdict
+  }
+
+  // Nothing "rose fastest" if even the leader fell.
+  was = @measure.direction(earlier, row) else return verdict
+  now = @measure.direction(latest, row) else panic("every row has just been measured")
+  if now != was and @measure.direction(latest, leader) != was { :turned(was, now) } else { verdict }
 }
 
 // The number behind a figure, before the story rounds it.

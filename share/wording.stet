@@ -174,11 +174,11 @@ pub fn Wording.findings(self, earlier: Sheet, latest: Sheet) -> List<Finding> {
 }
 
 table outcome_of(verdict: Verdict, has_moved: Bool) -> Outcome {
-  :holds                      | false => :unchanged
-  :holds                      | true  => :harmless
-  :changed(_)                 | _     => :changed
-  :overtaken(_) or :tied(_)   | _     => :overturned
-  :incalculable(_) or :untied | _     => :unchecked
+  :holds                                     | false => :unchanged
+  :holds                                     | true  => :harmless
+  :changed(_)                                | _     => :changed
+  :overtaken(_) or :tied(_) or :turned(_, _) | _     => :overturned
+  :incalculable(_) or :untied                | _     => :unchecked
 }
 
 // Movement alone never raises a flag, and never hides one.

@@ -2,7 +2,7 @@
 import calls { Edit }
 import test_tabs { BrowserTab, css, open_blank_tab, wait }
 import server/scenarios
-import ../share/sheet { rents, Row, Sheet }
+import ../share/sheet { rents, rents_of, Row, Sheet }
 import ../share/wording { rents_story, Wording }
 import ./account
 import ./cast { Cast, with_draft, with_published }
@@ -139,15 +139,23 @@ test "after a tie for highest, a person rewords the claim, and the note is draft
   })
 }
 
-test "a claim that has lost a rival stays flagged until an editor accepts it" {
+test "a claim that has lost a rival or turned round stays flagged until an editor accepts it" {
   play(() => {
     team = with_draft()
     team.write(Wording { ..rents_story(), body: "Tenants are worried." })
     team.approve()
-    team.revise(Sheet { ..rents(), rows: rents().rows[..2] })
+    (numbers, why) = each(
+      (Sheet { ..rents(), rows: rents().rows[..2] }, "The table has no row “Nuevo León”."),
+      (
+        rents_of([("Jalisco", 9, 7), ("Yucatán", 9, 8), ("Nuevo León", 9, 6)]),
+        "It now shows a fall.",
+      ),
+    )
+
+    team.revise(numbers)
     tab = editors_tab(team)
     expect tab.is_visible("Waiting for an editor")
-    expect tab.has_text(css(".alert"), "would stay as it is. The table has no row “Nuevo León”.")
+    expect tab.has_text(css(".alert"), "would stay as it is. {why}")
 
     tab.click("Approve the correction")
     tab.click("Approve")

@@ -241,6 +241,9 @@
   "site/src/statement_views.Say.no_column: The table has no column “{name}”.": "La tabla no tiene la columna “{name}”.",
   "site/src/statement_views.Say.no_row: The table has no row “{name}”.": "La tabla no tiene la fila “{name}”.",
   "site/src/statement_views.Say.no_start: A percent change can’t start from zero or less.": "Una variación porcentual no puede partir de cero o menos.",
+  "site/src/statement_views.Say.now_fall: It now shows a fall.": "Ahora registra una baja.",
+  "site/src/statement_views.Say.now_flat: It now shows no change.": "Ahora no registra cambio.",
+  "site/src/statement_views.Say.now_rise: It now shows a rise.": "Ahora registra un alza.",
   "site/src/statement_views.Say.ones: as it is": "tal cual",
   "site/src/statement_views.Say.overtaken: First place goes to {names}.": "El primer lugar es de {names}.",
   "site/src/statement_views.Say.overturned: Overturned claim": "Afirmación refutada",

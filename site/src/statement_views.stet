@@ -27,6 +27,9 @@ table Say                              | text: Literal? {
   figure_is(figure: Text)              | `The table gives {figure}.`
   overtaken(names: Text)               | `First place goes to {names}.`
   tied(names: Text)                    | `It’s tied with {names}.`
+  now_rise                             | `It now shows a rise.`
+  now_flat                             | `It now shows no change.`
+  now_fall                             | `It now shows a fall.`
   no_column(name: Text)                | `The table has no column “{name}”.`
   no_row(name: Text)                   | `The table has no row “{name}”.`
   missing(row: Text)                   | `A number for {row} is missing.`
@@ -122,6 +125,9 @@ pub fn verdict_text(verdict: Verdict) -> Text? {
     :changed(figure) => say(:figure_is(figure))
     :overtaken(leaders) => say(:overtaken(locale.list(leaders)))
     :tied(others) => say(:tied(locale.list(others)))
+    :turned(_, :rise) => say(:now_rise)
+    :turned(_, :flat) => say(:now_flat)
+    :turned(_, :fall) => say(:now_fall)
     :incalculable(gap) => gap_text(gap)
     :untied => say(:untied)
   }
