@@ -20,6 +20,12 @@ test "a figure takes the place of the selected number" {
   expect tie_in("«In 2026, 9.7»", jaliscos_rise) fails Problem.several_numbers
 }
 
+test "a figure takes the whole of a number that's partly selected, or beside the caret" {
+  text = each("Subió «12».5%", "Subió 1«2.5»%", "Subió 9.7«»%", "Subió -«9.7»%", "Subió «−9.7»%")
+  expect tie_in(text, jaliscos_rise) == "Subió [[2|10.0]]%"
+  expect tie_in("«En 2025-2026»", jaliscos_rise) fails Problem.several_numbers
+}
+
 test "a claim takes the selected words, without the spaces round them" {
   expect tie_in("Sí,« más en Yucatán »hoy", fastest) == "Sí, [[1|más en Yucatán]] hoy"
   expect tie_in(each("a« »b", "«a\nb»"), fastest) fails Problem.no_words
