@@ -26,6 +26,40 @@ test "a figure takes the whole of a number that's partly selected, or beside the
   expect tie_in("«En 2025-2026»", jaliscos_rise) fails Problem.several_numbers
 }
 
+table Typed | text: Str {
+  digit     | "7"
+  long      | "12,400.5"
+  fraction  | ".5"
+  negative  | "-9.7"
+  typeset   | "−9.7"
+}
+
+test "whatever is selected, a figure replaces one whole number or none, and touches no other" {
+  first = each(Typed.all).text
+  (between, second) = each((" y ", "-3"), (", ", ".3"), (". ", "3"), ("-", "34"), ("% a,", "3"))
+  text = "De {first}{between}{second}."
+  (first_end, second_start) = (3 + first.size, text.size - 1 - second.size)
+  for start in 0..=text.size {
+    for end in start..=text.size {
+      before = text.bytes[..start].utf8() else continue
+      after = text.bytes[end..].utf8() else continue
+      words = text.bytes[start..end].utf8_lossy()
+      typed = "{before}«{words}»{after}"
+      has_first = start < first_end and end > 3
+      has_second = start < text.size - 1 and end > second_start
+      if has_first and has_second {
+        expect tie_in(typed, jaliscos_rise) fails Problem.several_numbers
+      } else if has_first or 3 <= end <= first_end {
+        expect tie_in(typed, jaliscos_rise) == "De [[2|10.0]]{between}{second}."
+      } else if has_second or second_start <= end < text.size {
+        expect tie_in(typed, jaliscos_rise) == "De {first}{between}[[2|10.0]]."
+      } else {
+        expect tie_in(typed, jaliscos_rise) == "{before}{words}[[2|10.0]]{after}"
+      }
+    }
+  }
+}
+
 test "a claim takes the selected words, without the spaces round them" {
   expect tie_in("Sí,« más en Yucatán »hoy", fastest) == "Sí, [[1|más en Yucatán]] hoy"
   expect tie_in(each("a« »b", "«a\nb»"), fastest) fails Problem.no_words
