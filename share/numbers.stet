@@ -33,6 +33,34 @@ fn is_whole_part(text: Str) -> Bool {
   1 <= first.size <= 3 and first[0] != '0' and rest.split(',').list().all(group => group.size == 3)
 }
 
+// Where each number in some prose starts and ends.
+pub fn spans_of_numbers(text: [u8]) -> List<(Int, Int)> {
+  var found = List<(Int, Int)>()
+  for at, byte in text {
+    if not byte.is_digit() { continue }
+    if found.last() is some((_, end)) and text[end..at] is [] | [','] | ['.'] {
+      found[found.size - 1].1 = at + 1
+    } else {
+      found.push((start_of_number(text[..at]), at + 1))
+    }
+  }
+
+  found
+}
+
+const leads: [Str] = ["-.", "−.", "-", "−", "."]
+const word_openers: [Str] = [" ", "\u{a0}", "\t", "\n", "(", "[", "$", "\"", "“", "«", "—"]
+
+// A minus or a point only begins a number at the start of a word, so "10-12" has no sign.
+fn start_of_number(before_digits: [u8]) -> Int {
+  for lead in leads {
+    rest = before_digits.strip_suffix(lead) else continue
+    if rest.is_empty() or word_openers.any(opener => rest.ends_with(opener)) { return rest.size }
+  }
+
+  before_digits.size
+}
+
 // Writes `units` with its last `places` digits after the point, so 124005 and 1 give 12,400.5.
 pub fn written(units: i128, places: Size) -> Text {
   claim result == spelled(units, places)

@@ -2,6 +2,7 @@
 import messages
 import ../../share/corrections
 import ../../share/marks { Piece }
+import ../../share/numbers { spans_of_numbers }
 import ../../share/sheet { Sheet }
 import ../../share/ties { Tie, TieNumber }
 import ../../share/wording { Body, Headline, Wording }
@@ -21,7 +22,7 @@ pub table Problem | text: Literal? {
 pub Problem is translated
 
 pub fn Selection.touches_mark(self) -> Bool {
-  count_marks(@before) + count_marks(@after) != count_marks("{@before}{@words}{@after}")
+  count_marks(@before) + count_marks(@after) != count_marks(@text())
 }
 
 fn count_marks(text: Str) -> Int { marks.pieces(text).count(piece => piece.tie is not none) }
@@ -78,40 +79,34 @@ fn unmarked(text: Str, number: TieNumber) -> Text {
     .join("")
 }
 
+fn Selection.text(self) -> Text { "{@before}{@words}{@after}" }
+
 fn Selection.trimmed(self) -> Selection {
-  start = @words.bytes.find_bytes(@words.trim()) else 0
-  @narrowed(start, start + @words.trim().size)
+  start = @before.size + (@words.bytes.find_bytes(@words.trim()) else 0)
+  @moved_to(start, start + @words.trim().size)
 }
 
-// Selects the number that the figure replaces. If there's none, the figure goes after the words.
+// Selects the whole of the number that the figure replaces, even if only part of it was selected.
+// If there's none in the words or at their end, the figure goes after them.
 fn Selection.with_figure(self, figure: Str) -> Selection {
-  found = numbers_in(@words).map(((start, end)) => @narrowed(start, end))
+  (first, last) = (@before.size, @before.size + @words.size)
+  spans = spans_of_numbers(@text())
+  found = spans
+    .filter(((start, end)) => start < last and first < end)
+    .map(((start, end)) => @moved_to(start, end))
   if found.first_where(spot => spot.words == figure) is some(exact) { return exact }
   if found.size > 1 { fail Problem.several_numbers }
-  Selection { ..(found.first() else @narrowed(@words.size, @words.size)), words: figure }
+
+  at_end = spans.first_where(((start, end)) => start <= last <= end) else (last, last)
+  Selection { ..(found.first() else @moved_to(at_end.0, at_end.1)), words: figure }
 }
 
-fn Selection.narrowed(self, start: Int, end: Int) -> Selection {
+fn Selection.moved_to(self, start: Int, end: Int) -> Selection {
+  text = @text()
   Selection {
     part: @part,
-    before: @before + @words.bytes[..start].utf8_lossy(),
-    words: @words.bytes[start..end].utf8_lossy(),
-    after: @words.bytes[end..].utf8_lossy() + @after,
+    before: text.bytes[..start].utf8_lossy(),
+    words: text.bytes[start..end].utf8_lossy(),
+    after: text.bytes[end..].utf8_lossy(),
   }
-}
-
-// Where each number starts and ends. A comma, a point or a minus counts if a digit follows it.
-fn numbers_in(text: [u8]) -> List<(Int, Int)> {
-  var found = List<(Int, Int)>()
-  for at, byte in text {
-    is_before_digit = text.get(at + 1) is some('0'..='9')
-    if not (byte.is_digit() or (byte is ',' | '.' | '-' and is_before_digit)) { continue }
-    if found.last() is some((_, end)) and end == at {
-      found[found.size - 1].1 += 1
-    } else {
-      found.push((at, at + 1))
-    }
-  }
-
-  found
 }
