@@ -63,6 +63,11 @@ test "a new leader isn't given the old leader's figure" {
   expect corrected(story, rents(), rents(jalisco: 12_000)) == story
 }
 
+test "nor is it given one that was never tied" {
+  story = Wording { headline: "[[1|Yucatán leads, up 12.5%]]", ties: [fastest] }
+  expect corrected(story, rents(), rents(jalisco: 12_000)).headline == story.headline
+}
+
 test "a new leader's name isn't written in if it would break out of its mark" {
   var revised = rents(jalisco: 12_000)
   revised.rows[0].name = each("Puebla [1]", "Nuevo\nLeón", "Oaxaca]], they say [[1|here")
