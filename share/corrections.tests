@@ -68,6 +68,44 @@ test "nor is it given one that was never tied" {
   expect corrected(story, rents(), rents(jalisco: 12_000)).headline == story.headline
 }
 
+// What else a story may say near its claim, and whether that's only true of the same leader.
+table Remark     | pattern: Str                                      | needs_old_leader: Bool {
+  own_figure     | "[[1|NAME led, up 12.5%]]"                        | true
+  untied_figure  | "[[1|NAME led]]. Its rents are 9,000"             | true
+  tied_figure    | "[[1|NAME led]]. Its rents are [[2|9,000]]"       | true
+  nameless_claim | "[[1|NAME led]], and [[3|is dearest]]"            | true
+  rival          | "[[1|NAME beat RIVAL]]"                           | true
+  years          | "[[1|NAME led in 2025-2026]], says a 2027 survey" | false
+  count_of_rows  | "Of the 3 states, [[1|NAME led]]"                 | false
+  total          | "[[1|NAME led]]. They add up to [[4|9,002]]"      | false
+  named_claim    | "[[1|NAME led]], and [[3|OLD is dearest]]"        | false
+  next_paragraph | "[[1|NAME led]]\nOLD [[3|is dearest]], at [[2|9,000]], up 12.5%" | false
+}
+
+test "a new leader is drafted just when it takes over nothing else that's said of the old one" {
+  names = State.all.filter(state => state.is_ordinary).map(state => Name(state.title))
+  (remark, was, now) = (each(Remark.all), each(names), each(names))
+  if was == now { return }
+
+  earlier = rents_of([(was, 8_000, 9_000), (now, 1, 1), ("Tabasco", 1, 1)])
+  revised = rents_of([(was, 8_000, 9_000), (now, 0.5, 1), ("Tabasco", 1, 1)])
+  pattern = remark.pattern.replace("OLD", was).replace("RIVAL", now)
+  story = Wording {
+    headline: "Rents",
+    body: Body(pattern.replace("NAME", was)),
+    ties: [
+      Tie { number: 1, measure: rise, kind: :highest(was) },
+      Tie { number: 2, measure: rent, kind: :value(was) },
+      Tie { number: 3, measure: rent, kind: :highest(was) },
+      Tie { number: 4, measure: rent, kind: :total },
+    ],
+  }
+
+  expect story.is_true_of(earlier)
+  expect corrected(story, earlier, revised).body
+    == pattern.replace("NAME", if remark.needs_old_leader { was } else { now })
+}
+
 test "a new leader's name isn't written in if it would break out of its mark" {
   var revised = rents(jalisco: 12_000)
   revised.rows[0].name = each("Puebla [1]", "Nuevo\nLeón", "Oaxaca]], they say [[1|here")
