@@ -1,6 +1,7 @@
 // Drafts a story's wording anew from revised numbers. What can't be mended safely is left as it is,
 // and so stays flagged until a person rewords it.
 import ./marks { Piece }
+import ./numbers { numbers_in }
 import ./sheet { name_key, Name, Sheet }
 import ./ties { Tie }
 import ./wording { Body, Headline, Wording }
@@ -49,7 +50,7 @@ fn with_new_leader(
   // Every use of the tie has to be renamed, or moving it would clear the flag on a false one.
   uses = marks.pieces(whole_text(story)).filter(piece => piece.tie == tie.number)
   if not uses.all(piece => plainly_names(piece.words, old_leader, numbers)) { return none }
-  if is_beside_figure_of(story, tie, old_leader) { return none }
+  if says_more_of_leader(story, tie, old_leader, numbers) { return none }
 
   // A name such as "Puebla [1]" could end the mark early, and leave words outside it.
   renamed = uses.map(piece => Piece { ..piece, words: piece.words.replace(old_leader, new_leader) })
@@ -74,22 +75,37 @@ fn is_in_word(neighbor: u8?) -> Bool {
 // Another row whose name is in the words of a claim about `row`.
 pub fn rival_named_in(words: Str, row: Str, numbers: Sheet) -> Text? {
   (text, own) = (name_key(words), name_key(row))
-  rival = try numbers.rows.first_where(other => {
-    text.contains(name_key(other.name)) and not own.contains(name_key(other.name))
-  })
-
+  rival =
+    try numbers.rows.first_where(other => has_name(text, name_key(other.name), apart_from: own))
   rival.name
 }
 
+// "Baja California Sur" doesn't have "Baja California", apart from in that longer name.
+fn has_name(text: Str, name: Str, apart_from: Str) -> Bool {
+  if not apart_from.contains(name) { return text.contains(name) }
+  name != apart_from and text.split_text(apart_from).list().any(part => part.contains(name))
+}
+
 // In "rents rose fastest in Yucatán, by 12.5%", a new name would take over the old leader's figure.
-fn is_beside_figure_of(story: Wording, tie: Tie, row: Str) -> Bool {
+// It would also take over a second claim that doesn't say whom it's about.
+fn says_more_of_leader(story: Wording, tie: Tie, row: Str, numbers: Sheet) -> Bool {
+  labels = numbers_in("{row} {tie.measure.column} {tie.measure.since else ""} {numbers.rows.size}")
   marks.paragraphs(whole_text(story)).any(paragraph => {
-    used = marks.pieces(paragraph).filter_map(piece => piece.tie)
-    used.has(tie.number) and story.ties.any(other => {
-      other.kind is :value(name) and name_key(name) == name_key(row) and used.has(other.number)
+    pieces = marks.pieces(paragraph)
+    pieces.any(piece => piece.tie == tie.number) and pieces.any(piece => {
+      other = story.ties.first_where(it => it.number != tie.number and piece.tie == it.number)
+      match other?.kind {
+        some(:value(name)) => name_key(name) == name_key(row)
+        some(:highest(name)) => not piece.words.contains(name) and name_key(name) == name_key(row)
+        some(:total) => false
+        none =>
+          numbers_in(piece.words).any(number => not is_year(number) and not labels.has(number))
+      }
     })
   })
 }
+
+fn is_year(number: Str) -> Bool { number.to_int() is some(1900..=2099) }
 
 fn whole_text(story: Wording) -> Text { "{story.headline}\n{story.body}" }
 

@@ -284,7 +284,7 @@ fn has_risen(numbers: Sheet, name: Str) -> Bool {
 }
 
 fn may_need_a_person(story: Wording, tie: Tie, row: Name, leader: Str) -> Bool {
-  story.statements().any(it => it.number == tie.number and it.words == Phrase.no_name.pattern)
+  story.statements().any(it => it.tie?.kind == tie.kind and it.words == Phrase.no_name.pattern)
     or story.ties.any(other => other.kind == :value(row))
     or State.all.any(state => state.title == leader and not state.is_ordinary)
 }

@@ -48,6 +48,10 @@ pub fn spans_of_numbers(text: [u8]) -> List<(Int, Int)> {
   found
 }
 
+pub fn numbers_in(text: Str) -> List<Text> {
+  spans_of_numbers(text).map(((start, end)) => text.bytes[start..end].utf8_lossy())
+}
+
 const leads: [Str] = ["-.", "−.", "-", "−", "."]
 const word_openers: [Str] = [" ", "\u{a0}", "\t", "\n", "(", "[", "$", "\"", "“", "«", "—"]
 
