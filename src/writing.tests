@@ -1,10 +1,10 @@
 // Scenes in the story editor.
-import test_tabs { BrowserTab, css }
+import test_tabs { BrowserTab, css, wait }
 import server/scenarios
 import ../share/sheet { rents }
 import ../share/ties { fastest }
 import ../share/wording { Wording }
-import ./cast { with_draft }
+import ./cast { with_draft, with_published }
 import ./main { play }
 
 with scenarios, test_tabs
@@ -96,5 +96,19 @@ test "a draft's figures are brought up to date with one press" {
     tab = team.ana.open_tab("/desk/{team.story_id}/edit")
     tab.click("Update from the table")
     expect tab.value("Story").starts_with("In Jalisco they rose [[2|11.0]]%.")
+  })
+}
+
+test "a headline that's overturned while it's being edited can't be approved with its old leader" {
+  play(() => {
+    team = with_published()
+    tab = team.ana.open_tab("/desk/{team.story_id}/edit")
+    tab.type("Headline", "[[1|Rents rose fastest in Yucatán]] last year")
+    team.revise(rents(jalisco: 12_000))
+    wait(3s)
+    for button in ["Save the draft", "Keep mine", "Save the draft"] { tab.click(button) }
+
+    expect team.file().manuscript.wording.headline.contains("Yucatán")
+    expect team.approve() fails e and e.message.contains("still names the old leader")
   })
 }
