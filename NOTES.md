@@ -36,6 +36,7 @@ What is flagged:
 - A percent change can't be calculated from a start of zero or less. If every row has fallen, the one that fell least is highest, but the app only drafts a new leader from one rise to another.
 - A drafted correction follows the table, and goes away if the numbers go back. Once a person has saved it or sent it back, it changes only when someone edits it.
 - The app leaves a statement for a person to reword if it's tied for highest, can't be calculated or has changed sign. It puts a new leader's name in a claim only if the old name is plainly in its words, and nothing else in that paragraph may be about the old leader: its figure, a claim that doesn't name it, or a number that isn't tied. Years, the count of rows and the numbers in the tie's own row and column names don't stop it. It also leaves a name whose brackets or line break would damage the tie's mark.
+- A correction can't be approved if it moves an overturned claim's tie, and its tied words name the old leader but not the new one.
 - The note to readers is drafted in the story's language. A note that a person writes takes its place.
 - Changing only what the words are tied to needs an editor's approval too, but readers see no correction.
 - A statement can be flagged and still pass against the latest table alone, as when a row is gone. An editor is then warned, and may approve it as it stands, which clears the flag.

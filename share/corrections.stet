@@ -80,6 +80,27 @@ pub fn rival_named_in(words: Str, row: Str, numbers: Sheet) -> Text? {
   rival.name
 }
 
+// Whether the draft has moved an overturned claim's tie to another row, and left words that name
+// only the old leader.
+pub fn keeps_old_leader(published: Wording, draft: Wording, numbers: Sheet) -> Bool {
+  statements = draft.statements()
+  published.ties.any(was => {
+    :highest(old_leader) = was.kind else return false
+    if was.check("", numbers) is not (:overtaken(_) | :tied(_)) { return false }
+    statements.any(statement => {
+      statement.tie is some(now)
+        and now.measure == was.measure
+        and now.kind is :highest(row)
+        and names_only(statement.words, old_leader, and_not: row)
+    })
+  })
+}
+
+fn names_only(words: Str, name: Str, and_not: Str) -> Bool {
+  (text, named, other) = (name_key(words), name_key(name), name_key(and_not))
+  has_name(text, named, apart_from: other) and not has_name(text, other, apart_from: named)
+}
+
 // "Baja California Sur" doesn't have "Baja California", apart from in that longer name.
 fn has_name(text: Str, name: Str, apart_from: Str) -> Bool {
   if not apart_from.contains(name) { return text.contains(name) }

@@ -1,5 +1,6 @@
 // All that the newsroom knows about one story, and what an editor would be approving. The page and
 // the server both work from this, so the page offers just what the server would accept.
+import ./corrections
 import ./manuscript { Manuscript, Stage }
 import ./notes { Language }
 import ./sheet { Sheet }
@@ -99,15 +100,17 @@ pub table Obstacle | message: Literal {
   no_text          | "The story has no text yet."
   broken_mark      | "A tie’s mark is damaged. Mend or remove the stray [[ or ]] in the text."
   flagged          | "Some tied words aren’t true of the table, or can’t be checked. Reword them or change their ties."
+  old_leader       | "A claim’s tie has moved to another row, but its text still names the old leader. Name the new one in the tied words."
   no_change        | "This is the same as what readers already see."
   no_note          | "The wording has changed, so readers need a note that says how."
 }
 
 // Why the manuscript can't be approved, or none if it can.
 pub fn StoryFile.obstacle(self) -> Obstacle? {
-  // A true story can always be published, or corrected with a note.
+  // A true story can always be published, or corrected with a note unless it names an old leader.
   spec is_ready = not @manuscript.wording.body.is_blank() and @manuscript.wording.is_true_of(@sheet)
-  claim if @published is none or not @note().is_blank() { (result is none) == is_ready }
+  claim if @published is none { (result is none) == is_ready }
+  claim if not @note().is_blank() { (result is none | some(:old_leader)) == is_ready }
 
   draft = @manuscript.wording
   if draft.body.is_blank() { return :no_text }
@@ -115,6 +118,7 @@ pub fn StoryFile.obstacle(self) -> Obstacle? {
   if not draft.is_true_of(@sheet) { return :flagged }
 
   published = @published else return none
+  if corrections.keeps_old_leader(published.wording, draft, @sheet) { return :old_leader }
   if not @note().is_blank() { return none }
   if draft == published.wording and @kept_flags().is_empty() { return :no_change }
   if draft.article() == published.wording.article() { none } else { :no_note }
