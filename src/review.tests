@@ -3,6 +3,7 @@ import calls { Edit }
 import test_tabs { BrowserTab, css, open_blank_tab, wait }
 import server/scenarios
 import ../share/sheet { rents, rents_of, Row, Sheet }
+import ../share/ties { all_rents, fastest, jaliscos_rise, Tie }
 import ../share/wording { rents_story, Wording }
 import ./account
 import ./cast { Cast, with_draft, with_published }
@@ -179,6 +180,32 @@ test "a person can write the total of the rows that are left" {
     tab.click("See it as readers do")
     expect tab.is_visible("One flat in each state costs 20 thousand pesos.")
     expect tab.has_text(css(".note"), "“41” can no longer be confirmed.")
+  })
+}
+
+test "an editor is told of words that lose their mark, though its number is still in use" {
+  play(() => {
+    team = with_published()
+    reused = each(jaliscos_rise, Tie { ..all_rents, number: 2 })
+    team.write(Wording {
+      ..rents_story(),
+      body: "In Jalisco they rose 10.0%. Tenants are [[2|41]].\n\nIt costs [[3|41]].",
+      ties: [fastest, reused, all_rents],
+    })
+
+    expect editors_tab(team).texts(css(".alert.warning"))
+      == ["“10.0” would no longer be tied to the table."]
+  })
+}
+
+test "an editor is told when a rise that has turned is kept by tying it as a fall" {
+  play(() => {
+    team = with_published()
+    team.revise(rents(9_000, 11_000))
+    var story = rents_story()
+    story.ties[1].rounding.is_fall = true
+    team.write(story)
+    expect editors_tab(team).has_text(css(".alert"), "2026 · as a fall.")
   })
 }
 
