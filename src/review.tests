@@ -3,8 +3,8 @@ import calls { Edit }
 import test_tabs { BrowserTab, css, open_blank_tab, wait }
 import server/scenarios
 import ../share/sheet { rents, rents_of, Row, Sheet }
-import ../share/ties { all_rents, fastest, jaliscos_rise, Tie }
-import ../share/wording { rents_story, Wording }
+import ../share/ties { all_rents, fastest, jaliscos_rise, Tie, TieNumber }
+import ../share/wording { Body, rents_story, Wording }
 import ./account
 import ./cast { Cast, with_draft, with_published }
 import ./main { play }
@@ -206,6 +206,49 @@ test "an editor is told when a rise that has turned is kept by tying it as a fal
     story.ties[1].rounding.is_fall = true
     team.write(story)
     expect editors_tab(team).has_text(css(".alert"), "2026 · as a fall.")
+  })
+}
+
+// A mark that's `moved` goes to other words, and leaves its own behind.
+type Fate = kept | renumbered | retied | untied | moved
+
+test "an editor is warned of just the statements that are untied or retied" (fates: [Fate; 4]) {
+  set_time_limit(2m)
+  uses: List<(Text, Tie)> = [
+    ("Yucatán led", fastest),
+    ("Yucatán won", fastest),
+    ("10.0", jaliscos_rise),
+    ("10.0", jaliscos_rise),
+  ]
+  var before = "", after = "", ties: List<Tie> = [fastest, jaliscos_rise], warnings = List<Text>()
+  for at, (words, tie) in uses {
+    before.add("Line {at}: [[{tie.number}|{words}]]\n")
+    var new = Tie { ..tie, number: TieNumber(10 + at) }
+    after.add(
+      "Line {at}: " + match fates[at] {
+        :kept => "[[{tie.number}|{words}]]\n"
+        :renumbered | :retied => "[[{new.number}|{words}]]\n"
+        :untied => "{words}\n"
+        :moved => "{words}\n[[{tie.number}|More]]\n"
+      }
+    )
+
+    if fates[at] is :retied {
+      new.measure.since = none
+      warnings.push("“{words}” would be tied to")
+    } else if fates[at] is :untied | :moved {
+      warnings.push("“{words}” would no longer be tied to the table.")
+    }
+
+    ties.push(new)
+  }
+
+  play(() => {
+    team = with_draft()
+    team.write(Wording { headline: "Rents", body: Body(before), ties })
+    team.approve()
+    team.write(Wording { headline: "Rents", body: Body(after), ties })
+    expect editors_tab(team).texts(css(".alert.warning")).map(it => Text(it.cut(':').0)) == warnings
   })
 }
 
