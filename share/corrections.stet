@@ -48,7 +48,7 @@ fn with_new_leader(
   numbers: Sheet,
 ) -> Wording? {
   // Every use of the tie has to be renamed, or moving it would clear the flag on a false one.
-  uses = marks.pieces(whole_text(story)).filter(piece => piece.tie == tie.number)
+  uses = marks.pieces(story.whole_text()).filter(piece => piece.tie == tie.number)
   if not uses.all(piece => plainly_names(piece.words, old_leader, numbers)) { return none }
   if says_more_of_leader(story, tie, old_leader, numbers) { return none }
 
@@ -111,7 +111,7 @@ fn has_name(text: Str, name: Str, apart_from: Str) -> Bool {
 // It would also take over a second claim that doesn't say whom it's about.
 fn says_more_of_leader(story: Wording, tie: Tie, row: Str, numbers: Sheet) -> Bool {
   labels = numbers_in("{row} {tie.measure.column} {tie.measure.since else ""} {numbers.rows.size}")
-  marks.paragraphs(whole_text(story)).any(paragraph => {
+  marks.paragraphs(story.whole_text()).any(paragraph => {
     pieces = marks.pieces(paragraph)
     pieces.any(piece => piece.tie == tie.number) and pieces.any(piece => {
       other = story.ties.first_where(it => it.number != tie.number and piece.tie == it.number)
@@ -127,8 +127,6 @@ fn says_more_of_leader(story: Wording, tie: Tie, row: Str, numbers: Sheet) -> Bo
 }
 
 fn is_year(number: Str) -> Bool { number.to_int() is some(1900..=2099) }
-
-fn whole_text(story: Wording) -> Text { "{story.headline}\n{story.body}" }
 
 // Puts `tie` in place of the one with its number, and rewrites its words. It's none if the story
 // would be too long.

@@ -17,6 +17,8 @@ pub type Body = Text where it.char_count() <= 30_000, "Keep the story to 30,000 
 pub data Wording { headline: Headline, body: Body = "", ties: List<Tie> = [] }
   where ties.size <= max_ties, "A story can have up to 200 ties."
 
+pub fn Wording.whole_text(self) -> Text { "{@headline}\n{@body}" }
+
 // A story's text as readers see it.
 pub data Article { headline: Text, paragraphs: List<Text> }
 

@@ -5,6 +5,7 @@ import router
 import widgets/dialog
 import widgets/toasts
 import ../../share/story_file { Proposal, Published, StoryFile }
+import ../../share/succession { successions }
 import ../../src/approvals
 import ../../src/stories
 import ./article_diff { ArticleDiff }
@@ -83,18 +84,11 @@ view Changes(file: StoryFile, published: Published) {
   if @draft.article() != published.wording.article() {
     <ArticleDiff before={published.wording.article()} after={@draft.article()}/>
   }
-  for at, statement in published.wording.statements() key at {
-    tie = @draft.tie(statement.number)
-    if tie != statement.tie {
-      <p class="alert warning">
-        {say(
-          if tie is some(new) {
-            :retied(statement.words, tie_text(new))
-          } else {
-            :untied(statement.words)
-          }
-        )}
-      </p>
+  for at, change in successions(published.wording, @draft) key at {
+    if change.now is some(now) and now.tie is some(tie) {
+      if change.is_retied() { <p class="alert warning">{say(:retied(now.words, tie_text(tie)))}</p> }
+    } else {
+      <p class="alert warning">{say(:untied(change.was.words))}</p>
     }
   }
 }

@@ -24,6 +24,7 @@ table Say                              | text: Literal? {
   thousands                            | `in thousands`
   millions                             | `in millions`
   billions                             | `in billions`
+  as_fall | `as a fall`
   figure_is(figure: Text)              | `The table gives {figure}.`
   overtaken(names: Text)               | `First place goes to {names}.`
   tied(names: Text)                    | `It’s tied with {names}.`
@@ -100,13 +101,15 @@ table outcome_label(outcome: Outcome) -> Say {
 pub fn tie_text(tie: Tie) -> Text {
   Measure { column, since } = tie.measure
   measure: Text = if since is some(start) { say(:growth(start, column)) } else { column }
-  what = match tie.kind {
+  var text = match tie.kind {
     :value(row) => say(:value_of(row, measure))
     :total => say(:total_of(measure))
     :highest(row) => say(:highest_in(row, measure))
   }
 
-  if tie.rounding.scale is :ones { what } else { "{what} · {scale_text(tie.rounding.scale)}" }
+  if tie.rounding.scale is not :ones { text.add(" · {scale_text(tie.rounding.scale)}") }
+  if tie.rounding.is_fall { text.add(" · {say(:as_fall)}") }
+  text
 }
 
 pub fn scale_text(scale: Scale) -> Text {
