@@ -109,7 +109,8 @@ test "a correction isn't left out because another sentence reads the same" {
     ties: [jaliscos_rise, yucatans_rise],
   }
 
-  draft = Wording { ..story, body: "Jalisco\nUp [[2|10.0]]%.\nYucatán\nUp [[4|12.5]]%." }
+  added = each("", "\nYes, [[4|12.5]]%.")
+  draft = Wording { ..story, body: "Jalisco\nUp [[2|10.0]]%.\nYucatán\nUp [[4|12.5]]%.{added}" }
   expect drafted(story, draft, rents(), rents(), :english)
     .ends_with("the figure is 12.5, not 10.0.")
 }
