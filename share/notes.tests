@@ -1,9 +1,9 @@
 import ./marks
-import ./measures { rise }
+import ./measures { rent, rise }
 import ./rounding { Rounding }
-import ./sheet { rents, rents_of }
-import ./ties { all_rents, fastest, jaliscos_rise, Tie }
-import ./wording { rents_story }
+import ./sheet { Name, Number, rents, rents_of }
+import ./ties { all_rents, fastest, jaliscos_rise, Tie, TieNumber }
+import ./wording { Body, rents_story }
 
 fn note_for(numbers: Sheet, language: Language = :english) -> Text {
   drafted(rents_story(), rents_story(), rents(), numbers, language)
@@ -59,7 +59,7 @@ test "a fall that has become a rise is called one" {
 }
 
 test "so is a fastest rise that has become a fall, whichever state fell least" {
-  jalisco = sheet.Number(each(80, 90, 99))
+  jalisco = Number(each(80, 90, 99))
   fallen = rents_of([("Jalisco", 100, jalisco), ("Yucatán", 100, 90), ("Nuevo León", 100, 70)])
   (story, draft) = (Wording { ..rents_story(), body: "" }, Wording { headline: "Rents fell" })
   expect drafted(story, draft, rents(), fallen, :english)
@@ -113,4 +113,31 @@ test "a correction isn't left out because another sentence reads the same" {
   draft = Wording { ..story, body: "Jalisco\nUp [[2|10.0]]%.\nYucatán\nUp [[4|12.5]]%.{added}" }
   expect drafted(story, draft, rents(), rents(), :english)
     .ends_with("the figure is 12.5, not 10.0.")
+}
+
+// The range is small, so that sentences often read alike.
+type Figure = Int where 1 <= it <= 2
+type Treatment = updated | tied_again | deleted
+data Line { was: Figure, now: Figure, treatment: Treatment }
+
+test "however a person rewrites a story, the note has each changed figure once" (lines: [Line; 4]) {
+  earlier =
+    rents_of(List.filled_by(4, at => (Name("Town {at}"), none, some(Number(lines[at].was)))))
+  latest = rents_of(List.filled_by(4, at => (Name("Town {at}"), none, some(Number(lines[at].now)))))
+  var before = "", after = "", ties = List<Tie>(), new_ties = List<Tie>()
+  for at, Line { was, now, treatment } in lines {
+    var tie = Tie { number: TieNumber(at + 1), measure: rent, kind: :value(earlier.rows[at].name) }
+    before.add("It is [[{tie.number}|{was}]].\n")
+    ties.push(tie)
+    if treatment is :deleted { continue }
+    if treatment is :tied_again { tie.number += 10 }
+    after.add("It is [[{tie.number}|{now}]].\n")
+    new_ties.push(tie)
+  }
+
+  story = Wording { headline: "Rents", body: Body(before), ties }
+  draft = Wording { headline: "Rents", body: Body(after), ties: new_ties }
+  clauses = drafted(story, draft, earlier, latest, :english).split_text("the figure is ").list()
+  changes = lines.filter(it => it.was != it.now).map(it => "{it.now}, not {it.was}")
+  expect clauses[1..].map(it => Text(it.first_bytes(8))).sorted() == changes.sorted()
 }
