@@ -1,6 +1,7 @@
 // Drafts the note that tells readers what a story got wrong.
 import ./measures { Direction }
 import ./sheet { Sheet }
+import ./succession { Succession, successions }
 import ./ties { Verdict }
 import ./wording { Statement, Wording }
 
@@ -18,15 +19,12 @@ pub fn drafted(
   latest: Sheet,
   language: Language,
 ) -> Text {
-  (before, after) = (published.statements(), draft.statements())
-  kept = after.filter(statement => statement.check(latest) is :holds)
-  is_renumbered = before.map(it => it.number) != after.map(it => it.number)
   var faults = Map<Text, List<Text>>()
-  for statement in before {
-    verdict = statement.recheck(earlier, latest)
-    if kept.any(other => is_tied_again(statement, verdict, other, is_renumbered)) { continue }
-    fault = fault_in(statement, verdict) else continue
-    faults.get_or_insert(statement.sentence, []).push(clause(language, fault))
+  for Succession { was, now } in successions(published, draft) {
+    verdict = was.recheck(earlier, latest)
+    fault = fault_in(was, verdict) else continue
+    if now is some(kept) and still_stands(was, verdict, kept, latest) { continue }
+    faults.get_or_insert(was.sentence, []).push(clause(language, fault))
   }
 
   faults
@@ -40,18 +38,10 @@ pub fn drafted(
     .join("\n\n")
 }
 
-fn is_tied_again(
-  published: Statement,
-  verdict: Verdict,
-  kept: Statement,
-  is_renumbered: Bool,
-) -> Bool {
-  // While the marks keep their numbers, another number is another statement, however alike it
-  // reads.
-  if kept.number != published.number and not is_renumbered { return false }
-
-  had_lost_its_numbers = verdict is :incalculable(_) and kept.number == published.number
-  kept.words == published.words and (kept.sentence == published.sentence or had_lost_its_numbers)
+fn still_stands(was: Statement, verdict: Verdict, now: Statement, latest: Sheet) -> Bool {
+  now.words == was.words
+    and (now.sentence == was.sentence or verdict is :incalculable(_))
+    and now.check(latest) is :holds
 }
 
 type Fault =

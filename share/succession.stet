@@ -8,7 +8,9 @@ import ./wording { Statement, Wording }
 // `now` is none if the statement is gone, or is no longer tied.
 pub data Succession { was: Statement, now: Statement? = none }
 
-pub fn Succession.is_retied(self) -> Bool { @now is some(now) and not means_the_same(@was, now) }
+pub fn Succession.is_retied(self) -> Bool {
+  @now is some(now) and not means_the_same(@was.tie, now.tie)
+}
 
 // The ways to know a statement again, surest first.
 type Likeness = untouched | retied_in_place | words_and_meaning | meaning | words | number
@@ -34,10 +36,11 @@ pub fn successions(published: Wording, draft: Wording) -> List<Succession> {
 
 fn is_alike(likeness: Likeness, was: Statement, now: Statement, published: Wording) -> Bool {
   match likeness {
-    :untouched => means_the_same(was, now) and reads_the_same(was, now)
-    :retied_in_place => reads_the_same(was, now) and (now.number == was.number or published.tie(now.number) is none)
-    :words_and_meaning => was.words == now.words and means_the_same(was, now)
-    :meaning => means_the_same(was, now)
+    :untouched => means_the_same(was.tie, now.tie) and reads_the_same(was, now)
+    :retied_in_place => reads_the_same(was, now)
+      and (now.number == was.number or not published.ties.any(tie => means_the_same(tie, now.tie)))
+    :words_and_meaning => was.words == now.words and means_the_same(was.tie, now.tie)
+    :meaning => means_the_same(was.tie, now.tie)
     :words => was.words == now.words
     :number => was.number == now.number
   }
@@ -47,8 +50,8 @@ fn reads_the_same(was: Statement, now: Statement) -> Bool {
   was.words == now.words and was.sentence == now.sentence
 }
 
-fn means_the_same(was: Statement, now: Statement) -> Bool {
-  (some(Tie { number: _, measure, kind, rounding }), some(other)) = (was.tie, now.tie) else return false
+fn means_the_same(was: Tie?, now: Tie?) -> Bool {
+  (some(Tie { number: _, measure, kind, rounding }), some(other)) = (was, now) else return false
   kind == other.kind and measure == other.measure and rounding == other.rounding
 }
 
@@ -56,7 +59,10 @@ fn means_the_same(was: Statement, now: Statement) -> Bool {
 fn times_untied(story: Wording, words: Str) -> Int {
   is_figure = numbers_in(words) == [words]
   marks.pieces(story.whole_text()).filter(piece => piece.tie is none).sum(piece => {
-    if is_figure { return numbers_in(piece.words).count(number => number == words) }
+    if is_figure {
+      return numbers_in(piece.words).count(number => number == words)
+    }
+
     piece.words.split_text(words).list().size - 1
   })
 }

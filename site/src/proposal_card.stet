@@ -86,7 +86,9 @@ view Changes(file: StoryFile, published: Published) {
   }
   for at, change in successions(published.wording, @draft) key at {
     if change.now is some(now) and now.tie is some(tie) {
-      if change.is_retied() { <p class="alert warning">{say(:retied(now.words, tie_text(tie)))}</p> }
+      if change.is_retied() {
+        <p class="alert warning">{say(:retied(now.words, tie_text(tie)))}</p>
+      }
     } else {
       <p class="alert warning">{say(:untied(change.was.words))}</p>
     }

@@ -24,7 +24,7 @@ table Say                              | text: Literal? {
   thousands                            | `in thousands`
   millions                             | `in millions`
   billions                             | `in billions`
-  as_fall | `as a fall`
+  as_fall                              | `as a fall`
   figure_is(figure: Text)              | `The table gives {figure}.`
   overtaken(names: Text)               | `First place goes to {names}.`
   tied(names: Text)                    | `It’s tied with {names}.`
