@@ -89,6 +89,22 @@ test "a reporter ties a claim in the headline, and sees how the rows rank" {
   })
 }
 
+test "words can be tied with just the keyboard" {
+  play(() => {
+    team = with_draft()
+    team.write(Wording { headline: "Rents" })
+    tab = team.ana.open_tab("/desk/{team.story_id}/edit")
+    field = "Headline"
+    tab.type(field, "Gana Yucatán")
+    for _ in 0..7 { tab.press("shift+left") }
+
+    while tab.count(css("button:focus")) == 0 { tab.press("tab") }
+
+    tab.press("enter")
+    expect tab.texts(css("dialog q")) == ["Yucatán"]
+  })
+}
+
 test "a draft's figures are brought up to date with one press" {
   play(() => {
     team = with_draft()
