@@ -89,12 +89,22 @@ test "a reporter ties a claim in the headline, and sees how the rows rank" {
   })
 }
 
-test "words can be tied with just the keyboard" {
+fn press_by_keys(tab: BrowserTab, button: Str) {
+  for _ in 0..20 {
+    if tab.is_focused(button) { break }
+    tab.press("tab")
+  }
+
+  expect tab.is_focused(button)
+  tab.press("enter")
+}
+
+test "words can be tied, retied and untied with just the keyboard" {
   play(() => {
     team = with_draft()
     team.write(Wording { headline: "Rents" })
     tab = team.ana.open_tab("/desk/{team.story_id}/edit")
-    field = "Headline"
+    field = each("Headline", "Story")
     tab.type(field, "Gana Yucatán")
     for _ in 0..7 { tab.press("shift+left") }
 
@@ -102,6 +112,11 @@ test "words can be tied with just the keyboard" {
 
     tab.press("enter")
     expect tab.texts(css("dialog q")) == ["Yucatán"]
+    press_by_keys(tab, "Tie")
+    expect tab.value(field) == "Gana [[1|Yucatán]]"
+    for button in ["Change tie 1", "A total", "Tie", "Untie 1"] { press_by_keys(tab, button) }
+
+    expect tab.value(field) == "Gana 41,000"
   })
 }
 
