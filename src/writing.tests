@@ -44,7 +44,9 @@ fn write_and_select(tab: BrowserTab, field: Str, text: Str, count: Int) {
   tab.type(field, text)
   for _ in 0..count { tab.press("shift+left") }
 
-  tab.click("Tie the selected words")
+  tab.click(
+    if field == "Headline" { "Tie the headline’s selected words" } else { "Tie the selected words" }
+  )
 }
 
 test "a reporter ties a figure, which is written as the table has it" {

@@ -273,6 +273,7 @@
   "site/src/story_editor.Say.preview: Preview": "Vista previa",
   "site/src/story_editor.Say.save: Save the draft": "Guardar el borrador",
   "site/src/story_editor.Say.tie: Tie the selected words": "Vincular la selección",
+  "site/src/story_editor.Say.tie_headline: Tie the headline’s selected words": "Vincular la selección del titular",
   "site/src/story_editor.Say.tie_hint: Tied words get a mark, as in [[1|12.5]], which readers never see.": "Lo vinculado lleva una marca, como [[1|12.5]], que los lectores no ven.",
   "site/src/story_editor.Say.title: Edit the story": "Editar la nota",
   "site/src/story_editor.Say.untie: Untie": "Desvincular",

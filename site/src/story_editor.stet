@@ -27,6 +27,7 @@ table Say                   | text: Literal? {
   preview                   | `Preview`
   statements                | `Tied statements`
   tie                       | `Tie the selected words`
+  tie_headline | `Tie the headline’s selected words`
   tie_hint                  | `Tied words get a mark, as in [[1|12.5]], which readers never see.`
   note                      | `Your own note to readers`
   drafted_note              | `Note drafted from the latest numbers`
@@ -55,11 +56,10 @@ view StoryEditor(id: Text) at "/desk/{id}/edit" in Newsroom {
 
   live findings = @story.findings(@file.sheet, @file.sheet)
 
-  var part_in_focus = Part.body
   var target: Target? = none
 
-  fn ask_about_selection() {
-    selected = selection.in_field(@part_in_focus) else return
+  fn ask_about_selection(part: Part) {
+    selected = selection.in_field(part) else return
     if selected.touches_mark() { fail calls.invalid(tying.say(:already_tied)) }
     @target = :selected(selected)
   }
@@ -89,17 +89,20 @@ view StoryEditor(id: Text) at "/desk/{id}/edit" in Newsroom {
         rows="1"
         lang={@file.language.code}
         value={edit @draft.wording.headline}
-        on.focus={@part_in_focus = :headline}
       />
+      <div class="row">
+        <button type="button" class="small" on.click={ask_about_selection(:headline)}>
+          <Icon name={icons.anchor}/>{say(:tie_headline)}
+        </button>
+      </div>
       <WritingField
         label={say(:body)}
         id="body"
         lang={@file.language.code}
         value={edit @draft.wording.body}
-        on.focus={@part_in_focus = :body}
       />
       <div class="row">
-        <button type="button" on.click={ask_about_selection()}>
+        <button type="button" on.click={ask_about_selection(:body)}>
           <Icon name={icons.anchor}/>{say(:tie)}
         </button>
         <small class="muted">{say(:tie_hint)}</small>
