@@ -3,9 +3,10 @@ import test_tabs { BrowserTab, css, wait }
 import server/scenarios
 import ../share/sheet { rents }
 import ../share/ties { fastest }
-import ../share/wording { Wording }
+import ../share/wording { rents_story, Wording }
 import ./cast { with_draft, with_published }
 import ./main { play }
+import ./stories
 
 with scenarios, test_tabs
 
@@ -143,5 +144,18 @@ test "a headline that's overturned while it's being edited can't be approved wit
 
     expect team.file().manuscript.wording.headline.contains("Yucatán")
     expect team.approve() fails e and e.message.contains("still names the old leader")
+  })
+}
+
+test "tying doesn't undo what a colleague saved while the dialog was open" {
+  play(() => {
+    team = with_draft()
+    tab = team.ana.open_tab("/desk/{team.story_id}/edit")
+    tab.click("Tie the selected words")
+    theirs = Wording { ..rents_story(), body: "Elena adds this. {rents_story().body}" }
+    _ = team.elena.send(Server.stories.save(team.story_id, team.edit_to(theirs)))
+    wait(3s)
+    tab.click("Tie")
+    expect tab.value("Story") == theirs.body
   })
 }
