@@ -148,14 +148,33 @@ test "a headline that's overturned while it's being edited can't be approved wit
 }
 
 test "tying doesn't undo what a colleague saved while the dialog was open" {
+  openers: [Str] = ["Tie the headline’s selected words", "Tie the selected words", "Change tie 2"]
   play(() => {
-    team = with_draft()
+    (team, opened, changed) = (with_draft(), each(0..3), each(0..3))
     tab = team.ana.open_tab("/desk/{team.story_id}/edit")
-    tab.click("Tie the selected words")
-    theirs = Wording { ..rents_story(), body: "Elena adds this. {rents_story().body}" }
+    tab.click(openers[opened])
+
+    var theirs = rents_story()
+    match changed {
+      0 => theirs.headline = "Elena adds this. {theirs.headline}"
+      1 => theirs.body = "Elena adds this. {theirs.body}"
+      else => theirs.ties[1].kind = :total
+    }
+
     _ = team.elena.send(Server.stories.save(team.story_id, team.edit_to(theirs)))
     wait(3s)
     tab.click("Tie")
-    expect tab.value("Story") == theirs.body
+    if opened == changed {
+      expect tab.has_text(css("body"), "The story has changed")
+      tab.press("escape")
+    }
+
+    // The form may stop once, to point out their change.
+    tab.click("Save the draft")
+    if tab.address().ends_with("/edit") { tab.click("Save the draft") }
+    saved = team.file().manuscript.wording
+    expect saved.ties[..3] == theirs.ties
+    expect saved.whole_text().contains("Elena adds this.") == (changed < 2)
+    expect saved.ties.size == if opened < 2 and opened != changed { 4 } else { 3 }
   })
 }
