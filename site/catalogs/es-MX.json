@@ -325,6 +325,7 @@
   "site/src/tie_dialog.Say.value: A value": "Un valor",
   "site/src/tie_dialog.Say.will_read: The story will read": "La nota dirá",
   "site/src/tying.Problem.already_tied: Some of those words are already tied. Change that tie, or select other words.": "Algunas de esas palabras ya tienen vínculo. Cámbialo o selecciona otras.",
+  "site/src/tying.Problem.has_changed: The story has changed since you chose these words. Cancel, and choose them again.": "La nota cambió desde que elegiste estas palabras. Cancela y vuelve a elegirlas.",
   "site/src/tying.Problem.no_words: Select the words that make the claim, within one paragraph.": "Selecciona las palabras de la afirmación, dentro de un solo párrafo.",
   "site/src/tying.Problem.several_numbers: There are several numbers in those words. Select just one.": "Hay varios números en esas palabras. Selecciona solo uno.",
   "site/src/tying.Problem.too_long: The story has no room for that.": "Eso ya no cabe en la nota.",

@@ -27,7 +27,7 @@ table Say                   | text: Literal? {
   preview                   | `Preview`
   statements                | `Tied statements`
   tie                       | `Tie the selected words`
-  tie_headline | `Tie the headline’s selected words`
+  tie_headline              | `Tie the headline’s selected words`
   tie_hint                  | `Tied words get a mark, as in [[1|12.5]], which readers never see.`
   note                      | `Your own note to readers`
   drafted_note              | `Note drafted from the latest numbers`
@@ -57,6 +57,14 @@ view StoryEditor(id: Text) at "/desk/{id}/edit" in Newsroom {
   live findings = @story.findings(@file.sheet, @file.sheet)
 
   var target: Target? = none
+
+  // The form takes in a colleague's save or a new drafted correction, even under the dialog.
+  live is_target_stale = match @target {
+    some(:selected(it)) if it.part is :headline => it.text() != @draft.wording.headline.text()
+    some(:selected(it)) => it.text() != @draft.wording.body.text()
+    some(:tied(it)) => it.tie != @story.tie(it.number)
+    none => false
+  }
 
   fn ask_about_selection(part: Part) {
     selected = selection.in_field(part) else return
@@ -141,6 +149,7 @@ view StoryEditor(id: Text) at "/desk/{id}/edit" in Newsroom {
   if @target is some(target) {
     <Tying
       target={target}
+      is_stale={@is_target_stale}
       story={@story}
       sheet={@file.sheet}
       on.rewrite={rewrite(value)}

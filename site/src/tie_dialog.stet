@@ -41,8 +41,16 @@ table sort_label(sort: Sort) -> Say {
 // The words that the dialog is about.
 pub type Target = selected(Selection) | tied(Statement)
 
-pub view Tying(target: Target, story: Wording, sheet: Sheet, on.rewrite: Wording, on.close) {
+pub view Tying(
+  target: Target,
+  is_stale: Bool,
+  story: Wording,
+  sheet: Sheet,
+  on.rewrite: Wording,
+  on.close,
+) {
   fn finish(tie: Tie) {
+    if is_stale { fail calls.invalid(tying.say(:has_changed)) }
     rewritten = match target {
       :selected(selection) => tying.tied(story, selection, tie, sheet)
       :tied(_) => tying.retied(story, tie, sheet)

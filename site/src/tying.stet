@@ -16,6 +16,7 @@ pub table Problem | text: Literal? {
   already_tied    | `Some of those words are already tied. Change that tie, or select other words.`
   no_words        | `Select the words that make the claim, within one paragraph.`
   several_numbers | `There are several numbers in those words. Select just one.`
+  has_changed     | `The story has changed since you chose these words. Cancel, and choose them again.`
   too_long        | `The story has no room for that.`
 }
 
@@ -79,7 +80,7 @@ fn unmarked(text: Str, number: TieNumber) -> Text {
     .join("")
 }
 
-fn Selection.text(self) -> Text { "{@before}{@words}{@after}" }
+pub fn Selection.text(self) -> Text { "{@before}{@words}{@after}" }
 
 fn Selection.trimmed(self) -> Selection {
   start = @before.size + (@words.bytes.find_bytes(@words.trim()) else 0)
