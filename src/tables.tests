@@ -113,6 +113,7 @@ test "a grid that's out of date saves nothing until the person chooses" with tes
     id = ana.send(Server.tables.add(rents()))
     tab = ana.open_tab("/tables/{id}/revise")
     retype(tab, "11,000", "11001")
+    tab.type("Source", "Ana's release")
     beto.send(Server.tables.revise(id, 1, rents(yucatan: 9_001)))
     wait(2s)
     tab.click("Save the table")
