@@ -126,6 +126,39 @@ test "a grid that's out of date saves nothing until the person chooses" with tes
   })
 }
 
+test "choosing between two revisions takes the whole of one" with test_tabs {
+  play(() => {
+    (team, keeps_mine) = (with_draft(), each(true, false))
+    mine = Sheet {
+      title: "A",
+      source: "B",
+      row_heading: "C",
+      columns: ["D", "2026"],
+      rows: rents(jalisco: 1).rows,
+    }
+
+    theirs = Sheet {
+      title: "E",
+      source: "F",
+      row_heading: "G",
+      columns: ["2025", "H"],
+      rows: rents(yucatan: 2).rows,
+    }
+
+    tab = team.elena.open_tab("/tables/{team.table_id}/revise")
+    tab.type("Title", mine.title)
+    tab.type("Source", mine.source)
+    tab.type("Heading for the rows", mine.row_heading)
+    tab.type("Column 1", mine.columns[0])
+    retype(tab, "11,000", "1")
+    team.revise(theirs)
+    wait(2s)
+    tab.click(if keeps_mine { "Keep my numbers" } else { "Start again from theirs" })
+    tab.click("Save the table")
+    expect team.file().sheet == if keeps_mine { mine } else { theirs }
+  })
+}
+
 test "a reporter sees what new numbers would do to a story, before saving them" with test_tabs {
   play(() => {
     team = with_published()
