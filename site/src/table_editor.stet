@@ -52,6 +52,7 @@ view ReviseTable(id: Text) at "/tables/{id}/revise" in Newsroom {
   live stories = await Server.tables.tied_stories(id)
   var base = @latest
   var typed = typed_sheet.from_saved(@latest.sheet)
+  var fresh_starts = 0  // Each one drops the title and the source that were typed.
   var is_saved = false
 
   fn save(sheet: Sheet) {
@@ -70,6 +71,7 @@ view ReviseTable(id: Text) at "/tables/{id}/revise" in Newsroom {
         on.click={
           @base = @latest
           @typed = typed_sheet.from_saved(@latest.sheet)
+          @fresh_starts += 1
         }
       >
         {say(:take_theirs)}
@@ -78,6 +80,7 @@ view ReviseTable(id: Text) at "/tables/{id}/revise" in Newsroom {
     </div>
   }
   <SheetForm
+    key={@fresh_starts}
     heading={say(:revise)}
     saved={@base.sheet}
     typed={edit @typed}
