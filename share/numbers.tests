@@ -17,7 +17,7 @@ test "what isn't a number is refused" {
 }
 
 test "a number that's too long is refused, and not rounded" {
-  expect read_cell(each("0.12345", "100,000,000,000,000")) fails NotANumber {}
+  expect read_cell(each("0.12345", "1.23457E+11", "100,000,000,000,000")) fails NotANumber {}
   expect cell_text(read_cell("99999999999999.9999")) == "99,999,999,999,999.9999"
 }
 
