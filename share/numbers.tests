@@ -31,3 +31,15 @@ test "numbers are written with commas, and with just the decimals asked for" {
 test "any cell reads back as it was written" (cell: Number?) {
   expect read_cell(cell_text(cell)) == cell
 }
+
+test "of all short texts, a number is read just from digits with at most one point" {
+  symbols: [Str] = ["", "1", ".", "e", "+", "_", "x"]
+  ending = "{each(symbols)}{each(symbols)}{each(symbols)}"
+  for start in ["", "1", "1.", "1.2"] {
+    text = "{start}{ending}"
+    is_plain = text.has('1')
+      and text.bytes.count(it => not it.is_digit()) == if text.has('.') { 1 } else { 0 }
+    is_read = (read_cell(text) is not none) catch _ { false }
+    expect is_read == is_plain
+  }
+}
