@@ -29,7 +29,7 @@ What is flagged:
 - Headlines can have ties too. A figure is always written as the table gives it, so "12,400" can't be typed as "12400" or "12.4k".
 - A story is tied to one table, which is chosen when the story is started.
 - Rows and columns are found by name, so putting them in another order changes nothing.
-- Numbers are written as in Mexico: 12,400.5. "12,4" is refused, and not guessed at. A blank, a dash, "ND" or "NA" is missing.
+- Numbers are written as in Mexico: 12,400.5. "12,4" and "1.2E+11" are refused, and not guessed at. A blank, a dash, "ND" or "NA" is missing.
 - A table has up to 200 rows and 12 columns of numbers. A number has up to 14 digits and 4 decimals.
 - A total adds up every row, so a table shouldn't have a row for its own total.
 - Halves round away from zero, and only the final figure is rounded. "Highest" compares unrounded numbers.

@@ -20,6 +20,7 @@ pub fn read_cell(typed: Str) -> Number? {
     fail NotANumber {}
   }
 
+  if not (fraction else "").bytes.all(byte => byte.is_digit()) { fail NotANumber {} }
   amount = Amount.read("{sign}0{whole.replace(",", "")}.{fraction else "0"}")
     else fail NotANumber {}
   Number.of(amount) else fail NotANumber {}
