@@ -5,6 +5,7 @@ import json
 import os
 import subprocess
 import time
+import timeit
 import uuid
 
 PORT = int(os.environ["PORT"])
@@ -83,6 +84,21 @@ def save(story, **changes):
     call("stories/save", id=story, change={"was": was, "now": {**was, **changes}})
 
 
+def seconds_for(route, **arguments):
+    """The best of three, since the machine may be busy."""
+    return min(timeit.repeat(lambda: call(route, **arguments), number=1, repeat=3))
+
+
+def check_respellings(table):
+    """An agency may list the same names in capitals, which shouldn't cost much more to check."""
+    usual = seconds_for("desk/overview")
+    numbers = sheet(revised_row=198)
+    for row in numbers["rows"]:
+        row["name"] = row["name"].upper()
+    call("tables/revise", id=table, based_on=2, sheet=numbers)
+    assert seconds_for("desk/overview") < 5 * usual + 1
+
+
 def main():
     sign_in()
     table = call("tables/add", sheet=sheet())
@@ -99,6 +115,7 @@ def main():
     published = call("reading/story", id=story)
     assert published["article"]["paragraphs"][0].count(name(198)) == 100
     assert len(published["corrections"]) == 1
+    check_respellings(table)
 
 
 settings = {**os.environ, "ADMIN_EMAIL": ADMIN["email"], "ADMIN_PASSWORD": ADMIN["password"]}
