@@ -1,6 +1,7 @@
 #!/usr/bin/env python3
 """Publishes and corrects the story with the most ties, on the largest table, on the built server."""
 import http.client
+import itertools
 import json
 import os
 import subprocess
@@ -85,18 +86,25 @@ def save(story, **changes):
 
 
 def seconds_for(route, **arguments):
-    """The best of three, since the machine may be busy."""
-    return min(timeit.repeat(lambda: call(route, **arguments), number=1, repeat=3))
+    return timeit.timeit(lambda: call(route, **arguments), number=1)
 
 
-def check_respellings(table):
-    """An agency may list the same names in capitals, which shouldn't cost much more to check."""
-    usual = seconds_for("desk/overview")
-    numbers = sheet(revised_row=198)
-    for row in numbers["rows"]:
-        row["name"] = row["name"].upper()
-    call("tables/revise", id=table, based_on=2, sheet=numbers)
-    assert seconds_for("desk/overview") < 5 * usual + 1
+def reissued(numbers, spell, order, rows_kept):
+    rows = [{"name": spell(row["name"]), "cells": row["cells"][::order]} for row in numbers["rows"]]
+    columns = [spell(column) for column in numbers["columns"]]
+    return {**numbers, "columns": columns[::order], "rows": rows[-rows_kept:][::order]}
+
+
+def check_reissues(table, story):
+    """However an agency lists the same names, no screen should take much longer."""
+    reads = {"desk/overview": {}, "stories/get": {"id": story}, "tables/tied_stories": {"id": table}}
+    limit = 10 * seconds_for("desk/overview") + 1
+    for form in itertools.product([str.upper, lambda it: it.replace("ñ", "n")], [1, -1], [200, 199]):
+        revision = call("tables/get", id=table)["number"]
+        call("tables/revise", id=table, based_on=revision, sheet=reissued(sheet(198), *form))
+        for route, arguments in reads.items():
+            # It gets three tries, since the machine may be busy.
+            assert any(seconds_for(route, **arguments) < limit for _ in range(3)), (route, form)
 
 
 def main():
@@ -115,7 +123,7 @@ def main():
     published = call("reading/story", id=story)
     assert published["article"]["paragraphs"][0].count(name(198)) == 100
     assert len(published["corrections"]) == 1
-    check_respellings(table)
+    check_reissues(table, story)
 
 
 settings = {**os.environ, "ADMIN_EMAIL": ADMIN["email"], "ADMIN_PASSWORD": ADMIN["password"]}
