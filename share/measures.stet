@@ -59,11 +59,20 @@ fn column_of(numbers: Sheet, name: Str) -> Size {
   numbers.find_column(name) else fail Gap.no_column(name)
 }
 
+// Where a measure's columns are in one table. Finding them can be slow, so it's done just once.
+data Columns { column: Size, since: Size? }
+
+fn Measure.columns_in(self, numbers: Sheet) -> Columns {
+  column = column_of(numbers, @column)
+  since = @since else return Columns { column, since: none }
+  Columns { column, since: column_of(numbers, since) }
+}
+
 // Measures some of a table's rows together. A change is a fraction, so 5% is 1/20.
-fn Measure.of_rows(self, numbers: Sheet, rows: [Row]) -> Ratio {
-  end = add_up(rows, column_of(numbers, @column))
+fn Columns.measure(self, rows: [Row]) -> Ratio {
+  end = add_up(rows, @column)
   since = @since else return Ratio { top: end, bottom: units_in_one }
-  start = add_up(rows, column_of(numbers, since))
+  start = add_up(rows, since)
   if start <= 0 { fail Gap.no_start }
   Ratio { top: end - start, bottom: start }
 }
@@ -75,17 +84,24 @@ pub fn Measure.total(self, numbers: Sheet) -> Ratio {
     every row in 0..numbers.rows.size { not lacks_number(self, numbers, row) }
   }
 
-  @of_rows(numbers, numbers.rows)
+  @columns_in(numbers).measure(numbers.rows)
 }
 
-pub fn Measure.at(self, numbers: Sheet, row: Size) -> Ratio {
+fn Measure.at(self, numbers: Sheet, columns: Columns, row: Size) -> Ratio {
   require row < numbers.rows.size
+  proved require numbers.find_column(@column) == columns.column
+  proved require if @since is some(name) {
+    columns.since is not none and numbers.find_column(name) == columns.since
+  } else {
+    columns.since is none
+  }
+
   claim succeeds == (measured(self, numbers, row) is not none)
   claim if succeeds {
     measured(self, numbers, row) is some(it) and it.top == result.top and it.bottom == result.bottom
   }
 
-  @of_rows(numbers, numbers.rows[row..row + 1])
+  columns.measure(numbers.rows[row..row + 1])
 }
 
 pub fn Measure.value(self, numbers: Sheet, row: Str) -> Ratio {
@@ -94,7 +110,8 @@ pub fn Measure.value(self, numbers: Sheet, row: Str) -> Ratio {
     numbers.find_row(row) is some(at) and measured(self, numbers, at) == as_fraction(result)
   }
 
-  @at(numbers, numbers.find_row(row) else fail Gap.no_row(row))
+  position = numbers.find_row(row) else fail Gap.no_row(row)
+  @at(numbers, @columns_in(numbers), position)
 }
 
 pub type Direction = rise | flat | fall
@@ -118,8 +135,9 @@ pub fn Measure.values(self, numbers: Sheet) -> List<Ratio> {
     }
   }
 
+  columns = @columns_in(numbers)
   var values = List<Ratio>()
-  for row in 0..numbers.rows.size { values.push(@at(numbers, row)) }
+  for row in 0..numbers.rows.size { values.push(@at(numbers, columns, row)) }
 
   values
 }

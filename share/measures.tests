@@ -44,5 +44,5 @@ test "the largest table of the largest numbers doesn't overflow" {
   expect Rounding { places: 4 }.print(rent, rent.total(huge)) == "-19,999,999,999,999,999.9800"
   expect Rounding { places: 4 }.print(rise, rise.total(huge)) == "-200.0000"
   expect leaders(rise.values(huge)).size == max_rows
-  expect rise.total(huge).equals(rise.at(huge, 0))
+  expect rise.total(huge).equals(rise.value(huge, huge.rows[0].name))
 }

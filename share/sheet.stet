@@ -39,7 +39,8 @@ pub fn Sheet.find_column(self, name: Str) -> Size? {
   claim (result is none) == every column in @columns { name_key(column) != name_key(name) }
 
   if @columns.find_where(column => column == name) is some(at) { return at }
-  @columns.find_where(column => name_key(column) == name_key(name))
+  key = name_key(name)
+  @columns.find_where(column => name_key(column) == key)
 }
 
 pub fn Sheet.find_row(self, name: Str) -> Size? {
@@ -47,7 +48,8 @@ pub fn Sheet.find_row(self, name: Str) -> Size? {
   claim (result is none) == every row in @rows { name_key(row.name) != name_key(name) }
 
   if @rows.find_where(row => row.name == name) is some(at) { return at }
-  @rows.find_where(row => name_key(row.name) == name_key(name))
+  key = name_key(name)
+  @rows.find_where(row => name_key(row.name) == key)
 }
 
 // The cell at these names, or none if the table has no such row or column.
@@ -64,6 +66,11 @@ pub fn Sheet.names_not_in(self, other: Sheet) -> List<Text> {
 
 // A row that the `later` table has dropped. If that has as many rows, one was only renamed.
 pub fn Sheet.row_lost_in(self, later: Sheet) -> Text? {
+  claim (result is not none)
+    == (later.rows.size < @rows.size and any row in @rows {
+      every other in later.rows { name_key(other.name) != name_key(row.name) }
+    })
+
   if later.rows.size >= @rows.size { return none }
   kept = later.rows.map(row => name_key(row.name))
   lost = try @rows.first_where(row => not kept.has(name_key(row.name)))

@@ -1,8 +1,11 @@
 // What some words in a story say about its table, and whether that's true.
-import ./meaning { as_fraction, is_highest, lacks_number, rounded_value, true_figure, unrounded }
+import ./meaning {
+  as_fraction, has_lost_a_row, has_turned, is_highest, is_true, lacks_number, rounded_value,
+  true_figure, unrounded,
+}
 import ./measures { Direction, Gap, Measure, Ratio }
 import ./rounding { Rounding }
-import ./sheet { Name, Sheet }
+import ./sheet { name_key, Name, Sheet }
 
 pub type Kind = value(row: Name) | total | highest(row: Name)
 pub type TieNumber = Int where 1 <= it <= 9_999
@@ -138,6 +141,12 @@ fn is_above_the_rest(values: [Ratio], claimed: Size) -> Bool {
 
 // Checks words that were approved against the `earlier` numbers. Some harm only shows beside those.
 pub fn Tie.recheck(self, words: Str, earlier: Sheet, latest: Sheet) -> Verdict {
+  claim if has_lost_a_row(self, earlier, latest) {
+    result is :incalculable(_)
+  } else {
+    (result is :holds) == (is_true(self, words, latest) and not has_turned(self, earlier, latest))
+  }
+
   // To go on without a row would be to count it as zero.
   if @kind is not :value(_) and earlier.row_lost_in(latest) is some(name) {
     return :incalculable(:no_row(name))
@@ -167,10 +176,9 @@ pub fn Tie.in_detail(self, numbers: Sheet) -> Text? {
 // tell.
 pub fn Tie.has_moved(self, before: Sheet, after: Sheet) -> Bool {
   is_same = match @kind {
-    :value(row) => is_same_in(@measure, row, before, after)
+    :value(row) => @measure.value(before, row).equals(@measure.value(after, row))
     :total => @measure.total(before).equals(@measure.total(after))
-    :highest(_) => before.rows.size == after.rows.size
-      and after.rows.all(row => is_same_in(@measure, row.name, before, after))
+    :highest(_) => is_same_in_every_row(@measure, before, after)
   } catch _ {
     false
   }
@@ -178,6 +186,14 @@ pub fn Tie.has_moved(self, before: Sheet, after: Sheet) -> Bool {
   not is_same
 }
 
-fn is_same_in(measure: Measure, row: Str, before: Sheet, after: Sheet) -> Bool {
-  measure.value(before, row).equals(measure.value(after, row))
+fn is_same_in_every_row(measure: Measure, before: Sheet, after: Sheet) -> Bool {
+  (was, now) = (values_by_name(measure, before), values_by_name(measure, after))
+  was.size == now.size and now.all((name, value) => was.get(name)?.equals(value) == true)
+}
+
+fn values_by_name(measure: Measure, numbers: Sheet) -> Map<Text, Ratio> {
+  var values = Map<Text, Ratio>()
+  for at, value in measure.values(numbers) { values[name_key(numbers.rows[at].name)] = value }
+
+  values
 }
