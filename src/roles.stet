@@ -12,6 +12,13 @@ pub table Role.rank(self) -> Int {
   :admin    => 5
 }
 
+// The store's rules and the code that keeps them both go by these ranks.
+claim every role: Role {
+  (role.rank() >= Role.reporter.rank()) == (role is not :reader)
+    and (role.rank() >= Role.editor.rank()) == (role is :editor | :admin)
+    and (role.rank() >= Role.admin.rank()) == (role is :admin)
+}
+
 pub fn with_rank(rank: Int) -> Role {
   Role.all.filter(role => role.rank() <= rank).max_by(role => role.rank()) else :reader
 }
