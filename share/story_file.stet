@@ -128,7 +128,9 @@ pub fn StoryFile.obstacle(self) -> Obstacle? {
 pub type Status = needs_rewording | waiting | returned | correcting | draft | published
 
 pub fn StoryFile.status(self) -> Status {
-  status_of(@stage, is_published: @published is not none, obstacle: @obstacle())
+  status = status_of(@stage, is_published: @published is not none, obstacle: @obstacle())
+  needs_a_person = status is :waiting and @stage is none and not @kept_flags().is_empty()
+  if needs_a_person { :needs_rewording } else { status }
 }
 
 table status_of(stage: Stage?, is_published: Bool, obstacle: Obstacle?) -> Status {

@@ -155,7 +155,8 @@ test "a claim that has lost a rival or turned round stays flagged until an edito
 
     team.revise(numbers)
     tab = editors_tab(team)
-    expect tab.is_visible("Waiting for an editor")
+    expect tab.is_visible("Needs rewording")
+    expect tab.texts(css(".proposal .primary")) == ["Work on the story"]
     expect tab.has_text(css(".alert"), "would stay as it is. {why}")
 
     tab.click("Approve the correction")

@@ -133,6 +133,7 @@ view Credits(proposal: Proposal) {
 view Decisions(file: StoryFile) {
   live decision = calls.deciding_on(file.proposal())
   live is_blocked = file.obstacle() is not none
+  live needs_work = @is_blocked or not file.kept_flags().is_empty()
   var is_sending_back = false
 
   fn approve() {
@@ -159,18 +160,18 @@ view Decisions(file: StoryFile) {
   }
 
   <div class="row">
-    if @is_blocked {
+    if @needs_work {
       <a class="button primary" href="/desk/{file.id}/edit">{say(:mend)}</a>
     }
     if file.may_approve {
-      <button class.primary={not @is_blocked} disabled={@is_blocked} on.click={await approve()}>
+      <button class.primary={not @needs_work} disabled={@is_blocked} on.click={await approve()}>
         {say(if file.published is none { :publish } else { :correct })}
       </button>
       <button on.click={@is_sending_back = true}>{say(:send_back)}</button>
     }
     if file.stage is some(:writing | :returned(_)) {
       <button
-        class.primary={not file.may_approve and not @is_blocked}
+        class.primary={not file.may_approve and not @needs_work}
         disabled={@is_blocked}
         on.click={await Server.stories.submit(@decision.seen)}
       >

@@ -99,7 +99,7 @@ view StoryEditor(id: Text) at "/desk/{id}/edit" in Newsroom {
         value={edit @draft.wording.headline}
       />
       <div class="row">
-        <button type="button" class="small" on.click={ask_about_selection(:headline)}>
+        <button type="button" on.click={ask_about_selection(:headline)}>
           <Icon name={icons.anchor}/>{say(:tie_headline)}
         </button>
       </div>
