@@ -4,7 +4,11 @@
 - **May an editor approve their own story?** Today they may, so that a newsroom with one editor can work. Each approval records who gave it.
 - **Should readers be warned while a correction waits?** Today they aren't, since a warning would change a published page without an editor's approval. So a false statement stays up until an editor acts.
 - **Is a renamed row the same row?** Today it isn't, unless only its capitals or accents differ. The app can't tell "CDMX" becoming "Ciudad de México" from "Jalisco" becoming "Colima", so it flags the statements and a person ties them again.
-- **Should readers be told when a correction brings a new byline or source line?** Today the editor sees and approves them, but the history shows only the note and the changes to the text.
+- **Should readers be told when a correction brings a new byline or source line?** Today the editor sees and approves them, but the history shows only the note and the changes to the text. A reporter can take any name, even a colleague's.
+- **Is a row that a revision drops missing data?** Today it is, if the table has fewer rows than when the story was approved. If another row comes in its place, that's taken for a rename, and a new total is drafted. A story that isn't published yet just goes by the rows that are there.
+- **Should a claim's tie say whether it's about a rise?** Today it doesn't. So "rose fastest" is flagged when the rise becomes a fall, but an editor may approve it as it stands, and a draft shows it as matching. Otherwise reporters would make one more choice, and it could be refused.
+- **Should the app refuse words that contradict their tie?** Today that's for the editor. "Jalisco is cheapest" can be tied to Yucatán being highest, with just a warning. A digit that's typed against a figure, as in `1[[2|10.0]]`, gets none, since `[[3|41]],000` is fair.
+- **Does other rewording need a note of its own?** Today a drafted note about a figure is enough for any other edits in the same correction. Readers only find those under "See what changed".
 
 ## Rules that must always hold
 Who may do what:
@@ -16,7 +20,7 @@ Who may do what:
 
 What readers can rely on:
 - Published wording never changes without an editor's approval, and an editor approves only the wording, the note, the byline, the source line and the numbers that they were shown.
-- Nothing is published while one of its tied statements is false of the latest table, or can't be checked.
+- Nothing is published while one of its tied statements is false of the latest table, or can't be calculated from it.
 - Every change to published wording comes with a note to readers.
 - Nothing in a story's history is ever rewritten or removed, and nor are the numbers that it was checked against.
 
@@ -26,7 +30,7 @@ What is flagged:
 - Missing data never counts as zero. One missing number means that its column has no total and no highest row. If the table has fewer rows than when a story was approved, its totals and its claims of being highest are flagged, and left for a person.
 
 ## Other rules that a user would notice
-- Headlines can have ties too. A figure is always written as the table gives it, so "12,400" can't be typed as "12400" or "12.4k".
+- Headlines can have ties too. A figure is always written as the table gives it, so "12,400" can't be typed as "12400" or "12.4k". It replaces the whole of the number that's selected or at the caret.
 - A story is tied to one table, which is chosen when the story is started.
 - Rows and columns are found by name, so putting them in another order changes nothing.
 - Numbers are written as in Mexico: 12,400.5. "12,4" and "1.2E+11" are refused, and not guessed at. A blank, a dash, "ND" or "NA" is missing.
@@ -39,7 +43,7 @@ What is flagged:
 - A correction can't be approved if it moves an overturned claim's tie, and its tied words name the old leader but not the new one.
 - The note to readers is drafted in the story's language. A note that a person writes takes its place.
 - Changing only what the words are tied to needs an editor's approval too, but readers see no correction.
-- A statement can be flagged and still pass against the latest table alone, as when a row is gone. An editor is then warned, and may approve it as it stands, which clears the flag.
+- A statement can be flagged and still pass against the latest table alone, as when a row is gone or a rise has become a fall. An editor is then warned, and may approve it as it stands, which clears the flag.
 - Harmless movement is measured from the numbers that the story was last approved against.
 - A story has up to 200 ties and 30,000 characters.
 - A published story keeps its byline and its source line until its next correction, which takes the author's name and the table's title and source as they are then. The review screen shows them, and if they change meanwhile, the editor has to approve again.
