@@ -28,6 +28,16 @@ pub fn with_published() -> Cast {
   cast
 }
 
+// The same people, with a story in Spanish on any table.
+pub fn with_spanish_draft(story: Wording, numbers: Sheet) -> Cast {
+  (ana, elena) = (invited("ana", :reporter).0, invited("elena", :editor).0)
+  table_id = ana.send(Server.tables.add(numbers))
+  story_id = ana.send(Server.stories.start("Nota", table_id, :spanish))
+  cast = Cast { ana, elena, table_id, story_id }
+  cast.write(story)
+  cast
+}
+
 // The same people, with another draft of Ana's on the same table.
 pub fn Cast.another(self, story: Wording) -> Cast {
   cast = Cast { ..self, story_id: @ana.send(Server.stories.start("New", @table_id, :english)) }
