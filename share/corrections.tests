@@ -304,3 +304,42 @@ test "in any story, a draft mends what it can, touches nothing else, and tells r
     expect_sound_draft(story, earlier, Sheet { ..revised, rows: revised.rows[1..] })
   }
 }
+
+type Fate = kept | in_capitals | dropped
+
+test "whatever rows come and go, nothing is drafted without one that the story had" {
+  earlier = rents_of([("Jalisco", 1, 100), ("Yucatán", 1, 50), ("Sonora", 1, 30)])
+  var rows = List<sheet.Row>(), gone = List<Text>()
+  for row in earlier.rows {
+    match each(Fate.all) {
+      :kept => rows.push(row)
+      :in_capitals => rows.insert(0, sheet.Row { ..row, name: Name(row.name.upper_ascii()) })
+      :dropped => gone.push(row.name)
+    }
+  }
+
+  added = each(0..=4)
+  for at in 0..added {
+    rows.push(sheet.Row { name: Name("New {at}"), cells: [1, 2] })
+  }
+
+  if rows.is_empty() { return }
+
+  revised = Sheet { ..earlier, rows }
+  story = Wording {
+    headline: "[[1|Jalisco led]]",
+    body: "[[2|180]]",
+    ties: [
+      Tie { number: 1, measure: rent, kind: :highest("Jalisco") },
+      Tie { number: 2, measure: rent, kind: :total },
+    ],
+  }
+
+  draft = corrected(story, earlier, revised)
+  if gone.is_empty() {
+    expect draft == Wording { ..story, body: Body("[[2|{180 + 2 * added}]]") }
+  } else {
+    expect draft == story
+    expect story.findings(earlier, revised).all(it => it.verdict == :incalculable(:no_row(gone[0])))
+  }
+}

@@ -130,9 +130,9 @@ pub spec fn is_true(tie: Tie, words: [u8], numbers: Sheet) -> Bool {
 
 // ## Revisions
 
-// A total and a claim of being highest need every row. One that's renamed is still there.
+// A total and a claim of being highest need every row, and no other can stand in for one.
 pub spec fn has_lost_a_row(tie: Tie, earlier: Sheet, latest: Sheet) -> Bool {
-  tie.kind is not :value(_) and latest.rows.size < earlier.rows.size and any row in earlier.rows {
+  tie.kind is not :value(_) and any row in earlier.rows {
     every kept in latest.rows { name_key(kept.name) != name_key(row.name) }
   }
 }
