@@ -3,9 +3,7 @@
 ## Open questions
 - **May an editor approve their own story?** Today they may, so that a newsroom with one editor can work. Each approval records who gave it.
 - **Should readers be warned while a correction waits?** Today they aren't, since a warning would change a published page without an editor's approval. So a false statement stays up until an editor acts.
-- **Is a renamed row the same row?** Today it isn't, unless only its capitals or accents differ. The app can't tell "CDMX" becoming "Ciudad de México" from "Jalisco" becoming "Colima", so it flags the statements and a person ties them again.
 - **Should readers be told when a correction brings a new byline or source line?** Today the editor sees and approves them, but the history shows only the note and the changes to the text. A reporter can take any name, even a colleague's.
-- **Is a row that a revision drops missing data?** Today it is, if the table has fewer rows than when the story was approved. If another row comes in its place, that's taken for a rename, and a new total is drafted. A story that isn't published yet just goes by the rows that are there.
 - **Should a claim's tie say whether it's about a rise?** Today it doesn't. So "rose fastest" is flagged when the rise becomes a fall, but an editor may approve it as it stands, and a draft shows it as matching. Otherwise reporters would make one more choice, and it could be refused.
 - **Should the app refuse words that contradict their tie?** Today that's for the editor. "Jalisco is cheapest" can be tied to Yucatán being highest, with just a warning. A digit that's typed against a figure, as in `1[[2|10.0]]`, gets none, since `[[3|41]],000` is fair.
 - **Does other rewording need a note of its own?** Today a drafted note about a figure is enough for any other edits in the same correction. Readers only find those under "See what changed".
@@ -27,12 +25,14 @@ What readers can rely on:
 What is flagged:
 - A figure is flagged only when its rounded value changes or can't be calculated. Any other movement is harmless.
 - A claim of being highest fails on a tie. One about a percent change is also overturned if its row rose and no longer does, or fell and no longer does.
-- Missing data never counts as zero. One missing number means that its column has no total and no highest row. If the table has fewer rows than when a story was approved, its totals and its claims of being highest are flagged, and left for a person.
+- Missing data never counts as zero. One missing number means that its column has no total and no highest row.
+- A row that has gone never counts as zero, whatever comes in its place. If any row that a story was last approved against is gone by name, its totals and its claims of being highest can't be calculated. They're flagged with the first such row's name, and left for a person.
 
 ## Other rules that a user would notice
 - Headlines can have ties too. A figure is always written as the table gives it, so "12,400" can't be typed as "12400" or "12.4k". It replaces the whole of the number that's selected or at the caret.
 - A story is tied to one table, which is chosen when the story is started.
-- Rows and columns are found by name, so putting them in another order changes nothing.
+- Rows and columns are found by name, so their order, capitals and accents change nothing. The app never takes a renamed one for the same one, so a person ties its statements again.
+- A new row is just added in. A story that isn't published yet goes by the rows that are there.
 - Numbers are written as in Mexico: 12,400.5. "12,4" and "1.2E+11" are refused, and not guessed at. A blank, a dash, "ND" or "NA" is missing.
 - A table has up to 200 rows and 12 columns of numbers. A number has up to 14 digits and 4 decimals.
 - A total adds up every row, so a table shouldn't have a row for its own total.

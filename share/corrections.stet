@@ -8,10 +8,11 @@ import ./wording { Body, Headline, Wording }
 
 // The story was written from the `earlier` numbers.
 pub fn corrected(story: Wording, earlier: Sheet, latest: Sheet) -> Wording {
+  lost_row = earlier.row_lost_in(latest)
   var draft = story
   for tie in story.ties {
     // No figure is blank, so this gives each one that can be calculated.
-    mended = match (tie.recheck("", earlier, latest), tie.kind) {
+    mended = match (tie.recheck("", earlier, latest, lost_row), tie.kind) {
       (:changed(figure), _) => with_new_figure(draft, tie, figure)
       (:overtaken([leader]), :highest(row))
         if not has_no_rise(tie, row, earlier) and not has_no_rise(tie, leader, latest) =>

@@ -254,7 +254,7 @@ fn expect_sound_draft(story: Wording, earlier: Sheet, revised: Sheet) {
   for at, was in story.statements() {
     (some(tie), now) = (was.tie, drafted[at]) else panic("every mark is tied")
     is_kept = now.words == was.words and now.tie == tie
-    match (was.recheck(earlier, revised), tie.kind) {
+    match (was.recheck(earlier, revised, earlier.row_lost_in(revised)), tie.kind) {
       (:changed(figure), _) if figure.has('-') == was.words.has('-') => {
         expect now.words == figure and now.tie == tie
       }

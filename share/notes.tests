@@ -3,7 +3,7 @@ import ./measures { rent, rise }
 import ./rounding { Rounding }
 import ./sheet { Name, Number, rents, rents_of }
 import ./ties { all_rents, fastest, jaliscos_rise, Tie, TieNumber }
-import ./wording { Body, rents_story }
+import ./wording { Body, Headline, rents_story }
 
 fn note_for(numbers: Sheet, language: Language = :english) -> Text {
   drafted(rents_story(), rents_story(), rents(), numbers, language)
@@ -91,14 +91,22 @@ test "nor do they if the new tie has another number" {
 test "nor do they if another figure in their sentence is corrected" {
   var renamed = rents(yucatan: 10_000)
   renamed.rows[0].name = "Jal."
-  story = Wording { headline: "Up [[2|10.0]]% to [[3|41]]", ties: [jaliscos_rise, all_rents] }
-  draft = Wording {
-    headline: "Up [[2|10.0]]% to [[3|42]]",
-    ties: [Tie { ..jaliscos_rise, kind: :value("Jal.") }, all_rents],
+  (other, was, now, clause) = each(
+    (Tie { ..all_rents, kind: :value("Yucatán") }, 9, 10, "the figure is 10, not 9"),
+    (all_rents, 41, 42, "“41” can no longer be confirmed"),
+  )
+
+  story = Wording {
+    headline: Headline("Up [[2|10.0]]% to [[3|{was}]]"),
+    ties: [jaliscos_rise, other],
   }
 
-  expect drafted(story, draft, rents(), renamed, :english)
-    .ends_with("data, the figure is 42, not 41.")
+  draft = Wording {
+    headline: Headline("Up [[2|10.0]]% to [[3|{now}]]"),
+    ties: [Tie { ..jaliscos_rise, kind: :value("Jal.") }, other],
+  }
+
+  expect drafted(story, draft, rents(), renamed, :english).ends_with("data, {clause}.")
 }
 
 test "a correction isn't left out because another sentence reads the same" {

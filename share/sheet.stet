@@ -64,14 +64,14 @@ pub fn Sheet.names_not_in(self, other: Sheet) -> List<Text> {
   columns.map(name => Text(name)) + rows.map(row => Text(row.name))
 }
 
-// A row that the `later` table has dropped. If that has as many rows, one was only renamed.
+// A row that the `later` table has dropped or renamed, since there's no telling which.
 pub fn Sheet.row_lost_in(self, later: Sheet) -> Text? {
-  claim (result is not none)
-    == (later.rows.size < @rows.size and any row in @rows {
-      every other in later.rows { name_key(other.name) != name_key(row.name) }
-    })
+  claim (result is not none) == any row in @rows {
+    every other in later.rows { name_key(other.name) != name_key(row.name) }
+  }
 
-  if later.rows.size >= @rows.size { return none }
+  // The same names in the same order are usual, and much quicker to compare.
+  if @rows.map(row => row.name) == later.rows.map(row => row.name) { return none }
   kept = later.rows.map(row => name_key(row.name))
   lost = try @rows.first_where(row => not kept.has(name_key(row.name)))
   lost.name

@@ -1,7 +1,6 @@
 // What some words in a story say about its table, and whether that's true.
 import ./meaning {
-  as_fraction, has_lost_a_row, has_turned, is_highest, is_true, lacks_number, rounded_value,
-  true_figure, unrounded,
+  as_fraction, has_turned, is_highest, is_true, lacks_number, rounded_value, true_figure, unrounded,
 }
 import ./measures { Direction, Gap, Measure, Ratio }
 import ./rounding { Rounding }
@@ -140,17 +139,15 @@ fn is_above_the_rest(values: [Ratio], claimed: Size) -> Bool {
 }
 
 // Checks words that were approved against the `earlier` numbers. Some harm only shows beside those.
-pub fn Tie.recheck(self, words: Str, earlier: Sheet, latest: Sheet) -> Verdict {
-  claim if has_lost_a_row(self, earlier, latest) {
+pub fn Tie.recheck(self, words: Str, earlier: Sheet, latest: Sheet, lost_row: Text?) -> Verdict {
+  claim if @kind is not :value(_) and lost_row is not none {
     result is :incalculable(_)
   } else {
     (result is :holds) == (is_true(self, words, latest) and not has_turned(self, earlier, latest))
   }
 
   // To go on without a row would be to count it as zero.
-  if @kind is not :value(_) and earlier.row_lost_in(latest) is some(name) {
-    return :incalculable(:no_row(name))
-  }
+  if @kind is not :value(_) and lost_row is some(name) { return :incalculable(:no_row(name)) }
 
   verdict = @check(words, latest)
   :highest(row) = @kind else return verdict

@@ -111,8 +111,8 @@ pub fn Statement.check(self, numbers: Sheet) -> Verdict {
   if @tie is some(tie) { tie.check(@words, numbers) } else { :untied }
 }
 
-pub fn Statement.recheck(self, earlier: Sheet, latest: Sheet) -> Verdict {
-  if @tie is some(tie) { tie.recheck(@words, earlier, latest) } else { :untied }
+pub fn Statement.recheck(self, earlier: Sheet, latest: Sheet, lost_row: Text?) -> Verdict {
+  if @tie is some(tie) { tie.recheck(@words, earlier, latest, lost_row) } else { :untied }
 }
 
 pub fn Wording.has_broken_mark(self) -> Bool {
@@ -167,9 +167,9 @@ pub fn Wording.findings(self, earlier: Sheet, latest: Sheet) -> List<Finding> {
     }
   }
 
-  is_revised = earlier != latest
+  (is_revised, lost_row) = (earlier != latest, earlier.row_lost_in(latest))
   @statements().map(statement => {
-    verdict = statement.recheck(earlier, latest)
+    verdict = statement.recheck(earlier, latest, lost_row)
     has_moved = is_revised and statement.tie is some(tie) and tie.has_moved(earlier, latest)
     Finding { statement, outcome: outcome_of(verdict, has_moved), verdict }
   })
