@@ -1,12 +1,15 @@
 // Scenes in which a revision or a correction could mislead readers.
 import test_tabs { BrowserTab, css }
-import server/scenarios
-import ../share/measures { Measure }
-import ../share/sheet { Name, Number, Row, Sheet }
+import server/scenarios { anonymous }
+import ../share/measures { Measure, rise }
+import ../share/sheet { Name, Number, rents_of, Row, Sheet }
+import ../share/story_file { Obstacle }
 import ../share/ties { Tie }
 import ../share/wording { Wording }
 import ./cast { Cast, with_spanish_draft }
 import ./main { play }
+import ./reading
+import ./stories
 
 with scenarios, test_tabs
 
@@ -17,6 +20,17 @@ fn published(story: Wording, numbers: Sheet) -> Cast {
 }
 
 fn review_tab(team: Cast) -> BrowserTab { team.elena.open_tab("/desk/{team.story_id}") }
+
+fn edit_tab(team: Cast) -> BrowserTab { team.ana.open_tab("/desk/{team.story_id}/edit") }
+
+fn expect_refused(team: Cast, why: Str) {
+  expect team.ana.send(Server.stories.submit(team.seen())) fails e and e.message == why
+  expect team.approve() fails e and e.message == why
+}
+
+fn notes_read(team: Cast) -> List<Text> {
+  anonymous().send(Server.reading.story(team.story_id)).corrections.map(it => it.note)
+}
 
 // ## A row that has gone
 
@@ -65,5 +79,60 @@ test "a new row alone is added in, whatever the order and the capitals of the re
     expect team.file().manuscript.wording.article().paragraphs
       == ["Suman 182.", "Jalisco encabeza."]
     expect review_tab(team).texts(css(".outcome")) == ["Changed figure", "Harmless movement"]
+  })
+}
+
+// ## A rise that has become a fall
+
+// Both rents were 100 in 2025.
+fn rents_at(jalisco: Number, colima: Number) -> Sheet {
+  Sheet { ..rents_of([("Jalisco", 100, jalisco), ("Colima", 100, colima)]), source: "INEGI" }
+}
+
+fn rose_most() -> Wording {
+  Wording {
+    headline: "Rentas",
+    body: "[[1|Las rentas subieron más en Jalisco]].",
+    ties: [Tie { number: 1, measure: rise, kind: :highest("Jalisco") }],
+  }
+}
+
+test "a claim that was tied to a rise can't be published while its row falls" {
+  play(() => {
+    team = with_spanish_draft(rose_most(), rents_at(110, 105))
+    team.revise(rents_at(99, 95))
+    expect_refused(team, Obstacle.flagged.message)
+    tab = edit_tab(team)
+    expect tab.texts(css(".outcome")) == ["Overturned claim"]
+    expect tab.texts(css(".finding small"))
+      == ["Jalisco is highest · % change from 2025 to 2026 · as a rise"]
+    expect tab.is_visible("It now shows a fall.")
+
+    team.revise(rents_at(101, 95))
+    team.approve()
+  })
+}
+
+test "a published rise that has become a fall is approved only once it's tied again" {
+  play(() => {
+    team = published(rose_most(), rents_at(110, 105))
+    team.revise(rents_at(99, 95))
+    expect_refused(team, Obstacle.flagged.message)
+
+    tab = edit_tab(team)
+    tab.type("Story", "[[1|Las rentas bajaron menos en Jalisco]].")
+    expect tab.texts(css(".outcome")) == ["Overturned claim"]
+    for button in ["Change tie 1", "Tie"] { tab.click(button) }
+
+    expect tab.texts(css(".outcome")) == ["Matches"]
+    tab.click("Save the draft")
+    expect review_tab(team).texts(css(".alert")) == [
+      "“Las rentas bajaron menos en Jalisco” would be tied to: Jalisco is highest · % change from 2025 to 2026 · as a fall. Check that the rest of the story still fits.",
+    ]
+
+    team.approve()
+    expect notes_read(team) == [
+      "Una versión anterior decía: “Las rentas subieron más en Jalisco”. Con los datos revisados, Jalisco registra una baja, no un alza.",
+    ]
   })
 }
