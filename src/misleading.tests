@@ -136,3 +136,33 @@ test "a published rise that has become a fall is approved only once it's tied ag
     ]
   })
 }
+
+// What happens to a story between its tying and its approval.
+type Meanwhile = nothing | edited_after_revision | saved_during_gap
+
+test "whichever way a row went, its claim is accepted just while it goes the same way" {
+  set_time_limit(2m)
+  (was, now) = (Number(each(99, 100, 101)), Number(each(98, 100, 102)))
+  (is_published, meanwhile) = (each(false, true), each(Meanwhile.all))
+  play(() => {
+    team = with_spanish_draft(rose_most(), rents_at(was, 90))
+    if is_published { team.approve() }
+    team.write(team.file().manuscript.wording, "Una aclaración.")
+    if meanwhile is :saved_during_gap {
+      team.revise(rents_of([("Jalisco", 100, none), ("Colima", 100, 90)]))
+      tab = edit_tab(team)
+      for button in ["Change tie 1", "Tie", "Save the draft"] { tab.click(button) }
+    }
+
+    team.revise(rents_at(now, 90))
+    if meanwhile is :edited_after_revision {
+      team.write(Wording { ..rose_most(), headline: "Otro titular" }, "Una aclaración.")
+    }
+
+    if (was > 100, was < 100) == (now > 100, now < 100) {
+      team.approve()
+    } else {
+      expect_refused(team, Obstacle.flagged.message)
+    }
+  })
+}
