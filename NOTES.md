@@ -1,10 +1,10 @@
 # Notes
 
 ## Open questions
+- **Should a claim that's first tied while its row can't be measured have to be tied again?** It has no direction to remember, as when a story is written before its numbers come. Today it's judged like a claim from before ties had directions, so an unpublished "rose fastest" can still pass when the numbers that arrive all fall.
 - **May an editor approve their own story?** Today they may, so that a newsroom with one editor can work. Each approval records who gave it.
 - **Should readers be warned while a correction waits?** Today they aren't, since a warning would change a published page without an editor's approval. So a false statement stays up until an editor acts.
 - **Should readers be told when a correction brings a new byline or source line?** Today the editor sees and approves them, but the history shows only the note and the changes to the text. A reporter can take any name, even a colleague's.
-- **Should a claim's tie say whether it's about a rise?** Today it doesn't. So "rose fastest" is flagged when the rise becomes a fall, but an editor may approve it as it stands, and a draft shows it as matching. Otherwise reporters would make one more choice, and it could be refused.
 - **Should the app refuse words that contradict their tie?** Today that's for the editor. "Jalisco is cheapest" can be tied to Yucatán being highest, with just a warning. A digit that's typed against a figure, as in `1[[2|10.0]]`, gets none, since `[[3|41]],000` is fair.
 - **Does other rewording need a note of its own?** Today a drafted note about a figure is enough for any other edits in the same correction. Readers only find those under "See what changed".
 
@@ -19,12 +19,14 @@ Who may do what:
 What readers can rely on:
 - Published wording never changes without an editor's approval, and an editor approves only the wording, the note, the byline, the source line and the numbers that they were shown.
 - Nothing is published while one of its tied statements is false of the latest table, or can't be calculated from it.
+- A claim that was tied to a rise is never published unless its row rises in the latest table.
 - Every change to published wording comes with a note to readers.
 - Nothing in a story's history is ever rewritten or removed, and nor are the numbers that it was checked against.
 
 What is flagged:
 - A figure is flagged only when its rounded value changes or can't be calculated. Any other movement is harmless.
-- A claim of being highest fails on a tie. One about a percent change is also overturned if its row rose and no longer does, or fell and no longer does.
+- A claim of being highest fails on a tie.
+- A claim about a percent change remembers whether its row rose, fell or stayed level when it was tied. It's overturned while the latest table says otherwise, whether or not its story is published.
 - Missing data never counts as zero. One missing number means that its column has no total and no highest row.
 - A row that has gone never counts as zero, whatever comes in its place. If any row that a story was last approved against is gone by name, its totals and its claims of being highest can't be calculated. They're flagged with the first such row's name, and left for a person.
 
@@ -43,7 +45,9 @@ What is flagged:
 - A correction can't be approved if it moves an overturned claim's tie, and its tied words name the old leader but not the new one.
 - The note to readers is drafted in the story's language. A note that a person writes takes its place.
 - Changing only what the words are tied to needs an editor's approval too, but readers see no correction.
-- A statement can be flagged and still pass against the latest table alone, as when a row is gone or a rise has become a fall. An editor is then warned, and may approve it as it stands, which clears the flag.
+- A claim's card says its direction. Tying its words again takes the table's new one, and the editor is told, as of any changed tie.
+- A claim that has no direction goes by the numbers that its story was last approved against, or by its rank alone if there are none. That's one that was tied before ties had directions, or first tied while its row couldn't be measured.
+- When a row is gone, a statement can be flagged and still pass against the latest table alone. An editor is then warned, and may approve it as it stands, which clears the flag.
 - Harmless movement is measured from the numbers that the story was last approved against.
 - A story has up to 200 ties and 30,000 characters.
 - A published story keeps its byline and its source line until its next correction, which takes the author's name and the table's title and source as they are then. The review screen shows them, and if they change meanwhile, the editor has to approve again.

@@ -12,11 +12,10 @@ pub fn corrected(story: Wording, earlier: Sheet, latest: Sheet) -> Wording {
   var draft = story
   for tie in story.ties {
     // No figure is blank, so this gives each one that can be calculated.
-    mended = match (tie.recheck("", earlier, latest, lost_row), tie.kind) {
+    mended = match (tie.recheck("", latest, lost_row), tie.kind) {
       (:changed(figure), _) => with_new_figure(draft, tie, figure)
-      (:overtaken([leader]), :highest(row))
-        if not has_no_rise(tie, row, earlier) and not has_no_rise(tie, leader, latest) =>
-          with_new_leader(draft, tie, row, leader, latest)
+      (:overtaken([leader]), :highest(row)) if carries_over(tie, leader, earlier, latest) =>
+        with_new_leader(draft, tie, row, leader, latest)
       else => none
     }
 
@@ -28,8 +27,9 @@ pub fn corrected(story: Wording, earlier: Sheet, latest: Sheet) -> Wording {
 
 // The words for a change's leader, such as "rose fastest", only carry over from one rise to
 // another.
-fn has_no_rise(tie: Tie, row: Str, numbers: Sheet) -> Bool {
-  tie.measure.direction(numbers, row) is some(:flat | :fall)
+fn carries_over(tie: Tie, leader: Str, earlier: Sheet, latest: Sheet) -> Bool {
+  (was, now) = (tie.direction else tie.direction_in(earlier), tie.measure.direction(latest, leader))
+  was is none | some(:rise) and now is none | some(:rise)
 }
 
 fn with_new_figure(story: Wording, tie: Tie, figure: Text) -> Wording? {
@@ -87,7 +87,8 @@ pub fn keeps_old_leader(published: Wording, draft: Wording, numbers: Sheet) -> B
   statements = draft.statements()
   published.ties.any(was => {
     :highest(old_leader) = was.kind else return false
-    if was.check("", numbers) is not (:overtaken(_) | :tied(_)) { return false }
+    rank = Tie { ..was, direction: none }.check("", numbers)  // A turn would hide a lost lead.
+    if rank is not (:overtaken(_) | :tied(_)) { return false }
     statements.any(statement => {
       statement.tie is some(now)
         and now.measure == was.measure

@@ -33,6 +33,14 @@ test "once every rent has fallen, no state's rose fastest" {
   expect corrected(rents_story(), rents(), fallen).headline == rents_story().headline
 }
 
+test "a new leader is drafted only from the rise that the claim was tied to" {
+  latest = rents(jalisco: 12_000, yucatan: 7_000)
+  (direction, earlier) = (each(measures.Direction.all), each(rents(), latest))
+  story = Wording { headline: "[[1|Yucatán led]]", ties: [Tie { ..fastest, direction }] }
+  expect corrected(story, earlier, latest).headline
+    == if direction is :rise { "[[1|Jalisco led]]" } else { "[[1|Yucatán led]]" }
+}
+
 test "a claim isn't moved unless every use of it plainly names the old leader" {
   words = each("fastest there", "Yucatán, yes, Yucatán", "Yucatánville", "Yucatán beat Jalisco")
   story = Wording { ..rents_story(), body: "[[1|{words}]]" }
@@ -229,7 +237,7 @@ fn story_about(numbers: Sheet, drawn: [DrawnTie], mentions: [Mention]) -> Wordin
     headline: Headline("Rents. {parts[0]}"),
     body: Body(parts[1..].join("")),
     ties,
-  }.without_unused_ties()
+  }.without_unused_ties().with_directions_from(numbers)
 }
 
 fn true_words(tie: Tie, phrase: Phrase, numbers: Sheet) -> Text? {
@@ -254,7 +262,7 @@ fn expect_sound_draft(story: Wording, earlier: Sheet, revised: Sheet) {
   for at, was in story.statements() {
     (some(tie), now) = (was.tie, drafted[at]) else panic("every mark is tied")
     is_kept = now.words == was.words and now.tie == tie
-    match (was.recheck(earlier, revised, earlier.row_lost_in(revised)), tie.kind) {
+    match (was.recheck(revised, earlier.row_lost_in(revised)), tie.kind) {
       (:changed(figure), _) if figure.has('-') == was.words.has('-') => {
         expect now.words == figure and now.tie == tie
       }

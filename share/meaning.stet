@@ -1,6 +1,6 @@
 // What the claims about figures and ties mean, in terms of a table's cells. None of this runs, and
 // it's kept apart from the code that it judges.
-import ./measures { Measure, Ratio }
+import ./measures { Direction, Measure, Ratio }
 import ./rounding { Rounding }
 import ./sheet { name_key, Sheet }
 import ./ties { Tie }
@@ -36,6 +36,22 @@ pub spec fn is_highest(measure: Measure, numbers: Sheet, row: Str) -> Bool {
       and measured(measure, numbers, at) is some(other)
       and (at == own or claimed.top * other.bottom > other.top * claimed.bottom)
   }
+}
+
+// Only a claim about a percent change has one, and only if its row can be measured.
+pub spec fn true_direction(tie: Tie, numbers: Sheet) -> Direction? {
+  :highest(name) = tie.kind else return none
+  since = tie.measure.since else return none
+  row = numbers.find_row(name) else return none
+  start = number_at(numbers, row, since) else return none
+  end = number_at(numbers, row, tie.measure.column) else return none
+  if start <= 0 { return none }
+  if end > start { :rise } else if end < start { :fall } else { :flat }
+}
+
+// A claim's row rose and no longer does, or the like. Its words will have said which way it went.
+pub spec fn has_turned(tie: Tie, numbers: Sheet) -> Bool {
+  tie.direction is some(was) and true_direction(tie, numbers) is some(now) and now != was
 }
 
 // ## Figures
@@ -122,7 +138,7 @@ pub spec fn true_figure(tie: Tie, numbers: Sheet) -> [u8]? {
 // The words of a claim of being highest are for an editor to read, so only its row is judged.
 pub spec fn is_true(tie: Tie, words: [u8], numbers: Sheet) -> Bool {
   if tie.kind is :highest(row) {
-    is_highest(tie.measure, numbers, row)
+    is_highest(tie.measure, numbers, row) and not has_turned(tie, numbers)
   } else {
     true_figure(tie, numbers) == some(words)
   }
@@ -135,17 +151,6 @@ pub spec fn has_lost_a_row(tie: Tie, earlier: Sheet, latest: Sheet) -> Bool {
   tie.kind is not :value(_) and any row in earlier.rows {
     every kept in latest.rows { name_key(kept.name) != name_key(row.name) }
   }
-}
-
-// A claim's row rose and no longer does, or the like. Its words will have said which way it went.
-pub spec fn has_turned(tie: Tie, earlier: Sheet, latest: Sheet) -> Bool {
-  tie.kind is :highest(row)
-    and tie.measure.since is not none
-    and earlier.find_row(row) is some(earlier_row)
-    and latest.find_row(row) is some(latest_row)
-    and measured(tie.measure, earlier, earlier_row) is some(was)
-    and measured(tie.measure, latest, latest_row) is some(now)
-    and ((was.top > 0) != (now.top > 0) or (was.top < 0) != (now.top < 0))
 }
 
 // ## Lemmas

@@ -22,7 +22,7 @@ pub fn drafted(
   lost_row = earlier.row_lost_in(latest)
   var faults = Map<Text, List<Text>>()
   for Succession { was, now } in successions(published, draft) {
-    verdict = was.recheck(earlier, latest, lost_row)
+    verdict = was.recheck(latest, lost_row)
     fault = fault_in(was, verdict) else continue
     if now is some(kept) and still_stands(was, verdict, kept, latest) { continue }
     faults.get_or_insert(was.sentence, []).push(clause(language, fault))

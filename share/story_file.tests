@@ -43,3 +43,15 @@ test "of any mix of a story and its correction, only the one with the new leader
 
   expect (file_of(story, mix, earlier, latest).obstacle() is none) == (mix == draft)
 }
+
+test "the old leader's name is refused too if the lead was lost in a fall" {
+  earlier = rents_of([("Yucatán", 9, 12), ("Jalisco", 9, 10)])
+  latest = rents_of([("Yucatán", 9, 7), ("Jalisco", 9, 8)])
+  story = Wording { headline: "Rents", body: "[[1|Yucatán led]].", ties: [fastest] }
+  draft = Wording {
+    ..story,
+    ties: [Tie { ..fastest, kind: :highest("Jalisco"), direction: :fall }],
+  }
+
+  expect file_of(story, draft, earlier, latest).obstacle() == :old_leader
+}

@@ -9,7 +9,8 @@ import ./wording { Statement, Wording }
 pub data Succession { was: Statement, now: Statement? = none }
 
 pub fn Succession.is_retied(self) -> Bool {
-  @now is some(now) and not means_the_same(@was.tie, now.tie)
+  @now is some(now)
+    and (not means_the_same(@was.tie, now.tie) or @was.tie?.direction != now.tie?.direction)
 }
 
 // The ways to know a statement again, surest first.
@@ -50,8 +51,10 @@ fn reads_the_same(was: Statement, now: Statement) -> Bool {
   was.words == now.words and was.sentence == now.sentence
 }
 
+// A claim that has only taken a new direction is still known for the same statement.
 fn means_the_same(was: Tie?, now: Tie?) -> Bool {
-  (some(Tie { number: _, measure, kind, rounding }), some(other)) = (was, now) else return false
+  (some(Tie { number: _, measure, kind, rounding, direction: _ }), some(other)) =
+    (was, now) else return false
   kind == other.kind and measure == other.measure and rounding == other.rounding
 }
 

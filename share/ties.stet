@@ -1,6 +1,7 @@
 // What some words in a story say about its table, and whether that's true.
 import ./meaning {
-  as_fraction, has_turned, is_highest, is_true, lacks_number, rounded_value, true_figure, unrounded,
+  as_fraction, has_turned, is_highest, is_true, lacks_number, rounded_value, true_direction,
+  true_figure, unrounded,
 }
 import ./measures { Direction, Gap, Measure, Ratio }
 import ./rounding { Rounding }
@@ -10,7 +11,24 @@ pub type Kind = value(row: Name) | total | highest(row: Name)
 pub type TieNumber = Int where 1 <= it <= 9_999
 
 // The story's text refers to a tie by its number. A claim of being highest isn't rounded.
-pub data Tie { number: TieNumber, measure: Measure, kind: Kind, rounding: Rounding = Rounding {} }
+pub data Tie {
+  number: TieNumber,
+  measure: Measure,
+  kind: Kind,
+  rounding: Rounding = Rounding {},
+
+  // For a claim about a percent change, this is which way its row went when it was tied. It's none
+  // if that couldn't be calculated, or if the tie was saved before ties had directions.
+  direction: Direction? = none,
+}
+
+// Which way the row of a claim about a percent change goes in these numbers.
+pub fn Tie.direction_in(self, numbers: Sheet) -> Direction? {
+  claim result == true_direction(self, numbers)
+
+  :highest(row) = @kind else return none
+  @measure.direction(numbers, row)
+}
 
 pub type Verdict =
   | holds
@@ -66,9 +84,10 @@ pub fn Tie.check(self, words: Str, numbers: Sheet) -> Verdict {
     }
   }
 
-  // A claim of being highest holds just when its row is above every other, so it fails on a tie.
+  // A claim of being highest holds just when its row is above every other, so it fails on a tie,
+  // and still goes the way that it did.
   claim if @kind is :highest(claimed) {
-    (result is :holds) == is_highest(@measure, numbers, claimed)
+    (result is :holds) == (is_highest(@measure, numbers, claimed) and not has_turned(self, numbers))
   }
 
   // Missing data never counts as zero, or as anything else.
@@ -82,7 +101,8 @@ pub fn Tie.check(self, words: Str, numbers: Sheet) -> Verdict {
   claim terminates
 
   if @kind is :highest(row) {
-    return check_highest(@measure, row, numbers) catch gap { :incalculable(gap) }
+    rank = check_highest(@measure, row, numbers) catch gap { return :incalculable(gap) }
+    return @turn(rank, numbers) else rank
   }
 
   printed = @figure(numbers) catch gap { return :incalculable(gap) }
@@ -124,6 +144,14 @@ fn check_highest(measure: Measure, row: Str, numbers: Sheet) -> Verdict {
   if leaders.has(claimed) { :tied(others) } else { :overtaken(others) }
 }
 
+// Nothing "rose fastest" if even the leader fell. If a new leader rose, it's the rank that's wrong.
+fn Tie.turn(self, rank: Verdict, numbers: Sheet) -> Verdict? {
+  (was, now) = (try @direction, try @direction_in(numbers))
+  if now == was { return none }
+  if rank is :overtaken([leader, ..]) and @measure.direction(numbers, leader) == was { return none }
+  :turned(was, now)
+}
+
 fn is_above_the_rest(values: [Ratio], claimed: Size) -> Bool {
   require claimed < values.size
   claim result == every at in 0..values.size {
@@ -138,29 +166,18 @@ fn is_above_the_rest(values: [Ratio], claimed: Size) -> Bool {
   true
 }
 
-// Checks words that were approved against the `earlier` numbers. Some harm only shows beside those.
-pub fn Tie.recheck(self, words: Str, earlier: Sheet, latest: Sheet, lost_row: Text?) -> Verdict {
+// Checks words that were approved against earlier numbers, which may have had a row that's now
+// lost.
+pub fn Tie.recheck(self, words: Str, latest: Sheet, lost_row: Text?) -> Verdict {
   claim if @kind is not :value(_) and lost_row is not none {
     result is :incalculable(_)
   } else {
-    (result is :holds) == (is_true(self, words, latest) and not has_turned(self, earlier, latest))
+    (result is :holds) == is_true(self, words, latest)
   }
 
   // To go on without a row would be to count it as zero.
   if @kind is not :value(_) and lost_row is some(name) { return :incalculable(:no_row(name)) }
-
-  verdict = @check(words, latest)
-  :highest(row) = @kind else return verdict
-  leader: Text = match verdict {
-    :holds | :tied(_) => row
-    :overtaken(leaders) => leaders[0]
-    else => return verdict
-  }
-
-  // Nothing "rose fastest" if even the leader fell.
-  was = @measure.direction(earlier, row) else return verdict
-  now = @measure.direction(latest, row) else panic("every row has just been measured")
-  if now != was and @measure.direction(latest, leader) != was { :turned(was, now) } else { verdict }
+  @check(words, latest)
 }
 
 // The number behind a figure, before the story rounds it.

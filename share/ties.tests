@@ -1,7 +1,7 @@
 import ./measures { rent, rise }
 import ./sheet { Number, rents, rents_of }
 
-pub const fastest = Tie { number: 1, measure: rise, kind: :highest("Yucatán") }
+pub const fastest = Tie { number: 1, measure: rise, kind: :highest("Yucatán"), direction: :rise }
 
 pub const jaliscos_rise = Tie {
   number: 2,

@@ -1,7 +1,7 @@
 // A story's text with its ties, and how each tied statement stands against a table.
 import ./mark_meaning { mark, opens_mark, unmarked, visible }
 import ./marks
-import ./meaning { has_lost_a_row, has_turned, is_true }
+import ./meaning { has_lost_a_row, is_true, true_direction }
 import ./sheet { Sheet }
 import ./ties { Tie, TieNumber, Verdict }
 
@@ -111,8 +111,8 @@ pub fn Statement.check(self, numbers: Sheet) -> Verdict {
   if @tie is some(tie) { tie.check(@words, numbers) } else { :untied }
 }
 
-pub fn Statement.recheck(self, earlier: Sheet, latest: Sheet, lost_row: Text?) -> Verdict {
-  if @tie is some(tie) { tie.recheck(@words, earlier, latest, lost_row) } else { :untied }
+pub fn Statement.recheck(self, latest: Sheet, lost_row: Text?) -> Verdict {
+  if @tie is some(tie) { tie.recheck(@words, latest, lost_row) } else { :untied }
 }
 
 pub fn Wording.has_broken_mark(self) -> Bool {
@@ -131,6 +131,17 @@ pub fn Wording.is_true_of(self, numbers: Sheet) -> Bool {
     covers_marks(@statements(), @headline) and covers_marks(@statements(), @body)
   }
 
+  // Nothing that was tied to a rise passes unless its row rises.
+  claim every statement in @statements() {
+    if result
+        and statement.tie is some(tie)
+        and tie.kind is :highest(_)
+        and tie.measure.since is not none
+        and tie.direction == :rise {
+      true_direction(tie, numbers) == :rise
+    }
+  }
+
   claim result
     == (not @has_broken_mark() and every statement in @statements() {
       statement.tie is some(tie) and is_true(tie, statement.words, numbers)
@@ -145,6 +156,35 @@ pub fn Wording.without_unused_ties(self) -> Wording {
   Wording { ..self, ties: @ties.filter(tie => used.has(tie.number) and @tie(tie.number) == tie) }
 }
 
+// A claim that has no direction of its own goes by the numbers that its story was `approved`
+// against.
+pub fn Wording.with_directions_from(self, approved: Sheet) -> Wording {
+  claim result.headline == @headline and result.body == @body and result.ties.size == @ties.size
+  claim every at, tie in @ties {
+    result.ties[at] == Tie { ..tie, direction: tie.direction else true_direction(tie, approved) }
+  }
+
+  Wording {
+    ..self,
+    ties: @ties.map(tie => Tie { ..tie, direction: tie.direction else tie.direction_in(approved) }),
+  }
+}
+
+// A claim can't shed its direction by being sent without one. It keeps what it has in the `saved`
+// wording, and takes the `latest` table's only if it's a new tie.
+pub fn Wording.with_directions_kept(self, saved: Wording, latest: Sheet) -> Wording {
+  Wording {
+    ..self,
+    ties: @ties.map(tie => {
+      if tie.direction is not none { return tie }
+      match saved.tie(tie.number) {
+        some(was) if Tie { ..was, direction: none } == tie => was
+        else => Tie { ..tie, direction: tie.direction_in(latest) }
+      }
+    }),
+  }
+}
+
 // What a revision has done to a statement. The last three are flagged.
 pub type Outcome = unchanged | harmless | changed | overturned | unchecked
 
@@ -157,11 +197,10 @@ pub data Finding { statement: Statement, verdict: Verdict, outcome: Outcome }
 pub fn Wording.findings(self, earlier: Sheet, latest: Sheet) -> List<Finding> {
   claim result.map(finding => finding.statement) == @statements()
 
-  // A statement is flagged just when it's no longer true, has turned round or has lost a row.
+  // A statement is flagged just when it's no longer true or has lost a row.
   claim every finding in result {
     if finding.statement.tie is some(tie) and not has_lost_a_row(tie, earlier, latest) {
-      finding.outcome.is_flagged()
-        == (not is_true(tie, finding.statement.words, latest) or has_turned(tie, earlier, latest))
+      finding.outcome.is_flagged() != is_true(tie, finding.statement.words, latest)
     } else {
       finding.outcome is :unchecked
     }
@@ -169,7 +208,7 @@ pub fn Wording.findings(self, earlier: Sheet, latest: Sheet) -> List<Finding> {
 
   (is_revised, lost_row) = (earlier != latest, earlier.row_lost_in(latest))
   @statements().map(statement => {
-    verdict = statement.recheck(earlier, latest, lost_row)
+    verdict = statement.recheck(latest, lost_row)
     has_moved = is_revised and statement.tie is some(tie) and tie.has_moved(earlier, latest)
     Finding { statement, outcome: outcome_of(verdict, has_moved), verdict }
   })

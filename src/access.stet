@@ -9,7 +9,7 @@ import ../share/sheet { Sheet }
 import ../share/story_file { Published, StoryFile }
 import ./account { name_of }
 import ./roles { Role }
-import ./state { newsroom, Revision, State }
+import ./state { Draft, newsroom, Revision, State }
 
 // Someone who works in the newsroom. Only this module can make one, so an export can't skip the
 // test.
@@ -88,7 +88,7 @@ pub fn story(db: State, me: Journalist, id: Str) -> StoryFile {
     language: saved.language,
     table_id: saved.table_id,
     revision: db.revisions.count_under(saved.table_id),
-    manuscript: draft?.manuscript else drafted_correction(published, sheet),
+    manuscript: manuscript_of(draft, published, sheet),
     stage: draft?.stage,
     note_revision: draft?.note_revision else 0,
     sheet,
@@ -104,16 +104,26 @@ fn latest_edition(db: State, me: Journalist, id: Str, table_id: Str) -> Publishe
   sheet = revision(db, me, table_id, edition.revision).sheet
   Published {
     edition: number,
-    wording: edition.wording,
+    wording: edition.wording.with_directions_from(sheet),
     approver: name_of(db, edition.approved_by),
     sheet,
   }
 }
 
-// This is worked out each time, and never saved, so it can't fall behind the table.
-fn drafted_correction(published: Published?, sheet: Sheet) -> Manuscript {
-  approved = published else panic("a story has a draft until it's published")
-  Manuscript { wording: corrections.corrected(approved.wording, approved.sheet, sheet) }
+fn manuscript_of(draft: Draft?, published: Published?, sheet: Sheet) -> Manuscript {
+  match (draft?.manuscript, published) {
+    (some(saved), none) => saved
+    (some(saved), some(approved)) => Manuscript {
+      ..saved,
+      wording: saved.wording.with_directions_from(approved.sheet),
+    }
+
+    // This is worked out each time, and never saved, so it can't fall behind the table.
+    (none, some(approved)) => Manuscript {
+      wording: corrections.corrected(approved.wording, approved.sheet, sheet),
+    }
+    (none, none) => panic("a story has a draft until it's published")
+  }
 }
 
 pub fn story_to_edit(db: State, me: Journalist, id: Str) -> StoryFile {

@@ -2,12 +2,15 @@ import calls { Seen }
 import server/access_test { Customer }
 import server/scenarios { anonymous }
 import server/two_worlds
-import ../share/sheet { rents }
+import ../share/sheet { rents, rents_of }
+import ../share/ties { fastest, Tie }
+import ../share/wording { Wording }
 import ./account { joined, signed_in }
 import ./approvals
 import ./cast { with_draft }
 import ./main { play }
 import ./people { invited }
+import ./state { edition_of, revision_of, sample_state }
 import ./stories
 import ./tables
 
@@ -70,5 +73,35 @@ fn set_up_users(name: Str) -> Customer {
       (reader, only_for_newsroom),
       (editor, only_for_admins),
     ],
+  }
+}
+
+// No route saves such a tie any more, so this builds the rows.
+test "a claim that was saved with no direction goes by its story's approved numbers, if any" {
+  saved = Wording {
+    headline: "Rents",
+    body: "[[1|They rose most in Yucatán]].",
+    ties: [Tie { ..fastest, direction: none }],
+  }
+
+  (is_published, has_draft) = each((true, false), (true, true), (false, true))
+  var db = sample_state()
+  db.drafts.remove("story")
+  if is_published { db.editions.insert(("story", 1), edition_of(saved, "")) }
+  if has_draft {
+    db.drafts.insert("story", Private(newsroom, Draft {
+      manuscript: Manuscript { wording: saved },
+    }))
+  }
+
+  elena = Journalist { id: "elena", is_editor: true }
+  expect story(db, elena, "story").obstacle() == if is_published { some(:no_change) } else { none }
+
+  fallen = rents_of([("Jalisco", 9, 7), ("Yucatán", 9, 8), ("Nuevo León", 9, 6)])
+  db.revisions.insert(("rents", 2), revision_of(fallen))
+  file = story(db, elena, "story")
+  expect file.obstacle() == if is_published { some(:flagged) } else { none }
+  if is_published {
+    expect file.findings().map(it => it.verdict) == [:turned(:rise, :fall)]
   }
 }

@@ -54,7 +54,7 @@ fn story() -> Wording {
       En conjunto, estos estados suman [[5|1.9]] millones de viviendas en renta.
       """,
     ties: [
-      Tie { number: 1, measure: rise, kind: :highest("Nuevo León") },
+      Tie { number: 1, measure: rise, kind: :highest("Nuevo León"), direction: :rise },
       Tie { number: 2, measure: rise, kind: :value("Nuevo León"), rounding: tenths },
       Tie { number: 3, measure: Measure { column: "Renta 2026" }, kind: :value("Nuevo León") },
       Tie { number: 4, measure: rise, kind: :value("Jalisco"), rounding: tenths },

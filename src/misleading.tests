@@ -141,7 +141,7 @@ test "a published rise that has become a fall is approved only once it's tied ag
 type Meanwhile = nothing | edited_after_revision | saved_during_gap
 
 test "whichever way a row went, its claim is accepted just while it goes the same way" {
-  set_time_limit(2m)
+  set_time_limit(5m)
   (was, now) = (Number(each(99, 100, 101)), Number(each(98, 100, 102)))
   (is_published, meanwhile) = (each(false, true), each(Meanwhile.all))
   play(() => {

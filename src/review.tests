@@ -2,7 +2,7 @@
 import calls { Edit }
 import test_tabs { BrowserTab, css, open_blank_tab, wait }
 import server/scenarios
-import ../share/sheet { rents, rents_of, Row, Sheet }
+import ../share/sheet { rents, Row, Sheet }
 import ../share/ties { all_rents, fastest, jaliscos_rise, Tie, TieNumber }
 import ../share/wording { Body, rents_story, Wording }
 import ./account
@@ -140,24 +140,16 @@ test "after a tie for highest, a person rewords the claim, and the note is draft
   })
 }
 
-test "a claim that has lost a rival or turned round stays flagged until an editor accepts it" {
+test "a claim that has lost a rival stays flagged until an editor accepts it" {
   play(() => {
     team = with_draft()
     team.write(Wording { ..rents_story(), body: "Tenants are worried." })
     team.approve()
-    (numbers, why) = each(
-      (Sheet { ..rents(), rows: rents().rows[..2] }, "The table has no row “Nuevo León”."),
-      (
-        rents_of([("Jalisco", 9, 7), ("Yucatán", 9, 8), ("Nuevo León", 9, 6)]),
-        "It now shows a fall.",
-      ),
-    )
-
-    team.revise(numbers)
+    team.revise(Sheet { ..rents(), rows: rents().rows[..2] })
     tab = editors_tab(team)
     expect tab.is_visible("Needs rewording")
     expect tab.texts(css(".proposal .primary")) == ["Work on the story"]
-    expect tab.has_text(css(".alert"), "would stay as it is. {why}")
+    expect tab.has_text(css(".alert"), "would stay as it is. The table has no row “Nuevo León”.")
 
     tab.click("Approve the correction")
     tab.click("Approve")

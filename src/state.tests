@@ -1,15 +1,16 @@
 // These tests break each rule in `State.rules` on purpose. The mutations never do, so nothing else
 // would notice if a rule were weakened or removed.
 import ../share/sheet { rents }
+import ../share/ties { fastest, Tie }
 import ../share/wording { Body, rents_story }
 
-fn revision_of(numbers: Sheet) -> Private<Revision> {
+pub fn revision_of(numbers: Sheet) -> Private<Revision> {
   Private(newsroom, Revision { sheet: numbers, saved_by: "ana", saved_at: Moment.epoch() })
 }
 
 const anas_story = Story { author_id: "ana", table_id: "rents", language: :english }
 
-fn sample_state() -> State {
+pub fn sample_state() -> State {
   var db = State {}
   db.revisions.insert(("rents", 1), revision_of(rents()))
   db.stories.insert("story", anas_story)
@@ -24,7 +25,7 @@ fn sample_state() -> State {
   db
 }
 
-fn edition_of(story: Wording, note: Str = "A typo.") -> Edition {
+pub fn edition_of(story: Wording, note: Str = "A typo.") -> Edition {
   Edition {
     wording: story,
     note,
@@ -135,6 +136,10 @@ test "what's published is true of the latest table" {
     edition_saying("[[2|10.0]"),
     edition_saying("[[9|10.0]]"),
     edition_of(Wording { ..rents_story(), headline: "[[2|10.1]]" }),
+    edition_of(Wording {
+      headline: "[[1|It fell least]]",
+      ties: [Tie { ..fastest, direction: :fall }],
+    }),
     Edition { ..edition_saying("New."), revision: 0 },
   )
 

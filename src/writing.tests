@@ -15,7 +15,7 @@ test "each statement is checked as it's typed" {
     team = with_draft()
     tab = team.ana.open_tab("/desk/{team.story_id}/edit")
     expect tab.texts(css(".finding small")) == [
-      "Yucatán is highest · % change from 2025 to 2026",
+      "Yucatán is highest · % change from 2025 to 2026 · as a rise",
       "Jalisco · % change from 2025 to 2026",
       "All rows · 2026 · in thousands",
     ]

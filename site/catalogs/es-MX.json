@@ -230,6 +230,8 @@
   "site/src/sign_in.Say.uncertain: Your account may have been created. If you can’t sign in, try again.": "Es posible que tu cuenta ya exista. Si no puedes entrar, inténtalo de nuevo.",
   "site/src/sign_in.Say.your_name: Name": "Nombre",
   "site/src/statement_views.Say.as_fall: as a fall": "como baja",
+  "site/src/statement_views.Say.as_flat: as no change": "como variación nula",
+  "site/src/statement_views.Say.as_rise: as a rise": "como alza",
   "site/src/statement_views.Say.billions: in billions": "en miles de millones",
   "site/src/statement_views.Say.changed: Changed figure": "La cifra cambió",
   "site/src/statement_views.Say.figure_is: The table gives {figure}.": "La tabla da {figure}.",

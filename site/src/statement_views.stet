@@ -3,7 +3,7 @@ import locale
 import messages
 import ../../share/corrections
 import ../../share/marks
-import ../../share/measures { Gap, Measure }
+import ../../share/measures { Direction, Gap, Measure }
 import ../../share/rounding { Scale }
 import ../../share/sheet { Sheet }
 import ../../share/ties { Tie, Verdict }
@@ -24,6 +24,8 @@ table Say                              | text: Literal? {
   thousands                            | `in thousands`
   millions                             | `in millions`
   billions                             | `in billions`
+  as_rise                              | `as a rise`
+  as_flat                              | `as no change`
   as_fall                              | `as a fall`
   figure_is(figure: Text)              | `The table gives {figure}.`
   overtaken(names: Text)               | `First place goes to {names}.`
@@ -109,7 +111,17 @@ pub fn tie_text(tie: Tie) -> Text {
 
   if tie.rounding.scale is not :ones { text.add(" · {scale_text(tie.rounding.scale)}") }
   if tie.rounding.is_fall { text.add(" · {say(:as_fall)}") }
+  if tie.kind is :highest(_) and since is not none and tie.direction is some(direction) {
+    text.add(" · {say(direction_label(direction))}")
+  }
+
   text
+}
+
+table direction_label(direction: Direction) -> Say {
+  :rise => :as_rise
+  :flat => :as_flat
+  :fall => :as_fall
 }
 
 pub fn scale_text(scale: Scale) -> Text {

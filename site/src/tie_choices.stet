@@ -58,7 +58,7 @@ fn row_named(name: Str, numbers: Sheet) -> Text {
   numbers.rows[numbers.find_row(name) else return ""].name
 }
 
-pub fn Choices.tie(self, number: TieNumber) -> Tie? {
+pub fn Choices.tie(self, number: TieNumber, numbers: Sheet) -> Tie? {
   var tie = Tie {
     number,
     measure: Measure { column: try Name.of(@column) },
@@ -74,6 +74,9 @@ pub fn Choices.tie(self, number: TieNumber) -> Tie? {
   match @sort {
     :total => tie
     :value => Tie { ..tie, kind: :value(try Name.of(@row)) }
-    :highest => Tie { ..tie, kind: :highest(try Name.of(@row)), rounding: Rounding {} }
+    :highest => {
+      tie.kind = :highest(try Name.of(@row))
+      Tie { ..tie, rounding: Rounding {}, direction: tie.direction_in(numbers) }
+    }
   }
 }

@@ -96,7 +96,7 @@ view TieDialog(
   on.close,
 ) {
   var choices = first_choices
-  live chosen = @choices.tie(number)
+  live chosen = @choices.tie(number, sheet)
   live can_tie =
     @chosen is some(tie) and (tie.kind is :highest(_) or tie.figure_if_any(sheet) is not none)
 
