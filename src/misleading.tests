@@ -4,8 +4,8 @@ import server/scenarios { anonymous }
 import ../share/measures { Measure, rise }
 import ../share/sheet { Name, Number, rents_of, Row, Sheet }
 import ../share/story_file { Obstacle }
-import ../share/ties { Tie }
-import ../share/wording { Wording }
+import ../share/ties { all_rents, jaliscos_rise, Tie }
+import ../share/wording { Body, Wording }
 import ./cast { Cast, with_spanish_draft }
 import ./main { play }
 import ./reading
@@ -165,4 +165,37 @@ test "whichever way a row went, its claim is accepted just while it goes the sam
       expect_refused(team, Obstacle.flagged.message)
     }
   })
+}
+
+// ## A digit against a figure
+
+fn about_jaliscos_rise(body: Str) -> Wording {
+  Wording { headline: "Rentas", body: Body(body), ties: [Tie { ..jaliscos_rise, number: 1 }] }
+}
+
+test "a figure with a digit against it is saved, but can't be submitted or approved" {
+  body = each("Subió 1[[1|10.0]]%", "Subió [[1|10.0]]5%", "Subió [[1|10.0]][[1|10.0]]%")
+  why = "A digit touches the figure “10.0” (tie 1), so readers would see another number."
+  play(() => {
+    team = with_spanish_draft(about_jaliscos_rise(body), rents_at(110, 105))
+    expect team.file().manuscript.wording.body == body
+    expect_refused(team, why)
+    expect review_tab(team).is_visible(why) and edit_tab(team).is_visible(why)
+  })
+}
+
+test "a figure can be followed by a sign, or by its thousands" {
+  (story, numbers) = each(
+    (about_jaliscos_rise("Subió [[1|10.0]]%"), rents_at(110, 105)),
+    (
+      Wording {
+        headline: "Rentas",
+        body: "Unas [[1|41]],000",
+        ties: [Tie { ..all_rents, number: 1 }],
+      },
+      rents_at(41_000, 200),
+    ),
+  )
+
+  play(() => with_spanish_draft(story, numbers).approve())
 }
