@@ -1,6 +1,6 @@
 import ./corrections { corrected }
-import ./sheet { Name, rents_of }
-import ./ties { fastest, Tie }
+import ./sheet { Name, rents, rents_of }
+import ./ties { all_rents, fastest, jaliscos_rise, Tie }
 import ./wording { Body, Headline }
 
 fn file_of(published: Wording, draft: Wording, earlier: Sheet, latest: Sheet) -> StoryFile {
@@ -54,4 +54,35 @@ test "the old leader's name is refused too if the lead was lost in a fall" {
   }
 
   expect file_of(story, draft, earlier, latest).obstacle() == :old_leader
+}
+
+// What may be typed beside a figure, and whether readers see a digit at its start and at its end.
+table Neighbor      | typed: Str                        | starts_with_digit: Bool | ends_in_digit: Bool {
+  nothing           | ""                                | false                   | false
+  letter            | "ñ"                               | false                   | false
+  digit             | "1"                               | true                    | true
+  wide_digit        | "１"                              | true                    | true
+  thousands         | ",000"                            | false                   | true
+  spaced            | "5\u{a0}"                         | true                    | false
+  on_own_line       | "\n5\n"                           | false                   | false
+  invisible         | "\u{200b}"                        | false                   | false
+  behind_invisibles | "\u{200b}\u{ad}5\u{2060}\u{feff}" | true                    | true
+  figure            | "[[3|41]]"                        | true                    | true
+  claim_with_year   | "[[1|led in 2026]]"               | false                   | true
+  claim_by_digits   | "[[1|led]]5[[1|led]]"             | false                   | false
+}
+
+test "a true story is refused just when readers would see a digit against a figure" {
+  (before, figure, after) = (each(Neighbor.all), each("[[2|10.0]]", "[[3|41]]"), each(Neighbor.all))
+  text = "{before.typed}{figure}{after.typed}"
+  ties: List<Tie> = [fastest, jaliscos_rise, all_rents]
+  story = each(
+    Wording { headline: Headline(text), body: "2026", ties },
+    Wording { headline: "2026", body: Body(text), ties },
+  )
+
+  var file = file_of(Wording { headline: "Rents" }, story, rents(), rents())
+  file.manuscript.note = "Rewritten."
+  if each(true, false) { file.published = none }
+  expect (file.obstacle() is not none) == (before.ends_in_digit or after.starts_with_digit)
 }
