@@ -5,7 +5,6 @@
 - **May an editor approve their own story?** Today they may, so that a newsroom with one editor can work. Each approval records who gave it.
 - **Should readers be warned while a correction waits?** Today they aren't, since a warning would change a published page without an editor's approval. So a false statement stays up until an editor acts.
 - **Should readers be told when a correction brings a new byline or source line?** Today the editor sees and approves them, but the history shows only the note and the changes to the text. A reporter can take any name, even a colleague's.
-- **Should the app refuse words that contradict their tie?** Today that's for the editor. "Jalisco is cheapest" can be tied to Yucatán being highest, with just a warning. A digit that's typed against a figure, as in `1[[2|10.0]]`, gets none, since `[[3|41]],000` is fair.
 - **Does other rewording need a note of its own?** Today a drafted note about a figure is enough for any other edits in the same correction. Readers only find those under "See what changed".
 
 ## Rules that must always hold
@@ -20,6 +19,7 @@ What readers can rely on:
 - Published wording never changes without an editor's approval, and an editor approves only the wording, the note, the byline, the source line and the numbers that they were shown.
 - Nothing is published while one of its tied statements is false of the latest table, or can't be calculated from it.
 - A claim that was tied to a rise is never published unless its row rises in the latest table.
+- Nothing is submitted or approved while readers would see a digit directly before or after a tied figure, in the headline or the text.
 - Every change to published wording comes with a note to readers.
 - Nothing in a story's history is ever rewritten or removed, and nor are the numbers that it was checked against.
 
@@ -32,6 +32,8 @@ What is flagged:
 
 ## Other rules that a user would notice
 - Headlines can have ties too. A figure is always written as the table gives it, so "12,400" can't be typed as "12400" or "12.4k". It replaces the whole of the number that's selected or at the caret.
+- A draft with a digit against a figure can be saved, and the edit and review screens name the first such figure. A digit in another mark counts, and so does one behind a character that takes no room. A story that was published with one stays as it is for readers, and the desk says that it needs rewording.
+- A claim whose words name another row gets a warning, and the editor judges it.
 - A story is tied to one table, which is chosen when the story is started.
 - Rows and columns are found by name, so their order, capitals and accents change nothing. The app never takes a renamed one for the same one, so a person ties its statements again.
 - A new row is just added in. A story that isn't published yet goes by the rows that are there.

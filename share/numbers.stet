@@ -1,4 +1,5 @@
 // Reading and writing numbers as they're written in Mexico, such as 12,400.5.
+import unicode
 import ./meaning { in_threes, spelled }
 import ./sheet { Amount, Number }
 
@@ -64,6 +65,19 @@ fn start_of_number(before_digits: [u8]) -> Int {
   }
 
   before_digits.size
+}
+
+// Whether readers would see a digit right against whatever stands between these two texts.
+pub fn has_digit_beside(before: Str, after: Str) -> Bool {
+  var left = unicode.split_suffix_where(before, is_invisible).0
+  var right = unicode.split_prefix_where(after, is_invisible).1
+  [left.next_back(), right.next_char()].any(it => it is some(char) and unicode.is_digit(char))
+}
+
+// Pasted text can have characters that take no room, such as a zero-width space.
+fn is_invisible(char: Char) -> Bool {
+  unicode.is_default_ignorable(char)
+    or (unicode.char_width(char) == 0 and char is not ('\t' | '\n' | '\r'))
 }
 
 // Writes `units` with its last `places` digits after the point, so 124005 and 1 give 12,400.5.

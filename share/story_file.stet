@@ -4,7 +4,7 @@ import ./corrections
 import ./manuscript { Manuscript, Stage }
 import ./notes { Language }
 import ./sheet { Sheet }
-import ./wording { Finding, Wording }
+import ./wording { Figure, Finding, Wording }
 
 // What readers see now, with the revision of the table that it was approved against.
 pub data Published { edition: Int, wording: Wording, approver: Text, sheet: Sheet }
@@ -96,19 +96,29 @@ pub fn StoryFile.drafted_note(self, draft: Wording) -> Text {
   notes.drafted(published.wording, draft, published.sheet, @sheet, @language)
 }
 
-pub table Obstacle | message: Literal {
-  no_text          | "The story has no text yet."
-  broken_mark      | "A tie’s mark is damaged. Mend or remove the stray [[ or ]] in the text."
-  flagged          | "Some tied words aren’t true of the table, or can’t be checked. Reword them or change their ties."
-  old_leader       | "A claim’s tie has moved to another row, but its text still names the old leader. Name the new one in the tied words."
-  no_change        | "This is the same as what readers already see."
-  no_note          | "The wording has changed, so readers need a note that says how."
+pub table Obstacle        | message: Literal {
+  no_text                 | "The story has no text yet."
+  broken_mark             | "A tie’s mark is damaged. Mend or remove the stray [[ or ]] in the text."
+  flagged                 | "Some tied words aren’t true of the table, or can’t be checked. Reword them or change their ties."
+  touched(figure: Figure) | `A digit touches the figure “{figure}” (tie {number}), so readers would see another number.`
+  old_leader              | "A claim’s tie has moved to another row, but its text still names the old leader. Name the new one in the tied words."
+  no_change               | "This is the same as what readers already see."
+  no_note                 | "The wording has changed, so readers need a note that says how."
+}
+
+// What goes in the message's placeholders.
+pub fn Obstacle.values(self) -> List<(Text, Text)> {
+  :touched(figure) = self else return []
+  [("figure", figure.words), ("number", "{figure.number}")]
 }
 
 // Why the manuscript can't be approved, or none if it can.
 pub fn StoryFile.obstacle(self) -> Obstacle? {
-  // A true story can always be published, or corrected with a note unless it names an old leader.
-  spec is_ready = not @manuscript.wording.body.is_blank() and @manuscript.wording.is_true_of(@sheet)
+  // A true story with no digit against a figure can always be published, or corrected with a note
+  // unless it names an old leader.
+  spec is_ready = not @manuscript.wording.body.is_blank()
+    and @manuscript.wording.is_true_of(@sheet)
+    and @manuscript.wording.touched_figure() is none
   claim if @published is none { (result is none) == is_ready }
   claim if not @note().is_blank() { (result is none | some(:old_leader)) == is_ready }
 
@@ -116,6 +126,7 @@ pub fn StoryFile.obstacle(self) -> Obstacle? {
   if draft.body.is_blank() { return :no_text }
   if draft.has_broken_mark() { return :broken_mark }
   if not draft.is_true_of(@sheet) { return :flagged }
+  if draft.touched_figure() is some(figure) { return :touched(figure) }
 
   published = @published else return none
   if corrections.keeps_old_leader(published.wording, draft, @sheet) { return :old_leader }

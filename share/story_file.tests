@@ -86,3 +86,8 @@ test "a true story is refused just when readers would see a digit against a figu
   if each(true, false) { file.published = none }
   expect (file.obstacle() is not none) == (before.ends_in_digit or after.starts_with_digit)
 }
+
+test "a story that's already published with a digit against a figure needs rewording" {
+  story = Wording { headline: "Rents", body: "Up 1[[2|10.0]]%", ties: [jaliscos_rise] }
+  expect file_of(story, story, rents(), rents()).status() is :needs_rewording
+}

@@ -2,6 +2,7 @@
 import ./mark_meaning { mark, opens_mark, unmarked, visible }
 import ./marks
 import ./meaning { has_lost_a_row, is_true, true_direction }
+import ./numbers { has_digit_beside }
 import ./sheet { Sheet }
 import ./ties { Tie, TieNumber, Verdict }
 
@@ -117,6 +118,30 @@ pub fn Statement.recheck(self, latest: Sheet, lost_row: Text?) -> Verdict {
 
 pub fn Wording.has_broken_mark(self) -> Bool {
   marks.has_broken_mark(@headline) or marks.has_broken_mark(@body)
+}
+
+pub data Figure { number: TieNumber, words: Text }
+
+// The first figure that has a digit against it, as in "1[[2|10.0]]", which reads as 110.0.
+pub fn Wording.touched_figure(self) -> Figure? {
+  if @touched_figure_in(@headline) is some(figure) { figure } else { @touched_figure_in(@body) }
+}
+
+fn Wording.touched_figure_in(self, text: Str) -> Figure? {
+  plain = marks.plain(text)
+  var start = 0
+  for piece in marks.pieces(text) {
+    end = start + piece.words.size
+    if piece.tie is some(number)
+        and @tie(number)?.kind is some(:value(_) | :total)
+        and has_digit_beside(plain[..start], plain[end..]) {
+      return Figure { number, words: piece.words }
+    }
+
+    start = end
+  }
+
+  none
 }
 
 pub fn Wording.is_true_of(self, numbers: Sheet) -> Bool {

@@ -36,6 +36,11 @@ test "a story isn't true while a mark is broken or has no tie" {
   expect not Wording { ..rents_story(), body: each("[[2|10.0]", "[[9|10.0]]") }.is_true_of(rents())
 }
 
+test "it's the figure with a digit against it that is named, and a claim may have one" {
+  story = Wording { ..rents_story(), body: "1[[1|led]]2, [[2|10.0]]% and [[3|41]]0" }
+  expect story.touched_figure() == Figure { number: 3, words: "41" }
+}
+
 test "a tie goes with the last of its words" {
   expect Wording { ..rents_story(), body: "" }.without_unused_ties().ties == [fastest]
 }

@@ -28,7 +28,7 @@ export mutation approve(user: User, edit db: State, edit tx: Tx, seen: Seen<Prop
   file = access.story(db, me, id)
   shown = file.proposal()
   seen.check_unchanged(shown)
-  if file.obstacle() is some(obstacle) { fail calls.invalid(obstacle.message) }
+  if file.obstacle() is some(obstacle) { fail stories.refusal(obstacle) }
 
   edition = Edition {
     wording: shown.wording,

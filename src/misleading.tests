@@ -180,7 +180,10 @@ test "a figure with a digit against it is saved, but can't be submitted or appro
     team = with_spanish_draft(about_jaliscos_rise(body), rents_at(110, 105))
     expect team.file().manuscript.wording.body == body
     expect_refused(team, why)
-    expect review_tab(team).is_visible(why) and edit_tab(team).is_visible(why)
+    tab = review_tab(team)
+    expect tab.is_visible(why) and edit_tab(team).is_visible(why)
+    tab.click("Español")
+    expect tab.has_text(css(".alert"), "pegado a la cifra “10.0” (vínculo 1)")
   })
 }
 

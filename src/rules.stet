@@ -40,6 +40,14 @@ pub State is saved_state.Stored {
     kept_are_true = tx.keeps_rule("what's published is true of the latest table", are_true)
     proved require kept_are_true
 
+    stand_apart = editions.all_changes(before.editions, (_, _, added) => {
+      edition = added else return true
+      edition.wording.touched_figure() is none
+    })
+
+    kept_stand_apart = tx.keeps_rule("no figure is published with a digit against it", stand_apart)
+    proved require kept_stand_apart
+
     are_explained = editions.all_changes(before.editions, (key, _, added) => {
       edition = added else return true
       previous = before.editions.get((key.0, key.1 - 1)) else return true

@@ -146,6 +146,19 @@ test "what's published is true of the latest table" {
   expect not is_allowed("elena", :editor, db => db.editions.put(("out", 2), wrong))
 }
 
+test "no figure is published with a digit against it" {
+  expect is_allowed(
+    "elena",
+    :editor,
+    db => db.editions.put(("out", 2), edition_saying("1 [[2|10.0]]")),
+  )
+  expect not is_allowed(
+    "elena",
+    :editor,
+    db => db.editions.put(("out", 2), edition_saying("1[[2|10.0]]")),
+  )
+}
+
 test "even a change to the spaces or the paragraphs has a note" {
   (spacing, body) = (each(("\n\n", " "), ("are worried", "areworried")), rents_story().body)
   respaced = edition_saying(Body(body.replace(spacing.0, spacing.1)), "")

@@ -5,7 +5,7 @@ import server/backend { Tx, User }
 import server/private_rows { Private }
 import ../share/manuscript { Manuscript, Stage }
 import ../share/notes { Language }
-import ../share/story_file { Proposal, StoryFile }
+import ../share/story_file { Obstacle, Proposal, StoryFile }
 import ../share/wording { Headline, Wording }
 import ./access
 import ./state { Draft, newsroom, State, Story }
@@ -67,8 +67,15 @@ export mutation save(user: User, edit db: State, id: Text, change: Edit<Manuscri
 export mutation submit(user: User, edit db: State, seen: Seen<Proposal>) {
   file = access.story_to_edit(db, access.journalist(user), seen.value.id)
   seen.check_unchanged(file.proposal())
-  if file.obstacle() is some(obstacle) { fail calls.invalid(obstacle.message) }
+  if file.obstacle() is some(obstacle) { fail refusal(obstacle) }
   set_stage(edit db, file, :submitted)
+}
+
+pub fn refusal(obstacle: Obstacle) -> calls.CallError {
+  var error = calls.invalid(obstacle.message)
+  for (name, value) in obstacle.values() { error = error.with_value(name, value) }
+
+  error
 }
 
 pub fn set_stage(edit db: State, file: StoryFile, stage: Stage) {

@@ -9,7 +9,7 @@ import ../../share/succession { successions }
 import ../../src/approvals
 import ../../src/stories
 import ./article_diff { ArticleDiff }
-import ./statement_views { tie_text, verdict_text }
+import ./statement_views { obstacle_text, tie_text, verdict_text }
 
 table Say                           | text: Literal? {
   unpublished                       | `Not published yet`
@@ -52,7 +52,7 @@ pub view ProposalCard(file: StoryFile) {
         {say(
           if file.published is none {
             :unpublished
-          } else if file.stage is none {
+          } else if file.stage is none and file.earlier_sheet() != file.sheet {
             :drafted
           } else {
             :proposed
@@ -65,7 +65,7 @@ pub view ProposalCard(file: StoryFile) {
       <p class="alert warning">{say(:sent_back(comment))}</p>
     }
     if file.obstacle() is some(obstacle) {
-      <p class="alert danger">{messages.translate(obstacle.message)}</p>
+      <p class="alert danger">{obstacle_text(obstacle)}</p>
     }
     if file.published is some(published) {
       <Changes file={file} published={published}/>

@@ -6,6 +6,7 @@ import ../../share/marks
 import ../../share/measures { Direction, Gap, Measure }
 import ../../share/rounding { Scale }
 import ../../share/sheet { Sheet }
+import ../../share/story_file { Obstacle }
 import ../../share/ties { Tie, Verdict }
 import ../../share/wording { Finding, Outcome, Wording }
 import ./ranking { Ranking }
@@ -146,6 +147,13 @@ pub fn verdict_text(verdict: Verdict) -> Text? {
     :incalculable(gap) => gap_text(gap)
     :untied => say(:untied)
   }
+}
+
+pub fn obstacle_text(obstacle: Obstacle) -> Text {
+  var text = messages.translate(obstacle.message)
+  for (name, value) in obstacle.values() { text = text.replace("\{{name}}", value) }
+
+  text
 }
 
 fn gap_text(gap: Gap) -> Text {

@@ -8,12 +8,11 @@ import router
 import ../../share/corrections
 import ../../share/manuscript { Note }
 import ../../share/sheet { Sheet }
-import ../../share/story_file { Obstacle }
 import ../../share/wording { Body, Finding, Headline, Statement, Wording }
 import ../../src/stories
 import ./layout { Newsroom }
 import ./selection
-import ./statement_views { FindingCard, MarkedStory }
+import ./statement_views { FindingCard, MarkedStory, obstacle_text }
 import ./tie_dialog { Target, Tying }
 import ./tying { Part }
 
@@ -119,7 +118,10 @@ view StoryEditor(id: Text) at "/desk/{id}/edit" in Newsroom {
         <NoteField note={edit @draft.note} drafted={@file.drafted_note(@story)}/>
       }
       if @story.has_broken_mark() {
-        <p class="alert danger">{messages.translate(Obstacle.broken_mark.message)}</p>
+        <p class="alert danger">{obstacle_text(:broken_mark)}</p>
+      }
+      if @story.touched_figure() is some(figure) {
+        <p class="alert danger">{obstacle_text(:touched(figure))}</p>
       }
       <drafts.Autosave name="story"/>
       <footer>
