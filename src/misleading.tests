@@ -5,7 +5,7 @@ import ../share/measures { Measure, rise }
 import ../share/sheet { Name, Number, rents_of, Row, Sheet }
 import ../share/story_file { Obstacle }
 import ../share/ties { all_rents, jaliscos_rise, Tie }
-import ../share/wording { Body, Wording }
+import ../share/wording { Body, Headline, Wording }
 import ./cast { Cast, with_spanish_draft }
 import ./main { play }
 import ./reading
@@ -201,4 +201,51 @@ test "a figure can be followed by a sign, or by its thousands" {
   )
 
   play(() => with_spanish_draft(story, numbers).approve())
+}
+
+// ## Other rewording
+
+const worried = "La renta subió [[1|10.0]]%. Los inquilinos están preocupados."
+
+const about_the_figure = "Una versión anterior decía: “La renta subió 10.0%”. Con los datos revisados, la cifra es 12.0, no 10.0."
+
+test "a drafted note says so if the correction changes more than the sentence that it quotes" {
+  (was, now, has_line) = each(
+    ("subió", "subió", false),
+    ("subió", "aumentó", false),
+    ("preocupados", "encantados", true),
+    ("preocupados.", "preocupados. Nadie se muda.", true),
+    ("Rentas", "Alquileres", true),
+  )
+
+  play(() => {
+    team = published(about_jaliscos_rise(worried), rents_at(110, 105))
+    team.revise(rents_at(112, 105))
+    draft = team.file().manuscript.wording
+    team.write(Wording {
+      ..draft,
+      headline: Headline(draft.headline.replace(was, now)),
+      body: Body(draft.body.replace(was, now)),
+    })
+
+    team.approve()
+    line = if has_line { "\n\nTambién se hicieron otros cambios al texto." } else { "" }
+    expect notes_read(team) == ["{about_the_figure}{line}"]
+  })
+}
+
+test "that line is never a note by itself, and isn't added to a person's" {
+  play(() => {
+    team = published(about_jaliscos_rise(worried), rents_at(110, 105))
+    is_revised = each(false, true)
+    if is_revised { team.revise(rents_at(112, 105)) }
+    delighted =
+      about_jaliscos_rise(team.file().manuscript.wording.body.replace("preocupados", "encantados"))
+    team.write(delighted)
+    if not is_revised { expect_refused(team, Obstacle.no_note.message) }
+
+    team.write(delighted, "Estaban encantados.")
+    team.approve()
+    expect notes_read(team) == ["Estaban encantados."]
+  })
 }
