@@ -259,6 +259,7 @@ fn expect_sound_draft(story: Wording, earlier: Sheet, revised: Sheet) {
   expect corrected(draft, earlier, revised) == draft
 
   (drafted, note) = (draft.statements(), notes.drafted(story, draft, earlier, revised, :english))
+  expect not note.contains("Other changes")
   for at, was in story.statements() {
     (some(tie), now) = (was.tie, drafted[at]) else panic("every mark is tied")
     is_kept = now.words == was.words and now.tie == tie

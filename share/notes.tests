@@ -1,3 +1,4 @@
+import ./corrections
 import ./marks
 import ./measures { rent, rise }
 import ./rounding { Rounding }
@@ -148,4 +149,100 @@ test "however a person rewrites a story, the note has each changed figure once" 
   clauses = drafted(story, draft, earlier, latest, :english).split_text("the figure is ").list()
   changes = lines.filter(it => it.was != it.now).map(it => "{it.now}, not {it.was}")
   expect clauses[1..].map(it => Text(it.first_bytes(8))).sorted() == changes.sorted()
+}
+
+// ## Other changes
+
+const closing_line = "\n\nOther changes were also made to the text."
+
+// Jalisco's rent goes to 11,100, so only the sentences with its rise are quoted.
+table Content  | was: Str         | now: Str {
+  no_figure    | "is so"          | "is so"
+  true_figure  | "is [[3|41]]"    | "is [[3|41]]"
+  false_figure | "is [[2|10.0]]%" | "is [[2|11.0]]%"
+}
+
+table Ending | text: Str {
+  stop       | ". "
+  question   | "?  "
+  paragraph  | ".\n\n"
+}
+
+type Rewrite = kept | untied | respaced | reworded | removed | followed_by_another
+data DrawnSentence { content: Content, ending: Ending, rewrite: Rewrite }
+
+// Returns the text before and after, and whether only quoted sentences were removed or replaced.
+fn rewritten(sentences: [DrawnSentence]) -> (Text, Text, Bool) {
+  var before = "", after = "", is_within = true
+  var room = 0  // This many more sentences would fit since the last one that isn't quoted.
+  for at, DrawnSentence { content, ending, rewrite } in sentences {
+    before.add("Line {at} {content.was}{ending.text}")
+    updated = "Line {at} {content.now}{ending.text}"
+    after.add(match rewrite {
+      :kept => updated
+      :untied => marks.plain(updated)
+      :respaced => "Line  {at} {content.now}{ending.text}\n"
+      :reworded => "So {updated}"
+      :removed => ""
+      :followed_by_another => "{updated}There is more. "
+    })
+
+    if content is not :false_figure {
+      if room < 0 or rewrite is :reworded | :removed { is_within = false }
+      room = 0
+    } else if rewrite is :removed {
+      room += 1
+    }
+
+    if rewrite is :followed_by_another { room -= 1 }
+  }
+
+  (before, after, is_within and room >= 0)
+}
+
+test "a note closes with its line just when more than its quoted sentences have changed" (
+  headline: DrawnSentence,
+  body: List<DrawnSentence>,
+) {
+  for count in 0..=min(body.size, 6) {
+    (top, rest) = (rewritten([headline]), rewritten(body[..count]))
+    ties: List<Tie> = [jaliscos_rise, all_rents]
+    story = Wording { headline: Headline("Rents. {top.0}"), body: Body(rest.0), ties }
+    draft = Wording { headline: Headline("Rents. {top.1}"), body: Body(rest.1), ties }
+    plain_note = drafted(story, story, rents(), rents(jalisco: 11_100), :english)
+    has_line = not plain_note.is_empty() and not (top.2 and rest.2)
+    expect not plain_note.contains("Other changes")
+    expect drafted(story, draft, rents(), rents(jalisco: 11_100), :english)
+      == if has_line { plain_note + closing_line } else { plain_note }
+  }
+}
+
+test "no change hides in a like sentence, a move, a mark or a closing quotation mark" {
+  (before, after, has_line) = each(
+    ("Up [[2|10.0]]%. Yes. Up 10.0%.", "Up [[2|11.0]]%. Yes.", true),
+    ("Up [[2|10.0]]%. Yes.", "Yes. Up [[2|11.0]]%.", true),
+    ("Yes. No. Up [[2|10.0]]%.", "No. Yes. Up [[2|11.0]]%.", true),
+    ("Up [[2|10.0]]%.", "[[1|Yucatán led. All are glad]].", true),
+    ("“Up [[2|10.0]]%.”", "“Up [[2|11.0]]%.” All are glad.", true),
+    ("Up [[2|10.0]]%.", "Up [[2|11.0]]%…\u{a0}All are glad.", true),
+    ("“Up [[2|10.0]]%.” So she said.\nYes.", "Yes.", false),
+    ("Sr. Paz saw [[2|10.0]]% of [[3|41]]. Yes.", "Sr. Paz found [[2|11.0]]%. Yes.", false),
+  )
+
+  (story, draft) = (
+    Wording { ..rents_story(), body: Body(before) },
+    Wording { ..rents_story(), body: Body(after) },
+  )
+  expect drafted(story, draft, rents(), rents(jalisco: 11_100), :english).ends_with(closing_line)
+    == has_line
+}
+
+test "the app's own draft doesn't get the line, even if a new leader's name has stops in it" {
+  var revised = rents(jalisco: 12_000)
+  revised.rows.push(sheet.Row { name: each("Edo. de México", "B.C."), cells: [1, 2] })
+  story = Wording { ..rents_story(), headline: "[[1|Rents rose fastest in Yucatán]] this year" }
+  own = corrections.corrected(story, rents(), revised)
+  draft = Wording { ..own, body: Body(own.body.replace("they rose", each("they rose", "it was"))) }
+  expect own.headline != story.headline
+  expect not drafted(story, draft, rents(), revised, :english).ends_with(closing_line)
 }
