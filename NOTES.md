@@ -5,7 +5,6 @@
 - **May an editor approve their own story?** Today they may, so that a newsroom with one editor can work. Each approval records who gave it.
 - **Should readers be warned while a correction waits?** Today they aren't, since a warning would change a published page without an editor's approval. So a false statement stays up until an editor acts.
 - **Should readers be told when a correction brings a new byline or source line?** Today the editor sees and approves them, but the history shows only the note and the changes to the text. A reporter can take any name, even a colleague's.
-- **Does other rewording need a note of its own?** Today a drafted note about a figure is enough for any other edits in the same correction. Readers only find those under "See what changed".
 
 ## Rules that must always hold
 Who may do what:
@@ -45,7 +44,9 @@ What is flagged:
 - A drafted correction follows the table, and goes away if the numbers go back. Once a person has saved it or sent it back, it changes only when someone edits it.
 - The app leaves a statement for a person to reword if it's tied for highest, can't be calculated or has changed sign. It puts a new leader's name in a claim only if the old name is plainly in its words, and nothing else in that paragraph may be about the old leader: its figure, a claim that doesn't name it, or a number that isn't tied. Years, the count of rows and the numbers in the tie's own row and column names don't stop it. It also leaves a name whose brackets or line break would damage the tie's mark.
 - A correction can't be approved if it moves an overturned claim's tie, and its tied words name the old leader but not the new one.
-- The note to readers is drafted in the story's language. A note that a person writes takes its place.
+- The note to readers is drafted in the story's language. A note that a person writes takes its place, and stays as written.
+- If a correction does more to the headline or the text than remove the sentences that its drafted note quotes, or replace each with one sentence, that note ends with "También se hicieron otros cambios al texto." or "Other changes were also made to the text." The line is never a note by itself, and the app's own draft never gets it.
+- For that line, moving a sentence is a change, and marks, extra spaces and paragraph breaks between sentences aren't. An abbreviation such as "Sr." ends a sentence, so a person's replacement that brings one in counts as two.
 - Changing only what the words are tied to needs an editor's approval too, but readers see no correction.
 - A claim's card says its direction. Tying its words again takes the table's new one, and the editor is told, as of any changed tie.
 - A claim that has no direction goes by the numbers that its story was last approved against, or by its rank alone if there are none. That's one that was tied before ties had directions, or first tied while its row couldn't be measured.

@@ -91,6 +91,20 @@ pub fn plain(text: Str) -> Text {
   pieces(text).map(piece => piece.words).join("")
 }
 
+pub data Span { start: Int, end: Int }
+
+// Each mark's number, and where its words are in the plain text.
+pub fn spans(text: Str) -> List<(TieNumber, Span)> {
+  var found = List<(TieNumber, Span)>(), start = 0
+  for piece in pieces(text) {
+    end = start + piece.words.size
+    if piece.tie is some(number) { found.push((number, Span { start, end })) }
+    start = end
+  }
+
+  found
+}
+
 pub fn has_brackets(text: Str) -> Bool { text.contains("[[") or text.contains("]]") }
 
 // A mark that has lost a bracket would be published as typed, and never checked again.

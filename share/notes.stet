@@ -1,5 +1,7 @@
 // Drafts the note that tells readers what a story got wrong.
+import ./corrections { corrected }
 import ./measures { Direction }
+import ./rewording { has_other_changes }
 import ./sheet { Sheet }
 import ./succession { Succession, successions }
 import ./ties { Verdict }
@@ -11,7 +13,8 @@ pub table Language | code: Literal | conjunction: Str {
 }
 
 // There's a paragraph for each sentence of the `published` story that the numbers have made false.
-// It leaves out words that the `draft` keeps and has tied again, as after a row is renamed.
+// It leaves out words that the `draft` keeps and has tied again, as after a row is renamed. A last
+// paragraph says if the draft changes other words too.
 pub fn drafted(
   published: Wording,
   draft: Wording,
@@ -20,15 +23,18 @@ pub fn drafted(
   language: Language,
 ) -> Text {
   lost_row = earlier.row_lost_in(latest)
-  var faults = Map<Text, List<Text>>()
-  for Succession { was, now } in successions(published, draft) {
+  followed = successions(published, draft)
+  var faults = Map<Text, List<Text>>(), is_quoted = List.filled(followed.size, false)
+  for at, Succession { was, now } in followed {
     verdict = was.recheck(latest, lost_row)
     fault = fault_in(was, verdict) else continue
     if now is some(kept) and still_stands(was, verdict, kept, latest) { continue }
     faults.get_or_insert(was.sentence, []).push(clause(language, fault))
+    is_quoted[at] = true
   }
 
-  faults
+  if faults.is_empty() { return "" }
+  note = faults
     .map(
       (sentence, clauses) => line(
         language,
@@ -37,6 +43,17 @@ pub fn drafted(
       )
     )
     .join("\n\n")
+
+  // The app's own draft is a second thing to compare with, since a name that it writes in, such as
+  // "Q. Roo", can look like the end of a sentence.
+  is_reworded = has_other_changes(published, is_quoted, draft)
+    and has_other_changes(corrected(published, earlier, latest), is_quoted, draft)
+  if is_reworded { "{note}\n\n{other_changes(language)}" } else { note }
+}
+
+table other_changes(language: Language) -> Str {
+  :spanish => "También se hicieron otros cambios al texto."
+  :english => "Other changes were also made to the text."
 }
 
 fn still_stands(was: Statement, verdict: Verdict, now: Statement, latest: Sheet) -> Bool {

@@ -121,7 +121,7 @@ test "a correction isn't left out because another sentence reads the same" {
   added = each("", "\nYes, [[4|12.5]]%.")
   draft = Wording { ..story, body: "Jalisco\nUp [[2|10.0]]%.\nYucatán\nUp [[4|12.5]]%.{added}" }
   expect drafted(story, draft, rents(), rents(), :english)
-    .ends_with("the figure is 12.5, not 10.0.")
+    .ends_with("the figure is 12.5, not 10.0.{if added == "" { "" } else { closing_line }}")
 }
 
 // The range is small, so that sentences often read alike.

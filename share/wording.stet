@@ -1,6 +1,6 @@
 // A story's text with its ties, and how each tied statement stands against a table.
 import ./mark_meaning { mark, opens_mark, unmarked, visible }
-import ./marks
+import ./marks { Span }
 import ./meaning { has_lost_a_row, is_true, true_direction }
 import ./numbers { has_digit_beside }
 import ./sheet { Sheet }
@@ -85,13 +85,18 @@ pub fn Wording.statements_in(self, text: Str) -> List<Statement> {
   found
 }
 
-// An abbreviation such as "Sr." ends a sentence too, which only makes a quotation shorter.
 fn sentence_around(text: [u8], start: Int, end: Int) -> Text {
-  var first = start, last = end
+  span = quoted_span(text, Span { start, end })
+  text[span.start..span.end].utf8_lossy().trim()
+}
+
+// An abbreviation such as "Sr." ends a sentence too, which only makes a quotation shorter.
+pub fn quoted_span(text: [u8], words: Span) -> Span {
+  var first = words.start, last = words.end
   while first > 0 and not ends_sentence(text, first - 1) { first -= 1 }
   while last < text.size and not ends_sentence(text, last) { last += 1 }
 
-  text[first..last].utf8_lossy().trim()
+  Span { start: first, end: last }
 }
 
 fn ends_sentence(text: [u8], at: Int) -> Bool {
@@ -129,16 +134,11 @@ pub fn Wording.touched_figure(self) -> Figure? {
 
 fn Wording.touched_figure_in(self, text: Str) -> Figure? {
   plain = marks.plain(text)
-  var start = 0
-  for piece in marks.pieces(text) {
-    end = start + piece.words.size
-    if piece.tie is some(number)
-        and @tie(number)?.kind is some(:value(_) | :total)
-        and has_digit_beside(plain[..start], plain[end..]) {
-      return Figure { number, words: piece.words }
+  for (number, Span { start, end }) in marks.spans(text) {
+    is_figure = @tie(number)?.kind is some(:value(_) | :total)
+    if is_figure and has_digit_beside(plain[..start], plain[end..]) {
+      return Figure { number, words: plain[start..end] }
     }
-
-    start = end
   }
 
   none
