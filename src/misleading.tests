@@ -1,14 +1,17 @@
 // Scenes in which a revision or a correction could mislead readers.
-import test_tabs { BrowserTab, css }
+import calls { Edit }
+import test_tabs { BrowserTab, css, open_tab }
 import server/scenarios { anonymous }
 import ../share/measures { Measure, rise }
-import ../share/sheet { Name, Number, rents_of, Row, Sheet }
+import ../share/sheet { Name, Number, rents_of, Row, Sheet, Title }
 import ../share/story_file { Obstacle }
 import ../share/ties { all_rents, jaliscos_rise, Tie }
 import ../share/wording { Body, Headline, Wording }
+import ./account
 import ./cast { Cast, with_spanish_draft }
 import ./main { play }
 import ./reading
+import ./state { UserName }
 import ./stories
 
 with scenarios, test_tabs
@@ -247,5 +250,30 @@ test "that line is never a note by itself, and isn't added to a person's" {
     team.write(delighted, "Estaban encantados.")
     team.approve()
     expect notes_read(team) == ["Estaban encantados."]
+  })
+}
+
+// ## A new byline or source line
+
+fn rename(team: Cast, name: Str) {
+  _ = team.ana.send(Server.account.rename(Edit.of(UserName(team.file().author), UserName(name))))
+}
+
+test "the editor and then readers are shown a correction's new byline and source beside the old" {
+  play(() => {
+    team = with_spanish_draft(about_jaliscos_rise(worried), rents_at(110, 105))
+    rename(team, "Ana")
+    team.approve()
+    team.revise(Sheet { ..rents_at(112, 105), source: "SHF" })
+    rename(team, "Beto Ruiz")
+
+    changes: List<Text> = ["Byline: was Ana, now Beto Ruiz", "Source: was INEGI, now SHF"]
+    expect review_tab(team).texts(css(".credit-change")) == changes
+    team.approve()
+    tab = open_tab("/stories/{team.story_id}")
+    expect tab.texts(css(".timeline .credit-change")) == changes
+    tab.click("Español")
+    expect tab.texts(css(".credit-change"))
+      == ["Firma: antes Ana, ahora Beto Ruiz", "Fuente: antes INEGI, ahora SHF"]
   })
 }
