@@ -277,3 +277,46 @@ test "the editor and then readers are shown a correction's new byline and source
       == ["Firma: antes Ana, ahora Beto Ruiz", "Fuente: antes INEGI, ahora SHF"]
   })
 }
+
+// The byline, the table's title and the source each have one of two names, so they often go back.
+data Round { has_second_name: [Bool; 3], is_correction: Bool }
+
+test "each correction shows just the credits that differ from those that readers had" (
+  rounds: [Round; 3],
+) {
+  set_time_limit(5m)
+  play(() => {
+    team = published(about_jaliscos_rise(worried), rents_at(110, 105))
+    var shown: List<Text> = ["ana", "Rents", "INEGI"], history = List<List<Text>>()
+    for at, round in rounds {
+      names = round.has_second_name.map(it => Text(if it { "Dos" } else { "Uno" }))
+      rename(team, names[0])
+      team.revise(Sheet { ..rents_at(110, 105), title: Title(names[1]), source: Title(names[2]) })
+
+      // With no note, a tie's new number is approved without readers seeing any of it.
+      var story = about_jaliscos_rise(worried.replace("[[1", "[[{at + 2}"))
+      story.ties[0].number = ties.TieNumber(at + 2)
+      team.write(story, if round.is_correction { "Una aclaración." } else { "" })
+
+      var changes = List<Text>()
+      if round.is_correction {
+        for part, label in ["Byline", "Table’s title", "Source"] {
+          if names[part] != shown[part] {
+            changes.push("{label}: was {shown[part]}, now {names[part]}")
+          }
+        }
+
+        shown = names
+        history.insert(0, changes)
+      }
+
+      expect review_tab(team).texts(css(".credit-change")) == changes
+      team.approve()
+    }
+
+    tab = open_tab("/stories/{team.story_id}")
+    for at, changes in history {
+      expect tab.texts(css(".timeline > li:nth-child({at + 1}) .credit-change")) == changes
+    }
+  })
+}
