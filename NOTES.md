@@ -2,9 +2,6 @@
 
 ## Open questions
 - **Should a claim that's first tied while its row can't be measured have to be tied again?** It has no direction to remember, as when a story is written before its numbers come. Today it's judged like a claim from before ties had directions, so an unpublished "rose fastest" can still pass when the numbers that arrive all fall.
-- **May an editor approve their own story?** Today they may, so that a newsroom with one editor can work. Each approval records who gave it.
-- **Should readers be warned while a correction waits?** Today they aren't, since a warning would change a published page without an editor's approval. So a false statement stays up until an editor acts.
-- **Should readers be told when a correction brings a new byline or source line?** Today the editor sees and approves them, but the history shows only the note and the changes to the text. A reporter can take any name, even a colleague's.
 
 ## Rules that must always hold
 Who may do what:
@@ -54,6 +51,8 @@ What is flagged:
 - Harmless movement is measured from the numbers that the story was last approved against.
 - A story has up to 200 ties and 30,000 characters.
 - A published story keeps its byline and its source line until its next correction, which takes the author's name and the table's title and source as they are then. The review screen shows them, and if they change meanwhile, the editor has to approve again.
+- Where a correction changes the byline, the table's title or the source, its entry in the history shows the old and the new, however long ago it was published. The review screen marks the same differences. The old ones are those that readers last saw.
+- Readers aren't warned while a correction waits, so a false statement stays up until an editor acts.
 - An editor may invite and disable readers and reporters. Mail about accounts is in English.
-- An editor may approve a draft that hasn't been sent to them.
+- An editor may approve a draft that hasn't been sent to them, and their own story. Each approval records who gave it.
 - A story can be deleted until it's published. A table can be deleted by whoever added it or by an editor, while no story uses it.

@@ -1,13 +1,20 @@
 // All that the newsroom knows about one story, and what an editor would be approving. The page and
 // the server both work from this, so the page offers just what the server would accept.
 import ./corrections
+import ./credits { Credits }
 import ./manuscript { Manuscript, Stage }
 import ./notes { Language }
 import ./sheet { Sheet }
 import ./wording { Figure, Finding, Wording }
 
 // What readers see now, with the revision of the table that it was approved against.
-pub data Published { edition: Int, wording: Wording, approver: Text, sheet: Sheet }
+pub data Published {
+  edition: Int,
+  wording: Wording,
+  credits: Credits,
+  approver: Text,
+  sheet: Sheet,
+}
 
 pub data StoryFile {
   id: Text,
@@ -68,6 +75,10 @@ pub data Proposal {
   language: Language,
   table_title: Text,
   source: Text,
+}
+
+pub fn Proposal.credits(self) -> Credits {
+  Credits { byline: @byline, table_title: @table_title, source: @source }
 }
 
 pub fn StoryFile.proposal(self) -> Proposal {

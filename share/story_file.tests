@@ -11,7 +11,13 @@ fn file_of(published: Wording, draft: Wording, earlier: Sheet, latest: Sheet) ->
     table_id: "rents",
     revision: 2,
     sheet: latest,
-    published: Published { edition: 1, wording: published, approver: "Elena", sheet: earlier },
+    published: Published {
+      edition: 1,
+      wording: published,
+      credits: Credits { byline: "Ana", table_title: earlier.title, source: earlier.source },
+      approver: "Elena",
+      sheet: earlier,
+    },
     manuscript: Manuscript { wording: draft },
     stage: :submitted,
     note_revision: 2,

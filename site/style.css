@@ -27,7 +27,7 @@ fieldset[name=code] { display: contents }
   .with-aside { grid-template-columns: minmax(0, 1fr) 22rem }
 }
 
-td ins { padding: .1rem .3rem; border-radius: 3px; background: light-dark(#fdeec8, #4d3a12); font-weight: 600; text-decoration: none }
+td ins, .credit-change ins { padding: .1rem .3rem; border-radius: 3px; background: light-dark(#fdeec8, #4d3a12); font-weight: 600; text-decoration: none }
 .missing { color: var(--muted-foreground); font-style: italic }
 .headings { display: flex; flex-flow: row wrap; gap: .5rem }
 .headings > :is(input, .input) { width: 10.5rem }
@@ -116,6 +116,7 @@ td ins { padding: .1rem .3rem; border-radius: 3px; background: light-dark(#fdeec
 .teaser h2 a { color: inherit; text-decoration: none }
 .teaser h2 a:hover { color: var(--primary-text) }
 .byline { font: .875rem/1.5 var(--font-sans); color: var(--muted-foreground) }
+.credit-change { font: .875rem/1.6 var(--font-sans); overflow-wrap: anywhere }
 .note { font: 1.1rem/1.55 var(--font-serif); white-space: pre-line; overflow-wrap: anywhere }
 .diff { font: 1.1rem/1.6 var(--font-serif) }
 

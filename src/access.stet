@@ -4,6 +4,7 @@ import calls
 import server/backend { User }
 import server/private_rows { Private }
 import ../share/corrections
+import ../share/credits { Credits }
 import ../share/manuscript { Manuscript }
 import ../share/sheet { Sheet }
 import ../share/story_file { Published, StoryFile }
@@ -105,9 +106,20 @@ fn latest_edition(db: State, me: Journalist, id: Str, table_id: Str) -> Publishe
   Published {
     edition: number,
     wording: edition.wording.with_directions_from(sheet),
+    credits: credits_shown(db, id),
     approver: name_of(db, edition.approved_by),
     sheet,
   }
+}
+
+// An edition that changed only the ties has credits too, but readers never saw those.
+fn credits_shown(db: State, id: Str) -> Credits {
+  for row in db.editions.all().under(id).reversed() {
+    edition = row.value()
+    if row.key().1 == 1 or not edition.note.is_blank() { return edition.credits() }
+  }
+
+  panic("a published story has a first edition")
 }
 
 fn manuscript_of(draft: Draft?, published: Published?, sheet: Sheet) -> Manuscript {

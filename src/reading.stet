@@ -1,12 +1,20 @@
 // What anyone may read. All of it comes from the editions that editors have approved.
 import calls
+import ../share/credits { CreditChange }
 import ../share/notes { Language }
 import ../share/wording { Article }
 import ./state { Edition, Editions, State }
 
 const page_size = 20
 
-pub data Correction { key edition: Int, at: Moment, note: Text, before: Article, after: Article }
+pub data Correction {
+  key edition: Int,
+  at: Moment,
+  note: Text,
+  before: Article,
+  after: Article,
+  credit_changes: List<CreditChange>,
+}
 
 // The corrections are newest first.
 pub data PublicStory {
@@ -84,6 +92,13 @@ spec fn PublicStory.shows(self, edition: Edition) -> Bool {
     and @source == edition.source
 }
 
+spec fn tells_of_credits(history: [Correction], first: Edition, noted: [Edition]) -> Bool {
+  history.size == noted.size and every at in 0..noted.size {
+    previous = if at == 0 { first } else { noted[at - 1] }
+    history[at].credit_changes == previous.credits().changes_to(noted[at].credits())
+  }
+}
+
 // A later edition that has no note changed only the story's ties, so readers aren't shown it.
 fn as_published(all: [Edition]) -> PublicStory? {
   spec noted = all.filter(edition => not edition.note.is_blank())
@@ -95,6 +110,11 @@ fn as_published(all: [Edition]) -> PublicStory? {
     shown.corrections.reversed().map(it => it.note) == noted.map(it => it.note)
   }
 
+  // Each correction's credits are compared with the last ones that readers saw.
+  claim if result is some(shown) {
+    tells_of_credits(shown.corrections.reversed(), all[0], noted)
+  }
+
   first = try all.first()
   var latest = first, history = List<Correction>()
   for at, edition in all {
@@ -102,6 +122,7 @@ fn as_published(all: [Edition]) -> PublicStory? {
 
     invariant identical(latest, so_far.last() else all[0])
     invariant history.map(it => it.note) == so_far.map(it => it.note)
+    invariant tells_of_credits(history, all[0], so_far)
 
     if edition.note.is_blank() { continue }
     (before, after) = (latest.wording.article(), edition.wording.article())
@@ -111,6 +132,7 @@ fn as_published(all: [Edition]) -> PublicStory? {
       note: edition.note,
       before,
       after,
+      credit_changes: latest.credits().changes_to(edition.credits()),
     })
 
     latest = edition

@@ -6,6 +6,7 @@ import server/members
 import server/private_rows { Private }
 import server/saved_state
 import server/store
+import ../share/credits { Credits }
 import ../share/manuscript { Manuscript, Stage }
 import ../share/notes { Language }
 import ../share/sheet { Sheet }
@@ -44,6 +45,10 @@ pub data Edition {
   revision: Int,
   approved_by: Text,
   approved_at: Moment,
+}
+
+pub fn Edition.credits(self) -> Credits {
+  Credits { byline: @byline, table_title: @table_title, source: @source }
 }
 
 pub data EditionIndexes { published: store.Index<Moment>, corrected: store.Index<Moment> }

@@ -97,6 +97,9 @@
   "site/src/account_screen.Say.sign_out: Sign out": "Cerrar sesión",
   "site/src/account_screen.Say.title: Your account": "Tu cuenta",
   "site/src/app.Say.front_page: Go to the front page": "Ir a la portada",
+  "site/src/credit_changes.Say.byline: Byline: was <del>{was}</del>, now <ins>{now}</ins>": "Firma: antes <del>{was}</del>, ahora <ins>{now}</ins>",
+  "site/src/credit_changes.Say.source: Source: was <del>{was}</del>, now <ins>{now}</ins>": "Fuente: antes <del>{was}</del>, ahora <ins>{now}</ins>",
+  "site/src/credit_changes.Say.table_title: Table’s title: was <del>{was}</del>, now <ins>{now}</ins>": "Título de la tabla: antes <del>{was}</del>, ahora <ins>{now}</ins>",
   "site/src/desk_screen.Say.about: Every published statement, checked against the latest numbers.": "Cada dato publicado, cotejado con los números más recientes.",
   "site/src/desk_screen.Say.author: Author": "Firma",
   "site/src/desk_screen.Say.check: Since it was approved": "Desde que se aprobó",

@@ -9,6 +9,7 @@ import ../../share/succession { successions }
 import ../../src/approvals
 import ../../src/stories
 import ./article_diff { ArticleDiff }
+import ./credit_changes { CreditChanges }
 import ./statement_views { obstacle_text, tie_text, verdict_text }
 
 table Say                           | text: Literal? {
@@ -72,7 +73,7 @@ pub view ProposalCard(file: StoryFile) {
       <KeptFlags file={file}/>
       <ProposedNote file={file}/>
     }
-    <Credits proposal={file.proposal()}/>
+    <Credits proposal={file.proposal()} published={file.published}/>
     if file.may_edit { <Decisions file={file}/> }
   </div>
 }
@@ -121,12 +122,15 @@ view ProposedNote(file: StoryFile) {
 
 // A reporter can change these without touching the story. If only its ties change, readers keep the
 // ones that they have.
-view Credits(proposal: Proposal) {
+view Credits(proposal: Proposal, published: Published?) {
   if proposal.edition > 0 and proposal.note.is_blank() { return }
   <div class="reading">
     <small>{say(:credits)}</small>
     <p class="byline">{say(:by(proposal.byline))}</p>
     <p class="byline">{say(:source(proposal.table_title, proposal.source))}</p>
+    if published is some(shown) {
+      <CreditChanges changes={shown.credits.changes_to(proposal.credits())}/>
+    }
   </div>
 }
 

@@ -4,6 +4,7 @@ import messages
 import ../../share/notes { Language }
 import ../../src/reading { Correction, Teaser }
 import ./article_diff { ArticleDiff }
+import ./credit_changes { CreditChanges }
 import ./layout { Narrow }
 
 table Say                           | text: Literal? {
@@ -96,6 +97,7 @@ view CorrectionEntry(correction: Correction, language: Language) {
   <li>
     <strong>{locale.date_time(correction.at, :long)}</strong>
     <p class="note" lang={language.code}>{correction.note}</p>
+    <CreditChanges changes={correction.credit_changes}/>
     if correction.before != correction.after {
       <details>
         <summary>{say(:show_change)}</summary>
