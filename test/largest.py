@@ -73,11 +73,11 @@ def wording():
     return {"headline": "Large", "body": body.ljust(30_000, "a"), "ties": ties}
 
 
-def approve(story, edition):
+def approve(story, **shown):
     file = call("stories/get", id=story)
     seen = {key: file[key] for key in ("id", "revision", "stage", "language")}
     seen.update(byline=file["author"], table_title="Large", source="Test")
-    call("approvals/approve", seen={**seen, **file["manuscript"], "edition": edition})
+    call("approvals/approve", seen={**seen, **file["manuscript"], **shown})
 
 
 def save(story, **changes):
@@ -107,6 +107,27 @@ def check_reissues(table, story):
             assert any(seconds_for(route, **arguments) < limit for _ in range(3)), (route, form)
 
 
+def check_most_sentences():
+    """Every tie is quoted in the note, and all the other sentences read alike."""
+    table = call("tables/add", sheet=sheet())
+    story = call("stories/start", headline="Large", table_id=table, language="english")
+    measure = {"column": name(0), "since": None}
+    ties = [{**tie, "measure": measure, "kind": {"value": name(198)}} for tie in wording()["ties"]]
+    was, now = "99,999,999,999,199", "100,000,000,000,000"
+
+    def write(figure, last_word):
+        body = "".join(f"[[{tie['number']}|{figure}]]. " for tie in ties) + "a\n" * 12_000
+        save(story, wording={"headline": "Large", "body": body + last_word, "ties": ties})
+
+    write(was, "b")
+    approve(story, edition=0)
+    call("tables/revise", id=table, based_on=1, sheet=sheet(revised_row=198))
+    write(now, "c")
+    clauses = "; ".join([f"the figure is {now}, not {was}"] * 200)
+    note = f"An earlier version said: “{was}”. In the revised data, {clauses}."
+    approve(story, edition=1, note=f"{note}\n\nOther changes were also made to the text.")
+
+
 def main():
     sign_in()
     table = call("tables/add", sheet=sheet())
@@ -124,6 +145,7 @@ def main():
     assert published["article"]["paragraphs"][0].count(name(198)) == 100
     assert len(published["corrections"]) == 1
     check_reissues(table, story)
+    check_most_sentences()
 
 
 settings = {**os.environ, "ADMIN_EMAIL": ADMIN["email"], "ADMIN_PASSWORD": ADMIN["password"]}
