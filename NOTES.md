@@ -45,7 +45,7 @@ What is flagged:
 - If a correction does more to the headline or the text than remove the sentences that its drafted note quotes, or replace each with one sentence, that note ends with "También se hicieron otros cambios al texto." or "Other changes were also made to the text." The line is never a note by itself, and the app's own draft never gets it.
 - For that line, moving a sentence is a change, and marks, extra spaces and paragraph breaks between sentences aren't. An abbreviation such as "Sr." ends a sentence, so a person's replacement that brings one in counts as two.
 - Changing only what the words are tied to needs an editor's approval too, but readers see no correction.
-- A claim's card says its direction. Tying its words again takes the table's new one, and the editor is told, as of any changed tie.
+- A claim's card says its direction. Tying its words again takes the table's new one, and the editor is told, as of any changed tie. If its row can't be measured then, and the tie is otherwise the same, it keeps the old one.
 - A claim that has no direction goes by the numbers that its story was last approved against, or by its rank alone if there are none. That's one that was tied before ties had directions, or first tied while its row couldn't be measured.
 - When a row is gone, a statement can be flagged and still pass against the latest table alone. An editor is then warned, and may approve it as it stands, which clears the flag.
 - Harmless movement is measured from the numbers that the story was last approved against.
