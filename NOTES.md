@@ -1,7 +1,7 @@
 # Notes
 
 ## Open questions
-- **Should a claim that's first tied while its row can't be measured have to be tied again?** It has no direction to remember, as when a story is written before its numbers come. Today it's judged like a claim from before ties had directions, so an unpublished "rose fastest" can still pass when the numbers that arrive all fall.
+- **Whose name is it, when a row's earlier name is now another row's?** Say that México became "Estado de México", and a new row is "México". Today that word in a claim names the claim's own row if it can, and otherwise the row that has the name now. So if the new row is a summary, an old "Jalisco supera a México" no longer counts as naming a rival, and a new leader can be drafted into it.
 
 ## Rules that must always hold
 Who may do what:
@@ -15,38 +15,48 @@ What readers can rely on:
 - Published wording never changes without an editor's approval, and an editor approves only the wording, the note, the byline, the source line and the numbers that they were shown.
 - Nothing is published while one of its tied statements is false of the latest table, or can't be calculated from it.
 - A claim that was tied to a rise is never published unless its row rises in the latest table.
+- A claim about a percent change that has no direction, and was never approved, can't be submitted or approved until it's tied again.
 - Nothing is submitted or approved while readers would see a digit directly before or after a tied figure, in the headline or the text.
 - Every change to published wording comes with a note to readers.
-- Nothing in a story's history is ever rewritten or removed, and nor are the numbers that it was checked against.
+- Nothing in a story's history is ever rewritten or removed, and nor are the numbers that it was checked against, or a revision's marks and pairings.
 
 What is flagged:
 - A figure is flagged only when its rounded value changes or can't be calculated. Any other movement is harmless.
 - A claim of being highest fails on a tie.
 - A claim about a percent change remembers whether its row rose, fell or stayed level when it was tied. It's overturned while the latest table says otherwise, whether or not its story is published.
-- Missing data never counts as zero. One missing number means that its column has no total and no highest row.
-- A row that has gone never counts as zero, whatever comes in its place. If any row that a story was last approved against is gone by name, its totals and its claims of being highest can't be calculated. They're flagged with the first such row's name, and left for a person.
+- Missing data never counts as zero. One missing number in an ordinary row means that its column has no total and no highest row.
+- A summary row's numbers never affect a total or a claim of being highest.
+- A revision that only renames, with every name paired, raises no flag and clears none.
+- Marking or pairing never makes a row that a story counted count as zero, or twice.
+- A row that has gone never counts as zero, whatever comes in its place. If any row that was ordinary when a story was last approved has gone unpaired, or is now a summary, the story's totals and its claims of being highest can't be calculated. They're flagged with the first such row's name, and left for a person.
 
 ## Other rules that a user would notice
 - Headlines can have ties too. A figure is always written as the table gives it, so "12,400" can't be typed as "12400" or "12.4k". It replaces the whole of the number that's selected or at the caret.
 - A draft with a digit against a figure can be saved, and the edit and review screens name the first such figure. A digit in another mark counts, and so does one behind a character that takes no room. A story that was published with one stays as it is for readers, and the desk says that it needs rewording.
-- A claim whose words name another row gets a warning, and the editor judges it.
+- A claim whose words name another ordinary row gets a warning, and the editor judges it. Words name a row by any name that it has had.
+- A tie that's used in several places has one card, with the worst of their outcomes, and one of each warning. These quote every place. The counts on the desk and in the preview are of places.
 - A story is tied to one table, which is chosen when the story is started.
-- Rows and columns are found by name, so their order, capitals and accents change nothing. The app never takes a renamed one for the same one, so a person ties its statements again.
+- Rows and columns are found by name, so their order, capitals and accents change nothing. The app never takes a renamed one for the same one, unless a person pairs the names.
+- A revision may pair a name that it loses with one that it gains: row with row, column with column, one to one. Every tie then follows, even one that's still unsaved in an open editor. Cards and drafted notes use the latest names, and no story's words change.
+- If a paired name comes back, it's another row or column. An unpaired name that comes back unpaired is the same one again, and if several have gone by that name, it's the last. A pairing that gives its name to another doesn't bring it back.
+- The review screen lists each pairing since the story was last approved, and each row whose mark differs from then, including a new summary. A revision's page lists the same, since the revision before.
 - A new row is just added in. A story that isn't published yet goes by the rows that are there.
-- Numbers are written as in Mexico: 12,400.5. "12,4" and "1.2E+11" are refused, and not guessed at. A blank, a dash, "ND" or "NA" is missing.
+- Numbers are written as in Mexico: 12,400.5. "12,4" and "1.2E+11" are refused, and not guessed at. A blank, a dash, "ND", "NA", "NS", "n.s.", "N/E", "C", "*", "..." or "…" is missing.
+- In a cell, an ordinary, no-break or thin space can separate thousands, and so can one that's both thin and no-break, but not along with commas. A number can start with "+" or "(-)". One footnote such as "p/" is dropped from after a number or its "%", but "ND p/" is refused.
 - A table has up to 200 rows and 12 columns of numbers. A number has up to 14 digits and 4 decimals.
-- A total adds up every row, so a table shouldn't have a row for its own total.
+- Totals and rankings are of the ordinary rows, and a table needs at least one. A value or a percent change can be tied to a summary, but a claim that it's highest can't be calculated. A summary that becomes ordinary is just added in.
+- A new row named "Nacional", "Total", "Total nacional" or "Estados Unidos Mexicanos" starts out marked. A row is new if the revision before lacks its name and it isn't paired. Any other keeps its mark, wherever a paste puts it, and a summary stays one when just its name is retyped.
 - Halves round away from zero, and only the final figure is rounded. "Highest" compares unrounded numbers.
 - A percent change can't be calculated from a start of zero or less. If every row has fallen, the one that fell least is highest, but the app only drafts a new leader from one rise to another.
 - A drafted correction follows the table, and goes away if the numbers go back. Once a person has saved it or sent it back, it changes only when someone edits it.
-- The app leaves a statement for a person to reword if it's tied for highest, can't be calculated or has changed sign. It puts a new leader's name in a claim only if the old name is plainly in its words, and nothing else in that paragraph may be about the old leader: its figure, a claim that doesn't name it, or a number that isn't tied. Years, the count of rows and the numbers in the tie's own row and column names don't stop it. It also leaves a name whose brackets or line break would damage the tie's mark.
+- The app leaves a statement for a person to reword if it's tied for highest, can't be calculated or has changed sign. It puts a new leader's name in a claim only if the old name is plainly in its words, and nothing else in that paragraph may be about the old leader: its figure, a claim that doesn't name it, or a number that isn't tied. Years, the count of ordinary rows and the numbers in any name that the tie's own row and columns have had don't stop it. It also leaves a name whose brackets or line break would damage the tie's mark.
 - A correction can't be approved if it moves an overturned claim's tie, and its tied words name the old leader but not the new one.
 - The note to readers is drafted in the story's language. A note that a person writes takes its place, and stays as written.
 - If a correction does more to the headline or the text than remove the sentences that its drafted note quotes, or replace each with one sentence, that note ends with "También se hicieron otros cambios al texto." or "Other changes were also made to the text." The line is never a note by itself, and the app's own draft never gets it.
 - For that line, moving a sentence is a change, and marks, extra spaces and paragraph breaks between sentences aren't. An abbreviation such as "Sr." ends a sentence, so a person's replacement that brings one in counts as two.
 - Changing only what the words are tied to needs an editor's approval too, but readers see no correction.
 - A claim's card says its direction. Tying its words again takes the table's new one, and the editor is told, as of any changed tie. If its row can't be measured then, and the tie is otherwise the same, it keeps the old one.
-- A claim that has no direction goes by the numbers that its story was last approved against, or by its rank alone if there are none. That's one that was tied before ties had directions, or first tied while its row couldn't be measured.
+- A claim has no direction if it was tied before ties had directions, or first tied while its row couldn't be measured. If that same tie was approved, it goes by the numbers that it was approved against. Otherwise its card says to tie it again, even if its story is published, or the numbers came before it was saved.
 - When a row is gone, a statement can be flagged and still pass against the latest table alone. An editor is then warned, and may approve it as it stands, which clears the flag.
 - Harmless movement is measured from the numbers that the story was last approved against.
 - A story has up to 200 ties and 30,000 characters.
