@@ -6,17 +6,25 @@ import ./sheet { Amount, Number }
 pub data NotANumber {}
 
 // What agencies print where they have no number.
-const marks_for_missing: [Str] = ["", "-", "–", "—", "nd", "n/d", "n.d.", "na", "n/a", "n.a."]
+const marks_for_missing: [Str] = [
+  "", "-", "–", "—", "nd", "n/d", "n.d.", "na", "n/a", "n.a.", "ns", "n.s.", "n/e", "c", "*", "...",
+  "…",
+]
 
-// Returns none for a missing number. It may have a "$" before it or a "%" after it.
+const signs: [Str] = ["-", "(-)", "+"]
+
+// Returns none for a missing number. It may have a "$" before it or a "%" after it, and then a
+// footnote.
 pub fn read_cell(typed: Str) -> Number? {
   text = typed.replace("−", "-").replace("\u{a0}", " ").trim().lower_ascii()
   if marks_for_missing.has(text) { return none }
 
-  sign = if text.starts_with("-") { "-" } else { "" }
-  unsigned = text.strip_prefix("-") else text[..]
+  signed = without_footnote(text) else text
+  lead = signs.first_where(it => signed.starts_with(it)) else ""
+  (sign, unsigned) = (if lead.has('-') { "-" } else { "" }, signed[lead.size..])
   digits = (unsigned.strip_prefix("$") else unsigned.strip_suffix("%") else unsigned).trim()
-  (whole, fraction) = digits.cut('.')
+  (grouped, fraction) = digits.cut('.')
+  whole = with_commas_for_spaces(grouped)
   if not is_whole_part(whole) or not digits.bytes.any(byte => byte.is_digit()) {
     fail NotANumber {}
   }
@@ -25,6 +33,26 @@ pub fn read_cell(typed: Str) -> Number? {
   amount = Amount.read("{sign}0{whole.replace(",", "")}.{fraction else "0"}")
     else fail NotANumber {}
   Number.of(amount) else fail NotANumber {}
+}
+
+// A footnote is one letter and a slash, as in "12.4 p/". This is none if the text ends otherwise.
+fn without_footnote(text: Str) -> Text? {
+  var rest = try text.strip_suffix("/")
+  if not unicode.is_letter(try rest.next_back()) { return none }
+  unicode.split_suffix_where(rest, is_gap).0
+}
+
+fn is_gap(char: Char) -> Bool { char is ' ' | '\u{2009}' | '\u{202f}' }
+
+// With both, as in "1 234,567", the comma is probably a decimal one.
+fn with_commas_for_spaces(grouped: Str) -> Text {
+  var text = ""
+  for char in grouped.chars {
+    text.push_char(if is_gap(char) { ',' } else { char })
+  }
+
+  if grouped.has(',') and text != grouped { fail NotANumber {} }
+  text
 }
 
 // A comma has to separate thousands. "12,4" and "0,125" probably have a decimal comma, and reading
