@@ -230,7 +230,11 @@ test "an editor is warned of just the statements that are untied or retied" (fat
       new.measure.since = none
       warnings.push("“{words}” would be tied to")
     } else if fates[at] is :untied | :moved {
-      warnings.push("“{words}” would no longer be tied to the table.")
+      // The two uses of a tie are next to each other, and share a warning.
+      is_second = at % 2 == 1 and fates[at - 1] is :untied | :moved
+      if is_second { _ = warnings.pop() }
+      first = if is_second { "“{uses[at - 1].0}” and " } else { "" }
+      warnings.push("{first}“{words}” would no longer be tied to the table.")
     }
 
     ties.push(new)
@@ -242,6 +246,32 @@ test "an editor is warned of just the statements that are untied or retied" (fat
     team.approve()
     team.write(Wording { headline: "Rents", body: Body(after), ties })
     expect editors_tab(team).texts(css(".alert.warning")).map(it => Text(it.cut(':').0)) == warnings
+  })
+}
+
+test "a tie that's used twice has one card and one warning, which quote both places" {
+  (revised, warning) = each(
+    (rents(jalisco: 11_300), "“Jalisco leads” and “most in Jalisco” would be tied to: Jalisco"),
+    (
+      Sheet { ..rents(), rows: rents().rows[..2] },
+      "“Yucatán leads” and “most in Yucatán” are flagged, and would stay as they are.",
+    ),
+  )
+
+  play(() => {
+    team = with_draft()
+    team.write(Wording {
+      headline: "[[1|Yucatán leads]]",
+      body: "Rents rose [[1|most in Yucatán]].",
+      ties: [fastest],
+    })
+
+    team.approve()
+    team.revise(revised)
+    tab = editors_tab(team)
+    expect tab.count(css(".finding")) == 1 and tab.count(css(".alert")) == 1
+    expect tab.texts(css(".finding q")) == ["Yucatán leads", "most in Yucatán"]
+    expect tab.has_text(css(".alert"), warning)
   })
 }
 

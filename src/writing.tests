@@ -29,6 +29,17 @@ test "each statement is checked as it's typed" {
   })
 }
 
+test "a figure that's wrong in one of its two places has one card, which says so" {
+  (first, second) = each(("10.0", "11.0"), ("11.0", "10.0"))
+  play(() => {
+    team = with_draft()
+    tab = team.ana.open_tab("/desk/{team.story_id}/edit")
+    tab.type("Story", "Up [[2|{first}]]%. Yes, [[2|{second}]]%.")
+    expect tab.texts(css(".outcome")) == ["Matches", "Changed figure"]
+    expect tab.texts(css(".is-changed q")) == [first, second]
+  })
+}
+
 test "a new story opens in the editor, and typing outlasts a reload" {
   play(() => {
     tab = with_draft().ana.open_tab("/desk/new")

@@ -159,20 +159,20 @@
   "site/src/proposal_card.Say.drafted: Correction drafted from the revised numbers": "Corrección redactada con los números revisados",
   "site/src/proposal_card.Say.drafted_note: To compare, the note drafted from the latest numbers": "Para comparar, la aclaración redactada con los números más recientes",
   "site/src/proposal_card.Say.is_permanent: It can be corrected later, but stays in the story’s history.": "Se puede corregir después, pero quedará en el historial de la nota.",
-  "site/src/proposal_card.Say.kept: “{words}” is flagged, and would stay as it is. {why} Approve only if the words are still right.": "“{words}” tiene una alerta y se quedaría como está. {why} Aprueba solo si el texto sigue siendo correcto.",
+  "site/src/proposal_card.Say.kept: {words} {count, plural, one {is flagged, and would stay as it is} other {are flagged, and would stay as they are}}. {why} Approve only if the words are still right.": "{words} {count, plural, one {tiene una alerta y se quedaría como está} other {tienen una alerta y se quedarían como están}}. {why} Aprueba solo si el texto sigue siendo correcto.",
   "site/src/proposal_card.Say.mend: Work on the story": "Trabajar en la nota",
   "site/src/proposal_card.Say.note: Note to readers": "Aclaración para los lectores",
   "site/src/proposal_card.Say.old_note: The table has been revised since this note was written, so check what it says.": "La tabla se revisó después de escribir esta aclaración. Comprueba lo que dice.",
   "site/src/proposal_card.Say.proposed: Proposed correction": "Corrección propuesta",
   "site/src/proposal_card.Say.publish: Approve and publish": "Aprobar y publicar",
-  "site/src/proposal_card.Say.retied: “{words}” would be tied to: {tie}. Check that the rest of the story still fits.": "“{words}” se vincularía a: {tie}. Comprueba que el resto de la nota siga teniendo sentido.",
+  "site/src/proposal_card.Say.retied: {words} {count, plural, other {would}} be tied to: {tie}. Check that the rest of the story still fits.": "{words} {count, plural, one {se vincularía} other {se vincularían}} a: {tie}. Comprueba que el resto de la nota siga teniendo sentido.",
   "site/src/proposal_card.Say.send: Send": "Enviar",
   "site/src/proposal_card.Say.send_back: Send back": "Devolver",
   "site/src/proposal_card.Say.sent_back: An editor sent this back: “{comment}”": "Un editor la devolvió: “{comment}”",
   "site/src/proposal_card.Say.source: Data: {table}. Source: {source}": "Datos: {table}. Fuente: {source}",
   "site/src/proposal_card.Say.submit: Send to an editor": "Enviar a edición",
   "site/src/proposal_card.Say.unpublished: Not published yet": "Aún sin publicar",
-  "site/src/proposal_card.Say.untied: “{words}” would no longer be tied to the table.": "“{words}” dejaría de tener vínculo con la tabla.",
+  "site/src/proposal_card.Say.untied: {words} {count, plural, other {would}} no longer be tied to the table.": "{words} {count, plural, one {dejaría} other {dejarían}} de tener vínculo con la tabla.",
   "site/src/proposal_card.Say.until_approved: Nothing changes for readers until an editor approves it.": "Nada cambia para los lectores hasta que un editor lo apruebe.",
   "site/src/proposal_card.Say.yes_discard: Discard": "Descartar",
   "site/src/reader_screens.Say.all_corrections: Every change that we’ve made to a published story, newest first.": "Cada cambio que hemos hecho a una nota publicada, del más reciente al más antiguo.",

@@ -1,16 +1,19 @@
 // What would change for readers, and the buttons that decide on it.
 import calls
+import locale
 import messages
 import router
 import widgets/dialog
 import widgets/toasts
 import ../../share/story_file { Proposal, Published, StoryFile }
 import ../../share/succession { successions }
+import ../../share/ties { Tie, TieNumber }
+import ../../share/wording { Wording }
 import ../../src/approvals
 import ../../src/stories
 import ./article_diff { ArticleDiff }
 import ./credit_changes { CreditChanges }
-import ./statement_views { obstacle_text, tie_text, verdict_text }
+import ./statement_views { cards, obstacle_text, tie_text, verdict_text }
 
 table Say                           | text: Literal? {
   unpublished                       | `Not published yet`
@@ -24,9 +27,9 @@ table Say                           | text: Literal? {
   credits                           | `Byline and source, as readers would see them`
   by(name: Text)                    | `By {name}`
   source(table: Text, source: Text) | `Data: {table}. Source: {source}`
-  untied(words: Text)               | `“{words}” would no longer be tied to the table.`
-  retied(words: Text, tie: Text)    | `“{words}” would be tied to: {tie}. Check that the rest of the story still fits.`
-  kept(words: Text, why: Text)      | `“{words}” is flagged, and would stay as it is. {why} Approve only if the words are still right.`
+  untied(words: Text, count: Int) | `{words} {count, plural, other {would}} no longer be tied to the table.`
+  retied(words: Text, count: Int, tie: Text) | `{words} {count, plural, other {would}} be tied to: {tie}. Check that the rest of the story still fits.`
+  kept(words: Text, count: Int, why: Text) | `{words} {count, plural, one {is flagged, and would stay as it is} other {are flagged, and would stay as they are}}. {why} Approve only if the words are still right.`
   mend                              | `Work on the story`
   publish                           | `Approve and publish`
   correct                           | `Approve the correction`
@@ -85,21 +88,36 @@ view Changes(file: StoryFile, published: Published) {
   if @draft.article() != published.wording.article() {
     <ArticleDiff before={published.wording.article()} after={@draft.article()}/>
   }
-  for at, change in successions(published.wording, @draft) key at {
-    if change.now is some(now) and now.tie is some(tie) {
-      if change.is_retied() {
-        <p class="alert warning">{say(:retied(now.words, tie_text(tie)))}</p>
-      }
-    } else {
-      <p class="alert warning">{say(:untied(change.was.words))}</p>
-    }
+  for at, warning in tie_warnings(published.wording, @draft) key at {
+    <p class="alert warning">{warning}</p>
   }
 }
 
+type TieChange = retied(now: Tie) | untied(was: TieNumber)
+
+// There's one for each tie, however many places it's used in.
+fn tie_warnings(published: Wording, draft: Wording) -> List<Text> {
+  var places = Map<TieChange, List<Text>>()
+  for change in successions(published, draft) {
+    if change.now is some(now) and now.tie is some(tie) {
+      if change.is_retied() { places.get_or_insert(:retied(tie), []).push(now.words) }
+    } else {
+      places.get_or_insert(:untied(change.was.number), []).push(change.was.words)
+    }
+  }
+
+  places.map((change, words) => match change {
+    :retied(tie) => say(:retied(quoted(words), words.size, tie_text(tie)))
+    :untied(_) => say(:untied(quoted(words), words.size))
+  })
+}
+
+fn quoted(places: [Text]) -> Text { locale.list(places.map(words => "“{words}”")) }
+
 view KeptFlags(file: StoryFile) {
-  for at, finding in file.kept_flags() key at {
-    why = verdict_text(finding.verdict) else panic("a flag has a reason")
-    <p class="alert warning">{say(:kept(finding.statement.words, why))}</p>
+  for at, card in cards(file.kept_flags()) key at {
+    why = verdict_text(card.finding.verdict) else panic("a flag has a reason")
+    <p class="alert warning">{say(:kept(quoted(card.places), card.places.size, why))}</p>
   }
 }
 

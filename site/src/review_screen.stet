@@ -7,7 +7,7 @@ import ../../share/wording { Finding, Wording }
 import ../../src/stories
 import ./layout { Newsroom }
 import ./proposal_card { ProposalCard }
-import ./statement_views { FindingCard, MarkedStory }
+import ./statement_views { cards, FindingCard, MarkedStory }
 import ./status_badge { StatusBadge }
 
 table Say                           | text: Literal? {
@@ -88,9 +88,9 @@ view Findings(findings: List<Finding>, earlier: Sheet, sheet: Sheet) {
     <h2>{say(:statements)}</h2>
     if findings.is_empty() { <p class="empty">{say(:no_statements)}</p> }
     <ol class="findings">
-      for at, finding in findings.sorted_by(it => -Int(it.outcome)) key at {
-        <FindingCard finding={finding} sheet={sheet}>
-          if finding.outcome is :harmless | :changed and finding.statement.tie is some(tie) {
+      for at, card in cards(findings).sorted_by(it => -Int(it.finding.outcome)) key at {
+        <FindingCard card={card} sheet={sheet}>
+          if card.finding.outcome is :harmless | :changed and card.finding.statement.tie is some(tie) {
             <Movement was={tie.in_detail(earlier)} now={tie.in_detail(sheet)}/>
           }
         </FindingCard>

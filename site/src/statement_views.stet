@@ -69,23 +69,37 @@ view MarkedText(text: Text, findings: List<Finding>) {
   }
 }
 
-pub view FindingCard(finding: Finding, sheet: Sheet, children: view()) {
-  live statement = finding.statement
+// One tie, with its words in each place that it's used, and the worst finding of those.
+pub data Card { finding: Finding, places: List<Text> = [] }
 
-  <li class="finding is-{finding.outcome.name}">
+pub fn cards(findings: [Finding]) -> List<Card> {
+  var by_number = Map<Int, Card>()
+  for finding in findings {
+    edit card = by_number.get_or_insert(finding.statement.number, Card { finding })
+    if Int(finding.outcome) > Int(card.finding.outcome) { card.finding = finding }
+    card.places.push(finding.statement.words)
+  }
+
+  by_number.values()
+}
+
+pub view FindingCard(card: Card, sheet: Sheet, children: view()) {
+  live statement = card.finding.statement
+
+  <li class="finding is-{card.finding.outcome.name}">
     <div class="row">
       <span class="tie-number">"{@statement.number}"</span>
-      <span class="outcome">{say(outcome_label(finding.outcome))}</span>
+      <span class="outcome">{say(outcome_label(card.finding.outcome))}</span>
     </div>
-    <q>{@statement.words}</q>
+    for at, words in card.places key at { <q>{words}</q> }
     if @statement.tie is some(tie) {
       <small class="muted">{tie_text(tie)}</small>
       if tie.kind is :highest(row)
-          and corrections.rival_named_in(@statement.words, row, sheet) is some(rival) {
+          and corrections.rival_named_in(card.places.join("\n"), row, sheet) is some(rival) {
         <small class="warning">{say(:names_rival(rival, row))}</small>
       }
     }
-    if verdict_text(finding.verdict) is some(text) { <p class="verdict">{text}</p> }
+    if verdict_text(card.finding.verdict) is some(text) { <p class="verdict">{text}</p> }
     if @statement.tie is some(tie) and tie.kind is :highest(row) {
       <Ranking measure={tie.measure} claimed={row} sheet={sheet}/>
     }

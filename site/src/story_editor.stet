@@ -12,7 +12,7 @@ import ../../share/wording { Body, Finding, Headline, Statement, Wording }
 import ../../src/stories
 import ./layout { Newsroom }
 import ./selection
-import ./statement_views { FindingCard, MarkedStory, obstacle_text }
+import ./statement_views { cards, FindingCard, MarkedStory, obstacle_text }
 import ./tie_dialog { Target, Tying }
 import ./tying { Part }
 
@@ -196,15 +196,15 @@ view Statements(
       <button on.click={on.rewrite(@updated)}><Icon name={icons.refresh_cw}/>{say(:update)}</button>
     }
     <ol class="findings" tabindex="-1">
-      for at, finding in findings key at {
-        number = finding.statement.number
-        <FindingCard finding={finding} sheet={sheet}>
+      for at, card in cards(findings) key at {
+        number = card.finding.statement.number
+        <FindingCard card={card} sheet={sheet}>
           <div class="row">
-            if finding.statement.tie is not none {
+            if card.finding.statement.tie is not none {
               <button
                 class="small"
                 aria-label={say(:change_tie(number))}
-                on.click={on.retie(finding.statement)}
+                on.click={on.retie(card.finding.statement)}
               >
                 {say(:change)}
               </button>
