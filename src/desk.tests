@@ -53,7 +53,8 @@ test "an empty desk offers an example, which can be discarded again" {
   play(() => {
     tab = signed_in("admin").open_tab("/desk")
     tab.click("Try it with an example")
-    expect tab.count(css(".finding.is-unchanged")) == 6
+    expect tab.count(css(".finding.is-unchanged")) == 5
+    expect tab.count(css(".finding.is-unchanged q")) == 6
     tab.click("Discard the draft")
     tab.click("Discard")
     expect tab.address() == "/desk" and tab.is_visible("Try it with an example")
