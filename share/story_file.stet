@@ -111,6 +111,7 @@ pub table Obstacle        | message: Literal {
   no_text                 | "The story has no text yet."
   broken_mark             | "A tie’s mark is damaged. Mend or remove the stray [[ or ]] in the text."
   flagged                 | "Some tied words aren’t true of the table, or can’t be checked. Reword them or change their ties."
+  no_direction            | "A claim about a percent change has no direction, so it has to be tied again."
   touched(figure: Figure) | `A digit touches the figure “{figure}” (tie {number}), so readers would see another number.`
   old_leader              | "A claim’s tie has moved to another row, but its text still names the old leader. Name the new one in the tied words."
   no_change               | "This is the same as what readers already see."
@@ -125,10 +126,11 @@ pub fn Obstacle.values(self) -> List<(Text, Text)> {
 
 // Why the manuscript can't be approved, or none if it can.
 pub fn StoryFile.obstacle(self) -> Obstacle? {
-  // A true story with no digit against a figure can always be published, or corrected with a note
-  // unless it names an old leader.
+  // A true story with its directions, and no digit against a figure, can always be published, or
+  // corrected with a note unless it names an old leader.
   spec is_ready = not @manuscript.wording.body.is_blank()
     and @manuscript.wording.is_true_of(@sheet)
+    and not @manuscript.wording.lacks_direction()
     and @manuscript.wording.touched_figure() is none
   claim if @published is none { (result is none) == is_ready }
   claim if not @note().is_blank() { (result is none | some(:old_leader)) == is_ready }
@@ -137,6 +139,7 @@ pub fn StoryFile.obstacle(self) -> Obstacle? {
   if draft.body.is_blank() { return :no_text }
   if draft.has_broken_mark() { return :broken_mark }
   if not draft.is_true_of(@sheet) { return :flagged }
+  if draft.lacks_direction() { return :no_direction }
   if draft.touched_figure() is some(figure) { return :touched(figure) }
 
   published = @published else return none

@@ -30,6 +30,11 @@ pub fn Tie.direction_in(self, numbers: Sheet) -> Direction? {
   @measure.direction(numbers, row)
 }
 
+// Nothing says whether such a claim's words are about a rise or a fall, until it's tied again.
+pub fn Tie.lacks_direction(self) -> Bool {
+  @kind is :highest(_) and @measure.since is not none and @direction is none
+}
+
 pub type Verdict =
   | holds
   | changed(figure: Text)

@@ -121,6 +121,19 @@ pub fn Statement.recheck(self, latest: Sheet, lost_row: Text?) -> Verdict {
   if @tie is some(tie) { tie.recheck(@words, latest, lost_row) } else { :untied }
 }
 
+pub fn Statement.lacks_direction(self) -> Bool { @tie is some(tie) and tie.lacks_direction() }
+
+pub fn Wording.lacks_direction(self) -> Bool {
+  claim result == any statement in @statements() {
+    statement.tie is some(tie)
+      and tie.kind is :highest(_)
+      and tie.measure.since is not none
+      and tie.direction is none
+  }
+
+  @statements().any(statement => statement.lacks_direction())
+}
+
 pub fn Wording.has_broken_mark(self) -> Bool {
   marks.has_broken_mark(@headline) or marks.has_broken_mark(@body)
 }
@@ -181,8 +194,7 @@ pub fn Wording.without_unused_ties(self) -> Wording {
   Wording { ..self, ties: @ties.filter(tie => used.has(tie.number) and @tie(tie.number) == tie) }
 }
 
-// A claim that has no direction of its own goes by the numbers that its story was `approved`
-// against.
+// A published claim that has no direction goes by the numbers that it was `approved` against.
 pub fn Wording.with_directions_from(self, approved: Sheet) -> Wording {
   claim result.headline == @headline and result.body == @body and result.ties.size == @ties.size
   claim every at, tie in @ties {
@@ -195,17 +207,14 @@ pub fn Wording.with_directions_from(self, approved: Sheet) -> Wording {
   }
 }
 
-// A claim can't shed its direction by being sent without one. It keeps what it has in the `saved`
-// wording, and takes the `latest` table's only if it's a new tie.
-pub fn Wording.with_directions_kept(self, saved: Wording, latest: Sheet) -> Wording {
+// A claim can't shed its direction by being sent without one, and keeps what it has in the `saved`
+// wording. It never takes the table's, whose numbers may have come since its words were tied.
+pub fn Wording.with_directions_kept(self, saved: Wording) -> Wording {
   Wording {
     ..self,
-    ties: @ties.map(tie => {
-      if tie.direction is not none { return tie }
-      match saved.tie(tie.number) {
-        some(was) if Tie { ..was, direction: none } == tie => was
-        else => Tie { ..tie, direction: tie.direction_in(latest) }
-      }
+    ties: @ties.map(tie => match saved.tie(tie.number) {
+      some(was) if Tie { ..was, direction: none } == tie => was
+      else => tie
     }),
   }
 }
@@ -222,10 +231,11 @@ pub data Finding { statement: Statement, verdict: Verdict, outcome: Outcome }
 pub fn Wording.findings(self, earlier: Sheet, latest: Sheet) -> List<Finding> {
   claim result.map(finding => finding.statement) == @statements()
 
-  // A statement is flagged just when it's no longer true or has lost a row.
+  // A statement is flagged just when it's no longer true, has lost a row or lacks a direction.
   claim every finding in result {
     if finding.statement.tie is some(tie) and not has_lost_a_row(tie, earlier, latest) {
-      finding.outcome.is_flagged() != is_true(tie, finding.statement.words, latest)
+      finding.outcome.is_flagged()
+        == (tie.lacks_direction() or not is_true(tie, finding.statement.words, latest))
     } else {
       finding.outcome is :unchecked
     }
@@ -234,6 +244,10 @@ pub fn Wording.findings(self, earlier: Sheet, latest: Sheet) -> List<Finding> {
   (is_revised, lost_row) = (earlier != latest, earlier.row_lost_in(latest))
   @statements().map(statement => {
     verdict = statement.recheck(latest, lost_row)
+    if verdict is :holds and statement.lacks_direction() {
+      return Finding { statement, outcome: :unchecked, verdict }
+    }
+
     has_moved = is_revised and statement.tie is some(tie) and tie.has_moved(earlier, latest)
     Finding { statement, outcome: outcome_of(verdict, has_moved), verdict }
   })

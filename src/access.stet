@@ -127,7 +127,7 @@ fn manuscript_of(draft: Draft?, published: Published?, sheet: Sheet) -> Manuscri
     (some(saved), none) => saved
     (some(saved), some(approved)) => Manuscript {
       ..saved,
-      wording: saved.wording.with_directions_from(approved.sheet),
+      wording: saved.wording.with_directions_kept(approved.wording),
     }
 
     // This is worked out each time, and never saved, so it can't fall behind the table.

@@ -76,7 +76,7 @@ fn set_up_users(name: Str) -> Customer {
   }
 }
 
-// No route saves such a tie any more, so this builds the rows.
+// No route publishes such a tie any more, so this builds the rows.
 test "a claim that was saved with no direction goes by its story's approved numbers, if any" {
   saved = Wording {
     headline: "Rents",
@@ -95,12 +95,13 @@ test "a claim that was saved with no direction goes by its story's approved numb
   }
 
   elena = Journalist { id: "elena", is_editor: true }
-  expect story(db, elena, "story").obstacle() == if is_published { some(:no_change) } else { none }
+  expect story(db, elena, "story").obstacle()
+    == if is_published { :no_change } else { :no_direction }
 
   fallen = rents_of([("Jalisco", 9, 7), ("Yucatán", 9, 8), ("Nuevo León", 9, 6)])
   db.revisions.insert(("rents", 2), revision_of(fallen))
   file = story(db, elena, "story")
-  expect file.obstacle() == if is_published { some(:flagged) } else { none }
+  expect file.obstacle() == if is_published { :flagged } else { :no_direction }
   if is_published {
     expect file.findings().map(it => it.verdict) == [:turned(:rise, :fall)]
   }

@@ -2,7 +2,7 @@
 import calls { Edit }
 import test_tabs { BrowserTab, css, open_tab }
 import server/scenarios { anonymous }
-import ../share/measures { Measure, rise }
+import ../share/measures { Direction, Measure, rise }
 import ../share/sheet { Name, Number, rents_of, Row, Sheet, Title }
 import ../share/story_file { Obstacle }
 import ../share/ties { all_rents, jaliscos_rise, Tie }
@@ -92,11 +92,11 @@ fn rents_at(jalisco: Number, colima: Number) -> Sheet {
   Sheet { ..rents_of([("Jalisco", 100, jalisco), ("Colima", 100, colima)]), source: "INEGI" }
 }
 
-fn rose_most() -> Wording {
+fn rose_most(direction: Direction? = :rise) -> Wording {
   Wording {
     headline: "Rentas",
     body: "[[1|Las rentas subieron más en Jalisco]].",
-    ties: [Tie { number: 1, measure: rise, kind: :highest("Jalisco") }],
+    ties: [Tie { number: 1, measure: rise, kind: :highest("Jalisco"), direction }],
   }
 }
 
@@ -140,6 +140,44 @@ test "a published rise that has become a fall is approved only once it's tied ag
   })
 }
 
+fn tie_again(team: Cast) {
+  tab = edit_tab(team)
+  for button in ["Change tie 1", "Tie", "Save the draft"] { tab.click(button) }
+}
+
+fn rents_to_come() -> Sheet { rents_of([("Jalisco", 100, none), ("Colima", 100, none)]) }
+
+test "a claim that was tied before its numbers came has to be tied again" {
+  is_saved_first = each(true, false)
+  play(() => {
+    team = with_spanish_draft(Wording { headline: "Rentas" }, rents_to_come())
+    if is_saved_first { team.write(rose_most(none)) }
+    team.revise(rents_at(110, 105))
+    if not is_saved_first { team.write(rose_most(none)) }
+
+    expect_refused(team, Obstacle.no_direction.message)
+    for tab in [review_tab(team), edit_tab(team)] {
+      expect tab.texts(css(".outcome")) == ["Can’t be checked"]
+      expect tab.has_text(css(".finding"), "tie it again")
+    }
+
+    tie_again(team)
+    team.approve()
+  })
+}
+
+test "so does one that was added to a published story while its numbers were missing" {
+  play(() => {
+    team = published(about_jaliscos_rise("Subió [[1|10.0]]%"), rents_at(110, 105))
+    team.revise(rents_to_come())
+    team.write(rose_most(none), "Una aclaración.")
+    team.revise(rents_at(110, 105))
+    expect_refused(team, Obstacle.no_direction.message)
+    tie_again(team)
+    team.approve()
+  })
+}
+
 // What happens to a story between its tying and its approval.
 type Meanwhile = nothing | edited_after_revision | saved_during_gap
 
@@ -148,18 +186,18 @@ test "whichever way a row went, its claim is accepted just while it goes the sam
   (was, now) = (Number(each(99, 100, 101)), Number(each(98, 100, 102)))
   (is_published, meanwhile) = (each(false, true), each(Meanwhile.all))
   play(() => {
-    team = with_spanish_draft(rose_most(), rents_at(was, 90))
+    team = with_spanish_draft(rose_most(none), rents_at(was, 90))
+    tie_again(team)
     if is_published { team.approve() }
     team.write(team.file().manuscript.wording, "Una aclaración.")
     if meanwhile is :saved_during_gap {
       team.revise(rents_of([("Jalisco", 100, none), ("Colima", 100, 90)]))
-      tab = edit_tab(team)
-      for button in ["Change tie 1", "Tie", "Save the draft"] { tab.click(button) }
+      tie_again(team)
     }
 
     team.revise(rents_at(now, 90))
     if meanwhile is :edited_after_revision {
-      team.write(Wording { ..rose_most(), headline: "Otro titular" }, "Una aclaración.")
+      team.write(Wording { ..rose_most(none), headline: "Otro titular" }, "Una aclaración.")
     }
 
     if (was > 100, was < 100) == (now > 100, now < 100) {

@@ -40,6 +40,15 @@ pub State is saved_state.Stored {
     kept_are_true = tx.keeps_rule("what's published is true of the latest table", are_true)
     proved require kept_are_true
 
+    have_directions = editions.all_changes(before.editions, (_, _, added) => {
+      edition = added else return true
+      not edition.wording.lacks_direction()
+    })
+
+    kept_have_directions =
+      tx.keeps_rule("no claim about a change is published without a direction", have_directions)
+    proved require kept_have_directions
+
     stand_apart = editions.all_changes(before.editions, (_, _, added) => {
       edition = added else return true
       edition.wording.touched_figure() is none

@@ -146,6 +146,11 @@ test "what's published is true of the latest table" {
   expect not is_allowed("elena", :editor, db => db.editions.put(("out", 2), wrong))
 }
 
+test "no claim about a change is published without a direction" {
+  story = Wording { headline: "[[1|Yucatán led]]", ties: [Tie { ..fastest, direction: none }] }
+  expect not is_allowed("elena", :editor, db => db.editions.put(("out", 2), edition_of(story)))
+}
+
 test "no figure is published with a digit against it" {
   expect is_allowed(
     "elena",

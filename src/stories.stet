@@ -47,10 +47,7 @@ export mutation save(user: User, edit db: State, id: Text, change: Edit<Manuscri
 
   if typed == file.manuscript { return typed }
   used = typed.wording.without_unused_ties()
-  saved = Manuscript {
-    ..typed,
-    wording: used.with_directions_kept(file.manuscript.wording, file.sheet),
-  }
+  saved = Manuscript { ..typed, wording: used.with_directions_kept(file.manuscript.wording) }
 
   note_revision = if typed.note == file.manuscript.note {
     file.note_revision

@@ -245,6 +245,7 @@
   "site/src/statement_views.Say.missing: A number for {row} is missing.": "Falta un dato de {row}.",
   "site/src/statement_views.Say.names_rival: These words name {rival}, but it’s {row} that is checked.": "Estas palabras nombran a {rival}, pero lo que se coteja es {row}.",
   "site/src/statement_views.Say.no_column: The table has no column “{name}”.": "La tabla no tiene la columna “{name}”.",
+  "site/src/statement_views.Say.no_direction: This tie doesn’t say whether its row rose or fell. Once the table has its numbers, tie it again.": "Este vínculo no dice si su fila subió o bajó. Cuando la tabla tenga sus números, vincúlalo de nuevo.",
   "site/src/statement_views.Say.no_row: The table has no row “{name}”.": "La tabla no tiene la fila “{name}”.",
   "site/src/statement_views.Say.no_start: A percent change can’t start from zero or less.": "Una variación porcentual no puede partir de cero o menos.",
   "site/src/statement_views.Say.now_fall: It now shows a fall.": "Ahora registra una baja.",
@@ -343,6 +344,7 @@
   "text: (what you haven't saved will be lost)": "(se perderá lo que no hayas guardado)",
   "text: A change made by the previous account may or may not have been saved.": "No se sabe si se guardó un cambio de la cuenta anterior.",
   "text: A change wasn't kept, because its item has been closed, replaced or removed.": "No se conservó un cambio, porque su elemento se cerró, se reemplazó o se eliminó.",
+  "text: A claim about a percent change has no direction, so it has to be tied again.": "Una afirmación sobre una variación porcentual no registra si es alza o baja, así que hay que vincularla de nuevo.",
   "text: A claim’s tie has moved to another row, but its text still names the old leader. Name the new one in the tied words.": "El vínculo de una afirmación pasó a otra fila, pero su texto aún nombra a quien tenía el primer lugar. Nombra en el texto vinculado a quien lo tiene ahora.",
   "text: A digit touches the figure “{figure}” (tie {number}), so readers would see another number.": "Hay un dígito pegado a la cifra “{figure}” (vínculo {number}), así que los lectores verían otro número.",
   "text: A password has to be 1 to 4,096 bytes.": "Una contraseña debe tener de 1 a 4,096 bytes.",

@@ -15,36 +15,36 @@ import ./article_diff { ArticleDiff }
 import ./credit_changes { CreditChanges }
 import ./statement_views { cards, obstacle_text, tie_text, verdict_text }
 
-table Say                           | text: Literal? {
-  unpublished                       | `Not published yet`
-  drafted                           | `Correction drafted from the revised numbers`
-  proposed                          | `Proposed correction`
-  until_approved                    | `Nothing changes for readers until an editor approves it.`
-  sent_back(comment: Text)          | `An editor sent this back: “{comment}”`
-  note                              | `Note to readers`
-  old_note                          | `The table has been revised since this note was written, so check what it says.`
-  drafted_note                      | `To compare, the note drafted from the latest numbers`
-  credits                           | `Byline and source, as readers would see them`
-  by(name: Text)                    | `By {name}`
-  source(table: Text, source: Text) | `Data: {table}. Source: {source}`
-  untied(words: Text, count: Int) | `{words} {count, plural, other {would}} no longer be tied to the table.`
+table Say                                    | text: Literal? {
+  unpublished                                | `Not published yet`
+  drafted                                    | `Correction drafted from the revised numbers`
+  proposed                                   | `Proposed correction`
+  until_approved                             | `Nothing changes for readers until an editor approves it.`
+  sent_back(comment: Text)                   | `An editor sent this back: “{comment}”`
+  note                                       | `Note to readers`
+  old_note                                   | `The table has been revised since this note was written, so check what it says.`
+  drafted_note                               | `To compare, the note drafted from the latest numbers`
+  credits                                    | `Byline and source, as readers would see them`
+  by(name: Text)                             | `By {name}`
+  source(table: Text, source: Text)          | `Data: {table}. Source: {source}`
+  untied(words: Text, count: Int)            | `{words} {count, plural, other {would}} no longer be tied to the table.`
   retied(words: Text, count: Int, tie: Text) | `{words} {count, plural, other {would}} be tied to: {tie}. Check that the rest of the story still fits.`
-  kept(words: Text, count: Int, why: Text) | `{words} {count, plural, one {is flagged, and would stay as it is} other {are flagged, and would stay as they are}}. {why} Approve only if the words are still right.`
-  mend                              | `Work on the story`
-  publish                           | `Approve and publish`
-  correct                           | `Approve the correction`
-  confirm_approval                  | `Show this to readers now?`
-  is_permanent                      | `It can be corrected later, but stays in the story’s history.`
-  approve                           | `Approve`
-  approved                          | `Approved. Readers see it now.`
-  submit                            | `Send to an editor`
-  send_back                         | `Send back`
-  comment                           | `What needs to change`
-  send                              | `Send`
-  cancel                            | `Cancel`
-  discard                           | `Discard the draft`
-  confirm_discard                   | `Discard this draft for good?`
-  yes_discard                       | `Discard`
+  kept(words: Text, count: Int, why: Text)   | `{words} {count, plural, one {is flagged, and would stay as it is} other {are flagged, and would stay as they are}}. {why} Approve only if the words are still right.`
+  mend                                       | `Work on the story`
+  publish                                    | `Approve and publish`
+  correct                                    | `Approve the correction`
+  confirm_approval                           | `Show this to readers now?`
+  is_permanent                               | `It can be corrected later, but stays in the story’s history.`
+  approve                                    | `Approve`
+  approved                                   | `Approved. Readers see it now.`
+  submit                                     | `Send to an editor`
+  send_back                                  | `Send back`
+  comment                                    | `What needs to change`
+  send                                       | `Send`
+  cancel                                     | `Cancel`
+  discard                                    | `Discard the draft`
+  confirm_discard                            | `Discard this draft for good?`
+  yes_discard                                | `Discard`
 }
 
 Say is translated

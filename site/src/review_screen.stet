@@ -90,7 +90,8 @@ view Findings(findings: List<Finding>, earlier: Sheet, sheet: Sheet) {
     <ol class="findings">
       for at, card in cards(findings).sorted_by(it => -Int(it.finding.outcome)) key at {
         <FindingCard card={card} sheet={sheet}>
-          if card.finding.outcome is :harmless | :changed and card.finding.statement.tie is some(tie) {
+          if card.finding.outcome is :harmless | :changed
+              and card.finding.statement.tie is some(tie) {
             <Movement was={tie.in_detail(earlier)} now={tie.in_detail(sheet)}/>
           }
         </FindingCard>

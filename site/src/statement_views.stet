@@ -39,6 +39,7 @@ table Say                              | text: Literal? {
   missing(row: Text)                   | `A number for {row} is missing.`
   no_start                             | `A percent change can’t start from zero or less.`
   untied                               | `These words are marked, but aren’t tied to anything.`
+  no_direction                         | `This tie doesn’t say whether its row rose or fell. Once the table has its numbers, tie it again.`
   names_rival(rival: Text, row: Text)  | `These words name {rival}, but it’s {row} that is checked.`
 }
 
@@ -100,6 +101,7 @@ pub view FindingCard(card: Card, sheet: Sheet, children: view()) {
       }
     }
     if verdict_text(card.finding.verdict) is some(text) { <p class="verdict">{text}</p> }
+    if @statement.lacks_direction() { <p class="verdict">{say(:no_direction)}</p> }
     if @statement.tie is some(tie) and tie.kind is :highest(row) {
       <Ranking measure={tie.measure} claimed={row} sheet={sheet}/>
     }
