@@ -29,13 +29,17 @@ pub spec fn measured(measure: Measure, numbers: Sheet, row: Int) -> Fraction? {
   if start > 0 { Fraction { top: end - start, bottom: start } } else { none }
 }
 
-// Every row can be measured, and this one is strictly above each of the others.
+// This row is ordinary, and strictly above each other ordinary one. They can all be measured.
 pub spec fn is_highest(measure: Measure, numbers: Sheet, row: Str) -> Bool {
-  numbers.find_row(row) is some(own) and every at in 0..numbers.rows.size {
-    measured(measure, numbers, own) is some(claimed)
-      and measured(measure, numbers, at) is some(other)
-      and (at == own or claimed.top * other.bottom > other.top * claimed.bottom)
-  }
+  numbers.find_row(row) is some(own)
+    and not numbers.rows[own].is_summary
+    and every at in 0..numbers.rows.size {
+      if not numbers.rows[at].is_summary {
+        measured(measure, numbers, own) is some(claimed)
+          and measured(measure, numbers, at) is some(other)
+          and (at == own or claimed.top * other.bottom > other.top * claimed.bottom)
+      }
+    }
 }
 
 // Only a claim about a percent change has one, and only if its row can be measured.
@@ -56,11 +60,12 @@ pub spec fn has_turned(tie: Tie, numbers: Sheet) -> Bool {
 
 // ## Figures
 
-// A column has no sum if any of its numbers is missing.
+// A column's sum is of its ordinary rows, and there's none if any of their numbers is missing.
 pub spec fn sum_of(numbers: Sheet, column: Str) -> Int? {
   at = numbers.find_column(column) else return none
-  if any row in numbers.rows { row.cells[at] is none } { return none }
-  numbers.rows.sum(row => row.cells[at]?.units else 0)
+  ordinary = numbers.rows.filter(row => not row.is_summary)
+  if any row in ordinary { row.cells[at] is none } { return none }
+  ordinary.sum(row => row.cells[at]?.units else 0)
 }
 
 // A column's sum, or the change in it as a share of where it started.
@@ -146,10 +151,11 @@ pub spec fn is_true(tie: Tie, words: [u8], numbers: Sheet) -> Bool {
 
 // ## Revisions
 
-// A total and a claim of being highest need every row, and no other can stand in for one.
+// A total and a claim of being highest need every ordinary row, and no other can stand in for one.
 pub spec fn has_lost_a_row(tie: Tie, earlier: Sheet, latest: Sheet) -> Bool {
   tie.kind is not :value(_) and any row in earlier.rows {
-    every kept in latest.rows { name_key(kept.name) != name_key(row.name) }
+    not row.is_summary
+      and every kept in latest.rows { kept.is_summary or name_key(kept.name) != name_key(row.name) }
   }
 }
 

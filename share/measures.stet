@@ -10,6 +10,7 @@ pub data Measure { column: Name, since: Name? = none }
 pub type Gap =
   | no_column(name: Text)
   | no_row(name: Text)
+  | summary(row: Text)  // It would have to be counted or ranked.
   | missing(row: Text)
   | no_start  // A percent change would start from zero or less.
 
@@ -81,10 +82,12 @@ pub fn Measure.total(self, numbers: Sheet) -> Ratio {
   claim succeeds == (totaled(self, numbers) is not none)
   claim if succeeds { totaled(self, numbers) == as_fraction(result) }
   claim if succeeds {
-    every row in 0..numbers.rows.size { not lacks_number(self, numbers, row) }
+    every row in 0..numbers.rows.size {
+      numbers.rows[row].is_summary or not lacks_number(self, numbers, row)
+    }
   }
 
-  @columns_in(numbers).measure(numbers.rows)
+  @columns_in(numbers).measure(numbers.rows.filter(row => not row.is_summary))
 }
 
 fn Measure.at(self, numbers: Sheet, columns: Columns, row: Size) -> Ratio {
@@ -123,30 +126,41 @@ pub fn Measure.direction(self, numbers: Sheet, row: Str) -> Direction? {
   if change.top > 0 { :rise } else if change.top < 0 { :fall } else { :flat }
 }
 
-// Measures every row by itself, in the table's order.
-pub fn Measure.values(self, numbers: Sheet) -> List<Ratio> {
-  claim succeeds == every row in 0..numbers.rows.size { measured(self, numbers, row) is not none }
+// Measures every row by itself, in the table's order. A summary isn't ranked, so it gets none.
+pub fn Measure.values(self, numbers: Sheet) -> List<Ratio?> {
+  claim succeeds == every row in 0..numbers.rows.size {
+    numbers.rows[row].is_summary or measured(self, numbers, row) is not none
+  }
+
   claim if succeeds { result.size == numbers.rows.size }
   claim if succeeds {
     every row in 0..result.size {
-      measured(self, numbers, row) is some(it)
-        and it.top == result[row].top
-        and it.bottom == result[row].bottom
+      if result[row] is some(value) {
+        not numbers.rows[row].is_summary
+          and measured(self, numbers, row) is some(it)
+          and it.top == value.top
+          and it.bottom == value.bottom
+      } else {
+        numbers.rows[row].is_summary
+      }
     }
   }
 
   columns = @columns_in(numbers)
-  var values = List<Ratio>()
-  for row in 0..numbers.rows.size { values.push(@at(numbers, columns, row)) }
+  var values = List<Ratio?>()
+  for at, row in numbers.rows {
+    values.push(if row.is_summary { none } else { some(@at(numbers, columns, at)) })
+  }
 
   values
 }
 
 // The positions of the values that no other is above. If there are several, they're tied.
-pub fn leaders(values: [Ratio]) -> List<Size> {
+pub fn leaders(values: [Ratio?]) -> List<Size> {
   var found = List<Size>()
-  for at, value in values {
-    if not values.any(other => other.is_above(value)) { found.push(at) }
+  for at, ranked in values {
+    value = ranked else continue
+    if not values.any(it => it is some(other) and other.is_above(value)) { found.push(at) }
   }
 
   found

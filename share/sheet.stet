@@ -1,5 +1,6 @@
 // A small table of numbers, as an agency published it at one time.
 import text_search
+import ./measures { Gap }
 
 pub const max_rows = 200
 pub const max_columns = 12
@@ -15,8 +16,9 @@ pub type Amount = Decimal(4)
 // Any two of these can be multiplied in an i128, which is how percent changes are compared exactly.
 pub type Number = Amount where -100_000_000_000_000 < it < 100_000_000_000_000
 
-// A cell is none if its number is missing.
-pub data Row { name: Name, cells: List<Number?> }
+// A cell is none if its number is missing. Totals and rankings leave out a summary, such as the
+// nation or a region, and the other rows are called ordinary.
+pub data Row { name: Name, cells: List<Number?>, is_summary: Bool = false }
 
 // `row_heading` says what the rows are, such as "State".
 pub data Sheet {
@@ -28,7 +30,8 @@ pub data Sheet {
 }
   where 1 <= columns.size <= max_columns and 1 <= rows.size <= max_rows,
     "A table has 1 to 200 rows and 1 to 12 columns of numbers.",
-    rows.all(row => row.cells.size == columns.size), "Each row needs a cell for each column."
+    rows.all(row => row.cells.size == columns.size), "Each row needs a cell for each column.",
+    rows.any(row => not row.is_summary), "At least one row has to be ordinary, and not a summary."
 
 // Names are compared without their capitals and accents, so that mending "Queretaro" breaks no tie.
 pub fn name_key(name: Str) -> Text { text_search.fold(name).trim() }
@@ -64,17 +67,24 @@ pub fn Sheet.names_not_in(self, other: Sheet) -> List<Text> {
   columns.map(name => Text(name)) + rows.map(row => Text(row.name))
 }
 
-// A row that the `later` table has dropped or renamed, since there's no telling which.
-pub fn Sheet.row_lost_in(self, later: Sheet) -> Text? {
+// Why the `later` table can't count one of this one's ordinary rows, or none if it counts them all.
+pub fn Sheet.row_lost_in(self, later: Sheet) -> Gap? {
   claim (result is not none) == any row in @rows {
-    every other in later.rows { name_key(other.name) != name_key(row.name) }
+    not row.is_summary and every other in later.rows {
+      other.is_summary or name_key(other.name) != name_key(row.name)
+    }
   }
 
   // The same names in the same order are usual, and much quicker to compare.
-  if @rows.map(row => row.name) == later.rows.map(row => row.name) { return none }
-  kept = later.rows.map(row => name_key(row.name))
-  lost = try @rows.first_where(row => not kept.has(name_key(row.name)))
-  lost.name
+  (counted, still_counted) = (@ordinary_names(), later.ordinary_names())
+  if counted == still_counted { return none }
+  kept = still_counted.map(name => name_key(name))
+  lost = try counted.first_where(name => not kept.has(name_key(name)))
+  if later.find_row(lost) is none { :no_row(lost) } else { :summary(lost) }
+}
+
+pub fn Sheet.ordinary_names(self) -> List<Name> {
+  @rows.filter(row => not row.is_summary).map(row => row.name)
 }
 
 // Returns a name that two columns or two rows share, since a tie couldn't tell them apart.

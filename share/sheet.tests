@@ -19,6 +19,27 @@ pub fn rents(jalisco: Number? = 11_000, yucatan: Number? = 9_000) -> Sheet {
   ])
 }
 
+// A table of one column. The rows that are named in `summaries` are marked.
+pub fn homes_of(rows: [(Name, Number?)], summaries: [Str] = [], column: Name = "2026 p/") -> Sheet {
+  Sheet {
+    title: "Homes",
+    source: "INEGI",
+    row_heading: "Estado",
+    columns: [column],
+    rows: rows.map(((name, cell)) => Row { name, cells: [cell], is_summary: summaries.has(name) }),
+  }
+}
+
+pub const three_states: List<(Name, Number?)> = [
+  ("Jalisco", 100), ("Coahuila", 120), ("Sonora", 30),
+]
+
+pub fn with_summary(numbers: Sheet, name: Name, cells: List<Number?>) -> Sheet {
+  var marked = numbers
+  marked.rows.insert(0, Row { name, cells, is_summary: true })
+  marked
+}
+
 test "a name is found whatever its capitals and accents, but not by a part of it" {
   expect rents().find_row(each("Yucatán", "YUCATAN", " yucatan ")) == 1
   expect rents().find_row("León") is none

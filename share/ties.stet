@@ -89,8 +89,8 @@ pub fn Tie.check(self, words: Str, numbers: Sheet) -> Verdict {
     }
   }
 
-  // A claim of being highest holds just when its row is above every other, so it fails on a tie,
-  // and still goes the way that it did.
+  // A claim of being highest holds just when its row is above every other ordinary one, so it fails
+  // on a tie, and still goes the way that it did.
   claim if @kind is :highest(claimed) {
     (result is :holds) == (is_highest(@measure, numbers, claimed) and not has_turned(self, numbers))
   }
@@ -131,16 +131,19 @@ pub proof fn only_a_new_rounded_value_is_flagged(
 }
 
 spec fn Tie.needs_row(self, numbers: Sheet, at: Int) -> Bool {
-  if @kind is :value(row) { numbers.find_row(row) == at } else { true }
+  if @kind is :value(row) { numbers.find_row(row) == at } else { not numbers.rows[at].is_summary }
 }
 
 fn check_highest(measure: Measure, row: Str, numbers: Sheet) -> Verdict {
   claim (succeeds and result is :holds) == is_highest(measure, numbers, row)
   claim if succeeds {
-    every at in 0..numbers.rows.size { not lacks_number(measure, numbers, at) }
+    every at in 0..numbers.rows.size {
+      numbers.rows[at].is_summary or not lacks_number(measure, numbers, at)
+    }
   }
 
   claimed = numbers.find_row(row) else fail Gap.no_row(row)
+  if numbers.rows[claimed].is_summary { fail Gap.summary(row) }
   values = measure.values(numbers)
   if is_above_the_rest(values, claimed) { return :holds }
 
@@ -157,15 +160,16 @@ fn Tie.turn(self, rank: Verdict, numbers: Sheet) -> Verdict? {
   :turned(was, now)
 }
 
-fn is_above_the_rest(values: [Ratio], claimed: Size) -> Bool {
+fn is_above_the_rest(values: [Ratio?], claimed: Size) -> Bool {
   require claimed < values.size
-  claim result == every at in 0..values.size {
-    at == claimed
-      or values[claimed].top * values[at].bottom > values[at].top * values[claimed].bottom
-  }
+  claim result
+    == (values[claimed] is some(mine) and every at in 0..values.size {
+      if at != claimed and values[at] is some(it) { mine.top * it.bottom > it.top * mine.bottom }
+    })
 
-  for at, other in values {
-    if at != claimed and not values[claimed].is_above(other) { return false }
+  own = values[claimed] else return false
+  for at, ranked in values {
+    if at != claimed and ranked is some(other) and not own.is_above(other) { return false }
   }
 
   true
@@ -173,7 +177,7 @@ fn is_above_the_rest(values: [Ratio], claimed: Size) -> Bool {
 
 // Checks words that were approved against earlier numbers, which may have had a row that's now
 // lost.
-pub fn Tie.recheck(self, words: Str, latest: Sheet, lost_row: Text?) -> Verdict {
+pub fn Tie.recheck(self, words: Str, latest: Sheet, lost_row: Gap?) -> Verdict {
   claim if @kind is not :value(_) and lost_row is not none {
     result is :incalculable(_)
   } else {
@@ -181,7 +185,7 @@ pub fn Tie.recheck(self, words: Str, latest: Sheet, lost_row: Text?) -> Verdict 
   }
 
   // To go on without a row would be to count it as zero.
-  if @kind is not :value(_) and lost_row is some(name) { return :incalculable(:no_row(name)) }
+  if @kind is not :value(_) and lost_row is some(gap) { return :incalculable(gap) }
   @check(words, latest)
 }
 
@@ -212,7 +216,9 @@ fn is_same_in_every_row(measure: Measure, before: Sheet, after: Sheet) -> Bool {
 
 fn values_by_name(measure: Measure, numbers: Sheet) -> Map<Text, Ratio> {
   var values = Map<Text, Ratio>()
-  for at, value in measure.values(numbers) { values[name_key(numbers.rows[at].name)] = value }
+  for at, ranked in measure.values(numbers) {
+    if ranked is some(value) { values[name_key(numbers.rows[at].name)] = value }
+  }
 
   values
 }

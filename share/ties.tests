@@ -1,5 +1,5 @@
 import ./measures { rent, rise }
-import ./sheet { Number, rents, rents_of }
+import ./sheet { Number, rents, rents_of, with_summary }
 
 pub const fastest = Tie { number: 1, measure: rise, kind: :highest("Yucatán"), direction: :rise }
 
@@ -49,6 +49,26 @@ test "a tie has moved only if its own numbers have" {
   revised = rents(yucatan: 9_001)
   expect fastest.has_moved(rents(), revised) and all_rents.has_moved(rents(), revised)
   expect not jaliscos_rise.has_moved(rents(), revised)
+}
+
+test "a summary changes no verdict, and moves nothing, as it comes or goes" (
+  start: Number?,
+  end: Number?,
+) {
+  plain = rents(jalisco: each(11_000, 11_250, 12_000))
+  marked = with_summary(plain, "Nacional", [start, end])
+  (tie, words) =
+    each((fastest, ""), (all_rents, "41"), (Tie { ..jaliscos_rise, kind: :total }, "7.9"))
+  expect tie.check(words, marked) == tie.check(words, plain)
+  expect not tie.has_moved(plain, marked) and marked.row_lost_in(plain) is none
+}
+
+test "a summary has a value and a percent change, but no rank" {
+  marked = with_summary(rents(), "Norte", [100, 150])
+  expect Tie { number: 1, measure: rent, kind: :value("Norte") }.check("150", marked) is :holds
+  expect Tie { ..jaliscos_rise, kind: :value("Norte") }.check("50.0", marked) is :holds
+  expect Tie { ..fastest, kind: :highest("Norte") }.check("", marked)
+    == :incalculable(:summary("Norte"))
 }
 
 // The range is small, so that ties are common.

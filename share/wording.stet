@@ -2,6 +2,7 @@
 import ./mark_meaning { mark, opens_mark, unmarked, visible }
 import ./marks { Span }
 import ./meaning { has_lost_a_row, is_true, true_direction }
+import ./measures { Gap }
 import ./numbers { has_digit_beside }
 import ./sheet { Sheet }
 import ./ties { Tie, TieNumber, Verdict }
@@ -117,7 +118,7 @@ pub fn Statement.check(self, numbers: Sheet) -> Verdict {
   if @tie is some(tie) { tie.check(@words, numbers) } else { :untied }
 }
 
-pub fn Statement.recheck(self, latest: Sheet, lost_row: Text?) -> Verdict {
+pub fn Statement.recheck(self, latest: Sheet, lost_row: Gap?) -> Verdict {
   if @tie is some(tie) { tie.recheck(@words, latest, lost_row) } else { :untied }
 }
 

@@ -1,3 +1,4 @@
+import ./measures { Measure }
 import ./sheet { rents }
 import ./ties { all_rents, fastest, jaliscos_rise }
 
@@ -7,6 +8,20 @@ pub fn rents_story() -> Wording {
     headline: "[[1|Rents rose fastest in Yucatán]]",
     body: "In Jalisco they rose [[2|10.0]]%. Tenants are worried.\n\nOne flat in each state costs [[3|41]] thousand pesos.",
     ties: [fastest, jaliscos_rise, all_rents],
+  }
+}
+
+// Each statement is true of `homes_of(three_states)`.
+pub fn homes_story() -> Wording {
+  measure = Measure { column: "2026 p/" }
+  Wording {
+    headline: "Viviendas",
+    body: "Suman [[1|250]].\n\n[[2|Coahuila encabeza a nivel nacional.]]\n\nSonora tiene [[3|30]].",
+    ties: [
+      Tie { number: 1, measure, kind: :total },
+      Tie { number: 2, measure, kind: :highest("Coahuila") },
+      Tie { number: 3, measure, kind: :value("Sonora") },
+    ],
   }
 }
 

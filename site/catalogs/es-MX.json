@@ -254,6 +254,7 @@
   "site/src/statement_views.Say.ones: as it is": "tal cual",
   "site/src/statement_views.Say.overtaken: First place goes to {names}.": "El primer lugar es de {names}.",
   "site/src/statement_views.Say.overturned: Overturned claim": "Afirmación refutada",
+  "site/src/statement_views.Say.summary: “{row}” is a summary row, so totals and rankings leave it out.": "“{row}” es una fila de resumen, así que no entra en los totales ni en las clasificaciones.",
   "site/src/statement_views.Say.thousands: in thousands": "en miles",
   "site/src/statement_views.Say.tied: It’s tied with {names}.": "Empata con {names}.",
   "site/src/statement_views.Say.total_of: All rows · {measure}": "Todas las filas · {measure}",

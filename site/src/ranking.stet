@@ -10,19 +10,24 @@ data Bar { key name: Text, figure: Text, percent: Int, is_claimed: Bool }
 // The claimed row has a bar too, however far down it is. There are none if a number is missing.
 fn bars(measure: Measure, claimed: Str, numbers: Sheet) -> List<Bar> {
   values = measure.values(numbers) catch _ { return [] }
-  var order = List.filled_by(values.size, at => at)
-  order.sort_with((a, b) => values[a].is_above(values[b]))
+  var order = List<(Size, Ratio)>()
+  for at, ranked in values {
+    if ranked is some(value) { order.push((at, value)) }
+  }
 
-  own = numbers.find_row(claimed)
+  order.sort_with((a, b) => a.1.is_above(b.1))
   order.truncate(leaders_shown)
-  if own is some(at) and not order.has(at) { order.push(at) }
+  own = numbers.find_row(claimed)
+  if own is some(at) and values[at] is some(value) and not order.has((at, value)) {
+    order.push((at, value))
+  }
 
-  most = as_float(values[order[0]])
-  order.map(at => Bar {
+  most = as_float(order[0].1)
+  order.map(((at, value)) => Bar {
     name: numbers.rows[at].name,
-    figure: in_detail(measure, values[at]),
+    figure: in_detail(measure, value),
     percent: if most > 0.0 {
-      (100.0 * as_float(values[at]) / most).round().to_int_clamped(0, 100)
+      (100.0 * as_float(value) / most).round().to_int_clamped(0, 100)
     } else {
       0
     },

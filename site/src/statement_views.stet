@@ -36,6 +36,7 @@ table Say                              | text: Literal? {
   now_fall                             | `It now shows a fall.`
   no_column(name: Text)                | `The table has no column “{name}”.`
   no_row(name: Text)                   | `The table has no row “{name}”.`
+  summary(row: Text) | `“{row}” is a summary row, so totals and rankings leave it out.`
   missing(row: Text)                   | `A number for {row} is missing.`
   no_start                             | `A percent change can’t start from zero or less.`
   untied                               | `These words are marked, but aren’t tied to anything.`
@@ -176,6 +177,7 @@ fn gap_text(gap: Gap) -> Text {
   match gap {
     :no_column(name) => say(:no_column(name))
     :no_row(name) => say(:no_row(name))
+    :summary(row) => say(:summary(row))
     :missing(row) => say(:missing(row))
     :no_start => say(:no_start)
   }

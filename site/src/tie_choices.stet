@@ -19,12 +19,13 @@ pub data Choices {
 // A first guess from the selected words, which the writer then corrects.
 pub fn guessed(words: Str, numbers: Sheet) -> Choices {
   is_figure = words.is_blank() or words.bytes.any(byte => byte.is_digit())
-  named = numbers.rows.filter(row => name_key(words).contains(name_key(row.name)))
+  rows = numbers.rows.filter(row => is_figure or not row.is_summary)
+  named = rows.filter(row => name_key(words).contains(name_key(row.name)))
   decimals = (words.cut('.').1 else "").bytes.skip(0, ascii_set("0123456789"))
   last = numbers.columns.size - 1
   Choices {
     sort: if is_figure { :value } else { :highest },
-    row: (named.max_by(row => row.name.size) else numbers.rows[0]).name,
+    row: (named.max_by(row => row.name.size) else rows[0]).name,
     column: numbers.columns[last],
     since: numbers.columns[max(0, last - 1)],
     rounding: Rounding { places: min(decimals, 4) },
