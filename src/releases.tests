@@ -1,5 +1,5 @@
 // Scenes in which an agency's release has summary rows, or new names.
-import test_tabs { BrowserTab, css }
+import test_tabs { BrowserTab, css, in_row, role }
 import server/scenarios
 import ../share/measures { Measure }
 import ../share/sheet { homes_of, Name, three_states, with_summary }
@@ -33,7 +33,48 @@ fn outcomes(team: Cast) -> List<Outcome> { team.file().findings().map(it => it.o
 
 fn drafted(team: Cast) -> List<Text> { team.file().manuscript.wording.article().paragraphs }
 
+fn revise_tab(team: Cast) -> BrowserTab { team.ana.open_tab("/tables/{team.table_id}/revise") }
+
+fn paste(tab: BrowserTab, cells: Str) {
+  tab.click("Paste a whole table")
+  tab.paste("Cells from a spreadsheet, or CSV", cells)
+  tab.click("Use these cells")
+}
+
 // ## Summary rows
+
+test "a pasted row for the nation starts out marked, and is counted only if that's cleared" {
+  is_cleared = each(false, true)
+  play(() => {
+    team = with_homes_story()
+    tab = revise_tab(team)
+    paste(tab, "Estado,2026 p/\nNACIONAL,250\nJalisco,100\nCoahuila,120\nSonora,30")
+    expect tab.texts(css("td:has(.summary-mark)")) == ["NACIONAL summary"]
+    if is_cleared {
+      tab.click(in_row("250", role(:checkbox)))
+      tab.click("Mark as ordinary")
+    }
+
+    tab.click("Save the table")
+    expect tab.is_visible("Revision 2") and tab.is_visible("summary") != is_cleared
+    expect outcomes(team)
+      == if is_cleared { [:changed, :overturned, :unchanged] } else { all_match }
+    expect drafted(team)[0] == if is_cleared { "Suman 500." } else { "Suman 250." }
+  })
+}
+
+test "marking every row is refused" {
+  play(() => {
+    team = with_homes_story()
+    tab = revise_tab(team)
+    for (name, _) in three_states { tab.click(in_row(name, role(:checkbox))) }
+
+    tab.click("Mark as summaries")
+    tab.click("Save the table")
+    expect tab.has_text(css("form"), "At least one row has to be ordinary")
+    expect team.file().revision == 1
+  })
+}
 
 test "a summary that loses its number, and then goes, flags only the story that's tied to it" {
   play(() => {

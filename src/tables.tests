@@ -1,7 +1,7 @@
 import tasks
 import test_tabs { BrowserTab, css, in_row, role, wait }
 import server/scenarios { anonymous }
-import ../share/sheet { Number, rents, rents_of, Row }
+import ../share/sheet { Number, rents, rents_of, Row, with_summary }
 import ./account { joined }
 import ./cast { with_draft, with_published }
 import ./main { play }
@@ -104,6 +104,22 @@ test "rows and columns are removed and added" with test_tabs {
     tab.click("Save the table")
     expect rows_shown(tab) == ["Jalisco 11,000 missing", "Nuevo León 21,000 missing"]
     expect tab.is_visible("Removed in this revision: 2025 and Yucatán")
+  })
+}
+
+test "a mark stays with a name that's retyped, or that a pasted block moves" with test_tabs {
+  play(() => {
+    (ana, _) = invited("ana", :reporter)
+    id = ana.send(Server.tables.add(with_summary(rents_of([("Colima", 1, 2)]), "Nrte", [3, 4])))
+    tab = ana.open_tab("/tables/{id}/revise")
+    retype(tab, "Nrte summary", "Norte")
+    tab.click(css("td", text: "Norte summary"))
+    tab.paste(css("[role=grid]"), "Colima\t+1 000 p/\tNS\nNorte\t(-) 3\t4")
+    tab.click("Save the table")
+    expect ana.send(Server.tables.get(id)).sheet.rows == [
+      Row { name: "Colima", cells: [1_000, none] },
+      Row { name: "Norte", cells: [-3, 4], is_summary: true },
+    ]
   })
 }
 

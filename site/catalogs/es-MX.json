@@ -212,14 +212,17 @@
   "site/src/sheet_grid.Say.column: Column {number}": "Columna {number}",
   "site/src/sheet_grid.Say.columns: Column headings": "Encabezados de las columnas",
   "site/src/sheet_grid.Say.hint: Click a cell and type, or paste a block. A blank cell is missing, and never counts as zero.": "Haz clic en una celda y escribe, o pega un bloque. Una celda vacía es un dato faltante y nunca cuenta como cero.",
+  "site/src/sheet_grid.Say.mark: Mark as summaries": "Marcar como resumen",
+  "site/src/sheet_grid.Say.mark_hint: Tick a row to mark it as a summary, such as the nation or a region. Totals and rankings leave those out.": "Selecciona una fila para marcarla como resumen, como el país o una región. Esas filas no entran en los totales ni en las clasificaciones.",
   "site/src/sheet_grid.Say.numbers: Numbers": "Números",
   "site/src/sheet_grid.Say.paste: Paste a whole table": "Pegar una tabla entera",
   "site/src/sheet_grid.Say.paste_hint: Put the headings in the first row, and the names in the first column. This replaces all that’s in the grid.": "Pon los encabezados en la primera fila y los nombres en la primera columna. Esto reemplaza toda la cuadrícula.",
   "site/src/sheet_grid.Say.pasted: Cells from a spreadsheet, or CSV": "Celdas de una hoja de cálculo, o CSV",
   "site/src/sheet_grid.Say.remove_column: Remove column {number}": "Quitar la columna {number}",
-  "site/src/sheet_grid.Say.remove_rows: Remove the ticked rows": "Quitar las filas marcadas",
+  "site/src/sheet_grid.Say.remove_rows: Remove the ticked rows": "Quitar las filas seleccionadas",
   "site/src/sheet_grid.Say.row_example: State": "Estado",
   "site/src/sheet_grid.Say.row_heading: Heading for the rows": "Encabezado de las filas",
+  "site/src/sheet_grid.Say.unmark: Mark as ordinary": "Marcar como ordinarias",
   "site/src/sheet_grid.Say.use_pasted: Use these cells": "Usar estas celdas",
   "site/src/sign_in.Say.again: Sign in again": "Vuelve a entrar",
   "site/src/sign_in.Say.as_visitor: Continue as a visitor": "Seguir como visitante",
@@ -308,6 +311,7 @@
   "site/src/table_screen.Say.removed: Removed in this revision: {names}": "Se quitó en esta revisión: {names}",
   "site/src/table_screen.Say.revision: Revision {number}": "Revisión {number}",
   "site/src/table_screen.Say.stories: Stories tied to it": "Notas vinculadas",
+  "site/src/table_screen.Say.summary: summary": "resumen",
   "site/src/table_screen.Say.yes_delete: Delete": "Eliminar",
   "site/src/tables_screen.Say.about: When an agency revises its numbers, revise them here, and every story is checked again.": "Cuando una dependencia revise sus números, actualízalos aquí y cada nota se cotejará de nuevo.",
   "site/src/tables_screen.Say.no_tables: There are no tables yet.": "Aún no hay tablas.",
@@ -336,6 +340,7 @@
   "site/src/tying.Problem.no_words: Select the words that make the claim, within one paragraph.": "Selecciona las palabras de la afirmación, dentro de un solo párrafo.",
   "site/src/tying.Problem.several_numbers: There are several numbers in those words. Select just one.": "Hay varios números en esas palabras. Selecciona solo uno.",
   "site/src/tying.Problem.too_long: The story has no room for that.": "Eso ya no cabe en la nota.",
+  "site/src/typed_sheet.Problem.all_summaries: At least one row has to be ordinary, and not a summary.": "Al menos una fila debe ser ordinaria, y no de resumen.",
   "site/src/typed_sheet.Problem.column_name: Give each column a name of up to 80 characters.": "Dale a cada columna un nombre de hasta 80 caracteres.",
   "site/src/typed_sheet.Problem.not_a_number: “{typed}” ({row}, {column}) isn’t a number like 12,400.5, with up to 14 digits and 4 decimals.": "“{typed}” ({row}, {column}) no es un número como 12,400.5, de hasta 14 dígitos y 4 decimales.",
   "site/src/typed_sheet.Problem.row_name: Give row {number} a name of up to 80 characters.": "Dale a la fila {number} un nombre de hasta 80 caracteres.",

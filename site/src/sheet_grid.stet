@@ -8,7 +8,7 @@ import widgets/dialog
 import ../../share/numbers
 import ../../share/sheet { max_columns, max_rows, Number }
 import ./grid_rows { grid_row, GridRow, letters }
-import ./table_screen { Cell }
+import ./table_screen { Cell, RowName }
 import ./typed_sheet { TypedRow, TypedSheet }
 
 table Say                    | text: Literal? {
@@ -20,6 +20,9 @@ table Say                    | text: Literal? {
   add_column                 | `Add a column`
   add_row                    | `Add a row`
   remove_rows                | `Remove the ticked rows`
+  mark | `Mark as summaries`
+  unmark | `Mark as ordinary`
+  mark_hint | `Tick a row to mark it as a summary, such as the nation or a region. Totals and rankings leave those out.`
   numbers                    | `Numbers`
   hint                       | `Click a cell and type, or paste a block. A blank cell is missing, and never counts as zero.`
   paste                      | `Paste a whole table`
@@ -88,13 +91,22 @@ pub view CellGrid(edit typed: TypedSheet) {
   var is_pasting = false
   live columns = grid_columns(@typed)
   live rows = @typed.rows.map(row => grid_row(row.id, row.name, row.cells, Text("")))
+  live marks = @typed.summaries()
   live list =
     data_table.table(@rows, row => "{row.id}", @columns, is_paged: false, selectable: true)
   live cursor = grid.cursor(
     @list,
     can_edit: (_, _) => true,
-    on.edit: for change in value { keep(change.after) },
+    on.edit: keep_all(value),
   )
+
+  fn keep_all(changes: List<grid.Edit<GridRow<Text>>>) {
+    if changes is [only] and only.fields == ["name"] {
+      @typed.carry_mark(only.before.name, only.after.name)
+    }
+
+    for change in changes { keep(change.after) }
+  }
 
   fn keep(edited: GridRow<Text>) {
     at = @typed.rows.find_where(row => row.id == edited.id) else return
@@ -104,6 +116,12 @@ pub view CellGrid(edit typed: TypedSheet) {
       name: edited.name,
       cells: cells[..@typed.columns.size],
     }
+  }
+
+  fn mark_ticked(is_summary: Bool) {
+    for row in @list.selected_rows() { @typed.mark(row.name, is_summary) }
+
+    @list.clear_selection()
   }
 
   fn remove_ticked() {
@@ -117,13 +135,15 @@ pub view CellGrid(edit typed: TypedSheet) {
       <Icon name={icons.plus}/>{say(:add_row)}
     </button>
     if not @list.selected.is_empty() {
+      <button type="button" on.click={mark_ticked(true)}>{say(:mark)}</button>
+      <button type="button" on.click={mark_ticked(false)}>{say(:unmark)}</button>
       <button type="button" on.click={remove_ticked()}>{say(:remove_rows)}</button>
     }
     <button type="button" class="end" on.click={@is_pasting = true}>
       <Icon name={icons.clipboard_paste}/>{say(:paste)}
     </button>
   </div>
-  <small class="muted">{say(:hint)}</small>
+  <small class="muted">"{say(:hint)} {say(:mark_hint)}"</small>
   <grid.Grid
     class="sheet-grid"
     table={@list}
@@ -136,7 +156,8 @@ pub view CellGrid(edit typed: TypedSheet) {
       if letters.find(field) is some(at) {
         <TypedCell typed={row.cells()[at]}/>
       } else {
-        {row.name}
+        position = @typed.rows.find_where(it => it.id == row.id)
+        <RowName name={row.name} is_summary={position is some(at) and @marks[at]}/>
       }
     }
   </grid.Grid>
@@ -144,7 +165,7 @@ pub view CellGrid(edit typed: TypedSheet) {
     <PasteDialog
       on.close={@is_pasting = false}
       on.read={
-        @typed = value
+        @typed.replace_grid(value)
         @list.clear_selection()
         @is_pasting = false
       }

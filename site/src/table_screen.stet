@@ -23,6 +23,7 @@ table Say               | text: Literal? {
   is_old(number: Int)   | `This is revision {number}, which has since been replaced.`
   removed(names: Text)  | `Removed in this revision: {names}`
   missing               | `missing`
+  summary | `summary`
   added                 | `new`
 }
 
@@ -107,11 +108,16 @@ view Numbers(sheet: Sheet, previous: Sheet) {
           <Cell number={row.cells()[at]}/>
         }
       } else {
-        {row.name}
+        <RowName name={row.name} is_summary={sheet.rows[row.id].is_summary}/>
         if previous.find_row(row.name) is none { " " <span class="badge">{say(:added)}</span> }
       }
     }
   </data_table.Table>
+}
+
+pub view RowName(name: Text, is_summary: Bool) {
+  {name}
+  if is_summary { " " <span class="badge primary summary-mark">{say(:summary)}</span> }
 }
 
 pub view Cell(number: Number?) {

@@ -2,18 +2,28 @@
 import csv
 import messages
 import ../../share/numbers
-import ../../share/sheet { max_columns, max_rows, Name, Number, Row, Sheet, Title }
+import ../../share/sheet { max_columns, max_rows, name_key, Name, Number, Row, Sheet, Title }
 
 // `id` stays with a row while others are added and removed.
 pub data TypedRow { id: Int, name: Text, cells: List<Text> }
 
-pub data TypedSheet { row_heading: Text, columns: List<Text>, rows: List<TypedRow> = [] }
+pub data TypedSheet {
+  row_heading: Text,
+  columns: List<Text>,
+  rows: List<TypedRow> = [],
+  base: Sheet? = none,  // This is the revision that it would replace.
+
+  // The marks that the person has set or cleared. They go by a name's key, since a paste can move
+  // the names.
+  marks: Map<Text, Bool> = Map(),
+}
 
 pub table Problem       | text: Literal? {
   column_name           | `Give each column a name of up to 80 characters.`
   row_name(number: Int) | `Give row {number} a name of up to 80 characters.`
   not_a_number(typed: Text, row: Text, column: Text) | `“{typed}” ({row}, {column}) isn’t a number like 12,400.5, with up to 14 digits and 4 decimals.`
   size                  | `A table has 1 to 200 rows and 1 to 12 columns of numbers.`
+  all_summaries         | `At least one row has to be ordinary, and not a summary.`
   uneven(row: Text)     | `The row “{row}” doesn’t have one cell for each heading.`
   unreadable            | `That can’t be read as a table. Check its quotation marks.`
 }
@@ -31,6 +41,7 @@ pub fn from_saved(saved: Sheet) -> TypedSheet {
   var typed = TypedSheet {
     row_heading: saved.row_heading,
     columns: saved.columns.map(name => Text(name)),
+    base: saved,
   }
 
   for id, row in saved.rows {
@@ -58,6 +69,35 @@ pub fn from_pasted(text: Str) -> TypedSheet {
   typed
 }
 
+pub fn TypedSheet.replace_grid(edit self, pasted: TypedSheet) {
+  (@row_heading, @columns, @rows) = (pasted.row_heading, pasted.columns, pasted.rows)
+}
+
+const usual_summaries: [Str] = ["nacional", "total", "total nacional", "estados unidos mexicanos"]
+
+// Whether each row is marked, in order.
+pub fn TypedSheet.summaries(self) -> List<Bool> {
+  known = @known_marks()
+  @rows.map(row => name_key(row.name)).map(key => known.get(key) else usual_summaries.has(key))
+}
+
+fn TypedSheet.known_marks(self) -> Map<Text, Bool> {
+  var known = Map.of(@base?.rows else [], row => (name_key(row.name), row.is_summary))
+  for key, is_summary in @marks { known[key] = is_summary }
+
+  known
+}
+
+pub fn TypedSheet.mark(edit self, row: Str, is_summary: Bool) {
+  if not row.is_blank() { @marks[name_key(row)] = is_summary }
+}
+
+// Otherwise, mending a summary's spelling would add it to every total.
+pub fn TypedSheet.carry_mark(edit self, was: Str, now: Str) {
+  known = @known_marks()
+  if known.get(name_key(was)) == true and not known.has(name_key(now)) { @mark(now, true) }
+}
+
 pub fn TypedSheet.add_row(edit self) {
   id = (@rows.last()?.id else -1) + 1
   @rows.push(TypedRow { id, name: "", cells: List.filled(@columns.size, Text("")) })
@@ -77,14 +117,16 @@ pub fn TypedSheet.remove_column(edit self, at: Size) {
 pub fn TypedSheet.read(self, title: Title, source: Title) -> Sheet {
   row_heading = name_in(@row_heading) else fail Problem.column_name
   columns = @columns.map(column => name_in(column) else fail Problem.column_name)
+  summaries = @summaries()
   var rows = List<Row>()
   for at, row in @rows {
     if row.name.is_blank() and row.cells.all(cell => cell.is_blank()) { continue }
     name = name_in(row.name) else fail Problem.row_name(at + 1)
-    rows.push(Row { name, cells: @read_cells(row) })
+    rows.push(Row { name, cells: @read_cells(row), is_summary: summaries[at] })
   }
 
   if not (1 <= rows.size <= max_rows and 1 <= columns.size <= max_columns) { fail Problem.size }
+  if rows.all(row => row.is_summary) { fail Problem.all_summaries }
   Sheet { title, source, row_heading, columns, rows }
 }
 

@@ -1,4 +1,4 @@
-import ../../share/sheet { rents, rents_of }
+import ../../share/sheet { homes_of, rents, rents_of }
 
 fn read_pasted(text: Str) -> Sheet { from_pasted(text).read("Rents", "Housing survey") }
 
@@ -19,4 +19,17 @@ test "headings alone aren't a table" {
 
 test "a table that's opened and saved is unchanged" (cell: Number?) {
   expect from_saved(rents(jalisco: cell)).read("Rents", "Housing survey") == rents(jalisco: cell)
+}
+
+test "a new row starts out marked just if it has one of the usual names" {
+  usual = each("Nacional", " TOTAL ", "Total Nacional", "Estados Unidos Mexicanos")
+  expect from_pasted("Estado,2026\n{usual},3\nTotal norte,2\nMéxico,1").summaries()
+    == [true, false, false]
+}
+
+test "a paste keeps the marks of the rows that stay, whether they were saved or just set" {
+  var typed = from_saved(homes_of([("Norte", 1), ("Nacional", 2), ("Sur", 3)], ["Norte"]))
+  typed.mark("Sur", true)
+  typed.replace_grid(from_pasted("Estado,2026\nNacional,2\nColima,4\nSUR,3\nNORTE,1"))
+  expect typed.summaries() == [false, false, true, true]
 }
