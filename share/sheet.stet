@@ -62,9 +62,13 @@ pub fn Sheet.cell(self, row: Str, column: Str) -> Number?? {
 
 // The columns and the rows that `other` doesn't have.
 pub fn Sheet.names_not_in(self, other: Sheet) -> List<Text> {
-  columns = @columns.filter(name => other.find_column(name) is none)
-  rows = @rows.filter(row => other.find_row(row.name) is none)
-  columns.map(name => Text(name)) + rows.map(row => Text(row.name))
+  rows = without(@rows.map(row => row.name), other.rows.map(row => row.name))
+  (without(@columns, other.columns) + rows).map(name => Text(name))
+}
+
+pub fn without(names: [Name], others: [Name]) -> List<Name> {
+  keys = Set.of(others.map(name => name_key(name)))
+  names.filter(name => not keys.has(name_key(name)))
 }
 
 // Why the `later` table can't count one of this one's ordinary rows, or none if it counts them all.

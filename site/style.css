@@ -107,6 +107,7 @@ tr:has(.summary-mark) { --row-background: light-dark(#e9eff7, #1d2a3a); font-wei
 .proposal .alert { max-width: none }
 .choices { --column-width: 9rem; --gap: .75rem }
 .reading { display: grid; gap: .2rem; padding: .75rem 1rem; border-radius: var(--radius); background: var(--muted) }
+.table-changes ul { margin: 0; padding-inline-start: 1.1rem; overflow-wrap: anywhere }
 .reading strong { font: 700 1.6rem var(--font-serif) }
 
 /* For readers */

@@ -57,6 +57,13 @@ pub fn latest_revision(db: State, me: Journalist, table_id: Str) -> Revision {
   revision(db, me, table_id, db.revisions.count_under(table_id))
 }
 
+// The number of the table's last revision that has pairings.
+pub fn last_paired(db: State, me: Journalist, table_id: Str) -> Int? {
+  number = db.revisions.count_under(table_id)
+  latest = open(me, try db.revisions.get((table_id, number)))
+  if latest.pairings.is_empty() { latest.paired_before } else { number }
+}
+
 // Why this person can't delete the table, or none if they can.
 pub fn refusal_to_delete(db: State, me: Journalist, table_id: Str) -> calls.CallError? {
   if revision(db, me, table_id, 1).saved_by != me.id and not me.is_editor {

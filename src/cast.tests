@@ -2,6 +2,7 @@
 import calls { Edit, Seen }
 import server/scenarios { TestClient }
 import ../share/manuscript { Manuscript, Note }
+import ../share/pairings { Pairing }
 import ../share/sheet { rents, Sheet }
 import ../share/story_file { Proposal, StoryFile }
 import ../share/wording { rents_story, Wording }
@@ -55,8 +56,8 @@ pub fn Cast.write(self, story: Wording, note: Note = "") {
   _ = @ana.send(Server.stories.save(@story_id, @edit_to(story, note)))
 }
 
-pub fn Cast.revise(self, numbers: Sheet) {
-  @ana.send(Server.tables.revise(@table_id, @file().revision, numbers))
+pub fn Cast.revise(self, numbers: Sheet, paired: List<Pairing> = []) {
+  @ana.send(Server.tables.revise(@table_id, @file().revision, numbers, paired))
 }
 
 pub fn Cast.seen(self) -> Seen<Proposal> { Seen.of(@file().proposal()) }

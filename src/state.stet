@@ -9,6 +9,7 @@ import server/store
 import ../share/credits { Credits }
 import ../share/manuscript { Manuscript, Stage }
 import ../share/notes { Language }
+import ../share/pairings { Pairing }
 import ../share/sheet { Sheet }
 import ../share/wording { Wording }
 import ./roles { Role }
@@ -18,7 +19,15 @@ pub type UserName = Text
   where not it.is_blank() and it.char_count() <= 100, "Enter a name of up to 100 characters."
 
 // A table as someone saved it. Revising a table adds one of these.
-pub data Revision { sheet: Sheet, saved_by: Text, saved_at: Moment }
+pub data Revision {
+  sheet: Sheet,
+  saved_by: Text,
+  saved_at: Moment,
+  pairings: List<Pairing> = [],
+
+  // The last revision before this one that has pairings, so that they're found without reading all.
+  paired_before: Int? = none,
+}
 
 // What never changes about a story. Its words are in its draft and its editions.
 pub data Story { author_id: Text, table_id: Text, language: Language }

@@ -68,6 +68,21 @@ test "past numbers are never rewritten, or deleted from under a story" {
   expect not is_allowed("elena", :admin, db => db.revisions.put(("rents", each(0, 1, 3)), revised))
 }
 
+test "nor are a revision's marks and pairings" {
+  var changed = Revision { sheet: rents(), saved_by: "ana", saved_at: Moment.epoch() }
+  if each(true, false) {
+    changed.sheet.rows[0].is_summary = true
+  } else {
+    changed.pairings.push(Pairing { axis: :row, was: "Jal.", now: "Jalisco" })
+  }
+
+  expect not is_allowed(
+    "elena",
+    :admin,
+    db => db.revisions.put(("rents", 1), Private(newsroom, changed)),
+  )
+}
+
 test "a story keeps its real author and its table, and stays once published" {
   expect not is_allowed("elena", :admin, db => db.stories.remove("out"))
   expect is_allowed("ana", :reporter, db => db.stories.put("new", anas_story))

@@ -3,6 +3,7 @@ import calls { Seen }
 import fields
 import server/backend { Now, Tx, User }
 import server/private_rows { Private }
+import ../share/pairings { first_misfit, Pairing }
 import ../share/sheet { Sheet }
 import ../share/story_file { Published }
 import ./access { Journalist }
@@ -43,6 +44,7 @@ pub data TableView {
   number: Int,
   sheet: Sheet,
   previous: Sheet?,
+  pairings: List<Pairing>,
   history: List<Saving>,
   may_delete: Bool,
 }
@@ -52,9 +54,11 @@ export query get(user: User, db: State, id: Text, revision: Int? = none) -> Tabl
   me = access.journalist(user)
   latest = db.revisions.count_under(id)
   number = revision else latest
+  shown = access.revision(db, me, id, number)
   TableView {
     number,
-    sheet: access.revision(db, me, id, number).sheet,
+    sheet: shown.sheet,
+    pairings: shown.pairings,
     previous: if number > 1 { access.revision(db, me, id, number - 1).sheet } else { none },
     may_delete: access.refusal_to_delete(db, me, id) is none,
     history: List.filled_by(latest, back => {
@@ -89,16 +93,27 @@ export mutation revise(
   id: Text,
   based_on: Int,
   sheet: Sheet,
+  pairings: List<Pairing> = [],
 ) {
   me = access.journalist(user)
-  if sheet == access.latest_revision(db, me, id).sheet { return }
-  if based_on != db.revisions.count_under(id) {
+  latest = access.latest_revision(db, me, id)
+  is_behind = based_on != db.revisions.count_under(id)
+  if sheet == latest.sheet and pairings == (if is_behind { latest.pairings } else { [] }) { return }
+  if is_behind {
     fail calls.invalid(
       "Someone else revised this table while you were editing it, so nothing was saved."
     )
   }
 
-  add_revision(edit db, me, id, sheet, now)
+  if first_misfit(pairings, latest.sheet, sheet) is some(misfit) {
+    fail calls.invalid(
+      "“\{was}” can’t be paired with “\{now}”. Pair each lost name with just one new name, and each new name just once."
+    )
+      .with_value("was", misfit.was)
+      .with_value("now", misfit.now)
+  }
+
+  add_revision(edit db, me, id, sheet, now, pairings)
 }
 
 export mutation delete(user: User, edit db: State, id: Text, seen_revision: Seen<Int>) {
@@ -108,12 +123,20 @@ export mutation delete(user: User, edit db: State, id: Text, seen_revision: Seen
   for number in 1..=latest { db.revisions.remove((id, number)) }
 }
 
-pub fn add_revision(edit db: State, me: Journalist, id: Str, sheet: Sheet, now: Moment) {
+pub fn add_revision(
+  edit db: State,
+  me: Journalist,
+  id: Str,
+  sheet: Sheet,
+  now: Moment,
+  pairings: List<Pairing> = [],
+) {
   if sheet.repeated_name() is some(name) {
     fail calls.invalid("“\{name}” is there twice. Give each row and column its own name.")
       .with_value("name", name)
   }
 
-  revision = Revision { sheet, saved_by: me.id, saved_at: now }
+  paired_before = access.last_paired(db, me, id)
+  revision = Revision { sheet, saved_by: me.id, saved_at: now, pairings, paired_before }
   db.revisions.insert((id, db.revisions.count_under(id) + 1), Private(newsroom, revision))
 }

@@ -1,6 +1,7 @@
 import tasks
 import test_tabs { BrowserTab, css, in_row, role, wait }
 import server/scenarios { anonymous }
+import ../share/pairings { column_pairing, row_pairing }
 import ../share/sheet { Number, rents, rents_of, Row, with_summary }
 import ./account { joined }
 import ./cast { with_draft, with_published }
@@ -46,6 +47,32 @@ test "a revision shows what it changed, and the earlier numbers are kept" with t
   })
 }
 
+test "a revision shows its pairings and marks, and compares paired cells" with test_tabs {
+  play(() => {
+    (ana, _) = invited("ana", :reporter)
+    id = ana.send(
+      Server.tables.add(with_summary(rents_of([("Yuc.", 1, 2), ("Colima", 3, 4)]), "Sur", [5, 6]))
+    )
+    var revised = with_summary(rents_of([("Yucatán", 1, 7), ("Sur", 5, 8)]), "Total", [6, 15])
+    revised.columns[1] = "2026 r/"
+    paired: List<Pairing> = [column_pairing("2026", "2026 r/"), row_pairing("Yuc.", "Yucatán")]
+    ana.send(Server.tables.revise(id, 1, revised, paired))
+    ana.send(Server.tables.revise(id, 2, rents()))
+
+    tab = ana.open_tab("/tables/{id}?revision=2")
+    expect tab.texts(css(".table-changes li")) == [
+      "The column “2026” was renamed “2026 r/”.",
+      "The row “Yuc.” was renamed “Yucatán”.",
+      "“Total” was marked as a summary.",
+      "“Sur” is no longer marked as a summary.",
+    ]
+    expect rows_shown(tab) == ["Total summary new 6 15", "Yucatán 1 2 7", "Sur 5 6 8"]
+    expect tab.is_visible("Removed in this revision: Colima")
+    tab.click("Revision 1")
+    expect rows_shown(tab) == ["Sur summary 5 6", "Yuc. 1 2", "Colima 3 4"]
+  })
+}
+
 fn rows_shown(tab: BrowserTab) -> List<Text> {
   tab.texts(css("tbody tr")).filter(row => not row.is_empty())
 }
@@ -60,6 +87,20 @@ test "of three people who revise a table at once, just one is saved" {
 
     expect replies.count(reply => reply.status() == 200) == 1
     expect reporters[0].send(Server.tables.get(id)).number == 2
+  })
+}
+
+test "of two people who save one release with different pairings, the second is told" {
+  play(() => {
+    reporters = ["ana", "beto"].map(name => invited(name, :reporter).0)
+    id = reporters[0].send(Server.tables.add(rents()))
+    choices: List<List<Pairing>> = [[], [row_pairing("Yucatán", "Sur")]]
+    replies = simulate(only: [], () => tasks.map_index(2, at => {
+      reporters[at].post_call(Server.tables.revise(id, 1, rents_of([("Sur", 1, 2)]), choices[at]))
+    }))
+
+    saved = reporters[0].send(Server.tables.get(id)).pairings
+    expect replies.map(reply => reply.status() == 200) == choices.map(choice => choice == saved)
   })
 }
 

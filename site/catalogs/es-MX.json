@@ -289,6 +289,10 @@
   "site/src/story_editor.Say.untie: Untie": "Desvincular",
   "site/src/story_editor.Say.untie_number: Untie {number}": "Desvincular {number}",
   "site/src/story_editor.Say.update: Update from the table": "Actualizar desde la tabla",
+  "site/src/table_changes.Say.column: The column “{was}” was renamed “{now}”.": "La columna “{was}” pasó a llamarse “{now}”.",
+  "site/src/table_changes.Say.marked: “{row}” was marked as a summary.": "“{row}” se marcó como resumen.",
+  "site/src/table_changes.Say.row: The row “{was}” was renamed “{now}”.": "La fila “{was}” pasó a llamarse “{now}”.",
+  "site/src/table_changes.Say.unmarked: “{row}” is no longer marked as a summary.": "“{row}” dejó de ser una fila de resumen.",
   "site/src/table_editor.Say.effects: If you save these numbers": "Si guardas estos números",
   "site/src/table_editor.Say.keep_mine: Keep my numbers": "Conservar mis números",
   "site/src/table_editor.Say.leave: Leave without saving this table?": "¿Salir sin guardar esta tabla?",
@@ -303,6 +307,7 @@
   "site/src/table_editor.Say.title: Title": "Título",
   "site/src/table_editor.Say.unreadable: This will show once every name and number can be read.": "Aparecerá cuando se puedan leer todos los nombres y números.",
   "site/src/table_screen.Say.added: new": "nueva",
+  "site/src/table_screen.Say.changes: In this revision": "En esta revisión",
   "site/src/table_screen.Say.confirm_delete: Delete this table and all its revisions?": "¿Eliminar esta tabla y todas sus revisiones?",
   "site/src/table_screen.Say.delete: Delete the table": "Eliminar la tabla",
   "site/src/table_screen.Say.history: Revisions": "Revisiones",
@@ -488,5 +493,6 @@
   "text: Your last change may not have been saved before you left. Please check.": "Puede que tu último cambio no se haya guardado antes de salir. Compruébalo.",
   "text: Your last change wasn't saved before you left.": "Tu último cambio no se guardó antes de salir.",
   "text: {reason} An earlier try may have been saved, so please check.": "{reason} Puede que un intento anterior se haya guardado. Compruébalo.",
-  "text: “{name}” is there twice. Give each row and column its own name.": "“{name}” aparece dos veces. Dale su propio nombre a cada fila y columna."
+  "text: “{name}” is there twice. Give each row and column its own name.": "“{name}” aparece dos veces. Dale su propio nombre a cada fila y columna.",
+  "text: “{was}” can’t be paired with “{now}”. Pair each lost name with just one new name, and each new name just once.": "“{was}” no se puede emparejar con “{now}”. Empareja cada nombre que se pierde con un solo nombre nuevo, y cada nombre nuevo una sola vez."
 }

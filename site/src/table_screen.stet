@@ -6,10 +6,12 @@ import router
 import extra/data_table
 import widgets/dialog
 import ../../share/numbers { cell_text }
+import ../../share/pairings { renamed }
 import ../../share/sheet { max_rows, Number, Sheet }
 import ../../src/tables { Saving }
 import ./grid_rows { grid_row, letters }
 import ./layout { Newsroom }
+import ./table_changes { TableChanges }
 import ./tied_stories { TiedStories }
 
 table Say               | text: Literal? {
@@ -21,6 +23,7 @@ table Say               | text: Literal? {
   history               | `Revisions`
   revision(number: Int) | `Revision {number}`
   is_old(number: Int)   | `This is revision {number}, which has since been replaced.`
+  changes | `In this revision`
   removed(names: Text)  | `Removed in this revision: {names}`
   missing               | `missing`
   summary | `summary`
@@ -32,6 +35,7 @@ Say is translated
 view TableScreen(id: Text, revision: Int? = none) at "/tables/{id}" in Newsroom {
   live shown = await Server.tables.get(id, revision)
   live stories = await Server.tables.tied_stories(id)
+  live previous = @shown.previous else @shown.sheet
 
   <title>{@shown.sheet.title}</title>
   <header>
@@ -44,10 +48,11 @@ view TableScreen(id: Text, revision: Int? = none) at "/tables/{id}" in Newsroom 
   }
   <div class="with-aside">
     <div class="stack">
+      <TableChanges heading={say(:changes)} earlier={@previous} since={@shown.pairings} later={@shown.sheet}/>
       <Numbers
         key={@shown.number}
         sheet={@shown.sheet}
-        previous={@shown.previous else @shown.sheet}
+        previous={renamed(@previous, @shown.pairings) else panic("a paired name is a new one")}
       />
     </div>
     <aside class="stack">

@@ -1,0 +1,88 @@
+// Following a table's rows and columns from one name to the next.
+import ./sheet { name_key, Name, Row, Sheet }
+
+pub type Axis = column | row
+
+// A person's word that a name which a revision loses, and one which it gains, are the same row's or
+// the same column's.
+pub data Pairing { axis: Axis, was: Name, now: Name }
+
+pub fn Axis.names_in(self, numbers: Sheet) -> List<Name> {
+  if self is :column { numbers.columns } else { numbers.rows.map(row => row.name) }
+}
+
+// The first pairing that isn't of a lost name with a gained one, or that shares a name with
+// another.
+pub fn first_misfit(pairings: [Pairing], before: Sheet, after: Sheet) -> Pairing? {
+  for axis in Axis.all {
+    (was, now) = (axis.names_in(before), axis.names_in(after))
+    (lost, gained) = (sheet.without(was, now), sheet.without(now, was))
+    own = pairings.filter(it => it.axis == axis)
+    for pairing in own {
+      is_alone = own.count(it => it.was == pairing.was or it.now == pairing.now) == 1
+      if not (is_alone and lost.has(pairing.was) and gained.has(pairing.now)) { return pairing }
+    }
+  }
+
+  none
+}
+
+// A pairing with its names' keys, which are slow to work out.
+pub data Step { pairing: Pairing, was: Text, now: Text }
+
+pub fn steps_of(pairings: [Pairing]) -> List<Step> {
+  pairings.map(pairing => Step { pairing, was: name_key(pairing.was), now: name_key(pairing.now) })
+}
+
+// Which row or column is meant. One that has gone keeps its name, in case it comes back, but a
+// pairing can give that name to another. `depth` counts the others that have taken it since and
+// still have it, so the name only finds this one while that's 0.
+pub data Trace { name: Name, depth: Size = 0 }
+
+pub fn Trace.after(self, axis: Axis, steps: [Step]) -> Trace {
+  var name = @name, key = name_key(@name), depth = @depth
+  for step in steps {
+    if step.pairing.axis != axis { continue }
+    if key == step.was and depth == 0 {
+      (name, key) = (step.pairing.now, step.now)
+    } else {
+      if key == step.was { depth -= 1 }
+      if key == step.now { depth += 1 }
+    }
+  }
+
+  Trace { name, depth }
+}
+
+// The `earlier` numbers under the names that they've been given `since`. It leaves out a row or a
+// column whose name is now another's, and is none if that leaves no table.
+pub fn renamed(earlier: Sheet, since: [Pairing]) -> Sheet? {
+  if since.is_empty() { return earlier }
+  steps = steps_of(since)
+  var columns = List<Name>(), kept = List<Size>(), rows = List<Row>()
+  for at, name in earlier.columns {
+    trace = Trace { name }.after(:column, steps)
+    if trace.depth > 0 { continue }
+    columns.push(trace.name)
+    kept.push(at)
+  }
+
+  for row in earlier.rows {
+    trace = Trace { name: row.name }.after(:row, steps)
+    if trace.depth > 0 { continue }
+    rows.push(Row { ..row, name: trace.name, cells: kept.map(at => row.cells[at]) })
+  }
+
+  if columns.is_empty() or rows.all(row => row.is_summary) { return none }
+  Sheet { ..earlier, columns, rows }
+}
+
+// The `later` rows that have become summaries, come as summaries, or stopped being ones.
+pub fn changed_marks(earlier: Sheet, since: [Pairing], later: Sheet) -> List<Row> {
+  steps = steps_of(since)
+  marked = earlier.rows
+    .filter(row => row.is_summary)
+    .map(row => Trace { name: row.name }.after(:row, steps))
+    .map(it => (name_key(it.name), it.depth))
+  later.rows.filter(row => row.is_summary != marked.has((name_key(row.name), 0)))
+}
