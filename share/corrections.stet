@@ -2,19 +2,26 @@
 // and so stays flagged until a person rewords it.
 import ./marks { Piece }
 import ./numbers { numbers_in }
+import ./pairings { Lineage }
 import ./sheet { name_key, Name, Sheet }
 import ./ties { Tie }
 import ./wording { Body, Headline, Wording }
 
 // The story was written from the `earlier` numbers.
-pub fn corrected(story: Wording, earlier: Sheet, latest: Sheet) -> Wording {
-  lost_row = earlier.row_lost_in(latest)
+pub fn corrected(
+  story: Wording,
+  earlier: Sheet,
+  latest: Sheet,
+  lineage: Lineage = Lineage {},
+) -> Wording {
+  lost_row = earlier.row_lost_in(latest, lineage.since())
+  before = pairings.renamed(earlier, lineage.since())
   var draft = story
   for tie in story.ties {
     // No figure is blank, so this gives each one that can be calculated.
     mended = match (tie.recheck("", latest, lost_row), tie.kind) {
       (:changed(figure), _) => with_new_figure(draft, tie, figure)
-      (:overtaken([leader]), :highest(row)) if carries_over(tie, leader, earlier, latest) =>
+      (:overtaken([leader]), :highest(row)) if carries_over(tie, leader, before, latest) =>
         with_new_leader(draft, tie, row, leader, latest)
       else => none
     }
@@ -27,8 +34,9 @@ pub fn corrected(story: Wording, earlier: Sheet, latest: Sheet) -> Wording {
 
 // The words for a change's leader, such as "rose fastest", only carry over from one rise to
 // another.
-fn carries_over(tie: Tie, leader: Str, earlier: Sheet, latest: Sheet) -> Bool {
-  (was, now) = (tie.direction else tie.direction_in(earlier), tie.measure.direction(latest, leader))
+fn carries_over(tie: Tie, leader: Str, earlier: Sheet?, latest: Sheet) -> Bool {
+  numbers = earlier else return false
+  (was, now) = (tie.direction else tie.direction_in(numbers), tie.measure.direction(latest, leader))
   was is none | some(:rise) and now is none | some(:rise)
 }
 

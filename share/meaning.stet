@@ -1,6 +1,7 @@
 // What the claims about figures and ties mean, in terms of a table's cells. None of this runs, and
 // it's kept apart from the code that it judges.
 import ./measures { Direction, Measure, Ratio }
+import ./pairings { Axis, Pairing }
 import ./rounding { Rounding }
 import ./sheet { name_key, Sheet }
 import ./ties { Tie }
@@ -78,6 +79,7 @@ pub spec fn totaled(measure: Measure, numbers: Sheet) -> Fraction? {
 
 // The number that a figure stands for, or none if it can't be calculated.
 pub spec fn unrounded(tie: Tie, numbers: Sheet) -> Fraction? {
+  if is_displaced(tie) { return none }
   match tie.kind {
     :value(row) => if numbers.find_row(row) is some(at) {
       measured(tie.measure, numbers, at)
@@ -143,7 +145,7 @@ pub spec fn true_figure(tie: Tie, numbers: Sheet) -> [u8]? {
 // The words of a claim of being highest are for an editor to read, so only its row is judged.
 pub spec fn is_true(tie: Tie, words: [u8], numbers: Sheet) -> Bool {
   if tie.kind is :highest(row) {
-    is_highest(tie.measure, numbers, row) and not has_turned(tie, numbers)
+    is_highest(tie.measure, numbers, row) and not has_turned(tie, numbers) and not is_displaced(tie)
   } else {
     true_figure(tie, numbers) == some(words)
   }
@@ -151,12 +153,43 @@ pub spec fn is_true(tie: Tie, words: [u8], numbers: Sheet) -> Bool {
 
 // ## Revisions
 
-// A total and a claim of being highest need every ordinary row, and no other can stand in for one.
-pub spec fn has_lost_a_row(tie: Tie, earlier: Sheet, latest: Sheet) -> Bool {
-  tie.kind is not :value(_) and any row in earlier.rows {
-    not row.is_summary
-      and every kept in latest.rows { kept.is_summary or name_key(kept.name) != name_key(row.name) }
+// One row or column, by its name's key and the count of others that have taken that name from it.
+pub spec data Place { key: [u8], depth: Int }
+
+pub spec fn named(name: Str) -> Place { Place { key: name_key(name), depth: 0 } }
+
+// Whichever had the old name gets the new one, and any that has gone by either name moves along.
+pub spec fn moved(place: Place, axis: Axis, pairing: Pairing) -> Place {
+  if pairing.axis != axis { return place }
+  if place == named(pairing.was) { return named(pairing.now) }
+  freed = if place.key == name_key(pairing.was) { 1 } else { 0 }
+  taken = if place.key == name_key(pairing.now) { 1 } else { 0 }
+  Place { key: place.key, depth: place.depth - freed + taken }
+}
+
+pub spec fn followed(place: Place, axis: Axis, made: [Pairing]) -> Place {
+  last = made.last() else return place
+  moved(followed(place, axis, made[..made.size - 1]), axis, last)
+}
+
+pub spec fn is_displaced(tie: Tie) -> Bool {
+  tie.naming.column > 0
+    or (tie.measure.since is not none and tie.naming.since > 0)
+    or (tie.kind is not :total and tie.naming.row > 0)
+}
+
+// Each row that was ordinary is an ordinary row of the latest table, by the name that it has now.
+pub spec fn counts_every_row(earlier: Sheet, latest: Sheet, since: [Pairing]) -> Bool {
+  every row in earlier.rows {
+    row.is_summary or any kept in latest.rows {
+      not kept.is_summary and named(kept.name) == followed(named(row.name), :row, since)
+    }
   }
+}
+
+// A total and a claim of being highest need every ordinary row, and no other can stand in for one.
+pub spec fn has_lost_a_row(tie: Tie, earlier: Sheet, latest: Sheet, since: [Pairing]) -> Bool {
+  tie.kind is not :value(_) and not counts_every_row(earlier, latest, since)
 }
 
 // ## Lemmas

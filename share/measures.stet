@@ -10,7 +10,8 @@ pub data Measure { column: Name, since: Name? = none }
 pub type Gap =
   | no_column(name: Text)
   | no_row(name: Text)
-  | summary(row: Text)  // It would have to be counted or ranked.
+  | summary(row: Text)     // It would have to be counted or ranked.
+  | displaced(name: Text)  // It has gone, and a pairing has given its name to another.
   | missing(row: Text)
   | no_start  // A percent change would start from zero or less.
 

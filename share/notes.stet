@@ -1,6 +1,7 @@
 // Drafts the note that tells readers what a story got wrong.
 import ./corrections { corrected }
 import ./measures { Direction }
+import ./pairings { Lineage }
 import ./rewording { has_other_changes }
 import ./sheet { Sheet }
 import ./succession { Succession, successions }
@@ -21,8 +22,9 @@ pub fn drafted(
   earlier: Sheet,
   latest: Sheet,
   language: Language,
+  lineage: Lineage = Lineage {},
 ) -> Text {
-  lost_row = earlier.row_lost_in(latest)
+  lost_row = earlier.row_lost_in(latest, lineage.since())
   followed = successions(published, draft)
   var faults = Map<Text, List<Text>>(), is_quoted = List.filled(followed.size, false)
   for at, Succession { was, now } in followed {
@@ -47,7 +49,7 @@ pub fn drafted(
   // The app's own draft is a second thing to compare with, since a name that it writes in, such as
   // "Q. Roo", can look like the end of a sentence.
   is_reworded = has_other_changes(published, is_quoted, draft)
-    and has_other_changes(corrected(published, earlier, latest), is_quoted, draft)
+    and has_other_changes(corrected(published, earlier, latest, lineage), is_quoted, draft)
   if is_reworded { "{note}\n\n{other_changes(language)}" } else { note }
 }
 

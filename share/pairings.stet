@@ -7,6 +7,13 @@ pub type Axis = column | row
 // the same column's.
 pub data Pairing { axis: Axis, was: Name, now: Name }
 
+// All of a table's pairings, oldest first. A story was last approved after `approved` of them, and
+// for one that never was, that's all of them.
+pub data Lineage { pairings: List<Pairing> = [], approved: Size = 0 }
+  where approved <= pairings.size
+
+pub fn Lineage.since(self) -> [Pairing] { @pairings[@approved..] }
+
 pub fn Axis.names_in(self, numbers: Sheet) -> List<Name> {
   if self is :column { numbers.columns } else { numbers.rows.map(row => row.name) }
 }

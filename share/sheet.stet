@@ -1,6 +1,8 @@
 // A small table of numbers, as an agency published it at one time.
 import text_search
+import ./meaning { counts_every_row }
 import ./measures { Gap }
+import ./pairings { Pairing, Trace }
 
 pub const max_rows = 200
 pub const max_columns = 12
@@ -72,19 +74,20 @@ pub fn without(names: [Name], others: [Name]) -> List<Name> {
 }
 
 // Why the `later` table can't count one of this one's ordinary rows, or none if it counts them all.
-pub fn Sheet.row_lost_in(self, later: Sheet) -> Gap? {
-  claim (result is not none) == any row in @rows {
-    not row.is_summary and every other in later.rows {
-      other.is_summary or name_key(other.name) != name_key(row.name)
-    }
-  }
+// `since` has the pairings between the two.
+pub fn Sheet.row_lost_in(self, later: Sheet, since: [Pairing] = []) -> Gap? {
+  claim (result is none) == counts_every_row(self, later, since)
 
   // The same names in the same order are usual, and much quicker to compare.
   (counted, still_counted) = (@ordinary_names(), later.ordinary_names())
-  if counted == still_counted { return none }
-  kept = still_counted.map(name => name_key(name))
-  lost = try counted.first_where(name => not kept.has(name_key(name)))
-  if later.find_row(lost) is none { :no_row(lost) } else { :summary(lost) }
+  if since.is_empty() and counted == still_counted { return none }
+
+  (steps, kept) = (pairings.steps_of(since), still_counted.map(name => name_key(name)))
+  lost = try counted
+    .map(name => Trace { name }.after(:row, steps))
+    .first_where(row => row.depth > 0 or not kept.has(name_key(row.name)))
+  if lost.depth > 0 { return :displaced(lost.name) }
+  if later.find_row(lost.name) is none { :no_row(lost.name) } else { :summary(lost.name) }
 }
 
 pub fn Sheet.ordinary_names(self) -> List<Name> {

@@ -4,6 +4,7 @@ import ./corrections
 import ./credits { Credits }
 import ./manuscript { Manuscript, Stage }
 import ./notes { Language }
+import ./pairings { Lineage }
 import ./sheet { Sheet }
 import ./wording { Figure, Finding, Wording }
 
@@ -24,6 +25,7 @@ pub data StoryFile {
   revision: Int,  // This is the table's latest, whose numbers are in `sheet`.
   sheet: Sheet,
   published: Published?,
+  lineage: Lineage = Lineage {},  // Every tie in this file has followed all of it.
 
   // If nobody has saved a draft, `stage` is none, and `manuscript` is the published wording with
   // whatever corrections the app could draft.
@@ -43,7 +45,7 @@ pub fn StoryFile.headline(self) -> Text {
 // How the published statements stand against the latest numbers.
 pub fn StoryFile.findings(self) -> List<Finding> {
   published = @published else return []
-  published.wording.findings(published.sheet, @sheet)
+  published.wording.findings(published.sheet, @sheet, @lineage.since())
 }
 
 // The numbers that the story was last approved against, or the latest if it never was.
@@ -104,7 +106,7 @@ pub fn StoryFile.note(self) -> Text {
 
 pub fn StoryFile.drafted_note(self, draft: Wording) -> Text {
   published = @published else return ""
-  notes.drafted(published.wording, draft, published.sheet, @sheet, @language)
+  notes.drafted(published.wording, draft, published.sheet, @sheet, @language, @lineage)
 }
 
 pub table Obstacle        | message: Literal {

@@ -53,9 +53,12 @@ fn reads_the_same(was: Statement, now: Statement) -> Bool {
 
 // A claim that has only taken a new direction is still known for the same statement.
 fn means_the_same(was: Tie?, now: Tie?) -> Bool {
-  (some(Tie { number: _, measure, kind, rounding, direction: _ }), some(other)) =
+  (some(Tie { number: _, measure, kind, rounding, direction: _, naming }), some(other)) =
     (was, now) else return false
-  kind == other.kind and measure == other.measure and rounding == other.rounding
+  kind == other.kind
+    and measure == other.measure
+    and rounding == other.rounding
+    and naming == other.naming
 }
 
 // A figure only counts as a whole number, so "5" isn't in "2025".

@@ -1,9 +1,10 @@
 // What some words in a story say about its table, and whether that's true.
 import ./meaning {
-  as_fraction, has_turned, is_highest, is_true, lacks_number, rounded_value, true_direction,
-  true_figure, unrounded,
+  as_fraction, has_turned, is_displaced, is_highest, is_true, lacks_number, rounded_value,
+  true_direction, true_figure, unrounded,
 }
 import ./measures { Direction, Gap, Measure, Ratio }
+import ./pairings { Step, Trace }
 import ./rounding { Rounding }
 import ./sheet { name_key, Name, Sheet }
 
@@ -20,6 +21,44 @@ pub data Tie {
   // For a claim about a percent change, this is which way its row went when it was tied. It's none
   // if that couldn't be calculated, or if the tie was saved before ties had directions.
   direction: Direction? = none,
+  naming: Naming = Naming {},
+}
+
+// What a tie's names mean. They're the ones in use after `followed` of the table's pairings, and
+// the other fields have each one's depth, as in a `Trace`.
+pub data Naming { followed: Size = 0, row: Size = 0, column: Size = 0, since: Size = 0 }
+  where row <= followed and column <= followed and since <= followed
+
+// The same tie in the latest names. `steps` has all of the table's pairings.
+pub fn Tie.following(self, steps: [Step]) -> Tie {
+  if @naming.followed >= steps.size { return self }
+  unseen = steps[@naming.followed..]
+  var tie = self
+  tie.naming.followed = steps.size
+
+  column = Trace { name: @measure.column, depth: @naming.column }.after(:column, unseen)
+  (tie.measure.column, tie.naming.column) = (column.name, column.depth)
+  if @measure.since is some(name) {
+    since = Trace { name, depth: @naming.since }.after(:column, unseen)
+    (tie.measure.since, tie.naming.since) = (some(since.name), since.depth)
+  }
+
+  if @kind is :value(name) | :highest(name) {
+    row = Trace { name, depth: @naming.row }.after(:row, unseen)
+    tie.kind = if @kind is :value(_) { :value(row.name) } else { :highest(row.name) }
+    tie.naming.row = row.depth
+  }
+
+  tie
+}
+
+// One of its names that would find another row or column than the one that's meant.
+pub fn Tie.displaced_name(self) -> Text? {
+  claim (result is not none) == is_displaced(self)
+
+  if @naming.row > 0 and @kind is :value(row) | :highest(row) { return row }
+  if @naming.since > 0 and @measure.since is some(since) { return since }
+  if @naming.column > 0 { @measure.column } else { none }
 }
 
 // Which way the row of a claim about a percent change goes in these numbers.
@@ -55,6 +94,7 @@ fn Tie.exact(self, numbers: Sheet) -> Ratio? {
     }
   }
 
+  if @kind is not :highest(_) and @displaced_name() is some(name) { fail Gap.displaced(name) }
   match @kind {
     :value(row) => @measure.value(numbers, row)
     :total => @measure.total(numbers)
@@ -92,7 +132,10 @@ pub fn Tie.check(self, words: Str, numbers: Sheet) -> Verdict {
   // A claim of being highest holds just when its row is above every other ordinary one, so it fails
   // on a tie, and still goes the way that it did.
   claim if @kind is :highest(claimed) {
-    (result is :holds) == (is_highest(@measure, numbers, claimed) and not has_turned(self, numbers))
+    (result is :holds)
+      == (is_highest(@measure, numbers, claimed)
+        and not has_turned(self, numbers)
+        and not is_displaced(self))
   }
 
   // Missing data never counts as zero, or as anything else.
@@ -102,10 +145,14 @@ pub fn Tie.check(self, words: Str, numbers: Sheet) -> Verdict {
     }
   }
 
+  // A tie is never judged by a row or a column that has only taken its name.
+  claim if is_displaced(self) { result is :incalculable(_) }
+
   claim never panics
   claim terminates
 
   if @kind is :highest(row) {
+    if @displaced_name() is some(name) { return :incalculable(:displaced(name)) }
     rank = check_highest(@measure, row, numbers) catch gap { return :incalculable(gap) }
     return @turn(rank, numbers) else rank
   }

@@ -4,6 +4,7 @@ import ./marks { Span }
 import ./meaning { has_lost_a_row, is_true, true_direction }
 import ./measures { Gap }
 import ./numbers { has_digit_beside }
+import ./pairings { Pairing }
 import ./sheet { Sheet }
 import ./ties { Tie, TieNumber, Verdict }
 
@@ -220,6 +221,14 @@ pub fn Wording.with_directions_kept(self, saved: Wording) -> Wording {
   }
 }
 
+// The same words, with their ties in the latest names. `made` has all of the table's pairings.
+pub fn Wording.following(self, made: [Pairing]) -> Wording {
+  claim result.headline == @headline and result.body == @body
+
+  steps = pairings.steps_of(made)
+  Wording { ..self, ties: @ties.map(tie => tie.following(steps)) }
+}
+
 // What a revision has done to a statement. The last three are flagged.
 pub type Outcome = unchanged | harmless | changed | overturned | unchecked
 
@@ -228,13 +237,18 @@ pub fn Outcome.is_flagged(self) -> Bool { self is :changed | :overturned | :unch
 pub data Finding { statement: Statement, verdict: Verdict, outcome: Outcome }
 
 // Checks each statement against the `latest` numbers. The story was written from the `earlier`
-// ones.
-pub fn Wording.findings(self, earlier: Sheet, latest: Sheet) -> List<Finding> {
+// ones, and its ties have followed the pairings `since`.
+pub fn Wording.findings(
+  self,
+  earlier: Sheet,
+  latest: Sheet,
+  since: [Pairing] = [],
+) -> List<Finding> {
   claim result.map(finding => finding.statement) == @statements()
 
   // A statement is flagged just when it's no longer true, has lost a row or lacks a direction.
   claim every finding in result {
-    if finding.statement.tie is some(tie) and not has_lost_a_row(tie, earlier, latest) {
+    if finding.statement.tie is some(tie) and not has_lost_a_row(tie, earlier, latest, since) {
       finding.outcome.is_flagged()
         == (tie.lacks_direction() or not is_true(tie, finding.statement.words, latest))
     } else {
@@ -242,14 +256,18 @@ pub fn Wording.findings(self, earlier: Sheet, latest: Sheet) -> List<Finding> {
     }
   }
 
-  (is_revised, lost_row) = (earlier != latest, earlier.row_lost_in(latest))
+  before = pairings.renamed(earlier, since)
+  (is_revised, lost_row) = (before != latest, earlier.row_lost_in(latest, since))
   @statements().map(statement => {
     verdict = statement.recheck(latest, lost_row)
     if verdict is :holds and statement.lacks_direction() {
       return Finding { statement, outcome: :unchecked, verdict }
     }
 
-    has_moved = is_revised and statement.tie is some(tie) and tie.has_moved(earlier, latest)
+    has_moved = is_revised
+      and statement.tie is some(tie)
+      and before is some(numbers)
+      and tie.has_moved(numbers, latest)
     Finding { statement, outcome: outcome_of(verdict, has_moved), verdict }
   })
 }

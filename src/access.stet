@@ -6,6 +6,7 @@ import server/private_rows { Private }
 import ../share/corrections
 import ../share/credits { Credits }
 import ../share/manuscript { Manuscript }
+import ../share/pairings { Lineage, Pairing }
 import ../share/sheet { Sheet }
 import ../share/story_file { Published, StoryFile }
 import ./account { name_of }
@@ -64,6 +65,21 @@ pub fn last_paired(db: State, me: Journalist, table_id: Str) -> Int? {
   if latest.pairings.is_empty() { latest.paired_before } else { number }
 }
 
+// For a story that was last approved against this revision, if it ever was.
+fn lineage_of(db: State, me: Journalist, table_id: Str, approved: Int?) -> Lineage {
+  var newest_first = List<Pairing>()
+  var before_approval: Size = 0
+  var next = last_paired(db, me, table_id)
+  while next is some(number) {
+    saved = revision(db, me, table_id, number)
+    newest_first.append(saved.pairings.reversed())
+    if number <= (approved else number) { before_approval += saved.pairings.size }
+    next = saved.paired_before
+  }
+
+  Lineage { pairings: newest_first.reversed(), approved: before_approval }
+}
+
 // Why this person can't delete the table, or none if they can.
 pub fn refusal_to_delete(db: State, me: Journalist, table_id: Str) -> calls.CallError? {
   if revision(db, me, table_id, 1).saved_by != me.id and not me.is_editor {
@@ -88,7 +104,9 @@ pub fn story_ids(db: State, _me: Journalist) -> List<Text> { db.stories.all().ke
 pub fn story(db: State, me: Journalist, id: Str) -> StoryFile {
   saved = db.stories.get(id) else fail calls.not_found("There's no such story.")
   sheet = latest_revision(db, me, saved.table_id).sheet
-  published = latest_edition(db, me, id, saved.table_id)
+  approved = db.editions.get((id, db.editions.count_under(id)))?.revision
+  lineage = lineage_of(db, me, saved.table_id, approved)
+  published = latest_edition(db, me, id, saved.table_id, lineage)
   draft = db.drafts.get(id).map(stored => open(me, stored))
   StoryFile {
     id,
@@ -96,23 +114,30 @@ pub fn story(db: State, me: Journalist, id: Str) -> StoryFile {
     language: saved.language,
     table_id: saved.table_id,
     revision: db.revisions.count_under(saved.table_id),
-    manuscript: manuscript_of(draft, published, sheet),
+    manuscript: manuscript_of(draft, published, sheet, lineage),
     stage: draft?.stage,
     note_revision: draft?.note_revision else 0,
     sheet,
     published,
+    lineage,
     may_edit: me.is_editor or saved.author_id == me.id,
     may_approve: me.is_editor,
   }
 }
 
-fn latest_edition(db: State, me: Journalist, id: Str, table_id: Str) -> Published? {
+fn latest_edition(
+  db: State,
+  me: Journalist,
+  id: Str,
+  table_id: Str,
+  lineage: Lineage,
+) -> Published? {
   number = db.editions.count_under(id)
   edition = try db.editions.get((id, number))
   sheet = revision(db, me, table_id, edition.revision).sheet
   Published {
     edition: number,
-    wording: edition.wording.with_directions_from(sheet),
+    wording: edition.wording.with_directions_from(sheet).following(lineage.pairings),
     credits: credits_shown(db, id),
     approver: name_of(db, edition.approved_by),
     sheet,
@@ -129,8 +154,13 @@ fn credits_shown(db: State, id: Str) -> Credits {
   panic("a published story has a first edition")
 }
 
-fn manuscript_of(draft: Draft?, published: Published?, sheet: Sheet) -> Manuscript {
-  match (draft?.manuscript, published) {
+fn manuscript_of(
+  draft: Draft?,
+  published: Published?,
+  sheet: Sheet,
+  lineage: Lineage,
+) -> Manuscript {
+  match (draft.map(it => it.manuscript.following(lineage)), published) {
     (some(saved), none) => saved
     (some(saved), some(approved)) => Manuscript {
       ..saved,
@@ -139,7 +169,7 @@ fn manuscript_of(draft: Draft?, published: Published?, sheet: Sheet) -> Manuscri
 
     // This is worked out each time, and never saved, so it can't fall behind the table.
     (none, some(approved)) => Manuscript {
-      wording: corrections.corrected(approved.wording, approved.sheet, sheet),
+      wording: corrections.corrected(approved.wording, approved.sheet, sheet, lineage),
     }
     (none, none) => panic("a story has a draft until it's published")
   }

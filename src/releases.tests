@@ -1,12 +1,14 @@
 // Scenes in which an agency's release has summary rows, or new names.
-import test_tabs { BrowserTab, css, in_row, role }
-import server/scenarios
+import test_tabs { BrowserTab, css, in_row, role, wait }
+import server/scenarios { anonymous }
 import ../share/measures { Measure }
-import ../share/sheet { homes_of, Name, three_states, with_summary }
+import ../share/pairings { column_pairing, Pairing, row_pairing }
+import ../share/sheet { homes_of, Name, Number, Sheet, three_states, with_summary }
 import ../share/ties { Tie }
 import ../share/wording { Body, homes_story, Outcome, Wording }
 import ./cast { Cast, with_spanish_draft }
 import ./main { play }
+import ./reading
 
 with scenarios, test_tabs
 
@@ -110,5 +112,122 @@ test "a summary that becomes ordinary is just added in" {
     team.approve()
     team.revise(homes_of(three_states + [("Otros", 5)]))
     expect outcomes(team) == [:changed, :harmless, :unchanged] and drafted(team)[0] == "Suman 255."
+  })
+}
+
+// ## Renamed rows and columns
+
+const both_names: List<Pairing> = [
+  column_pairing("2026 p/", "2026 r/"),
+  row_pairing("Coahuila", "Coahuila de Zaragoza"),
+]
+
+fn renamed_homes(jalisco: Number = 100, column: Name = "2026 r/") -> Sheet {
+  homes_of([("Jalisco", jalisco), ("Coahuila de Zaragoza", 120), ("Sonora", 30)], column: column)
+}
+
+fn edit_tab(team: Cast) -> BrowserTab { team.ana.open_tab("/desk/{team.story_id}/edit") }
+
+test "a pairing alone leaves nothing to approve, and a draft follows it untouched" {
+  play(() => {
+    team = with_homes_story()
+    (draft, before) =
+      (team.another(homes_story()), anonymous().send(Server.reading.story(team.story_id)))
+    team.revise(renamed_homes(), both_names)
+    expect outcomes(team) == all_match and team.file().status() is :published
+    expect anonymous().send(Server.reading.story(team.story_id)) == before
+    expect review_tab(team).texts(css(".finding small"))
+      == ["All rows · 2026 r/", "Coahuila de Zaragoza is highest · 2026 r/", "Sonora · 2026 r/"]
+
+    draft.approve()
+    expect outcomes(draft) == all_match and drafted(draft) == before.article.paragraphs
+  })
+}
+
+test "a row that has gone stays gone when another is paired with its name" {
+  play(() => {
+    (team, north) = (with_homes_story(), homes_of([("Jalisco", 100), ("Norte", 150)]))
+    both: List<Pairing> = [row_pairing("Coahuila", "Norte"), row_pairing("Sonora", "Norte")]
+    expect team.revise(north, both) fails e and e.message.contains("can’t be paired with “Norte”")
+    team.revise(north, both[..1])
+    expect review_tab(team).texts(css(".verdict"))
+      == List.filled(3, Text("The table has no row “Sonora”."))
+
+    team.revise(homes_of([("Jalisco", 100), ("Sonora", 150)]), [row_pairing("Norte", "Sonora")])
+    why: Text = "“Sonora” has gone from the table, and its name has since been given to another."
+    expect review_tab(team).texts(css(".verdict")) == List.filled(3, why)
+    expect drafted(team) == homes_story().article().paragraphs
+
+    // Saving the story doesn't move the tie. A person has to choose the row.
+    team.write(team.file().manuscript.wording, "Una aclaración.")
+    tab = edit_tab(team)
+    expect tab.texts(css(".verdict")) == [why]
+    tab.click("Change tie 3")
+    expect tab.is_disabled("Tie")
+    tab.type("Row", "Sonora")
+    for button in ["Tie", "Save the draft"] { tab.click(button) }
+
+    expect tab.has_text(css(".proposal"), "“150” would be tied to: Sonora")
+    team.approve()
+  })
+}
+
+test "a tie stays with the row that it followed when its old name comes back" {
+  play(() => {
+    story = about("México", "El Edomex tiene [[1|90]].")
+    team = with_spanish_draft(story, homes_of([("México", 90), ("Jalisco", 60)]))
+    team.approve()
+    states = homes_of([("Estado de México", 90), ("Jalisco", 60)])
+    team.revise(states, [row_pairing("México", "Estado de México")])
+    team.revise(with_summary(states, "México", [150]))
+    expect outcomes(team) == [:unchanged] and team.file().status() is :published
+
+    second = team.another(Wording { headline: "El país" })
+    tab = edit_tab(second)
+    tab.click("Tie the selected words")
+    tab.type("Row", "México")
+    for button in ["Tie", "Save the draft"] { tab.click(button) }
+
+    second.approve()
+    expect drafted(second) == ["150"] and outcomes(second) == [:unchanged]
+  })
+}
+
+test "a tie that isn't saved yet follows a pairing too" {
+  is_reloaded = each(false, true)
+  play(() => {
+    team = with_spanish_draft(homes_story(), homes)
+    tab = edit_tab(team)
+    tab.click("Change tie 3")
+    tab.type("Row", "Coahuila")
+    tab.click("Tie")
+    team.revise(renamed_homes(), both_names)
+    wait(3s)
+    if is_reloaded { tab.reload() }
+    expect tab.texts(css(".outcome")) == ["Matches", "Matches", "Matches"]
+    for button in ["Save the draft", "Keep mine", "Save the draft"] { tab.click(button) }
+
+    team.approve()
+    expect team.file().manuscript.wording.ties[2].kind == :value("Coahuila de Zaragoza")
+  })
+}
+
+test "a tie can't be saved as having followed pairings that are still to come" {
+  play(() => {
+    var story = homes_story()
+    story.ties[0].naming.followed = 1
+    expect with_homes_story().write(story) fails e and e.message.starts_with("A tie goes by")
+  })
+}
+
+test "a wrong or a forgotten pairing is mended by going back to the old names, and pairing again" {
+  is_wrong = each(true, false)
+  play(() => {
+    team = with_homes_story()
+    release = homes_of([("Jalisco", 100), ("Coah.", 120), ("Son.", 30)])
+    team.revise(release, if is_wrong { [row_pairing("Coahuila", "Son.")] } else { [] })
+    team.revise(homes, if is_wrong { [row_pairing("Son.", "Coahuila")] } else { [] })
+    team.revise(release, [row_pairing("Coahuila", "Coah."), row_pairing("Sonora", "Son.")])
+    expect outcomes(team) == all_match and team.file().status() is :published
   })
 }

@@ -40,9 +40,13 @@ export mutation start(
 
 export mutation save(user: User, edit db: State, id: Text, change: Edit<Manuscript>) -> Manuscript {
   file = access.story_to_edit(db, access.journalist(user), id)
-  typed = change.over(file.manuscript)
+  typed = change.over(file.manuscript).following(file.lineage)
   if typed.wording.statements().size > wording.max_ties {
     fail calls.invalid("A story can have up to 200 ties.")
+  }
+
+  if typed.wording.ties.any(tie => tie.naming.followed > file.lineage.pairings.size) {
+    fail calls.invalid("A tie goes by pairings that this table doesn’t have.")
   }
 
   if typed == file.manuscript { return typed }

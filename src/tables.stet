@@ -3,7 +3,7 @@ import calls { Seen }
 import fields
 import server/backend { Now, Tx, User }
 import server/private_rows { Private }
-import ../share/pairings { first_misfit, Pairing }
+import ../share/pairings { first_misfit, Lineage, Pairing }
 import ../share/sheet { Sheet }
 import ../share/story_file { Published }
 import ./access { Journalist }
@@ -68,13 +68,18 @@ export query get(user: User, db: State, id: Text, revision: Int? = none) -> Tabl
   }
 }
 
-pub data TiedStory { key id: Text, headline: Text, published: Published? }
+pub data TiedStory { key id: Text, headline: Text, published: Published?, lineage: Lineage }
 
 export query tied_stories(user: User, db: State, id: Text) -> List<TiedStory> {
   me = access.journalist(user)
   access.story_ids_on(db, me, id).reversed().map(story_id => {
     file = access.story(db, me, story_id)
-    TiedStory { id: story_id, headline: file.headline(), published: file.published }
+    TiedStory {
+      id: story_id,
+      headline: file.headline(),
+      published: file.published,
+      lineage: file.lineage,
+    }
   })
 }
 

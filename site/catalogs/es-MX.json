@@ -240,6 +240,7 @@
   "site/src/statement_views.Say.as_rise: as a rise": "como alza",
   "site/src/statement_views.Say.billions: in billions": "en miles de millones",
   "site/src/statement_views.Say.changed: Changed figure": "La cifra cambió",
+  "site/src/statement_views.Say.displaced: “{name}” has gone from the table, and its name has since been given to another.": "“{name}” salió de la tabla, y su nombre pasó después a otra fila o columna.",
   "site/src/statement_views.Say.figure_is: The table gives {figure}.": "La tabla da {figure}.",
   "site/src/statement_views.Say.growth: % change from {from} to {to}": "variación % de {from} a {to}",
   "site/src/statement_views.Say.harmless: Harmless movement": "Ajuste sin efecto",
@@ -362,6 +363,7 @@
   "text: A service that this site needs isn't available. Please try again.": "Un servicio que este sitio necesita no está disponible. Inténtalo de nuevo.",
   "text: A story can have up to 200 ties.": "Una nota puede tener hasta 200 vínculos.",
   "text: A story uses this table, so it can’t be deleted.": "Una nota usa esta tabla, así que no se puede eliminar.",
+  "text: A tie goes by pairings that this table doesn’t have.": "Un vínculo se basa en emparejamientos que esta tabla no tiene.",
   "text: A tie’s mark is damaged. Mend or remove the stray [[ or ]] in the text.": "La marca de un vínculo está dañada. Repara o quita los [[ o ]] sueltos del texto.",
   "text: Another tab is sending this.": "Otra pestaña lo está enviando.",
   "text: Cancel": "Cancelar",

@@ -1,6 +1,7 @@
 // One story as the newsroom sees it: how its statements stand, and what's proposed for it.
 import messages
 import widgets/tabs
+import ../../share/pairings { renamed }
 import ../../share/sheet { Sheet }
 import ../../share/story_file { StoryFile }
 import ../../share/wording { Finding, Wording }
@@ -57,7 +58,11 @@ view ReviewScreen(id: Text) at "/desk/{id}" in Newsroom {
         <MarkedStory story={@shown.0} findings={@shown.1}/>
       }
     </div>
-    <Findings findings={@shown.1} earlier={@file.earlier_sheet()} sheet={@file.sheet}/>
+    <Findings
+      findings={@shown.1}
+      earlier={renamed(@file.earlier_sheet(), @file.lineage.since())}
+      sheet={@file.sheet}
+    />
   </div>
 }
 
@@ -83,7 +88,7 @@ view Heading(file: StoryFile) {
 }
 
 // The flagged statements come first.
-view Findings(findings: List<Finding>, earlier: Sheet, sheet: Sheet) {
+view Findings(findings: List<Finding>, earlier: Sheet?, sheet: Sheet) {
   <aside class="stack">
     <h2>{say(:statements)}</h2>
     if findings.is_empty() { <p class="empty">{say(:no_statements)}</p> }
@@ -91,8 +96,9 @@ view Findings(findings: List<Finding>, earlier: Sheet, sheet: Sheet) {
       for at, card in cards(findings).sorted_by(it => -Int(it.finding.outcome)) key at {
         <FindingCard card={card} sheet={sheet}>
           if card.finding.outcome is :harmless | :changed
-              and card.finding.statement.tie is some(tie) {
-            <Movement was={tie.in_detail(earlier)} now={tie.in_detail(sheet)}/>
+              and card.finding.statement.tie is some(tie)
+              and earlier is some(numbers) {
+            <Movement was={tie.in_detail(numbers)} now={tie.in_detail(sheet)}/>
           }
         </FindingCard>
       }

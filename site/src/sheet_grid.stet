@@ -20,9 +20,9 @@ table Say                    | text: Literal? {
   add_column                 | `Add a column`
   add_row                    | `Add a row`
   remove_rows                | `Remove the ticked rows`
-  mark | `Mark as summaries`
-  unmark | `Mark as ordinary`
-  mark_hint | `Tick a row to mark it as a summary, such as the nation or a region. Totals and rankings leave those out.`
+  mark                       | `Mark as summaries`
+  unmark                     | `Mark as ordinary`
+  mark_hint                  | `Tick a row to mark it as a summary, such as the nation or a region. Totals and rankings leave those out.`
   numbers                    | `Numbers`
   hint                       | `Click a cell and type, or paste a block. A blank cell is missing, and never counts as zero.`
   paste                      | `Paste a whole table`
@@ -94,11 +94,7 @@ pub view CellGrid(edit typed: TypedSheet) {
   live marks = @typed.summaries()
   live list =
     data_table.table(@rows, row => "{row.id}", @columns, is_paged: false, selectable: true)
-  live cursor = grid.cursor(
-    @list,
-    can_edit: (_, _) => true,
-    on.edit: keep_all(value),
-  )
+  live cursor = grid.cursor(@list, can_edit: (_, _) => true, on.edit: keep_all(value))
 
   fn keep_all(changes: List<grid.Edit<GridRow<Text>>>) {
     if changes is [only] and only.fields == ["name"] {

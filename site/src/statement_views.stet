@@ -36,7 +36,8 @@ table Say                              | text: Literal? {
   now_fall                             | `It now shows a fall.`
   no_column(name: Text)                | `The table has no column “{name}”.`
   no_row(name: Text)                   | `The table has no row “{name}”.`
-  summary(row: Text) | `“{row}” is a summary row, so totals and rankings leave it out.`
+  summary(row: Text)                   | `“{row}” is a summary row, so totals and rankings leave it out.`
+  displaced(name: Text)                | `“{name}” has gone from the table, and its name has since been given to another.`
   missing(row: Text)                   | `A number for {row} is missing.`
   no_start                             | `A percent change can’t start from zero or less.`
   untied                               | `These words are marked, but aren’t tied to anything.`
@@ -103,7 +104,7 @@ pub view FindingCard(card: Card, sheet: Sheet, children: view()) {
     }
     if verdict_text(card.finding.verdict) is some(text) { <p class="verdict">{text}</p> }
     if @statement.lacks_direction() { <p class="verdict">{say(:no_direction)}</p> }
-    if @statement.tie is some(tie) and tie.kind is :highest(row) {
+    if @statement.tie is some(tie) and tie.kind is :highest(row) and tie.displaced_name() is none {
       <Ranking measure={tie.measure} claimed={row} sheet={sheet}/>
     }
     children()
@@ -178,6 +179,7 @@ fn gap_text(gap: Gap) -> Text {
     :no_column(name) => say(:no_column(name))
     :no_row(name) => say(:no_row(name))
     :summary(row) => say(:summary(row))
+    :displaced(name) => say(:displaced(name))
     :missing(row) => say(:missing(row))
     :no_start => say(:no_start)
   }

@@ -7,6 +7,7 @@ import messages
 import router
 import ../../share/corrections
 import ../../share/manuscript { Note }
+import ../../share/pairings { Lineage }
 import ../../share/sheet { Sheet }
 import ../../share/wording { Body, Finding, Headline, Statement, Wording }
 import ../../src/stories
@@ -51,7 +52,7 @@ view StoryEditor(id: Text) at "/desk/{id}/edit" in Newsroom {
     headline: Headline.of(@draft.wording.headline.text()) else "…",
     body: Body.of(@draft.wording.body.text()) else "",
     ties: @draft.wording.ties.value() else [],
-  }
+  }.following(@file.lineage.pairings)
 
   live findings = @story.findings(@file.sheet, @file.sheet)
 
@@ -144,6 +145,7 @@ view StoryEditor(id: Text) at "/desk/{id}/edit" in Newsroom {
       findings={@findings}
       earlier={@file.earlier_sheet()}
       sheet={@file.sheet}
+      lineage={@file.lineage}
       on.retie={@target = :tied(value)}
       on.rewrite={rewrite(value)}
     />
@@ -151,6 +153,7 @@ view StoryEditor(id: Text) at "/desk/{id}/edit" in Newsroom {
   if @target is some(target) {
     <Tying
       target={target}
+      pairings_made={@file.lineage.pairings.size}
       is_stale={@is_target_stale}
       story={@story}
       sheet={@file.sheet}
@@ -184,10 +187,11 @@ view Statements(
   findings: List<Finding>,
   earlier: Sheet,
   sheet: Sheet,
+  lineage: Lineage,
   on.retie: Statement,
   on.rewrite: Wording,
 ) {
-  live updated = corrections.corrected(story, earlier, sheet)
+  live updated = corrections.corrected(story, earlier, sheet, lineage)
 
   <aside class="stack">
     <h2>{say(:statements)}</h2>

@@ -23,10 +23,10 @@ table Say               | text: Literal? {
   history               | `Revisions`
   revision(number: Int) | `Revision {number}`
   is_old(number: Int)   | `This is revision {number}, which has since been replaced.`
-  changes | `In this revision`
+  changes               | `In this revision`
   removed(names: Text)  | `Removed in this revision: {names}`
   missing               | `missing`
-  summary | `summary`
+  summary               | `summary`
   added                 | `new`
 }
 
@@ -48,7 +48,12 @@ view TableScreen(id: Text, revision: Int? = none) at "/tables/{id}" in Newsroom 
   }
   <div class="with-aside">
     <div class="stack">
-      <TableChanges heading={say(:changes)} earlier={@previous} since={@shown.pairings} later={@shown.sheet}/>
+      <TableChanges
+        heading={say(:changes)}
+        earlier={@previous}
+        since={@shown.pairings}
+        later={@shown.sheet}
+      />
       <Numbers
         key={@shown.number}
         sheet={@shown.sheet}
@@ -122,7 +127,9 @@ view Numbers(sheet: Sheet, previous: Sheet) {
 
 pub view RowName(name: Text, is_summary: Bool) {
   {name}
-  if is_summary { " " <span class="badge primary summary-mark">{say(:summary)}</span> }
+  if is_summary {
+    " " <span class="badge primary summary-mark">{say(:summary)}</span>
+  }
 }
 
 pub view Cell(number: Number?) {

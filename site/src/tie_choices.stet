@@ -32,30 +32,33 @@ pub fn guessed(words: Str, numbers: Sheet) -> Choices {
   }
 }
 
-// A name that the table no longer has is left blank, for the writer to choose.
+// A row or a column that the table no longer has is left blank, for the writer to choose.
 pub fn of_tie(tie: Tie, numbers: Sheet) -> Choices {
   usual = guessed("", numbers)
   (sort, row) = match tie.kind {
-    :value(name) => (Sort.value, row_named(name, numbers))
+    :value(name) => (Sort.value, row_named(name, tie.naming.row, numbers))
     :total => (Sort.total, usual.row)
-    :highest(name) => (Sort.highest, row_named(name, numbers))
+    :highest(name) => (Sort.highest, row_named(name, tie.naming.row, numbers))
   }
 
   Choices {
     sort,
     row,
-    column: column_named(tie.measure.column, numbers),
-    since: tie.measure.since.map(name => column_named(name, numbers)) else usual.since,
+    column: column_named(tie.measure.column, tie.naming.column, numbers),
+    since: tie.measure.since.map(name => column_named(name, tie.naming.since, numbers))
+      else usual.since,
     is_growth: tie.measure.since is not none,
     rounding: tie.rounding,
   }
 }
 
-fn column_named(name: Str, numbers: Sheet) -> Text {
+fn column_named(name: Str, depth: Size, numbers: Sheet) -> Text {
+  if depth > 0 { return "" }
   numbers.columns[numbers.find_column(name) else return ""]
 }
 
-fn row_named(name: Str, numbers: Sheet) -> Text {
+fn row_named(name: Str, depth: Size, numbers: Sheet) -> Text {
+  if depth > 0 { return "" }
   numbers.rows[numbers.find_row(name) else return ""].name
 }
 

@@ -4,7 +4,7 @@ import messages
 import widgets/dialog
 import ../../share/rounding { Scale }
 import ../../share/sheet { Sheet }
-import ../../share/ties { Tie, TieNumber }
+import ../../share/ties { Naming, Tie, TieNumber }
 import ../../share/wording { Statement, Wording }
 import ./ranking { Ranking }
 import ./statement_views { scale_text, verdict_text }
@@ -43,14 +43,16 @@ pub type Target = selected(Selection) | tied(Statement)
 
 pub view Tying(
   target: Target,
+  pairings_made: Size,
   is_stale: Bool,
   story: Wording,
   sheet: Sheet,
   on.rewrite: Wording,
   on.close,
 ) {
-  fn finish(tie: Tie) {
+  fn finish(chosen: Tie) {
     if is_stale { fail calls.invalid(tying.say(:has_changed)) }
+    tie = Tie { ..chosen, naming: Naming { followed: pairings_made } }
     rewritten = match target {
       :selected(selection) => tying.tied(story, selection, tie, sheet)
       :tied(_) => tying.retied(story, tie, sheet)

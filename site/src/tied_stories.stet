@@ -18,7 +18,10 @@ pub view TiedStories(stories: List<TiedStory>, sheet: Sheet) {
           <a href="/desk/{story.id}">{story.headline}</a>
           if story.published is some(published) {
             <Tally
-              outcomes={published.wording.findings(published.sheet, sheet).map(it => it.outcome)}
+              outcomes={
+                published.wording.findings(published.sheet, sheet, story.lineage.since())
+                  .map(it => it.outcome)
+              }
             />
           } else {
             <small>{say(:unpublished)}</small>
