@@ -1,7 +1,8 @@
 import ./measures { Measure, rent, rise }
 import ./notes
+import ./pairings { column_pairing, row_pairing }
 import ./rounding { Rounding }
-import ./sheet { Number, rents, rents_of }
+import ./sheet { homes_of, Number, rents, rents_of }
 import ./ties { fastest, Kind, TieNumber }
 import ./wording { rents_story, Statement }
 
@@ -119,6 +120,33 @@ test "a new leader's name isn't written in if it would break out of its mark" {
   revised.rows[0].name = each("Puebla [1]", "Nuevo\nLeón", "Oaxaca]], they say [[1|here")
   story = Wording { headline: rents_story().headline, ties: [fastest] }
   expect corrected(story, rents(), revised) == story
+}
+
+test "earlier names and a new summary don't stop a new leader from being drafted" {
+  earlier = homes_of([("Zona 7", 2), ("Sur", 1)], column: "Trimestre 3")
+  latest = homes_of([("Total", 5), ("Norte", 2), ("Sur", 3)], ["Total"], "Verano")
+  lineage = Lineage {
+    pairings: [row_pairing("Zona 7", "Norte"), column_pairing("Trimestre 3", "Verano")],
+  }
+
+  story = Wording {
+    headline: "De 2 zonas, [[1|Zona 7 aporta más al total]] en el trimestre 3",
+    ties: [Tie { number: 1, measure: Measure { column: "Trimestre 3" }, kind: :highest("Zona 7") }],
+  }.following(lineage.pairings)
+
+  expect corrected(story, earlier, latest, lineage).headline
+    == story.headline.replace("Zona 7", "Sur")
+}
+
+test "a claim isn't moved to a new leader that has only taken the name in its words" {
+  (earlier, latest) = (homes_of([("México", 2)]), homes_of([("Edomex", 2), ("México", 3)]))
+  lineage = Lineage { pairings: [row_pairing("México", "Edomex")] }
+  story = Wording {
+    headline: "[[1|Gana México]]",
+    ties: [Tie { number: 1, measure: Measure { column: "2026 p/" }, kind: :highest("México") }],
+  }.following(lineage.pairings)
+
+  expect corrected(story, earlier, latest, lineage) == story
 }
 
 type Rent = Int where 7_000 <= it <= 13_000

@@ -145,7 +145,10 @@ pub fn StoryFile.obstacle(self) -> Obstacle? {
   if draft.touched_figure() is some(figure) { return :touched(figure) }
 
   published = @published else return none
-  if corrections.keeps_old_leader(published.wording, draft, @sheet) { return :old_leader }
+  if corrections.keeps_old_leader(published.wording, draft, @sheet, @lineage.pairings) {
+    return :old_leader
+  }
+
   if not @note().is_blank() { return none }
   if draft == published.wording and @kept_flags().is_empty() { return :no_change }
   if draft.article() == published.wording.article() { none } else { :no_note }

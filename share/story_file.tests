@@ -1,4 +1,5 @@
 import ./corrections { corrected }
+import ./pairings { row_pairing }
 import ./sheet { Name, rents, rents_of }
 import ./ties { all_rents, fastest, jaliscos_rise, Tie }
 import ./wording { Body, Headline }
@@ -60,6 +61,18 @@ test "the old leader's name is refused too if the lead was lost in a fall" {
   }
 
   expect file_of(story, draft, earlier, latest).obstacle() == :old_leader
+}
+
+test "the old leader's earlier name is refused too, unless the new one is named in some way" {
+  (words, is_refused) = each(("Yucatán led", true), ("Jalisco beat Yucatán", false))
+  lineage = Lineage { pairings: [row_pairing("Yucatán", "East"), row_pairing("Jalisco", "West")] }
+  story = Wording { headline: "Rents", body: "[[1|Yucatán led]].", ties: [fastest] }.following(
+    lineage.pairings
+  )
+  var draft = Wording { ..story, body: Body("[[1|{words}]].") }
+  draft.ties[0].kind = :highest("West")
+  file = file_of(story, draft, rents(), rents_of([("East", 9, 10), ("West", 9, 12)]))
+  expect (StoryFile { ..file, lineage }.obstacle() == :old_leader) == is_refused
 }
 
 // What may be typed beside a figure, and whether readers see a digit at its start and at its end.

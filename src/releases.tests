@@ -144,6 +144,25 @@ test "a pairing alone leaves nothing to approve, and a draft follows it untouche
   })
 }
 
+test "a story is corrected through two pairings, by the name that its words use" {
+  play(() => {
+    team = with_homes_story()
+    team.revise(renamed_homes(), both_names)
+    team.revise(renamed_homes(130, "2026"), [column_pairing("2026 r/", "2026")])
+    expect drafted(team) == ["Suman 280.", "Jalisco encabeza a nivel nacional.", "Sonora tiene 30."]
+    expect team.file()
+      .note()
+      .ends_with(
+        "Una versión anterior decía: “Coahuila encabeza a nivel nacional”. Con los datos revisados, el primer lugar es de Jalisco, no de Coahuila de Zaragoza."
+      )
+
+    tab = review_tab(team)
+    expect tab.texts(css(".movement")) == ["250 → 280"]
+    team.approve()
+    expect outcomes(team) == all_match
+  })
+}
+
 test "a row that has gone stays gone when another is paired with its name" {
   play(() => {
     (team, north) = (with_homes_story(), homes_of([("Jalisco", 100), ("Norte", 150)]))

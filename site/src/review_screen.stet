@@ -2,7 +2,7 @@
 import messages
 import widgets/tabs
 import ../../share/pairings { renamed }
-import ../../share/sheet { Sheet }
+import ../../share/roster { Roster }
 import ../../share/story_file { StoryFile }
 import ../../share/wording { Finding, Wording }
 import ../../src/stories
@@ -58,11 +58,7 @@ view ReviewScreen(id: Text) at "/desk/{id}" in Newsroom {
         <MarkedStory story={@shown.0} findings={@shown.1}/>
       }
     </div>
-    <Findings
-      findings={@shown.1}
-      earlier={renamed(@file.earlier_sheet(), @file.lineage.since())}
-      sheet={@file.sheet}
-    />
+    <Findings findings={@shown.1} file={@file}/>
   </div>
 }
 
@@ -88,17 +84,20 @@ view Heading(file: StoryFile) {
 }
 
 // The flagged statements come first.
-view Findings(findings: List<Finding>, earlier: Sheet?, sheet: Sheet) {
+view Findings(findings: List<Finding>, file: StoryFile) {
+  live earlier = renamed(file.earlier_sheet(), file.lineage.since())
+  live roster = Roster(file.sheet, file.lineage.pairings)
+
   <aside class="stack">
     <h2>{say(:statements)}</h2>
     if findings.is_empty() { <p class="empty">{say(:no_statements)}</p> }
     <ol class="findings">
       for at, card in cards(findings).sorted_by(it => -Int(it.finding.outcome)) key at {
-        <FindingCard card={card} sheet={sheet}>
+        <FindingCard card={card} sheet={file.sheet} roster={@roster}>
           if card.finding.outcome is :harmless | :changed
               and card.finding.statement.tie is some(tie)
-              and earlier is some(numbers) {
-            <Movement was={tie.in_detail(numbers)} now={tie.in_detail(sheet)}/>
+              and @earlier is some(numbers) {
+            <Movement was={tie.in_detail(numbers)} now={tie.in_detail(file.sheet)}/>
           }
         </FindingCard>
       }

@@ -1,9 +1,9 @@
 // How the newsroom is shown a story's tied statements, and how each stands.
 import locale
 import messages
-import ../../share/corrections
 import ../../share/marks
 import ../../share/measures { Direction, Gap, Measure }
+import ../../share/roster { Roster }
 import ../../share/rounding { Scale }
 import ../../share/sheet { Sheet }
 import ../../share/story_file { Obstacle }
@@ -86,7 +86,7 @@ pub fn cards(findings: [Finding]) -> List<Card> {
   by_number.values()
 }
 
-pub view FindingCard(card: Card, sheet: Sheet, children: view()) {
+pub view FindingCard(card: Card, sheet: Sheet, roster: Roster, children: view()) {
   live statement = card.finding.statement
 
   <li class="finding is-{card.finding.outcome.name}">
@@ -98,7 +98,7 @@ pub view FindingCard(card: Card, sheet: Sheet, children: view()) {
     if @statement.tie is some(tie) {
       <small class="muted">{tie_text(tie)}</small>
       if tie.kind is :highest(row)
-          and corrections.rival_named_in(card.places.join("\n"), row, sheet) is some(rival) {
+          and roster.rival_named_in(card.places.join("\n"), row) is some(rival) {
         <small class="warning">{say(:names_rival(rival, row))}</small>
       }
     }

@@ -8,6 +8,7 @@ import router
 import ../../share/corrections
 import ../../share/manuscript { Note }
 import ../../share/pairings { Lineage }
+import ../../share/roster { Roster }
 import ../../share/sheet { Sheet }
 import ../../share/wording { Body, Finding, Headline, Statement, Wording }
 import ../../src/stories
@@ -191,6 +192,7 @@ view Statements(
   on.retie: Statement,
   on.rewrite: Wording,
 ) {
+  live roster = Roster(sheet, lineage.pairings)
   live updated = corrections.corrected(story, earlier, sheet, lineage)
 
   <aside class="stack">
@@ -202,7 +204,7 @@ view Statements(
     <ol class="findings" tabindex="-1">
       for at, card in cards(findings) key at {
         number = card.finding.statement.number
-        <FindingCard card={card} sheet={sheet}>
+        <FindingCard card={card} sheet={sheet} roster={@roster}>
           <div class="row">
             if card.finding.statement.tie is not none {
               <button

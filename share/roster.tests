@@ -1,0 +1,54 @@
+import ./pairings { row_pairing }
+import ./sheet { homes_of }
+
+fn states() -> Roster {
+  numbers = homes_of(
+    [
+      ("Coahuila de Zaragoza", 1),
+      ("Edomex", 1),
+      ("CDMX", 1),
+      ("Nacional", 3),
+      ("Valle de México", 2),
+    ],
+    ["Nacional", "Valle de México"],
+  )
+
+  Roster(numbers, [
+    row_pairing("COAHUILA", "Coahuila de Zaragoza"),
+    row_pairing("México", "Edomex"),
+    row_pairing("Distrito Federal", "Ciudad de México"),
+    row_pairing("Ciudad de México", "CDMX"),
+  ])
+}
+
+test "a rival is known by any name that it has had, and a summary is no rival" {
+  (words, row, rival) = each(
+    ("Coahuila supera al Distrito Federal", "Coahuila de Zaragoza", "CDMX"),
+    ("Coahuila supera a México", "Coahuila de Zaragoza", "Edomex"),
+    ("Coahuila supera al Valle de México", "Coahuila de Zaragoza", ""),
+    ("Coahuila encabeza a nivel nacional", "Coahuila de Zaragoza", ""),
+    ("Ciudad de México encabeza", "CDMX", ""),
+  )
+
+  expect (states().rival_named_in(words, row) else "") == rival
+}
+
+test "a row is plainly named by any one of its names, but not by two, or by a summary's" {
+  (words, row, mention) = each(
+    ("Gana Coahuila", "Coahuila de Zaragoza", "Coahuila"),
+    ("Gana Coahuila de Zaragoza", "Coahuila de Zaragoza", "Coahuila de Zaragoza"),
+    ("Gana el Distrito Federal", "CDMX", "Distrito Federal"),
+    ("Gana CDMX, antes Distrito Federal", "CDMX", ""),
+    ("Gana en el Valle de México", "Edomex", ""),
+  )
+
+  expect (states().plain_mention(words, row).map(it => Text(words[it.start..it.end])) else "")
+    == mention
+}
+
+test "a name that has passed to another row is that row's, except in a claim about the first" {
+  numbers = homes_of([("Edomex", 1), ("México", 2), ("Jalisco", 3)])
+  roster = Roster(numbers, [row_pairing("México", "Edomex")])
+  expect roster.rival_named_in("Gana México", each("Edomex", "México")) is none
+  expect roster.rival_named_in("Gana México", "Jalisco") == "México"
+}
