@@ -34,6 +34,7 @@ tr:has(.summary-mark) { --row-background: light-dark(#e9eff7, #1d2a3a); font-wei
 .headings > :is(input, .input) { width: 10.5rem }
 .sheet-grid :is(td, th) { border-inline-end: 1px solid var(--border) }
 .sheet-grid :is(td, th):last-child { padding-inline-end: .75rem }
+.pairings .columns { --column-width: 14rem; --gap: .75rem; overflow-wrap: anywhere }
 .pasted { height: 14rem; font-family: monospace; white-space: pre; field-sizing: fixed }
 
 /* Stories */

@@ -128,6 +128,62 @@ fn renamed_homes(jalisco: Number = 100, column: Name = "2026 r/") -> Sheet {
 
 fn edit_tab(team: Cast) -> BrowserTab { team.ana.open_tab("/desk/{team.story_id}/edit") }
 
+const renamed_release = "Estado,2026 r/\nJalisco,100\nCoahuila de Zaragoza,120\nSonora,30"
+
+test "the revise screen lists the lost names, and its preview follows their pairing" {
+  play(() => {
+    team = with_homes_story()
+    tab = revise_tab(team)
+    expect tab.count(css(".pairings")) == 0
+    paste(tab, renamed_release)
+    expect tab.count(css(".pairings select")) == 2
+    expect tab.texts(css(".tally span")) == ["3 can’t be checked"]
+    tab.type("Column “2026 p/”", "2026 r/")
+    expect tab.texts(css(".tally span")) == ["2 can’t be checked", "1 unchanged"]
+    tab.type("Row “Coahuila”", "Coahuila de Zaragoza")
+    expect tab.texts(css(".tally span")) == ["3 unchanged"]
+
+    tab.click("Save the table")
+    expect tab.texts(css(".tally span")) == ["3 unchanged"]
+    expect tab.texts(css(".table-changes li")) == [
+      "The column “2026 p/” was renamed “2026 r/”.",
+      "The row “Coahuila” was renamed “Coahuila de Zaragoza”.",
+    ]
+  })
+}
+
+test "the revise screen refuses two names for one, until a pairing is undone" {
+  play(() => {
+    team = with_homes_story()
+    tab = revise_tab(team)
+    paste(tab, "Estado,2026 p/\nJalisco,100\nNorte,150")
+    for row in ["Coahuila", "Sonora"] { tab.type("Row “{row}”", "Norte") }
+
+    tab.click("Save the table")
+    expect tab.has_text(css("form"), "Only one name can be paired with “Norte”.")
+    tab.type("Row “Sonora”", "It has gone")
+    tab.click("Save the table")
+    expect team.file().lineage.pairings == [row_pairing("Coahuila", "Norte")]
+  })
+}
+
+test "someone who keeps their numbers pairs their names with a colleague's newer ones" {
+  play(() => {
+    team = with_homes_story()
+    tab = revise_tab(team)
+    paste(tab, renamed_release)
+    tab.type("Column “2026 p/”", "2026 r/")
+    tab.type("Row “Coahuila”", "Coahuila de Zaragoza")
+    team.revise(homes_of(three_states, column: "2026"), [column_pairing("2026 p/", "2026")])
+    wait(2s)
+    tab.click("Keep my numbers")
+    expect tab.texts(css(".tally span")) == ["3 can’t be checked"]
+    tab.type("Column “2026”", "2026 r/")
+    tab.click("Save the table")
+    expect team.file().revision == 3 and outcomes(team) == all_match
+  })
+}
+
 test "a pairing alone leaves nothing to approve, and a draft follows it untouched" {
   play(() => {
     team = with_homes_story()

@@ -126,6 +126,11 @@
   "site/src/outcome_views.Say.overturned: {count, plural, one {overturned claim} other {overturned claims}}": "{count, plural, one {afirmación refutada} other {afirmaciones refutadas}}",
   "site/src/outcome_views.Say.unchanged: unchanged": "sin cambios",
   "site/src/outcome_views.Say.unchecked: can’t be checked": "sin poder cotejar",
+  "site/src/pairing_fields.Say.column: Column “{name}”": "Columna “{name}”",
+  "site/src/pairing_fields.Say.gone: It has gone": "Ya no está",
+  "site/src/pairing_fields.Say.hint: If one was only renamed, choose its new name, and every story will follow it.": "Si solo cambió el nombre, elige el nuevo y todas las notas lo seguirán.",
+  "site/src/pairing_fields.Say.row: Row “{name}”": "Fila “{name}”",
+  "site/src/pairing_fields.Say.title: Names that this revision loses": "Nombres que se pierden en esta revisión",
   "site/src/people_screen.Say.about: Reporters write stories and keep tables. Editors also approve, and admins also give roles.": "Los reporteros escriben notas y llevan las tablas. Los editores además aprueban, y los administradores asignan roles.",
   "site/src/people_screen.Say.about_admins: An admin can demote or disable any other admin, including you.": "Un administrador puede quitarle el rol o el acceso a cualquier otro, incluso a ti.",
   "site/src/people_screen.Say.actions: Actions": "Acciones",
@@ -306,7 +311,7 @@
   "site/src/table_editor.Say.source_example: The agency, and which release": "La dependencia y la fecha de corte",
   "site/src/table_editor.Say.take_theirs: Start again from theirs": "Partir de su revisión",
   "site/src/table_editor.Say.title: Title": "Título",
-  "site/src/table_editor.Say.unreadable: This will show once every name and number can be read.": "Aparecerá cuando se puedan leer todos los nombres y números.",
+  "site/src/table_editor.Say.unreadable: This will show once the table is fit to save.": "Aparecerá cuando la tabla se pueda guardar.",
   "site/src/table_screen.Say.added: new": "nueva",
   "site/src/table_screen.Say.changes: In this revision": "En esta revisión",
   "site/src/table_screen.Say.confirm_delete: Delete this table and all its revisions?": "¿Eliminar esta tabla y todas sus revisiones?",
@@ -349,6 +354,7 @@
   "site/src/typed_sheet.Problem.all_summaries: At least one row has to be ordinary, and not a summary.": "Al menos una fila debe ser ordinaria, y no de resumen.",
   "site/src/typed_sheet.Problem.column_name: Give each column a name of up to 80 characters.": "Dale a cada columna un nombre de hasta 80 caracteres.",
   "site/src/typed_sheet.Problem.not_a_number: “{typed}” ({row}, {column}) isn’t a number like 12,400.5, with up to 14 digits and 4 decimals.": "“{typed}” ({row}, {column}) no es un número como 12,400.5, de hasta 14 dígitos y 4 decimales.",
+  "site/src/typed_sheet.Problem.paired_twice: Only one name can be paired with “{name}”.": "Solo se puede emparejar un nombre con “{name}”.",
   "site/src/typed_sheet.Problem.row_name: Give row {number} a name of up to 80 characters.": "Dale a la fila {number} un nombre de hasta 80 caracteres.",
   "site/src/typed_sheet.Problem.size: A table has 1 to 200 rows and 1 to 12 columns of numbers.": "Una tabla tiene de 1 a 200 filas y de 1 a 12 columnas de números.",
   "site/src/typed_sheet.Problem.uneven: The row “{row}” doesn’t have one cell for each heading.": "La fila “{row}” no tiene una celda por cada encabezado.",

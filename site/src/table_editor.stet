@@ -5,6 +5,7 @@ import router
 import ../../share/sheet { Sheet, Title }
 import ../../src/tables { TiedStory }
 import ./layout { Field, Newsroom }
+import ./pairing_fields { PairingFields }
 import ./sheet_grid { CellGrid, ColumnFields }
 import ./tied_stories { TiedStories }
 import ./typed_sheet { TypedSheet }
@@ -20,7 +21,7 @@ table Say               | text: Literal? {
   overtaken(name: Text) | `{name} has saved a newer revision since you began.`
   see_theirs            | `See what changed`
   effects               | `If you save these numbers`
-  unreadable            | `This will show once every name and number can be read.`
+  unreadable            | `This will show once the table is fit to save.`
   take_theirs           | `Start again from theirs`
   keep_mine             | `Keep my numbers`
 }
@@ -56,7 +57,7 @@ view ReviseTable(id: Text) at "/tables/{id}/revise" in Newsroom {
   var is_saved = false
 
   fn save(sheet: Sheet) {
-    await Server.tables.revise(id, @base.number, sheet)
+    await Server.tables.revise(id, @base.number, sheet, @typed.pairings())
     @is_saved = true
     await next_draw()
     router.push("/tables/{id}")
@@ -76,7 +77,15 @@ view ReviseTable(id: Text) at "/tables/{id}/revise" in Newsroom {
       >
         {say(:take_theirs)}
       </button>
-      <button class="small" on.click={@base = @latest}>{say(:keep_mine)}</button>
+      <button
+        class="small"
+        on.click={
+          @base = @latest
+          @typed.base = @latest.sheet
+        }
+      >
+        {say(:keep_mine)}
+      </button>
     </div>
   }
   <SheetForm
@@ -130,6 +139,7 @@ view SheetForm(
         </div>
         <ColumnFields typed={edit @typed}/>
       </form>
+      <PairingFields typed={edit @typed}/>
       <CellGrid typed={edit @typed}/>
     </div>
     if saved is some(sheet) and not stories.is_empty() {
@@ -144,7 +154,7 @@ view Effects(stories: List<TiedStory>, typed: TypedSheet, saved: Sheet) {
   <aside class="stack">
     <h2>{say(:effects)}</h2>
     if @revised is some(sheet) {
-      <TiedStories stories={stories} sheet={sheet}/>
+      <TiedStories stories={stories} sheet={sheet} unsaved={typed.pairings()}/>
     } else {
       <p class="muted">{say(:unreadable)}</p>
     }

@@ -1,6 +1,9 @@
 // The stories that use a table, and what some numbers would do to each that's published.
 import messages
+import ../../share/pairings { Lineage, Pairing }
 import ../../share/sheet { Sheet }
+import ../../share/story_file { Published }
+import ../../share/wording { Outcome }
 import ../../src/tables { TiedStory }
 import ./outcome_views { Tally }
 
@@ -10,19 +13,14 @@ table Say     | text: Literal? {
 
 Say is translated
 
-pub view TiedStories(stories: List<TiedStory>, sheet: Sheet) {
+pub view TiedStories(stories: List<TiedStory>, sheet: Sheet, unsaved: List<Pairing> = []) {
   <ul class="list tied-stories">
     for story in stories {
       <li>
         <div class="story-cell">
           <a href="/desk/{story.id}">{story.headline}</a>
           if story.published is some(published) {
-            <Tally
-              outcomes={
-                published.wording.findings(published.sheet, sheet, story.lineage.since())
-                  .map(it => it.outcome)
-              }
-            />
+            <Tally outcomes={outcomes(published, story.lineage, sheet, unsaved)}/>
           } else {
             <small>{say(:unpublished)}</small>
           }
@@ -30,4 +28,15 @@ pub view TiedStories(stories: List<TiedStory>, sheet: Sheet) {
       </li>
     }
   </ul>
+}
+
+fn outcomes(
+  story: Published,
+  saved: Lineage,
+  sheet: Sheet,
+  unsaved: List<Pairing>,
+) -> List<Outcome> {
+  lineage = Lineage { ..saved, pairings: saved.pairings + unsaved }
+  findings = story.wording.following(lineage.pairings).findings(story.sheet, sheet, lineage.since())
+  findings.map(finding => finding.outcome)
 }

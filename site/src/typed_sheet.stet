@@ -2,6 +2,7 @@
 import csv
 import messages
 import ../../share/numbers
+import ../../share/pairings { Axis, Pairing }
 import ../../share/sheet { max_columns, max_rows, name_key, Name, Number, Row, Sheet, Title }
 
 // `id` stays with a row while others are added and removed.
@@ -16,16 +17,18 @@ pub data TypedSheet {
   // The marks that the person has set or cleared. They go by a name's key, since a paste can move
   // the names.
   marks: Map<Text, Bool> = Map(),
+  chosen: List<Pairing> = [],
 }
 
-pub table Problem       | text: Literal? {
-  column_name           | `Give each column a name of up to 80 characters.`
-  row_name(number: Int) | `Give row {number} a name of up to 80 characters.`
+pub table Problem          | text: Literal? {
+  column_name              | `Give each column a name of up to 80 characters.`
+  row_name(number: Int)    | `Give row {number} a name of up to 80 characters.`
   not_a_number(typed: Text, row: Text, column: Text) | `“{typed}” ({row}, {column}) isn’t a number like 12,400.5, with up to 14 digits and 4 decimals.`
-  size                  | `A table has 1 to 200 rows and 1 to 12 columns of numbers.`
-  all_summaries         | `At least one row has to be ordinary, and not a summary.`
-  uneven(row: Text)     | `The row “{row}” doesn’t have one cell for each heading.`
-  unreadable            | `That can’t be read as a table. Check its quotation marks.`
+  size                     | `A table has 1 to 200 rows and 1 to 12 columns of numbers.`
+  all_summaries            | `At least one row has to be ordinary, and not a summary.`
+  paired_twice(name: Text) | `Only one name can be paired with “{name}”.`
+  uneven(row: Text)        | `The row “{row}” doesn’t have one cell for each heading.`
+  unreadable               | `That can’t be read as a table. Check its quotation marks.`
 }
 
 pub Problem is translated
@@ -73,6 +76,47 @@ pub fn TypedSheet.replace_grid(edit self, pasted: TypedSheet) {
   (@row_heading, @columns, @rows) = (pasted.row_heading, pasted.columns, pasted.rows)
 }
 
+fn TypedSheet.names(self, axis: Axis) -> List<Name> {
+  typed = if axis is :column { @columns } else { @rows.map(row => row.name) }
+  typed.filter_map(name => name_in(name))
+}
+
+pub fn TypedSheet.lost(self, axis: Axis) -> List<Name> {
+  sheet.without(axis.names_in(@base else return []), @names(axis))
+}
+
+pub fn TypedSheet.gained(self, axis: Axis) -> List<Name> {
+  sheet.without(@names(axis), axis.names_in(@base else return []))
+}
+
+pub fn TypedSheet.pair(edit self, axis: Axis, was: Name, new_name: Name?) {
+  @chosen.retain(it => it.axis != axis or it.was != was)
+  if new_name is some(now) { @chosen.push(Pairing { axis, was, now }) }
+}
+
+// A choice only counts while its first name is lost, and its second is gained.
+pub fn TypedSheet.pairings(self) -> List<Pairing> {
+  var found = List<Pairing>()
+  for axis in Axis.all {
+    gained = Map.of(@gained(axis), name => (name_key(name), name))
+    for was in @lost(axis) {
+      choice = @chosen.first_where(it => it.axis == axis and it.was == was) else continue
+      if gained.get(name_key(choice.now)) is some(now) { found.push(Pairing { axis, was, now }) }
+    }
+  }
+
+  found
+}
+
+pub fn TypedSheet.paired_twice(self) -> Name? {
+  var taken = Set<(Axis, Name)>()
+  for Pairing { axis, now, .. } in @pairings() {
+    if not taken.add((axis, now)) { return now }
+  }
+
+  none
+}
+
 const usual_summaries: [Str] = ["nacional", "total", "total nacional", "estados unidos mexicanos"]
 
 // Whether each row is marked, in order.
@@ -84,6 +128,11 @@ pub fn TypedSheet.summaries(self) -> List<Bool> {
 fn TypedSheet.known_marks(self) -> Map<Text, Bool> {
   var known = Map.of(@base?.rows else [], row => (name_key(row.name), row.is_summary))
   for key, is_summary in @marks { known[key] = is_summary }
+
+  for Pairing { was, now, .. } in @pairings().filter(it => it.axis is :row) {
+    inherited = known.get(name_key(was)) else panic("a lost row is in the base")
+    _ = known.get_or_insert(name_key(now), inherited)
+  }
 
   known
 }
@@ -127,6 +176,7 @@ pub fn TypedSheet.read(self, title: Title, source: Title) -> Sheet {
 
   if not (1 <= rows.size <= max_rows and 1 <= columns.size <= max_columns) { fail Problem.size }
   if rows.all(row => row.is_summary) { fail Problem.all_summaries }
+  if @paired_twice() is some(name) { fail Problem.paired_twice(name) }
   Sheet { title, source, row_heading, columns, rows }
 }
 

@@ -33,3 +33,22 @@ test "a paste keeps the marks of the rows that stay, whether they were saved or 
   typed.replace_grid(from_pasted("Estado,2026\nNacional,2\nColima,4\nSUR,3\nNORTE,1"))
   expect typed.summaries() == [false, false, true, true]
 }
+
+test "a paired row keeps its mark, whatever its new name, until the person changes it" {
+  var typed = from_saved(homes_of([("País", 1), ("Otros", 2)], ["País"]))
+  typed.replace_grid(from_pasted("Estado,2026 p/\nRepública,1\nTotal,2"))
+  expect typed.pairings().is_empty() and typed.summaries() == [false, true]
+  typed.pair(:row, "País", "República")
+  typed.pair(:row, "Otros", "Total")
+  expect typed.summaries() == [true, false]
+  typed.mark("República", false)
+  expect typed.summaries() == [false, false]
+}
+
+test "a pairing lapses if its old name comes back, or its new one goes" {
+  var typed = from_saved(homes_of([("Coah.", 1)]))
+  typed.replace_grid(from_pasted("Estado,2026 p/\nCoahuila,1"))
+  typed.pair(:row, "Coah.", "Coahuila")
+  typed.replace_grid(from_pasted("Estado,2026 p/\n{each("Coahuila,1\nCoah.,1", "Colima,1")}"))
+  expect typed.pairings().is_empty()
+}
