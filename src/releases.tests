@@ -101,7 +101,9 @@ test "a row that a story counted has gone for its total and its claim once it's 
     team.revise(homes_of(three_states, ["Sonora"]))
     expect outcomes(team) == [:unchecked, :unchecked, :unchanged]
     expect drafted(team) == homes_story().article().paragraphs
-    expect review_tab(team).texts(css(".verdict"))
+    tab = review_tab(team)
+    expect tab.texts(css(".table-changes li")) == ["“Sonora” was marked as a summary."]
+    expect tab.texts(css(".verdict"))
       == List.filled(2, Text("“Sonora” is a summary row, so totals and rankings leave it out."))
   })
 }
@@ -214,8 +216,14 @@ test "a story is corrected through two pairings, by the name that its words use"
 
     tab = review_tab(team)
     expect tab.texts(css(".movement")) == ["250 → 280"]
+    expect tab.texts(css(".table-changes li")) == [
+      "The column “2026 p/” was renamed “2026 r/”.",
+      "The row “Coahuila” was renamed “Coahuila de Zaragoza”.",
+      "The column “2026 r/” was renamed “2026”.",
+    ]
+
     team.approve()
-    expect outcomes(team) == all_match
+    expect outcomes(team) == all_match and review_tab(team).count(css(".table-changes")) == 0
   })
 }
 

@@ -211,6 +211,7 @@
   "site/src/review_screen.Say.no_statements: Nothing in this story is tied to its table, so no revision can flag it.": "Nada en esta nota está vinculado a su tabla, así que ninguna revisión la señalará.",
   "site/src/review_screen.Say.statements: Tied statements": "Datos vinculados",
   "site/src/review_screen.Say.table: {title}, revision {revision}": "{title}, revisión {revision}",
+  "site/src/review_screen.Say.table_changes: In the table, since this story was last approved": "En la tabla, desde la última aprobación de esta nota",
   "site/src/review_screen.Say.versions: Versions": "Versiones",
   "site/src/sheet_grid.Say.add_column: Add a column": "Agregar columna",
   "site/src/sheet_grid.Say.add_row: Add a row": "Agregar fila",
