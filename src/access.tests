@@ -76,6 +76,8 @@ fn set_up_users(name: Str) -> Customer {
   }
 }
 
+pub fn an_editor() -> Journalist { Journalist { id: "elena", is_editor: true } }
+
 // No route publishes such a tie any more, so this builds the rows.
 test "a claim that was saved with no direction goes by its story's approved numbers, if any" {
   saved = Wording {
@@ -94,7 +96,7 @@ test "a claim that was saved with no direction goes by its story's approved numb
     }))
   }
 
-  elena = Journalist { id: "elena", is_editor: true }
+  elena = an_editor()
   expect story(db, elena, "story").obstacle()
     == if is_published { :no_change } else { :no_direction }
 
