@@ -3,7 +3,7 @@
 import ./measures { Direction, Measure, Ratio }
 import ./pairings { Axis, Pairing }
 import ./rounding { Rounding }
-import ./sheet { name_key, Sheet }
+import ./sheet { name_key, Row, Sheet }
 import ./ties { Tie }
 
 // A cell's number in ten-thousandths, or none if it's missing.
@@ -153,6 +153,16 @@ pub spec fn is_true(tie: Tie, words: [u8], numbers: Sheet) -> Bool {
 
 // ## Revisions
 
+pub spec fn differ_only_in_summaries(one: [Row], other: [Row]) -> Bool {
+  one.size == other.size and every at in 0..one.size {
+    if one[at].is_summary {
+      other[at].is_summary and other[at].name == one[at].name
+    } else {
+      identical(other[at], one[at])
+    }
+  }
+}
+
 // One row or column, by its name's key and the count of others that have taken that name from it.
 pub spec data Place { key: [u8], depth: Int }
 
@@ -178,13 +188,15 @@ pub spec fn is_displaced(tie: Tie) -> Bool {
     or (tie.kind is not :total and tie.naming.row > 0)
 }
 
-// Each row that was ordinary is an ordinary row of the latest table, by the name that it has now.
-pub spec fn counts_every_row(earlier: Sheet, latest: Sheet, since: [Pairing]) -> Bool {
-  every row in earlier.rows {
-    row.is_summary or any kept in latest.rows {
-      not kept.is_summary and named(kept.name) == followed(named(row.name), :row, since)
-    }
+// An earlier row is an ordinary row of the latest table, by the name that it has now.
+pub spec fn is_counted(row: Row, latest: Sheet, since: [Pairing]) -> Bool {
+  any kept in latest.rows {
+    not kept.is_summary and named(kept.name) == followed(named(row.name), :row, since)
   }
+}
+
+pub spec fn counts_every_row(earlier: Sheet, latest: Sheet, since: [Pairing]) -> Bool {
+  every row in earlier.rows { row.is_summary or is_counted(row, latest, since) }
 }
 
 // A total and a claim of being highest need every ordinary row, and no other can stand in for one.
@@ -193,6 +205,26 @@ pub spec fn has_lost_a_row(tie: Tie, earlier: Sheet, latest: Sheet, since: [Pair
 }
 
 // ## Lemmas
+
+// No pairings ever make two rows into one, so no row of the latest table is counted for two.
+pub proof fn pairings_keep_rows_apart(one: Place, other: Place, axis: Axis, made: [Pairing]) {
+  require one != other, one.depth >= 0, other.depth >= 0
+  claim followed(one, axis, made) != followed(other, axis, made)
+  claim followed(one, axis, made).depth >= 0 and followed(other, axis, made).depth >= 0
+
+  if made.size > 0 {
+    pairings_keep_rows_apart(one, other, axis, made[..made.size - 1])
+  }
+}
+
+pub proof fn same_ordinary_rows(one: [Row], other: [Row]) {
+  require differ_only_in_summaries(one, other)
+  claim identical(one.filter(row => not row.is_summary), other.filter(row => not row.is_summary))
+
+  if one.size > 0 {
+    same_ordinary_rows(one[..one.size - 1], other[..one.size - 1])
+  }
+}
 
 spec fn without_separators(text: [u8]) -> [u8] { text.filter(byte => byte != ',' and byte != '.') }
 

@@ -158,8 +158,12 @@ pub fn Measure.values(self, numbers: Sheet) -> List<Ratio?> {
 
 // The positions of the values that no other is above. If there are several, they're tied.
 pub fn leaders(values: [Ratio?]) -> List<Size> {
+  claim every at in result { at < values.size and values[at] is not none }
+
   var found = List<Size>()
   for at, ranked in values {
+    invariant every it in found { it < values.size and values[it] is not none }
+
     value = ranked else continue
     if not values.any(it => it is some(other) and other.is_above(value)) { found.push(at) }
   }

@@ -1,4 +1,5 @@
 // Following a table's rows and columns from one name to the next.
+import ./meaning { followed, Place }
 import ./sheet { name_key, Name, Row, Sheet }
 
 pub type Axis = column | row
@@ -35,9 +36,12 @@ pub fn first_misfit(pairings: [Pairing], before: Sheet, after: Sheet) -> Pairing
 }
 
 // A pairing with its names' keys, which are slow to work out.
-pub data Step { pairing: Pairing, was: Text, now: Text }
+pub type Step { pub readonly pairing: Pairing, was: Text, now: Text }
+  claim @was == name_key(@pairing.was) and @now == name_key(@pairing.now)
 
 pub fn steps_of(pairings: [Pairing]) -> List<Step> {
+  claim result.map(step => step.pairing) == pairings
+
   pairings.map(pairing => Step { pairing, was: name_key(pairing.was), now: name_key(pairing.now) })
 }
 
@@ -46,9 +50,16 @@ pub fn steps_of(pairings: [Pairing]) -> List<Step> {
 // still have it, so the name only finds this one while that's 0.
 pub data Trace { name: Name, depth: Size = 0 }
 
+pub spec fn Trace.place(self) -> Place { Place { key: name_key(@name), depth: @depth } }
+
 pub fn Trace.after(self, axis: Axis, steps: [Step]) -> Trace {
+  spec made = steps.map(step => step.pairing)
+  claim result.place() == followed(@place(), axis, made)
+
   var name = @name, key = name_key(@name), depth = @depth
-  for step in steps {
+  for at, step in steps {
+    invariant key == name_key(name) and Place { key, depth } == followed(@place(), axis, made[..at])
+
     if step.pairing.axis != axis { continue }
     if key == step.was and depth == 0 {
       (name, key) = (step.pairing.now, step.now)

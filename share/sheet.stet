@@ -1,6 +1,6 @@
 // A small table of numbers, as an agency published it at one time.
 import text_search
-import ./meaning { counts_every_row }
+import ./meaning { counts_every_row, is_counted }
 import ./measures { Gap }
 import ./pairings { Pairing, Trace }
 
@@ -79,20 +79,24 @@ pub fn Sheet.row_lost_in(self, later: Sheet, since: [Pairing] = []) -> Gap? {
   claim (result is none) == counts_every_row(self, later, since)
 
   // The same names in the same order are usual, and much quicker to compare.
-  (counted, still_counted) = (@ordinary_names(), later.ordinary_names())
-  if since.is_empty() and counted == still_counted { return none }
+  if since.is_empty() and @labels() == later.labels() { return none }
 
-  (steps, kept) = (pairings.steps_of(since), still_counted.map(name => name_key(name)))
-  lost = try counted
-    .map(name => Trace { name }.after(:row, steps))
-    .first_where(row => row.depth > 0 or not kept.has(name_key(row.name)))
-  if lost.depth > 0 { return :displaced(lost.name) }
-  if later.find_row(lost.name) is none { :no_row(lost.name) } else { :summary(lost.name) }
+  steps = pairings.steps_of(since)
+  kept = later.rows.map(row => (name_key(row.name), row.is_summary))
+  for at, row in @rows {
+    invariant every done in @rows[..at] { done.is_summary or is_counted(done, later, since) }
+
+    if row.is_summary { continue }
+    Trace { name, depth } = Trace { name: row.name }.after(:row, steps)
+    if depth > 0 { return :displaced(name) }
+    if kept.has((name_key(name), false)) { continue }
+    return if kept.has((name_key(name), true)) { :summary(name) } else { :no_row(name) }
+  }
+
+  none
 }
 
-pub fn Sheet.ordinary_names(self) -> List<Name> {
-  @rows.filter(row => not row.is_summary).map(row => row.name)
-}
+fn Sheet.labels(self) -> List<(Name, Bool)> { @rows.map(row => (row.name, row.is_summary)) }
 
 // Returns a name that two columns or two rows share, since a tie couldn't tell them apart.
 pub fn Sheet.repeated_name(self) -> Text? {

@@ -31,6 +31,14 @@ pub data Naming { followed: Size = 0, row: Size = 0, column: Size = 0, since: Si
 
 // The same tie in the latest names. `steps` has all of the table's pairings.
 pub fn Tie.following(self, steps: [Step]) -> Tie {
+  // It keeps its row, whatever has become of that row's name.
+  claim if @naming.followed <= steps.size and @kind is :value(was) | :highest(was) {
+    made = steps[@naming.followed..].map(step => step.pairing)
+    result.kind is :value(now) | :highest(now)
+      and Trace { name: now, depth: result.naming.row }.place()
+        == meaning.followed(Trace { name: was, depth: @naming.row }.place(), :row, made)
+  }
+
   if @naming.followed >= steps.size { return self }
   unseen = steps[@naming.followed..]
   var tie = self
@@ -175,6 +183,16 @@ pub proof fn only_a_new_rounded_value_is_flagged(
 
   meaning.spelling_reads_back(rounded_value(tie, before) else 0, tie.rounding.places)
   meaning.spelling_reads_back(rounded_value(tie, after) else 0, tie.rounding.places)
+}
+
+// A summary row's numbers never affect a total or a claim of being highest.
+pub proof fn summaries_change_nothing(tie: Tie, words: Str, one: Sheet, other: Sheet) {
+  require tie.kind is not :value(_), one.columns == other.columns
+  require meaning.differ_only_in_summaries(one.rows, other.rows)
+  claim true_figure(tie, one) == true_figure(tie, other)
+  claim is_true(tie, words, one) == is_true(tie, words, other)
+
+  meaning.same_ordinary_rows(one.rows, other.rows)
 }
 
 spec fn Tie.needs_row(self, numbers: Sheet, at: Int) -> Bool {
