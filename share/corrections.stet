@@ -95,6 +95,7 @@ pub fn keeps_old_leader(
       statement.tie is some(now)
         and now.measure == was.measure
         and now.kind is :highest(row)
+        and row != old_leader
         and roster.names_only(statement.words, old_leader, and_not: row)
     })
   })

@@ -6,19 +6,22 @@ import ./sheet { name_key, Sheet }
 // `keys` has those of its names, apart from an earlier one that's now another row's.
 data KnownRow { name: Text, keys: List<Text> }
 
+data EarlierName { name: Text, key: Text }
+
 pub type Roster {
   ordinary: List<KnownRow> = [],
   summary_keys: List<Text> = [],
 
   // For each name, the earlier names of all that have been given it. The last of those has it now.
-  earlier: Map<(Axis, Text), List<List<Text>>> = Map(),
+  earlier: Map<(Axis, Text), List<List<EarlierName>>> = Map(),
 }
 
 pub fn Roster.new(numbers: Sheet, made: [Pairing]) -> Roster {
   var roster = Roster {}
   for Pairing { axis, was, now } in made {
-    var names = roster.earlier.get_or_insert((axis, name_key(was)), []).pop() else []
-    names.push(was)
+    key = name_key(was)
+    var names = roster.earlier.get_or_insert((axis, key), []).pop() else []
+    names.push(EarlierName { name: was, key })
     roster.earlier.get_or_insert((axis, name_key(now)), []).push(names)
   }
 
@@ -38,14 +41,19 @@ pub fn Roster.new(numbers: Sheet, made: [Pairing]) -> Roster {
 
 pub fn Roster.count_ordinary(self) -> Size { @ordinary.size }
 
-// This name, and then the earlier ones of the same row or column.
-pub fn Roster.names_of(self, axis: Axis, name: Str) -> List<Text> {
-  var names: List<Text> = [name]
-  if @earlier.get((axis, name_key(name))) is some([.., last]) { names.extend(last) }
-  names
+fn Roster.earlier_names(self, axis: Axis, key: Text) -> [EarlierName] {
+  if @earlier.get((axis, key)) is some([.., last]) { last } else { [] }
 }
 
-fn Roster.keys_of(self, row: Str) -> List<Text> { @names_of(:row, row).map(name => name_key(name)) }
+// This name, and then the earlier ones of the same row or column.
+pub fn Roster.names_of(self, axis: Axis, name: Str) -> List<Text> {
+  [Text(name)] + @earlier_names(axis, name_key(name)).map(it => it.name)
+}
+
+fn Roster.keys_of(self, row: Str) -> List<Text> {
+  key = name_key(row)
+  [key] + @earlier_names(:row, key).map(it => it.key)
+}
 
 // Another ordinary row that's named in the words of a claim about `row`.
 pub fn Roster.rival_named_in(self, words: Str, row: Str) -> Text? {

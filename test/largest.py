@@ -107,6 +107,37 @@ def check_reissues(table, story):
             assert any(seconds_for(route, **arguments) < limit for _ in range(3)), (route, form)
 
 
+def check_renames(table, story):
+    """Every name is changed and paired, in one revision after another."""
+    saved = call("tables/get", id=table)
+    call("tables/revise", id=table, based_on=saved["number"], sheet=sheet(198))
+    limit = 10 * seconds_for("desk/overview") + 1
+
+    def renamed(number, times):
+        return f"{times:02}{name(number)[2:]}" if times else name(number)
+
+    for times in range(1, 25):
+        numbers = sheet(198 if times < 24 else 197)
+        numbers["columns"] = [renamed(column, times) for column in range(12)]
+        for at, row in enumerate(numbers["rows"]):
+            row["name"] = renamed(at, times)
+        pairings = [
+            {"axis": axis, "was": renamed(at, times - 1), "now": renamed(at, times)}
+            for axis, count in [("column", 12), ("row", 200)]
+            for at in range(count)
+        ]
+        based_on = saved["number"] + times
+        call("tables/revise", id=table, based_on=based_on, sheet=numbers, pairings=pairings)
+
+    assert any(seconds_for("desk/overview") < limit for _ in range(3))
+    assert call("desk/overview")[0]["outcomes"] == ["unchanged", "overturned"] * 100
+    call("tables/tied_stories", id=table)
+    save(story, note="Corregida otra vez.")
+    approve(story, edition=2)
+    [paragraph] = call("reading/story", id=story)["article"]["paragraphs"]
+    assert paragraph.count(renamed(197, 24)) == 100 and paragraph.count(name(199)) == 100
+
+
 def check_most_sentences():
     """Every tie is quoted in the note, and all the other sentences read alike."""
     table = call("tables/add", sheet=sheet())
@@ -145,6 +176,7 @@ def main():
     assert published["article"]["paragraphs"][0].count(name(198)) == 100
     assert len(published["corrections"]) == 1
     check_reissues(table, story)
+    check_renames(table, story)
     check_most_sentences()
 
 
