@@ -71,9 +71,14 @@ pub view ColumnFields(edit typed: TypedSheet) {
   </fieldset>
 }
 
-fn grid_columns(typed: TypedSheet) -> List<data_table.Column> {
+fn grid_columns(typed: TypedSheet, has_summary: Bool) -> List<data_table.Column> {
   var columns: List<data_table.Column> = [
-    data_table.column("name", typed.row_heading, sortable: false, width: 200),
+    data_table.column(
+      "name",
+      typed.row_heading,
+      sortable: false,
+      width: if has_summary { 300 } else { 200 },
+    ),
   ]
   for at, name in typed.columns {
     label = if name.is_blank() { say(:column(at + 1)) } else { name }
@@ -89,9 +94,9 @@ fn grid_columns(typed: TypedSheet) -> List<data_table.Column> {
 
 pub view CellGrid(edit typed: TypedSheet) {
   var is_pasting = false
-  live columns = grid_columns(@typed)
-  live rows = @typed.rows.map(row => grid_row(row.id, row.name, row.cells, Text("")))
   live marks = @typed.summaries()
+  live columns = grid_columns(@typed, @marks.has(true))
+  live rows = @typed.rows.map(row => grid_row(row.id, row.name, row.cells, Text("")))
   live list =
     data_table.table(@rows, row => "{row.id}", @columns, is_paged: false, selectable: true)
   live cursor = grid.cursor(@list, can_edit: (_, _) => true, on.edit: keep_all(value))
