@@ -145,6 +145,11 @@ test "the revise screen lists the lost names, and its preview follows their pair
     tab.type("Row “Coahuila”", "Coahuila de Zaragoza")
     expect tab.texts(css(".tally span")) == ["3 unchanged"]
 
+    for release in [renamed_release.replace("Jalisco", "Total,250\nJalisco"), renamed_release] {
+      paste(tab, release)
+      expect tab.value("Row “Coahuila”") == "Coahuila de Zaragoza"
+    }
+
     tab.click("Save the table")
     expect tab.texts(css(".tally span")) == ["3 unchanged"]
     expect tab.texts(css(".table-changes li")) == [

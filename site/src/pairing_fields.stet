@@ -28,7 +28,7 @@ pub view PairingFields(edit typed: TypedSheet) {
 }
 
 view LostNames(axis: Axis, edit typed: TypedSheet) {
-  live gained = @typed.gained(axis)
+  live gained = Set.of(@typed.gained(axis))
   live chosen = @typed.pairings().filter(it => it.axis == axis)
 
   for was in @typed.lost(axis) {
@@ -39,7 +39,7 @@ view LostNames(axis: Axis, edit typed: TypedSheet) {
         on.change={@typed.pair(axis, was, Name.of(value))}
       >
         <option value="">{say(:gone)}</option>
-        for at, name in @gained key at { <option value={name}>{name}</option> }
+        for name in @gained { <option value={name}>{name}</option> }
       </select>
     </label>
   }
