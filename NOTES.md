@@ -2,6 +2,7 @@
 
 ## Open questions
 - **Whose name is it, when a row's earlier name is now another row's?** Say that México became "Estado de México", and a new row is "México". Today that word in a claim names the claim's own row if it can, and otherwise the row that has the name now. So if the new row is a summary, an old "Jalisco supera a México" no longer counts as naming a rival, and a new leader can be drafted into it.
+- **Should a pairing that's been undone still give its row an earlier name?** Today it does, since the app can't tell a mended mistake from a name that went back. So a claim about that row gets no warning for using the mistaken name.
 
 ## Rules that must always hold
 Who may do what:
@@ -50,6 +51,7 @@ What is flagged:
 - A percent change can't be calculated from a start of zero or less. If every row has fallen, the one that fell least is highest, but the app only drafts a new leader from one rise to another.
 - A drafted correction follows the table, and goes away if the numbers go back. Once a person has saved it or sent it back, it changes only when someone edits it.
 - The app leaves a statement for a person to reword if it's tied for highest, can't be calculated or has changed sign. It puts a new leader's name in a claim only if the old name is plainly in its words, and nothing else in that paragraph may be about the old leader: its figure, a claim that doesn't name it, or a number that isn't tied. Years, the count of ordinary rows and the numbers in any name that the tie's own row and columns have had don't stop it. It also leaves a name whose brackets or line break would damage the tie's mark.
+- Once a row has been renamed, a new leader's name can replace any one of its names in a claim, whatever its capitals and accents. Words that use two of them are left for a person, and so are words whose name is now the new leader's.
 - A correction can't be approved if it moves an overturned claim's tie, and its tied words name the old leader but not the new one.
 - The note to readers is drafted in the story's language. A note that a person writes takes its place, and stays as written.
 - If a correction does more to the headline or the text than remove the sentences that its drafted note quotes, or replace each with one sentence, that note ends with "También se hicieron otros cambios al texto." or "Other changes were also made to the text." The line is never a note by itself, and the app's own draft never gets it.
