@@ -189,7 +189,7 @@ pub spec fn is_displaced(tie: Tie) -> Bool {
 }
 
 // An earlier row is an ordinary row of the latest table, by the name that it has now.
-pub spec fn is_counted(row: Row, latest: Sheet, since: [Pairing]) -> Bool {
+spec fn is_counted(row: Row, latest: Sheet, since: [Pairing]) -> Bool {
   any kept in latest.rows {
     not kept.is_summary and named(kept.name) == followed(named(row.name), :row, since)
   }

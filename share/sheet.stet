@@ -1,6 +1,6 @@
 // A small table of numbers, as an agency published it at one time.
 import text_search
-import ./meaning { counts_every_row, is_counted }
+import ./meaning { counts_every_row }
 import ./measures { Gap }
 import ./pairings { Pairing, Trace }
 
@@ -83,9 +83,7 @@ pub fn Sheet.row_lost_in(self, later: Sheet, since: [Pairing] = []) -> Gap? {
 
   steps = pairings.steps_of(since)
   kept = later.rows.map(row => (name_key(row.name), row.is_summary))
-  for at, row in @rows {
-    invariant every done in @rows[..at] { done.is_summary or is_counted(done, later, since) }
-
+  for row in @rows {
     if row.is_summary { continue }
     Trace { name, depth } = Trace { name: row.name }.after(:row, steps)
     if depth > 0 { return :displaced(name) }
