@@ -2,6 +2,7 @@ import calls { Seen }
 import server/access_test { Customer }
 import server/scenarios { anonymous }
 import server/two_worlds
+import ../share/pairings { row_pairing }
 import ../share/sheet { rents, rents_of }
 import ../share/ties { fastest, Tie }
 import ../share/wording { Wording }
@@ -63,6 +64,8 @@ fn set_up_users(name: Str) -> Customer {
   team.revise(rents(jalisco: 11_100))
   reporter.send(Server.stories.discard(team.seen()))
   reporter.send(Server.tables.delete(reporter.send(Server.tables.add(rents())), Seen.of(1)))
+  paired: List<Pairing> = [row_pairing("Jalisco", "Jal."), row_pairing("Yucatán", "Yuc.")]
+  team.revise(rents_of([("Jal.", 1, 2), ("Yuc.", 3, 4)]), paired)
   Customer {
     people: [reporter],
     staff: [admin, copy editor],
