@@ -1,8 +1,8 @@
 # Notes
 
 ## Open questions
-- **Whose name is it, when a row's earlier name is now another row's?** Say that México became "Estado de México", and a new row is "México". Today that word in a claim names the claim's own row if it can, and otherwise the row that has the name now. So if the new row is a summary, an old "Jalisco supera a México" no longer counts as naming a rival, and a new leader can be drafted into it.
-- **Should a pairing that's been undone still give its row an earlier name?** Today it does, since the app can't tell a mended mistake from a name that went back. So a claim about that row gets no warning for using the mistaken name.
+- **Is a correction routine if it also changes the byline, the table's title or the source?** Today it isn't, since it changes more than figures, and readers are told so in its history. So a release that's saved with a new source leaves every story to be approved from its own screen.
+- **Should a correction that was sent back stay out of the routine ones after its draft is discarded?** Today it doesn't. Discarding leaves no trace, and the app drafts the correction afresh, which may be routine again.
 
 ## Rules that must always hold
 Who may do what:
@@ -14,6 +14,7 @@ Who may do what:
 
 What readers can rely on:
 - Published wording never changes without an editor's approval, and an editor approves only the wording, the note, the byline, the source line and the numbers that they were shown.
+- "Approve the changed figures" never publishes a correction that isn't routine, or the same one twice. Readers get the same words and note as if the story had been approved from its own screen.
 - Nothing is published while one of its tied statements is false of the latest table, or can't be calculated from it.
 - A claim that was tied to a rise is never published unless its row rises in the latest table.
 - A claim about a percent change that has no direction, and was never approved, can't be submitted or approved until it's tied again.
@@ -34,7 +35,8 @@ What is flagged:
 ## Other rules that a user would notice
 - Headlines can have ties too. A figure is always written as the table gives it, so "12,400" can't be typed as "12400" or "12.4k". It replaces the whole of the number that's selected or at the caret.
 - A draft with a digit against a figure can be saved, and the edit and review screens name the first such figure. A digit in another mark counts, and so does one behind a character that takes no room. A story that was published with one stays as it is for readers, and the desk says that it needs rewording.
-- A claim whose words name another ordinary row gets a warning, and the editor judges it. Words name a row by any name that it has had.
+- A claim whose words name another ordinary row gets a warning, and the editor judges it. Words name a row by any name that it has had, even one from a pairing that's been undone.
+- An ordinary row's earlier name is still that row's in a claim's words, even once a summary has it. If another ordinary row has it now, it names the claim's own row if it can, and otherwise that other one.
 - A tie that's used in several places has one card, with the worst of their outcomes, and one of each warning. These quote every place. The counts on the desk and in the preview are of places.
 - A story is tied to one table, which is chosen when the story is started.
 - Rows and columns are found by name, so their order, capitals and accents change nothing. The app never takes a renamed one for the same one, unless a person pairs the names.
@@ -54,6 +56,7 @@ What is flagged:
 - Once a row has been renamed, a new leader's name can replace any one of its names in a claim, whatever its capitals and accents. Words that use two of them are left for a person, and so are words whose name is now the new leader's.
 - A correction can't be approved if it moves an overturned claim's tie, and its tied words name the old leader but not the new one.
 - The note to readers is drafted in the story's language. A note that a person writes takes its place, and stays as written.
+- A drafted note writes "%" after both figures of a percent change, including a fall that has become a rise. Words that it quotes stay as the story had them.
 - If a correction does more to the headline or the text than remove the sentences that its drafted note quotes, or replace each with one sentence, that note ends with "También se hicieron otros cambios al texto." or "Other changes were also made to the text." The line is never a note by itself, and the app's own draft never gets it.
 - For that line, moving a sentence is a change, and marks, extra spaces and paragraph breaks between sentences aren't. An abbreviation such as "Sr." ends a sentence, so a person's replacement that brings one in counts as two.
 - Changing only what the words are tied to needs an editor's approval too, but readers see no correction.
@@ -64,6 +67,9 @@ What is flagged:
 - A story has up to 200 ties and 30,000 characters.
 - A published story keeps its byline and its source line until its next correction, which takes the author's name and the table's title and source as they are then. The review screen shows them, and if they change meanwhile, the editor has to approve again.
 - Where a correction changes the byline, the table's title or the source, its entry in the history shows the old and the new, however long ago it was published. The review screen marks the same differences. The old ones are those that readers last saw.
+- A correction is routine if the app drafted it, it changes only figures, it's ready to approve, and nobody has saved it or sent it back. Its story has no other kind of flag, and it keeps the byline, the table's title and the source that readers have.
+- On a table's latest revision, an editor gets "Approve the changed figures", with a count, while any of its stories has a routine correction. The one confirmation shows each story's changed words, note, byline and source line. Each story then gets its own entry in its history.
+- If the table is revised before the editor confirms, or a story joins or leaves that list, nothing is published. They're shown the new list, and confirm again.
 - Readers aren't warned while a correction waits, so a false statement stays up until an editor acts.
 - An editor may invite and disable readers and reporters. Mail about accounts is in English.
 - An editor may approve a draft that hasn't been sent to them, and their own story. Each approval records who gave it.
