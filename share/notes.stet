@@ -74,11 +74,12 @@ type Fault =
 
 fn fault_in(statement: Statement, verdict: Verdict) -> Fault? {
   tie = try statement.tie
+  unit = if tie.measure.since is none { "" } else { "%" }
   match (verdict, tie.kind) {
     (:holds, _) => none
     (:changed(now), _) if tie.rounding.is_fall and now.starts_with("-") =>
-      :not_a_fall(statement.words, now.replace("-", ""))
-    (:changed(now), _) => :figure(statement.words, now)
+      :not_a_fall("{statement.words}{unit}", "{now.replace("-", "")}{unit}")
+    (:changed(now), _) => :figure("{statement.words}{unit}", "{now}{unit}")
     (:overtaken(leaders), :highest(row)) => :overtaken(row, leaders)
     (:tied(others), :highest(row)) => :tied(row, others)
     (:turned(was, now), :highest(row)) => :turned(row, was, now)

@@ -15,7 +15,7 @@ test "harmless movement needs no note" { expect note_for(rents(yucatan: 9_010)) 
 test "each false sentence is quoted, with what's true now" {
   expect marks.paragraphs(note_for(rents(jalisco: 11_300))) == [
     "An earlier version said: “Rents rose fastest in Yucatán”. In the revised data, first place goes to Jalisco, not Yucatán.",
-    "An earlier version said: “In Jalisco they rose 10.0%”. In the revised data, the figure is 13.0, not 10.0.",
+    "An earlier version said: “In Jalisco they rose 10.0%”. In the revised data, the figure is 13.0%, not 10.0%.",
   ]
 }
 
@@ -28,9 +28,20 @@ test "a tie and a gap are explained, in the story's language" {
 test "a note in Spanish has the old and the new the right way round" {
   expect marks.paragraphs(note_for(rents(jalisco: 11_300), :spanish)) == [
     "Una versión anterior decía: “Rents rose fastest in Yucatán”. Con los datos revisados, el primer lugar es de Jalisco, no de Yucatán.",
-    "Una versión anterior decía: “In Jalisco they rose 10.0%”. Con los datos revisados, la cifra es 13.0, no 10.0.",
+    "Una versión anterior decía: “In Jalisco they rose 10.0%”. Con los datos revisados, la cifra es 13.0%, no 10.0%.",
   ]
   expect note_for(rents(yucatan: none), :spanish).ends_with("ya no es posible confirmar “41”.")
+}
+
+test "both figures of a percent change get their sign, for one row or for all" {
+  tie = Tie { ..jaliscos_rise, kind: each(jaliscos_rise.kind, all_rents.kind) }
+  story = Wording { headline: "Rentas", body: "Subió [[2|10.0]]%.", ties: [tie] }
+  (earlier, latest) = (rents_of([("Jalisco", 100, 110)]), rents_of([("Jalisco", 100, 112)]))
+  draft = corrections.corrected(story, earlier, latest)
+  expect drafted(story, draft, earlier, latest, :spanish)
+    == "Una versión anterior decía: “Subió 10.0%”. Con los datos revisados, la cifra es 12.0%, no 10.0%."
+  expect drafted(story, draft, earlier, latest, :english)
+    .ends_with("the figure is 12.0%, not 10.0%.")
 }
 
 test "a sentence with two mistakes is quoted once" {
@@ -41,7 +52,7 @@ test "a sentence with two mistakes is quoted once" {
   }
 
   expect drafted(story, story, rents(), rents(jalisco: 12_000), :english)
-    == "An earlier version said: “Up 10.0% to 41”. In the revised data, the figure is 20.0, not 10.0; the figure is 42, not 41."
+    == "An earlier version said: “Up 10.0% to 41”. In the revised data, the figure is 20.0%, not 10.0%; the figure is 42, not 41."
 }
 
 test "a fall that has become a rise is called one" {
@@ -54,9 +65,9 @@ test "a fall that has become a rise is called one" {
 
   story = Wording { headline: "Down [[1|3]]%", ties: [fall] }
   expect drafted(story, story, rents(), rents(), :english)
-    .ends_with("a rise of 10, not a fall of 3.")
+    .ends_with("a rise of 10%, not a fall of 3%.")
   expect drafted(story, story, rents(), rents(), :spanish)
-    .ends_with("un alza de 10, no una baja de 3.")
+    .ends_with("un alza de 10%, no una baja de 3%.")
 }
 
 test "so is a fastest rise that has become a fall, whichever state fell least" {
@@ -121,7 +132,7 @@ test "a correction isn't left out because another sentence reads the same" {
   added = each("", "\nYes, [[4|12.5]]%.")
   draft = Wording { ..story, body: "Jalisco\nUp [[2|10.0]]%.\nYucatán\nUp [[4|12.5]]%.{added}" }
   expect drafted(story, draft, rents(), rents(), :english)
-    .ends_with("the figure is 12.5, not 10.0.{if added == "" { "" } else { closing_line }}")
+    .ends_with("the figure is 12.5%, not 10.0%.{if added == "" { "" } else { closing_line }}")
 }
 
 // The range is small, so that sentences often read alike.

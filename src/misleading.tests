@@ -248,7 +248,7 @@ test "a figure can be followed by a sign, or by its thousands" {
 
 const worried = "La renta subió [[1|10.0]]%. Los inquilinos están preocupados."
 
-const about_the_figure = "Una versión anterior decía: “La renta subió 10.0%”. Con los datos revisados, la cifra es 12.0, no 10.0."
+const about_the_figure = "Una versión anterior decía: “La renta subió 10.0%”. Con los datos revisados, la cifra es 12.0%, no 10.0%."
 
 test "a drafted note says so if the correction changes more than the sentence that it quotes" {
   (was, now, has_line) = each(

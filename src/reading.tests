@@ -30,8 +30,8 @@ test "a visitor reads a story with each of its corrections, newest first" with t
     ]
     tab.click("Rents rose fastest in Yucatán")
     notes: List<Text> = [
-      "An earlier version said: “In Jalisco they rose 11.0%”. In the revised data, the figure is 12.0, not 11.0.",
-      "An earlier version said: “In Jalisco they rose 10.0%”. In the revised data, the figure is 11.0, not 10.0.",
+      "An earlier version said: “In Jalisco they rose 11.0%”. In the revised data, the figure is 12.0%, not 11.0%.",
+      "An earlier version said: “In Jalisco they rose 10.0%”. In the revised data, the figure is 11.0%, not 10.0%.",
     ]
     expect tab.texts(css(".story p[lang]")) == [
       "In Jalisco they rose 12.0%. Tenants are worried.",
