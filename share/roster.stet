@@ -3,14 +3,14 @@ import text_search { Span }
 import ./pairings { Axis, Pairing }
 import ./sheet { name_key, Sheet }
 
-// `keys` has those of its names, apart from an earlier one that's now another row's.
+// `keys` has those of its names, apart from an earlier one that's now another ordinary row's.
 data KnownRow { name: Text, keys: List<Text> }
 
 data EarlierName { name: Text, key: Text }
 
 pub type Roster {
   ordinary: List<KnownRow> = [],
-  summary_keys: List<Text> = [],
+  summary_keys: List<Text> = [],  // None of these is an ordinary row's too.
 
   // For each name, the earlier names of all that have been given it. The last of those has it now.
   earlier: Map<(Axis, Text), List<List<EarlierName>>> = Map(),
@@ -25,7 +25,7 @@ pub fn Roster.new(numbers: Sheet, made: [Pairing]) -> Roster {
     roster.earlier.get_or_insert((axis, name_key(now)), []).push(names)
   }
 
-  in_use = Set.of(numbers.rows.map(row => name_key(row.name)))
+  in_use = Set.of(numbers.rows.filter(row => not row.is_summary).map(row => name_key(row.name)))
   for row in numbers.rows {
     all_keys = roster.keys_of(row.name)
     keys = all_keys.filter(key => key == all_keys[0] or not in_use.has(key))
@@ -36,6 +36,8 @@ pub fn Roster.new(numbers: Sheet, made: [Pairing]) -> Roster {
     }
   }
 
+  ordinary_keys = Set.of(roster.ordinary.flat_map(row => row.keys))
+  roster.summary_keys.retain(key => not ordinary_keys.has(key))
   roster
 }
 

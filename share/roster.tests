@@ -1,5 +1,5 @@
 import ./pairings { row_pairing }
-import ./sheet { homes_of }
+import ./sheet { homes_of, Name }
 
 fn states() -> Roster {
   numbers = homes_of(
@@ -51,4 +51,20 @@ test "a name that has passed to another row is that row's, except in a claim abo
   roster = Roster(numbers, [row_pairing("México", "Edomex")])
   expect roster.rival_named_in("Gana México", each("Edomex", "México")) is none
   expect roster.rival_named_in("Gana México", "Jalisco") == "México"
+}
+
+test "an ordinary row's earlier name is still a rival's, though a summary has it, or had it" {
+  (summary, later) = each(("México", 0), ("Nacional", 1))
+  made: List<Pairing> = [row_pairing("México", "Edomex"), row_pairing("México", "Nacional")]
+  numbers = homes_of([("Edomex", 1), ("Jalisco", 2), (Name(summary), 3)], [summary])
+  roster = Roster(numbers, made[..1 + later])
+  expect roster.rival_named_in("Jalisco supera a México", "Jalisco") == "Edomex"
+  expect roster.plain_mention("Jalisco supera a México", "Jalisco") is none
+  expect roster.rival_named_in("Gana México", "Edomex") is none
+}
+
+test "a pairing that's undone still leaves an earlier name" {
+  made: List<Pairing> = [row_pairing("Coahuila", "Son."), row_pairing("Son.", "Coahuila")]
+  roster = Roster(homes_of([("Coahuila", 1), ("Jalisco", 2)]), made)
+  expect roster.rival_named_in("Jalisco supera a Son.", "Jalisco") == "Coahuila"
 }

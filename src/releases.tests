@@ -281,6 +281,26 @@ test "a tie stays with the row that it followed when its old name comes back" {
   })
 }
 
+test "a claim that names a rival is left for a person, though a summary has taken that name" {
+  play(() => {
+    story = Wording {
+      headline: "Viviendas",
+      body: "[[1|Jalisco supera a México]]",
+      ties: [Tie { number: 1, measure: Measure { column: "2026 p/" }, kind: :highest("Jalisco") }],
+    }
+
+    team = with_spanish_draft(story, homes_of([("Jalisco", 100), ("México", 90), ("Colima", 10)]))
+    team.approve()
+    var states = homes_of([("Jalisco", 100), ("Estado de México", 90), ("Colima", 10)])
+    team.revise(states, [row_pairing("México", "Estado de México")])
+    states.rows[1].cells[0] = 190
+    team.revise(with_summary(states, "México", [300]))
+    expect outcomes(team) == [:overturned] and drafted(team) == ["Jalisco supera a México"]
+    expect team.file().status() is :needs_rewording
+    expect review_tab(team).has_text(css(".finding .warning"), "Estado de México")
+  })
+}
+
 test "a tie that isn't saved yet follows a pairing too" {
   is_reloaded = each(false, true)
   play(() => {
