@@ -5,8 +5,10 @@ import ../share/pairings { column_pairing, row_pairing }
 import ../share/sheet { Number, rents, rents_of, Row, with_summary }
 import ./account { joined }
 import ./cast { with_draft, with_published }
+import ./example
 import ./main { play }
 import ./people { invited }
+import ./stories
 
 with scenarios
 
@@ -161,6 +163,25 @@ test "a mark stays with a name that's retyped, or that a pasted block moves" wit
       Row { name: "Colima", cells: [1_000, none] },
       Row { name: "Norte", cells: [-3, 4], is_summary: true },
     ]
+  })
+}
+
+test "the example fits a window of 1,280 pixels, with or without a summary" with test_tabs {
+  summary = each("", "Nacional", "TOTAL NACIONAL", "Estados Unidos Mexicanos")
+  play(() => {
+    (ana, _) = invited("ana", :reporter)
+    file = ana.send(Server.stories.get(ana.send(Server.example.load())))
+    if summary != "" {
+      revised = with_summary(file.sheet, sheet.Name(summary), [1_866_800, 11_900, 13_050])
+      ana.send(Server.tables.revise(file.table_id, 1, revised))
+    }
+
+    tab = ana.open_tab("/tables/{file.table_id}/revise")
+    tab.resize(1_280, 800)
+    expect not tab.overflows_horizontally(css(".sheet-grid"))
+    for column in 2..=5 {
+      expect not tab.overflows_horizontally(css("tr[aria-rowindex='2'] > :nth-child({column})"))
+    }
   })
 }
 

@@ -71,19 +71,25 @@ pub view ColumnFields(edit typed: TypedSheet) {
   </fieldset>
 }
 
-fn grid_columns(typed: TypedSheet, has_summary: Bool) -> List<data_table.Column> {
+// About how many pixels a cell needs for these words, even in capitals.
+fn room_for(words: Str) -> Int { 9 * words.char_count() + 24 }
+
+const badge_width = 80
+
+fn grid_columns(typed: TypedSheet, marks: [Bool]) -> List<data_table.Column> {
+  var names_width = 200
+  for at, row in typed.rows {
+    needed = room_for(row.name) + if marks[at] { badge_width } else { 0 }
+    names_width = max(names_width, needed)
+  }
+
   var columns: List<data_table.Column> = [
-    data_table.column(
-      "name",
-      typed.row_heading,
-      sortable: false,
-      width: if has_summary { 300 } else { 200 },
-    ),
+    data_table.column("name", typed.row_heading, sortable: false, width: min(names_width, 300)),
   ]
   for at, name in typed.columns {
     label = if name.is_blank() { say(:column(at + 1)) } else { name }
     longest = typed.rows.map(row => row.cells[at].size).max() else 0
-    width = (12 * longest + 24).clamp(160, 280)
+    width = max(12 * longest + 24, min(room_for(label), 160)).clamp(110, 280)
     columns.push(
       data_table.column(letters[at], label, sortable: false, width: width, numeric: true)
     )
@@ -95,7 +101,7 @@ fn grid_columns(typed: TypedSheet, has_summary: Bool) -> List<data_table.Column>
 pub view CellGrid(edit typed: TypedSheet) {
   var is_pasting = false
   live marks = @typed.summaries()
-  live columns = grid_columns(@typed, @marks.has(true))
+  live columns = grid_columns(@typed, @marks)
   live rows = @typed.rows.map(row => grid_row(row.id, row.name, row.cells, Text("")))
   live list =
     data_table.table(@rows, row => "{row.id}", @columns, is_paged: false, selectable: true)
