@@ -154,6 +154,22 @@ pub fn StoryFile.obstacle(self) -> Obstacle? {
   if draft.article() == published.wording.article() { none } else { :no_note }
 }
 
+// Whether the app's own draft changes only figures, and is ready. Another byline or source line is
+// more than that, and so is a claim that the app has given a new leader.
+pub fn StoryFile.is_routine(self) -> Bool {
+  published = @published else return false
+  if @stage is not none { return false }
+  flags = @findings().filter(finding => finding.outcome.is_flagged())
+  not flags.is_empty()
+    and flags.all(finding => finding.outcome is :changed)
+    and @credits() == published.credits
+    and @obstacle() is none
+}
+
+fn StoryFile.credits(self) -> Credits {
+  Credits { byline: @author, table_title: @sheet.title, source: @sheet.source }
+}
+
 // What a story needs next. The most pressing come first.
 pub type Status = needs_rewording | waiting | returned | correcting | draft | published
 

@@ -2,7 +2,7 @@ import ./corrections { corrected }
 import ./pairings { row_pairing }
 import ./sheet { Name, rents, rents_of }
 import ./ties { all_rents, fastest, jaliscos_rise, Tie }
-import ./wording { Body, Headline }
+import ./wording { Body, Headline, rents_story }
 
 fn file_of(published: Wording, draft: Wording, earlier: Sheet, latest: Sheet) -> StoryFile {
   StoryFile {
@@ -109,4 +109,47 @@ test "a true story is refused just when readers would see a digit against a figu
 test "a story that's already published with a digit against a figure needs rewording" {
   story = Wording { headline: "Rents", body: "Up 1[[2|10.0]]%", ties: [jaliscos_rise] }
   expect file_of(story, story, rents(), rents()).status() is :needs_rewording
+}
+
+// ## Routine corrections
+
+fn as_drafted(published: Wording, earlier: Sheet, latest: Sheet) -> StoryFile {
+  draft = corrected(published, earlier, latest)
+  StoryFile { ..file_of(published, draft, earlier, latest), stage: none }
+}
+
+test "a correction is routine only if figures are all that's flagged, and each could be mended" {
+  (latest, is_routine) = each(
+    (rents(jalisco: 11_100), true),
+    (rents(), false),
+    (rents(jalisco: 11_001), false),  // harmless
+    (rents(jalisco: 12_000), false),  // a new leader too
+    (rents(jalisco: 11_250), false),  // a tie for highest too
+    (rents(jalisco: 9_000), false),   // a rise that's now a fall
+    (rents(11_100, none), false),
+    (
+      rents_of([("Jalisco", 10_000, 11_100), ("Yucatán", 8_000, 9_000), ("Sur", 20_000, 21_000)]),
+      false,
+    ),
+  )
+
+  expect as_drafted(rents_story(), rents(), latest).is_routine() == is_routine
+}
+
+test "nor is it routine once a person has had it, or if it changes the byline or the source line" {
+  var file = as_drafted(rents_story(), rents(), rents(jalisco: 11_100))
+  match each(0..5) {
+    0 => file.stage = each(Stage.writing, Stage.submitted, Stage.returned("Why?"))
+    1 => file.author = "The Editors"
+    2 => file.sheet.title = "Guesses"
+    3 => file.sheet.source = "A rumor"
+    else => file.published = none
+  }
+
+  expect not file.is_routine()
+}
+
+test "nor if a digit touches its figure" {
+  story = Wording { headline: "Rents", body: "Up 1[[2|10.0]]%", ties: [jaliscos_rise] }
+  expect not as_drafted(story, rents(), rents(jalisco: 11_100)).is_routine()
 }
