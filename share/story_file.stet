@@ -6,7 +6,7 @@ import ./manuscript { Manuscript, Stage }
 import ./notes { Language }
 import ./pairings { Lineage }
 import ./sheet { Sheet }
-import ./wording { Figure, Finding, Wording }
+import ./wording { Article, Figure, Finding, Wording }
 
 // What readers see now, with the revision of the table that it was approved against.
 pub data Published {
@@ -168,6 +168,18 @@ pub fn StoryFile.is_routine(self) -> Bool {
 
 fn StoryFile.credits(self) -> Credits {
   Credits { byline: @author, table_title: @sheet.title, source: @sheet.source }
+}
+
+// A routine correction, and the words that readers have until it's approved.
+pub data Routine { proposal: Proposal, before: Article }
+
+// The app works out all of a routine correction from one edition of its story and one revision of
+// its table, and neither is ever rewritten. So this stands for the whole proposal, and a long list
+// of them still fits in a request.
+pub data RoutineKey { id: Text, edition: Int, revision: Int }
+
+pub fn Routine.key(self) -> RoutineKey {
+  RoutineKey { id: @proposal.id, edition: @proposal.edition, revision: @proposal.revision }
 }
 
 // What a story needs next. The most pressing come first.

@@ -8,7 +8,7 @@ import ../share/credits { Credits }
 import ../share/manuscript { Manuscript }
 import ../share/pairings { Lineage, Pairing }
 import ../share/sheet { Sheet }
-import ../share/story_file { Published, StoryFile }
+import ../share/story_file { Published, Routine, StoryFile }
 import ./account { name_of }
 import ./roles { Role }
 import ./state { Draft, newsroom, Revision, State }
@@ -173,6 +173,20 @@ fn manuscript_of(
     }
     (none, none) => panic("a story has a draft until it's published")
   }
+}
+
+// Those on this table that this person may approve in one go, oldest story first.
+pub fn routine_corrections(db: State, me: Journalist, table_id: Str) -> List<Routine> {
+  if not me.is_editor { return [] }
+  var found = List<Routine>()
+  for id in story_ids_on(db, me, table_id) {
+    file = story(db, me, id)
+    if file.is_routine() and file.published is some(published) {
+      found.push(Routine { proposal: file.proposal(), before: published.wording.article() })
+    }
+  }
+
+  found
 }
 
 pub fn story_to_edit(db: State, me: Journalist, id: Str) -> StoryFile {

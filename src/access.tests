@@ -34,7 +34,9 @@ test "only editors can tell what someone's email address is" with scenarios {
       () => admin.post_call(Server.people.invite("Ann", "ann@example.com", :reader)),
       () => admin.post_call(Server.people.invite("Ann", "amy@example.com", :reader)),
     )
-    bo.send(Server.tables.revise(bo.send(Server.tables.add(rents())), 1, rents(jalisco: 1)))
+    table_id = bo.send(Server.tables.add(rents()))
+    bo.send(Server.tables.revise(table_id, 1, rents(jalisco: 1)))
+    _ = bo.post_call(Server.approvals.approve_routine(table_id, Seen.of([])))
   })
 }
 
@@ -63,6 +65,7 @@ fn set_up_users(name: Str) -> Customer {
   team.approve()
   team.revise(rents(jalisco: 11_100))
   reporter.send(Server.stories.discard(team.seen()))
+  expect team.approve_routine() == 1
   reporter.send(Server.tables.delete(reporter.send(Server.tables.add(rents())), Seen.of(1)))
   paired: List<Pairing> = [row_pairing("Jalisco", "Jal."), row_pairing("Yucatán", "Yuc.")]
   team.revise(rents_of([("Jal.", 1, 2), ("Yuc.", 3, 4)]), paired)

@@ -1,14 +1,13 @@
-// An editor's decisions. Each takes the Proposal that the editor was shown, and is refused if any
-// of it has changed since.
+// An editor's decisions. Each takes what the editor was shown, and is refused if any of it has
+// changed since.
 import calls { Seen }
 import server/backend { Tx, User }
 import ../share/manuscript { Comment }
-import ../share/story_file { Obstacle, Proposal }
-import ./access
+import ../share/story_file { Obstacle, Proposal, RoutineKey }
+import ./access { Journalist }
 import ./state { Edition, State }
 import ./stories
 
-// This is the only way that words reach readers.
 export mutation approve(user: User, edit db: State, edit tx: Tx, seen: Seen<Proposal>) {
   // It adds one edition, which has just the words and the numbers that the editor was shown.
   claim if succeeds {
@@ -29,7 +28,27 @@ export mutation approve(user: User, edit db: State, edit tx: Tx, seen: Seen<Prop
   shown = file.proposal()
   seen.check_unchanged(shown)
   if file.obstacle() is some(obstacle) { fail stories.refusal(obstacle) }
+  publish(edit db, me, shown, tx.now)
+}
 
+// Approves every routine correction on a table, or none of them, and returns how many there were.
+export mutation approve_routine(
+  user: User,
+  edit db: State,
+  edit tx: Tx,
+  table_id: Text,
+  seen: Seen<List<RoutineKey>>,
+) -> Int {
+  me = access.editor(user)
+  routine = access.routine_corrections(db, me, table_id)
+  seen.check_unchanged(routine.map(it => it.key()))
+  for correction in routine { publish(edit db, me, correction.proposal, tx.now) }
+
+  routine.size
+}
+
+// This is the only way that words reach readers.
+fn publish(edit db: State, me: Journalist, shown: Proposal, now: Moment) {
   edition = Edition {
     wording: shown.wording,
     note: shown.note,
@@ -39,11 +58,11 @@ export mutation approve(user: User, edit db: State, edit tx: Tx, seen: Seen<Prop
     source: shown.source,
     revision: shown.revision,
     approved_by: me.id,
-    approved_at: tx.now,
+    approved_at: now,
   }
 
-  db.editions.insert((id, db.editions.count_under(id) + 1), edition)
-  db.drafts.remove(id)
+  db.editions.insert((shown.id, db.editions.count_under(shown.id) + 1), edition)
+  db.drafts.remove(shown.id)
 }
 
 spec fn is_as_shown(edition: Edition, shown: Proposal) -> Bool {

@@ -2,9 +2,10 @@
 import calls { Edit, Seen }
 import server/scenarios { TestClient }
 import ../share/manuscript { Manuscript, Note }
+import ../share/notes { Language }
 import ../share/pairings { Pairing }
 import ../share/sheet { rents, Sheet }
-import ../share/story_file { Proposal, StoryFile }
+import ../share/story_file { Proposal, RoutineKey, StoryFile }
 import ../share/wording { rents_story, Wording }
 import ./approvals
 import ./people { invited }
@@ -40,8 +41,8 @@ pub fn with_spanish_draft(story: Wording, numbers: Sheet) -> Cast {
 }
 
 // The same people, with another draft of Ana's on the same table.
-pub fn Cast.another(self, story: Wording) -> Cast {
-  cast = Cast { ..self, story_id: @ana.send(Server.stories.start("New", @table_id, :english)) }
+pub fn Cast.another(self, story: Wording, language: Language = :english) -> Cast {
+  cast = Cast { ..self, story_id: @ana.send(Server.stories.start("New", @table_id, language)) }
   cast.write(story)
   cast
 }
@@ -63,3 +64,12 @@ pub fn Cast.revise(self, numbers: Sheet, paired: List<Pairing> = []) {
 pub fn Cast.seen(self) -> Seen<Proposal> { Seen.of(@file().proposal()) }
 
 pub fn Cast.approve(self) { @elena.send(Server.approvals.approve(@seen())) }
+
+// The table's routine corrections, as Elena would be shown them now.
+pub fn Cast.seen_routine(self) -> Seen<List<RoutineKey>> {
+  Seen.of(@elena.send(Server.tables.routine_corrections(@table_id)).map(it => it.key()))
+}
+
+pub fn Cast.approve_routine(self) -> Int {
+  @elena.send(Server.approvals.approve_routine(@table_id, @seen_routine()))
+}

@@ -5,7 +5,7 @@ import server/backend { Now, Tx, User }
 import server/private_rows { Private }
 import ../share/pairings { first_misfit, Lineage, Pairing }
 import ../share/sheet { Sheet }
-import ../share/story_file { Published }
+import ../share/story_file { Published, Routine }
 import ./access { Journalist }
 import ./account { name_of }
 import ./state { newsroom, Revision, State }
@@ -81,6 +81,10 @@ export query tied_stories(user: User, db: State, id: Text) -> List<TiedStory> {
       lineage: file.lineage,
     }
   })
+}
+
+export query routine_corrections(user: User, db: State, id: Text) -> List<Routine> {
+  access.routine_corrections(db, access.journalist(user), id)
 }
 
 export mutation add(user: User, edit db: State, edit tx: Tx, sheet: Sheet) -> Text {
