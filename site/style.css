@@ -107,6 +107,10 @@ tr:has(.summary-mark) { --row-background: light-dark(#e9eff7, #1d2a3a); font-wei
 
 .proposal { border-top: 3px solid var(--primary) }
 .proposal .alert { max-width: none }
+.routine { width: 46rem }
+.routine ol { max-height: 60dvh; margin: 0; padding: 0; overflow-y: auto; list-style: none }
+.routine ol > li { --gap: .5rem; padding-block: 1rem; border-top: 1px solid var(--border) }
+.routine .reading p { margin: 0 }
 .choices { --column-width: 9rem; --gap: .75rem }
 .reading { display: grid; gap: .2rem; padding: .75rem 1rem; border-radius: var(--radius); background: var(--muted) }
 .table-changes ul { margin: 0; padding-inline-start: 1.1rem; overflow-wrap: anywhere }

@@ -1,6 +1,7 @@
 // Scenes in which an editor approves a table's routine corrections in one go.
 import calls { Edit, Seen }
 import tasks
+import test_tabs { BrowserTab, css, wait }
 import server/scenarios { anonymous, kill, start }
 import ../share/measures { Measure }
 import ../share/pairings { row_pairing }
@@ -17,7 +18,7 @@ import ./reading { PublicStory }
 import ./stories
 import ./tables
 
-with scenarios
+with scenarios, test_tabs
 
 fn homes(jalisco: Number = 100, sonora: Number? = 30) -> Sheet {
   homes_of([("Jalisco", jalisco), ("Coahuila", 120), ("Sonora", sonora)])
@@ -155,6 +156,144 @@ test "they're all saved once, through crashes and a restart" {
     kill()
     start([])
     expect a.elena.send(approving) fails e and e.code == "changed_elsewhere"
+    expect texts([a, b]) == ["Suman 260. (1)", "Jalisco tiene 110. (1)"]
+  })
+}
+
+// ## On the table's page
+
+fn table_tab(team: Cast) -> BrowserTab { team.elena.open_tab("/tables/{team.table_id}") }
+
+fn has_button(tab: BrowserTab) -> Bool { tab.screen().contains("Approve the changed figures") }
+
+fn approve_all(tab: BrowserTab, count: Int) {
+  tab.click("Approve the changed figures ({count})")
+  tab.click("Approve")
+}
+
+const about_the_total: Text =
+  "Una versión anterior decía: “Suman 250”. Con los datos revisados, la cifra es 260, no 250."
+
+test "an editor is shown each changed figure, confirms once, and is told how many were approved" {
+  play(() => {
+    (a, b, c, d) = four_stories()
+    a.revise(homes(jalisco: 110))
+    tab = table_tab(a)
+    tab.click("Approve the changed figures (2)")
+    expect tab.texts(css("dialog .diff del")) == ["250", "100"]
+    expect tab.texts(css("dialog .diff ins")) == ["260", "110"]
+    expect tab.texts(css("dialog .byline"))
+      == ["By ana", "Data: Homes. Source: INEGI", "By ana", "Data: Homes. Source: INEGI"]
+    notes = tab.texts(css("dialog .note"))
+
+    tab.click("Approve")
+    expect tab.is_visible("2 corrections were approved. Readers see them now.")
+      and not has_button(tab)
+    expect texts([a, b, c, d]) == [
+      "Suman 260. (1)",
+      "Jalisco tiene 110. (1)",
+      "Sonora tiene 30. (0)",
+      "Coahuila encabeza. (0)",
+    ]
+    expect [a, b].map(it => as_read(it).corrections[0].note) == notes
+      and notes[0] == about_the_total
+  })
+}
+
+test "a story with an overturned claim still waits, even if a figure of its has changed too" {
+  play(() => {
+    (a, b, _, d) = four_stories()
+    both = published(a, saying("Suman [[1|250]].\n\n[[2|Coahuila encabeza.]]", [
+      :total, :highest("Coahuila"),
+    ]))
+    a.revise(homes(jalisco: 130))
+    approve_all(table_tab(a), 2)
+    expect texts([a, b, d, both]) == [
+      "Suman 280. (1)",
+      "Jalisco tiene 130. (1)",
+      "Coahuila encabeza. (0)",
+      "Suman 250. Coahuila encabeza. (0)",
+    ]
+    expect [d, both].all(it => it.file().status() is :waiting)
+  })
+}
+
+test "a story that can't be calculated still needs rewording" {
+  play(() => {
+    (a, b, c, d) = four_stories()
+    a.revise(homes(jalisco: 110, sonora: none))
+    tab = table_tab(a)
+    approve_all(tab, 1)
+    expect tab.is_visible("1 correction was approved. Readers see it now.")
+    expect texts([a, b, c, d]) == [
+      "Suman 250. (0)",
+      "Jalisco tiene 110. (1)",
+      "Sonora tiene 30. (0)",
+      "Coahuila encabeza. (0)",
+    ]
+    expect [a, c, d].all(it => it.file().status() is :needs_rewording)
+  })
+}
+
+test "there's no button for what a person has saved, sent back or newly written" {
+  play(() => {
+    (a, b, _, _) = four_stories()
+    a.revise(homes(jalisco: 110))
+    a.write(a.file().manuscript.wording, "Corregimos la suma.")
+    b.elena.send(Server.approvals.send_back(b.seen(), "¿Seguro?"))
+    new = a.another(saying("Sonora tiene [[1|30]].", [:value("Sonora")]), :spanish)
+    for team in [a, new] { team.ana.send(Server.stories.submit(team.seen())) }
+
+    expect not has_button(table_tab(a))
+  })
+}
+
+test "the button is an editor's, can be canceled, and leaves other tables alone" {
+  play(() => {
+    (a, b, _, _) = four_stories()
+    other_table = Cast { ..a, table_id: a.ana.send(Server.tables.add(homes())) }
+    elsewhere = published(other_table, a.file().manuscript.wording)
+    for team in [a, elsewhere] { team.revise(homes(jalisco: 110)) }
+
+    expect not has_button(a.ana.open_tab("/tables/{a.table_id}"))
+    expect not has_button(a.elena.open_tab("/tables/{a.table_id}?revision=1"))
+    tab = table_tab(a)
+    for button in ["Approve the changed figures (2)", "Cancel"] { tab.click(button) }
+
+    expect texts([a, b]) == ["Suman 250. (0)", "Jalisco tiene 100. (0)"]
+    approve_all(tab, 2)
+    expect texts([a, b, elsewhere])
+      == ["Suman 260. (1)", "Jalisco tiene 110. (1)", "Suman 250. (0)"]
+    expect elsewhere.file().status() is :waiting
+  })
+}
+
+test "numbers that come while an editor is confirming have to be confirmed again" {
+  play(() => {
+    (a, b, _, _) = four_stories()
+    a.revise(homes(jalisco: 110))
+    tab = table_tab(a)
+    tab.click("Approve the changed figures (2)")
+    a.revise(homes(jalisco: 115))
+    wait(each(0s, 3s))
+    tab.click("Approve")
+    expect texts([a, b]) == ["Suman 250. (0)", "Jalisco tiene 100. (0)"]
+    wait(3s)
+    expect tab.texts(css("dialog .diff ins")) == ["265", "115"]
+    tab.click("Approve")
+    expect texts([a, b]) == ["Suman 265. (1)", "Jalisco tiene 115. (1)"]
+  })
+}
+
+test "a reply that's lost doesn't change the count, or publish anything twice" {
+  play(() => {
+    (a, b, _, _) = four_stories()
+    a.revise(homes(jalisco: 110))
+    tab = table_tab(a)
+    tab.click("Approve the changed figures (2)")
+    tab.set_network(:lost_reply(1))
+    tab.click("Approve")
+    expect test_tabs.becomes_true(30s, () => tab.screen().contains("2 corrections were approved."))
     expect texts([a, b]) == ["Suman 260. (1)", "Jalisco tiene 110. (1)"]
   })
 }

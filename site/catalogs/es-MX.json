@@ -213,6 +213,12 @@
   "site/src/review_screen.Say.table: {title}, revision {revision}": "{title}, revisión {revision}",
   "site/src/review_screen.Say.table_changes: In the table, since this story was last approved": "En la tabla, desde la última aprobación de esta nota",
   "site/src/review_screen.Say.versions: Versions": "Versiones",
+  "site/src/routine_approval.Say.approve: Approve": "Aprobar",
+  "site/src/routine_approval.Say.approve_figures: Approve the changed figures ({count, number})": "Aprobar las cifras que cambiaron ({count, number})",
+  "site/src/routine_approval.Say.approved: {count, plural, one {# correction was approved. Readers see it now.} other {# corrections were approved. Readers see them now.}}": "{count, plural, one {Se aprobó # corrección. Los lectores ya la ven.} other {Se aprobaron # correcciones. Los lectores ya las ven.}}",
+  "site/src/routine_approval.Say.cancel: Cancel": "Cancelar",
+  "site/src/routine_approval.Say.confirm: {count, plural, one {Show this correction} other {Show these # corrections}} to readers now?": "¿Mostrar ya {count, plural, one {esta corrección} other {estas # correcciones}} a los lectores?",
+  "site/src/routine_approval.Say.is_permanent: Each story can be corrected again later, but this stays in its history.": "Cada nota se puede volver a corregir después, pero esto quedará en su historial.",
   "site/src/sheet_grid.Say.add_column: Add a column": "Agregar columna",
   "site/src/sheet_grid.Say.add_row: Add a row": "Agregar fila",
   "site/src/sheet_grid.Say.column: Column {number}": "Columna {number}",

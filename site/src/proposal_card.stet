@@ -5,6 +5,7 @@ import messages
 import router
 import widgets/dialog
 import widgets/toasts
+import ../../share/notes { Language }
 import ../../share/story_file { Proposal, Published, StoryFile }
 import ../../share/succession { successions }
 import ../../share/ties { Tie, TieNumber }
@@ -125,9 +126,7 @@ view ProposedNote(file: StoryFile) {
   live drafted = file.drafted_note(file.manuscript.wording)
 
   if file.note().is_blank() { return }
-  <div class="reading">
-    <small>{say(:note)}</small><p class="note" lang={file.language.code}>{file.note()}</p>
-  </div>
+  <NoteToReaders note={file.note()} language={file.language}/>
   if file.note() != @drafted {
     if file.note_revision != file.revision { <p class="alert warning">{say(:old_note)}</p> }
     if not @drafted.is_blank() {
@@ -138,9 +137,13 @@ view ProposedNote(file: StoryFile) {
   }
 }
 
+pub view NoteToReaders(note: Text, language: Language) {
+  <div class="reading"><small>{say(:note)}</small><p class="note" lang={language.code}>{note}</p></div>
+}
+
 // A reporter can change these without touching the story. If only its ties change, readers keep the
 // ones that they have.
-view Credits(proposal: Proposal, published: Published?) {
+pub view Credits(proposal: Proposal, published: Published?) {
   if proposal.edition > 0 and proposal.note.is_blank() { return }
   <div class="reading">
     <small>{say(:credits)}</small>

@@ -11,6 +11,7 @@ import ../../share/sheet { max_rows, Number, Sheet }
 import ../../src/tables { Saving }
 import ./grid_rows { grid_row, letters }
 import ./layout { Newsroom }
+import ./routine_approval { RoutineApproval }
 import ./table_changes { TableChanges }
 import ./tied_stories { TiedStories }
 
@@ -41,6 +42,7 @@ view TableScreen(id: Text, revision: Int? = none) at "/tables/{id}" in Newsroom 
   <header>
     <hgroup><h1>{@shown.sheet.title}</h1><p>{@shown.sheet.source}</p></hgroup>
     if @shown.may_delete { <DeleteButton id={id} latest={@shown.history.size}/> }
+    if @shown.number == @shown.history.size { <RoutineApproval table_id={id}/> }
     <a class="button primary" href="/tables/{id}/revise">{say(:revise)}</a>
   </header>
   if @shown.number < @shown.history.size {
