@@ -1,8 +1,8 @@
 // Whatever the newsroom does, in whatever order, readers get just what an editor saw and approved.
-import calls { Edit }
+import calls { Edit, Seen }
 import server/scenarios { anonymous, kill, start }
 import ../share/sheet { rents, Sheet }
-import ../share/story_file { Proposal }
+import ../share/story_file { Proposal, StoryFile }
 import ../share/wording { Body, Wording }
 import ./account
 import ./approvals
@@ -10,6 +10,7 @@ import ./cast { Cast, with_draft }
 import ./main { play }
 import ./reading
 import ./stories
+import ./tables
 
 with scenarios
 
@@ -81,6 +82,45 @@ test "readers get just the proposals that were approved as they stood" (rounds: 
       is_accepted = team.elena.post_call(Server.approvals.approve(seen)).status() == 200
       expect is_accepted == (seen.value == file.proposal() and file.obstacle() is none)
       if is_accepted { approved.push(seen.value) }
+      expect_readers_get(approved)
+    }
+  })
+}
+
+// This goes by the words alone, and not by the story's flags. Its one claim is its headline.
+fn changes_only_figures(file: StoryFile, last: Proposal) -> Bool {
+  now = file.proposal()
+  file.stage is none
+    and file.obstacle() is none
+    and now.wording.headline == last.wording.headline
+    and now.wording.body != last.wording.body
+    and now.credits() == last.credits()
+}
+
+// These lean towards new figures, since most other work leaves nothing routine for long.
+type Prelude = new_figure | quiet | other(Step)
+
+test "one press publishes just a correction of figures, as it was shown" (
+  rounds: [(Prelude, Step?); 4],
+) {
+  set_time_limit(2m)
+  play(() => {
+    team = with_draft()
+    var approved: List<Proposal> = [team.seen().value]
+    team.approve()
+    for round, (prelude, meanwhile) in rounds {
+      if prelude is :new_figure { take_step(team, :by_author(:change_figure), 2 * round) }
+      if prelude is :other(step) { take_step(team, step, 2 * round) }
+      shown = team.elena.send(Server.tables.routine_corrections(team.table_id))
+      if meanwhile is some(step) { take_step(team, step, 2 * round + 1) }
+
+      file = team.file()
+      is_routine = changes_only_figures(file, approved[approved.size - 1])
+      due: List<Proposal> = if is_routine { [file.proposal()] } else { [] }
+      seen = Seen.of(shown.map(it => it.key()))
+      reply = team.elena.post_call(Server.approvals.approve_routine(team.table_id, seen))
+      expect (reply.status() == 200) == (shown.map(it => it.proposal) == due)
+      if reply.status() == 200 { approved.append(due) }
       expect_readers_get(approved)
     }
   })

@@ -159,6 +159,35 @@ def check_most_sentences():
     approve(story, edition=1, note=f"{note}\n\nOther changes were also made to the text.")
 
 
+def check_routine(count):
+    """Each of these stories has the most ties, and every one of its figures changes."""
+    table = call("tables/add", sheet=sheet())
+    measure = {"column": name(0), "since": None}
+    ties = [{**tie, "measure": measure, "kind": "total"} for tie in wording()["ties"]]
+    was, now = "19,999,999,999,820,100", "19,999,999,999,820,901"
+    body = "".join(f"Suman, en {tie['number']}, [[{tie['number']}|{was}]]. ".rjust(150, "a") for tie in ties)
+    stories = [call("stories/start", headline="Large", table_id=table, language="spanish") for _ in range(count)]
+    for story in stories:
+        save(story, wording={"headline": "Large", "body": body, "ties": ties})
+        approve(story, edition=0)
+
+    call("tables/revise", id=table, based_on=1, sheet=sheet(revised_row=198))
+    call("tables/tied_stories", id=table)
+    shown = [it["proposal"] for it in call("tables/routine_corrections", id=table)]
+    seen = [{key: it[key] for key in ("id", "edition", "revision")} for it in shown]
+    assert call("approvals/approve_routine", table_id=table, seen=seen) == count
+    assert call("tables/routine_corrections", id=table) == []
+    for proposal in shown:
+        published = call("reading/story", id=proposal["id"])
+        assert published["article"]["paragraphs"][0].count(now) == 200
+        assert [it["note"] for it in published["corrections"]] == [proposal["note"]]
+
+    # They were all approved at one moment, and the list of corrections still has each once.
+    first = call("reading/corrections")
+    listed = first["items"] + call("reading/corrections", before=first["next"])["items"]
+    assert sorted(it["id"] for it in listed if it["id"] in stories) == sorted(stories)
+
+
 def main():
     sign_in()
     table = call("tables/add", sheet=sheet())
@@ -178,6 +207,7 @@ def main():
     check_reissues(table, story)
     check_renames(table, story)
     check_most_sentences()
+    check_routine(25)
 
 
 settings = {**os.environ, "ADMIN_EMAIL": ADMIN["email"], "ADMIN_PASSWORD": ADMIN["password"]}
