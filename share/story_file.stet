@@ -3,6 +3,7 @@
 import ./corrections
 import ./credits { Credits }
 import ./manuscript { Manuscript, Stage }
+import ./meaning { has_lost_a_row, is_true }
 import ./notes { Language }
 import ./pairings { Lineage }
 import ./sheet { Sheet }
@@ -157,6 +158,19 @@ pub fn StoryFile.obstacle(self) -> Obstacle? {
 // Whether the app's own draft changes only figures, and is ready. Another byline or source line is
 // more than that, and so is a claim that the app has given a new leader.
 pub fn StoryFile.is_routine(self) -> Bool {
+  claim if result { @stage is none and @obstacle() is none }
+
+  // It never hides an overturned claim, a lost row or another name from the editor.
+  claim if result {
+    @published is some(published)
+      and @proposal().credits() == published.credits
+      and every finding in @findings() {
+        finding.statement.tie is some(tie)
+          and not has_lost_a_row(tie, published.sheet, @sheet, @lineage.since())
+          and (tie.kind is not :highest(_) or is_true(tie, finding.statement.words, @sheet))
+      }
+  }
+
   published = @published else return false
   if @stage is not none { return false }
   flags = @findings().filter(finding => finding.outcome.is_flagged())

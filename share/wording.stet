@@ -256,6 +256,11 @@ pub fn Wording.findings(
     }
   }
 
+  // An overturned claim is never taken for a changed figure.
+  claim every finding in result {
+    if finding.outcome is :changed { finding.statement.tie?.kind is not some(:highest(_)) }
+  }
+
   before = pairings.renamed(earlier, since)
   (is_revised, lost_row) = (before != latest, earlier.row_lost_in(latest, since))
   @statements().map(statement => {

@@ -8,7 +8,7 @@ import ../share/credits { Credits }
 import ../share/manuscript { Manuscript }
 import ../share/pairings { Lineage, Pairing }
 import ../share/sheet { Sheet }
-import ../share/story_file { Published, Routine, StoryFile }
+import ../share/story_file { Proposal, Published, Routine, StoryFile }
 import ./account { name_of }
 import ./roles { Role }
 import ./state { Draft, newsroom, Revision, State }
@@ -175,11 +175,43 @@ fn manuscript_of(
   }
 }
 
+// Whether this is just what its story's own screen proposes, and that's routine.
+pub spec fn is_routine_in(db: State, me: Journalist, proposal: Proposal) -> Bool {
+  story(db, me, proposal.id) returns file
+    and file.is_routine()
+    and identical(file.proposal(), proposal)
+}
+
+// What the store's rules ask of a story's next edition.
+spec fn is_fit_to_publish(db: State, proposal: Proposal) -> Bool {
+  db.stories.row(proposal.id) is some(saved)
+    and proposal.revision == db.revisions.count_under(saved.table_id)
+    and db.revisions.row((saved.table_id, proposal.revision)) is some(stored)
+    and stored.read(private_rows.read_as(newsroom)) is some(latest)
+    and proposal.wording.is_true_of(latest.sheet)
+    and not proposal.wording.lacks_direction()
+    and proposal.wording.touched_figure() is none
+    and proposal.edition == db.editions.count_under(proposal.id)
+    and db.editions.row((proposal.id, proposal.edition)) is some(previous)
+    and (not proposal.note.is_blank() or proposal.wording.article() == previous.wording.article())
+}
+
 // Those on this table that this person may approve in one go, oldest story first.
 pub fn routine_corrections(db: State, me: Journalist, table_id: Str) -> List<Routine> {
+  claim if succeeds {
+    every it in result { is_routine_in(db, me, it.proposal) }
+  }
+
+  claim if succeeds {
+    every it in result { is_fit_to_publish(db, it.proposal) }
+  }
+
   if not me.is_editor { return [] }
   var found = List<Routine>()
   for id in story_ids_on(db, me, table_id) {
+    invariant every it in found { is_routine_in(db, me, it.proposal) }
+    invariant every it in found { is_fit_to_publish(db, it.proposal) }
+
     file = story(db, me, id)
     if file.is_routine() and file.published is some(published) {
       found.push(Routine { proposal: file.proposal(), before: published.wording.article() })

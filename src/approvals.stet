@@ -3,9 +3,9 @@
 import calls { Seen }
 import server/backend { Tx, User }
 import ../share/manuscript { Comment }
-import ../share/story_file { Obstacle, Proposal, RoutineKey }
+import ../share/story_file { Obstacle, Proposal, Routine, RoutineKey }
 import ./access { Journalist }
-import ./state { Edition, State }
+import ./state { Edition, Editions, State }
 import ./stories
 
 export mutation approve(user: User, edit db: State, edit tx: Tx, seen: Seen<Proposal>) {
@@ -28,7 +28,9 @@ export mutation approve(user: User, edit db: State, edit tx: Tx, seen: Seen<Prop
   shown = file.proposal()
   seen.check_unchanged(shown)
   if file.obstacle() is some(obstacle) { fail stories.refusal(obstacle) }
-  publish(edit db, me, shown, tx.now)
+
+  db.editions.insert((id, db.editions.count_under(id) + 1), edition_of(shown, me, tx.now))
+  db.drafts.remove(id)
 }
 
 // Approves every routine correction on a table, or none of them, and returns how many there were.
@@ -39,17 +41,69 @@ export mutation approve_routine(
   table_id: Text,
   seen: Seen<List<RoutineKey>>,
 ) -> Int {
+  // Each edition that it adds is the next one of a story whose correction was routine, and is just
+  // what that story's own screen would have published.
+  claim if succeeds and access.editor(user) returns editor {
+    every id: Text, number: Int {
+      if (old db.editions).row((id, number)) is none
+          and db.editions.row((id, number)) is some(added) {
+        number == (old db.editions).count_under(id) + 1
+          and access.story(old db, editor, id) returns file
+          and file.is_routine()
+          and is_as_shown(added, file.proposal())
+      }
+    }
+  }
+
+  // Each one that the editor was shown is added, and wasn't there before, so none is added twice.
+  claim if succeeds {
+    result == seen.value.size and every shown in seen.value {
+      key = (shown.id, shown.edition + 1)
+      (old db.editions).row(key) is none and db.editions.row(key) is not none
+    }
+  }
+
   me = access.editor(user)
   routine = access.routine_corrections(db, me, table_id)
   seen.check_unchanged(routine.map(it => it.key()))
-  for correction in routine { publish(edit db, me, correction.proposal, tx.now) }
-
+  add_corrections(edit db.editions, me, routine, tx.now)
   routine.size
 }
 
+// A routine correction has no draft to remove.
+fn add_corrections(edit editions: Editions, me: Journalist, routine: [Routine], now: Moment) {
+  claim adds_only(old editions, editions, me, routine)
+  claim every it in routine { is_added(old editions, editions, it.proposal) }
+
+  for at, correction in routine {
+    invariant adds_only(old editions, editions, me, routine)
+    invariant every it in routine[..at] { is_added(old editions, editions, it.proposal) }
+
+    shown = correction.proposal
+    editions.insert((shown.id, shown.edition + 1), edition_of(shown, me, now))
+  }
+}
+
+spec fn adds_only(before: Editions, after: Editions, me: Journalist, routine: [Routine]) -> Bool {
+  every key: (Text, Int) {
+    identical(after.row(key), before.row(key))
+      or (before.row(key) is none
+        and after.row(key) is some(added)
+        and added.approved_by == me.id
+        and any it in routine {
+          key == (it.proposal.id, it.proposal.edition + 1) and is_as_shown(added, it.proposal)
+        })
+  }
+}
+
+spec fn is_added(before: Editions, after: Editions, shown: Proposal) -> Bool {
+  key = (shown.id, shown.edition + 1)
+  before.row(key) is none and after.row(key) is not none
+}
+
 // This is the only way that words reach readers.
-fn publish(edit db: State, me: Journalist, shown: Proposal, now: Moment) {
-  edition = Edition {
+fn edition_of(shown: Proposal, me: Journalist, now: Moment) -> Edition {
+  Edition {
     wording: shown.wording,
     note: shown.note,
     byline: shown.byline,
@@ -60,9 +114,6 @@ fn publish(edit db: State, me: Journalist, shown: Proposal, now: Moment) {
     approved_by: me.id,
     approved_at: now,
   }
-
-  db.editions.insert((shown.id, db.editions.count_under(shown.id) + 1), edition)
-  db.drafts.remove(shown.id)
 }
 
 spec fn is_as_shown(edition: Edition, shown: Proposal) -> Bool {

@@ -138,7 +138,9 @@ view ProposedNote(file: StoryFile) {
 }
 
 pub view NoteToReaders(note: Text, language: Language) {
-  <div class="reading"><small>{say(:note)}</small><p class="note" lang={language.code}>{note}</p></div>
+  <div class="reading">
+    <small>{say(:note)}</small><p class="note" lang={language.code}>{note}</p>
+  </div>
 }
 
 // A reporter can change these without touching the story. If only its ties change, readers keep the

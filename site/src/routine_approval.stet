@@ -9,13 +9,13 @@ import ../../src/tables
 import ./article_diff { ArticleDiff }
 import ./proposal_card { Credits, NoteToReaders }
 
-table Say | text: Literal? {
+table Say                     | text: Literal? {
   approve_figures(count: Int) | `Approve the changed figures ({count, number})`
-  confirm(count: Int) | `{count, plural, one {Show this correction} other {Show these # corrections}} to readers now?`
-  is_permanent | `Each story can be corrected again later, but this stays in its history.`
-  approve | `Approve`
-  cancel | `Cancel`
-  approved(count: Int) | `{count, plural, one {# correction was approved. Readers see it now.} other {# corrections were approved. Readers see them now.}}`
+  confirm(count: Int)         | `{count, plural, one {Show this correction} other {Show these # corrections}} to readers now?`
+  is_permanent                | `Each story can be corrected again later, but this stays in its history.`
+  approve                     | `Approve`
+  cancel                      | `Cancel`
+  approved(count: Int)        | `{count, plural, one {# correction was approved. Readers see it now.} other {# corrections were approved. Readers see them now.}}`
 }
 
 Say is translated
