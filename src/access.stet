@@ -212,13 +212,20 @@ pub fn routine_corrections(db: State, me: Journalist, table_id: Str) -> List<Rou
     invariant every it in found { is_routine_in(db, me, it.proposal) }
     invariant every it in found { is_fit_to_publish(db, it.proposal) }
 
-    file = story(db, me, id)
-    if file.is_routine() and file.published is some(published) {
-      found.push(Routine { proposal: file.proposal(), before: published.wording.article() })
-    }
+    if routine_correction(db, me, id) is some(routine) { found.push(routine) }
   }
 
   found
+}
+
+fn routine_correction(db: State, me: Journalist, id: Str) -> Routine? {
+  claim if succeeds and result is some(it) { is_routine_in(db, me, it.proposal) }
+  claim if succeeds and result is some(it) { is_fit_to_publish(db, it.proposal) }
+
+  file = story(db, me, id)
+  published = try file.published
+  if not file.is_routine() { return none }
+  Routine { proposal: file.proposal(), before: published.wording.article() }
 }
 
 pub fn story_to_edit(db: State, me: Journalist, id: Str) -> StoryFile {
