@@ -110,6 +110,8 @@ fn expect_writes_refused(rita: TestClient, team: Cast) {
   expect rita.send(Server.tables.delete(team.table_id, Seen.of(1))) fails e and e.kind is :forbidden
   expect rita.send(Server.stories.submit(guess)) fails e and e.kind is :forbidden
   expect rita.send(Server.stories.discard(guess)) fails e and e.kind is :forbidden
+  expect rita.send(Server.approvals.approve_routine(team.table_id, Seen.of([]))) fails e
+    and e.kind is :forbidden
   expect rita.send(Server.tables.revise(team.table_id, 1, rents())) fails e and e.kind is :forbidden
 }
 
