@@ -32,3 +32,50 @@ These fall in gaps that README.md or NOTES.md names, or could be what you want. 
 6. **Should a new leader be drafted into a sentence that already names it?** The app drafted "Jalisco encabeza, seguido de Jalisco, con 130.", ready to approve from the story's own screen.
 7. **Should two people be able to tie words in one story at once?** One ties the headline "Coahuila encabeza" and saves, while the other ties a figure in the text. Both ties get the number 1. After "Keep mine", the headline is tied to that figure, and "Update from the table" turns it into "100".
 8. **Should a digit behind a comma be refused?** `[[1|100]],500` is published as "100,500", and the button corrects it to "130,500", though the table says 130.
+
+## 2027-01-08, a second review, of e9c6d57
+The code hasn't changed since the review above, so its two bugs are still open. I drove the built program in Chromium, and tried what that review didn't:
+- **Words and cells:** names inside other words, a tie moved to another column, marks copied from elsewhere, 31 odd cells, names with line breaks, and clearing, pasting and removing around an open cell.
+- **Work that's interrupted:** a revision, an approval or a deletion under unsaved typing; an editor demoted in mid-approval; and a session that ends on the revise screen.
+- **The rest:** repeated and withdrawn invitations, paging through 45 stories and corrections, a phone's width, data from before ties had directions, and a data file cut short, which stops the server with a clear message. With 60 stories on 200 rows and 12 columns, the slowest step was pasting 200 new names, at about 5 seconds.
+
+As above, a case starts from "Viviendas", with Jalisco 100, Coahuila 120 and Sonora 30, unless it says otherwise.
+
+### Bugs, worst first
+
+**1. A row counts as named when its letters are only part of another word or name, so a false claim is approved and a true one is refused.**
+- **Input.** The rows are Morena 120, PRI 100 and PAN 30. Publish "Morena ocupa el primer lugar", all of it tied as highest. Revise PRI to 130. In the story's editor, press "Change", choose PRI, and save without touching the words. An editor then approves it.
+- **Right answer.** It's refused, since the words name the old leader and not the new one, as NOTES.md says. It is refused if PAN takes the lead instead.
+- **What it did.** It took "primer" for PRI, and only warned that the tie would change. Readers keep "Morena ocupa el primer lugar", with no correction, and the desk calls it published and unchanged. "Sonora encabeza, seguido de Baja California Sur" gets through in the same way when Baja California takes the lead.
+- **The other way round.** Publish "El PRI ocupa el primer lugar", with just "ocupa el primer lugar" tied, and let Morena overtake it. The right correction, "Morena ocupa el primer lugar" tied to Morena, can't be approved, because it "still names the old leader".
+- **Also.** The card for Morena's claim says "These words name PRI". When PAN takes the lead, the app drafts no correction, though it does if the PRI row is called PT.
+
+**2. A claim that still names the old leader can be approved, if its tie moves to another column as well as another row.**
+- **Input.** Publish "Coahuila encabeza, con 120.", tied as in the first review's bug 1. Revise Jalisco to 130, and add a column, "Viviendas 2027", with Jalisco 135, Coahuila 125 and Sonora 30. The claim is overturned. Press "Change", choose Jalisco and the new column, and save without touching the words. An editor then approves it.
+- **Right answer.** It's refused. NOTES.md says so of any correction that moves an overturned claim's tie while its words name only the old leader.
+- **What it did.** It only warned that the tie would change. Readers keep "Coahuila encabeza", which is false of both columns, with no correction, and the flag is gone. The same happens when "2026 p/" is replaced, unpaired, by "2026 r/". Unlike the first review's bug, this needs no change of spelling.
+
+**3. A saved summary loses its mark if its name is cleared before it's retyped, and the total doubles.**
+- **Input.** Save the table with a summary, "Nacional" 250, and publish "Suman 250.", tied to the total. On the revise screen, click that name, press Backspace or Delete, type "Todo el pais" and press Enter. Save, with nothing paired.
+- **Right answer.** It's still a summary, and nothing is flagged. NOTES.md says that "a summary stays one when just its name is retyped", and it does if the same keys are pressed without the Backspace.
+- **What it did.** The badge went, and the row was saved as ordinary. "Approve the changed figures (1)" then published "Suman 500.". Unlike the first review's bug 2, this happens to a mark that has been saved.
+
+**4. A short column that's pasted into an open cell is read as one number.**
+- **Input.** Sonora is 300, and "Suman 520." is published. On the revise screen, double-click Jalisco's cell and select its text. Paste three cells copied from a spreadsheet's column, 110, 120 and 300, and press "Save the table".
+- **Right answer.** The numbers go in three rows, as they do if the cell isn't open, or else they're refused. NOTES.md lets spaces separate thousands, but not line breaks.
+- **What it did.** Jalisco was saved as 110,120,300, with no message, and the button published "Suman 110,120,720.". It takes a few numbers, of which all but the first have three digits.
+
+### For the owner to decide
+I saw each of these happen, and none is in the list above.
+
+1. **Should "Keep my numbers" keep my summaries' marks too?** "Norte" 150 is a saved summary. I make Jalisco 110, while a colleague saves a revision that removes Norte. After "Keep my numbers", my Norte is ordinary, and the button publishes "Suman 410." for 260.
+2. **Should a figure that's marked with a claim's number get a warning?** A reporter copies `Jalisco tiene [[1|100]].` from another story into one whose tie 1 is "Coahuila encabeza". It shows as "Matches", and is published. When Jalisco becomes 110, the desk calls that harmless.
+3. **Should a drafted note give a figure that the story doesn't?** "Subió 10%" is revised to 12%, and the reporter moves its tie to a newer column. Readers get "Subió 40%.", with the note "la cifra es 12%, no 10%".
+4. **Should the app draft a new leader into these?** Each was ready to approve from its own screen:
+   - "Jalisco encabeza, con 2000 viviendas" and "Jalisco encabeza, con 3% del total" keep Coahuila's figures, which pass for a year and for the count of rows.
+   - With a row called "México", "El Estado de México encabeza" became "El Estado de Ciudad de México encabeza", and "tiene la renta más alta de México" became "tiene la renta más alta de Jalisco".
+5. **Should an editor be warned of a lost row even if the draft's words differ?** A reporter saves "Coahuila lidera" for "Coahuila encabeza", and then Jalisco leaves the table. The card says so, but "Approve only if the words are still right" doesn't appear, and approving clears the flag.
+6. **Should a note that was typed before a revision, and saved after it, get the warning about old notes?** The reporter is told that the text changed, but the editor gets no warning. Readers got "Suman 265.", with the note "La cifra correcta es 260.".
+7. **Should tying replace all of "12 400" or "–3.0", with a dash for its minus?** With "400" selected, the first was published as "Tiene 12 12,400 viviendas". The second became "–-3.0".
+8. **Should a note's quotation go on past an abbreviation?** The drafted note for "Guanajuato encabeza en EE. UU. y Canadá" quotes “Guanajuato encabeza en EE”.
+9. **Should signing out erase a story's unsaved typing?** It stays in that browser's storage, which matters on a shared computer.
