@@ -1,0 +1,99 @@
+// Scenes in which a claim's words name the wrong leader, or are given a new one.
+import test_tabs { BrowserTab, css }
+import server/scenarios { anonymous }
+import ../share/measures { Measure }
+import ../share/sheet { homes_of, Name, Number, Sheet }
+import ../share/story_file { Obstacle }
+import ../share/ties { Tie }
+import ../share/wording { Body, Wording }
+import ./cast { Cast, with_spanish_draft }
+import ./main { play }
+import ./reading
+import ./stories
+
+with scenarios, test_tabs
+
+fn homes(rows: [(Name, Number?)]) -> Sheet { homes_of(rows, column: "Viviendas") }
+
+fn claiming(body: Body, row: Name, column: Name = "Viviendas") -> Wording {
+  Wording {
+    headline: "Nota",
+    body,
+    ties: [Tie { number: 1, measure: Measure { column }, kind: :highest(row) }],
+  }
+}
+
+fn published(story: Wording, numbers: Sheet) -> Cast {
+  team = with_spanish_draft(story, numbers)
+  team.approve()
+  team
+}
+
+fn review_tab(team: Cast) -> BrowserTab { team.elena.open_tab("/desk/{team.story_id}") }
+
+// The story's text for readers, and its count of corrections.
+fn as_read(team: Cast) -> Text {
+  story = anonymous().send(Server.reading.story(team.story_id))
+  "{story.article.paragraphs.join(" ")} ({story.corrections.size})"
+}
+
+fn expect_refused(team: Cast) {
+  why = Obstacle.old_leader.message
+  expect team.ana.send(Server.stories.submit(team.seen())) fails e and e.message == why
+  expect team.approve() fails e and e.message == why
+}
+
+// ## Names are whole words
+
+fn parties(morena: Number = 120, pri: Number = 100, pan: Number = 30) -> Sheet {
+  homes([("Morena", morena), ("PRI", pri), ("PAN", pan)])
+}
+
+const morena_is_first: Body = "[[1|Morena ocupa el primer lugar]]"
+
+test "“primer” doesn't name PRI, for a warning" {
+  play(() => {
+    team = published(claiming(morena_is_first, "Morena"), parties())
+    expect review_tab(team).texts(css(".finding small")) == ["Morena is highest · Viviendas"]
+  })
+}
+
+test "nor for an approval" {
+  play(() => {
+    team = published(claiming(morena_is_first, "Morena"), parties())
+    team.revise(parties(pri: 130))
+    team.write(claiming(morena_is_first, "PRI"), "Una aclaración.")
+    expect_refused(team)
+  })
+}
+
+test "nor does it stop a draft" {
+  play(() => {
+    team = published(claiming(morena_is_first, "Morena"), parties())
+    team.revise(parties(pan: 130))
+    team.approve()
+    expect as_read(team) == "PAN ocupa el primer lugar (1)"
+  })
+}
+
+test "nor does it stop a true correction" {
+  play(() => {
+    team = published(claiming("El PRI [[1|ocupa el primer lugar]]", "PRI"), parties(morena: 90))
+    team.revise(parties())
+    team.write(claiming("Morena [[1|ocupa el primer lugar]]", "Morena"))
+    team.approve()
+    expect as_read(team) == "Morena ocupa el primer lugar (1)"
+  })
+}
+
+test "Baja California Sur doesn't name Baja California" {
+  words: Body = "[[1|Sonora encabeza, seguido de Baja California Sur]]"
+  play(() => {
+    var states = homes([("Sonora", 120), ("Baja California Sur", 100), ("Baja California", 30)])
+    team = published(claiming(words, "Sonora"), states)
+    states.rows[2].cells[0] = 130
+    team.revise(states)
+    team.write(claiming(words, "Baja California"))
+    expect_refused(team)
+  })
+}
