@@ -83,6 +83,7 @@ table Remark     | pattern: Str                                      | needs_old
   untied_figure  | "[[1|NAME led]]. Its rents are 9,000"             | true
   tied_figure    | "[[1|NAME led]]. Its rents are [[2|9,000]]"       | true
   nameless_claim | "[[1|NAME led]], and [[3|is dearest]]"            | true
+  inside_a_word  | "[[1|NAME led]], and [[3|OLDville is dearest]]"   | true
   rival          | "[[1|NAME beat RIVAL]]"                           | true
   years          | "[[1|NAME led in 2025-2026]], says a 2027 survey" | false
   count_of_rows  | "Of the 3 states, [[1|NAME led]]"                 | false

@@ -68,3 +68,57 @@ test "a pairing that's undone still leaves an earlier name" {
   roster = Roster(homes_of([("Coahuila", 1), ("Jalisco", 2)]), made)
   expect roster.rival_named_in("Jalisco supera a Son.", "Jalisco") == "Coahuila"
 }
+
+// ## Any words
+
+// Some of these are inside others, or inside ordinary words.
+table Known | name: Str             | is_summary: Bool {
+  pri       | "PRI"                 | false
+  leon      | "León"                | false
+  baja      | "Baja California"     | false
+  baja_sur  | "Baja California Sur" | false
+  region    | "Bajío de León"       | true
+}
+
+// What's written straight before and after a name, and whether it's still that name.
+table Setting    | before: Str | after: Str | is_whole: Bool {
+  bare           | ""          | ""         | true
+  quoted         | "“"         | "”"        | true
+  exclaimed      | "¡"         | "!"        | true
+  after_no_break | "en\u{a0}"  | "—dicen"   | true
+  before_a_verb  | ""          | " surge"   | true
+  word_start     | ""          | "mer"      | false
+  word_end       | "añ"        | ""         | false
+  numbered       | "2"         | ""         | false
+  hyphenated     | "ca\u{ad}"  | ""         | false
+}
+
+data Written { row: Known, setting: Setting }
+
+// The row that a reader would take this for, if any.
+fn Written.meant(self) -> Known? {
+  if @setting.is_whole { return @row }
+  match (@row, @setting.before) {
+    (:baja_sur, "") => :baja                    // "Baja California Surmer"
+    (:region, before) if before != "" => :leon  // "añBajío de León"
+    else => none
+  }
+}
+
+test "words name just the rows that a reader would see in them" (parts: [Written; 3]) {
+  rows = Known.all.map(it => (Name(it.name), some(sheet.Number(1))))
+  roster = Roster(homes_of(rows, [Known.region.name]), [])
+  for count in 1..=3 {
+    words =
+      parts[..count].map(it => "{it.setting.before}{it.row.name}{it.setting.after}").join(", y ")
+    meant = parts[..count].filter_map(it => it.meant())
+    for own in Known.all.filter(it => not it.is_summary) {
+      rival = Known.all.first_where(it => it != own and not it.is_summary and meant.has(it))
+      expect roster.rival_named_in(words, own.name) == rival.map(it => Text(it.name))
+
+      is_plain = rival is none and meant.count(it => it == own) == 1
+      expect roster.plain_mention(words, own.name).map(it => Text(words[it.start..it.end]))
+        == if is_plain { some(Text(own.name)) } else { none }
+    }
+  }
+}
