@@ -36,6 +36,7 @@ What is flagged:
 - Headlines can have ties too. A figure is always written as the table gives it, so "12,400" can't be typed as "12400" or "12.4k". It replaces the whole of the number that's selected or at the caret.
 - A draft with a digit against a figure can be saved, and the edit and review screens name the first such figure. A digit in another mark counts, and so does one behind a character that takes no room. A story that was published with one stays as it is for readers, and the desk says that it needs rewording.
 - A claim whose words name another ordinary row gets a warning, and the editor judges it. Words name a row by any name that it has had, even one from a pairing that's been undone.
+- For refusals, warnings and drafts alike, a name counts only as whole words, and not inside another row's longer name, even a summary's.
 - An ordinary row's earlier name is still that row's in a claim's words, even once a summary has it. If another ordinary row has it now, it names the claim's own row if it can, and otherwise that other one.
 - A tie that's used in several places has one card, with the worst of their outcomes, and one of each warning. These quote every place. The counts on the desk and in the preview are of places.
 - A story is tied to one table, which is chosen when the story is started.

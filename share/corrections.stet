@@ -114,8 +114,9 @@ fn says_more_of_leader(story: Wording, tie: Tie, row: Str, roster: Roster) -> Bo
       other = story.ties.first_where(it => it.number != tie.number and piece.tie == it.number)
       match other?.kind {
         some(:value(name)) => name_key(name) == name_key(row)
-        some(:highest(name)) =>
-          not names.any(it => piece.words.contains(it)) and name_key(name) == name_key(row)
+        some(:highest(name)) => name_key(name) == name_key(row)
+          and not (names.any(it => piece.words.contains(it))
+            and roster.is_named_in(piece.words, row))
         some(:total) => false
         none =>
           numbers_in(piece.words).any(number => not is_year(number) and not labels.has(number))

@@ -1,5 +1,7 @@
-// Which rows a claim's words name, by any name that they've had.
-import text_search { Span }
+// Which rows a claim's words name, by any name that they've had. A name counts only as whole words,
+// and not inside a row's longer name.
+import text_search { fold, Span }
+import unicode
 import ./pairings { Axis, Pairing }
 import ./sheet { name_key, Sheet }
 
@@ -10,7 +12,7 @@ data EarlierName { name: Text, key: Text }
 
 pub type Roster {
   ordinary: List<KnownRow> = [],
-  summary_keys: List<Text> = [],  // None of these is an ordinary row's too.
+  all_keys: List<Text> = [],  // These are the summaries' too.
 
   // For each name, the earlier names of all that have been given it. The last of those has it now.
   earlier: Map<(Axis, Text), List<List<EarlierName>>> = Map(),
@@ -27,17 +29,12 @@ pub fn Roster.new(numbers: Sheet, made: [Pairing]) -> Roster {
 
   in_use = Set.of(numbers.rows.filter(row => not row.is_summary).map(row => name_key(row.name)))
   for row in numbers.rows {
-    all_keys = roster.keys_of(row.name)
-    keys = all_keys.filter(key => key == all_keys[0] or not in_use.has(key))
-    if row.is_summary {
-      roster.summary_keys.append(keys)
-    } else {
-      roster.ordinary.push(KnownRow { name: row.name, keys })
-    }
+    own = roster.keys_of(row.name)
+    keys = own.filter(key => key == own[0] or not in_use.has(key))
+    roster.all_keys.extend(keys)
+    if not row.is_summary { roster.ordinary.push(KnownRow { name: row.name, keys }) }
   }
 
-  ordinary_keys = Set.of(roster.ordinary.flat_map(row => row.keys))
-  roster.summary_keys.retain(key => not ordinary_keys.has(key))
   roster
 }
 
@@ -57,55 +54,80 @@ fn Roster.keys_of(self, row: Str) -> List<Text> {
   [key] + @earlier_names(:row, key).map(it => it.key)
 }
 
+pub fn Roster.is_named_in(self, words: Str, row: Str) -> Bool {
+  @has_any(fold(words), @keys_of(row))
+}
+
 // Another ordinary row that's named in the words of a claim about `row`.
 pub fn Roster.rival_named_in(self, words: Str, row: Str) -> Text? {
-  (text, not_rivals) = (name_key(words), @keys_of(row) + @summary_keys)
-  rival = try @ordinary.first_where(other => has_any(text, other.keys, apart_from: not_rivals))
+  (text, own) = (fold(words), @keys_of(row))
+  rival = try @ordinary.first_where(other => other.keys.any(key => {
+    not @mentions(text, key, also_known: own).is_empty() and not own.has(key)
+  }))
+
   rival.name
 }
 
 pub fn Roster.names_only(self, words: Str, row: Str, and_not: Str) -> Bool {
-  (text, named, other) = (name_key(words), @keys_of(row), @keys_of(and_not))
-  has_any(text, named, apart_from: other) and not has_any(text, other, apart_from: named)
+  @is_named_in(words, row) and not @is_named_in(words, and_not)
 }
 
-// Where the words name this row, if they do so once, as whole words, and name no rival.
+// Where the words name this row, if they do so once, and name no rival.
 pub fn Roster.plain_mention(self, words: Str, row: Str) -> Span? {
-  names = @names_of(:row, row)
-  found = names.flat_map(name => {
-    text_search.find_all(words, name)
-      .filter(it => is_whole(words, it) or words[it.start..it.end] == name)
-  })
+  (text, own) = (fold(words), @keys_of(row))
+  var found = Map<Int, Text>()
+  for key in own {
+    for start in @mentions(text, key, also_known: own) { found[start] = key }
+  }
 
-  // "Coahuila de Zaragoza" is one mention, though it has "Coahuila" in it.
-  span = try found.max_by(it => it.end - it.start)
-  is_alone = found.all(it => span.start <= it.start and it.end <= span.end)
+  [start] = found.keys() else return none
+
+  // Folding changes the sizes of characters.
+  span = try text_search.find_all(words, try found.get(start))
+    .first_where(it => fold(words[..it.start]).size == start)
 
   // A tie has the spelling that its words were written with, until it follows a pairing.
-  is_as_tied = names.size > 1 or words[span.start..span.end] == row
-  key = name_key(words[span.start..span.end])
-  is_its_own = has_any(name_key(words), [key], apart_from: @summary_keys.filter(it => it != key))
-  is_plain = is_whole(words, span) and is_alone and is_as_tied and is_its_own
-  if is_plain and @rival_named_in(words, row) is none { span } else { none }
+  is_as_tied = own.size > 1 or words[span.start..span.end] == row
+  if is_as_tied and @rival_named_in(words, row) is none { span } else { none }
 }
 
-fn is_whole(words: [u8], span: Span) -> Bool {
-  not is_in_word(words[..span.start].last()) and not is_in_word(words[span.end..].first())
+fn Roster.has_any(self, text: Str, keys: [Text]) -> Bool {
+  keys.any(key => not @mentions(text, key).is_empty())
 }
 
-fn is_in_word(neighbor: u8?) -> Bool {
-  neighbor is some('a'..='z' | 'A'..='Z' | '0'..='9' | 0x80..=0xff)
+// Where a name starts in some folded text, apart from in a longer one, as "Baja California" is in
+// "Baja California Sur". `also_known` has names that may no longer be in the table.
+fn Roster.mentions(self, text: Str, key: Str, also_known: [Text] = []) -> List<Int> {
+  found = starts_as_words(text, key)
+  if found.is_empty() { return [] }
+
+  var in_longer = Set<Int>()
+  for known in [@all_keys[..], also_known] {
+    for longer in known {
+      if longer.size <= key.size { continue }
+      for offset in starts_as_words(longer, key) {
+        for start in starts_as_words(text, longer) { in_longer.add(start + offset) }
+      }
+    }
+  }
+
+  found.filter(start => not in_longer.has(start))
 }
 
-// "Baja California Sur" doesn't have "Baja California", apart from in that longer name.
-fn has_any(text: Str, names: [Text], apart_from: [Text]) -> Bool {
-  names.any(name => {
-    if not text.contains(name) or apart_from.has(name) { return false }
-    var parts: List<Text> = [text]
-    for longer in apart_from.filter(it => it.contains(name)).sorted_by(it => -it.size) {
-      parts = parts.flat_map(part => part.split_text(longer).list().map(it => Text(it)))
+fn starts_as_words(text: Str, key: Str) -> List<Int> {
+  if key.is_empty() { return [] }
+  var found = List<Int>(), from = 0
+  while text.bytes[from..].find_bytes(key) is some(skipped) {
+    start = from + skipped
+    var before = text[..start], after = text[start + key.size..]
+    if not is_in_word(before.next_back()) and not is_in_word(after.next_char()) {
+      found.push(start)
     }
 
-    parts.any(part => part.contains(name))
-  })
+    from = start + 1
+  }
+
+  found
 }
+
+fn is_in_word(neighbor: Char?) -> Bool { neighbor is some(char) and unicode.is_word_char(char) }

@@ -1,8 +1,9 @@
 // What's chosen in the tie dialog. Each choice is kept while it doesn't apply, in case it does
 // again.
 import ../../share/measures { Measure }
+import ../../share/roster { Roster }
 import ../../share/rounding { Rounding }
-import ../../share/sheet { name_key, Name, Sheet }
+import ../../share/sheet { Name, Sheet }
 import ../../share/ties { Tie, TieNumber }
 
 pub type Sort = value | total | highest
@@ -20,7 +21,8 @@ pub data Choices {
 pub fn guessed(words: Str, numbers: Sheet) -> Choices {
   is_figure = words.is_blank() or words.bytes.any(byte => byte.is_digit())
   rows = numbers.rows.filter(row => is_figure or not row.is_summary)
-  named = rows.filter(row => name_key(words).contains(name_key(row.name)))
+  roster = Roster(numbers, [])
+  named = rows.filter(row => roster.is_named_in(words, row.name))
   decimals = (words.cut('.').1 else "").bytes.skip(0, ascii_set("0123456789"))
   last = numbers.columns.size - 1
   Choices {
