@@ -1,8 +1,8 @@
 // Scenes in which a claim's words name the wrong leader, or are given a new one.
-import test_tabs { BrowserTab, css }
+import test_tabs { BrowserTab, css, wait }
 import server/scenarios { anonymous }
 import ../share/measures { Measure }
-import ../share/sheet { homes_of, Name, Number, Sheet }
+import ../share/sheet { homes_of, Name, Number, Row, Sheet, three_states }
 import ../share/story_file { Obstacle }
 import ../share/ties { Tie }
 import ../share/wording { Body, Wording }
@@ -41,6 +41,92 @@ fn expect_refused(team: Cast) {
   why = Obstacle.old_leader.message
   expect team.ana.send(Server.stories.submit(team.seen())) fails e and e.message == why
   expect team.approve() fails e and e.message == why
+}
+
+// ## A tie that has moved
+
+const coahuila_leads: Body = "[[1|Coahuila encabeza.]]"
+
+fn with_coahuila_leading() -> Cast {
+  published(claiming(coahuila_leads, "Coahuila"), homes(three_states))
+}
+
+fn overtaken(sonora: Number = 30) -> Sheet {
+  homes([("Jalisco", 130), ("Coahuila", 120), ("Sonora", sonora)])
+}
+
+fn with_next_year() -> Sheet {
+  Sheet {
+    ..overtaken(),
+    columns: ["Viviendas", "Viviendas 2027"],
+    rows: [
+      Row { name: "Jalisco", cells: [130, 135] },
+      Row { name: "Coahuila", cells: [120, 125] },
+      Row { name: "Sonora", cells: [30, 30] },
+    ],
+  }
+}
+
+test "the old leader's words can't be tied to the new one, whatever else has changed" {
+  (numbers, column) = each(
+    (Sheet { ..overtaken(), columns: ["VIVIENDAS"] }, Name("VIVIENDAS")),
+    (with_next_year(), Name("Viviendas 2027")),
+    (homes([("Jalisco", 100), ("Sonora", 30)]), Name("Viviendas")),
+  )
+
+  play(() => {
+    team = with_coahuila_leading()
+    team.revise(numbers)
+    team.write(claiming(coahuila_leads, "Jalisco", column))
+    expect_refused(team)
+    expect review_tab(team).is_disabled("Approve the correction")
+
+    team.write(claiming("[[1|Jalisco encabeza.]]", "Jalisco", column))
+    team.approve()
+    expect as_read(team) == "Jalisco encabeza. (1)"
+  })
+}
+
+test "they can be tied to their own row, under a new name that wasn't paired" {
+  name = Name(each("Coahuila de Zaragoza", "Coah."))
+  play(() => {
+    team = with_coahuila_leading()
+    team.revise(homes([("Jalisco", 100), (name, 120), ("Sonora", 30)]))
+    team.write(claiming(coahuila_leads, name))
+    team.approve()
+    expect as_read(team) == "Coahuila encabeza. (0)"
+  })
+}
+
+test "a drafted leader that's overtaken while a reporter is typing can't be approved" {
+  play(() => {
+    team = with_coahuila_leading()
+    team.revise(overtaken())
+    tab = team.ana.open_tab("/desk/{team.story_id}/edit")
+    tab.type("Story", "[[1|Jalisco encabeza.]] Habrá más datos.")
+    team.revise(overtaken(sonora: 140))
+    wait(3s)
+    for button in ["Save the draft", "Keep mine", "Save the draft"] { tab.click(button) }
+
+    expect team.file().manuscript.wording
+      == claiming("[[1|Jalisco encabeza.]] Habrá más datos.", "Sonora")
+    expect_refused(team)
+  })
+}
+
+test "a first edition that names another row is only warned of, and so is its correction" {
+  play(() => {
+    team = with_spanish_draft(
+      claiming("Coahuila [[1|supera a Jalisco]].", "Coahuila"),
+      homes(three_states),
+    )
+    expect review_tab(team).texts(css(".finding .warning"))
+      == ["These words name Jalisco, but it’s Coahuila that is checked."]
+    team.approve()
+    team.write(claiming("Coahuila [[1|rebasa a Jalisco]].", "Coahuila"), "Una aclaración.")
+    team.approve()
+    expect as_read(team) == "Coahuila rebasa a Jalisco. (1)"
+  })
 }
 
 // ## Names are whole words
