@@ -1,6 +1,7 @@
 import ./corrections { corrected }
-import ./pairings { row_pairing }
-import ./sheet { Name, rents, rents_of }
+import ./measures { Measure }
+import ./pairings { Pairing, row_pairing }
+import ./sheet { Name, rents, rents_of, Row }
 import ./ties { all_rents, fastest, jaliscos_rise, Tie }
 import ./wording { Body, Headline, rents_story }
 
@@ -74,6 +75,146 @@ test "the old leader's earlier name is refused too, unless the new one is named 
   file = file_of(story, draft, rents(), rents_of([("East", 9, 10), ("West", 9, 12)]))
   expect (StoryFile { ..file, lineage }.obstacle() == :old_leader) == is_refused
 }
+
+// ## Any move of a claim's tie
+
+// The story was approved with the first three, and Coahuila led in both columns.
+const zones: List<Name> = ["Coahuila", "Jalisco", "Sonora", "Colima"]
+
+type Zone = Size where it < 4
+
+table Fate         | is_ordinary: Bool | is_paired: Bool {
+  kept             | true              | false
+  in_capitals      | true              | false
+  renamed          | true              | true
+  gone             | false             | false
+  renamed_and_gone | false             | true
+  summary          | false             | false
+}
+
+table Column | title: Str {
+  same       | "Rentas"
+  respelled  | "RENTAS"
+  another    | "Viviendas"
+}
+
+// Each Bool says whether the words have that zone's first name.
+type Rewrite = tie_changed | tied_afresh | reworded([Bool; 4])
+
+fn name_after(fate: Fate, zone: Zone) -> Name {
+  if fate.is_paired { return Name("Zona {zone}") }
+  if fate is :in_capitals { Name(zones[zone].upper_ascii()) } else { zones[zone] }
+}
+
+fn claim_naming(named: [Bool], tie: Tie) -> Wording {
+  names = List.filled_by(4, at => if named[at] { Text(zones[at]) } else { "nadie" })
+  Wording { headline: "Rents", body: Body("[[{tie.number}|Gana {names.join(", ")}]]"), ties: [tie] }
+}
+
+test "a claim that names only rivals is refused just when it moves to another row, or from a flag" (
+  fates: [Fate; 4],
+  leader: Zone,
+  was_named: [Bool; 4],
+  rewrite: Rewrite,
+) {
+  (row, column) = (Zone(each(0..4)), each(Column.all))
+  if not fates[row].is_ordinary or not fates[leader].is_ordinary { return }
+  if column is not :another and row != leader { return }
+
+  // `row` is now the highest in “Viviendas”, and `leader` in “Rentas”.
+  var rows = List<Row>(), made = List<Pairing>()
+  for zone, fate in fates {
+    name = name_after(fate, Zone(zone))
+    if fate.is_paired and zone < 3 { made.push(row_pairing(zones[zone], name)) }
+    if fate is :gone | :renamed_and_gone { continue }
+    cells: List<sheet.Number?> = [
+      if zone == row { 2 } else { 1 },
+      if zone == leader { 2 } else { 1 },
+    ]
+    rows.push(Row {
+      name: if zone < 3 { name } else { zones[3] },
+      cells,
+      is_summary: fate is :summary,
+    })
+  }
+
+  var earlier = rents_of([(zones[0], 2, 2), (zones[1], 1, 1), (zones[2], 1, 1)])
+  earlier.columns = ["Viviendas", "Rentas"]
+  was = Tie { number: 1, measure: Measure { column: "Rentas" }, kind: :highest(zones[0]) }
+  now = Tie {
+    number: if rewrite is :tied_afresh { 2 } else { 1 },
+    measure: Measure { column: Name(column.title) },
+    kind: :highest(if row < 3 { name_after(fates[row], row) } else { zones[3] }),
+    naming: ties.Naming { followed: made.size },
+  }
+
+  named = if rewrite is :reworded(new) { new } else { was_named }
+  story = claim_naming(was_named, was).following(made)
+  var file = file_of(story, claim_naming(named, now), earlier, Sheet { ..earlier, rows })
+  (file.lineage, file.manuscript.note) = (Lineage { pairings: made }, "A clarification.")
+
+  names_a_rival = [0, 1, 2, 3].any(zone => {
+    zone != row and named[zone] and (fates[zone].is_ordinary or (zone < 3 and row < 3))
+  })
+
+  is_flagged = leader != 0 or fates[..3].any(fate => not fate.is_ordinary)
+  is_moved = row != 0 or (is_flagged and column is :another)
+  is_refused = names_a_rival and not named[row] and is_moved
+  expect file.obstacle() == if is_refused { some(Obstacle.old_leader) } else { none }
+}
+
+test "a claim can't pass for another that was published with its new row, and has been deleted" {
+  (earlier, latest) = (
+    rents_of([("Coahuila", 1, 2), ("Jalisco", 2, 1)]),
+    rents_of([("Coahuila", 1, 2), ("Jalisco", 2, 3)]),
+  )
+
+  first = Tie { number: 1, measure: Measure { column: "2026" }, kind: :highest("Coahuila") }
+  second = Tie { number: 2, measure: Measure { column: "2025" }, kind: :highest("Jalisco") }
+  story = Wording {
+    headline: "Rents",
+    body: "[[1|Coahuila leads]]. [[2|Jalisco led]].",
+    ties: [first, second],
+  }
+
+  (body, tie) = each(
+    (Body("[[1|Coahuila is first]]."), Tie { ..second, number: 1 }),
+    (Body("Now [[2|Coahuila leads]]."), second),
+  )
+
+  expect file_of(story, Wording { ..story, body, ties: [tie] }, earlier, latest).obstacle()
+    == :old_leader
+}
+
+test "a claim that's added in a correction can't name only rivals either" {
+  (words, obstacle) =
+    each(("Jalisco led", some(Obstacle.old_leader)), ("Yucatán beat Jalisco", none))
+  draft = Wording { headline: "Rents", body: Body("[[1|{words}]]."), ties: [fastest] }
+  var file = file_of(Wording { headline: "Rents", body: "Text." }, draft, rents(), rents())
+  file.manuscript.note = "A claim was added."
+  expect file.obstacle() == obstacle
+}
+
+test "a longer name still hides a shorter one once its row has left" {
+  (was, now, other, is_refused) = each(
+    ("Baja California Sur", "Baja California", "Baja California", true),
+    ("Estado de México", "Edomex", "México", false),
+  )
+
+  earlier = rents_of([(Name(was), 1, 3), (Name(other), 1, 2)])
+  var latest = rents_of([(Name(now), 1, 3)])
+  if now != other { latest.rows.push(earlier.rows[1]) }
+  story = Wording {
+    headline: "Rents",
+    body: Body("[[1|{was} led]]."),
+    ties: [Tie { ..fastest, kind: :highest(Name(was)) }],
+  }
+
+  draft = Wording { ..story, ties: [Tie { ..fastest, kind: :highest(Name(now)) }] }
+  expect (file_of(story, draft, earlier, latest).obstacle() == :old_leader) == is_refused
+}
+
+// ## Digits
 
 // What may be typed beside a figure, and whether readers see a digit at its start and at its end.
 table Neighbor      | typed: Str                        | starts_with_digit: Bool | ends_in_digit: Bool {
