@@ -1,8 +1,7 @@
 # Notes
 
 ## Open questions
-- **Is a correction routine if it also changes the byline, the table's title or the source?** Today it isn't, since it changes more than figures, and readers are told so in its history. So a release that's saved with a new source leaves every story to be approved from its own screen.
-- **Should a correction that was sent back stay out of the routine ones after its draft is discarded?** Today it doesn't. Discarding leaves no trace, and the app drafts the correction afresh, which may be routine again.
+- **Should a flagged claim that names only rivals be refused when it keeps its row, and only its column moves?** Today it is, since moving a tie must never clear such a flag. So if the column of "Coahuila [[1|supera a Jalisco]]" is replaced unpaired, the tied words have to take in "Coahuila" before the story can be corrected.
 
 ## Rules that must always hold
 Who may do what:
@@ -16,6 +15,7 @@ What readers can rely on:
 - Published wording never changes without an editor's approval, and an editor approves only the wording, the note, the byline, the source line and the numbers that they were shown.
 - "Approve the changed figures" never publishes a correction that isn't routine, or the same one twice. Readers get the same words and note as if the story had been approved from its own screen.
 - Nothing is published while one of its tied statements is false of the latest table, or can't be calculated from it.
+- Moving a tie never clears the flag on a claim whose tied words name only rivals.
 - A claim that was tied to a rise is never published unless its row rises in the latest table.
 - A claim about a percent change that has no direction, and was never approved, can't be submitted or approved until it's tied again.
 - Nothing is submitted or approved while readers would see a digit directly before or after a tied figure, in the headline or the text.
@@ -35,7 +35,7 @@ What is flagged:
 ## Other rules that a user would notice
 - Headlines can have ties too. A figure is always written as the table gives it, so "12,400" can't be typed as "12400" or "12.4k". It replaces the whole of the number that's selected or at the caret.
 - A draft with a digit against a figure can be saved, and the edit and review screens name the first such figure. A digit in another mark counts, and so does one behind a character that takes no room. A story that was published with one stays as it is for readers, and the desk says that it needs rewording.
-- A claim whose words name another ordinary row gets a warning, and the editor judges it. Words name a row by any name that it has had, even one from a pairing that's been undone.
+- A claim whose words name another ordinary row gets a warning. In a first edition, or while its tie stays, the editor judges it. Words name a row by any name that it has had, even one from a pairing that's been undone.
 - For refusals, warnings and drafts alike, a name counts only as whole words, and not inside another row's longer name, even a summary's.
 - An ordinary row's earlier name is still that row's in a claim's words, even once a summary has it. If another ordinary row has it now, it names the claim's own row if it can, and otherwise that other one.
 - A tie that's used in several places has one card, with the worst of their outcomes, and one of each warning. These quote every place. The counts on the desk and in the preview are of places.
@@ -55,7 +55,8 @@ What is flagged:
 - A drafted correction follows the table, and goes away if the numbers go back. Once a person has saved it or sent it back, it changes only when someone edits it.
 - The app leaves a statement for a person to reword if it's tied for highest, can't be calculated or has changed sign. It puts a new leader's name in a claim only if the old name is plainly in its words, and nothing else in that paragraph may be about the old leader: its figure, a claim that doesn't name it, or a number that isn't tied. Years, the count of ordinary rows and the numbers in any name that the tie's own row and columns have had don't stop it. It also leaves a name whose brackets or line break would damage the tie's mark.
 - Once a row has been renamed, a new leader's name can replace any one of its names in a claim, whatever its capitals and accents. Words that use two of them are left for a person, and so are words whose name is now the new leader's.
-- A correction can't be approved if it moves an overturned claim's tie, and its tied words name the old leader but not the new one.
+- A correction can't be submitted or approved if it ties a claim to a row that it wasn't published with, and the tied words name a rival and not that row, whatever the column. That includes a claim that the correction adds.
+- A rival is any other ordinary row. For that refusal, one that has left or become a summary still counts, if both rows were in the table when the story was last approved.
 - The note to readers is drafted in the story's language. A note that a person writes takes its place, and stays as written.
 - A drafted note writes "%" after both figures of a percent change, including a fall that has become a rise. Words that it quotes stay as the story had them.
 - If a correction does more to the headline or the text than remove the sentences that its drafted note quotes, or replace each with one sentence, that note ends with "También se hicieron otros cambios al texto." or "Other changes were also made to the text." The line is never a note by itself, and the app's own draft never gets it.
@@ -69,6 +70,7 @@ What is flagged:
 - A published story keeps its byline and its source line until its next correction, which takes the author's name and the table's title and source as they are then. The review screen shows them, and if they change meanwhile, the editor has to approve again.
 - Where a correction changes the byline, the table's title or the source, its entry in the history shows the old and the new, however long ago it was published. The review screen marks the same differences. The old ones are those that readers last saw.
 - A correction is routine if the app drafted it, it changes only figures, it's ready to approve, and nobody has saved it or sent it back. Its story has no other kind of flag, and it keeps the byline, the table's title and the source that readers have.
+- A correction that was sent back may be routine again once its draft is discarded.
 - On a table's latest revision, an editor gets "Approve the changed figures", with a count, while any of its stories has a routine correction. The one confirmation shows each story's changed words, note, byline and source line. Each story then gets its own entry in its history.
 - If the table is revised before the editor confirms, or a story joins or leaves that list, nothing is published. They're shown the new list, and confirm again.
 - Readers aren't warned while a correction waits, so a false statement stays up until an editor acts.

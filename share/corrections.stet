@@ -2,7 +2,7 @@
 // and so stays flagged until a person rewords it.
 import ./marks { Piece }
 import ./numbers { numbers_in }
-import ./pairings { Lineage, Pairing }
+import ./pairings { Lineage }
 import ./roster { Roster }
 import ./sheet { name_key, Name, Sheet }
 import ./ties { Tie }
@@ -76,29 +76,6 @@ fn with_new_leader(
 
   moved = Tie { ..tie, kind: :highest(try Name.of(new_leader)) }
   reworded(story, moved, words => new_words.get(words) else panic("every use has been renamed"))
-}
-
-// Whether the draft has moved an overturned claim's tie to another row, and left words that name
-// only the old leader.
-pub fn keeps_old_leader(
-  published: Wording,
-  draft: Wording,
-  numbers: Sheet,
-  made: [Pairing],
-) -> Bool {
-  (statements, roster) = (draft.statements(), Roster(numbers, made))
-  published.ties.any(was => {
-    :highest(old_leader) = was.kind else return false
-    rank = Tie { ..was, direction: none }.check("", numbers)  // A turn would hide a lost lead.
-    if rank is not (:overtaken(_) | :tied(_)) { return false }
-    statements.any(statement => {
-      statement.tie is some(now)
-        and now.measure == was.measure
-        and now.kind is :highest(row)
-        and row != old_leader
-        and roster.names_only(statement.words, old_leader, and_not: row)
-    })
-  })
 }
 
 // In "rents rose fastest in Yucatán, by 12.5%", a new name would take over the old leader's figure.

@@ -2,7 +2,7 @@
 // and not inside a row's longer name.
 import text_search { fold, Span }
 import unicode
-import ./pairings { Axis, Pairing }
+import ./pairings { Axis, Pairing, Trace }
 import ./sheet { name_key, Sheet }
 
 // `keys` has those of its names, apart from an earlier one that's now another ordinary row's.
@@ -16,6 +16,11 @@ pub type Roster {
 
   // For each name, the earlier names of all that have been given it. The last of those has it now.
   earlier: Map<(Axis, Text), List<List<EarlierName>>> = Map(),
+
+  // Of the rows that a story was approved with: every name of those that have stopped being
+  // ordinary, and the latest name of each one. Both are empty until `recall` is called.
+  departed_keys: List<Text> = [],
+  approved_keys: Set<Text> = Set(),
 }
 
 pub fn Roster.new(numbers: Sheet, made: [Pairing]) -> Roster {
@@ -38,10 +43,25 @@ pub fn Roster.new(numbers: Sheet, made: [Pairing]) -> Roster {
   roster
 }
 
+// Takes in the numbers that a story was `approved` against, and the pairings `since`.
+pub fn Roster.recall(edit self, approved: Sheet, since: [Pairing]) {
+  (steps, ordinary_keys) = (pairings.steps_of(since), Set.of(@ordinary.map(row => row.keys[0])))
+  for row in approved.rows {
+    Trace { name, depth } = Trace { name: row.name }.after(:row, steps)
+    key = name_key(name)
+    if depth == 0 { _ = @approved_keys.add(key) }
+    if not row.is_summary and (depth > 0 or not ordinary_keys.has(key)) {
+      @departed_keys.append(@keys_of(name, depth: depth))
+    }
+  }
+}
+
 pub fn Roster.count_ordinary(self) -> Size { @ordinary.size }
 
-fn Roster.earlier_names(self, axis: Axis, key: Text) -> [EarlierName] {
-  if @earlier.get((axis, key)) is some([.., last]) { last } else { [] }
+// `depth` is as in a `Trace`.
+fn Roster.earlier_names(self, axis: Axis, key: Text, depth: Size = 0) -> [EarlierName] {
+  holders = @earlier.get((axis, key)) else return []
+  if depth < holders.size { holders[holders.size - 1 - depth] } else { [] }
 }
 
 // This name, and then the earlier ones of the same row or column.
@@ -49,9 +69,9 @@ pub fn Roster.names_of(self, axis: Axis, name: Str) -> List<Text> {
   [Text(name)] + @earlier_names(axis, name_key(name)).map(it => it.name)
 }
 
-fn Roster.keys_of(self, row: Str) -> List<Text> {
+fn Roster.keys_of(self, row: Str, depth: Size = 0) -> List<Text> {
   key = name_key(row)
-  [key] + @earlier_names(:row, key).map(it => it.key)
+  [key] + @earlier_names(:row, key, depth: depth).map(it => it.key)
 }
 
 pub fn Roster.is_named_in(self, words: Str, row: Str) -> Bool {
@@ -61,15 +81,21 @@ pub fn Roster.is_named_in(self, words: Str, row: Str) -> Bool {
 // Another ordinary row that's named in the words of a claim about `row`.
 pub fn Roster.rival_named_in(self, words: Str, row: Str) -> Text? {
   (text, own) = (fold(words), @keys_of(row))
+  known = own + @departed_keys
   rival = try @ordinary.first_where(other => other.keys.any(key => {
-    not @mentions(text, key, also_known: own).is_empty() and not own.has(key)
+    not @mentions(text, key, known).is_empty() and not own.has(key)
   }))
 
   rival.name
 }
 
-pub fn Roster.names_only(self, words: Str, row: Str, and_not: Str) -> Bool {
-  @is_named_in(words, row) and not @is_named_in(words, and_not)
+// Whether the words of a claim about `row` name a rival, and not that row. One that has left is no
+// rival of a row that came later, which may be the same one under a name that nobody paired.
+pub fn Roster.names_only_rivals(self, words: Str, row: Str) -> Bool {
+  (text, own) = (fold(words), @keys_of(row))
+  departed: [Text] = if @approved_keys.has(own[0]) { @departed_keys } else { [] }
+  if @has_any(text, own, also_known: departed) { return false }
+  @has_any(text, departed, also_known: departed) or @rival_named_in(words, row) is not none
 }
 
 // Where the words name this row, if they do so once, and name no rival.
@@ -77,7 +103,7 @@ pub fn Roster.plain_mention(self, words: Str, row: Str) -> Span? {
   (text, own) = (fold(words), @keys_of(row))
   var found = Map<Int, Text>()
   for key in own {
-    for start in @mentions(text, key, also_known: own) { found[start] = key }
+    for start in @mentions(text, key, own) { found[start] = key }
   }
 
   [start] = found.keys() else return none
@@ -91,13 +117,13 @@ pub fn Roster.plain_mention(self, words: Str, row: Str) -> Span? {
   if is_as_tied and @rival_named_in(words, row) is none { span } else { none }
 }
 
-fn Roster.has_any(self, text: Str, keys: [Text]) -> Bool {
-  keys.any(key => not @mentions(text, key).is_empty())
+fn Roster.has_any(self, text: Str, keys: [Text], also_known: [Text] = []) -> Bool {
+  keys.any(key => not @mentions(text, key, also_known).is_empty())
 }
 
 // Where a name starts in some folded text, apart from in a longer one, as "Baja California" is in
 // "Baja California Sur". `also_known` has names that may no longer be in the table.
-fn Roster.mentions(self, text: Str, key: Str, also_known: [Text] = []) -> List<Int> {
+fn Roster.mentions(self, text: Str, key: Str, also_known: [Text]) -> List<Int> {
   found = starts_as_words(text, key)
   if found.is_empty() { return [] }
 

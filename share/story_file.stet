@@ -1,9 +1,9 @@
 // All that the newsroom knows about one story, and what an editor would be approving. The page and
 // the server both work from this, so the page offers just what the server would accept.
-import ./corrections
 import ./credits { Credits }
 import ./manuscript { Manuscript, Stage }
 import ./meaning { has_lost_a_row, is_true }
+import ./moved_claims { names_wrong_leader }
 import ./notes { Language }
 import ./pairings { Lineage }
 import ./sheet { Sheet }
@@ -116,7 +116,7 @@ pub table Obstacle        | message: Literal {
   flagged                 | "Some tied words aren’t true of the table, or can’t be checked. Reword them or change their ties."
   no_direction            | "A claim about a percent change has no direction, so it has to be tied again."
   touched(figure: Figure) | `A digit touches the figure “{figure}” (tie {number}), so readers would see another number.`
-  old_leader              | "A claim’s tie has moved to another row, but its text still names the old leader. Name the new one in the tied words."
+  old_leader              | "A claim’s tie is new or has moved, but its text still names the old leader or another rival. Name the tie’s own row in the tied words."
   no_change               | "This is the same as what readers already see."
   no_note                 | "The wording has changed, so readers need a note that says how."
 }
@@ -130,7 +130,7 @@ pub fn Obstacle.values(self) -> List<(Text, Text)> {
 // Why the manuscript can't be approved, or none if it can.
 pub fn StoryFile.obstacle(self) -> Obstacle? {
   // A true story with its directions, and no digit against a figure, can always be published, or
-  // corrected with a note unless it names an old leader.
+  // corrected with a note unless a claim's new tie leaves it naming only rivals.
   spec is_ready = not @manuscript.wording.body.is_blank()
     and @manuscript.wording.is_true_of(@sheet)
     and not @manuscript.wording.lacks_direction()
@@ -146,7 +146,7 @@ pub fn StoryFile.obstacle(self) -> Obstacle? {
   if draft.touched_figure() is some(figure) { return :touched(figure) }
 
   published = @published else return none
-  if corrections.keeps_old_leader(published.wording, draft, @sheet, @lineage.pairings) {
+  if names_wrong_leader(published.wording, draft, published.sheet, @sheet, @lineage) {
     return :old_leader
   }
 

@@ -186,6 +186,20 @@ test "a claim can't pass for another that was published with its new row, and ha
     == :old_leader
 }
 
+test "a claim that's left alone isn't refused because another with its words is deleted" {
+  dearest = Tie { number: 2, measure: measures.rent, kind: :highest("Nuevo León") }
+  kept: Body = "Yucatán [[1|beat Jalisco]]."
+  story = Wording {
+    headline: "Rents",
+    body: Body("{kept} In price, Nuevo León [[2|beat Jalisco]]."),
+    ties: [fastest, dearest],
+  }
+
+  var file = file_of(story, Wording { ..story, body: kept, ties: [fastest] }, rents(), rents())
+  file.manuscript.note = "Shortened."
+  expect file.obstacle() is none
+}
+
 test "a claim that's added in a correction can't name only rivals either" {
   (words, obstacle) =
     each(("Jalisco led", some(Obstacle.old_leader)), ("Yucatán beat Jalisco", none))

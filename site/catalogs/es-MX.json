@@ -370,7 +370,7 @@
   "text: A change made by the previous account may or may not have been saved.": "No se sabe si se guardó un cambio de la cuenta anterior.",
   "text: A change wasn't kept, because its item has been closed, replaced or removed.": "No se conservó un cambio, porque su elemento se cerró, se reemplazó o se eliminó.",
   "text: A claim about a percent change has no direction, so it has to be tied again.": "Una afirmación sobre una variación porcentual no registra si es alza o baja, así que hay que vincularla de nuevo.",
-  "text: A claim’s tie has moved to another row, but its text still names the old leader. Name the new one in the tied words.": "El vínculo de una afirmación pasó a otra fila, pero su texto aún nombra a quien tenía el primer lugar. Nombra en el texto vinculado a quien lo tiene ahora.",
+  "text: A claim’s tie is new or has moved, but its text still names the old leader or another rival. Name the tie’s own row in the tied words.": "El vínculo de una afirmación es nuevo o cambió, pero su texto aún nombra a quien tenía el primer lugar o a otro rival. Nombra en el texto vinculado la fila de ese vínculo.",
   "text: A digit touches the figure “{figure}” (tie {number}), so readers would see another number.": "Hay un dígito pegado a la cifra “{figure}” (vínculo {number}), así que los lectores verían otro número.",
   "text: A password has to be 1 to 4,096 bytes.": "Una contraseña debe tener de 1 a 4,096 bytes.",
   "text: A service that this site needs isn't available. Please try again.": "Un servicio que este sitio necesita no está disponible. Inténtalo de nuevo.",

@@ -1,0 +1,58 @@
+// A claim is judged by the row that it's tied to, so moving its tie could clear a flag and leave
+// the words false. This finds a correction that does so.
+import ./pairings { Lineage }
+import ./roster { Roster }
+import ./sheet { name_key, Sheet }
+import ./succession { Succession, successions }
+import ./ties { Tie }
+import ./wording { Statement, Wording }
+
+// Whether the draft has a claim that's new or has moved, and whose words name only rivals. The
+// story was `published` from the `earlier` numbers.
+pub fn names_wrong_leader(
+  published: Wording,
+  draft: Wording,
+  earlier: Sheet,
+  latest: Sheet,
+  lineage: Lineage,
+) -> Bool {
+  as_published = published.statements()
+  claims = draft.statements().filter(it => is_claim(it) and not as_published.has(it))
+  if claims.is_empty() { return false }
+
+  var roster = Roster(latest, lineage.pairings)
+  lost_row = earlier.row_lost_in(latest, lineage.since())
+  if lost_row is not none { roster.recall(earlier, lineage.since()) }
+  suspects = claims.filter(it => {
+    it.tie?.kind is some(:highest(row)) and roster.names_only_rivals(it.words, row)
+  })
+
+  if suspects.is_empty() { return false }
+  followed = successions(published, draft).filter(it => is_claim(it.was))
+  suspects.any(now => {
+    origins = followed.filter(it => may_have_become(it, now)).map(it => it.was)
+    origins.is_empty() or origins.any(was => {
+      (some(before), some(after)) = (was.tie, now.tie) else panic("a claim has a tie")
+      row_of(before) != row_of(after)
+        or (columns_of(before) != columns_of(after) and was.recheck(latest, lost_row) is not :holds)
+    })
+  })
+}
+
+fn is_claim(statement: Statement) -> Bool { statement.tie?.kind is some(:highest(_)) }
+
+// A claim that seems to be gone may only have been given the tie of another, which was deleted.
+fn may_have_become(it: Succession, now: Statement) -> Bool {
+  if it.now is some(known) { known == now } else { it.was.words == now.words or it.was.number == now.number }
+}
+
+fn row_of(tie: Tie) -> (Text, Size)? {
+  if tie.kind is :highest(row) { (name_key(row), tie.naming.row) } else { none }
+}
+
+fn columns_of(tie: Tie) -> List<(Text, Size)> {
+  [
+    (name_key(tie.measure.column), tie.naming.column),
+    (name_key(tie.measure.since else ""), tie.naming.since),
+  ]
+}
