@@ -1,0 +1,86 @@
+// Scenes in which a summary could lose its mark on the revise screen, and be added to a total.
+import test_tabs { BrowserTab, css, in_row, role, wait }
+import server/scenarios
+import ../share/measures { Measure }
+import ../share/sheet { homes_of, Name, Number, Sheet, three_states }
+import ../share/ties { Tie }
+import ../share/wording { Wording }
+import ./cast { Cast, with_spanish_draft }
+import ./main { play }
+
+with scenarios, test_tabs
+
+fn with_total_of(numbers: Sheet) -> Cast {
+  total = Tie { number: 1, measure: Measure { column: "2026 p/" }, kind: :total }
+  story = Wording { headline: "Viviendas", body: "Suman [[1|250]].", ties: [total] }
+  team = with_spanish_draft(story, numbers)
+  team.approve()
+  team
+}
+
+fn homes_and(summary: Name, count: Number) -> Sheet {
+  homes_of(three_states + [(summary, count)], [summary])
+}
+
+fn revise_tab(team: Cast) -> BrowserTab { team.ana.open_tab("/tables/{team.table_id}/revise") }
+
+// Rows and columns count from 0, and the first column has the names.
+fn cell(row: Int, column: Int = 0) -> Text {
+  css("tbody tr[aria-rowindex='{row + 2}'] > :nth-child({column + 2})")
+}
+
+fn retype(tab: BrowserTab, target: Str, typed: Str) {
+  tab.double_click(target)
+  tab.type(css("td input:not([type=checkbox])"), typed)
+  tab.press("enter")
+}
+
+fn paste_with(tab: BrowserTab, last_row: Str) {
+  tab.click("Paste a whole table")
+  tab.paste(
+    "Cells from a spreadsheet, or CSV",
+    "Estado,2026 p/\nJalisco,100\nCoahuila,120\nSonora,30\n{last_row}",
+  )
+  tab.click("Use these cells")
+}
+
+fn saved_summaries(team: Cast) -> List<Name> {
+  team.file().sheet.rows.filter(row => row.is_summary).map(row => row.name)
+}
+
+test "a pasted summary stays one when its name is retyped before it's saved" {
+  play(() => {
+    team = with_total_of(homes_of(three_states))
+    tab = revise_tab(team)
+    paste_with(tab, "Nacional,250")
+    retype(tab, cell(3), "República Mexicana")
+    tab.click("Save the table")
+    expect saved_summaries(team) == ["República Mexicana"] and team.file().status() is :published
+  })
+}
+
+test "a saved summary stays one when its name is cleared, and then typed" {
+  play(() => {
+    team = with_total_of(homes_and("Nacional", 250))
+    tab = revise_tab(team)
+    tab.click(cell(3))
+    tab.press(each("backspace", "delete"))
+    retype(tab, cell(3), "Todo el país")
+    tab.click("Save the table")
+    expect saved_summaries(team) == ["Todo el país"] and team.file().status() is :published
+  })
+}
+
+test "my summary stays one when I keep my numbers, though a colleague has removed it" {
+  play(() => {
+    team = with_total_of(homes_and("Norte", 150))
+    tab = revise_tab(team)
+    retype(tab, cell(0, column: 1), "110")
+    team.revise(homes_of(three_states))
+    wait(2s)
+    for button in ["Keep my numbers", "Save the table"] { tab.click(button) }
+
+    expect saved_summaries(team) == ["Norte"]
+    expect team.file().manuscript.wording.article().paragraphs == ["Suman 260."]
+  })
+}
