@@ -84,3 +84,96 @@ test "my summary stays one when I keep my numbers, though a colleague has remove
     expect team.file().manuscript.wording.article().paragraphs == ["Suman 260."]
   })
 }
+
+// ## Any retyping
+
+// How the last row came to be a summary.
+type Origin = saved | usual_name | ticked | paired
+
+fn open_with_summary(origin: Origin) -> (Cast, BrowserTab) {
+  team = with_total_of(
+    if origin is :saved | :paired { homes_and("Norte", 150) } else { homes_of(three_states) }
+  )
+  tab = revise_tab(team)
+  if origin is not :saved {
+    paste_with(tab, if origin is :usual_name { "Nacional,150" } else { "Región,150" })
+  }
+
+  if origin is :paired { tab.type("Row “Norte”", "Región") }
+  if origin is :ticked {
+    tab.click(in_row("150", role(:checkbox)))
+    tab.click("Mark as summaries")
+  }
+
+  (team, tab)
+}
+
+type Spot = Size where it < 4
+
+// `may_mark` is for a name that a summary usually has, or that one has had here.
+table NewName | text: Str | may_mark: Bool {
+  fresh       | "Colima"  | false
+  taken       | "Jalisco" | false
+  usual       | "Total"   | true
+  saved       | "Norte"   | true
+}
+
+// In a colleague's revision, each of my last row's names is missing, or is an ordinary row's.
+type Step = retype(Spot, NewName) | clear(Spot) | clear_every_name | keep_mine(has_my_names: Bool)
+
+fn take_step(team: Cast, tab: BrowserTab, step: Step, time: Int) {
+  match step {
+    :retype(row, name) => retype(tab, cell(row), name.text)
+    :clear(row) => {
+      tab.click(cell(row))
+      tab.press("backspace")
+    }
+    :clear_every_name => {
+      tab.click(cell(0))
+      for key in ["shift+arrowdown", "shift+arrowdown", "shift+arrowdown", "delete"] {
+        tab.press(key)
+      }
+    }
+    :keep_mine(has_my_names) => {
+      names: List<Name> = if has_my_names {
+        ["Norte", "Nacional", "Región", "Total"]
+      } else {
+        ["Sur"]
+      }
+
+      team.revise(homes_of(three_states + names.map(name => (name, some(Number(time))))))
+      wait(2s)
+      tab.click("Keep my numbers")
+    }
+  }
+}
+
+fn badges(tab: BrowserTab) -> List<Bool> {
+  List.filled_by(4, row => tab.count(css("tr[aria-rowindex='{row + 2}'] .summary-mark")) == 1)
+}
+
+test "no retyping, and no keeping of my numbers, turns a summary into an ordinary row" (
+  origin: Origin,
+  steps: [Step; 4],
+) {
+  set_time_limit(5m)
+  play(() => {
+    (team, tab) = open_with_summary(origin)
+    var marks: List<Bool> = [false, false, false, true], may_gain = [false; 4]
+    for time, step in steps {
+      take_step(team, tab, step, time)
+      if step is :retype(row, name) { may_gain[row] = name.may_mark }
+      shown = badges(tab)
+      for row in 0..4 { marks[row] = marks[row] or (may_gain[row] and shown[row]) }
+
+      expect shown == marks
+    }
+
+    for row in 0..4 { retype(tab, cell(row), "Fila {row}") }
+
+    // A table needs an ordinary row.
+    if not marks.has(false) { return }
+    tab.click("Save the table")
+    expect team.file().sheet.rows.map(row => row.is_summary) == marks
+  })
+}
