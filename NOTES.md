@@ -28,6 +28,7 @@ What is flagged:
 - A claim about a percent change remembers whether its row rose, fell or stayed level when it was tied. It's overturned while the latest table says otherwise, whether or not its story is published.
 - Missing data never counts as zero. One missing number in an ordinary row means that its column has no total and no highest row.
 - A summary row's numbers never affect a total or a claim of being highest.
+- Retyping a name, or keeping my own numbers, never turns my summary into an ordinary row.
 - A revision that only renames, with every name paired, raises no flag and clears none.
 - Marking or pairing never makes a row that a story counted count as zero, or twice.
 - A row that has gone never counts as zero, whatever comes in its place. If any row that was ordinary when a story was last approved has gone unpaired, or is now a summary, the story's totals and its claims of being highest can't be calculated. They're flagged with the first such row's name, and left for a person.
@@ -49,7 +50,8 @@ What is flagged:
 - In a cell, an ordinary, no-break or thin space can separate thousands, and so can one that's both thin and no-break, but not along with commas. A number can start with "+" or "(-)". One footnote such as "p/" is dropped from after a number or its "%", but "ND p/" is refused.
 - A table has up to 200 rows and 12 columns of numbers. A number has up to 14 digits and 4 decimals.
 - Totals and rankings are of the ordinary rows, and a table needs at least one. A value or a percent change can be tied to a summary, but a claim that it's highest can't be calculated. A summary that becomes ordinary is just added in.
-- A new row named "Nacional", "Total", "Total nacional" or "Estados Unidos Mexicanos" starts out marked. A row is new if the revision before lacks its name and it isn't paired. Any other keeps its mark, wherever a paste puts it, and a summary stays one when just its name is retyped.
+- A new row named "Nacional", "Total", "Total nacional" or "Estados Unidos Mexicanos" starts out marked. A row is new if the revision before lacks its name and it isn't paired. Any other keeps its mark, wherever a paste puts it.
+- A summary keeps its mark while its name is blank or another row's. Clearing or pasting over its numbers along with its name makes it another row, which goes by its name.
 - Halves round away from zero, and only the final figure is rounded. "Highest" compares unrounded numbers.
 - A percent change can't be calculated from a start of zero or less. If every row has fallen, the one that fell least is highest, but the app only drafts a new leader from one rise to another.
 - A drafted correction follows the table, and goes away if the numbers go back. Once a person has saved it or sent it back, it changes only when someone edits it.

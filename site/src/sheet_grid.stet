@@ -108,32 +108,22 @@ pub view CellGrid(edit typed: TypedSheet) {
   live cursor = grid.cursor(@list, can_edit: (_, _) => true, on.edit: keep_all(value))
 
   fn keep_all(changes: List<grid.Edit<GridRow<Text>>>) {
-    if changes is [only] and only.fields == ["name"] {
-      @typed.carry_mark(only.before.name, only.after.name)
-    }
+    changed = changes.map(change => {
+      cells = change.after.cells()
+      TypedRow { id: change.after.id, name: change.after.name, cells: cells[..@typed.columns.size] }
+    })
 
-    for change in changes { keep(change.after) }
-  }
-
-  fn keep(edited: GridRow<Text>) {
-    at = @typed.rows.find_where(row => row.id == edited.id) else return
-    cells = edited.cells()
-    @typed.rows[at] = TypedRow {
-      id: edited.id,
-      name: edited.name,
-      cells: cells[..@typed.columns.size],
-    }
+    @typed.change_rows(changed)
   }
 
   fn mark_ticked(is_summary: Bool) {
-    for row in @list.selected_rows() { @typed.mark(row.name, is_summary) }
+    for row in @list.selected_rows() { @typed.mark(row.id, is_summary) }
 
     @list.clear_selection()
   }
 
   fn remove_ticked() {
-    ticked = @list.selected_rows().map(row => row.id)
-    @typed.rows.retain(row => not ticked.has(row.id))
+    @typed.remove_rows(@list.selected_rows().map(row => row.id))
     @list.clear_selection()
   }
 

@@ -81,7 +81,7 @@ view ReviseTable(id: Text) at "/tables/{id}/revise" in Newsroom {
         class="small"
         on.click={
           @base = @latest
-          @typed.base = @latest.sheet
+          @typed.rebase(@latest.sheet)
         }
       >
         {say(:keep_mine)}

@@ -5,8 +5,9 @@ import ../../share/numbers
 import ../../share/pairings { Axis, Pairing }
 import ../../share/sheet { max_columns, max_rows, name_key, Name, Number, Row, Sheet, Title }
 
-// `id` stays with a row while others are added and removed.
-pub data TypedRow { id: Int, name: Text, cells: List<Text> }
+// `id` stays with a row while others are added and removed. `keeps_mark` is for a summary that its
+// name wouldn't mark, which may be blank or another row's while it's being retyped.
+pub data TypedRow { id: Int, name: Text, cells: List<Text>, keeps_mark: Bool = false }
 
 pub data TypedSheet {
   row_heading: Text,
@@ -73,6 +74,7 @@ pub fn from_pasted(text: Str) -> TypedSheet {
 }
 
 pub fn TypedSheet.replace_grid(edit self, pasted: TypedSheet) {
+  @leave_marks_with_names(@rows.map(row => row.id))
   (@row_heading, @columns, @rows) = (pasted.row_heading, pasted.columns, pasted.rows)
 }
 
@@ -122,7 +124,10 @@ const usual_summaries: [Str] = ["nacional", "total", "total nacional", "estados 
 // Whether each row is marked, in order.
 pub fn TypedSheet.summaries(self) -> List<Bool> {
   known = @known_marks()
-  @rows.map(row => name_key(row.name)).map(key => known.get(key) else usual_summaries.has(key))
+  @rows.map(row => {
+    key = name_key(row.name)
+    row.keeps_mark or (known.get(key) else usual_summaries.has(key))
+  })
 }
 
 fn TypedSheet.known_marks(self) -> Map<Text, Bool> {
@@ -137,14 +142,61 @@ fn TypedSheet.known_marks(self) -> Map<Text, Bool> {
   known
 }
 
-pub fn TypedSheet.mark(edit self, row: Str, is_summary: Bool) {
-  if not row.is_blank() { @marks[name_key(row)] = is_summary }
+pub fn TypedSheet.mark(edit self, id: Int, is_summary: Bool) {
+  at = @rows.find_where(row => row.id == id) else return
+  if not is_summary { @rows[at].keeps_mark = false }
+  if not @rows[at].name.is_blank() { @marks[name_key(@rows[at].name)] = is_summary }
+}
+
+// Takes the rows that one edit, paste or Delete has changed in the grid.
+pub fn TypedSheet.change_rows(edit self, changed: [TypedRow]) {
+  is_retyping = (changed.size == 1 or changed.all(row => row.name.is_blank()))
+    and changed.all(row => @rows.any(it => it.id == row.id and it.cells == row.cells))
+  if is_retyping { return @keeping_summaries(typed => typed.put_rows(changed)) }
+
+  renamed = changed.filter(row => @rows.any(it => it.id == row.id and it.name != row.name))
+  @leave_marks_with_names(renamed.map(row => row.id))
+  @put_rows(changed)
+}
+
+fn TypedSheet.put_rows(edit self, changed: [TypedRow]) {
+  for edit row in @rows {
+    if changed.first_where(it => it.id == row.id) is some(new) {
+      (row.name, row.cells) = (new.name, new.cells)
+    }
+  }
+}
+
+// For someone who keeps their own numbers, though a colleague has saved the `latest`.
+pub fn TypedSheet.rebase(edit self, latest: Sheet) {
+  @keeping_summaries(typed => { typed.base = latest })
 }
 
 // Otherwise, mending a summary's spelling would add it to every total.
-pub fn TypedSheet.carry_mark(edit self, was: Str, now: Str) {
-  known = @known_marks()
-  if known.get(name_key(was)) == true and not known.has(name_key(now)) { @mark(now, true) }
+fn TypedSheet.keeping_summaries(edit self, change: fn(edit TypedSheet)) {
+  before = @summaries()
+  change(edit self)
+  for at, is_summary in @summaries() {
+    if before[at] and not is_summary { @rows[at].keeps_mark = true }
+  }
+}
+
+// These rows are about to be pasted over or removed, and their names may turn up in others.
+fn TypedSheet.leave_marks_with_names(edit self, ids: [Int]) {
+  for row in @rows.filter(row => row.keeps_mark and ids.has(row.id)) {
+    key = name_key(row.name)
+    is_its_own = not row.name.is_blank() and @rows.count(it => name_key(it.name) == key) == 1
+    if is_its_own { @marks[key] = true }
+  }
+
+  for edit row in @rows {
+    if ids.has(row.id) { row.keeps_mark = false }
+  }
+}
+
+pub fn TypedSheet.remove_rows(edit self, ids: [Int]) {
+  @leave_marks_with_names(ids)
+  @rows.retain(row => not ids.has(row.id))
 }
 
 pub fn TypedSheet.add_row(edit self) {

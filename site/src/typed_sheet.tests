@@ -29,7 +29,7 @@ test "a new row starts out marked just if it has one of the usual names" {
 
 test "a paste keeps the marks of the rows that stay, whether they were saved or just set" {
   var typed = from_saved(homes_of([("Norte", 1), ("Nacional", 2), ("Sur", 3)], ["Norte"]))
-  typed.mark("Sur", true)
+  typed.mark(2, true)
   typed.replace_grid(from_pasted("Estado,2026\nNacional,2\nColima,4\nSUR,3\nNORTE,1"))
   expect typed.summaries() == [false, false, true, true]
 }
@@ -40,9 +40,39 @@ test "a paired row keeps its mark, whatever its new name, until the person chang
   expect typed.pairings().is_empty() and typed.summaries() == [false, true]
   typed.pair(:row, "País", "República")
   typed.pair(:row, "Otros", "Total")
-  expect typed.summaries() == [true, false]
-  typed.mark("República", false)
-  expect typed.summaries() == [false, false]
+  is_summary = each(true, false)
+  typed.mark(0, is_summary)
+  expect typed.summaries()[0] == is_summary
+}
+
+fn with_retyped_summary(name: Str) -> TypedSheet {
+  var typed = from_saved(homes_of([("Norte", 1), ("Colima", 2)], ["Norte"]))
+  typed.change_rows([TypedRow { id: 0, name, cells: ["1"] }])
+  typed
+}
+
+test "a retyped summary can still be marked either way" {
+  var typed = with_retyped_summary(each("País", "", "Colima"))
+  is_summary = each(true, false)
+  typed.mark(0, is_summary)
+  expect typed.summaries()[0] == is_summary
+}
+
+test "its mark goes with its new name when a paste moves that, unless it was another row's" {
+  (name, is_its_own) = each(("País", true), ("Colima", false))
+  var typed = with_retyped_summary(name)
+  match each(0..3) {
+    0 => typed.change_rows([
+      TypedRow { id: 0, name: "Sur", cells: ["1"] },
+      TypedRow { id: 1, name, cells: ["3"] },
+    ])
+    way => {
+      if way == 1 { typed.remove_rows([0]) }
+      typed.replace_grid(from_pasted("Estado,2026\nSur,1\n{name},3"))
+    }
+  }
+
+  expect typed.summaries() == [false, is_its_own]
 }
 
 test "a pairing lapses if its old name comes back, or its new one goes" {
