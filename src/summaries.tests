@@ -113,72 +113,33 @@ fn open_with_summary(origin: Origin) -> (Cast, BrowserTab) {
   (team, tab)
 }
 
-type Spot = Size where it < 4
-
-// `may_mark` is for a name that a summary usually has, or that one has had here.
-table NewName | text: Str | may_mark: Bool {
-  fresh       | "Colima"  | false
-  taken       | "Jalisco" | false
-  usual       | "Total"   | true
-  saved       | "Norte"   | true
-}
-
-// In a colleague's revision, each of my last row's names is missing, or is an ordinary row's.
-type Step = retype(Spot, NewName) | clear(Spot) | clear_every_name | keep_mine(has_my_names: Bool)
-
-fn take_step(team: Cast, tab: BrowserTab, step: Step, time: Int) {
-  match step {
-    :retype(row, name) => retype(tab, cell(row), name.text)
-    :clear(row) => {
-      tab.click(cell(row))
-      tab.press("backspace")
-    }
-    :clear_every_name => {
-      tab.click(cell(0))
-      for key in ["shift+arrowdown", "shift+arrowdown", "shift+arrowdown", "delete"] {
-        tab.press(key)
-      }
-    }
-    :keep_mine(has_my_names) => {
-      names: List<Name> = if has_my_names {
-        ["Norte", "Nacional", "Región", "Total"]
-      } else {
-        ["Sur"]
-      }
-
-      team.revise(homes_of(three_states + names.map(name => (name, some(Number(time))))))
-      wait(2s)
-      tab.click("Keep my numbers")
-    }
-  }
-}
-
 fn badges(tab: BrowserTab) -> List<Bool> {
   List.filled_by(4, row => tab.count(css("tr[aria-rowindex='{row + 2}'] .summary-mark")) == 1)
 }
 
-test "no retyping, and no keeping of my numbers, turns a summary into an ordinary row" (
-  origin: Origin,
-  steps: [Step; 4],
-) {
-  set_time_limit(5m)
+// site/src/typed_sheet.tests draws such steps in any order.
+test "however a row became a summary, it stays one through each kind of retyping" {
+  origin = each(Origin.all)
   play(() => {
     (team, tab) = open_with_summary(origin)
-    var marks: List<Bool> = [false, false, false, true], may_gain = [false; 4]
-    for time, step in steps {
-      take_step(team, tab, step, time)
-      if step is :retype(row, name) { may_gain[row] = name.may_mark }
-      shown = badges(tab)
-      for row in 0..4 { marks[row] = marks[row] or (may_gain[row] and shown[row]) }
+    marks: List<Bool> = [false, false, false, true]
+    team.revise(homes_of(three_states + [("Norte", 1), ("Nacional", 1), ("Región", 1)]))
+    wait(2s)
+    tab.click("Keep my numbers")
+    expect badges(tab) == marks
 
-      expect shown == marks
+    retype(tab, cell(3), "Jalisco")
+    expect badges(tab) == marks
+
+    tab.click(cell(0))
+    for key in ["shift+arrowdown", "shift+arrowdown", "shift+arrowdown", "delete"] {
+      tab.press(key)
     }
 
+    expect badges(tab) == marks
     for row in 0..4 { retype(tab, cell(row), "Fila {row}") }
 
-    // A table needs an ordinary row.
-    if not marks.has(false) { return }
     tab.click("Save the table")
-    expect team.file().sheet.rows.map(row => row.is_summary) == marks
+    expect saved_summaries(team) == ["Fila 3"]
   })
 }

@@ -1,4 +1,4 @@
-import ../../share/sheet { homes_of, rents, rents_of }
+import ../../share/sheet { homes_of, rents, rents_of, three_states }
 
 fn read_pasted(text: Str) -> Sheet { from_pasted(text).read("Rents", "Housing survey") }
 
@@ -81,4 +81,63 @@ test "a pairing lapses if its old name comes back, or its new one goes" {
   typed.pair(:row, "Coah.", "Coahuila")
   typed.replace_grid(from_pasted("Estado,2026 p/\n{each("Coahuila,1\nCoah.,1", "Colima,1")}"))
   expect typed.pairings().is_empty()
+}
+
+// ## Any retyping
+
+// How the last row came to be a summary.
+type Origin = saved | usual_name | ticked | paired
+
+fn with_summary_from(origin: Origin) -> TypedSheet {
+  had: List<(Name, Number?)> = if origin is :saved | :paired { [("Norte", 150)] } else { [] }
+  var typed = from_saved(homes_of(three_states + had, ["Norte"]))
+  if origin is :saved { return typed }
+
+  name = if origin is :usual_name { "Nacional" } else { "Región" }
+  typed.replace_grid(from_pasted("Estado,2026 p/\nJalisco,1\nCoahuila,2\nSonora,3\n{name},6"))
+  if origin is :paired { typed.pair(:row, "Norte", "Región") }
+  if origin is :ticked { typed.mark(3, true) }
+  typed
+}
+
+type Spot = Size where it < 4
+
+// `may_mark` is for a name that a summary usually has, or that one has had here.
+table NewName | text: Str | may_mark: Bool {
+  blank       | ""        | false
+  fresh       | "Colima"  | false
+  taken       | "Jalisco" | false
+  usual       | "Total"   | true
+  saved       | "Norte"   | true
+}
+
+// In a colleague's revision, each of my last row's names is missing, or is an ordinary row's.
+type Step = retype(Spot, NewName) | clear_every_name | keep_mine(has_my_names: Bool)
+
+fn take_step(edit typed: TypedSheet, step: Step) {
+  rows = typed.rows.map(it => TypedRow { id: it.id, name: "", cells: it.cells })
+  match step {
+    :retype(row, name) => typed.change_rows([TypedRow { ..rows[row], name: name.text }])
+    :clear_every_name => typed.change_rows(rows)
+    :keep_mine(has_my_names) => {
+      names: List<Name> = if has_my_names { ["Norte", "Nacional", "Región", "Total"] } else { [] }
+      typed.rebase(homes_of(three_states + names.map(name => (name, some(Number(1))))))
+    }
+  }
+}
+
+test "no retyping, and no keeping of my numbers, turns a summary into an ordinary row" (
+  origin: Origin,
+  steps: List<Step>,
+) {
+  var typed = with_summary_from(origin)
+  var marks: List<Bool> = [false, false, false, true], may_gain = [false; 4]
+  for step in steps {
+    take_step(edit typed, step)
+    if step is :retype(row, name) { may_gain[row] = name.may_mark }
+    shown = typed.summaries()
+    for row in 0..4 { marks[row] = marks[row] or (may_gain[row] and shown[row]) }
+
+    expect shown == marks
+  }
 }
