@@ -297,3 +297,72 @@ test "a reply that's lost doesn't change the count, or publish anything twice" {
     expect texts([a, b]) == ["Suman 260. (1)", "Jalisco tiene 110. (1)"]
   })
 }
+
+// ## What has happened to the table
+
+fn total_and_value() -> (Cast, Cast) {
+  a = with_spanish_draft(saying("Suman [[1|250]].", [:total]), homes())
+  a.approve()
+  (a, published(a, saying("Jalisco tiene [[1|100]].", [:value("Jalisco")])))
+}
+
+fn with_the_nation(is_marked: Bool) -> Sheet {
+  var numbers = homes(jalisco: 110)
+  numbers.rows.push(sheet.Row { name: "Nacional 1/", cells: [260], is_summary: is_marked })
+  numbers
+}
+
+test "a total that has gained a row waits for its own screen, which names the row" {
+  play(() => {
+    (a, b) = total_and_value()
+    a.revise(with_the_nation(is_marked: false))
+    approve_all(table_tab(a), 1)
+    expect texts([a, b]) == ["Suman 250. (0)", "Jalisco tiene 110. (1)"]
+
+    tab = a.elena.open_tab("/desk/{a.story_id}")
+    expect tab.texts(css(".diff ins")) == ["520"] and not tab.is_disabled("Approve the correction")
+    expect tab.texts(css(".proposal .alert")) == [
+      "A changed total now counts “Nacional 1/”, which it didn’t when this story was last approved.",
+    ]
+    tab.click("Español")
+    expect tab.has_text(css(".proposal .alert"), "ahora incluye “Nacional 1/”")
+  })
+}
+
+test "it's routine once that row is marked, and the confirmation says so for each story" {
+  play(() => {
+    (a, b) = total_and_value()
+    a.revise(with_the_nation(is_marked: false))
+    b.approve()
+    a.revise(with_the_nation(is_marked: true))
+    expect a.elena.open_tab("/desk/{a.story_id}").count(css(".proposal .alert")) == 0
+
+    tab = table_tab(a)
+    tab.click("Approve the changed figures (1)")
+    expect tab.texts(css("dialog .table-changes li")) == ["“Nacional 1/” was marked as a summary."]
+    tab.click("Approve")
+    expect texts([a, b]) == ["Suman 260. (1)", "Jalisco tiene 110. (1)"]
+  })
+}
+
+test "the confirmation lists each story's pairings since it was last approved" {
+  play(() => {
+    b = with_spanish_draft(saying("Jalisco tiene [[1|100]].", [:value("Jalisco")]), homes())
+    b.approve()
+    paired = homes_of([("Colima", 7), ("Coahuila", 120), ("Sonora", 30)])
+    b.revise(paired, [row_pairing("Jalisco", "Colima")])
+    b.revise(Sheet { ..paired, rows: paired.rows.reversed() })
+    tab = table_tab(b)
+    tab.click("Approve the changed figures (1)")
+    renamed: List<Text> = ["The row “Jalisco” was renamed “Colima”."]
+    expect tab.texts(css("dialog .table-changes li")) == renamed
+
+    var later = saying("Sonora tiene [[1|30]].", [:value("Sonora")])
+    later.ties[0].naming.followed = 1
+    _ = published(b, later)
+    b.revise(homes_of([("Colima", 7), ("Coahuila", 120), ("Sonora", 31)]))
+    wait(3s)
+    expect [1, 2].map(at => tab.texts(css("dialog ol > li:nth-child({at}) .table-changes li")))
+      == [renamed, []]
+  })
+}
