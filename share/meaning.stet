@@ -204,6 +204,17 @@ pub spec fn has_lost_a_row(tie: Tie, earlier: Sheet, latest: Sheet, since: [Pair
   tie.kind is not :value(_) and not counts_every_row(earlier, latest, since)
 }
 
+// A row of the latest table was an ordinary row of the earlier one, by the name that it had then.
+pub spec fn was_counted(row: Row, earlier: Sheet, since: [Pairing]) -> Bool {
+  any it in earlier.rows {
+    not it.is_summary and followed(named(it.name), :row, since) == named(row.name)
+  }
+}
+
+pub spec fn has_gained_a_row(earlier: Sheet, latest: Sheet, since: [Pairing]) -> Bool {
+  any row in latest.rows { not row.is_summary and not was_counted(row, earlier, since) }
+}
+
 // ## Lemmas
 
 // No pairings ever make two rows into one, so no row of the latest table is counted for two.

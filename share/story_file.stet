@@ -2,7 +2,7 @@
 // the server both work from this, so the page offers just what the server would accept.
 import ./credits { Credits }
 import ./manuscript { Manuscript, Stage }
-import ./meaning { has_lost_a_row, is_true }
+import ./meaning { has_gained_a_row, has_lost_a_row, is_true }
 import ./moved_claims { names_wrong_leader }
 import ./notes { Language }
 import ./pairings { Lineage }
@@ -169,6 +169,16 @@ pub fn StoryFile.is_routine(self) -> Bool {
           and not has_lost_a_row(tie, published.sheet, @sheet, @lineage.since())
           and (tie.kind is not :highest(_) or is_true(tie, finding.statement.words, @sheet))
       }
+  }
+
+  // Once the table has gained a row, it never gives readers another figure for a total.
+  claim if result
+      and @published is some(published)
+      and has_gained_a_row(published.sheet, @sheet, @lineage.since()) {
+    every finding in @findings() {
+      finding.statement.tie is some(tie)
+        and (tie.kind is not :total or is_true(tie, finding.statement.words, @sheet))
+    }
   }
 
   published = @published else return false
