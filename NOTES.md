@@ -1,6 +1,7 @@
 # Notes
 
 ## Open questions
+- **Should a total that has gained a row stop the button even if its figure stays the same?** Today it doesn't, since the ticket's rule is about a changed total. So if the new row is zero or rounds away, the button can correct the story's other figures, and from then on that row is one that the story counted.
 - **Should a flagged claim that names only rivals be refused when it keeps its row, and only its column moves?** Today it is, since moving a tie must never clear such a flag. So if the column of "Coahuila [[1|supera a Jalisco]]" is replaced unpaired, the tied words have to take in "Coahuila" before the story can be corrected.
 
 ## Rules that must always hold
@@ -14,6 +15,7 @@ Who may do what:
 What readers can rely on:
 - Published wording never changes without an editor's approval, and an editor approves only the wording, the note, the byline, the source line and the numbers that they were shown.
 - "Approve the changed figures" never publishes a correction that isn't routine, or the same one twice. Readers get the same words and note as if the story had been approved from its own screen.
+- That button never publishes a new figure for a total that has gained a row.
 - Nothing is published while one of its tied statements is false of the latest table, or can't be calculated from it.
 - Moving a tie never clears the flag on a claim whose tied words name only rivals.
 - A claim that was tied to a rise is never published unless its row rises in the latest table.
@@ -72,8 +74,9 @@ What is flagged:
 - A published story keeps its byline and its source line until its next correction, which takes the author's name and the table's title and source as they are then. The review screen shows them, and if they change meanwhile, the editor has to approve again.
 - Where a correction changes the byline, the table's title or the source, its entry in the history shows the old and the new, however long ago it was published. The review screen marks the same differences. The old ones are those that readers last saw.
 - A correction is routine if the app drafted it, it changes only figures, it's ready to approve, and nobody has saved it or sent it back. Its story has no other kind of flag, and it keeps the byline, the table's title and the source that readers have.
+- Nor is a correction routine if a changed total counts a row that it didn't count when the story was last approved, such as a former summary. The story's own screen names those rows.
 - A correction that was sent back may be routine again once its draft is discarded.
-- On a table's latest revision, an editor gets "Approve the changed figures", with a count, while any of its stories has a routine correction. The one confirmation shows each story's changed words, note, byline and source line. Each story then gets its own entry in its history.
+- On a table's latest revision, an editor gets "Approve the changed figures", with a count, while any of its stories has a routine correction. The one confirmation shows each story's changed words, note, byline and source line, and the same pairings and changed marks as its own screen. A pairing doesn't stop a correction being routine. Each story then gets its own entry in its history.
 - If the table is revised before the editor confirms, or a story joins or leaves that list, nothing is published. They're shown the new list, and confirm again.
 - Readers aren't warned while a correction waits, so a false statement stays up until an editor acts.
 - An editor may invite and disable readers and reporters. Mail about accounts is in English.

@@ -43,7 +43,11 @@ fn is_claim(statement: Statement) -> Bool { statement.tie?.kind is some(:highest
 
 // A claim that seems to be gone may only have been given the tie of another, which was deleted.
 fn may_have_become(it: Succession, now: Statement) -> Bool {
-  if it.now is some(known) { known == now } else { it.was.words == now.words or it.was.number == now.number }
+  if it.now is some(known) {
+    known == now
+  } else {
+    it.was.words == now.words or it.was.number == now.number
+  }
 }
 
 fn row_of(tie: Tie) -> (Text, Size)? {

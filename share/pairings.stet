@@ -95,12 +95,16 @@ pub fn renamed(earlier: Sheet, since: [Pairing]) -> Sheet? {
   Sheet { ..earlier, columns, rows }
 }
 
-// The `later` rows that have become summaries, come as summaries, or stopped being ones.
-pub fn changed_marks(earlier: Sheet, since: [Pairing], later: Sheet) -> List<Row> {
+// What people have said of a table between two revisions. `marks` has the later rows that have
+// become summaries, come as summaries, or stopped being ones.
+pub data Changes { pairings: List<Pairing>, marks: List<Row> }
+
+pub fn changes_between(earlier: Sheet, since: [Pairing], later: Sheet) -> Changes {
   steps = steps_of(since)
   marked = earlier.rows
     .filter(row => row.is_summary)
     .map(row => Trace { name: row.name }.after(:row, steps))
     .map(it => (name_key(it.name), it.depth))
-  later.rows.filter(row => row.is_summary != marked.has((name_key(row.name), 0)))
+  marks = later.rows.filter(row => row.is_summary != marked.has((name_key(row.name), 0)))
+  Changes { pairings: since, marks }
 }

@@ -1,6 +1,6 @@
 // A small table of numbers, as an agency published it at one time.
 import text_search
-import ./meaning { counts_every_row }
+import ./meaning { counts_every_row, has_gained_a_row }
 import ./measures { Gap }
 import ./pairings { Pairing, Trace }
 
@@ -92,6 +92,20 @@ pub fn Sheet.row_lost_in(self, later: Sheet, since: [Pairing] = []) -> Gap? {
   }
 
   none
+}
+
+// The `later` table's ordinary rows that weren't ordinary rows of this one.
+pub fn Sheet.rows_gained_in(self, later: Sheet, since: [Pairing]) -> List<Name> {
+  claim result.is_empty() == not has_gained_a_row(self, later, since)
+
+  steps = pairings.steps_of(since)
+  counted = @rows
+    .filter(row => not row.is_summary)
+    .map(row => Trace { name: row.name }.after(:row, steps))
+    .map(it => (name_key(it.name), it.depth))
+  later.rows
+    .filter(row => not row.is_summary and not counted.has((name_key(row.name), 0)))
+    .map(row => row.name)
 }
 
 fn Sheet.labels(self) -> List<(Name, Bool)> { @rows.map(row => (row.name, row.is_summary)) }

@@ -5,8 +5,8 @@ import ./manuscript { Manuscript, Stage }
 import ./meaning { has_gained_a_row, has_lost_a_row, is_true }
 import ./moved_claims { names_wrong_leader }
 import ./notes { Language }
-import ./pairings { Lineage }
-import ./sheet { Sheet }
+import ./pairings { Changes, changes_between, Lineage }
+import ./sheet { Name, Sheet }
 import ./wording { Article, Figure, Finding, Wording }
 
 // What readers see now, with the revision of the table that it was approved against.
@@ -54,6 +54,11 @@ pub fn StoryFile.earlier_sheet(self) -> read Sheet {
   if @published is some(published) { published.sheet } else { @sheet }
 }
 
+// The table's pairings and changed marks since then.
+pub fn StoryFile.table_changes(self) -> Changes {
+  changes_between(@earlier_sheet(), @lineage.since(), @sheet)
+}
+
 // The flagged statements that the manuscript keeps, and that the latest numbers alone would pass.
 // An editor clears these flags by approving it.
 pub fn StoryFile.kept_flags(self) -> List<Finding> {
@@ -63,6 +68,16 @@ pub fn StoryFile.kept_flags(self) -> List<Finding> {
       and kept.has(it.statement.words)
       and it.statement.check(@sheet) is :holds
   })
+}
+
+// The rows that a changed total now counts, and didn't when the story was last approved. `findings`
+// are this story's.
+pub fn StoryFile.newly_counted(self, findings: [Finding]) -> List<Name> {
+  if not findings.any(it => it.outcome is :changed and it.statement.tie?.kind is some(:total)) {
+    return []
+  }
+
+  @earlier_sheet().rows_gained_in(@sheet, @lineage.since())
 }
 
 // Everything that a decision about a story depends on, including every word that readers would get.
@@ -156,7 +171,7 @@ pub fn StoryFile.obstacle(self) -> Obstacle? {
 }
 
 // Whether the app's own draft changes only figures, and is ready. Another byline or source line is
-// more than that, and so is a claim that the app has given a new leader.
+// more than that. So is a claim that the app has given a new leader, or a total of more rows.
 pub fn StoryFile.is_routine(self) -> Bool {
   claim if result { @stage is none and @obstacle() is none }
 
@@ -186,6 +201,7 @@ pub fn StoryFile.is_routine(self) -> Bool {
   flags = @findings().filter(finding => finding.outcome.is_flagged())
   not flags.is_empty()
     and flags.all(finding => finding.outcome is :changed)
+    and @newly_counted(flags).is_empty()
     and @credits() == published.credits
     and @obstacle() is none
 }
@@ -194,8 +210,8 @@ fn StoryFile.credits(self) -> Credits {
   Credits { byline: @author, table_title: @sheet.title, source: @sheet.source }
 }
 
-// A routine correction, and the words that readers have until it's approved.
-pub data Routine { proposal: Proposal, before: Article }
+// A routine correction. `before` has the words that readers have until it's approved.
+pub data Routine { proposal: Proposal, before: Article, table_changes: Changes }
 
 // The app works out all of a routine correction from one edition of its story and one revision of
 // its table, and neither is ever rewritten. So this stands for the whole proposal, and a long list

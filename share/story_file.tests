@@ -304,6 +304,19 @@ test "nor is it routine once a person has had it, or if it changes the byline or
   expect not file.is_routine()
 }
 
+test "nor if a changed total has gained a row, though another figure may change beside one that hasn't" {
+  (added, is_routine) = each((sheet.Number(5_000), false), (sheet.Number(1), true))
+  var earlier = rents(), latest = rents(jalisco: 11_100)
+  latest.rows.push(Row { name: "Otros", cells: [added, added] })
+  if each(false, true) {
+    earlier = sheet.with_summary(earlier, "Otros", [added, added])
+  }
+
+  file = as_drafted(rents_story(), earlier, latest)
+  expect file.is_routine() == is_routine
+  expect file.newly_counted(file.findings()) == if is_routine { [] } else { ["Otros"] }
+}
+
 test "nor if a digit touches its figure" {
   story = Wording { headline: "Rents", body: "Up 1[[2|10.0]]%", ties: [jaliscos_rise] }
   expect not as_drafted(story, rents(), rents(jalisco: 11_100)).is_routine()

@@ -124,11 +124,22 @@ fn outcomes(story: Wording, earlier: Sheet, latest: Sheet) -> List<Outcome> {
   story.findings(earlier, latest).map(it => it.outcome)
 }
 
+fn is_counted_in(numbered: Sheet, row: Row) -> Bool {
+  numbered.rows.any(it => it.name == row.name and not it.is_summary)
+}
+
 // The two sheets are the model's, at that revision and at the latest.
 fn expect_as_in_model(db: State, revision: Int, earlier: Sheet, latest: Sheet) {
   (story, file) = (story_about(earlier, 0), access.story(db, an_editor(), "out {revision}"))
   expect file.findings().map(it => it.outcome) == outcomes(story, earlier, latest)
   expect file.manuscript.wording.body == corrected(story, earlier, latest).body
+  expect file.earlier_sheet().rows_gained_in(file.sheet, file.lineage.since())
+    == List
+      .filled_by(latest.rows.size, at => at)
+      .filter(
+        at => is_counted_in(latest, latest.rows[at]) and not is_counted_in(earlier, latest.rows[at])
+      )
+      .map(at => file.sheet.rows[at].name)
 
   draft = access.story(db, an_editor(), "draft {revision}").manuscript.wording
   expect outcomes(draft, file.sheet, file.sheet) == outcomes(story, latest, latest)

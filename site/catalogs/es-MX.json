@@ -166,6 +166,7 @@
   "site/src/proposal_card.Say.is_permanent: It can be corrected later, but stays in the story’s history.": "Se puede corregir después, pero quedará en el historial de la nota.",
   "site/src/proposal_card.Say.kept: {words} {count, plural, one {is flagged, and would stay as it is} other {are flagged, and would stay as they are}}. {why} Approve only if the words are still right.": "{words} {count, plural, one {tiene una alerta y se quedaría como está} other {tienen una alerta y se quedarían como están}}. {why} Aprueba solo si el texto sigue siendo correcto.",
   "site/src/proposal_card.Say.mend: Work on the story": "Trabajar en la nota",
+  "site/src/proposal_card.Say.newly_counted: A changed total now counts {rows}, which it didn’t when this story was last approved.": "Un total que cambió ahora incluye {rows}, que no incluía cuando se aprobó esta nota por última vez.",
   "site/src/proposal_card.Say.note: Note to readers": "Aclaración para los lectores",
   "site/src/proposal_card.Say.old_note: The table has been revised since this note was written, so check what it says.": "La tabla se revisó después de escribir esta aclaración. Comprueba lo que dice.",
   "site/src/proposal_card.Say.proposed: Proposed correction": "Corrección propuesta",
@@ -211,7 +212,6 @@
   "site/src/review_screen.Say.no_statements: Nothing in this story is tied to its table, so no revision can flag it.": "Nada en esta nota está vinculado a su tabla, así que ninguna revisión la señalará.",
   "site/src/review_screen.Say.statements: Tied statements": "Datos vinculados",
   "site/src/review_screen.Say.table: {title}, revision {revision}": "{title}, revisión {revision}",
-  "site/src/review_screen.Say.table_changes: In the table, since this story was last approved": "En la tabla, desde la última aprobación de esta nota",
   "site/src/review_screen.Say.versions: Versions": "Versiones",
   "site/src/routine_approval.Say.approve: Approve": "Aprobar",
   "site/src/routine_approval.Say.approve_figures: Approve the changed figures ({count, number})": "Aprobar las cifras que cambiaron ({count, number})",
@@ -305,6 +305,7 @@
   "site/src/table_changes.Say.column: The column “{was}” was renamed “{now}”.": "La columna “{was}” pasó a llamarse “{now}”.",
   "site/src/table_changes.Say.marked: “{row}” was marked as a summary.": "“{row}” se marcó como resumen.",
   "site/src/table_changes.Say.row: The row “{was}” was renamed “{now}”.": "La fila “{was}” pasó a llamarse “{now}”.",
+  "site/src/table_changes.Say.since_approval: In the table, since this story was last approved": "En la tabla, desde la última aprobación de esta nota",
   "site/src/table_changes.Say.unmarked: “{row}” is no longer marked as a summary.": "“{row}” dejó de ser una fila de resumen.",
   "site/src/table_editor.Say.effects: If you save these numbers": "Si guardas estos números",
   "site/src/table_editor.Say.keep_mine: Keep my numbers": "Conservar mis números",

@@ -10,7 +10,7 @@ import ./layout { Newsroom }
 import ./proposal_card { ProposalCard }
 import ./statement_views { cards, FindingCard, MarkedStory }
 import ./status_badge { StatusBadge }
-import ./table_changes { TableChanges }
+import ./table_changes { ChangesSinceApproval }
 
 table Say                           | text: Literal? {
   by(name: Text)                    | `By {name}`
@@ -20,7 +20,6 @@ table Say                           | text: Literal? {
   edit_story                        | `Edit`
   as_published                      | `As published`
   as_proposed                       | `As proposed`
-  table_changes                     | `In the table, since this story was last approved`
   versions                          | `Versions`
   statements                        | `Tied statements`
   no_statements                     | `Nothing in this story is tied to its table, so no revision can flag it.`
@@ -42,12 +41,7 @@ view ReviewScreen(id: Text) at "/desk/{id}" in Newsroom {
   <Heading file={@file}/>
   <div class="with-aside">
     <div class="stack">
-      <TableChanges
-        heading={say(:table_changes)}
-        earlier={@file.earlier_sheet()}
-        since={@file.lineage.since()}
-        later={@file.sheet}
-      />
+      <ChangesSinceApproval changes={@file.table_changes()}/>
       if @status is not :published { <ProposalCard file={@file}/> }
       if @has_two_versions {
         <tabs.Tabs

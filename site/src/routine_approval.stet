@@ -8,6 +8,7 @@ import ../../src/approvals
 import ../../src/tables
 import ./article_diff { ArticleDiff }
 import ./proposal_card { Credits, NoteToReaders }
+import ./table_changes { ChangesSinceApproval }
 
 table Say                     | text: Literal? {
   approve_figures(count: Int) | `Approve the changed figures ({count, number})`
@@ -55,6 +56,7 @@ view Confirmation(table_id: Text, routine: List<Routine>, on.close) {
         for correction in routine key correction.proposal.id {
           <li class="stack">
             <ArticleDiff before={correction.before} after={correction.proposal.wording.article()}/>
+            <ChangesSinceApproval changes={correction.table_changes}/>
             <NoteToReaders note={correction.proposal.note} language={correction.proposal.language}/>
             <Credits proposal={correction.proposal} published={none}/>
           </li>

@@ -1,9 +1,9 @@
 // The pairings and the changed marks between two revisions of a table.
 import messages
-import ../../share/pairings { changed_marks, Pairing }
-import ../../share/sheet { Sheet }
+import ../../share/pairings { Changes }
 
 table Say                      | text: Literal? {
+  since_approval | `In the table, since this story was last approved`
   row(was: Text, now: Text)    | `The row “{was}” was renamed “{now}”.`
   column(was: Text, now: Text) | `The column “{was}” was renamed “{now}”.`
   marked(row: Text)            | `“{row}” was marked as a summary.`
@@ -12,19 +12,21 @@ table Say                      | text: Literal? {
 
 Say is translated
 
-pub view TableChanges(heading: Text, earlier: Sheet, since: List<Pairing>, later: Sheet) {
-  live rows = changed_marks(earlier, since, later)
+pub view ChangesSinceApproval(changes: Changes) {
+  <TableChanges heading={say(:since_approval)} changes={changes}/>
+}
 
-  if since.is_empty() and @rows.is_empty() { return }
+pub view TableChanges(heading: Text, changes: Changes) {
+  if changes.pairings.is_empty() and changes.marks.is_empty() { return }
   <div class="reading table-changes">
     <small>{heading}</small>
     <ul>
-      for at, it in since key at {
+      for at, it in changes.pairings key at {
         <li>
           {say(if it.axis is :row { :row(it.was, it.now) } else { :column(it.was, it.now) })}
         </li>
       }
-      for row in @rows key row.name {
+      for row in changes.marks key row.name {
         <li>
           {say(if row.is_summary { :marked(row.name) } else { :unmarked(row.name) })}
         </li>

@@ -52,9 +52,7 @@ view TableScreen(id: Text, revision: Int? = none) at "/tables/{id}" in Newsroom 
     <div class="stack">
       <TableChanges
         heading={say(:changes)}
-        earlier={@previous}
-        since={@shown.pairings}
-        later={@shown.sheet}
+        changes={pairings.changes_between(@previous, @shown.pairings, @shown.sheet)}
       />
       <Numbers
         key={@shown.number}
