@@ -183,3 +183,54 @@ test "Baja California Sur doesn't name Baja California" {
     expect_refused(team)
   })
 }
+
+// ## Drafting a new leader
+
+fn mexicos(leader: Name, new_leader: Name? = none) -> Sheet {
+  names: List<Name> = ["México", "Ciudad de México", "Jalisco"]
+  homes(
+    names.map(
+      it => (it, some(Number(if it == new_leader { 3 } else if it == leader { 2 } else { 1 })))
+    )
+  )
+}
+
+fn expect_left_for_a_person(team: Cast, story: Wording) {
+  expect team.file().manuscript.wording == story and team.file().status() is :needs_rewording
+}
+
+test "a name that follows an article, or may mean the country, is left for a person" {
+  (words, was, now) = each(
+    ("La Ciudad de México encabeza", "Ciudad de México", "Jalisco"),
+    ("El Estado de México encabeza", "México", "Ciudad de México"),
+    ("El Edomex tiene la renta más alta de México", "México", "Jalisco"),
+  )
+
+  play(() => {
+    story = claiming(Body("[[1|{words}]]"), Name(was))
+    team = published(story, mexicos(Name(was)))
+    team.revise(mexicos(Name(was), new_leader: Name(now)))
+    expect_left_for_a_person(team, story)
+  })
+}
+
+test "so is a claim whose paragraph already names the new leader" {
+  play(() => {
+    story = claiming("[[1|Coahuila encabeza]], seguido de Jalisco.", "Coahuila")
+    team = published(story, homes(three_states))
+    team.revise(overtaken())
+    expect_left_for_a_person(team, story)
+  })
+}
+
+test "the next paragraph may name it" {
+  play(() => {
+    team = published(
+      claiming("[[1|Coahuila encabeza]].\n\nJalisco creció.", "Coahuila"),
+      homes(three_states),
+    )
+    team.revise(overtaken())
+    team.approve()
+    expect as_read(team) == "Jalisco encabeza. Jalisco creció. (1)"
+  })
+}
