@@ -150,6 +150,81 @@ test "a claim isn't moved to a new leader that has only taken the name in its wo
   expect corrected(story, earlier, latest, lineage) == story
 }
 
+// What comes just before the old leader's name, and whether another name can follow it.
+table Lead      | text: Str       | suits_any_name: Bool {
+  nothing       | ""              | true
+  preposition   | "En "           | true
+  el            | "El "           | false
+  la            | "Hoy, LA "      | false
+  los           | "¡Los "         | false
+  las           | "“las\u{a0}"    | false
+  al            | "Va al  "       | false
+  del           | "La renta deL " | false
+  the           | "In The "       | false
+  ends_like_one | "Para Manuel "  | true
+  accented_end  | "Señal "        | true
+  pronoun       | "Para él "      | true
+  further_back  | "El estado "    | true
+}
+
+// What follows the claim, and whether its paragraph then names the new leader.
+table Tail       | text: Str                        | names_new_leader: Bool {
+  nothing        | "."                              | false
+  same_sentence  | ", seguido de NEW."              | true
+  next_sentence  | ". Luego, “NEW”."                | true
+  earlier_name   | ", seguido de Zona Sur."         | true
+  other_spelling | ", seguido de YUCATAN."          | true
+  inside_a_word  | ", según NEWópolis."             | false
+  longer_name    | ", seguido de Península de NEW." | false
+  next_paragraph | ".\nNEW le sigue."               | false
+}
+
+test "a new name is drafted just where it needs no grammar, and isn't there already" {
+  (lead, tail, is_lead_tied) = (each(Lead.all), each(Tail.all), each(true, false))
+  (was, is_the_country) = each(("Coahuila", false), ("Mexico", true), ("Ciudad de México", false))
+  earlier = homes_of([(Name(was), 3), ("Yucatán", 2), ("Península de Yucatán", 1)])
+  var latest = copy earlier
+  latest.rows[1].cells[0] = 4
+
+  opening = if is_lead_tied { "[[1|{lead.text}" } else { "{lead.text}[[1|" }
+  pattern = "{opening}NAME encabeza]]{tail.text.replace("NEW", "Yucatán")}"
+  story = Wording {
+    headline: "Yucatán crece",
+    body: Body(pattern.replace("NAME", was)),
+    ties: [Tie { number: 1, measure: Measure { column: "2026 p/" }, kind: :highest(Name(was)) }],
+  }
+
+  lineage = Lineage { pairings: [row_pairing("Zona Sur", "Yucatán")], approved: 1 }
+  is_drafted = lead.suits_any_name and not is_the_country and not tail.names_new_leader
+  expect corrected(story, earlier, latest, lineage).body
+    == pattern.replace("NAME", if is_drafted { "Yucatán" } else { was })
+}
+
+test "it's the name in the words that may mean the country, and not the row's latest one" {
+  (was, now, expected) = each(("México", "Edomex", "México"), ("Edomex", "México", "Sur"))
+  lineage = Lineage { pairings: [row_pairing(Name(was), Name(now))] }
+  story = Wording {
+    headline: Headline("[[1|Gana {was}]]"),
+    ties: [Tie { number: 1, measure: Measure { column: "2026 p/" }, kind: :highest(Name(was)) }],
+  }.following(lineage.pairings)
+
+  latest = homes_of([(Name(now), 2), ("Sur", 3)])
+  expect corrected(story, homes_of([(Name(was), 2), ("Sur", 1)]), latest, lineage).headline
+    == "[[1|Gana {expected}]]"
+}
+
+test "a name that's drafted into one claim doesn't stop the next in its paragraph" {
+  dearest = Tie { number: 2, measure: rent, kind: :highest("Yucatán") }
+  story = Wording {
+    headline: "[[1|Yucatán led]], and [[2|Yucatán is dearest]]",
+    ties: [fastest, dearest],
+  }
+
+  (earlier, latest) =
+    (rents_of([("Yucatán", 1, 3), ("Sur", 1, 2)]), rents_of([("Yucatán", 1, 3), ("Sur", 1, 4)]))
+  expect corrected(story, earlier, latest).headline == "[[1|Sur led]], and [[2|Sur is dearest]]"
+}
+
 type Rent = Int where 7_000 <= it <= 13_000
 
 test "a draft touches only flagged words, and whatever it writes is true" (
