@@ -58,6 +58,7 @@ What is flagged:
 - A percent change can't be calculated from a start of zero or less. If every row has fallen, the one that fell least is highest, but the app only drafts a new leader from one rise to another.
 - A drafted correction follows the table, and goes away if the numbers go back. Once a person has saved it or sent it back, it changes only when someone edits it.
 - The app leaves a statement for a person to reword if it's tied for highest, can't be calculated or has changed sign. It puts a new leader's name in a claim only if the old name is plainly in its words, and nothing else in that paragraph may be about the old leader: its figure, a claim that doesn't name it, or a number that isn't tied. Years, the count of ordinary rows and the numbers in any name that the tie's own row and columns have had don't stop it. It also leaves a name whose brackets or line break would damage the tie's mark.
+- A claim is also left for a person if the old name directly follows "el", "la", "los", "las", "al", "del" or "the", in any capitals and even outside the tied words. So it is if that name is just "México", or if the claim's paragraph already names the new leader. The headline is a paragraph of its own.
 - Once a row has been renamed, a new leader's name can replace any one of its names in a claim, whatever its capitals and accents. Words that use two of them are left for a person, and so are words whose name is now the new leader's.
 - A correction can't be submitted or approved if it ties a claim to a row that it wasn't published with, and the tied words name a rival and not that row, whatever the column. That includes a claim that the correction adds.
 - A rival is any other ordinary row. For that refusal, one that has left or become a summary still counts, if both rows were in the table when the story was last approved.

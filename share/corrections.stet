@@ -1,5 +1,6 @@
 // Drafts a story's wording anew from revised numbers. What can't be mended safely is left as it is,
 // and so stays flagged until a person rewords it.
+import unicode
 import ./marks { Piece }
 import ./numbers { numbers_in }
 import ./pairings { Lineage }
@@ -23,8 +24,10 @@ pub fn corrected(
     // No figure is blank, so this gives each one that can be calculated.
     mended = match (tie.recheck("", latest, lost_row), tie.kind) {
       (:changed(figure), _) => with_new_figure(draft, tie, figure)
-      (:overtaken([leader]), :highest(row)) if carries_over(tie, leader, before, latest) =>
-        with_new_leader(draft, tie, row, leader, roster)
+      (:overtaken([leader]), :highest(row))
+        if carries_over(tie, leader, before, latest)
+          and not already_names(story, tie, row, leader, roster) =>
+            with_new_leader(draft, tie, row, leader, roster)
       else => none
     }
 
@@ -40,6 +43,22 @@ fn carries_over(tie: Tie, leader: Str, earlier: Sheet?, latest: Sheet) -> Bool {
   numbers = earlier else return false
   (was, now) = (tie.direction else tie.direction_in(numbers), tie.measure.direction(latest, leader))
   was is none | some(:rise) and now is none | some(:rise)
+}
+
+// A new name would give "Jalisco leads, followed by Jalisco". This goes by the story as it was
+// written, so that a name which is drafted into one claim doesn't stop the next.
+fn already_names(
+  story: Wording,
+  tie: Tie,
+  old_leader: Str,
+  new_leader: Str,
+  roster: Roster,
+) -> Bool {
+  marks.paragraphs(story.whole_text()).any(paragraph => {
+    pieces = marks.pieces(paragraph)
+    pieces.any(piece => piece.tie == tie.number)
+      and roster.names_rival(pieces.map(piece => piece.words).join(""), old_leader, new_leader)
+  })
 }
 
 fn with_new_figure(story: Wording, tie: Tie, figure: Text) -> Wording? {
@@ -61,9 +80,14 @@ fn with_new_leader(
   if says_more_of_leader(story, tie, old_leader, roster) { return none }
 
   // Every use of the tie has to be renamed, or moving it would clear the flag on a false one.
-  var new_words = Map<Text, Text>()
-  for piece in marks.pieces(story.whole_text()).filter(it => it.tie == tie.number) {
+  var new_words = Map<Text, Text>(), plain = ""
+  for piece in marks.pieces(story.whole_text()) {
+    start = plain.size
+    plain.add(piece.words)
+    if piece.tie != tie.number { continue }
+
     span = try roster.plain_mention(piece.words, old_leader)
+    if needs_grammar(plain[..start + span.start], piece.words[span.start..span.end]) { return none }
     words = "{piece.words[..span.start]}{new_leader}{piece.words[span.end..]}"
 
     // The new leader may have a name that the old one had, and readers would then see no change.
@@ -76,6 +100,16 @@ fn with_new_leader(
 
   moved = Tie { ..tie, kind: :highest(try Name.of(new_leader)) }
   reworded(story, moved, words => new_words.get(words) else panic("every use has been renamed"))
+}
+
+const articles: [Str] = ["el", "la", "los", "las", "al", "del", "the"]
+
+// An article suits only some names, and "México" may mean the country. That's all the grammar that
+// the app knows.
+fn needs_grammar(before: Str, name: Str) -> Bool {
+  unspaced = unicode.split_suffix_where(before, char => char.is_space() and char != '\n').0
+  last_word = unicode.split_suffix_where(unspaced, unicode.is_word_char).1
+  articles.has(last_word.lower_ascii()) or name_key(name) == "mexico"
 }
 
 // In "rents rose fastest in Yucatán, by 12.5%", a new name would take over the old leader's figure.

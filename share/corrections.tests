@@ -225,6 +225,24 @@ test "a name that's drafted into one claim doesn't stop the next in its paragrap
   expect corrected(story, earlier, latest).headline == "[[1|Sur led]], and [[2|Sur is dearest]]"
 }
 
+test "a claim waits if the story named its new leader, though the draft replaces that name" {
+  dearest = Tie { number: 2, measure: rent, kind: :highest("Sur") }
+  story = Wording {
+    headline: "[[1|Yucatán led]], and [[2|Sur is dearest]]",
+    ties: [fastest, dearest],
+  }
+
+  earlier = rents_of([("Yucatán", 1, 3), ("Sur", 2, 4), ("Norte", 3, 3.5)])
+  latest = rents_of([("Yucatán", 1, 3), ("Sur", 1, 4), ("Norte", 3, 5)])
+  expect corrected(story, earlier, latest).headline
+    == "[[1|Yucatán led]], and [[2|Norte is dearest]]"
+  expect_sound_draft(
+    Wording { ..story, headline: "[[1|Yucatán led]], and [[2|Sur led]]" },
+    earlier,
+    latest,
+  )
+}
+
 type Rent = Int where 7_000 <= it <= 13_000
 
 test "a draft touches only flagged words, and whatever it writes is true" (
@@ -360,7 +378,15 @@ fn expect_sound_draft(story: Wording, earlier: Sheet, revised: Sheet) {
   draft = corrected(story, earlier, revised)
   expect outline(draft.headline) == outline(story.headline)
   expect outline(draft.body) == outline(story.body)
-  expect corrected(draft, earlier, revised) == draft
+
+  // A claim can wait on a name that this draft has since replaced in another.
+  is_freed = draft.ties.any(tie => {
+    tie.check("", revised) is :overtaken([leader])
+      and is_named_beside(story, tie, leader)
+      and not is_named_beside(draft, tie, leader)
+  })
+
+  expect is_freed or corrected(draft, earlier, revised) == draft
 
   (drafted, note) = (draft.statements(), notes.drafted(story, draft, earlier, revised, :english))
   expect not note.contains("Other changes")
@@ -400,6 +426,18 @@ fn may_need_a_person(story: Wording, tie: Tie, row: Name, leader: Str) -> Bool {
   story.statements().any(it => it.tie?.kind == tie.kind and it.words == Phrase.no_name.pattern)
     or story.ties.any(other => other.kind == :value(row))
     or State.all.any(state => state.title == leader and not state.is_ordinary)
+    or is_named_beside(story, tie, leader)
+}
+
+// Whether the claim's paragraph names this leader. "Baja California Sur" does too if its last word
+// runs into the next mark's.
+fn is_named_beside(story: Wording, tie: Tie, leader: Str) -> Bool {
+  story.whole_text().lines().any(line => {
+    line.contains("[[{tie.number}|")
+      and ["|{leader} led]]", "|most in {leader}]]", "{leader} Sur]][["].any(
+        it => line.contains(it)
+      )
+  })
 }
 
 test "in any story, a draft mends what it can, touches nothing else, and tells readers" (

@@ -81,12 +81,18 @@ pub fn Roster.is_named_in(self, words: Str, row: Str) -> Bool {
 // Another ordinary row that's named in the words of a claim about `row`.
 pub fn Roster.rival_named_in(self, words: Str, row: Str) -> Text? {
   (text, own) = (fold(words), @keys_of(row))
-  known = own + @departed_keys
-  rival = try @ordinary.first_where(other => other.keys.any(key => {
-    not @mentions(text, key, known).is_empty() and not own.has(key)
-  }))
-
+  rival = try @ordinary.first_where(other => @has_rival(text, other, own))
   rival.name
+}
+
+// Whether the words around a claim about `row` name this one of its rivals.
+pub fn Roster.names_rival(self, words: Str, row: Str, rival: Str) -> Bool {
+  @ordinary.any(other => other.name == rival and @has_rival(fold(words), other, @keys_of(row)))
+}
+
+fn Roster.has_rival(self, text: Str, rival: KnownRow, own: [Text]) -> Bool {
+  found = rival.keys.filter(key => text.contains(key) and not own.has(key))
+  not found.is_empty() and @has_any(text, found, also_known: own + @departed_keys)
 }
 
 // Whether the words of a claim about `row` name a rival, and not that row. One that has left is no

@@ -42,7 +42,13 @@ test "of any mix of a story and its correction, only the one with the new leader
     ties: [Tie { ..fastest, kind: :highest(was) }],
   }
 
-  draft = corrected(story, earlier, latest)
+  draft = Wording {
+    headline: Headline("[[1|{now} led]]"),
+    body: Body("Rents rose [[1|most in {now}]]."),
+    ties: [Tie { ..fastest, kind: :highest(now) }],
+  }
+
+  expect corrected(story, earlier, latest) == if was == "México" { story } else { draft }
   mix = Wording {
     headline: each(story.headline, draft.headline),
     body: each(story.body, draft.body),
