@@ -2,7 +2,7 @@ import tasks
 import test_tabs { BrowserTab, css, in_row, role, wait }
 import server/scenarios { anonymous }
 import ../share/pairings { column_pairing, row_pairing }
-import ../share/sheet { Number, rents, rents_of, Row, with_summary }
+import ../share/sheet { homes_of, Number, rents, rents_of, Row, with_summary }
 import ./account { joined }
 import ./cast { with_draft, with_published }
 import ./example
@@ -163,6 +163,31 @@ test "a mark stays with a name that's retyped, or that a pasted block moves" wit
       Row { name: "Colima", cells: [1_000, none] },
       Row { name: "Norte", cells: [-3, 4], is_summary: true },
     ]
+  })
+}
+
+const open_cell = css("td input:not([type=checkbox])")
+
+// Opens the cell that shows `shown`, selects its text, and pastes.
+fn paste_over(tab: BrowserTab, shown: Str, pasted: Str) {
+  tab.double_click(css("td", text: shown))
+  tab.press("control+a")
+  tab.paste(open_cell, pasted)
+}
+
+test "a column that's pasted into an open cell goes in three rows, and one line is one number"
+    with test_tabs {
+  (pasted, jalisco) = each(("110\n120\n300", "110"), ("110 120 300", "110,120,300"))
+
+  play(() => {
+    (ana, _) = invited("ana", :reporter)
+    id = ana.send(Server.tables.add(homes_of([
+      ("Jalisco", 100), ("Coahuila", 120), ("Sonora", 300),
+    ])))
+    tab = ana.open_tab("/tables/{id}/revise")
+    paste_over(tab, "100", pasted)
+    tab.click("Save the table")
+    expect rows_shown(tab) == ["Jalisco 100 {jalisco}", "Coahuila 120", "Sonora 300"]
   })
 }
 
