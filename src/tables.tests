@@ -191,6 +191,30 @@ test "a column that's pasted into an open cell goes in three rows, and one line 
   })
 }
 
+test "any block of cells is pasted the same way, whether or not the cell is open" with test_tabs {
+  set_time_limit(2m)
+  (shown, block) = each(
+    ("10,000", "110\r\n120\r\n"),
+    ("10,000", "110\r120"),
+    ("10,000", "110\t120"),
+    ("10,000", "\n110\n120"),
+    ("8,000", "1\t2\t3\n400\t500\t600\n700\t800\t900"),
+    ("Jalisco", "Colima\nSonora"),
+  )
+
+  play(() => {
+    (ana, _) = invited("ana", :reporter)
+    path = "/tables/{ana.send(Server.tables.add(rents()))}/revise"
+    closed = ana.open_tab(path)
+    closed.click(css("td", text: shown))
+    closed.paste(css("[role=grid]"), block)
+
+    opened = ana.open_tab(path)
+    paste_over(opened, shown, block)
+    expect opened.count(open_cell) == 0 and rows_shown(opened) == rows_shown(closed)
+  })
+}
+
 test "the example fits a window of 1,280 pixels, with or without a summary" with test_tabs {
   summary = each("", "Nacional", "TOTAL NACIONAL", "Estados Unidos Mexicanos")
   play(() => {
