@@ -50,6 +50,7 @@ What is flagged:
 - A new row is just added in. A story that isn't published yet goes by the rows that are there.
 - Numbers are written as in Mexico: 12,400.5. "12,4" and "1.2E+11" are refused, and not guessed at. A blank, a dash, "ND", "NA", "NS", "n.s.", "N/E", "C", "*", "..." or "…" is missing.
 - In a cell, an ordinary, no-break or thin space can separate thousands, and so can one that's both thin and no-break, but not along with commas. A number can start with "+" or "(-)". One footnote such as "p/" is dropped from after a number or its "%", but "ND p/" is refused.
+- Several cells that are pasted into an open cell replace what was typed there, and go in the grid as if it weren't open.
 - A table has up to 200 rows and 12 columns of numbers. A number has up to 14 digits and 4 decimals.
 - Totals and rankings are of the ordinary rows, and a table needs at least one. A value or a percent change can be tied to a summary, but a claim that it's highest can't be calculated. A summary that becomes ordinary is just added in.
 - A new row named "Nacional", "Total", "Total nacional" or "Estados Unidos Mexicanos" starts out marked. A row is new if the revision before lacks its name and it isn't paired. Any other keeps its mark, wherever a paste puts it.

@@ -215,6 +215,19 @@ test "any block of cells is pasted the same way, whether or not the cell is open
   })
 }
 
+test "one cell that's pasted into an open one goes in at the caret" with test_tabs {
+  pasted = each("5", "5\n", "5\r\n")
+  play(() => {
+    (ana, _) = invited("ana", :reporter)
+    tab = ana.open_tab("/tables/{ana.send(Server.tables.add(homes_of([("Jalisco", 10)])))}/revise")
+    tab.double_click(css("td", text: "10"))
+    tab.press("end")
+    tab.paste(open_cell, pasted)
+    tab.click("Save the table")
+    expect rows_shown(tab) == ["Jalisco 10 105"]
+  })
+}
+
 test "the example fits a window of 1,280 pixels, with or without a summary" with test_tabs {
   summary = each("", "Nacional", "TOTAL NACIONAL", "Estados Unidos Mexicanos")
   play(() => {

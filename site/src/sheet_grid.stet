@@ -98,6 +98,12 @@ fn grid_columns(typed: TypedSheet, marks: [Bool]) -> List<data_table.Column> {
   columns
 }
 
+// A spreadsheet may end even a single cell with a line break.
+fn is_one_cell(pasted: Str) -> Bool {
+  line = pasted.strip_suffix("\r\n") else pasted.strip_suffix("\n") else pasted
+  not line.bytes.any(byte => byte is '\t' | '\n' | '\r')
+}
+
 pub view CellGrid(edit typed: TypedSheet) {
   var is_pasting = false
   live marks = @typed.summaries()
@@ -114,6 +120,15 @@ pub view CellGrid(edit typed: TypedSheet) {
     })
 
     @typed.change_rows(changed)
+  }
+
+  // An open cell's field would run several cells together, and "110 120" reads as one number.
+  fn paste_in_open_cell(event: TextEvent) {
+    if is_one_cell(event.text) { return }
+    event.prevent_default()
+    event.stop_propagation()
+    @cursor.cancel()
+    @cursor.paste(TextEvent { ..event, in_text_field: false })
   }
 
   fn mark_ticked(is_summary: Bool) {
@@ -156,6 +171,9 @@ pub view CellGrid(edit typed: TypedSheet) {
         position = @typed.rows.find_where(it => it.id == row.id)
         <RowName name={row.name} is_summary={position is some(at) and @marks[at]}/>
       }
+    }
+    view editor(editing) {
+      <div on.paste={paste_in_open_cell(event)}><grid.Editor cursor={@cursor} editing={editing}/></div>
     }
   </grid.Grid>
   if @is_pasting {
