@@ -124,9 +124,8 @@ pub view CellGrid(edit typed: TypedSheet) {
 
   // An open cell's field would run several cells together, and "110 120" reads as one number.
   fn paste_in_open_cell(event: TextEvent) {
-    if is_one_cell(event.text) { return }
+    if @cursor.editing is none or is_one_cell(event.text) { return }
     event.prevent_default()
-    event.stop_propagation()
     @cursor.cancel()
     @cursor.paste(TextEvent { ..event, in_text_field: false })
   }
@@ -163,6 +162,7 @@ pub view CellGrid(edit typed: TypedSheet) {
     label={say(:numbers)}
     style.max-height="65vh"
     style.max-width="{data_table.total_width(@columns) + 70}px"
+    on.paste={paste_in_open_cell(event)}
   >
     view cell(row, field) {
       if letters.find(field) is some(at) {
@@ -171,9 +171,6 @@ pub view CellGrid(edit typed: TypedSheet) {
         position = @typed.rows.find_where(it => it.id == row.id)
         <RowName name={row.name} is_summary={position is some(at) and @marks[at]}/>
       }
-    }
-    view editor(editing) {
-      <div on.paste={paste_in_open_cell(event)}><grid.Editor cursor={@cursor} editing={editing}/></div>
     }
   </grid.Grid>
   if @is_pasting {
