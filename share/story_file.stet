@@ -191,8 +191,7 @@ pub fn StoryFile.is_routine(self) -> Bool {
       and @published is some(published)
       and has_gained_a_row(published.sheet, @sheet, @lineage.since()) {
     every finding in @findings() {
-      finding.statement.tie is some(tie)
-        and (tie.kind is not :total or is_true(tie, finding.statement.words, @sheet))
+      finding.statement.tie?.kind is not some(:total) or not finding.outcome.is_flagged()
     }
   }
 
