@@ -215,6 +215,14 @@ test "a claim that's added in a correction can't name only rivals either" {
   expect file.obstacle() == obstacle
 }
 
+test "a rival that has left keeps its earlier names, though another has taken its last one" {
+  made: List<Pairing> = [row_pairing("Yucatán", "East"), row_pairing("Nuevo León", "East")]
+  story = Wording { headline: "Rents", body: "[[1|Yucatán led]].", ties: [fastest] }.following(made)
+  draft = Wording { ..story, ties: [Tie { ..fastest, kind: :highest("Jalisco") }] }
+  file = file_of(story, draft, rents(), rents_of([("East", 9, 10), ("Jalisco", 9, 12)]))
+  expect StoryFile { ..file, lineage: Lineage { pairings: made } }.obstacle() == :old_leader
+}
+
 test "a longer name still hides a shorter one once its row has left" {
   (was, now, other, is_refused) = each(
     ("Baja California Sur", "Baja California", "Baja California", true),

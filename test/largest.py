@@ -160,7 +160,7 @@ def check_most_sentences():
 
 
 def check_routine(count):
-    """Each of these stories has the most ties, and every one of its figures changes."""
+    """Each of these stories has the most ties, and every one of its figures and rows' names changes."""
     table = call("tables/add", sheet=sheet())
     measure = {"column": name(0), "since": None}
     ties = [{**tie, "measure": measure, "kind": "total"} for tie in wording()["ties"]]
@@ -171,9 +171,15 @@ def check_routine(count):
         save(story, wording={"headline": "Large", "body": body, "ties": ties})
         approve(story, edition=0)
 
-    call("tables/revise", id=table, based_on=1, sheet=sheet(revised_row=198))
+    revised = sheet(revised_row=198)
+    pairings = [{"axis": "row", "was": name(at), "now": name(200 + at)} for at in range(200)]
+    for row, pairing in zip(revised["rows"], pairings):
+        row["name"] = pairing["now"]
+    call("tables/revise", id=table, based_on=1, sheet=revised, pairings=pairings)
     call("tables/tied_stories", id=table)
-    shown = [it["proposal"] for it in call("tables/routine_corrections", id=table)]
+    routine = call("tables/routine_corrections", id=table)
+    assert all(it["table_changes"] == {"pairings": pairings, "marks": []} for it in routine)
+    shown = [it["proposal"] for it in routine]
     seen = [{key: it[key] for key in ("id", "edition", "revision")} for it in shown]
     assert call("approvals/approve_routine", table_id=table, seen=seen) == count
     assert call("tables/routine_corrections", id=table) == []
