@@ -1,4 +1,5 @@
 # Reviews
+The six bugs below have been fixed. The owner has since changed what's asked about in the first review's questions 1, 2 and 6, the second's question 1, and the part of its question 4 about "México". NOTES.md has those rules. For the other questions, the owner has chosen to leave things as they are.
 
 ## 2027-01-08, of 02ef0d2
 I read the server, the shared checks, and the screens for tables, stories and readers. Then I tried:

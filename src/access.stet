@@ -225,7 +225,11 @@ fn routine_correction(db: State, me: Journalist, id: Str) -> Routine? {
   file = story(db, me, id)
   published = try file.published
   if not file.is_routine() { return none }
-  Routine { proposal: file.proposal(), before: published.wording.article(), table_changes: file.table_changes() }
+  Routine {
+    proposal: file.proposal(),
+    before: published.wording.article(),
+    table_changes: file.table_changes(),
+  }
 }
 
 pub fn story_to_edit(db: State, me: Journalist, id: Str) -> StoryFile {

@@ -31,7 +31,7 @@ table Say                                    | text: Literal? {
   untied(words: Text, count: Int)            | `{words} {count, plural, other {would}} no longer be tied to the table.`
   retied(words: Text, count: Int, tie: Text) | `{words} {count, plural, other {would}} be tied to: {tie}. Check that the rest of the story still fits.`
   kept(words: Text, count: Int, why: Text)   | `{words} {count, plural, one {is flagged, and would stay as it is} other {are flagged, and would stay as they are}}. {why} Approve only if the words are still right.`
-  newly_counted(rows: Text) | `A changed total now counts {rows}, which it didn’t when this story was last approved.`
+  newly_counted(rows: Text)                  | `A changed total now counts {rows}, which it didn’t when this story was last approved.`
   mend                                       | `Work on the story`
   publish                                    | `Approve and publish`
   correct                                    | `Approve the correction`
@@ -120,7 +120,9 @@ fn quoted(places: [Text]) -> Text { locale.list(places.map(words => "“{words}�
 view NewlyCounted(file: StoryFile) {
   live rows = file.newly_counted(file.findings()).map(name => Text(name))
 
-  if not @rows.is_empty() { <p class="alert warning">{say(:newly_counted(quoted(@rows)))}</p> }
+  if not @rows.is_empty() {
+    <p class="alert warning">{say(:newly_counted(quoted(@rows)))}</p>
+  }
 }
 
 view KeptFlags(file: StoryFile) {

@@ -3,7 +3,7 @@ import messages
 import ../../share/pairings { Changes }
 
 table Say                      | text: Literal? {
-  since_approval | `In the table, since this story was last approved`
+  since_approval               | `In the table, since this story was last approved`
   row(was: Text, now: Text)    | `The row “{was}” was renamed “{now}”.`
   column(was: Text, now: Text) | `The column “{was}” was renamed “{now}”.`
   marked(row: Text)            | `“{row}” was marked as a summary.`
