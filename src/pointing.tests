@@ -1,7 +1,7 @@
 // Scenes in which a press on the grid could land on another cell.
 import test_tabs { BrowserTab, css, in_row, role, wait }
 import server/scenarios { TestClient }
-import ../share/sheet { homes_of, Name, Number, Row, Sheet }
+import ../share/sheet { homes_of, max_columns, Name, Number, Row, Sheet }
 import ./cast { Cast }
 import ./example
 import ./main { play }
@@ -61,9 +61,10 @@ fn Screen.band(self) -> (F64, F64) {
   (max(headings.y + headings.height, bar.height), min(grid.y + grid.height, foot))
 }
 
+// A browser scrolls by whole pixels, so a fraction of one may stay hidden.
 fn Screen.is_in_view(self, target: Str) -> Bool {
   (box, (top, bottom)) = (@tab.bounding_box(target), @band())
-  top <= box.y.ceil() and (box.y + box.height).floor() <= bottom
+  top - 1.0 < box.y and box.y + box.height < bottom + 1.0
 }
 
 fn showing(text: Str) -> Text { css("td", text: text) }
@@ -179,5 +180,137 @@ test "the down arrow brings the last state into view" {
     expect screen.is_in_view(showing("132"))
     enter(screen.tab, "999")
     expect screen.save_changes() == [("Zacatecas", 999)]
+  })
+}
+
+// ## Any window, scrolled anywhere
+
+const windows: List<(Int, Int)> = [
+  (1_280, 800), (1_366, 650), (1_920, 1_080), (390, 800), (844, 390),
+]
+
+// It's wider than any of those windows' grids.
+fn wide_homes() -> Sheet {
+  rows = homes().rows.map(row => Row { ..row, cells: List.filled(max_columns, row.cells[0]) })
+  Sheet { ..homes(), columns: List.filled_by(max_columns, at => Name("Año {at}")), rows }
+}
+
+// Scrolls the rows by `within`, and then the page, to put the grid's top as near `top` as it goes.
+fn Screen.scroll(self, top: F64, within: F64) {
+  (bar, grid) = (css(".shell > header"), css(".sheet-grid"))
+  @tab.scroll_by(grid, -9_999.0, -9_999.0)
+  @tab.scroll_by(grid, 0.0, within)
+  @tab.scroll_by(bar, 0.0, @tab.bounding_box(grid).y - top)
+}
+
+// A point of the window, and the row and the column of numbers that a person sees there.
+data Spot { x: F64, y: F64, row: Int, column: Int }
+
+fn Screen.spot(self, x: F64, y: F64) -> Spot {
+  names = css("tbody tr[aria-rowindex] > :nth-child(2)")
+  drawn = @tab.bounding_boxes(names).count(box => box.y <= y)
+  name = @tab.texts(names)[drawn - 1]
+  row = states.find_where(state => name == state or name == "{state} summary")
+    else panic("a state's name was typed over")
+  Spot { x, y, row, column: @tab.bounding_boxes(css("th.numeric")).count(box => box.x <= x) - 1 }
+}
+
+// This goes by the window, as a hand does, and doesn't follow a cell that has moved.
+fn Screen.point_at(self, spot: Spot) {
+  page = @tab.bounding_box(css("html"))
+  @tab.point_at(css("html"), spot.x - page.x, spot.y - page.y)
+}
+
+type Gesture = click | double_click | drag | tick
+
+// Makes a gesture, acts on what it chose, and does to `wanted` what the person meant to do.
+// Only a drag goes as far as `end`.
+fn Screen.act(self, gesture: Gesture, start: Spot, end: Spot, edit wanted: Sheet) {
+  typed = 900 + Int(gesture)
+  match gesture {
+    :click => @press(start, start)
+    :drag => @press(start, end)
+    :double_click => {
+      @point_at(start)
+      @tab.double_click(css("html"))
+      @tab.press("control+a")
+    }
+    :tick => {
+      box = @tab.bounding_box("Select {states[start.row]}")
+      middle = Spot { ..start, x: box.x + box.width / 2.0, y: box.y + box.height / 2.0 }
+      @press(middle, middle)
+    }
+  }
+
+  match gesture {
+    :click | :double_click => {
+      enter(@tab, "{typed}")
+      wanted.rows[start.row].cells[start.column] = Number(typed)
+    }
+    :drag => {
+      @tab.press("delete")
+      for row in min(start.row, end.row)..=max(start.row, end.row) {
+        for column in min(start.column, end.column)..=max(start.column, end.column) {
+          wanted.rows[row].cells[column] = none
+        }
+      }
+    }
+    :tick => {
+      @tab.click("Mark as summaries")
+      wanted.rows[start.row].is_summary = true
+    }
+  }
+}
+
+// A hand is never quite still, and a browser then looks again at what's under it.
+fn Screen.press(self, start: Spot, end: Spot) {
+  @point_at(start)
+  @tab.pointer_down()
+  for shake in [1.0, 0.0] { @point_at(Spot { ..end, x: end.x + shake }) }
+
+  @tab.pointer_up()
+}
+
+test "a press at either edge of what's in view reaches just the cells that were pressed" {
+  (width, height) = each(windows)
+  (share_above, within) = each((0.6, 0.0), (-0.1, 200.0))
+
+  play(() => {
+    screen = revising(wide_homes(), width, height)
+    var wanted = wide_homes()
+    for gesture in [Gesture.drag, :click, :double_click, :tick] {
+      for is_at_top in [true, false] {
+        screen.scroll(share_above * F64(height), within)
+        (grid, (top, bottom)) = (screen.tab.bounding_box(css(".sheet-grid")), screen.band())
+
+        // A cell needs only a sliver in view, but a tick box is in the middle of its row.
+        inset = if gesture is :tick { 20.0 } else { 3.0 }
+        x = grid.x + grid.width - if gesture is :double_click { 125.0 } else { 15.0 }
+        (first, last) = (screen.spot(x, top + inset), screen.spot(x, bottom - inset))
+        (start, end) = if is_at_top { (first, last) } else { (last, first) }
+        screen.act(gesture, start, end, edit wanted)
+      }
+    }
+
+    expect screen.save() == wanted
+  })
+}
+
+test "a cell that's reached with the keys comes into view, wherever the last click left the page" {
+  (width, height) = each(windows)
+  play(() => {
+    screen = revising(wide_homes(), width, height)
+    (tab, current) = (screen.tab, css("td[aria-selected=true]"))
+    for key in ["arrowdown", "pagedown", "end", "control+end", "arrowup", "control+home"] {
+      screen.scroll(0.6 * F64(height), 200.0)
+      grid = tab.bounding_box(css(".sheet-grid"))
+      spot = screen.spot(grid.x + grid.width - 15.0, screen.band().1 - 3.0)
+      screen.press(spot, spot)
+      tab.press(key)
+
+      box = tab.bounding_box(current)
+      expect screen.is_in_view(current)
+      expect grid.x <= box.x and (box.x + box.width).floor() <= grid.x + grid.width
+    }
   })
 }

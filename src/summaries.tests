@@ -22,12 +22,7 @@ fn homes_and(summary: Name, count: Number) -> Sheet {
   homes_of(three_states + [(summary, count)], [summary])
 }
 
-// The window is tall, since a grid that's partly out of view scrolls in the middle of a click.
-fn revise_tab(team: Cast) -> BrowserTab {
-  tab = team.ana.open_tab("/tables/{team.table_id}/revise")
-  tab.resize(1_280, 1_400)
-  tab
-}
+fn revise_tab(team: Cast) -> BrowserTab { team.ana.open_tab("/tables/{team.table_id}/revise") }
 
 // Rows and columns count from 0, and the first column has the names.
 fn cell(row: Int, column: Int = 0) -> Text {
