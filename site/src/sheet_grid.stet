@@ -8,6 +8,7 @@ import widgets/dialog
 import ../../share/numbers
 import ../../share/sheet { max_columns, max_rows, Number }
 import ./grid_rows { grid_row, GridRow, letters }
+import ./held_still { HeldStill }
 import ./table_screen { Cell, RowName }
 import ./typed_sheet { TypedRow, TypedSheet }
 
@@ -141,38 +142,40 @@ pub view CellGrid(edit typed: TypedSheet) {
     @list.clear_selection()
   }
 
-  <div class="row">
-    <button type="button" disabled={@typed.rows.size == max_rows} on.click={@typed.add_row()}>
-      <Icon name={icons.plus}/>{say(:add_row)}
-    </button>
-    if not @list.selected.is_empty() {
-      <button type="button" on.click={mark_ticked(true)}>{say(:mark)}</button>
-      <button type="button" on.click={mark_ticked(false)}>{say(:unmark)}</button>
-      <button type="button" on.click={remove_ticked()}>{say(:remove_rows)}</button>
-    }
-    <button type="button" class="end" on.click={@is_pasting = true}>
-      <Icon name={icons.clipboard_paste}/>{say(:paste)}
-    </button>
-  </div>
-  <small class="muted">"{say(:hint)} {say(:mark_hint)}"</small>
-  <grid.Grid
-    class="sheet-grid"
-    table={@list}
-    cursor={@cursor}
-    label={say(:numbers)}
-    style.max-height="65vh"
-    style.max-width="{data_table.total_width(@columns) + 70}px"
-    on.paste={paste_in_open_cell(event)}
-  >
-    view cell(row, field) {
-      if letters.find(field) is some(at) {
-        <TypedCell typed={row.cells()[at]}/>
-      } else {
-        position = @typed.rows.find_where(it => it.id == row.id)
-        <RowName name={row.name} is_summary={position is some(at) and @marks[at]}/>
+  <HeldStill>
+    <div class="row">
+      <button type="button" disabled={@typed.rows.size == max_rows} on.click={@typed.add_row()}>
+        <Icon name={icons.plus}/>{say(:add_row)}
+      </button>
+      if not @list.selected.is_empty() {
+        <button type="button" on.click={mark_ticked(true)}>{say(:mark)}</button>
+        <button type="button" on.click={mark_ticked(false)}>{say(:unmark)}</button>
+        <button type="button" on.click={remove_ticked()}>{say(:remove_rows)}</button>
       }
-    }
-  </grid.Grid>
+      <button type="button" class="end" on.click={@is_pasting = true}>
+        <Icon name={icons.clipboard_paste}/>{say(:paste)}
+      </button>
+    </div>
+    <small class="muted">"{say(:hint)} {say(:mark_hint)}"</small>
+    <grid.Grid
+      class="sheet-grid"
+      table={@list}
+      cursor={@cursor}
+      label={say(:numbers)}
+      style.max-height="65vh"
+      style.max-width="{data_table.total_width(@columns) + 70}px"
+      on.paste={paste_in_open_cell(event)}
+    >
+      view cell(row, field) {
+        if letters.find(field) is some(at) {
+          <TypedCell typed={row.cells()[at]}/>
+        } else {
+          position = @typed.rows.find_where(it => it.id == row.id)
+          <RowName name={row.name} is_summary={position is some(at) and @marks[at]}/>
+        }
+      }
+    </grid.Grid>
+  </HeldStill>
   if @is_pasting {
     <PasteDialog
       on.close={@is_pasting = false}
