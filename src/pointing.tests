@@ -171,6 +171,24 @@ test "one click ticks a row" {
   })
 }
 
+// Leaves the cell open, with `text` in it.
+fn retype(tab: BrowserTab, target: Str, text: Str) {
+  tab.double_click(target)
+  tab.type(open_cell, text)
+}
+
+test "a click that closes a retyped name chooses the number that was clicked" {
+  (height, name) = each((1_400, "Ags."), (2_000, "Ags."), (1_400, "Estado Libre de Aguascalientes"))
+  play(() => {
+    screen = revising(height: height)
+    retype(screen.tab, showing("Aguascalientes"), name)
+    screen.tab.click(showing("111"))
+    enter(screen.tab, "999")
+    expect screen.tab.is_visible("Row “Aguascalientes”")
+    expect screen.save_changes() == [("Guanajuato", 999)]
+  })
+}
+
 test "the down arrow brings the last state into view" {
   play(() => {
     screen = revising()
