@@ -207,10 +207,10 @@ const windows: List<(Int, Int)> = [
   (1_280, 800), (1_366, 650), (1_920, 1_080), (390, 800), (844, 390),
 ]
 
-// It's wider than any of those windows' grids.
-fn wide_homes() -> Sheet {
-  rows = homes().rows.map(row => Row { ..row, cells: List.filled(max_columns, row.cells[0]) })
-  Sheet { ..homes(), columns: List.filled_by(max_columns, at => Name("Año {at}")), rows }
+// With the most columns, it's wider than any of those windows' grids.
+fn homes_in(columns: Size) -> Sheet {
+  rows = homes().rows.map(row => Row { ..row, cells: List.filled(columns, row.cells[0]) })
+  Sheet { ..homes(), columns: List.filled_by(columns, at => Name("Año {at}")), rows }
 }
 
 // Scrolls the rows by `within`, and then the page, to put the grid's top as near `top` as it goes.
@@ -294,8 +294,8 @@ test "a press at either edge of what's in view reaches just the cells that were 
   (share_above, within) = each((0.6, 0.0), (-0.1, 200.0))
 
   play(() => {
-    screen = revising(wide_homes(), width, height)
-    var wanted = wide_homes()
+    screen = revising(homes_in(max_columns), width, height)
+    var wanted = homes_in(max_columns)
     for gesture in [Gesture.drag, :click, :double_click, :tick] {
       for is_at_top in [true, false] {
         screen.scroll(share_above * F64(height), within)
@@ -317,7 +317,7 @@ test "a press at either edge of what's in view reaches just the cells that were 
 test "a cell that's reached with the keys comes into view, wherever the last click left the page" {
   (width, height) = each(windows)
   play(() => {
-    screen = revising(wide_homes(), width, height)
+    screen = revising(homes_in(max_columns), width, height)
     (tab, current) = (screen.tab, css("td[aria-selected=true]"))
     for key in ["arrowdown", "pagedown", "end", "control+end", "arrowup", "control+home"] {
       screen.scroll(0.6 * F64(height), 200.0)
@@ -330,5 +330,56 @@ test "a cell that's reached with the keys comes into view, wherever the last cli
       expect screen.is_in_view(current)
       expect grid.x <= box.x and (box.x + box.width).floor() <= grid.x + grid.width
     }
+  })
+}
+
+// ## A page that changes under the pointer
+
+// What's in the open cell when the next press closes it.
+type Retyping = new_name | old_name | long_name | long_number
+
+test "a press that closes a cell reaches just the cells that were pressed, whatever that moves" {
+  (width, height) = each((1_280, 2_000), (1_366, 650), (390, 800))
+  gesture = each(Gesture.all)
+  play(() => {
+    var wanted = homes_in(2)
+    screen = revising(wanted, width, height)
+    for at, retyping in Retyping.all {
+      (column, text) = match retyping {
+        :new_name => (0, "Ags.")
+        :old_name => (0, "Aguascalientes")
+        :long_name => (0, "Estado Libre de Aguascalientes")
+        :long_number => (1, "12345678901234")
+      }
+
+      screen.scroll(0.2 * F64(height), 0.0)
+      retype(screen.tab, css("tr[aria-rowindex='2'] > :nth-child({column + 2})"), text)
+      if column == 0 { wanted.rows[0].name = Name(text) }
+      if column == 1 { wanted.rows[0].cells[0] = 12_345_678_901_234 }
+
+      // It's near a cell's left edge, which a wider column would push past it.
+      box = screen.tab.bounding_box(css("tr[aria-rowindex='{at + 3}'] > :nth-child({column + 3})"))
+      (start, end) = (screen.spot(box.x + 9.0, box.y + 9.0), screen.spot(box.x + 9.0, box.y + 45.0))
+      screen.act(gesture, start, end, edit wanted)
+    }
+
+    expect screen.save() == wanted
+  })
+}
+
+test "a colleague's revision that arrives in the middle of a click doesn't move it" {
+  play(() => {
+    screen = revising()
+    id = screen.ana.send(Server.tables.list())[0].id
+    box = screen.tab.bounding_box(showing("106"))
+    screen.point_at(screen.spot(box.x + 9.0, box.y + 9.0))
+    screen.tab.pointer_down()
+    screen.ana.send(Server.tables.revise(id, 1, Sheet { ..homes(), source: "Otra" }))
+    wait(2s)
+    screen.point_at(screen.spot(box.x + 10.0, box.y + 9.0))
+    screen.tab.pointer_up()
+    enter(screen.tab, "999")
+    screen.tab.click("Keep my numbers")
+    expect screen.save_changes() == [("Colima", 999)]
   })
 }
