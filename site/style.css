@@ -33,6 +33,8 @@ tr:has(.summary-mark) { --row-background: light-dark(#e9eff7, #1d2a3a); font-wei
 .summary-mark { margin-inline-start: .35rem; box-shadow: inset 0 0 0 1px }
 .headings { display: flex; flex-flow: row wrap; gap: .5rem }
 .headings > :is(input, .input) { width: 10.5rem }
+/* A scrollbar that appeared during a click would move the grid sideways. */
+:root:has(.sheet-grid) { overflow-y: scroll }
 .sheet-grid :is(td, th) { border-inline-end: 1px solid var(--border) }
 .sheet-grid :is(td, th):last-child { padding-inline-end: .75rem }
 .pairings .columns { --column-width: 14rem; --gap: .75rem; overflow-wrap: anywhere }

@@ -336,7 +336,7 @@ test "a cell that's reached with the keys comes into view, wherever the last cli
 // ## A page that changes under the pointer
 
 // What's in the open cell when the next press closes it.
-type Retyping = new_name | old_name | long_name | long_number
+type Retyping = new_name | old_name | long_number | long_name
 
 test "a press that closes a cell reaches just the cells that were pressed, whatever that moves" {
   (width, height) = each((1_280, 2_000), (1_366, 650), (390, 800))
@@ -348,12 +348,12 @@ test "a press that closes a cell reaches just the cells that were pressed, whate
       (column, text) = match retyping {
         :new_name => (0, "Ags.")
         :old_name => (0, "Aguascalientes")
-        :long_name => (0, "Estado Libre de Aguascalientes")
         :long_number => (1, "12345678901234")
+        :long_name => (0, "Estado Libre de Aguascalientes")
       }
 
-      screen.scroll(0.2 * F64(height), 0.0)
       retype(screen.tab, css("tr[aria-rowindex='2'] > :nth-child({column + 2})"), text)
+      screen.scroll(0.2 * F64(height), 0.0)
       if column == 0 { wanted.rows[0].name = Name(text) }
       if column == 1 { wanted.rows[0].cells[0] = 12_345_678_901_234 }
 
@@ -381,5 +381,16 @@ test "a colleague's revision that arrives in the middle of a click doesn't move 
     enter(screen.tab, "999")
     screen.tab.click("Keep my numbers")
     expect screen.save_changes() == [("Colima", 999)]
+  })
+}
+
+test "a column widens for its new text once a second click can no longer follow" {
+  play(() => {
+    tab = revising().tab
+    retype(tab, showing("Coahuila"), "Coahuila de Zaragoza, norte")
+    tab.click(showing("102"))
+    before = tab.bounding_box(showing("Colima")).width
+    wait(1s)
+    expect tab.bounding_box(showing("Colima")).width > before
   })
 }

@@ -107,8 +107,9 @@ fn is_one_cell(pasted: Str) -> Bool {
 
 pub view CellGrid(edit typed: TypedSheet) {
   var is_pasting = false
+  var held_columns: List<data_table.Column>? = none
   live marks = @typed.summaries()
-  live columns = grid_columns(@typed, @marks)
+  live columns = @held_columns else grid_columns(@typed, @marks)
   live rows = @typed.rows.map(row => grid_row(row.id, row.name, row.cells, Text("")))
   live list =
     data_table.table(@rows, row => "{row.id}", @columns, is_paged: false, selectable: true)
@@ -142,7 +143,7 @@ pub view CellGrid(edit typed: TypedSheet) {
     @list.clear_selection()
   }
 
-  <HeldStill>
+  <HeldStill on.hold_columns={@held_columns = if value { some(@columns) } else { none }}>
     <div class="row">
       <button type="button" disabled={@typed.rows.size == max_rows} on.click={@typed.add_row()}>
         <Icon name={icons.plus}/>{say(:add_row)}
