@@ -189,6 +189,17 @@ test "a click that closes a retyped name chooses the number that was clicked" {
   })
 }
 
+test "a double click that closes a cell opens another at the foot of a phone" {
+  play(() => {
+    screen = revising(width: 390)
+    retype(screen.tab, showing("101"), "555")
+    screen.tab.scroll_by(css(".shell > header"), 0.0, -9_999.0)
+    screen.tab.double_click(showing("103"))
+    expect screen.tab.value(in_row("Baja California Sur", open_cell)) == "103"
+    expect not screen.tab.has_text(css("body"), "may not have been saved")
+  })
+}
+
 test "the down arrow brings the last state into view" {
   play(() => {
     screen = revising()
