@@ -372,6 +372,7 @@ test "a press that closes a cell reaches just the cells that were pressed, whate
       box = screen.tab.bounding_box(css("tr[aria-rowindex='{at + 3}'] > :nth-child({column + 3})"))
       (start, end) = (screen.spot(box.x + 9.0, box.y + 9.0), screen.spot(box.x + 9.0, box.y + 45.0))
       screen.act(gesture, start, end, edit wanted)
+      expect screen.tab.texts(role(:alert)).all(alert => alert.is_empty())
     }
 
     expect screen.save() == wanted
