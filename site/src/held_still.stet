@@ -21,6 +21,13 @@ fn place_of(grid: Element) -> Place {
   }
 }
 
+// Leaving an open cell's field keeps its text. If the grid removed it while it had the focus, the
+// page would warn that the text may be lost, in a notice that can cover the `pressed` cell.
+fn leave_other_cell(pressed: Element) {
+  field = document.query_selector(".sheet-grid td :focus") else return
+  if not pressed.contains(field) { field.blur() }
+}
+
 // Goes round a grid and its buttons. A press there holds the grid until a second click can no
 // longer follow, or until a key or a press elsewhere. Scrolling can't make up for a wider column,
 // so `on.hold_columns` says when the columns have to stay as they are.
@@ -33,7 +40,7 @@ pub view HeldStill(children: view(), on.hold_columns: Bool) {
 
   // The grid hears a press, or a drag into a cell, between a capturing listener and a plain one.
   fn listen(area: HTMLElement) {
-    window.on_mousedown(event => press(area, event.target?.as<Node>()), capture: true)
+    window.on_mousedown(event => press(area, event.target?.as<Element>()), capture: true)
     area.on_mousedown(_ => put_back(area))
     area.on_pointerover(_ => note_place(area), capture: true)
     area.on_mouseover(_ => put_back(area))
@@ -43,11 +50,12 @@ pub view HeldStill(children: view(), on.hold_columns: Bool) {
     MutationObserver(_ => put_back(area)).observe(document, child_list: true, subtree: true)
   }
 
-  fn press(area: Element, target: Node?) {
+  fn press(area: Element, target: Element?) {
     if not area.contains(target) { return let_go() }
     let_go_soon.stop()
     @held = place_of(grid_in(area))
     on.hold_columns(grid_in(area).contains(target))
+    if target?.closest("td") is some(cell) { leave_other_cell(cell) }
   }
 
   // The person may have scrolled since the press began.
