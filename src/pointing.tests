@@ -200,6 +200,18 @@ test "a double click that closes a cell opens another at the foot of a phone" {
   })
 }
 
+test "scrolling with a finger leaves the cell that was tapped as the only one chosen" {
+  play(() => {
+    screen = revising()
+    screen.tab.tap(showing("102"))
+    screen.tab.finger_down(showing("106"), 20.0, 20.0)
+    screen.tab.finger_move(showing("106"), 20.0, -40.0)
+    screen.tab.finger_up()
+    screen.tab.press("delete")
+    expect screen.save_changes() == [("Baja California", none)]
+  })
+}
+
 test "the down arrow brings the last state into view" {
   play(() => {
     screen = revising()
