@@ -418,3 +418,41 @@ test "a column widens for its new text once a second click can no longer follow"
     expect tab.bounding_box(showing("Colima")).width > before
   })
 }
+
+// ## After the press
+
+type Choice = by_click | by_tap | by_drag_that_leaves
+type Passing = hover | swipe | slide_from_heading | slide_from_tick_box
+
+test "once a press is over, passing over other cells chooses none of them" {
+  choice = each(Choice.all)
+  play(() => {
+    tab = revising().tab
+    (chosen, other) = (showing("102"), showing("106"))
+    for passing in Passing.all {
+      match choice {
+        :by_click => tab.click(chosen)
+        :by_tap => tab.tap(chosen)
+        :by_drag_that_leaves => {
+          tab.hover(chosen)
+          tab.pointer_down()
+          tab.point_at(chosen, 400.0, 10.0)
+          tab.pointer_up()
+        }
+      }
+
+      match passing {
+        :hover => tab.hover(other)
+        :swipe => {
+          tab.finger_down(other, 20.0, 20.0)
+          tab.finger_move(other, 20.0, -20.0)
+          tab.finger_up()
+        }
+        :slide_from_heading => tab.drag(css("th.numeric"), other)
+        :slide_from_tick_box => tab.drag("Select Colima", other)
+      }
+
+      expect (passing, tab.texts(css("td[aria-selected=true]"))) == (passing, ["102"])
+    }
+  })
+}
