@@ -31,7 +31,10 @@ fn leave_other_cell(pressed: Element) {
 // Goes round a grid and its buttons. A press there holds the grid until a second click can no
 // longer follow, or until a key or a press elsewhere. Scrolling can't make up for a wider column,
 // so `on.hold_columns` says when the columns have to stay as they are.
-pub view HeldStill(children: view(), on.hold_columns: Bool) {
+//
+// `on.release` is the end of any press. The grid doesn't hear that of a tap, or of a drag that has
+// left it, and would take the next touch for more of the same drag.
+pub view HeldStill(children: view(), on.hold_columns: Bool, on.release) {
   var held: Place? = none
 
   // These pad the area, where the page can't scroll far enough without. The next key removes them.
@@ -45,7 +48,7 @@ pub view HeldStill(children: view(), on.hold_columns: Bool) {
     area.on_pointerover(_ => note_place(area), capture: true)
     area.on_mouseover(_ => put_back(area))
     window.on_scroll(_ => note_place(area), capture: true)
-    window.on_mouseup(_ => let_go_soon(), capture: true)
+    window.on_mouseup(_ => release(), capture: true)
     window.on_keydown(event => leave_to_keys(area, event.key), capture: true)
     MutationObserver(_ => put_back(area)).observe(document, child_list: true, subtree: true)
   }
@@ -56,6 +59,11 @@ pub view HeldStill(children: view(), on.hold_columns: Bool) {
     @held = place_of(grid_in(area))
     on.hold_columns(grid_in(area).contains(target))
     if target?.closest("td") is some(cell) { leave_other_cell(cell) }
+  }
+
+  fn release() {
+    on.release()
+    let_go_soon()
   }
 
   // The person may have scrolled since the press began.

@@ -143,7 +143,10 @@ pub view CellGrid(edit typed: TypedSheet) {
     @list.clear_selection()
   }
 
-  <HeldStill on.hold_columns={@held_columns = if value { some(@columns) } else { none }}>
+  <HeldStill
+    on.hold_columns={@held_columns = if value { some(@columns) } else { none }}
+    on.release={@cursor.end_drag()}
+  >
     <div class="row">
       <button type="button" disabled={@typed.rows.size == max_rows} on.click={@typed.add_row()}>
         <Icon name={icons.plus}/>{say(:add_row)}
