@@ -1,8 +1,7 @@
 # Notes
 
 ## Open questions
-- **Should a total that has gained a row stop the button even if its figure stays the same?** Today it doesn't, since the ticket's rule is about a changed total. So if the new row is zero or rounds away, the button can correct the story's other figures, and from then on that row is one that the story counted.
-- **Should a flagged claim that names only rivals be refused when it keeps its row, and only its column moves?** Today it is, since moving a tie must never clear such a flag. So if the column of "Coahuila [[1|supera a Jalisco]]" is replaced unpaired, the tied words have to take in "Coahuila" before the story can be corrected.
+None.
 
 ## Rules that must always hold
 Who may do what:
@@ -35,6 +34,10 @@ What is flagged:
 - Marking or pairing never makes a row that a story counted count as zero, or twice.
 - A row that has gone never counts as zero, whatever comes in its place. If any row that was ordinary when a story was last approved has gone unpaired, or is now a summary, the story's totals and its claims of being highest can't be calculated. They're flagged with the first such row's name, and left for a person.
 
+In the grid, whatever the window's size and however much of the grid is in view:
+- What I type or delete after a click goes to the cell that I clicked, and to no other.
+- A cell that I reach with the keys comes into view.
+
 ## Other rules that a user would notice
 - Headlines can have ties too. A figure is always written as the table gives it, so "12,400" can't be typed as "12400" or "12.4k". It replaces the whole of the number that's selected or at the caret.
 - A draft with a digit against a figure can be saved, and the edit and review screens name the first such figure. A digit in another mark counts, and so does one behind a character that takes no room. A story that was published with one stays as it is for readers, and the desk says that it needs rewording.
@@ -50,6 +53,8 @@ What is flagged:
 - A new row is just added in. A story that isn't published yet goes by the rows that are there.
 - Numbers are written as in Mexico: 12,400.5. "12,4" and "1.2E+11" are refused, and not guessed at. A blank, a dash, "ND", "NA", "NS", "n.s.", "N/E", "C", "*", "..." or "…" is missing.
 - In a cell, an ordinary, no-break or thin space can separate thousands, and so can one that's both thin and no-break, but not along with commas. A number can start with "+" or "(-)". One footnote such as "p/" is dropped from after a number or its "%", but "ND p/" is refused.
+- A click chooses just the cell or tick box that was pressed, a double click opens that cell, and a drag selects from the press to the release. None of them scrolls the grid, so use the wheel or Shift to select past what's in view. Scrolling with a finger chooses nothing.
+- The grid stays where it is from a press until half a second after the release. If the pairings come or go meanwhile, the page scrolls round it, or leaves a gap until the next key. A column takes its new width afterward.
 - Several cells that are pasted into an open cell replace what was typed there, and go in the grid as if it weren't open.
 - A table has up to 200 rows and 12 columns of numbers. A number has up to 14 digits and 4 decimals.
 - Totals and rankings are of the ordinary rows, and a table needs at least one. A value or a percent change can be tied to a summary, but a claim that it's highest can't be calculated. A summary that becomes ordinary is just added in.
@@ -61,7 +66,7 @@ What is flagged:
 - The app leaves a statement for a person to reword if it's tied for highest, can't be calculated or has changed sign. It puts a new leader's name in a claim only if the old name is plainly in its words, and nothing else in that paragraph may be about the old leader: its figure, a claim that doesn't name it, or a number that isn't tied. Years, the count of ordinary rows and the numbers in any name that the tie's own row and columns have had don't stop it. It also leaves a name whose brackets or line break would damage the tie's mark.
 - A claim is also left for a person if the old name directly follows "el", "la", "los", "las", "al", "del" or "the", in any capitals and even outside the tied words. So it is if that name is just "México", or if the claim's paragraph already names the new leader. The headline is a paragraph of its own.
 - Once a row has been renamed, a new leader's name can replace any one of its names in a claim, whatever its capitals and accents. Words that use two of them are left for a person, and so are words whose name is now the new leader's.
-- A correction can't be submitted or approved if it ties a claim to a row that it wasn't published with, and the tied words name a rival and not that row, whatever the column. That includes a claim that the correction adds.
+- A correction can't be submitted or approved if it ties a claim to a row that it wasn't published with, and the tied words name a rival and not that row, whatever the column. That includes a claim that the correction adds, and a flagged one that keeps its row while its column moves.
 - A rival is any other ordinary row. For that refusal, one that has left or become a summary still counts, if both rows were in the table when the story was last approved.
 - The note to readers is drafted in the story's language. A note that a person writes takes its place, and stays as written.
 - A drafted note writes "%" after both figures of a percent change, including a fall that has become a rise. Words that it quotes stay as the story had them.
@@ -76,7 +81,7 @@ What is flagged:
 - A published story keeps its byline and its source line until its next correction, which takes the author's name and the table's title and source as they are then. The review screen shows them, and if they change meanwhile, the editor has to approve again.
 - Where a correction changes the byline, the table's title or the source, its entry in the history shows the old and the new, however long ago it was published. The review screen marks the same differences. The old ones are those that readers last saw.
 - A correction is routine if the app drafted it, it changes only figures, it's ready to approve, and nobody has saved it or sent it back. Its story has no other kind of flag, and it keeps the byline, the table's title and the source that readers have.
-- Nor is a correction routine if a changed total counts a row that it didn't count when the story was last approved, such as a former summary. The story's own screen names those rows.
+- Nor is a correction routine if a changed total counts a row that it didn't count when the story was last approved, such as a former summary. The story's own screen names those rows. A total that gains a row but keeps its figure doesn't stop the button, and that row is then one that the story counted.
 - A correction that was sent back may be routine again once its draft is discarded.
 - On a table's latest revision, an editor gets "Approve the changed figures", with a count, while any of its stories has a routine correction. The one confirmation shows each story's changed words, note, byline and source line, and the same pairings and changed marks as its own screen. A pairing doesn't stop a correction being routine. Each story then gets its own entry in its history.
 - If the table is revised before the editor confirms, or a story joins or leaves that list, nothing is published. They're shown the new list, and confirm again.
