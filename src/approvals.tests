@@ -7,7 +7,6 @@ import ./account { joined }
 import ./cast { Cast, with_draft, with_published }
 import ./main { play }
 import ./people { invited }
-import ./reading
 import ./tables
 
 with scenarios
@@ -54,7 +53,7 @@ test "a row that a revision leaves out isn't counted as zero" {
     team = with_published()
     team.revise(Sheet { ..rents(), rows: rents().rows[..2] })
     expect team.file().manuscript.wording == rents_story()
-    expect team.file().findings().map(it => it.outcome) == [:unchecked, :unchanged, :unchecked]
+    expect team.outcomes() == [:unchecked, :unchanged, :unchecked]
   })
 }
 
@@ -89,7 +88,7 @@ test "an editor approves only the byline and the source line that they saw" {
     expect team.elena.send(approving) fails e and e.code == "changed_elsewhere"
 
     team.approve()
-    story = anonymous().send(Server.reading.story(team.story_id))
+    story = team.as_read()
     expect story.byline == name and story.table_title == title and story.source == source
   })
 }
@@ -98,9 +97,7 @@ test "a story isn't published on a tie for highest, a gap or an old figure" {
   play(() => {
     team = with_draft()
     team.revise(each(rents(yucatan: 8_800), rents(yucatan: none), rents(jalisco: 11_100)))
-    expect team.approve() fails e and e.message == Obstacle.flagged.message
-    expect team.ana.send(Server.stories.submit(team.seen())) fails e
-      and e.message == Obstacle.flagged.message
+    team.expect_refused(Obstacle.flagged.message)
   })
 }
 
@@ -167,10 +164,6 @@ fn race(approve: fn() -> scenarios.Reply, interfere: fn() -> scenarios.Reply) ->
   (replies[approval].status() == 200, replies[1 - approval].status() == 200)
 }
 
-fn as_read(team: Cast) -> reading.PublicStory {
-  anonymous().send(Server.reading.story(team.story_id))
-}
-
 test "an approval that races a revision publishes the numbers that the editor saw, or nothing" {
   play(() => {
     team = with_published()
@@ -181,7 +174,7 @@ test "an approval that races a revision publishes the numbers that the editor sa
     (is_approved, is_revised) =
       race(() => team.elena.post_call(approving), () => team.ana.post_call(revising))
 
-    story = as_read(team)
+    story = team.as_read()
     (figure, numbers) = if is_approved {
       ("11.0", rents(jalisco: 11_100))
     } else {
@@ -210,9 +203,8 @@ test "of an approval and a save at once, one is refused, and unseen words aren't
       race(() => team.elena.post_call(approving), () => team.ana.post_call(saving))
 
     expect is_approved != is_saved
-    expect as_read(team).article == (if is_approved { shown } else { rents_story() }).article()
-    expect as_read(team).corrections.map(it => it.note).join("")
-      == if is_approved { "Shortened." } else { "" }
+    expect team.as_read().article == (if is_approved { shown } else { rents_story() }).article()
+    expect team.notes_read().join("") == if is_approved { "Shortened." } else { "" }
     expect team.file().manuscript.wording == if is_saved { unseen } else { shown }
   })
 }
@@ -239,8 +231,8 @@ test "an approval that races a new name never publishes it" {
     (is_approved, is_renamed) =
       race(() => team.elena.post_call(approving), () => team.ana.post_call(renaming))
 
-    expect is_renamed and as_read(team).byline == "ana"
-    expect as_read(team).corrections.size == if is_approved { 1 } else { 0 }
+    expect is_renamed and team.as_read().byline == "ana"
+    expect team.as_read().corrections.size == if is_approved { 1 } else { 0 }
   })
 }
 

@@ -6,10 +6,8 @@ import ../share/sheet { homes_of, Name, Number, Row, Sheet, three_states }
 import ../share/story_file { Obstacle }
 import ../share/ties { Tie }
 import ../share/wording { Body, Wording }
-import ./cast { Cast, with_spanish_draft }
+import ./cast { Cast, with_spanish_draft, with_spanish_published }
 import ./main { play }
-import ./reading
-import ./stories
 
 with scenarios, test_tabs
 
@@ -23,32 +21,12 @@ fn claiming(body: Body, row: Name, column: Name = "Viviendas") -> Wording {
   }
 }
 
-fn published(story: Wording, numbers: Sheet) -> Cast {
-  team = with_spanish_draft(story, numbers)
-  team.approve()
-  team
-}
-
-fn review_tab(team: Cast) -> BrowserTab { team.elena.open_tab("/desk/{team.story_id}") }
-
-// The story's text for readers, and its count of corrections.
-fn as_read(team: Cast) -> Text {
-  story = anonymous().send(Server.reading.story(team.story_id))
-  "{story.article.paragraphs.join(" ")} ({story.corrections.size})"
-}
-
-fn expect_refused(team: Cast) {
-  why = Obstacle.old_leader.message
-  expect team.ana.send(Server.stories.submit(team.seen())) fails e and e.message == why
-  expect team.approve() fails e and e.message == why
-}
-
 // ## A tie that has moved
 
 const coahuila_leads: Body = "[[1|Coahuila encabeza.]]"
 
 fn with_coahuila_leading() -> Cast {
-  published(claiming(coahuila_leads, "Coahuila"), homes(three_states))
+  with_spanish_published(claiming(coahuila_leads, "Coahuila"), homes(three_states))
 }
 
 fn overtaken(sonora: Number = 30) -> Sheet {
@@ -78,12 +56,12 @@ test "the old leader's words can't be tied to the new one, whatever else has cha
     team = with_coahuila_leading()
     team.revise(numbers)
     team.write(claiming(coahuila_leads, "Jalisco", column))
-    expect_refused(team)
-    expect review_tab(team).is_disabled("Approve the correction")
+    team.expect_refused(Obstacle.old_leader.message)
+    expect team.review_tab().is_disabled("Approve the correction")
 
     team.write(claiming("[[1|Jalisco encabeza.]]", "Jalisco", column))
     team.approve()
-    expect as_read(team) == "Jalisco encabeza. (1)"
+    expect team.text_read() == "Jalisco encabeza. (1)"
   })
 }
 
@@ -94,7 +72,7 @@ test "they can be tied to their own row, under a new name that wasn't paired" {
     team.revise(homes([("Jalisco", 100), (name, 120), ("Sonora", 30)]))
     team.write(claiming(coahuila_leads, name))
     team.approve()
-    expect as_read(team) == "Coahuila encabeza. (0)"
+    expect team.text_read() == "Coahuila encabeza. (0)"
   })
 }
 
@@ -102,7 +80,7 @@ test "a drafted leader that's overtaken while a reporter is typing can't be appr
   play(() => {
     team = with_coahuila_leading()
     team.revise(overtaken())
-    tab = team.ana.open_tab("/desk/{team.story_id}/edit")
+    tab = team.edit_tab()
     tab.type("Story", "[[1|Jalisco encabeza.]] Habrá más datos.")
     team.revise(overtaken(sonora: 140))
     wait(3s)
@@ -110,7 +88,7 @@ test "a drafted leader that's overtaken while a reporter is typing can't be appr
 
     expect team.file().manuscript.wording
       == claiming("[[1|Jalisco encabeza.]] Habrá más datos.", "Sonora")
-    expect_refused(team)
+    team.expect_refused(Obstacle.old_leader.message)
   })
 }
 
@@ -120,12 +98,12 @@ test "a first edition that names another row is only warned of, and so is its co
       claiming("Coahuila [[1|supera a Jalisco]].", "Coahuila"),
       homes(three_states),
     )
-    expect review_tab(team).texts(css(".finding .warning"))
+    expect team.review_tab().texts(css(".finding .warning"))
       == ["These words name Jalisco, but it’s Coahuila that is checked."]
     team.approve()
     team.write(claiming("Coahuila [[1|rebasa a Jalisco]].", "Coahuila"), "Una aclaración.")
     team.approve()
-    expect as_read(team) == "Coahuila rebasa a Jalisco. (1)"
+    expect team.text_read() == "Coahuila rebasa a Jalisco. (1)"
   })
 }
 
@@ -139,36 +117,39 @@ const morena_is_first: Body = "[[1|Morena ocupa el primer lugar]]"
 
 test "“primer” doesn't name PRI, for a warning" {
   play(() => {
-    team = published(claiming(morena_is_first, "Morena"), parties())
-    expect review_tab(team).texts(css(".finding small")) == ["Morena is highest · Viviendas"]
+    team = with_spanish_published(claiming(morena_is_first, "Morena"), parties())
+    expect team.review_tab().texts(css(".finding small")) == ["Morena is highest · Viviendas"]
   })
 }
 
 test "nor for an approval" {
   play(() => {
-    team = published(claiming(morena_is_first, "Morena"), parties())
+    team = with_spanish_published(claiming(morena_is_first, "Morena"), parties())
     team.revise(parties(pri: 130))
     team.write(claiming(morena_is_first, "PRI"), "Una aclaración.")
-    expect_refused(team)
+    team.expect_refused(Obstacle.old_leader.message)
   })
 }
 
 test "nor does it stop a draft" {
   play(() => {
-    team = published(claiming(morena_is_first, "Morena"), parties())
+    team = with_spanish_published(claiming(morena_is_first, "Morena"), parties())
     team.revise(parties(pan: 130))
     team.approve()
-    expect as_read(team) == "PAN ocupa el primer lugar (1)"
+    expect team.text_read() == "PAN ocupa el primer lugar (1)"
   })
 }
 
 test "nor does it stop a true correction" {
   play(() => {
-    team = published(claiming("El PRI [[1|ocupa el primer lugar]]", "PRI"), parties(morena: 90))
+    team = with_spanish_published(
+      claiming("El PRI [[1|ocupa el primer lugar]]", "PRI"),
+      parties(morena: 90),
+    )
     team.revise(parties())
     team.write(claiming("Morena [[1|ocupa el primer lugar]]", "Morena"))
     team.approve()
-    expect as_read(team) == "Morena ocupa el primer lugar (1)"
+    expect team.text_read() == "Morena ocupa el primer lugar (1)"
   })
 }
 
@@ -176,11 +157,11 @@ test "Baja California Sur doesn't name Baja California" {
   words: Body = "[[1|Sonora encabeza, seguido de Baja California Sur]]"
   play(() => {
     var states = homes([("Sonora", 120), ("Baja California Sur", 100), ("Baja California", 30)])
-    team = published(claiming(words, "Sonora"), states)
+    team = with_spanish_published(claiming(words, "Sonora"), states)
     states.rows[2].cells[0] = 130
     team.revise(states)
     team.write(claiming(words, "Baja California"))
-    expect_refused(team)
+    team.expect_refused(Obstacle.old_leader.message)
   })
 }
 
@@ -208,7 +189,7 @@ test "a name that follows an article, or may mean the country, is left for a per
 
   play(() => {
     story = claiming(Body("[[1|{words}]]"), Name(was))
-    team = published(story, mexicos(Name(was)))
+    team = with_spanish_published(story, mexicos(Name(was)))
     team.revise(mexicos(Name(was), new_leader: Name(now)))
     expect_left_for_a_person(team, story)
   })
@@ -217,7 +198,7 @@ test "a name that follows an article, or may mean the country, is left for a per
 test "so is a claim whose paragraph already names the new leader" {
   play(() => {
     story = claiming("[[1|Coahuila encabeza]], seguido de Jalisco.", "Coahuila")
-    team = published(story, homes(three_states))
+    team = with_spanish_published(story, homes(three_states))
     team.revise(overtaken())
     expect_left_for_a_person(team, story)
   })
@@ -225,12 +206,12 @@ test "so is a claim whose paragraph already names the new leader" {
 
 test "the next paragraph may name it" {
   play(() => {
-    team = published(
+    team = with_spanish_published(
       claiming("[[1|Coahuila encabeza]].\n\nJalisco creció.", "Coahuila"),
       homes(three_states),
     )
     team.revise(overtaken())
     team.approve()
-    expect as_read(team) == "Jalisco encabeza. Jalisco creció. (1)"
+    expect team.text_read() == "Jalisco encabeza. Jalisco creció. (1)"
   })
 }

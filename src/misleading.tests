@@ -8,32 +8,11 @@ import ../share/story_file { Obstacle }
 import ../share/ties { all_rents, jaliscos_rise, Tie }
 import ../share/wording { Body, Headline, Wording }
 import ./account
-import ./cast { Cast, with_spanish_draft }
+import ./cast { Cast, with_spanish_draft, with_spanish_published }
 import ./main { play }
-import ./reading
 import ./state { UserName }
-import ./stories
 
 with scenarios, test_tabs
-
-fn published(story: Wording, numbers: Sheet) -> Cast {
-  team = with_spanish_draft(story, numbers)
-  team.approve()
-  team
-}
-
-fn review_tab(team: Cast) -> BrowserTab { team.elena.open_tab("/desk/{team.story_id}") }
-
-fn edit_tab(team: Cast) -> BrowserTab { team.ana.open_tab("/desk/{team.story_id}/edit") }
-
-fn expect_refused(team: Cast, why: Str) {
-  expect team.ana.send(Server.stories.submit(team.seen())) fails e and e.message == why
-  expect team.approve() fails e and e.message == why
-}
-
-fn notes_read(team: Cast) -> List<Text> {
-  anonymous().send(Server.reading.story(team.story_id)).corrections.map(it => it.note)
-}
 
 // ## A row that has gone
 
@@ -58,17 +37,16 @@ fn with_homes_story() -> Cast {
     ],
   }
 
-  published(story, homes([("Jalisco", 100), ("Colima", 50), ("Sonora", 30)]))
+  with_spanish_published(story, homes([("Jalisco", 100), ("Colima", 50), ("Sonora", 30)]))
 }
 
 test "a row that's dropped isn't counted as zero because another arrives" {
   play(() => {
     team = with_homes_story()
     team.revise(homes([("Jalisco", 100), ("Sonora", 30), ("No especificado", 2)]))
-    expect team.file().manuscript.wording.article().paragraphs
-      == ["Suman 180.", "Jalisco encabeza."]
+    expect team.drafted() == ["Suman 180.", "Jalisco encabeza."]
 
-    tab = review_tab(team)
+    tab = team.review_tab()
     expect tab.texts(css(".outcome")) == ["Can’t be checked", "Can’t be checked"]
     expect tab.texts(css(".verdict")) == List.filled(2, Text("The table has no row “Colima”."))
     expect tab.is_visible("Needs rewording") and tab.is_disabled("Approve the correction")
@@ -79,9 +57,8 @@ test "a new row alone is added in, whatever the order and the capitals of the re
   play(() => {
     team = with_homes_story()
     team.revise(homes([("Sonora", 30), ("Jalisco", 100), ("COLIMA", 50), ("No especificado", 2)]))
-    expect team.file().manuscript.wording.article().paragraphs
-      == ["Suman 182.", "Jalisco encabeza."]
-    expect review_tab(team).texts(css(".outcome")) == ["Changed figure", "Harmless movement"]
+    expect team.drafted() == ["Suman 182.", "Jalisco encabeza."]
+    expect team.review_tab().texts(css(".outcome")) == ["Changed figure", "Harmless movement"]
   })
 }
 
@@ -104,8 +81,8 @@ test "a claim that was tied to a rise can't be published while its row falls" {
   play(() => {
     team = with_spanish_draft(rose_most(), rents_at(110, 105))
     team.revise(rents_at(99, 95))
-    expect_refused(team, Obstacle.flagged.message)
-    tab = edit_tab(team)
+    team.expect_refused(Obstacle.flagged.message)
+    tab = team.edit_tab()
     expect tab.texts(css(".outcome")) == ["Overturned claim"]
     expect tab.texts(css(".finding small"))
       == ["Jalisco is highest · % change from 2025 to 2026 · as a rise"]
@@ -118,30 +95,30 @@ test "a claim that was tied to a rise can't be published while its row falls" {
 
 test "a published rise that has become a fall is approved only once it's tied again" {
   play(() => {
-    team = published(rose_most(), rents_at(110, 105))
+    team = with_spanish_published(rose_most(), rents_at(110, 105))
     team.revise(rents_at(99, 95))
-    expect_refused(team, Obstacle.flagged.message)
+    team.expect_refused(Obstacle.flagged.message)
 
-    tab = edit_tab(team)
+    tab = team.edit_tab()
     tab.type("Story", "[[1|Las rentas bajaron menos en Jalisco]].")
     expect tab.texts(css(".outcome")) == ["Overturned claim"]
     for button in ["Change tie 1", "Tie"] { tab.click(button) }
 
     expect tab.texts(css(".outcome")) == ["Matches"]
     tab.click("Save the draft")
-    expect review_tab(team).texts(css(".alert")) == [
+    expect team.review_tab().texts(css(".alert")) == [
       "“Las rentas bajaron menos en Jalisco” would be tied to: Jalisco is highest · % change from 2025 to 2026 · as a fall. Check that the rest of the story still fits.",
     ]
 
     team.approve()
-    expect notes_read(team) == [
+    expect team.notes_read() == [
       "Una versión anterior decía: “Las rentas subieron más en Jalisco”. Con los datos revisados, Jalisco registra una baja, no un alza.",
     ]
   })
 }
 
 fn tie_again(team: Cast) {
-  tab = edit_tab(team)
+  tab = team.edit_tab()
   for button in ["Change tie 1", "Tie", "Save the draft"] { tab.click(button) }
 }
 
@@ -155,8 +132,8 @@ test "a claim that was tied before its numbers came has to be tied again" {
     team.revise(rents_at(110, 105))
     if not is_saved_first { team.write(rose_most(none)) }
 
-    expect_refused(team, Obstacle.no_direction.message)
-    for tab in [review_tab(team), edit_tab(team)] {
+    team.expect_refused(Obstacle.no_direction.message)
+    for tab in [team.review_tab(), team.edit_tab()] {
       expect tab.texts(css(".outcome")) == ["Can’t be checked"]
       expect tab.has_text(css(".finding"), "tie it again")
     }
@@ -168,11 +145,11 @@ test "a claim that was tied before its numbers came has to be tied again" {
 
 test "so does one that was added to a published story while its numbers were missing" {
   play(() => {
-    team = published(about_jaliscos_rise("Subió [[1|10.0]]%"), rents_at(110, 105))
+    team = with_spanish_published(about_jaliscos_rise("Subió [[1|10.0]]%"), rents_at(110, 105))
     team.revise(rents_to_come())
     team.write(rose_most(none), "Una aclaración.")
     team.revise(rents_at(110, 105))
-    expect_refused(team, Obstacle.no_direction.message)
+    team.expect_refused(Obstacle.no_direction.message)
     tie_again(team)
     team.approve()
   })
@@ -203,7 +180,7 @@ test "whichever way a row went, its claim is accepted just while it goes the sam
     if (was > 100, was < 100) == (now > 100, now < 100) {
       team.approve()
     } else {
-      expect_refused(team, Obstacle.flagged.message)
+      team.expect_refused(Obstacle.flagged.message)
     }
   })
 }
@@ -220,9 +197,9 @@ test "a figure with a digit against it is saved, but can't be submitted or appro
   play(() => {
     team = with_spanish_draft(about_jaliscos_rise(body), rents_at(110, 105))
     expect team.file().manuscript.wording.body == body
-    expect_refused(team, why)
-    tab = review_tab(team)
-    expect tab.is_visible(why) and edit_tab(team).is_visible(why)
+    team.expect_refused(why)
+    tab = team.review_tab()
+    expect tab.is_visible(why) and team.edit_tab().is_visible(why)
     tab.click("Español")
     expect tab.has_text(css(".alert"), "pegado a la cifra “10.0” (vínculo 1)")
   })
@@ -260,7 +237,7 @@ test "a drafted note says so if the correction changes more than the sentence th
   )
 
   play(() => {
-    team = published(about_jaliscos_rise(worried), rents_at(110, 105))
+    team = with_spanish_published(about_jaliscos_rise(worried), rents_at(110, 105))
     team.revise(rents_at(112, 105))
     draft = team.file().manuscript.wording
     team.write(Wording {
@@ -271,23 +248,23 @@ test "a drafted note says so if the correction changes more than the sentence th
 
     team.approve()
     line = if has_line { "\n\nTambién se hicieron otros cambios al texto." } else { "" }
-    expect notes_read(team) == ["{about_the_figure}{line}"]
+    expect team.notes_read() == ["{about_the_figure}{line}"]
   })
 }
 
 test "that line is never a note by itself, and isn't added to a person's" {
   play(() => {
-    team = published(about_jaliscos_rise(worried), rents_at(110, 105))
+    team = with_spanish_published(about_jaliscos_rise(worried), rents_at(110, 105))
     is_revised = each(false, true)
     if is_revised { team.revise(rents_at(112, 105)) }
     delighted =
       about_jaliscos_rise(team.file().manuscript.wording.body.replace("preocupados", "encantados"))
     team.write(delighted)
-    if not is_revised { expect_refused(team, Obstacle.no_note.message) }
+    if not is_revised { team.expect_refused(Obstacle.no_note.message) }
 
     team.write(delighted, "Estaban encantados.")
     team.approve()
-    expect notes_read(team) == ["Estaban encantados."]
+    expect team.notes_read() == ["Estaban encantados."]
   })
 }
 
@@ -306,7 +283,7 @@ test "the editor and then readers are shown a correction's new byline and source
     rename(team, "Beto Ruiz")
 
     changes: List<Text> = ["Byline: was Ana, now Beto Ruiz", "Source: was INEGI, now SHF"]
-    expect review_tab(team).texts(css(".credit-change")) == changes
+    expect team.review_tab().texts(css(".credit-change")) == changes
     team.approve()
     tab = open_tab("/stories/{team.story_id}")
     expect tab.texts(css(".timeline .credit-change")) == changes
@@ -324,7 +301,7 @@ test "each correction shows just the credits that differ from those that readers
 ) {
   set_time_limit(5m)
   play(() => {
-    team = published(about_jaliscos_rise(worried), rents_at(110, 105))
+    team = with_spanish_published(about_jaliscos_rise(worried), rents_at(110, 105))
     var shown: List<Text> = ["ana", "Rents", "INEGI"], history = List<List<Text>>()
     for at, round in rounds {
       names = round.has_second_name.map(it => Text(if it { "Dos" } else { "Uno" }))
@@ -348,7 +325,7 @@ test "each correction shows just the credits that differ from those that readers
         history.insert(0, changes)
       }
 
-      expect review_tab(team).texts(css(".credit-change")) == changes
+      expect team.review_tab().texts(css(".credit-change")) == changes
       team.approve()
     }
 

@@ -59,10 +59,10 @@ test "a draft isn't on the front page, or at its own address" with test_tabs {
 test "tying words again, with no change to them, isn't a correction" {
   play(() => {
     team = with_published()
-    before = anonymous().send(Server.reading.story(team.story_id))
+    before = team.as_read()
     team.write(Wording { ..rents_story(), headline: "Rents rose [[1|fastest in Yucatán]]" })
     team.approve()
-    expect anonymous().send(Server.reading.story(team.story_id)) == before
+    expect team.as_read() == before
     expect anonymous().send(Server.reading.corrections()).items.is_empty()
   })
 }
@@ -74,7 +74,7 @@ test "a reporter's new name doesn't change a published byline" with test_tabs {
     tab.type("Your name, as in a byline", "Ana Ruiz")
     tab.click("Save your name")
     expect team.file().author == "Ana Ruiz"
-    expect anonymous().send(Server.reading.story(team.story_id)).byline == "ana"
+    expect team.as_read().byline == "ana"
   })
 }
 

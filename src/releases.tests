@@ -6,9 +6,8 @@ import ../share/pairings { column_pairing, Pairing, row_pairing }
 import ../share/sheet { homes_of, Name, Number, Sheet, three_states, with_summary }
 import ../share/ties { Tie }
 import ../share/wording { Body, homes_story, Outcome, Wording }
-import ./cast { Cast, with_spanish_draft }
+import ./cast { Cast, with_spanish_draft, with_spanish_published }
 import ./main { play }
-import ./reading
 
 with scenarios, test_tabs
 
@@ -16,8 +15,7 @@ const homes = homes_of(three_states)
 const all_match: List<Outcome> = [:unchanged, :unchanged, :unchanged]
 
 fn with_homes_story() -> Cast {
-  team = with_spanish_draft(homes_story(), homes)
-  team.approve()
+  team = with_spanish_published(homes_story(), homes)
   team
 }
 
@@ -28,14 +26,6 @@ fn about(row: Name, body: Body) -> Wording {
     ties: [Tie { number: 1, measure: Measure { column: "2026 p/" }, kind: :value(row) }],
   }
 }
-
-fn review_tab(team: Cast) -> BrowserTab { team.elena.open_tab("/desk/{team.story_id}") }
-
-fn outcomes(team: Cast) -> List<Outcome> { team.file().findings().map(it => it.outcome) }
-
-fn drafted(team: Cast) -> List<Text> { team.file().manuscript.wording.article().paragraphs }
-
-fn revise_tab(team: Cast) -> BrowserTab { team.ana.open_tab("/tables/{team.table_id}/revise") }
 
 fn paste(tab: BrowserTab, cells: Str) {
   tab.click("Paste a whole table")
@@ -49,7 +39,7 @@ test "a pasted row for the nation starts out marked, and is counted only if that
   is_cleared = each(false, true)
   play(() => {
     team = with_homes_story()
-    tab = revise_tab(team)
+    tab = team.revise_tab()
     paste(tab, "Estado,2026 p/\nNACIONAL,250\nJalisco,100\nCoahuila,120\nSonora,30")
     expect tab.texts(css("td:has(.summary-mark)")) == ["NACIONAL summary"]
     if is_cleared {
@@ -59,16 +49,16 @@ test "a pasted row for the nation starts out marked, and is counted only if that
 
     tab.click("Save the table")
     expect tab.is_visible("Revision 2") and tab.is_visible("summary") != is_cleared
-    expect outcomes(team)
+    expect team.outcomes()
       == if is_cleared { [:changed, :overturned, :unchanged] } else { all_match }
-    expect drafted(team)[0] == if is_cleared { "Suman 500." } else { "Suman 250." }
+    expect team.drafted()[0] == if is_cleared { "Suman 500." } else { "Suman 250." }
   })
 }
 
 test "marking every row is refused" {
   play(() => {
     team = with_homes_story()
-    tab = revise_tab(team)
+    tab = team.revise_tab()
     for (name, _) in three_states { tab.click(in_row(name, role(:checkbox))) }
 
     tab.click("Mark as summaries")
@@ -82,15 +72,15 @@ test "a summary that loses its number, and then goes, flags only the story that'
   play(() => {
     team = with_homes_story()
     team.revise(with_summary(homes, "NACIONAL", [250]))
-    expect outcomes(team) == all_match
-    expect review_tab(team).texts(css(".ranking li"))
+    expect team.outcomes() == all_match
+    expect team.review_tab().texts(css(".ranking li"))
       == ["Coahuila 120", "Jalisco 100", "Sonora 30"]
 
     second = team.another(about("NACIONAL", "El país tiene [[1|250]]."))
     second.approve()
     for numbers in [with_summary(homes, "NACIONAL", [none]), homes] {
       team.revise(numbers)
-      expect outcomes(team) == all_match and outcomes(second) == [:unchecked]
+      expect team.outcomes() == all_match and second.outcomes() == [:unchecked]
     }
   })
 }
@@ -99,9 +89,9 @@ test "a row that a story counted has gone for its total and its claim once it's 
   play(() => {
     team = with_homes_story()
     team.revise(homes_of(three_states, ["Sonora"]))
-    expect outcomes(team) == [:unchecked, :unchecked, :unchanged]
-    expect drafted(team) == homes_story().article().paragraphs
-    tab = review_tab(team)
+    expect team.outcomes() == [:unchecked, :unchecked, :unchanged]
+    expect team.drafted() == homes_story().article().paragraphs
+    tab = team.review_tab()
     expect tab.texts(css(".table-changes li")) == ["“Sonora” was marked as a summary."]
     expect tab.texts(css(".verdict"))
       == List.filled(2, Text("“Sonora” is a summary row, so totals and rankings leave it out."))
@@ -110,10 +100,10 @@ test "a row that a story counted has gone for its total and its claim once it's 
 
 test "a summary that becomes ordinary is just added in" {
   play(() => {
-    team = with_spanish_draft(homes_story(), with_summary(homes, "Otros", [5]))
-    team.approve()
+    team = with_spanish_published(homes_story(), with_summary(homes, "Otros", [5]))
     team.revise(homes_of(three_states + [("Otros", 5)]))
-    expect outcomes(team) == [:changed, :harmless, :unchanged] and drafted(team)[0] == "Suman 255."
+    expect team.outcomes() == [:changed, :harmless, :unchanged]
+      and team.drafted()[0] == "Suman 255."
   })
 }
 
@@ -128,14 +118,12 @@ fn renamed_homes(jalisco: Number = 100, column: Name = "2026 r/") -> Sheet {
   homes_of([("Jalisco", jalisco), ("Coahuila de Zaragoza", 120), ("Sonora", 30)], column: column)
 }
 
-fn edit_tab(team: Cast) -> BrowserTab { team.ana.open_tab("/desk/{team.story_id}/edit") }
-
 const renamed_release = "Estado,2026 r/\nJalisco,100\nCoahuila de Zaragoza,120\nSonora,30"
 
 test "the revise screen lists the lost names, and its preview follows their pairing" {
   play(() => {
     team = with_homes_story()
-    tab = revise_tab(team)
+    tab = team.revise_tab()
     expect tab.count(css(".pairings")) == 0
     paste(tab, renamed_release)
     expect tab.count(css(".pairings select")) == 2
@@ -162,7 +150,7 @@ test "the revise screen lists the lost names, and its preview follows their pair
 test "the revise screen refuses two names for one, until a pairing is undone" {
   play(() => {
     team = with_homes_story()
-    tab = revise_tab(team)
+    tab = team.revise_tab()
     paste(tab, "Estado,2026 p/\nJalisco,100\nNorte,150")
     for row in ["Coahuila", "Sonora"] { tab.type("Row “{row}”", "Norte") }
 
@@ -177,7 +165,7 @@ test "the revise screen refuses two names for one, until a pairing is undone" {
 test "someone who keeps their numbers pairs their names with a colleague's newer ones" {
   play(() => {
     team = with_homes_story()
-    tab = revise_tab(team)
+    tab = team.revise_tab()
     paste(tab, renamed_release)
     tab.type("Column “2026 p/”", "2026 r/")
     tab.type("Row “Coahuila”", "Coahuila de Zaragoza")
@@ -187,23 +175,22 @@ test "someone who keeps their numbers pairs their names with a colleague's newer
     expect tab.texts(css(".tally span")) == ["3 can’t be checked"]
     tab.type("Column “2026”", "2026 r/")
     tab.click("Save the table")
-    expect team.file().revision == 3 and outcomes(team) == all_match
+    expect team.file().revision == 3 and team.outcomes() == all_match
   })
 }
 
 test "a pairing alone leaves nothing to approve, and a draft follows it untouched" {
   play(() => {
     team = with_homes_story()
-    (draft, before) =
-      (team.another(homes_story()), anonymous().send(Server.reading.story(team.story_id)))
+    (draft, before) = (team.another(homes_story()), team.as_read())
     team.revise(renamed_homes(), both_names)
-    expect outcomes(team) == all_match and team.file().status() is :published
-    expect anonymous().send(Server.reading.story(team.story_id)) == before
-    expect review_tab(team).texts(css(".finding small"))
+    expect team.outcomes() == all_match and team.file().status() is :published
+    expect team.as_read() == before
+    expect team.review_tab().texts(css(".finding small"))
       == ["All rows · 2026 r/", "Coahuila de Zaragoza is highest · 2026 r/", "Sonora · 2026 r/"]
 
     draft.approve()
-    expect outcomes(draft) == all_match and drafted(draft) == before.article.paragraphs
+    expect draft.outcomes() == all_match and draft.drafted() == before.article.paragraphs
   })
 }
 
@@ -212,14 +199,15 @@ test "a story is corrected through two pairings, by the name that its words use"
     team = with_homes_story()
     team.revise(renamed_homes(), both_names)
     team.revise(renamed_homes(130, "2026"), [column_pairing("2026 r/", "2026")])
-    expect drafted(team) == ["Suman 280.", "Jalisco encabeza a nivel nacional.", "Sonora tiene 30."]
+    expect team.drafted()
+      == ["Suman 280.", "Jalisco encabeza a nivel nacional.", "Sonora tiene 30."]
     expect team.file()
       .note()
       .ends_with(
         "Una versión anterior decía: “Coahuila encabeza a nivel nacional”. Con los datos revisados, el primer lugar es de Jalisco, no de Coahuila de Zaragoza."
       )
 
-    tab = review_tab(team)
+    tab = team.review_tab()
     expect tab.texts(css(".movement")) == ["250 → 280"]
     expect tab.texts(css(".table-changes li")) == [
       "The column “2026 p/” was renamed “2026 r/”.",
@@ -228,7 +216,7 @@ test "a story is corrected through two pairings, by the name that its words use"
     ]
 
     team.approve()
-    expect outcomes(team) == all_match and review_tab(team).count(css(".table-changes")) == 0
+    expect team.outcomes() == all_match and team.review_tab().count(css(".table-changes")) == 0
   })
 }
 
@@ -238,17 +226,17 @@ test "a row that has gone stays gone when another is paired with its name" {
     both: List<Pairing> = [row_pairing("Coahuila", "Norte"), row_pairing("Sonora", "Norte")]
     expect team.revise(north, both) fails e and e.message.contains("can’t be paired with “Norte”")
     team.revise(north, both[..1])
-    expect review_tab(team).texts(css(".verdict"))
+    expect team.review_tab().texts(css(".verdict"))
       == List.filled(3, Text("The table has no row “Sonora”."))
 
     team.revise(homes_of([("Jalisco", 100), ("Sonora", 150)]), [row_pairing("Norte", "Sonora")])
     why: Text = "“Sonora” has gone from the table, and its name has since been given to another."
-    expect review_tab(team).texts(css(".verdict")) == List.filled(3, why)
-    expect drafted(team) == homes_story().article().paragraphs
+    expect team.review_tab().texts(css(".verdict")) == List.filled(3, why)
+    expect team.drafted() == homes_story().article().paragraphs
 
     // Saving the story doesn't move the tie. A person has to choose the row.
     team.write(team.file().manuscript.wording, "Una aclaración.")
-    tab = edit_tab(team)
+    tab = team.edit_tab()
     expect tab.texts(css(".verdict")) == [why]
     tab.click("Change tie 3")
     expect tab.is_disabled("Tie")
@@ -263,21 +251,20 @@ test "a row that has gone stays gone when another is paired with its name" {
 test "a tie stays with the row that it followed when its old name comes back" {
   play(() => {
     story = about("México", "El Edomex tiene [[1|90]].")
-    team = with_spanish_draft(story, homes_of([("México", 90), ("Jalisco", 60)]))
-    team.approve()
+    team = with_spanish_published(story, homes_of([("México", 90), ("Jalisco", 60)]))
     states = homes_of([("Estado de México", 90), ("Jalisco", 60)])
     team.revise(states, [row_pairing("México", "Estado de México")])
     team.revise(with_summary(states, "México", [150]))
-    expect outcomes(team) == [:unchanged] and team.file().status() is :published
+    expect team.outcomes() == [:unchanged] and team.file().status() is :published
 
     second = team.another(Wording { headline: "El país" })
-    tab = edit_tab(second)
+    tab = second.edit_tab()
     tab.click("Tie the selected words")
     tab.type("Row", "México")
     for button in ["Tie", "Save the draft"] { tab.click(button) }
 
     second.approve()
-    expect drafted(second) == ["150"] and outcomes(second) == [:unchanged]
+    expect second.drafted() == ["150"] and second.outcomes() == [:unchanged]
   })
 }
 
@@ -289,15 +276,15 @@ test "a claim that names a rival is left for a person, though a summary has take
       ties: [Tie { number: 1, measure: Measure { column: "2026 p/" }, kind: :highest("Jalisco") }],
     }
 
-    team = with_spanish_draft(story, homes_of([("Jalisco", 100), ("México", 90), ("Colima", 10)]))
-    team.approve()
+    team =
+      with_spanish_published(story, homes_of([("Jalisco", 100), ("México", 90), ("Colima", 10)]))
     var states = homes_of([("Jalisco", 100), ("Estado de México", 90), ("Colima", 10)])
     team.revise(states, [row_pairing("México", "Estado de México")])
     states.rows[1].cells[0] = 190
     team.revise(with_summary(states, "México", [300]))
-    expect outcomes(team) == [:overturned] and drafted(team) == ["Jalisco supera a México"]
+    expect team.outcomes() == [:overturned] and team.drafted() == ["Jalisco supera a México"]
     expect team.file().status() is :needs_rewording
-    expect review_tab(team).has_text(css(".finding .warning"), "Estado de México")
+    expect team.review_tab().has_text(css(".finding .warning"), "Estado de México")
   })
 }
 
@@ -305,7 +292,7 @@ test "a tie that isn't saved yet follows a pairing too" {
   is_reloaded = each(false, true)
   play(() => {
     team = with_spanish_draft(homes_story(), homes)
-    tab = edit_tab(team)
+    tab = team.edit_tab()
     tab.click("Change tie 3")
     tab.type("Row", "Coahuila")
     tab.click("Tie")
@@ -336,6 +323,6 @@ test "a wrong or a forgotten pairing is mended by going back to the old names, a
     team.revise(release, if is_wrong { [row_pairing("Coahuila", "Son.")] } else { [] })
     team.revise(homes, if is_wrong { [row_pairing("Son.", "Coahuila")] } else { [] })
     team.revise(release, [row_pairing("Coahuila", "Coah."), row_pairing("Sonora", "Son.")])
-    expect outcomes(team) == all_match and team.file().status() is :published
+    expect team.outcomes() == all_match and team.file().status() is :published
   })
 }

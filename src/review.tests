@@ -12,8 +12,6 @@ import ./people { invited }
 
 with scenarios, test_tabs
 
-fn editors_tab(team: Cast) -> BrowserTab { team.elena.open_tab("/desk/{team.story_id}") }
-
 test "a story goes to an editor, comes back, and is published" {
   play(() => {
     team = with_draft()
@@ -22,7 +20,7 @@ test "a story goes to an editor, comes back, and is published" {
     ana.click("Send to an editor")
     expect ana.is_visible("Waiting for an editor")
 
-    elena = editors_tab(team)
+    elena = team.review_tab()
     elena.click("Send back")
     elena.type("What needs to change", "Which tenants?")
     elena.click("Send")
@@ -48,7 +46,7 @@ test "an editor sees what a revision did, and approves it once though the reply 
   play(() => {
     team = with_published()
     team.revise(rents(jalisco: 11_300))
-    tab = editors_tab(team)
+    tab = team.review_tab()
     expect tab.texts(css(".outcome")) == ["Overturned claim", "Changed figure", "Harmless movement"]
     expect tab.texts(css(".verdict")) == ["First place goes to Jalisco.", "The table gives 13.0."]
     expect tab.texts(css(".movement")) == ["10.00% → 13.00%", "41,000 → 41,300"]
@@ -72,7 +70,7 @@ test "Approve is stopped once if the correction changes while the editor is read
   play(() => {
     team = with_published()
     team.revise(rents(jalisco: 11_100))
-    tab = editors_tab(team)
+    tab = team.review_tab()
     tab.click("Approve the correction")
     team.revise(rents(jalisco: 11_200))
     wait(2s)
@@ -89,7 +87,7 @@ test "an editor is shown the byline and the source line that readers then get" {
     _ = team.ana.send(Server.account.rename(Edit.of("ana", "Ana Ruiz")))
     team.revise(Sheet { ..rents(), title: "Leases", source: "A rumor" })
 
-    tab = editors_tab(team)
+    tab = team.review_tab()
     expect tab.texts(css(".proposal .byline")) == ["By Ana Ruiz", "Data: Leases. Source: A rumor"]
     tab.click(if is_published { "Approve the correction" } else { "Approve and publish" })
     tab.click("Approve")
@@ -102,7 +100,7 @@ test "an editor is shown the byline and the source line that readers then get" {
 test "Approve is stopped if the author changes their name while the editor is reading" {
   play(() => {
     team = with_draft()
-    tab = editors_tab(team)
+    tab = team.review_tab()
     tab.click("Approve and publish")
     _ = team.ana.send(Server.account.rename(Edit.of("ana", "The Editors")))
     wait(2s)
@@ -115,7 +113,7 @@ test "a change to the ties alone shows no byline, since readers keep the one the
   play(() => {
     team = with_published()
     team.write(Wording { ..rents_story(), headline: "Rents rose [[1|fastest in Yucatán]]" })
-    tab = editors_tab(team)
+    tab = team.review_tab()
     expect tab.is_visible("Approve the correction") and tab.count(css(".proposal .byline")) == 0
   })
 }
@@ -124,7 +122,7 @@ test "after a tie for highest, a person rewords the claim, and the note is draft
   play(() => {
     team = with_published()
     team.revise(rents(yucatan: 8_800))
-    tab = editors_tab(team)
+    tab = team.review_tab()
     expect tab.is_visible("Needs rewording") and tab.is_visible("It’s tied with Jalisco.")
     expect tab.is_disabled("Approve the correction")
 
@@ -146,7 +144,7 @@ test "a claim that has lost a rival stays flagged until an editor accepts it" {
     team.write(Wording { ..rents_story(), body: "Tenants are worried." })
     team.approve()
     team.revise(Sheet { ..rents(), rows: rents().rows[..2] })
-    tab = editors_tab(team)
+    tab = team.review_tab()
     expect tab.is_visible("Needs rewording")
     expect tab.texts(css(".proposal .primary")) == ["Work on the story"]
     expect tab.has_text(css(".alert"), "would stay as it is. The table has no row “Nuevo León”.")
@@ -163,7 +161,7 @@ test "a person can write the total of the rows that are left" {
   play(() => {
     team = with_published()
     team.revise(Sheet { ..rents(), rows: rents().rows[..2] })
-    tab = editors_tab(team)
+    tab = team.review_tab()
     for button in ["Work on the story", "Change tie 3", "Tie", "Save the draft"] {
       tab.click(button)
     }
@@ -186,7 +184,7 @@ test "an editor is told of words that lose their mark, though its number is stil
       ties: [fastest, reused, all_rents],
     })
 
-    expect editors_tab(team).texts(css(".alert.warning"))
+    expect team.review_tab().texts(css(".alert.warning"))
       == ["“10.0” would no longer be tied to the table."]
   })
 }
@@ -198,7 +196,7 @@ test "an editor is told when a rise that has turned is kept by tying it as a fal
     var story = rents_story()
     story.ties[1].rounding.is_fall = true
     team.write(story)
-    expect editors_tab(team).has_text(css(".alert"), "2026 · as a fall.")
+    expect team.review_tab().has_text(css(".alert"), "2026 · as a fall.")
   })
 }
 
@@ -245,7 +243,7 @@ test "an editor is warned of just the statements that are untied or retied" (fat
     team.write(Wording { headline: "Rents", body: Body(before), ties })
     team.approve()
     team.write(Wording { headline: "Rents", body: Body(after), ties })
-    expect editors_tab(team).texts(css(".alert.warning")).map(it => Text(it.cut(':').0)) == warnings
+    expect team.review_tab().texts(css(".alert.warning")).map(it => Text(it.cut(':').0)) == warnings
   })
 }
 
@@ -268,7 +266,7 @@ test "a tie that's used twice has one card and one warning, which quote both pla
 
     team.approve()
     team.revise(revised)
-    tab = editors_tab(team)
+    tab = team.review_tab()
     expect tab.count(css(".finding")) == 1 and tab.count(css(".alert")) == 1
     expect tab.texts(css(".finding q")) == ["Yucatán leads", "most in Yucatán"]
     expect tab.has_text(css(".alert"), warning)
@@ -279,9 +277,9 @@ test "an editor is warned of a note that's older than the numbers" {
   play(() => {
     team = with_published()
     team.write(rents_story(), "The survey covers cities only.")
-    expect editors_tab(team).count(css(".alert")) == 0
+    expect team.review_tab().count(css(".alert")) == 0
     team.revise(rents(jalisco: 11_001))
-    expect editors_tab(team).has_text(css(".alert"), "revised since this note was written")
+    expect team.review_tab().has_text(css(".alert"), "revised since this note was written")
   })
 }
 
@@ -294,7 +292,7 @@ test "a browser that's set to Spanish gets the page in Spanish, and can switch" 
     visitor.visit("/")
     expect visitor.is_visible("Notas ancladas a los datos")
 
-    tab = editors_tab(team)
+    tab = team.review_tab()
     tab.click("Español")
     expect tab.is_visible("Empata con Jalisco.") and tab.has_text(css(".alert"), "Reescríbelos")
     tab.click("English")
@@ -309,7 +307,7 @@ test "a claim's own row keeps its bar when it falls out of the leaders" {
     numbers.rows.push(Row { name: "Colima", cells: [100, 120] })
     numbers.rows.push(Row { name: "Sonora", cells: [100, 101] })
     team.revise(numbers)
-    expect editors_tab(team).texts(css(".ranking li"))
+    expect team.review_tab().texts(css(".ranking li"))
       == ["Colima 20.00%", "Jalisco 10.00%", "Nuevo León 5.00%", "Yucatán -10.00%"]
   })
 }

@@ -11,10 +11,9 @@ import ../share/ties { Kind, Tie }
 import ../share/wording { Body, Wording }
 import ./account
 import ./approvals
-import ./cast { Cast, with_spanish_draft }
+import ./cast { Cast, with_spanish_draft, with_spanish_published }
 import ./main { play }
 import ./people { invited }
-import ./reading { PublicStory }
 import ./stories
 import ./tables
 
@@ -35,39 +34,27 @@ fn saying(body: Body, kinds: [Kind]) -> Wording {
   Wording { headline: "Viviendas", body, ties }
 }
 
-fn published(team: Cast, story: Wording) -> Cast {
-  added = team.another(story, :spanish)
-  added.approve()
-  added
-}
-
 // A total, Jalisco's value, Sonora's value and a claim about Coahuila, all published.
 fn four_stories() -> (Cast, Cast, Cast, Cast) {
-  a = with_spanish_draft(saying("Suman [[1|250]].", [:total]), homes())
-  a.approve()
-  b = published(a, saying("Jalisco tiene [[1|100]].", [:value("Jalisco")]))
-  c = published(a, saying("Sonora tiene [[1|30]].", [:value("Sonora")]))
-  d = published(a, saying("[[1|Coahuila encabeza.]]", [:highest("Coahuila")]))
+  a = with_spanish_published(saying("Suman [[1|250]].", [:total]), homes())
+  b = a.another_published(saying("Jalisco tiene [[1|100]].", [:value("Jalisco")]))
+  c = a.another_published(saying("Sonora tiene [[1|30]].", [:value("Sonora")]))
+  d = a.another_published(saying("[[1|Coahuila encabeza.]]", [:highest("Coahuila")]))
   (a, b, c, d)
 }
 
-fn as_read(team: Cast) -> PublicStory { anonymous().send(Server.reading.story(team.story_id)) }
-
-// Each story's text for readers, and its count of corrections.
-fn texts(teams: [Cast]) -> List<Text> {
-  teams.map(as_read).map(it => "{it.article.paragraphs.join(" ")} ({it.corrections.size})")
-}
+fn texts(teams: [Cast]) -> List<Text> { teams.map(it => it.text_read()) }
 
 test "readers get what a story's own screen would have given them, and its approver is recorded" {
   play(() => {
     (a, eva) = (four_stories().0, invited("eva", :editor).0)
-    twin = published(a, a.file().manuscript.wording)
+    twin = a.another_published(a.file().manuscript.wording)
     paired = homes_of([("Jal.", 110), ("Coahuila", 120), ("Sonora", 30)])
     a.revise(paired, [row_pairing("Jalisco", "Jal.")])
     twin.approve()
     expect Cast { ..a, elena: eva }.approve_routine() == 2
 
-    (together, alone) = (as_read(a), as_read(twin))
+    (together, alone) = (a.as_read(), twin.as_read())
     expect together.article == alone.article and together.byline == alone.byline
     expect together.corrections.map(it => it.note) == alone.corrections.map(it => it.note)
     expect a.file().published?.approver == "eva" and a.file().status() is :published
@@ -95,7 +82,7 @@ test "a request can't add a story that isn't routine, or name one twice" {
         and e.code == "changed_elsewhere"
     }
 
-    expect [a, b, d].all(it => as_read(it).corrections.is_empty())
+    expect [a, b, d].all(it => it.as_read().corrections.is_empty())
   })
 }
 
@@ -162,8 +149,6 @@ test "they're all saved once, through crashes and a restart" {
 
 // ## On the table's page
 
-fn table_tab(team: Cast) -> BrowserTab { team.elena.open_tab("/tables/{team.table_id}") }
-
 fn has_button(tab: BrowserTab) -> Bool { tab.screen().contains("Approve the changed figures") }
 
 fn approve_all(tab: BrowserTab, count: Int) {
@@ -178,7 +163,7 @@ test "an editor is shown each changed figure, confirms once, and is told how man
   play(() => {
     (a, b, c, d) = four_stories()
     a.revise(homes(jalisco: 110))
-    tab = table_tab(a)
+    tab = a.table_tab()
     tab.click("Approve the changed figures (2)")
     expect tab.texts(css("dialog .diff del")) == ["250", "100"]
     expect tab.texts(css("dialog .diff ins")) == ["260", "110"]
@@ -195,7 +180,7 @@ test "an editor is shown each changed figure, confirms once, and is told how man
       "Sonora tiene 30. (0)",
       "Coahuila encabeza. (0)",
     ]
-    expect [a, b].map(it => as_read(it).corrections[0].note) == notes
+    expect [a, b].map(it => it.as_read().corrections[0].note) == notes
       and notes[0] == about_the_total
   })
 }
@@ -203,11 +188,11 @@ test "an editor is shown each changed figure, confirms once, and is told how man
 test "a story with an overturned claim still waits, even if a figure of its has changed too" {
   play(() => {
     (a, b, _, d) = four_stories()
-    both = published(a, saying("Suman [[1|250]].\n\n[[2|Coahuila encabeza.]]", [
+    both = a.another_published(saying("Suman [[1|250]].\n\n[[2|Coahuila encabeza.]]", [
       :total, :highest("Coahuila"),
     ]))
     a.revise(homes(jalisco: 130))
-    approve_all(table_tab(a), 2)
+    approve_all(a.table_tab(), 2)
     expect texts([a, b, d, both]) == [
       "Suman 280. (1)",
       "Jalisco tiene 130. (1)",
@@ -222,7 +207,7 @@ test "a story that can't be calculated still needs rewording" {
   play(() => {
     (a, b, c, d) = four_stories()
     a.revise(homes(jalisco: 110, sonora: none))
-    tab = table_tab(a)
+    tab = a.table_tab()
     approve_all(tab, 1)
     expect tab.is_visible("1 correction was approved. Readers see it now.")
     expect texts([a, b, c, d]) == [
@@ -244,7 +229,7 @@ test "there's no button for what a person has saved, sent back or newly written"
     new = a.another(saying("Sonora tiene [[1|30]].", [:value("Sonora")]), :spanish)
     for team in [a, new] { team.ana.send(Server.stories.submit(team.seen())) }
 
-    expect not has_button(table_tab(a))
+    expect not has_button(a.table_tab())
   })
 }
 
@@ -252,12 +237,12 @@ test "the button is an editor's, can be canceled, and leaves other tables alone"
   play(() => {
     (a, b, _, _) = four_stories()
     other_table = Cast { ..a, table_id: a.ana.send(Server.tables.add(homes())) }
-    elsewhere = published(other_table, a.file().manuscript.wording)
+    elsewhere = other_table.another_published(a.file().manuscript.wording)
     for team in [a, elsewhere] { team.revise(homes(jalisco: 110)) }
 
     expect not has_button(a.ana.open_tab("/tables/{a.table_id}"))
     expect not has_button(a.elena.open_tab("/tables/{a.table_id}?revision=1"))
-    tab = table_tab(a)
+    tab = a.table_tab()
     for button in ["Approve the changed figures (2)", "Cancel"] { tab.click(button) }
 
     expect texts([a, b]) == ["Suman 250. (0)", "Jalisco tiene 100. (0)"]
@@ -272,7 +257,7 @@ test "numbers that come while an editor is confirming have to be confirmed again
   play(() => {
     (a, b, _, _) = four_stories()
     a.revise(homes(jalisco: 110))
-    tab = table_tab(a)
+    tab = a.table_tab()
     tab.click("Approve the changed figures (2)")
     a.revise(homes(jalisco: 115))
     wait(each(0s, 3s))
@@ -289,7 +274,7 @@ test "a reply that's lost doesn't change the count, or publish anything twice" {
   play(() => {
     (a, b, _, _) = four_stories()
     a.revise(homes(jalisco: 110))
-    tab = table_tab(a)
+    tab = a.table_tab()
     tab.click("Approve the changed figures (2)")
     tab.set_network(:lost_reply(1))
     tab.click("Approve")
@@ -301,9 +286,8 @@ test "a reply that's lost doesn't change the count, or publish anything twice" {
 // ## What has happened to the table
 
 fn total_and_value() -> (Cast, Cast) {
-  a = with_spanish_draft(saying("Suman [[1|250]].", [:total]), homes())
-  a.approve()
-  (a, published(a, saying("Jalisco tiene [[1|100]].", [:value("Jalisco")])))
+  a = with_spanish_published(saying("Suman [[1|250]].", [:total]), homes())
+  (a, a.another_published(saying("Jalisco tiene [[1|100]].", [:value("Jalisco")])))
 }
 
 fn with_the_nation(is_marked: Bool) -> Sheet {
@@ -316,10 +300,10 @@ test "a total that has gained a row waits for its own screen, which names the ro
   play(() => {
     (a, b) = total_and_value()
     a.revise(with_the_nation(is_marked: false))
-    approve_all(table_tab(a), 1)
+    approve_all(a.table_tab(), 1)
     expect texts([a, b]) == ["Suman 250. (0)", "Jalisco tiene 110. (1)"]
 
-    tab = a.elena.open_tab("/desk/{a.story_id}")
+    tab = a.review_tab()
     expect tab.texts(css(".diff ins")) == ["520"] and not tab.is_disabled("Approve the correction")
     expect tab.texts(css(".proposal .alert")) == [
       "A changed total now counts “Nacional 1/”, which it didn’t when this story was last approved.",
@@ -335,9 +319,9 @@ test "it's routine once that row is marked, and the confirmation says so for eac
     a.revise(with_the_nation(is_marked: false))
     b.approve()
     a.revise(with_the_nation(is_marked: true))
-    expect a.elena.open_tab("/desk/{a.story_id}").count(css(".proposal .alert")) == 0
+    expect a.review_tab().count(css(".proposal .alert")) == 0
 
-    tab = table_tab(a)
+    tab = a.table_tab()
     tab.click("Approve the changed figures (1)")
     expect tab.texts(css("dialog .table-changes li")) == ["“Nacional 1/” was marked as a summary."]
     tab.click("Approve")
@@ -347,19 +331,18 @@ test "it's routine once that row is marked, and the confirmation says so for eac
 
 test "the confirmation lists each story's pairings since it was last approved" {
   play(() => {
-    b = with_spanish_draft(saying("Jalisco tiene [[1|100]].", [:value("Jalisco")]), homes())
-    b.approve()
+    b = with_spanish_published(saying("Jalisco tiene [[1|100]].", [:value("Jalisco")]), homes())
     paired = homes_of([("Colima", 7), ("Coahuila", 120), ("Sonora", 30)])
     b.revise(paired, [row_pairing("Jalisco", "Colima")])
     b.revise(Sheet { ..paired, rows: paired.rows.reversed() })
-    tab = table_tab(b)
+    tab = b.table_tab()
     tab.click("Approve the changed figures (1)")
     renamed: List<Text> = ["The row “Jalisco” was renamed “Colima”."]
     expect tab.texts(css("dialog .table-changes li")) == renamed
 
     var later = saying("Sonora tiene [[1|30]].", [:value("Sonora")])
     later.ties[0].naming.followed = 1
-    _ = published(b, later)
+    _ = b.another_published(later)
     b.revise(homes_of([("Colima", 7), ("Coahuila", 120), ("Sonora", 31)]))
     wait(3s)
     expect [1, 2].map(at => tab.texts(css("dialog ol > li:nth-child({at}) .table-changes li")))

@@ -5,7 +5,7 @@ import ../share/measures { Measure }
 import ../share/sheet { homes_of, Name, Number, Sheet, three_states }
 import ../share/ties { Tie }
 import ../share/wording { Wording }
-import ./cast { Cast, with_spanish_draft }
+import ./cast { Cast, with_spanish_draft, with_spanish_published }
 import ./main { play }
 
 with scenarios, test_tabs
@@ -13,16 +13,13 @@ with scenarios, test_tabs
 fn with_total_of(numbers: Sheet) -> Cast {
   total = Tie { number: 1, measure: Measure { column: "2026 p/" }, kind: :total }
   story = Wording { headline: "Viviendas", body: "Suman [[1|250]].", ties: [total] }
-  team = with_spanish_draft(story, numbers)
-  team.approve()
+  team = with_spanish_published(story, numbers)
   team
 }
 
 fn homes_and(summary: Name, count: Number) -> Sheet {
   homes_of(three_states + [(summary, count)], [summary])
 }
-
-fn revise_tab(team: Cast) -> BrowserTab { team.ana.open_tab("/tables/{team.table_id}/revise") }
 
 // Rows and columns count from 0, and the first column has the names.
 fn cell(row: Int, column: Int = 0) -> Text {
@@ -51,7 +48,7 @@ fn saved_summaries(team: Cast) -> List<Name> {
 test "a pasted summary stays one when its name is retyped before it's saved" {
   play(() => {
     team = with_total_of(homes_of(three_states))
-    tab = revise_tab(team)
+    tab = team.revise_tab()
     paste_with(tab, "Nacional,250")
     retype(tab, cell(3), "República Mexicana")
     tab.click("Save the table")
@@ -62,7 +59,7 @@ test "a pasted summary stays one when its name is retyped before it's saved" {
 test "a saved summary stays one when its name is cleared, and then typed" {
   play(() => {
     team = with_total_of(homes_and("Nacional", 250))
-    tab = revise_tab(team)
+    tab = team.revise_tab()
     tab.click(cell(3))
     tab.press(each("backspace", "delete"))
     retype(tab, cell(3), "Todo el país")
@@ -74,14 +71,14 @@ test "a saved summary stays one when its name is cleared, and then typed" {
 test "my summary stays one when I keep my numbers, though a colleague has removed it" {
   play(() => {
     team = with_total_of(homes_and("Norte", 150))
-    tab = revise_tab(team)
+    tab = team.revise_tab()
     retype(tab, cell(0, column: 1), "110")
     team.revise(homes_of(three_states))
     wait(2s)
     for button in ["Keep my numbers", "Save the table"] { tab.click(button) }
 
     expect saved_summaries(team) == ["Norte"]
-    expect team.file().manuscript.wording.article().paragraphs == ["Suman 260."]
+    expect team.drafted() == ["Suman 260."]
   })
 }
 
@@ -94,7 +91,7 @@ fn open_with_summary(origin: Origin) -> (Cast, BrowserTab) {
   team = with_total_of(
     if origin is :saved | :paired { homes_and("Norte", 150) } else { homes_of(three_states) }
   )
-  tab = revise_tab(team)
+  tab = team.revise_tab()
   if origin is not :saved {
     paste_with(tab, if origin is :usual_name { "Nacional,150" } else { "Región,150" })
   }

@@ -302,7 +302,7 @@ test "choosing between two revisions takes the whole of one" with test_tabs {
 test "a reporter sees what new numbers would do to a story, before saving them" with test_tabs {
   play(() => {
     team = with_published()
-    tab = team.ana.open_tab("/tables/{team.table_id}/revise")
+    tab = team.revise_tab()
     expect tab.texts(css(".tally span")) == ["3 unchanged"]
     retype(tab, "11,000", "11,100")
     expect tab.texts(css(".tally span")) == ["1 changed figure", "2 harmless movements"]

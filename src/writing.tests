@@ -13,7 +13,7 @@ with scenarios, test_tabs
 test "each statement is checked as it's typed" {
   play(() => {
     team = with_draft()
-    tab = team.ana.open_tab("/desk/{team.story_id}/edit")
+    tab = team.edit_tab()
     expect tab.texts(css(".finding small")) == [
       "Yucatán is highest · % change from 2025 to 2026 · as a rise",
       "Jalisco · % change from 2025 to 2026",
@@ -33,7 +33,7 @@ test "a figure that's wrong in one of its two places has one card, which says so
   (first, second) = each(("10.0", "11.0"), ("11.0", "10.0"))
   play(() => {
     team = with_draft()
-    tab = team.ana.open_tab("/desk/{team.story_id}/edit")
+    tab = team.edit_tab()
     tab.type("Story", "Up [[2|{first}]]%. Yes, [[2|{second}]]%.")
     expect tab.texts(css(".outcome")) == ["Matches", "Changed figure"]
     expect tab.texts(css(".is-changed q")) == [first, second]
@@ -65,7 +65,7 @@ test "a reporter ties a figure, which is written as the table has it" {
   play(() => {
     team = with_draft()
     team.write(Wording { headline: "Rents" })
-    tab = team.ana.open_tab("/desk/{team.story_id}/edit")
+    tab = team.edit_tab()
     write_and_select(tab, "Story", "Subió 12.9%", 5)
     tab.type("Row", "Yucatán")
     expect tab.texts(css(".reading strong")) == ["9,000.0"]
@@ -88,7 +88,7 @@ test "a reporter ties a claim in the headline, and sees how the rows rank" {
   play(() => {
     team = with_draft()
     team.write(Wording { headline: "Rents" })
-    tab = team.ana.open_tab("/desk/{team.story_id}/edit")
+    tab = team.edit_tab()
     write_and_select(tab, "Headline", "Gana Yucatán", 12)
     expect tab.is_visible("First place goes to Nuevo León.")
     expect tab.texts(css(".ranking li")) == ["Nuevo León 21,000", "Jalisco 11,000", "Yucatán 9,000"]
@@ -117,7 +117,7 @@ test "words can be tied, retied and untied with just the keyboard" {
   play(() => {
     team = with_draft()
     team.write(Wording { headline: "Rents" })
-    tab = team.ana.open_tab("/desk/{team.story_id}/edit")
+    tab = team.edit_tab()
     field = each("Headline", "Story")
     tab.type(field, "Gana Yucatán")
     for _ in 0..7 { tab.press("shift+left") }
@@ -138,7 +138,7 @@ test "a draft's figures are brought up to date with one press" {
   play(() => {
     team = with_draft()
     team.revise(rents(jalisco: 11_100))
-    tab = team.ana.open_tab("/desk/{team.story_id}/edit")
+    tab = team.edit_tab()
     tab.click("Update from the table")
     expect tab.value("Story").starts_with("In Jalisco they rose [[2|11.0]]%.")
   })
@@ -147,7 +147,7 @@ test "a draft's figures are brought up to date with one press" {
 test "a headline that's overturned while it's being edited can't be approved with its old leader" {
   play(() => {
     team = with_published()
-    tab = team.ana.open_tab("/desk/{team.story_id}/edit")
+    tab = team.edit_tab()
     tab.type("Headline", "[[1|Rents rose fastest in Yucatán]] last year")
     team.revise(rents(jalisco: 12_000))
     wait(3s)
@@ -162,7 +162,7 @@ test "tying doesn't undo what a colleague saved while the dialog was open" {
   openers: [Str] = ["Tie the headline’s selected words", "Tie the selected words", "Change tie 2"]
   play(() => {
     (team, opened, changed) = (with_draft(), each(0..3), each(0..3))
-    tab = team.ana.open_tab("/desk/{team.story_id}/edit")
+    tab = team.edit_tab()
     tab.click(openers[opened])
 
     var theirs = rents_story()
