@@ -34,6 +34,11 @@ pub const three_states: List<(Name, Number?)> = [
   ("Jalisco", 100), ("Coahuila", 120), ("Sonora", 30),
 ]
 
+// The three states, in which Coahuila leads and the total is 250.
+pub fn homes(jalisco: Number = 100, sonora: Number? = 30) -> Sheet {
+  homes_of([("Jalisco", jalisco), ("Coahuila", 120), ("Sonora", sonora)])
+}
+
 pub fn with_summary(numbers: Sheet, name: Name, cells: List<Number?>) -> Sheet {
   var marked = numbers
   marked.rows.insert(0, Row { name, cells, is_summary: true })

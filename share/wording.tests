@@ -1,6 +1,6 @@
 import ./measures { Measure }
-import ./sheet { rents }
-import ./ties { all_rents, fastest, jaliscos_rise }
+import ./sheet { Name, rents }
+import ./ties { all_rents, fastest, jaliscos_rise, Kind }
 
 // Each statement is true of `rents()`.
 pub fn rents_story() -> Wording {
@@ -11,18 +11,21 @@ pub fn rents_story() -> Wording {
   }
 }
 
-// Each statement is true of `homes_of(three_states)`.
+// A story about one column. Its ties are of these `kinds`, and are numbered from 1.
+pub fn saying(body: Body, kinds: [Kind], column: Name = "2026 p/") -> Wording {
+  ties = List.filled_by(kinds.size, at => {
+    Tie { number: TieNumber(at + 1), measure: Measure { column }, kind: kinds[at] }
+  })
+
+  Wording { headline: "Viviendas", body, ties }
+}
+
+// Each statement is true of `homes()`.
 pub fn homes_story() -> Wording {
-  measure = Measure { column: "2026 p/" }
-  Wording {
-    headline: "Viviendas",
-    body: "Suman [[1|250]].\n\n[[2|Coahuila encabeza a nivel nacional.]]\n\nSonora tiene [[3|30]].",
-    ties: [
-      Tie { number: 1, measure, kind: :total },
-      Tie { number: 2, measure, kind: :highest("Coahuila") },
-      Tie { number: 3, measure, kind: :value("Sonora") },
-    ],
-  }
+  saying(
+    "Suman [[1|250]].\n\n[[2|Coahuila encabeza a nivel nacional.]]\n\nSonora tiene [[3|30]].",
+    [:total, :highest("Coahuila"), :value("Sonora")],
+  )
 }
 
 fn outcomes(latest: Sheet) -> List<Outcome> {

@@ -5,9 +5,9 @@ import server/scenarios { anonymous, TestClient }
 import ../share/manuscript { Manuscript, Note }
 import ../share/notes { Language }
 import ../share/pairings { Pairing }
-import ../share/sheet { rents, Sheet }
+import ../share/sheet { homes, rents, Sheet }
 import ../share/story_file { Proposal, RoutineKey, StoryFile }
-import ../share/wording { Outcome, rents_story, Wording }
+import ../share/wording { homes_story, Outcome, rents_story, Wording }
 import ./approvals
 import ./people { invited }
 import ./reading { PublicStory }
@@ -47,6 +47,8 @@ pub fn with_spanish_published(story: Wording, numbers: Sheet) -> Cast {
   cast.approve()
   cast
 }
+
+pub fn with_homes_story() -> Cast { with_spanish_published(homes_story(), homes()) }
 
 // The same people, with another draft of Ana's on the same table.
 pub fn Cast.another(self, story: Wording, language: Language = :english) -> Cast {

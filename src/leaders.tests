@@ -1,42 +1,26 @@
 // Scenes in which a claim's words name the wrong leader, or are given a new one.
-import test_tabs { BrowserTab, css, wait }
-import server/scenarios { anonymous }
-import ../share/measures { Measure }
-import ../share/sheet { homes_of, Name, Number, Row, Sheet, three_states }
+import test_tabs { css, wait }
+import server/scenarios
+import ../share/sheet { homes, homes_of, Name, Number, Row, Sheet }
 import ../share/story_file { Obstacle }
-import ../share/ties { Tie }
-import ../share/wording { Body, Wording }
+import ../share/wording { Body, saying, Wording }
 import ./cast { Cast, with_spanish_draft, with_spanish_published }
 import ./main { play }
 
 with scenarios, test_tabs
-
-fn homes(rows: [(Name, Number?)]) -> Sheet { homes_of(rows, column: "Viviendas") }
-
-fn claiming(body: Body, row: Name, column: Name = "Viviendas") -> Wording {
-  Wording {
-    headline: "Nota",
-    body,
-    ties: [Tie { number: 1, measure: Measure { column }, kind: :highest(row) }],
-  }
-}
 
 // ## A tie that has moved
 
 const coahuila_leads: Body = "[[1|Coahuila encabeza.]]"
 
 fn with_coahuila_leading() -> Cast {
-  with_spanish_published(claiming(coahuila_leads, "Coahuila"), homes(three_states))
-}
-
-fn overtaken(sonora: Number = 30) -> Sheet {
-  homes([("Jalisco", 130), ("Coahuila", 120), ("Sonora", sonora)])
+  with_spanish_published(saying(coahuila_leads, [:highest("Coahuila")]), homes())
 }
 
 fn with_next_year() -> Sheet {
   Sheet {
-    ..overtaken(),
-    columns: ["Viviendas", "Viviendas 2027"],
+    ..homes(jalisco: 130),
+    columns: ["2026 p/", "2027"],
     rows: [
       Row { name: "Jalisco", cells: [130, 135] },
       Row { name: "Coahuila", cells: [120, 125] },
@@ -47,19 +31,19 @@ fn with_next_year() -> Sheet {
 
 test "the old leader's words can't be tied to the new one, whatever else has changed" {
   (numbers, column) = each(
-    (Sheet { ..overtaken(), columns: ["VIVIENDAS"] }, Name("VIVIENDAS")),
-    (with_next_year(), Name("Viviendas 2027")),
-    (homes([("Jalisco", 100), ("Sonora", 30)]), Name("Viviendas")),
+    (Sheet { ..homes(jalisco: 130), columns: ["2026 P/"] }, Name("2026 P/")),
+    (with_next_year(), Name("2027")),
+    (homes_of([("Jalisco", 100), ("Sonora", 30)]), Name("2026 p/")),
   )
 
   play(() => {
     team = with_coahuila_leading()
     team.revise(numbers)
-    team.write(claiming(coahuila_leads, "Jalisco", column))
+    team.write(saying(coahuila_leads, [:highest("Jalisco")], column))
     team.expect_refused(Obstacle.old_leader.message)
     expect team.review_tab().is_disabled("Approve the correction")
 
-    team.write(claiming("[[1|Jalisco encabeza.]]", "Jalisco", column))
+    team.write(saying("[[1|Jalisco encabeza.]]", [:highest("Jalisco")], column))
     team.approve()
     expect team.text_read() == "Jalisco encabeza. (1)"
   })
@@ -69,8 +53,8 @@ test "they can be tied to their own row, under a new name that wasn't paired" {
   name = Name(each("Coahuila de Zaragoza", "Coah."))
   play(() => {
     team = with_coahuila_leading()
-    team.revise(homes([("Jalisco", 100), (name, 120), ("Sonora", 30)]))
-    team.write(claiming(coahuila_leads, name))
+    team.revise(homes_of([("Jalisco", 100), (name, 120), ("Sonora", 30)]))
+    team.write(saying(coahuila_leads, [:highest(name)]))
     team.approve()
     expect team.text_read() == "Coahuila encabeza. (0)"
   })
@@ -79,15 +63,15 @@ test "they can be tied to their own row, under a new name that wasn't paired" {
 test "a drafted leader that's overtaken while a reporter is typing can't be approved" {
   play(() => {
     team = with_coahuila_leading()
-    team.revise(overtaken())
+    team.revise(homes(jalisco: 130))
     tab = team.edit_tab()
     tab.type("Story", "[[1|Jalisco encabeza.]] Habrá más datos.")
-    team.revise(overtaken(sonora: 140))
+    team.revise(homes(jalisco: 130, sonora: 140))
     wait(3s)
     for button in ["Save the draft", "Keep mine", "Save the draft"] { tab.click(button) }
 
     expect team.file().manuscript.wording
-      == claiming("[[1|Jalisco encabeza.]] Habrá más datos.", "Sonora")
+      == saying("[[1|Jalisco encabeza.]] Habrá más datos.", [:highest("Sonora")])
     team.expect_refused(Obstacle.old_leader.message)
   })
 }
@@ -95,13 +79,16 @@ test "a drafted leader that's overtaken while a reporter is typing can't be appr
 test "a first edition that names another row is only warned of, and so is its correction" {
   play(() => {
     team = with_spanish_draft(
-      claiming("Coahuila [[1|supera a Jalisco]].", "Coahuila"),
-      homes(three_states),
+      saying("Coahuila [[1|supera a Jalisco]].", [:highest("Coahuila")]),
+      homes(),
     )
     expect team.review_tab().texts(css(".finding .warning"))
       == ["These words name Jalisco, but it’s Coahuila that is checked."]
     team.approve()
-    team.write(claiming("Coahuila [[1|rebasa a Jalisco]].", "Coahuila"), "Una aclaración.")
+    team.write(
+      saying("Coahuila [[1|rebasa a Jalisco]].", [:highest("Coahuila")]),
+      "Una aclaración.",
+    )
     team.approve()
     expect team.text_read() == "Coahuila rebasa a Jalisco. (1)"
   })
@@ -110,30 +97,30 @@ test "a first edition that names another row is only warned of, and so is its co
 // ## Names are whole words
 
 fn parties(morena: Number = 120, pri: Number = 100, pan: Number = 30) -> Sheet {
-  homes([("Morena", morena), ("PRI", pri), ("PAN", pan)])
+  homes_of([("Morena", morena), ("PRI", pri), ("PAN", pan)])
 }
 
 const morena_is_first: Body = "[[1|Morena ocupa el primer lugar]]"
 
 test "“primer” doesn't name PRI, for a warning" {
   play(() => {
-    team = with_spanish_published(claiming(morena_is_first, "Morena"), parties())
-    expect team.review_tab().texts(css(".finding small")) == ["Morena is highest · Viviendas"]
+    team = with_spanish_published(saying(morena_is_first, [:highest("Morena")]), parties())
+    expect team.review_tab().texts(css(".finding small")) == ["Morena is highest · 2026 p/"]
   })
 }
 
 test "nor for an approval" {
   play(() => {
-    team = with_spanish_published(claiming(morena_is_first, "Morena"), parties())
+    team = with_spanish_published(saying(morena_is_first, [:highest("Morena")]), parties())
     team.revise(parties(pri: 130))
-    team.write(claiming(morena_is_first, "PRI"), "Una aclaración.")
+    team.write(saying(morena_is_first, [:highest("PRI")]), "Una aclaración.")
     team.expect_refused(Obstacle.old_leader.message)
   })
 }
 
 test "nor does it stop a draft" {
   play(() => {
-    team = with_spanish_published(claiming(morena_is_first, "Morena"), parties())
+    team = with_spanish_published(saying(morena_is_first, [:highest("Morena")]), parties())
     team.revise(parties(pan: 130))
     team.approve()
     expect team.text_read() == "PAN ocupa el primer lugar (1)"
@@ -143,11 +130,11 @@ test "nor does it stop a draft" {
 test "nor does it stop a true correction" {
   play(() => {
     team = with_spanish_published(
-      claiming("El PRI [[1|ocupa el primer lugar]]", "PRI"),
+      saying("El PRI [[1|ocupa el primer lugar]]", [:highest("PRI")]),
       parties(morena: 90),
     )
     team.revise(parties())
-    team.write(claiming("Morena [[1|ocupa el primer lugar]]", "Morena"))
+    team.write(saying("Morena [[1|ocupa el primer lugar]]", [:highest("Morena")]))
     team.approve()
     expect team.text_read() == "Morena ocupa el primer lugar (1)"
   })
@@ -156,11 +143,11 @@ test "nor does it stop a true correction" {
 test "Baja California Sur doesn't name Baja California" {
   words: Body = "[[1|Sonora encabeza, seguido de Baja California Sur]]"
   play(() => {
-    var states = homes([("Sonora", 120), ("Baja California Sur", 100), ("Baja California", 30)])
-    team = with_spanish_published(claiming(words, "Sonora"), states)
+    var states = homes_of([("Sonora", 120), ("Baja California Sur", 100), ("Baja California", 30)])
+    team = with_spanish_published(saying(words, [:highest("Sonora")]), states)
     states.rows[2].cells[0] = 130
     team.revise(states)
-    team.write(claiming(words, "Baja California"))
+    team.write(saying(words, [:highest("Baja California")]))
     team.expect_refused(Obstacle.old_leader.message)
   })
 }
@@ -169,7 +156,7 @@ test "Baja California Sur doesn't name Baja California" {
 
 fn mexicos(leader: Name, new_leader: Name? = none) -> Sheet {
   names: List<Name> = ["México", "Ciudad de México", "Jalisco"]
-  homes(
+  homes_of(
     names.map(
       it => (it, some(Number(if it == new_leader { 3 } else if it == leader { 2 } else { 1 })))
     )
@@ -188,7 +175,7 @@ test "a name that follows an article, or may mean the country, is left for a per
   )
 
   play(() => {
-    story = claiming(Body("[[1|{words}]]"), Name(was))
+    story = saying(Body("[[1|{words}]]"), [:highest(Name(was))])
     team = with_spanish_published(story, mexicos(Name(was)))
     team.revise(mexicos(Name(was), new_leader: Name(now)))
     expect_left_for_a_person(team, story)
@@ -197,9 +184,9 @@ test "a name that follows an article, or may mean the country, is left for a per
 
 test "so is a claim whose paragraph already names the new leader" {
   play(() => {
-    story = claiming("[[1|Coahuila encabeza]], seguido de Jalisco.", "Coahuila")
-    team = with_spanish_published(story, homes(three_states))
-    team.revise(overtaken())
+    story = saying("[[1|Coahuila encabeza]], seguido de Jalisco.", [:highest("Coahuila")])
+    team = with_spanish_published(story, homes())
+    team.revise(homes(jalisco: 130))
     expect_left_for_a_person(team, story)
   })
 }
@@ -207,10 +194,10 @@ test "so is a claim whose paragraph already names the new leader" {
 test "the next paragraph may name it" {
   play(() => {
     team = with_spanish_published(
-      claiming("[[1|Coahuila encabeza]].\n\nJalisco creció.", "Coahuila"),
-      homes(three_states),
+      saying("[[1|Coahuila encabeza]].\n\nJalisco creció.", [:highest("Coahuila")]),
+      homes(),
     )
-    team.revise(overtaken())
+    team.revise(homes(jalisco: 130))
     team.approve()
     expect team.text_read() == "Jalisco encabeza. Jalisco creció. (1)"
   })

@@ -1,14 +1,14 @@
 // Scenes in which a revision or a correction could mislead readers.
 import calls { Edit }
-import test_tabs { BrowserTab, css, open_tab }
-import server/scenarios { anonymous }
-import ../share/measures { Direction, Measure, rise }
-import ../share/sheet { Name, Number, rents_of, Row, Sheet, Title }
+import test_tabs { css, open_tab }
+import server/scenarios
+import ../share/measures { Direction, rise }
+import ../share/sheet { homes_of, Number, rents_of, Sheet, Title }
 import ../share/story_file { Obstacle }
 import ../share/ties { all_rents, jaliscos_rise, Tie }
-import ../share/wording { Body, Headline, Wording }
+import ../share/wording { Body, Headline, homes_story, Wording }
 import ./account
-import ./cast { Cast, with_spanish_draft, with_spanish_published }
+import ./cast { Cast, with_homes_story, with_spanish_draft, with_spanish_published }
 import ./main { play }
 import ./state { UserName }
 
@@ -16,39 +16,15 @@ with scenarios, test_tabs
 
 // ## A row that has gone
 
-fn homes(rows: [(Name, Number)]) -> Sheet {
-  Sheet {
-    title: "Homes",
-    source: "INEGI",
-    row_heading: "Estado",
-    columns: ["Viviendas"],
-    rows: rows.map(((name, count)) => Row { name, cells: [count] }),
-  }
-}
-
-fn with_homes_story() -> Cast {
-  measure = Measure { column: "Viviendas" }
-  story = Wording {
-    headline: "Viviendas",
-    body: "Suman [[1|180]].\n\n[[2|Jalisco encabeza]].",
-    ties: [
-      Tie { number: 1, measure, kind: :total },
-      Tie { number: 2, measure, kind: :highest("Jalisco") },
-    ],
-  }
-
-  with_spanish_published(story, homes([("Jalisco", 100), ("Colima", 50), ("Sonora", 30)]))
-}
-
 test "a row that's dropped isn't counted as zero because another arrives" {
   play(() => {
     team = with_homes_story()
-    team.revise(homes([("Jalisco", 100), ("Sonora", 30), ("No especificado", 2)]))
-    expect team.drafted() == ["Suman 180.", "Jalisco encabeza."]
+    team.revise(homes_of([("Coahuila", 120), ("Sonora", 30), ("No especificado", 2)]))
+    expect team.drafted() == homes_story().article().paragraphs
 
     tab = team.review_tab()
-    expect tab.texts(css(".outcome")) == ["Can’t be checked", "Can’t be checked"]
-    expect tab.texts(css(".verdict")) == List.filled(2, Text("The table has no row “Colima”."))
+    expect tab.texts(css(".outcome")) == ["Can’t be checked", "Can’t be checked", "Matches"]
+    expect tab.texts(css(".verdict")) == List.filled(2, Text("The table has no row “Jalisco”."))
     expect tab.is_visible("Needs rewording") and tab.is_disabled("Approve the correction")
   })
 }
@@ -56,9 +32,13 @@ test "a row that's dropped isn't counted as zero because another arrives" {
 test "a new row alone is added in, whatever the order and the capitals of the rest" {
   play(() => {
     team = with_homes_story()
-    team.revise(homes([("Sonora", 30), ("Jalisco", 100), ("COLIMA", 50), ("No especificado", 2)]))
-    expect team.drafted() == ["Suman 182.", "Jalisco encabeza."]
-    expect team.review_tab().texts(css(".outcome")) == ["Changed figure", "Harmless movement"]
+    team.revise(homes_of([
+      ("Sonora", 30), ("Coahuila", 120), ("JALISCO", 100), ("No especificado", 2),
+    ]))
+    expect team.drafted()
+      == ["Suman 252.", "Coahuila encabeza a nivel nacional.", "Sonora tiene 30."]
+    expect team.review_tab().texts(css(".outcome"))
+      == ["Changed figure", "Harmless movement", "Matches"]
   })
 }
 

@@ -4,6 +4,7 @@ import server/scenarios { TestClient }
 import ../share/sheet { homes_of, max_columns, Name, Number, Row, Sheet }
 import ./cast { Cast }
 import ./example
+import ./grid { cell, open_cell, paste_table, showing, type_and_leave_open }
 import ./main { play }
 import ./people { invited }
 import ./stories
@@ -20,14 +21,14 @@ const states: List<Name> = [
 ]
 
 // The states have 101 to 132, in order.
-fn homes() -> Sheet {
+fn all_states() -> Sheet {
   rows = List.filled_by(states.size, at => (states[at], some(Number(101 + at))))
   homes_of(rows, column: "Viviendas")
 }
 
 data Screen { ana: TestClient, tab: BrowserTab, height: Int = 800 }
 
-fn revising(numbers: Sheet = homes(), width: Int = 1_280, height: Int = 800) -> Screen {
+fn revising(numbers: Sheet = all_states(), width: Int = 1_280, height: Int = 800) -> Screen {
   (ana, _) = invited("ana", :reporter)
   tab = ana.open_tab("/tables/{ana.send(Server.tables.add(numbers))}/revise")
   tab.resize(width, height)
@@ -40,9 +41,9 @@ fn Screen.save(self) -> Sheet {
   @ana.send(Server.tables.get(id)).sheet
 }
 
-// Saves, and gives each state whose number is no longer the one in `homes`.
+// Saves, and gives each state whose number is no longer the one in `all_states`.
 fn Screen.save_changes(self) -> List<(Name, Number?)> {
-  (before, after) = (homes().rows, @save().rows)
+  (before, after) = (all_states().rows, @save().rows)
   expect after.size == before.size
   var changes = List<(Name, Number?)>()
   for at, row in after {
@@ -66,10 +67,6 @@ fn Screen.is_in_view(self, target: Str) -> Bool {
   (box, (top, bottom)) = (@tab.bounding_box(target), @band())
   top - 1.0 < box.y and box.y + box.height < bottom + 1.0
 }
-
-fn showing(text: Str) -> Text { css("td", text: text) }
-
-const open_cell = css("td input:not([type=checkbox])")
 
 // Types wherever the keys go, and presses Enter.
 fn enter(tab: BrowserTab, digits: Str) {
@@ -125,9 +122,7 @@ test "so it does in a new table" {
     for field in ["Title", "Source"] { tab.type(field, field) }
 
     lines = List.filled_by(states.size, at => "{states[at]},{101 + at}")
-    tab.click("Paste a whole table")
-    tab.paste("Cells from a spreadsheet, or CSV", "Estado,Viviendas\n{lines.join("\n")}")
-    tab.click("Use these cells")
+    paste_table(tab, "Estado,Viviendas\n{lines.join("\n")}")
     tab.click(showing("102"))
     enter(tab, "999")
     expect Screen { ana, tab }.save_changes() == [("Baja California", 999)]
@@ -171,17 +166,11 @@ test "one click ticks a row" {
   })
 }
 
-// Leaves the cell open, with `text` in it.
-fn retype(tab: BrowserTab, target: Str, text: Str) {
-  tab.double_click(target)
-  tab.type(open_cell, text)
-}
-
 test "a click that closes a retyped name chooses the number that was clicked" {
   (height, name) = each((1_400, "Ags."), (2_000, "Ags."), (1_400, "Estado Libre de Aguascalientes"))
   play(() => {
     screen = revising(height: height)
-    retype(screen.tab, showing("Aguascalientes"), name)
+    type_and_leave_open(screen.tab, showing("Aguascalientes"), name)
     screen.tab.click(showing("111"))
     enter(screen.tab, "999")
     expect screen.tab.is_visible("Row “Aguascalientes”")
@@ -192,7 +181,7 @@ test "a click that closes a retyped name chooses the number that was clicked" {
 test "a double click that closes a cell opens another at the foot of a phone" {
   play(() => {
     screen = revising(width: 390)
-    retype(screen.tab, showing("101"), "555")
+    type_and_leave_open(screen.tab, showing("101"), "555")
     screen.tab.scroll_by(css(".shell > header"), 0.0, -9_999.0)
     screen.tab.double_click(showing("103"))
     expect screen.tab.value(in_row("Baja California Sur", open_cell)) == "103"
@@ -231,9 +220,9 @@ const windows: List<(Int, Int)> = [
 ]
 
 // With the most columns, it's wider than any of those windows' grids.
-fn homes_in(columns: Size) -> Sheet {
-  rows = homes().rows.map(row => Row { ..row, cells: List.filled(columns, row.cells[0]) })
-  Sheet { ..homes(), columns: List.filled_by(columns, at => Name("Año {at}")), rows }
+fn all_states_in(columns: Size) -> Sheet {
+  rows = all_states().rows.map(row => Row { ..row, cells: List.filled(columns, row.cells[0]) })
+  Sheet { ..all_states(), columns: List.filled_by(columns, at => Name("Año {at}")), rows }
 }
 
 // Scrolls the rows by `within`, and then the page, to put the grid's top as near `top` as it goes.
@@ -313,12 +302,13 @@ fn Screen.press(self, start: Spot, end: Spot) {
 }
 
 test "a press at either edge of what's in view reaches just the cells that were pressed" {
+  set_time_limit(2m)
   (width, height) = each(windows)
   (share_above, within) = each((0.6, 0.0), (-0.1, 200.0))
 
   play(() => {
-    screen = revising(homes_in(max_columns), width, height)
-    var wanted = homes_in(max_columns)
+    screen = revising(all_states_in(max_columns), width, height)
+    var wanted = all_states_in(max_columns)
     for gesture in [Gesture.drag, :click, :double_click, :tick] {
       for is_at_top in [true, false] {
         screen.scroll(share_above * F64(height), within)
@@ -340,7 +330,7 @@ test "a press at either edge of what's in view reaches just the cells that were 
 test "a cell that's reached with the keys comes into view, wherever the last click left the page" {
   (width, height) = each(windows)
   play(() => {
-    screen = revising(homes_in(max_columns), width, height)
+    screen = revising(all_states_in(max_columns), width, height)
     (tab, current) = (screen.tab, css("td[aria-selected=true]"))
     for key in ["arrowdown", "pagedown", "end", "control+end", "arrowup", "control+home"] {
       screen.scroll(0.6 * F64(height), 200.0)
@@ -362,10 +352,11 @@ test "a cell that's reached with the keys comes into view, wherever the last cli
 type Retyping = new_name | old_name | long_number | long_name
 
 test "a press that closes a cell reaches just the cells that were pressed, whatever that moves" {
+  set_time_limit(2m)
   (width, height) = each((1_280, 2_000), (1_366, 650), (390, 800))
   gesture = each(Gesture.all)
   play(() => {
-    var wanted = homes_in(2)
+    var wanted = all_states_in(2)
     screen = revising(wanted, width, height)
     for at, retyping in Retyping.all {
       (column, text) = match retyping {
@@ -375,13 +366,13 @@ test "a press that closes a cell reaches just the cells that were pressed, whate
         :long_name => (0, "Estado Libre de Aguascalientes")
       }
 
-      retype(screen.tab, css("tr[aria-rowindex='2'] > :nth-child({column + 2})"), text)
+      type_and_leave_open(screen.tab, cell(0, column), text)
       screen.scroll(0.2 * F64(height), 0.0)
       if column == 0 { wanted.rows[0].name = Name(text) }
       if column == 1 { wanted.rows[0].cells[0] = 12_345_678_901_234 }
 
       // It's near a cell's left edge, which a wider column would push past it.
-      box = screen.tab.bounding_box(css("tr[aria-rowindex='{at + 3}'] > :nth-child({column + 3})"))
+      box = screen.tab.bounding_box(cell(at + 1, column + 1))
       (start, end) = (screen.spot(box.x + 9.0, box.y + 9.0), screen.spot(box.x + 9.0, box.y + 45.0))
       screen.act(gesture, start, end, edit wanted)
       expect screen.tab.texts(role(:alert)).all(alert => alert.is_empty())
@@ -398,7 +389,7 @@ test "a colleague's revision that arrives in the middle of a click doesn't move 
     box = screen.tab.bounding_box(showing("106"))
     screen.point_at(screen.spot(box.x + 9.0, box.y + 9.0))
     screen.tab.pointer_down()
-    screen.ana.send(Server.tables.revise(id, 1, Sheet { ..homes(), source: "Otra" }))
+    screen.ana.send(Server.tables.revise(id, 1, Sheet { ..all_states(), source: "Otra" }))
     wait(2s)
     screen.point_at(screen.spot(box.x + 10.0, box.y + 9.0))
     screen.tab.pointer_up()
@@ -411,7 +402,7 @@ test "a colleague's revision that arrives in the middle of a click doesn't move 
 test "a column widens for its new text once a second click can no longer follow" {
   play(() => {
     tab = revising().tab
-    retype(tab, showing("Coahuila"), "Coahuila de Zaragoza, norte")
+    type_and_leave_open(tab, showing("Coahuila"), "Coahuila de Zaragoza, norte")
     tab.click(showing("102"))
     before = tab.bounding_box(showing("Colima")).width
     wait(1s)

@@ -1,37 +1,16 @@
 // Scenes in which an agency's release has summary rows, or new names.
-import test_tabs { BrowserTab, css, in_row, role, wait }
-import server/scenarios { anonymous }
-import ../share/measures { Measure }
+import test_tabs { css, in_row, role, wait }
+import server/scenarios
 import ../share/pairings { column_pairing, Pairing, row_pairing }
-import ../share/sheet { homes_of, Name, Number, Sheet, three_states, with_summary }
-import ../share/ties { Tie }
-import ../share/wording { Body, homes_story, Outcome, Wording }
-import ./cast { Cast, with_spanish_draft, with_spanish_published }
+import ../share/sheet { homes, homes_of, Name, Number, Sheet, three_states, with_summary }
+import ../share/wording { homes_story, Outcome, saying, Wording }
+import ./cast { with_homes_story, with_spanish_draft, with_spanish_published }
+import ./grid { paste_table }
 import ./main { play }
 
 with scenarios, test_tabs
 
-const homes = homes_of(three_states)
 const all_match: List<Outcome> = [:unchanged, :unchanged, :unchanged]
-
-fn with_homes_story() -> Cast {
-  team = with_spanish_published(homes_story(), homes)
-  team
-}
-
-fn about(row: Name, body: Body) -> Wording {
-  Wording {
-    headline: "Viviendas",
-    body,
-    ties: [Tie { number: 1, measure: Measure { column: "2026 p/" }, kind: :value(row) }],
-  }
-}
-
-fn paste(tab: BrowserTab, cells: Str) {
-  tab.click("Paste a whole table")
-  tab.paste("Cells from a spreadsheet, or CSV", cells)
-  tab.click("Use these cells")
-}
 
 // ## Summary rows
 
@@ -40,7 +19,7 @@ test "a pasted row for the nation starts out marked, and is counted only if that
   play(() => {
     team = with_homes_story()
     tab = team.revise_tab()
-    paste(tab, "Estado,2026 p/\nNACIONAL,250\nJalisco,100\nCoahuila,120\nSonora,30")
+    paste_table(tab, "Estado,2026 p/\nNACIONAL,250\nJalisco,100\nCoahuila,120\nSonora,30")
     expect tab.texts(css("td:has(.summary-mark)")) == ["NACIONAL summary"]
     if is_cleared {
       tab.click(in_row("250", role(:checkbox)))
@@ -71,14 +50,14 @@ test "marking every row is refused" {
 test "a summary that loses its number, and then goes, flags only the story that's tied to it" {
   play(() => {
     team = with_homes_story()
-    team.revise(with_summary(homes, "NACIONAL", [250]))
+    team.revise(with_summary(homes(), "NACIONAL", [250]))
     expect team.outcomes() == all_match
     expect team.review_tab().texts(css(".ranking li"))
       == ["Coahuila 120", "Jalisco 100", "Sonora 30"]
 
-    second = team.another(about("NACIONAL", "El país tiene [[1|250]]."))
+    second = team.another(saying("El país tiene [[1|250]].", [:value("NACIONAL")]))
     second.approve()
-    for numbers in [with_summary(homes, "NACIONAL", [none]), homes] {
+    for numbers in [with_summary(homes(), "NACIONAL", [none]), homes()] {
       team.revise(numbers)
       expect team.outcomes() == all_match and second.outcomes() == [:unchecked]
     }
@@ -100,7 +79,7 @@ test "a row that a story counted has gone for its total and its claim once it's 
 
 test "a summary that becomes ordinary is just added in" {
   play(() => {
-    team = with_spanish_published(homes_story(), with_summary(homes, "Otros", [5]))
+    team = with_spanish_published(homes_story(), with_summary(homes(), "Otros", [5]))
     team.revise(homes_of(three_states + [("Otros", 5)]))
     expect team.outcomes() == [:changed, :harmless, :unchanged]
       and team.drafted()[0] == "Suman 255."
@@ -125,7 +104,7 @@ test "the revise screen lists the lost names, and its preview follows their pair
     team = with_homes_story()
     tab = team.revise_tab()
     expect tab.count(css(".pairings")) == 0
-    paste(tab, renamed_release)
+    paste_table(tab, renamed_release)
     expect tab.count(css(".pairings select")) == 2
     expect tab.texts(css(".tally span")) == ["3 can’t be checked"]
     tab.type("Column “2026 p/”", "2026 r/")
@@ -134,7 +113,7 @@ test "the revise screen lists the lost names, and its preview follows their pair
     expect tab.texts(css(".tally span")) == ["3 unchanged"]
 
     for release in [renamed_release.replace("Jalisco", "Total,250\nJalisco"), renamed_release] {
-      paste(tab, release)
+      paste_table(tab, release)
       expect tab.value("Row “Coahuila”") == "Coahuila de Zaragoza"
     }
 
@@ -151,7 +130,7 @@ test "the revise screen refuses two names for one, until a pairing is undone" {
   play(() => {
     team = with_homes_story()
     tab = team.revise_tab()
-    paste(tab, "Estado,2026 p/\nJalisco,100\nNorte,150")
+    paste_table(tab, "Estado,2026 p/\nJalisco,100\nNorte,150")
     for row in ["Coahuila", "Sonora"] { tab.type("Row “{row}”", "Norte") }
 
     tab.click("Save the table")
@@ -166,7 +145,7 @@ test "someone who keeps their numbers pairs their names with a colleague's newer
   play(() => {
     team = with_homes_story()
     tab = team.revise_tab()
-    paste(tab, renamed_release)
+    paste_table(tab, renamed_release)
     tab.type("Column “2026 p/”", "2026 r/")
     tab.type("Row “Coahuila”", "Coahuila de Zaragoza")
     team.revise(homes_of(three_states, column: "2026"), [column_pairing("2026 p/", "2026")])
@@ -250,7 +229,7 @@ test "a row that has gone stays gone when another is paired with its name" {
 
 test "a tie stays with the row that it followed when its old name comes back" {
   play(() => {
-    story = about("México", "El Edomex tiene [[1|90]].")
+    story = saying("El Edomex tiene [[1|90]].", [:value("México")])
     team = with_spanish_published(story, homes_of([("México", 90), ("Jalisco", 60)]))
     states = homes_of([("Estado de México", 90), ("Jalisco", 60)])
     team.revise(states, [row_pairing("México", "Estado de México")])
@@ -270,12 +249,7 @@ test "a tie stays with the row that it followed when its old name comes back" {
 
 test "a claim that names a rival is left for a person, though a summary has taken that name" {
   play(() => {
-    story = Wording {
-      headline: "Viviendas",
-      body: "[[1|Jalisco supera a México]]",
-      ties: [Tie { number: 1, measure: Measure { column: "2026 p/" }, kind: :highest("Jalisco") }],
-    }
-
+    story = saying("[[1|Jalisco supera a México]]", [:highest("Jalisco")])
     team =
       with_spanish_published(story, homes_of([("Jalisco", 100), ("México", 90), ("Colima", 10)]))
     var states = homes_of([("Jalisco", 100), ("Estado de México", 90), ("Colima", 10)])
@@ -291,7 +265,7 @@ test "a claim that names a rival is left for a person, though a summary has take
 test "a tie that isn't saved yet follows a pairing too" {
   is_reloaded = each(false, true)
   play(() => {
-    team = with_spanish_draft(homes_story(), homes)
+    team = with_spanish_draft(homes_story(), homes())
     tab = team.edit_tab()
     tab.click("Change tie 3")
     tab.type("Row", "Coahuila")
@@ -321,7 +295,7 @@ test "a wrong or a forgotten pairing is mended by going back to the old names, a
     team = with_homes_story()
     release = homes_of([("Jalisco", 100), ("Coah.", 120), ("Son.", 30)])
     team.revise(release, if is_wrong { [row_pairing("Coahuila", "Son.")] } else { [] })
-    team.revise(homes, if is_wrong { [row_pairing("Son.", "Coahuila")] } else { [] })
+    team.revise(homes(), if is_wrong { [row_pairing("Son.", "Coahuila")] } else { [] })
     team.revise(release, [row_pairing("Coahuila", "Coah."), row_pairing("Sonora", "Son.")])
     expect team.outcomes() == all_match and team.file().status() is :published
   })

@@ -2,37 +2,20 @@
 import calls { Edit, Seen }
 import tasks
 import test_tabs { BrowserTab, css, wait }
-import server/scenarios { anonymous, kill, start }
-import ../share/measures { Measure }
+import server/scenarios { kill, start }
 import ../share/pairings { row_pairing }
-import ../share/sheet { homes_of, Number, Sheet }
+import ../share/sheet { homes, homes_of, Sheet }
 import ../share/story_file { RoutineKey }
-import ../share/ties { Kind, Tie }
-import ../share/wording { Body, Wording }
+import ../share/wording { saying }
 import ./account
 import ./approvals
-import ./cast { Cast, with_spanish_draft, with_spanish_published }
+import ./cast { Cast, with_spanish_published }
 import ./main { play }
 import ./people { invited }
 import ./stories
 import ./tables
 
 with scenarios, test_tabs
-
-fn homes(jalisco: Number = 100, sonora: Number? = 30) -> Sheet {
-  homes_of([("Jalisco", jalisco), ("Coahuila", 120), ("Sonora", sonora)])
-}
-
-fn saying(body: Body, kinds: [Kind]) -> Wording {
-  measure = Measure { column: "2026 p/" }
-  ties = List.filled_by(kinds.size, at => Tie {
-    number: ties.TieNumber(at + 1),
-    measure,
-    kind: kinds[at],
-  })
-
-  Wording { headline: "Viviendas", body, ties }
-}
 
 // A total, Jalisco's value, Sonora's value and a claim about Coahuila, all published.
 fn four_stories() -> (Cast, Cast, Cast, Cast) {

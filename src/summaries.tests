@@ -1,44 +1,24 @@
 // Scenes in which a summary could lose its mark on the revise screen, and be added to a total.
 import test_tabs { BrowserTab, css, in_row, role, wait }
 import server/scenarios
-import ../share/measures { Measure }
-import ../share/sheet { homes_of, Name, Number, Sheet, three_states }
-import ../share/ties { Tie }
-import ../share/wording { Wording }
-import ./cast { Cast, with_spanish_draft, with_spanish_published }
+import ../share/sheet { homes, homes_of, Name, Number, Sheet, three_states }
+import ../share/wording { saying }
+import ./cast { Cast, with_spanish_published }
+import ./grid { cell, paste_table, retype }
 import ./main { play }
 
 with scenarios, test_tabs
 
 fn with_total_of(numbers: Sheet) -> Cast {
-  total = Tie { number: 1, measure: Measure { column: "2026 p/" }, kind: :total }
-  story = Wording { headline: "Viviendas", body: "Suman [[1|250]].", ties: [total] }
-  team = with_spanish_published(story, numbers)
-  team
+  with_spanish_published(saying("Suman [[1|250]].", [:total]), numbers)
 }
 
 fn homes_and(summary: Name, count: Number) -> Sheet {
   homes_of(three_states + [(summary, count)], [summary])
 }
 
-// Rows and columns count from 0, and the first column has the names.
-fn cell(row: Int, column: Int = 0) -> Text {
-  css("tbody tr[aria-rowindex='{row + 2}'] > :nth-child({column + 2})")
-}
-
-fn retype(tab: BrowserTab, target: Str, typed: Str) {
-  tab.double_click(target)
-  tab.type(css("td input:not([type=checkbox])"), typed)
-  tab.press("enter")
-}
-
 fn paste_with(tab: BrowserTab, last_row: Str) {
-  tab.click("Paste a whole table")
-  tab.paste(
-    "Cells from a spreadsheet, or CSV",
-    "Estado,2026 p/\nJalisco,100\nCoahuila,120\nSonora,30\n{last_row}",
-  )
-  tab.click("Use these cells")
+  paste_table(tab, "Estado,2026 p/\nJalisco,100\nCoahuila,120\nSonora,30\n{last_row}")
 }
 
 fn saved_summaries(team: Cast) -> List<Name> {
@@ -47,7 +27,7 @@ fn saved_summaries(team: Cast) -> List<Name> {
 
 test "a pasted summary stays one when its name is retyped before it's saved" {
   play(() => {
-    team = with_total_of(homes_of(three_states))
+    team = with_total_of(homes())
     tab = team.revise_tab()
     paste_with(tab, "Nacional,250")
     retype(tab, cell(3), "República Mexicana")
@@ -73,7 +53,7 @@ test "my summary stays one when I keep my numbers, though a colleague has remove
     team = with_total_of(homes_and("Norte", 150))
     tab = team.revise_tab()
     retype(tab, cell(0, column: 1), "110")
-    team.revise(homes_of(three_states))
+    team.revise(homes())
     wait(2s)
     for button in ["Keep my numbers", "Save the table"] { tab.click(button) }
 
@@ -88,9 +68,7 @@ test "my summary stays one when I keep my numbers, though a colleague has remove
 type Origin = saved | usual_name | ticked | paired
 
 fn open_with_summary(origin: Origin) -> (Cast, BrowserTab) {
-  team = with_total_of(
-    if origin is :saved | :paired { homes_and("Norte", 150) } else { homes_of(three_states) }
-  )
+  team = with_total_of(if origin is :saved | :paired { homes_and("Norte", 150) } else { homes() })
   tab = team.revise_tab()
   if origin is not :saved {
     paste_with(tab, if origin is :usual_name { "Nacional,150" } else { "Región,150" })

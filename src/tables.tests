@@ -6,6 +6,7 @@ import ../share/sheet { homes_of, Number, rents, rents_of, Row, with_summary }
 import ./account { joined }
 import ./cast { with_draft, with_published }
 import ./example
+import ./grid { cell, open_cell, paste_table, retype, showing }
 import ./main { play }
 import ./people { invited }
 import ./stories
@@ -108,13 +109,6 @@ test "of two people who save one release with different pairings, the second is 
 
 // ## Through the editor
 
-// Types in the grid's cell that shows `shown`.
-fn retype(tab: BrowserTab, shown: Str, typed: Str) {
-  tab.double_click(css("td", text: shown))
-  tab.type(css("td input:not([type=checkbox])"), typed)
-  tab.press("enter")
-}
-
 test "a reporter pastes a table, is told of a bad cell, and mends it" with test_tabs {
   play(() => {
     tab = invited("ana", :reporter).0.open_tab("/tables")
@@ -122,13 +116,11 @@ test "a reporter pastes a table, is told of a bad cell, and mends it" with test_
     tab.click("New table")
     tab.type("Title", "Rents")
     tab.type("Source", "Housing survey")
-    tab.click("Paste a whole table")
-    tab.paste("Cells from a spreadsheet, or CSV", "State\t2026\nColima\t12,4\nSonora\tND")
-    tab.click("Use these cells")
+    paste_table(tab, "State\t2026\nColima\t12,4\nSonora\tND")
     tab.click("Save the table")
     expect tab.has_text(css("form"), "“12,4” (Colima, 2026) isn’t a number")
 
-    retype(tab, "12,4", "12.4")
+    retype(tab, showing("12,4"), "12.4")
     tab.click("Save the table")
     expect tab.is_visible("Revision 1") and rows_shown(tab) == ["Colima 12.4", "Sonora missing"]
   })
@@ -155,8 +147,8 @@ test "a mark stays with a name that's retyped, or that a pasted block moves" wit
     (ana, _) = invited("ana", :reporter)
     id = ana.send(Server.tables.add(with_summary(rents_of([("Colima", 1, 2)]), "Nrte", [3, 4])))
     tab = ana.open_tab("/tables/{id}/revise")
-    retype(tab, "Nrte summary", "Norte")
-    tab.click(css("td", text: "Norte summary"))
+    retype(tab, showing("Nrte summary"), "Norte")
+    tab.click(showing("Norte summary"))
     tab.paste(css("[role=grid]"), "Colima\t+1 000 p/\tNS\nNorte\t(-) 3\t4")
     tab.click("Save the table")
     expect ana.send(Server.tables.get(id)).sheet.rows == [
@@ -166,11 +158,9 @@ test "a mark stays with a name that's retyped, or that a pasted block moves" wit
   })
 }
 
-const open_cell = css("td input:not([type=checkbox])")
-
 // Opens the cell that shows `shown`, selects its text, and pastes.
 fn paste_over(tab: BrowserTab, shown: Str, pasted: Str) {
-  tab.double_click(css("td", text: shown))
+  tab.double_click(showing(shown))
   tab.press("control+a")
   tab.paste(open_cell, pasted)
 }
@@ -206,7 +196,7 @@ test "any block of cells is pasted the same way, whether or not the cell is open
     (ana, _) = invited("ana", :reporter)
     path = "/tables/{ana.send(Server.tables.add(rents()))}/revise"
     closed = ana.open_tab(path)
-    closed.click(css("td", text: shown))
+    closed.click(showing(shown))
     closed.paste(css("[role=grid]"), block)
 
     opened = ana.open_tab(path)
@@ -220,7 +210,7 @@ test "one cell that's pasted into an open one goes in at the caret" with test_ta
   play(() => {
     (ana, _) = invited("ana", :reporter)
     tab = ana.open_tab("/tables/{ana.send(Server.tables.add(homes_of([("Jalisco", 10)])))}/revise")
-    tab.double_click(css("td", text: "10"))
+    tab.double_click(showing("10"))
     tab.press("end")
     tab.paste(open_cell, pasted)
     tab.click("Save the table")
@@ -252,7 +242,7 @@ test "a grid that's out of date saves nothing until the person chooses" with tes
     (ana, beto) = (invited("ana", :reporter).0, invited("beto", :reporter).0)
     id = ana.send(Server.tables.add(rents()))
     tab = ana.open_tab("/tables/{id}/revise")
-    retype(tab, "11,000", "11001")
+    retype(tab, showing("11,000"), "11001")
     tab.type("Source", "Ana's release")
     beto.send(Server.tables.revise(id, 1, rents(yucatan: 9_001)))
     wait(2s)
@@ -260,7 +250,7 @@ test "a grid that's out of date saves nothing until the person chooses" with tes
     expect tab.has_text(css("form"), "Someone else revised this table")
 
     tab.click("Start again from theirs")
-    retype(tab, "11,000", "11001")
+    retype(tab, showing("11,000"), "11001")
     tab.click("Save the table")
     expect ana.send(Server.tables.get(id)).sheet == rents(11_001, 9_001)
   })
@@ -290,7 +280,7 @@ test "choosing between two revisions takes the whole of one" with test_tabs {
     tab.type("Source", mine.source)
     tab.type("Heading for the rows", mine.row_heading)
     tab.type("Column 1", mine.columns[0])
-    retype(tab, "11,000", "1")
+    retype(tab, showing("11,000"), "1")
     team.revise(theirs)
     wait(2s)
     tab.click(if keeps_mine { "Keep my numbers" } else { "Start again from theirs" })
@@ -304,7 +294,7 @@ test "a reporter sees what new numbers would do to a story, before saving them" 
     team = with_published()
     tab = team.revise_tab()
     expect tab.texts(css(".tally span")) == ["3 unchanged"]
-    retype(tab, "11,000", "11,100")
+    retype(tab, showing("11,000"), "11,100")
     expect tab.texts(css(".tally span")) == ["1 changed figure", "2 harmless movements"]
     expect team.file().revision == 1
 
@@ -335,7 +325,7 @@ test "a reporter types a table, and the cell that's still open is saved too" wit
       tab.type(field, field)
     }
 
-    tab.click(css("tbody tr[aria-rowindex='2'] > :nth-child(2)"))
+    tab.click(cell(0))
     for key in ["x", "tab", "0", "tab", "7", "5"] { tab.press(key) }
 
     tab.click("Save the table")
