@@ -19,6 +19,11 @@ pub fn rents(jalisco: Number? = 11_000, yucatan: Number? = 9_000) -> Sheet {
   ])
 }
 
+// Both rents were 100 in 2025.
+pub fn rents_at(jalisco: Number, colima: Number) -> Sheet {
+  Sheet { ..rents_of([("Jalisco", 100, jalisco), ("Colima", 100, colima)]), source: "INEGI" }
+}
+
 // A table of one column. The rows that are named in `summaries` are marked.
 pub fn homes_of(rows: [(Name, Number?)], summaries: [Str] = [], column: Name = "2026 p/") -> Sheet {
   Sheet {

@@ -11,6 +11,10 @@ pub fn rents_story() -> Wording {
   }
 }
 
+pub fn about_jaliscos_rise(body: Str) -> Wording {
+  Wording { headline: "Rentas", body: Body(body), ties: [Tie { ..jaliscos_rise, number: 1 }] }
+}
+
 // A story about one column. Its ties are of these `kinds`, and are numbered from 1.
 pub fn saying(body: Body, kinds: [Kind], column: Name = "2026 p/") -> Wording {
   ties = List.filled_by(kinds.size, at => {

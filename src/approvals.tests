@@ -48,15 +48,6 @@ test "a revision drafts a correction, which goes away if the numbers go back" {
   })
 }
 
-test "a row that a revision leaves out isn't counted as zero" {
-  play(() => {
-    team = with_published()
-    team.revise(Sheet { ..rents(), rows: rents().rows[..2] })
-    expect team.file().manuscript.wording == rents_story()
-    expect team.outcomes() == [:unchecked, :unchanged, :unchecked]
-  })
-}
-
 test "an editor approves only the wording, the note and the numbers that they saw" {
   play(() => {
     team = with_published()

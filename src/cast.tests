@@ -50,6 +50,9 @@ pub fn with_spanish_published(story: Wording, numbers: Sheet) -> Cast {
 
 pub fn with_homes_story() -> Cast { with_spanish_published(homes_story(), homes()) }
 
+// That story's outcomes while nothing has moved.
+pub const all_match: List<Outcome> = [:unchanged, :unchanged, :unchanged]
+
 // The same people, with another draft of Ana's on the same table.
 pub fn Cast.another(self, story: Wording, language: Language = :english) -> Cast {
   cast = Cast { ..self, story_id: @ana.send(Server.stories.start("New", @table_id, language)) }

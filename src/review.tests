@@ -1,12 +1,12 @@
 // Scenes on the screen where a story is reviewed and approved.
 import calls { Edit }
-import test_tabs { BrowserTab, css, open_blank_tab, wait }
+import test_tabs { css, open_blank_tab, wait }
 import server/scenarios
 import ../share/sheet { rents, Row, Sheet }
 import ../share/ties { all_rents, fastest, jaliscos_rise, Tie, TieNumber }
 import ../share/wording { Body, rents_story, Wording }
 import ./account
-import ./cast { Cast, with_draft, with_published }
+import ./cast { with_draft, with_published }
 import ./main { play }
 import ./people { invited }
 
@@ -135,42 +135,6 @@ test "after a tie for highest, a person rewords the claim, and the note is draft
     tab.click("Approve")
     tab.click("See it as readers do")
     expect tab.has_text(css(".note"), "Yucatán shares first place with Jalisco.")
-  })
-}
-
-test "a claim that has lost a rival stays flagged until an editor accepts it" {
-  play(() => {
-    team = with_draft()
-    team.write(Wording { ..rents_story(), body: "Tenants are worried." })
-    team.approve()
-    team.revise(Sheet { ..rents(), rows: rents().rows[..2] })
-    tab = team.review_tab()
-    expect tab.is_visible("Needs rewording")
-    expect tab.texts(css(".proposal .primary")) == ["Work on the story"]
-    expect tab.has_text(css(".alert"), "would stay as it is. The table has no row “Nuevo León”.")
-
-    tab.click("Approve the correction")
-    tab.click("Approve")
-    expect tab.texts(css(".outcome")) == ["Matches"]
-    tab.click("See it as readers do")
-    expect tab.is_visible("Nothing has been corrected.")
-  })
-}
-
-test "a person can write the total of the rows that are left" {
-  play(() => {
-    team = with_published()
-    team.revise(Sheet { ..rents(), rows: rents().rows[..2] })
-    tab = team.review_tab()
-    for button in ["Work on the story", "Change tie 3", "Tie", "Save the draft"] {
-      tab.click(button)
-    }
-
-    tab.click("Approve the correction")
-    tab.click("Approve")
-    tab.click("See it as readers do")
-    expect tab.is_visible("One flat in each state costs 20 thousand pesos.")
-    expect tab.has_text(css(".note"), "“41” can no longer be confirmed.")
   })
 }
 

@@ -1,13 +1,91 @@
-// Scenes in which a summary could lose its mark on the revise screen, and be added to a total.
+// Scenes with summary rows, such as the nation, which totals and rankings leave out.
 import test_tabs { BrowserTab, css, in_row, role, wait }
 import server/scenarios
-import ../share/sheet { homes, homes_of, Name, Number, Sheet, three_states }
-import ../share/wording { saying }
-import ./cast { Cast, with_spanish_published }
-import ./grid { cell, paste_table, retype }
+import ../share/sheet {
+  homes, homes_of, Name, Number, rents_of, Row, Sheet, three_states, with_summary,
+}
+import ../share/wording { homes_story, saying }
+import ./cast { all_match, Cast, with_homes_story, with_spanish_published }
+import ./grid { cell, paste_table, retype, showing }
 import ./main { play }
+import ./people { invited }
+import ./tables
 
 with scenarios, test_tabs
+
+test "a pasted row for the nation starts out marked, and is counted only if that's cleared" {
+  is_cleared = each(false, true)
+  play(() => {
+    team = with_homes_story()
+    tab = team.revise_tab()
+    paste_table(tab, "Estado,2026 p/\nNACIONAL,250\nJalisco,100\nCoahuila,120\nSonora,30")
+    expect tab.texts(css("td:has(.summary-mark)")) == ["NACIONAL summary"]
+    if is_cleared {
+      tab.click(in_row("250", role(:checkbox)))
+      tab.click("Mark as ordinary")
+    }
+
+    tab.click("Save the table")
+    expect tab.is_visible("Revision 2") and tab.is_visible("summary") != is_cleared
+    expect team.outcomes()
+      == if is_cleared { [:changed, :overturned, :unchanged] } else { all_match }
+    expect team.drafted()[0] == if is_cleared { "Suman 500." } else { "Suman 250." }
+  })
+}
+
+test "marking every row is refused" {
+  play(() => {
+    team = with_homes_story()
+    tab = team.revise_tab()
+    for (name, _) in three_states { tab.click(in_row(name, role(:checkbox))) }
+
+    tab.click("Mark as summaries")
+    tab.click("Save the table")
+    expect tab.has_text(css("form"), "At least one row has to be ordinary")
+    expect team.file().revision == 1
+  })
+}
+
+test "a summary that loses its number, and then goes, flags only the story that's tied to it" {
+  play(() => {
+    team = with_homes_story()
+    team.revise(with_summary(homes(), "NACIONAL", [250]))
+    expect team.outcomes() == all_match
+    expect team.review_tab().texts(css(".ranking li"))
+      == ["Coahuila 120", "Jalisco 100", "Sonora 30"]
+
+    second = team.another(saying("El país tiene [[1|250]].", [:value("NACIONAL")]))
+    second.approve()
+    for numbers in [with_summary(homes(), "NACIONAL", [none]), homes()] {
+      team.revise(numbers)
+      expect team.outcomes() == all_match and second.outcomes() == [:unchecked]
+    }
+  })
+}
+
+test "a row that a story counted has gone for its total and its claim once it's a summary" {
+  play(() => {
+    team = with_homes_story()
+    team.revise(homes_of(three_states, ["Sonora"]))
+    expect team.outcomes() == [:unchecked, :unchecked, :unchanged]
+    expect team.drafted() == homes_story().article().paragraphs
+    tab = team.review_tab()
+    expect tab.texts(css(".table-changes li")) == ["“Sonora” was marked as a summary."]
+    expect tab.texts(css(".verdict"))
+      == List.filled(2, Text("“Sonora” is a summary row, so totals and rankings leave it out."))
+  })
+}
+
+test "a summary that becomes ordinary is just added in" {
+  play(() => {
+    team = with_spanish_published(homes_story(), with_summary(homes(), "Otros", [5]))
+    team.revise(homes_of(three_states + [("Otros", 5)]))
+    expect team.outcomes() == [:changed, :harmless, :unchanged]
+      and team.drafted()[0] == "Suman 255."
+  })
+}
+
+// ## A summary that could become ordinary on the revise screen, and be added to a total
 
 fn with_total_of(numbers: Sheet) -> Cast {
   with_spanish_published(saying("Suman [[1|250]].", [:total]), numbers)
@@ -59,6 +137,22 @@ test "my summary stays one when I keep my numbers, though a colleague has remove
 
     expect saved_summaries(team) == ["Norte"]
     expect team.drafted() == ["Suman 260."]
+  })
+}
+
+test "a mark stays with a name that's retyped, or that a pasted block moves" {
+  play(() => {
+    (ana, _) = invited("ana", :reporter)
+    id = ana.send(Server.tables.add(with_summary(rents_of([("Colima", 1, 2)]), "Nrte", [3, 4])))
+    tab = ana.open_tab("/tables/{id}/revise")
+    retype(tab, showing("Nrte summary"), "Norte")
+    tab.click(showing("Norte summary"))
+    tab.paste(css("[role=grid]"), "Colima\t+1 000 p/\tNS\nNorte\t(-) 3\t4")
+    tab.click("Save the table")
+    expect ana.send(Server.tables.get(id)).sheet.rows == [
+      Row { name: "Colima", cells: [1_000, none] },
+      Row { name: "Norte", cells: [-3, 4], is_summary: true },
+    ]
   })
 }
 

@@ -142,22 +142,6 @@ test "rows and columns are removed and added" with test_tabs {
   })
 }
 
-test "a mark stays with a name that's retyped, or that a pasted block moves" with test_tabs {
-  play(() => {
-    (ana, _) = invited("ana", :reporter)
-    id = ana.send(Server.tables.add(with_summary(rents_of([("Colima", 1, 2)]), "Nrte", [3, 4])))
-    tab = ana.open_tab("/tables/{id}/revise")
-    retype(tab, showing("Nrte summary"), "Norte")
-    tab.click(showing("Norte summary"))
-    tab.paste(css("[role=grid]"), "Colima\t+1 000 p/\tNS\nNorte\t(-) 3\t4")
-    tab.click("Save the table")
-    expect ana.send(Server.tables.get(id)).sheet.rows == [
-      Row { name: "Colima", cells: [1_000, none] },
-      Row { name: "Norte", cells: [-3, 4], is_summary: true },
-    ]
-  })
-}
-
 // Opens the cell that shows `shown`, selects its text, and pastes.
 fn paste_over(tab: BrowserTab, shown: Str, pasted: Str) {
   tab.double_click(showing(shown))
