@@ -72,7 +72,7 @@ test "a new leader isn't given the old leader's figure" {
   expect corrected(story, rents(), rents(jalisco: 12_000)) == story
 }
 
-test "nor is it given one that was never tied" {
+test "a new leader isn't given a figure of the old leader's that was never tied" {
   story = Wording { headline: "[[1|Yucatán leads, up 12.5%]]", ties: [fastest] }
   expect corrected(story, rents(), rents(jalisco: 12_000)).headline == story.headline
 }

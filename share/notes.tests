@@ -55,7 +55,7 @@ test "a sentence with two mistakes is quoted once" {
     == "An earlier version said: “Up 10.0% to 41”. In the revised data, the figure is 20.0%, not 10.0%; the figure is 42, not 41."
 }
 
-test "a fall that has become a rise is called one" {
+test "a note says that a fall has become a rise" {
   fall = Tie {
     number: 1,
     measure: rise,
@@ -70,7 +70,7 @@ test "a fall that has become a rise is called one" {
     .ends_with("un alza de 10%, no una baja de 3%.")
 }
 
-test "so is a fastest rise that has become a fall, whichever state fell least" {
+test "a note says that a fastest rise has become a fall, whichever state fell least" {
   jalisco = Number(each(80, 90, 99))
   fallen = rents_of([("Jalisco", 100, jalisco), ("Yucatán", 100, 90), ("Nuevo León", 100, 70)])
   (story, draft) = (Wording { ..rents_story(), body: "" }, Wording { headline: "Rents fell" })
@@ -88,7 +88,7 @@ test "words that are tied again to a renamed row need no note" {
   expect drafted(rents_story(), Wording { ..rents_story(), ties }, rents(), renamed, :english) == ""
 }
 
-test "nor do they if the new tie has another number" {
+test "words that are tied again to a renamed row need no note, even under another number" {
   var renamed = rents()
   renamed.rows[0].name = "Jal."
   story = Wording { headline: "Up [[2|10.0]]%", ties: [jaliscos_rise] }
@@ -100,7 +100,7 @@ test "nor do they if the new tie has another number" {
   expect drafted(story, draft, rents(), renamed, :english) == ""
 }
 
-test "nor do they if another figure in their sentence is corrected" {
+test "a note that corrects one figure leaves out another that was only tied again" {
   var renamed = rents(yucatan: 10_000)
   renamed.rows[0].name = "Jal."
   (other, was, now, clause) = each(

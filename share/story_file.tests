@@ -58,7 +58,7 @@ test "of any mix of a story and its correction, only the one with the new leader
   expect (file_of(story, mix, earlier, latest).obstacle() is none) == (mix == draft)
 }
 
-test "the old leader's name is refused too if the lead was lost in a fall" {
+test "the old leader's name is refused if the lead was lost in a fall" {
   earlier = rents_of([("Yucatán", 9, 12), ("Jalisco", 9, 10)])
   latest = rents_of([("Yucatán", 9, 7), ("Jalisco", 9, 8)])
   story = Wording { headline: "Rents", body: "[[1|Yucatán led]].", ties: [fastest] }
@@ -70,7 +70,7 @@ test "the old leader's name is refused too if the lead was lost in a fall" {
   expect file_of(story, draft, earlier, latest).obstacle() == :old_leader
 }
 
-test "the old leader's earlier name is refused too, unless the new one is named in some way" {
+test "the old leader's earlier name is refused, unless the new one is named in some way" {
   (words, is_refused) = each(("Yucatán led", true), ("Jalisco beat Yucatán", false))
   lineage = Lineage { pairings: [row_pairing("Yucatán", "East"), row_pairing("Jalisco", "West")] }
   story = Wording { headline: "Rents", body: "[[1|Yucatán led]].", ties: [fastest] }.following(
@@ -206,7 +206,7 @@ test "a claim that's left alone isn't refused because another with its words is 
   expect file.obstacle() is none
 }
 
-test "a claim that's added in a correction can't name only rivals either" {
+test "a claim that's added in a correction can't name only rivals" {
   (words, obstacle) =
     each(("Jalisco led", some(Obstacle.old_leader)), ("Yucatán beat Jalisco", none))
   draft = Wording { headline: "Rents", body: Body("[[1|{words}]]."), ties: [fastest] }
@@ -305,7 +305,7 @@ test "a correction is routine only if figures are all that's flagged, and each c
   expect as_drafted(rents_story(), rents(), latest).is_routine() == is_routine
 }
 
-test "nor is it routine once a person has had it, or if it changes the byline or the source line" {
+test "a correction isn't routine once a person has had it, or if it changes the credits" {
   var file = as_drafted(rents_story(), rents(), rents(jalisco: 11_100))
   match each(0..5) {
     0 => file.stage = each(Stage.writing, Stage.submitted, Stage.returned("Why?"))
@@ -318,7 +318,7 @@ test "nor is it routine once a person has had it, or if it changes the byline or
   expect not file.is_routine()
 }
 
-test "nor if a changed total has gained a row, though another figure may change beside one that hasn't" {
+test "a total that has gained a row stops a correction being routine just if its figure changes" {
   (added, is_routine) = each((sheet.Number(5_000), false), (sheet.Number(1), true))
   var earlier = rents(), latest = rents(jalisco: 11_100)
   latest.rows.push(Row { name: "Otros", cells: [added, added] })
@@ -331,7 +331,7 @@ test "nor if a changed total has gained a row, though another figure may change 
   expect file.newly_counted(file.findings()) == if is_routine { [] } else { ["Otros"] }
 }
 
-test "nor if a digit touches its figure" {
+test "a correction isn't routine if a digit touches its figure" {
   story = Wording { headline: "Rents", body: "Up 1[[2|10.0]]%", ties: [jaliscos_rise] }
   expect not as_drafted(story, rents(), rents(jalisco: 11_100)).is_routine()
 }

@@ -85,7 +85,7 @@ test "a claim that was tied before its numbers came has to be tied again" {
   })
 }
 
-test "so does one that was added to a published story while its numbers were missing" {
+test "a claim that was added to a published story during a gap has to be tied again" {
   play(() => {
     team = with_spanish_published(about_jaliscos_rise("Subió [[1|10.0]]%"), rents_at(110, 105))
     team.revise(rents_to_come())

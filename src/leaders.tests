@@ -49,7 +49,7 @@ test "the old leader's words can't be tied to the new one, whatever else has cha
   })
 }
 
-test "they can be tied to their own row, under a new name that wasn't paired" {
+test "the old leader's words can be tied to its own row, under a new name that wasn't paired" {
   name = Name(each("Coahuila de Zaragoza", "Coah."))
   play(() => {
     team = with_coahuila_leading()
@@ -102,14 +102,14 @@ fn parties(morena: Number = 120, pri: Number = 100, pan: Number = 30) -> Sheet {
 
 const morena_is_first: Body = "[[1|Morena ocupa el primer lugar]]"
 
-test "“primer” doesn't name PRI, for a warning" {
+test "“primer” doesn't name PRI, so a claim about Morena gets no warning" {
   play(() => {
     team = with_spanish_published(saying(morena_is_first, [:highest("Morena")]), parties())
     expect team.review_tab().texts(css(".finding small")) == ["Morena is highest · 2026 p/"]
   })
 }
 
-test "nor for an approval" {
+test "“primer” doesn't name PRI, so Morena's words can't be tied to PRI and approved" {
   play(() => {
     team = with_spanish_published(saying(morena_is_first, [:highest("Morena")]), parties())
     team.revise(parties(pri: 130))
@@ -118,7 +118,7 @@ test "nor for an approval" {
   })
 }
 
-test "nor does it stop a draft" {
+test "“primer” doesn't name PRI, so it doesn't stop a new leader from being drafted" {
   play(() => {
     team = with_spanish_published(saying(morena_is_first, [:highest("Morena")]), parties())
     team.revise(parties(pan: 130))
@@ -127,7 +127,7 @@ test "nor does it stop a draft" {
   })
 }
 
-test "nor does it stop a true correction" {
+test "“primer” doesn't name PRI, so it doesn't stop a true correction once PRI is overtaken" {
   play(() => {
     team = with_spanish_published(
       saying("El PRI [[1|ocupa el primer lugar]]", [:highest("PRI")]),
@@ -182,7 +182,7 @@ test "a name that follows an article, or may mean the country, is left for a per
   })
 }
 
-test "so is a claim whose paragraph already names the new leader" {
+test "a claim whose paragraph already names the new leader is left for a person" {
   play(() => {
     story = saying("[[1|Coahuila encabeza]], seguido de Jalisco.", [:highest("Coahuila")])
     team = with_spanish_published(story, homes())
@@ -191,7 +191,7 @@ test "so is a claim whose paragraph already names the new leader" {
   })
 }
 
-test "the next paragraph may name it" {
+test "a new leader is drafted though the next paragraph names it" {
   play(() => {
     team = with_spanish_published(
       saying("[[1|Coahuila encabeza]].\n\nJalisco creció.", [:highest("Coahuila")]),

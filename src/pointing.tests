@@ -115,7 +115,7 @@ test "what's typed after a click goes to the state that was clicked" {
   })
 }
 
-test "so it does in a new table" {
+test "in a new table, what's typed after a click goes to the state that was clicked" {
   play(() => {
     (ana, _) = invited("ana", :reporter)
     tab = ana.open_tab("/tables/new")

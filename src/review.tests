@@ -35,7 +35,7 @@ test "a story goes to an editor, comes back, and is published" {
   })
 }
 
-test "a colleague gets no buttons" {
+test "a reporter gets no buttons on a colleague's story" {
   play(() => {
     tab = invited("beto", :reporter).0.open_tab("/desk/{with_draft().story_id}")
     expect tab.count(css(".proposal button")) == 0 and tab.count(css("main a.button")) == 0

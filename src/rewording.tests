@@ -37,7 +37,7 @@ test "a drafted note says so if the correction changes more than the sentence th
   })
 }
 
-test "that line is never a note by itself, and isn't added to a person's" {
+test "the line about other changes is never a note by itself, and isn't added to a person's" {
   play(() => {
     team = with_spanish_published(about_jaliscos_rise(worried), rents_at(110, 105))
     is_revised = each(false, true)

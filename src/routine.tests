@@ -71,7 +71,7 @@ test "a request can't add a story that isn't routine, or name one twice" {
 
 type Meanwhile = revised | saved | sent_back | approved | renamed | joined_by_another
 
-test "nothing is published if the list has changed since the editor was shown it" {
+test "no routine correction is published if the list has changed since the editor saw it" {
   play(() => {
     (a, b, c, _) = four_stories()
     a.revise(homes(jalisco: 110, sonora: 31))
@@ -114,7 +114,7 @@ test "editors who act at once correct each story once, or leave it waiting" {
   })
 }
 
-test "they're all saved once, through crashes and a restart" {
+test "a table's routine corrections are all saved once, through crashes and a restart" {
   set_time_limit(2m)
   play(() => {
     (a, b, _, _) = four_stories()
@@ -203,7 +203,7 @@ test "a story that can't be calculated still needs rewording" {
   })
 }
 
-test "there's no button for what a person has saved, sent back or newly written" {
+test "no routine approval is offered for what a person has saved, sent back or newly written" {
   play(() => {
     (a, b, _, _) = four_stories()
     a.revise(homes(jalisco: 110))
@@ -216,7 +216,7 @@ test "there's no button for what a person has saved, sent back or newly written"
   })
 }
 
-test "the button is an editor's, can be canceled, and leaves other tables alone" {
+test "“Approve the changed figures” is an editor's, can be canceled, and leaves other tables alone" {
   play(() => {
     (a, b, _, _) = four_stories()
     other_table = Cast { ..a, table_id: a.ana.send(Server.tables.add(homes())) }
@@ -296,7 +296,7 @@ test "a total that has gained a row waits for its own screen, which names the ro
   })
 }
 
-test "it's routine once that row is marked, and the confirmation says so for each story" {
+test "a total is routine once its new row is made a summary, which the confirmation lists" {
   play(() => {
     (a, b) = total_and_value()
     a.revise(with_the_nation(is_marked: false))

@@ -68,7 +68,7 @@ test "past numbers are never rewritten, or deleted from under a story" {
   expect not is_allowed("elena", :admin, db => db.revisions.put(("rents", each(0, 1, 3)), revised))
 }
 
-test "nor are a revision's marks and pairings" {
+test "a revision's summaries and pairings are never rewritten" {
   var changed = Revision { sheet: rents(), saved_by: "ana", saved_at: Moment.epoch() }
   if each(true, false) {
     changed.sheet.rows[0].is_summary = true

@@ -58,7 +58,7 @@ test "a retyped summary can still be marked either way" {
   expect typed.summaries()[0] == is_summary
 }
 
-test "its mark goes with its new name when a paste moves that, unless it was another row's" {
+test "a retyped summary follows its new name through a paste, unless that was another row's" {
   (name, is_its_own) = each(("País", true), ("Colima", false))
   var typed = with_retyped_summary(name)
   match each(0..3) {
