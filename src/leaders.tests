@@ -202,3 +202,30 @@ test "a new leader is drafted though the next paragraph names it" {
     expect team.text_read() == "Jalisco encabeza. Jalisco creció. (1)"
   })
 }
+
+test "a second claim about the old leader has to spell its name as the table does" {
+  (second, is_drafted) = each(("Coahuila", true), ("COAHUILA", false))
+  play(() => {
+    var numbers = Sheet {
+      ..homes(),
+      columns: ["Viviendas", "Renta"],
+      rows: [
+        Row { name: "Jalisco", cells: [100, 1] },
+        Row { name: "Coahuila", cells: [120, 2] },
+        Row { name: "Sonora", cells: [30, 1] },
+      ],
+    }
+
+    body = Body("[[1|Coahuila encabeza]], y [[2|{second} cobra más]].")
+    var story = saying(body, [:highest("Coahuila"), :highest("Coahuila")], "Viviendas")
+    story.ties[1].measure.column = "Renta"
+    team = with_spanish_published(story, numbers)
+    numbers.rows[0].cells[0] = 130
+    team.revise(numbers)
+    if is_drafted {
+      expect team.drafted() == ["Jalisco encabeza, y Coahuila cobra más."]
+    } else {
+      expect_left_for_a_person(team, story)
+    }
+  })
+}

@@ -68,10 +68,13 @@ fn Screen.is_in_view(self, target: Str) -> Bool {
   top - 1.0 < box.y and box.y + box.height < bottom + 1.0
 }
 
-// Types wherever the keys go, and presses Enter.
-fn enter(tab: BrowserTab, digits: Str) {
+// Types wherever the keys go.
+fn type_digits(tab: BrowserTab, digits: Str) {
   for digit in digits.chars { tab.press("{digit}") }
+}
 
+fn enter(tab: BrowserTab, digits: Str) {
+  type_digits(tab, digits)
   tab.press("enter")
 }
 
@@ -126,6 +129,18 @@ test "in a new table, what's typed after a click goes to the state that was clic
     tab.click(showing("102"))
     enter(tab, "999")
     expect Screen { ana, tab }.save_changes() == [("Baja California", 999)]
+  })
+}
+
+test "what's typed without Enter is kept by a click on another cell, and by a save" {
+  play(() => {
+    screen = revising()
+    for (was, now) in [("102", "555"), ("106", "999")] {
+      screen.tab.click(showing(was))
+      type_digits(screen.tab, now)
+    }
+
+    expect screen.save_changes() == [("Baja California", 555), ("Colima", 999)]
   })
 }
 

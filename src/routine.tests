@@ -4,7 +4,7 @@ import tasks
 import test_tabs { BrowserTab, css, wait }
 import server/scenarios { kill, start }
 import ../share/pairings { row_pairing }
-import ../share/sheet { homes, homes_of, Sheet }
+import ../share/sheet { homes, homes_of, Number, Sheet, three_states }
 import ../share/story_file { RoutineKey }
 import ../share/wording { saying }
 import ./account
@@ -330,5 +330,49 @@ test "the confirmation lists each story's pairings since it was last approved" {
     wait(3s)
     expect [1, 2].map(at => tab.texts(css("dialog ol > li:nth-child({at}) .table-changes li")))
       == [renamed, []]
+  })
+}
+
+test "a total that gains a former summary and a new row waits, and its screen lists each change" {
+  play(() => {
+    team = with_spanish_published(
+      saying("Suman [[1|250]].", [:total]),
+      homes_of(three_states + [("Otros", 5)], ["Otros"]),
+    )
+    team.revise(
+      homes_of([("Jalisco", 100), ("Coah.", 120), ("Sonora", 30), ("Resto", 5), ("Colima", 7)]),
+      [row_pairing("Coahuila", "Coah."), row_pairing("Otros", "Resto")],
+    )
+
+    expect team.drafted() == ["Suman 262."] and not has_button(team.table_tab())
+    tab = team.review_tab()
+    expect tab.texts(css(".table-changes li")) == [
+      "The row “Coahuila” was renamed “Coah.”.",
+      "The row “Otros” was renamed “Resto”.",
+      "“Resto” is no longer marked as a summary.",
+    ]
+    expect tab.texts(css(".proposal .alert")) == [
+      "A changed total now counts “Resto” and “Colima”, which it didn’t when this story was last approved.",
+    ]
+  })
+}
+
+test "a new row that left a total as it was is one that the story counted, once it's approved" {
+  play(() => {
+    story = saying("Suman [[1|250]]. Jalisco tiene [[2|100]].", [:total, :value("Jalisco")])
+    team = with_spanish_published(story, homes())
+    for (colima, text) in [
+      (Number(0), "Suman 250. Jalisco tiene 110. (1)"),
+      (Number(5), "Suman 255. Jalisco tiene 110. (2)"),
+    ] {
+      team.revise(homes_of([
+        ("Jalisco", 110),
+        ("Coahuila", 110),
+        ("Sonora", 30),
+        ("Colima", colima),
+      ]))
+      approve_all(team.table_tab(), 1)
+      expect team.text_read() == text
+    }
   })
 }

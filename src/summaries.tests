@@ -126,6 +126,26 @@ test "a saved summary stays one when its name is cleared, and then typed" {
   })
 }
 
+test "a summary that's typed over stays one, unless its number is cleared along with its name" {
+  clears_both = each(false, true)
+  play(() => {
+    team = with_total_of(homes_and("Norte", 150))
+    tab = team.revise_tab()
+    tab.click(cell(3))
+    if clears_both { tab.press("shift+arrowright") }
+    tab.press("delete")
+    retype(tab, cell(3), "Colima")
+    retype(tab, cell(3, column: 1), "5")
+    tab.click("Save the table")
+    if clears_both {
+      expect saved_summaries(team).is_empty() and team.drafted() == ["Suman 255."]
+      expect team.seen_routine().value.is_empty()
+    } else {
+      expect saved_summaries(team) == ["Colima"] and team.outcomes() == [:unchanged]
+    }
+  })
+}
+
 test "my summary stays one when I keep my numbers, though a colleague has removed it" {
   play(() => {
     team = with_total_of(homes_and("Norte", 150))
