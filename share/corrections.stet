@@ -1,31 +1,24 @@
 // Drafts a story's wording anew from revised numbers. What can't be mended safely is left as it is,
 // and so stays flagged until a person rewords it.
 import unicode
+import ./comparison { Comparison }
 import ./marks { Piece }
 import ./numbers { numbers_in }
-import ./pairings { Lineage }
 import ./roster { Roster }
 import ./sheet { name_key, Name, Sheet }
 import ./ties { Tie }
 import ./wording { Body, Headline, Wording }
 
-// The story was written from the `earlier` numbers.
-pub fn corrected(
-  story: Wording,
-  earlier: Sheet,
-  latest: Sheet,
-  lineage: Lineage = Lineage {},
-) -> Wording {
-  lost_row = earlier.row_lost_in(latest, lineage.since())
-  before = pairings.renamed(earlier, lineage.since())
-  roster = Roster(latest, lineage.pairings)
+// The story was written from the earlier numbers.
+pub fn corrected(story: Wording, compared: Comparison) -> Wording {
+  (before, roster) = (compared.renamed(), Roster(compared.latest, compared.made))
   var draft = story
   for tie in story.ties {
     // No figure is blank, so this gives each one that can be calculated.
-    mended = match (tie.recheck("", latest, lost_row), tie.kind) {
+    mended = match (tie.recheck("", compared), tie.kind) {
       (:changed(figure), _) => with_new_figure(draft, tie, figure)
       (:overtaken([leader]), :highest(row))
-        if carries_over(tie, leader, before, latest)
+        if carries_over(tie, leader, before, compared.latest)
           and not already_names(story, tie, row, leader, roster) =>
             with_new_leader(draft, tie, row, leader, roster)
       else => none

@@ -1,14 +1,15 @@
+import ./comparison { unpaired }
 import ./measures { Measure, rent, rise }
 import ./notes
-import ./pairings { column_pairing, row_pairing }
+import ./pairings { column_pairing, Lineage, row_pairing }
 import ./rounding { Rounding }
 import ./sheet { homes_of, Number, rents, rents_of }
 import ./ties { fastest, Kind, TieNumber }
-import ./wording { rents_story, Statement }
+import ./wording { rents_story }
 
 test "changed figures and a new leader are written in" {
   revised = rents(jalisco: 12_000)
-  draft = corrected(rents_story(), rents(), revised)
+  draft = corrected(rents_story(), unpaired(rents(), revised))
   expect draft.article().headline == "Rents rose fastest in Jalisco"
   expect draft.article().paragraphs == [
     "In Jalisco they rose 20.0%. Tenants are worried.",
@@ -19,7 +20,7 @@ test "changed figures and a new leader are written in" {
 
 test "a tie for highest, a missing number and a turned sign are left for a person" {
   revised = each(rents(yucatan: 8_800), rents(jalisco: none), rents(9_990, 10_010))
-  expect corrected(rents_story(), rents(), revised) == rents_story()
+  expect corrected(rents_story(), unpaired(rents(), revised)) == rents_story()
   expect not rents_story().is_true_of(revised)
 }
 
@@ -30,22 +31,22 @@ test "once every rent has fallen, no state's rose fastest" {
     ("Yucatán", 100, Number(yucatan)),
     ("Nuevo León", 100, 80),
   ])
-  expect rents_story().findings(rents(), fallen)[0].outcome is :overturned
-  expect corrected(rents_story(), rents(), fallen).headline == rents_story().headline
+  expect rents_story().findings(unpaired(rents(), fallen))[0].outcome is :overturned
+  expect corrected(rents_story(), unpaired(rents(), fallen)).headline == rents_story().headline
 }
 
 test "a new leader is drafted only from the rise that the claim was tied to" {
   latest = rents(jalisco: 12_000, yucatan: 7_000)
   (direction, earlier) = (each(measures.Direction.all), each(rents(), latest))
   story = Wording { headline: "[[1|Yucatán led]]", ties: [Tie { ..fastest, direction }] }
-  expect corrected(story, earlier, latest).headline
+  expect corrected(story, unpaired(earlier, latest)).headline
     == if direction is :rise { "[[1|Jalisco led]]" } else { "[[1|Yucatán led]]" }
 }
 
 test "a claim isn't moved unless every use of it plainly names the old leader" {
   words = each("fastest there", "Yucatán, yes, Yucatán", "Yucatánville", "Yucatán beat Jalisco")
   story = Wording { ..rents_story(), body: "[[1|{words}]]" }
-  expect corrected(story, rents(), rents(jalisco: 12_000)) == story
+  expect corrected(story, unpaired(rents(), rents(jalisco: 12_000))) == story
 }
 
 test "a state's name is told from a longer one that has it" {
@@ -57,7 +58,7 @@ test "a state's name is told from a longer one that has it" {
     ties: [Tie { ..fastest, kind: :highest(row) }],
   }
 
-  expect corrected(story, numbers, numbers).headline == expected
+  expect corrected(story, unpaired(numbers, numbers)).headline == expected
 }
 
 test "a new leader isn't given the old leader's figure" {
@@ -69,12 +70,12 @@ test "a new leader isn't given the old leader's figure" {
   }
 
   story = Wording { headline: "[[1|Yucatán leads]], up [[2|12.5]]%", ties: [fastest, its_rise] }
-  expect corrected(story, rents(), rents(jalisco: 12_000)) == story
+  expect corrected(story, unpaired(rents(), rents(jalisco: 12_000))) == story
 }
 
 test "a new leader isn't given a figure of the old leader's that was never tied" {
   story = Wording { headline: "[[1|Yucatán leads, up 12.5%]]", ties: [fastest] }
-  expect corrected(story, rents(), rents(jalisco: 12_000)).headline == story.headline
+  expect corrected(story, unpaired(rents(), rents(jalisco: 12_000))).headline == story.headline
 }
 
 // What else a story may say near its claim, and whether that's only true of the same leader.
@@ -112,7 +113,7 @@ test "a new leader is drafted just when it takes over nothing else that's said o
   }
 
   expect story.is_true_of(earlier)
-  expect corrected(story, earlier, revised).body
+  expect corrected(story, unpaired(earlier, revised)).body
     == pattern.replace("NAME", if remark.needs_old_leader { was } else { now })
 }
 
@@ -120,7 +121,7 @@ test "a new leader's name isn't written in if it would break out of its mark" {
   var revised = rents(jalisco: 12_000)
   revised.rows[0].name = each("Puebla [1]", "Nuevo\nLeón", "Oaxaca]], they say [[1|here")
   story = Wording { headline: rents_story().headline, ties: [fastest] }
-  expect corrected(story, rents(), revised) == story
+  expect corrected(story, unpaired(rents(), revised)) == story
 }
 
 test "earlier names and a new summary don't stop a new leader from being drafted" {
@@ -135,7 +136,7 @@ test "earlier names and a new summary don't stop a new leader from being drafted
     ties: [Tie { number: 1, measure: Measure { column: "Trimestre 3" }, kind: :highest("Zona 7") }],
   }.following(lineage.pairings)
 
-  expect corrected(story, earlier, latest, lineage).headline
+  expect corrected(story, Comparison(earlier, latest, lineage)).headline
     == story.headline.replace("Zona 7", "Sur")
 }
 
@@ -147,7 +148,7 @@ test "a claim isn't moved to a new leader that has only taken the name in its wo
     ties: [Tie { number: 1, measure: Measure { column: "2026 p/" }, kind: :highest("México") }],
   }.following(lineage.pairings)
 
-  expect corrected(story, earlier, latest, lineage) == story
+  expect corrected(story, Comparison(earlier, latest, lineage)) == story
 }
 
 // What comes just before the old leader's name, and whether another name can follow it.
@@ -196,7 +197,7 @@ test "a new name is drafted just where it needs no grammar, and isn't there alre
 
   lineage = Lineage { pairings: [row_pairing("Zona Sur", "Yucatán")], approved: 1 }
   is_drafted = lead.suits_any_name and not is_the_country and not tail.names_new_leader
-  expect corrected(story, earlier, latest, lineage).body
+  expect corrected(story, Comparison(earlier, latest, lineage)).body
     == pattern.replace("NAME", if is_drafted { "Yucatán" } else { was })
 }
 
@@ -209,8 +210,10 @@ test "it's the name in the words that may mean the country, and not the row's la
   }.following(lineage.pairings)
 
   latest = homes_of([(Name(now), 2), ("Sur", 3)])
-  expect corrected(story, homes_of([(Name(was), 2), ("Sur", 1)]), latest, lineage).headline
-    == "[[1|Gana {expected}]]"
+  expect corrected(
+    story,
+    Comparison(homes_of([(Name(was), 2), ("Sur", 1)]), latest, lineage),
+  ).headline == "[[1|Gana {expected}]]"
 }
 
 test "a name that's drafted into one claim doesn't stop the next in its paragraph" {
@@ -222,7 +225,8 @@ test "a name that's drafted into one claim doesn't stop the next in its paragrap
 
   (earlier, latest) =
     (rents_of([("Yucatán", 1, 3), ("Sur", 1, 2)]), rents_of([("Yucatán", 1, 3), ("Sur", 1, 4)]))
-  expect corrected(story, earlier, latest).headline == "[[1|Sur led]], and [[2|Sur is dearest]]"
+  expect corrected(story, unpaired(earlier, latest)).headline
+    == "[[1|Sur led]], and [[2|Sur is dearest]]"
 }
 
 test "a claim waits if the story named its new leader, though the draft replaces that name" {
@@ -234,7 +238,7 @@ test "a claim waits if the story named its new leader, though the draft replaces
 
   earlier = rents_of([("Yucatán", 1, 3), ("Sur", 2, 4), ("Norte", 3, 3.5)])
   latest = rents_of([("Yucatán", 1, 3), ("Sur", 1, 4), ("Norte", 3, 5)])
-  expect corrected(story, earlier, latest).headline
+  expect corrected(story, unpaired(earlier, latest)).headline
     == "[[1|Yucatán led]], and [[2|Norte is dearest]]"
   expect_sound_draft(
     Wording { ..story, headline: "[[1|Yucatán led]], and [[2|Sur led]]" },
@@ -250,7 +254,7 @@ test "a draft touches only flagged words, and whatever it writes is true" (
   yucatan: Rent?,
 ) {
   revised = rents(jalisco.map(it => Number(it)), yucatan.map(it => Number(it)))
-  (story, draft) = (rents_story(), corrected(rents_story(), rents(), revised))
+  (story, draft) = (rents_story(), corrected(rents_story(), unpaired(rents(), revised)))
   expect untied_words(draft) == untied_words(story)
 
   drafted = draft.statements()
@@ -375,7 +379,7 @@ fn outline(text: Str) -> Text {
 }
 
 fn expect_sound_draft(story: Wording, earlier: Sheet, revised: Sheet) {
-  draft = corrected(story, earlier, revised)
+  draft = corrected(story, unpaired(earlier, revised))
   expect outline(draft.headline) == outline(story.headline)
   expect outline(draft.body) == outline(story.body)
 
@@ -386,14 +390,15 @@ fn expect_sound_draft(story: Wording, earlier: Sheet, revised: Sheet) {
       and not is_named_beside(draft, tie, leader)
   })
 
-  expect is_freed or corrected(draft, earlier, revised) == draft
+  expect is_freed or corrected(draft, unpaired(earlier, revised)) == draft
 
-  (drafted, note) = (draft.statements(), notes.drafted(story, draft, earlier, revised, :english))
+  (drafted, note) =
+    (draft.statements(), notes.drafted(story, draft, unpaired(earlier, revised), :english))
   expect not note.contains("Other changes")
   for at, was in story.statements() {
     (some(tie), now) = (was.tie, drafted[at]) else panic("every mark is tied")
     is_kept = now.words == was.words and now.tie == tie
-    match (was.recheck(revised, earlier.row_lost_in(revised)), tie.kind) {
+    match (was.recheck(unpaired(earlier, revised)), tie.kind) {
       (:changed(figure), _) if figure.has('-') == was.words.has('-') => {
         expect now.words == figure and now.tie == tie
       }
@@ -486,11 +491,12 @@ test "whatever rows come and go, nothing is drafted without one that the story h
     ],
   }
 
-  draft = corrected(story, earlier, revised)
+  draft = corrected(story, unpaired(earlier, revised))
   if gone.is_empty() {
     expect draft == Wording { ..story, body: Body("[[2|{180 + 2 * added}]]") }
   } else {
     expect draft == story
-    expect story.findings(earlier, revised).all(it => it.verdict == :incalculable(:no_row(gone[0])))
+    expect story.findings(unpaired(earlier, revised))
+      .all(it => it.verdict == :incalculable(:no_row(gone[0])))
   }
 }

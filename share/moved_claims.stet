@@ -1,28 +1,23 @@
 // A claim is judged by the row that it's tied to, so moving its tie could clear a flag and leave
 // the words false. This finds a correction that does so.
-import ./pairings { Lineage }
 import ./roster { Roster }
-import ./sheet { name_key, Sheet }
+import ./sheet { name_key }
+import ./story_file { StoryFile }
 import ./succession { Succession, successions }
 import ./ties { Tie }
-import ./wording { Statement, Wording }
+import ./wording { Statement }
 
-// Whether the draft has a claim that's new or has moved, and whose words name only rivals. The
-// story was `published` from the `earlier` numbers.
-pub fn names_wrong_leader(
-  published: Wording,
-  draft: Wording,
-  earlier: Sheet,
-  latest: Sheet,
-  lineage: Lineage,
-) -> Bool {
+// Whether a correction has a claim that's new or has moved, and whose words name only rivals.
+pub fn names_wrong_leader(file: StoryFile) -> Bool {
+  edition = file.published else return false
+  (published, draft) = (edition.wording, file.manuscript.wording)
   as_published = published.statements()
   claims = draft.statements().filter(it => is_claim(it) and not as_published.has(it))
   if claims.is_empty() { return false }
 
-  var roster = Roster(latest, lineage.pairings)
-  lost_row = earlier.row_lost_in(latest, lineage.since())
-  if lost_row is not none { roster.recall(earlier, lineage.since()) }
+  compared = file.comparison()
+  var roster = Roster(compared.latest, compared.made)
+  if compared.lost_row is not none { roster.recall(compared) }
   suspects = claims.filter(it => {
     it.tie?.kind is some(:highest(row)) and roster.names_only_rivals(it.words, row)
   })
@@ -34,7 +29,7 @@ pub fn names_wrong_leader(
     origins.is_empty() or origins.any(was => {
       (some(before), some(after)) = (was.tie, now.tie) else panic("a claim has a tie")
       row_of(before) != row_of(after)
-        or (columns_of(before) != columns_of(after) and was.recheck(latest, lost_row) is not :holds)
+        or (columns_of(before) != columns_of(after) and was.recheck(compared) is not :holds)
     })
   })
 }

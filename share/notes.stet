@@ -1,7 +1,7 @@
 // Drafts the note that tells readers what a story got wrong.
+import ./comparison { Comparison }
 import ./corrections { corrected }
 import ./measures { Direction }
-import ./pairings { Lineage }
 import ./rewording { has_other_changes }
 import ./sheet { Sheet }
 import ./succession { Succession, successions }
@@ -19,18 +19,15 @@ pub table Language | code: Literal | conjunction: Str {
 pub fn drafted(
   published: Wording,
   draft: Wording,
-  earlier: Sheet,
-  latest: Sheet,
+  compared: Comparison,
   language: Language,
-  lineage: Lineage = Lineage {},
 ) -> Text {
-  lost_row = earlier.row_lost_in(latest, lineage.since())
   followed = successions(published, draft)
   var faults = Map<Text, List<Text>>(), is_quoted = List.filled(followed.size, false)
   for at, Succession { was, now } in followed {
-    verdict = was.recheck(latest, lost_row)
+    verdict = was.recheck(compared)
     fault = fault_in(was, verdict) else continue
-    if now is some(kept) and still_stands(was, verdict, kept, latest) { continue }
+    if now is some(kept) and still_stands(was, verdict, kept, compared.latest) { continue }
     faults.get_or_insert(was.sentence, []).push(clause(language, fault))
     is_quoted[at] = true
   }
@@ -49,7 +46,7 @@ pub fn drafted(
   // The app's own draft is a second thing to compare with, since a name that it writes in, such as
   // "Q. Roo", can look like the end of a sentence.
   is_reworded = has_other_changes(published, is_quoted, draft)
-    and has_other_changes(corrected(published, earlier, latest, lineage), is_quoted, draft)
+    and has_other_changes(corrected(published, compared), is_quoted, draft)
   if is_reworded { "{note}\n\n{other_changes(language)}" } else { note }
 }
 

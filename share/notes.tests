@@ -1,3 +1,4 @@
+import ./comparison { unpaired }
 import ./corrections
 import ./marks
 import ./measures { rent, rise }
@@ -7,7 +8,7 @@ import ./ties { all_rents, fastest, jaliscos_rise, Tie, TieNumber }
 import ./wording { Body, Headline, rents_story }
 
 fn note_for(numbers: Sheet, language: Language = :english) -> Text {
-  drafted(rents_story(), rents_story(), rents(), numbers, language)
+  drafted(rents_story(), rents_story(), unpaired(rents(), numbers), language)
 }
 
 test "harmless movement needs no note" { expect note_for(rents(yucatan: 9_010)) == "" }
@@ -37,10 +38,10 @@ test "both figures of a percent change get their sign, for one row or for all" {
   tie = Tie { ..jaliscos_rise, kind: each(jaliscos_rise.kind, all_rents.kind) }
   story = Wording { headline: "Rentas", body: "Subió [[2|10.0]]%.", ties: [tie] }
   (earlier, latest) = (rents_of([("Jalisco", 100, 110)]), rents_of([("Jalisco", 100, 112)]))
-  draft = corrections.corrected(story, earlier, latest)
-  expect drafted(story, draft, earlier, latest, :spanish)
+  draft = corrections.corrected(story, unpaired(earlier, latest))
+  expect drafted(story, draft, unpaired(earlier, latest), :spanish)
     == "Una versión anterior decía: “Subió 10.0%”. Con los datos revisados, la cifra es 12.0%, no 10.0%."
-  expect drafted(story, draft, earlier, latest, :english)
+  expect drafted(story, draft, unpaired(earlier, latest), :english)
     .ends_with("the figure is 12.0%, not 10.0%.")
 }
 
@@ -51,7 +52,7 @@ test "a sentence with two mistakes is quoted once" {
     body: "Why? Up [[2|10.0]]% to [[3|41]]. Ouch.",
   }
 
-  expect drafted(story, story, rents(), rents(jalisco: 12_000), :english)
+  expect drafted(story, story, unpaired(rents(), rents(jalisco: 12_000)), :english)
     == "An earlier version said: “Up 10.0% to 41”. In the revised data, the figure is 20.0%, not 10.0%; the figure is 42, not 41."
 }
 
@@ -64,9 +65,9 @@ test "a note says that a fall has become a rise" {
   }
 
   story = Wording { headline: "Down [[1|3]]%", ties: [fall] }
-  expect drafted(story, story, rents(), rents(), :english)
+  expect drafted(story, story, unpaired(rents(), rents()), :english)
     .ends_with("a rise of 10%, not a fall of 3%.")
-  expect drafted(story, story, rents(), rents(), :spanish)
+  expect drafted(story, story, unpaired(rents(), rents()), :spanish)
     .ends_with("un alza de 10%, no una baja de 3%.")
 }
 
@@ -74,9 +75,9 @@ test "a note says that a fastest rise has become a fall, whichever state fell le
   jalisco = Number(each(80, 90, 99))
   fallen = rents_of([("Jalisco", 100, jalisco), ("Yucatán", 100, 90), ("Nuevo León", 100, 70)])
   (story, draft) = (Wording { ..rents_story(), body: "" }, Wording { headline: "Rents fell" })
-  expect drafted(story, draft, rents(), fallen, :english)
+  expect drafted(story, draft, unpaired(rents(), fallen), :english)
     .ends_with("Yucatán shows a fall, not a rise.")
-  expect drafted(story, draft, rents(), fallen, :spanish)
+  expect drafted(story, draft, unpaired(rents(), fallen), :spanish)
     .ends_with("Yucatán registra una baja, no un alza.")
 }
 
@@ -85,7 +86,12 @@ test "words that are tied again to a renamed row need no note" {
   renamed.rows[1].name = "Yuc."
   ties: List<Tie> = [Tie { ..fastest, kind: :highest("Yuc.") }, jaliscos_rise, all_rents]
   expect note_for(renamed) != ""
-  expect drafted(rents_story(), Wording { ..rents_story(), ties }, rents(), renamed, :english) == ""
+  expect drafted(
+    rents_story(),
+    Wording { ..rents_story(), ties },
+    unpaired(rents(), renamed),
+    :english,
+  ) == ""
 }
 
 test "words that are tied again to a renamed row need no note, even under another number" {
@@ -97,7 +103,7 @@ test "words that are tied again to a renamed row need no note, even under anothe
     ties: [Tie { ..jaliscos_rise, number: 1, kind: :value("Jal.") }],
   }
 
-  expect drafted(story, draft, rents(), renamed, :english) == ""
+  expect drafted(story, draft, unpaired(rents(), renamed), :english) == ""
 }
 
 test "a note that corrects one figure leaves out another that was only tied again" {
@@ -118,7 +124,7 @@ test "a note that corrects one figure leaves out another that was only tied agai
     ties: [Tie { ..jaliscos_rise, kind: :value("Jal.") }, other],
   }
 
-  expect drafted(story, draft, rents(), renamed, :english).ends_with("data, {clause}.")
+  expect drafted(story, draft, unpaired(rents(), renamed), :english).ends_with("data, {clause}.")
 }
 
 test "a correction isn't left out because another sentence reads the same" {
@@ -131,7 +137,7 @@ test "a correction isn't left out because another sentence reads the same" {
 
   added = each("", "\nYes, [[4|12.5]]%.")
   draft = Wording { ..story, body: "Jalisco\nUp [[2|10.0]]%.\nYucatán\nUp [[4|12.5]]%.{added}" }
-  expect drafted(story, draft, rents(), rents(), :english)
+  expect drafted(story, draft, unpaired(rents(), rents()), :english)
     .ends_with("the figure is 12.5%, not 10.0%.{if added == "" { "" } else { closing_line }}")
 }
 
@@ -157,7 +163,8 @@ test "however a person rewrites a story, the note has each changed figure once" 
 
   story = Wording { headline: "Rents", body: Body(before), ties }
   draft = Wording { headline: "Rents", body: Body(after), ties: new_ties }
-  clauses = drafted(story, draft, earlier, latest, :english).split_text("the figure is ").list()
+  clauses =
+    drafted(story, draft, unpaired(earlier, latest), :english).split_text("the figure is ").list()
   changes = lines.filter(it => it.was != it.now).map(it => "{it.now}, not {it.was}")
   expect clauses[1..].map(it => Text(it.first_bytes(8))).sorted() == changes.sorted()
 }
@@ -220,10 +227,10 @@ test "a note closes with its line just when more than its quoted sentences have 
     ties: List<Tie> = [jaliscos_rise, all_rents]
     story = Wording { headline: Headline("Rents. {top.0}"), body: Body(rest.0), ties }
     draft = Wording { headline: Headline("Rents. {top.1}"), body: Body(rest.1), ties }
-    plain_note = drafted(story, story, rents(), rents(jalisco: 11_100), :english)
+    plain_note = drafted(story, story, unpaired(rents(), rents(jalisco: 11_100)), :english)
     has_line = not plain_note.is_empty() and not (top.2 and rest.2)
     expect not plain_note.contains("Other changes")
-    expect drafted(story, draft, rents(), rents(jalisco: 11_100), :english)
+    expect drafted(story, draft, unpaired(rents(), rents(jalisco: 11_100)), :english)
       == if has_line { plain_note + closing_line } else { plain_note }
   }
 }
@@ -244,7 +251,8 @@ test "no change hides in a like sentence, a move, a mark or a closing quotation 
     Wording { ..rents_story(), body: Body(before) },
     Wording { ..rents_story(), body: Body(after) },
   )
-  expect drafted(story, draft, rents(), rents(jalisco: 11_100), :english).ends_with(closing_line)
+  expect drafted(story, draft, unpaired(rents(), rents(jalisco: 11_100)), :english)
+      .ends_with(closing_line)
     == has_line
 }
 
@@ -252,8 +260,8 @@ test "the app's own draft doesn't get the line, even if a new leader's name has 
   var revised = rents(jalisco: 12_000)
   revised.rows.push(sheet.Row { name: each("Edo. de México", "B.C."), cells: [1, 2] })
   story = Wording { ..rents_story(), headline: "[[1|Rents rose fastest in Yucatán]] this year" }
-  own = corrections.corrected(story, rents(), revised)
+  own = corrections.corrected(story, unpaired(rents(), revised))
   draft = Wording { ..own, body: Body(own.body.replace("they rose", each("they rose", "it was"))) }
   expect own.headline != story.headline
-  expect not drafted(story, draft, rents(), revised, :english).ends_with(closing_line)
+  expect not drafted(story, draft, unpaired(rents(), revised), :english).ends_with(closing_line)
 }

@@ -1,6 +1,6 @@
 // Following a table's rows and columns from one name to the next.
 import ./meaning { followed, Place }
-import ./sheet { name_key, Name, Row, Sheet }
+import ./sheet { name_key, Name, Sheet }
 
 pub type Axis = column | row
 
@@ -50,12 +50,20 @@ pub fn steps_of(pairings: [Pairing]) -> List<Step> {
 // still have it, so the name only finds this one while that's 0.
 pub data Trace { name: Name, depth: Size = 0 }
 
+pub fn Trace.is_displaced(self) -> Bool { @depth > 0 }
+
+// The key that finds it in the latest table, or none if its name is now another's.
+pub fn Trace.key(self) -> Text? {
+  if @is_displaced() { none } else { name_key(@name) }
+}
+
 pub spec fn Trace.place(self) -> Place { Place { key: name_key(@name), depth: @depth } }
 
 pub fn Trace.after(self, axis: Axis, steps: [Step]) -> Trace {
   spec made = steps.map(step => step.pairing)
   claim result.place() == followed(@place(), axis, made)
 
+  if steps.is_empty() { return self }
   var name = @name, key = name_key(@name), depth = @depth
   for at, step in steps {
     invariant key == name_key(name) and Place { key, depth } == followed(@place(), axis, made[..at])
@@ -70,41 +78,4 @@ pub fn Trace.after(self, axis: Axis, steps: [Step]) -> Trace {
   }
 
   Trace { name, depth }
-}
-
-// The `earlier` numbers under the names that they've been given `since`. It leaves out a row or a
-// column whose name is now another's, and is none if that leaves no table.
-pub fn renamed(earlier: Sheet, since: [Pairing]) -> Sheet? {
-  if since.is_empty() { return earlier }
-  steps = steps_of(since)
-  var columns = List<Name>(), kept = List<Size>(), rows = List<Row>()
-  for at, name in earlier.columns {
-    trace = Trace { name }.after(:column, steps)
-    if trace.depth > 0 { continue }
-    columns.push(trace.name)
-    kept.push(at)
-  }
-
-  for row in earlier.rows {
-    trace = Trace { name: row.name }.after(:row, steps)
-    if trace.depth > 0 { continue }
-    rows.push(Row { ..row, name: trace.name, cells: kept.map(at => row.cells[at]) })
-  }
-
-  if columns.is_empty() or rows.all(row => row.is_summary) { return none }
-  Sheet { ..earlier, columns, rows }
-}
-
-// What people have said of a table between two revisions. `marks` has the later rows that have
-// become summaries, come as summaries, or stopped being ones.
-pub data Changes { pairings: List<Pairing>, marks: List<Row> }
-
-pub fn changes_between(earlier: Sheet, since: [Pairing], later: Sheet) -> Changes {
-  steps = steps_of(since)
-  marked = earlier.rows
-    .filter(row => row.is_summary)
-    .map(row => Trace { name: row.name }.after(:row, steps))
-    .map(it => (name_key(it.name), it.depth))
-  marks = later.rows.filter(row => row.is_summary != marked.has((name_key(row.name), 0)))
-  Changes { pairings: since, marks }
 }

@@ -24,13 +24,3 @@ test "a pairing is of a lost name with a gained one, on one axis, and one to one
 
   expect first_misfit([good, bad], before, after) is not none
 }
-
-test "earlier numbers take their new names, and a row that has gone makes way for its name's taker" {
-  since = [
-    row_pairing("Coahuila", "Norte"), column_pairing("2026 p/", "2026"),
-    row_pairing("NORTE", "Sonora"),
-  ]
-  expect renamed(homes_of(three_states), since)
-    == homes_of([("Jalisco", 100), ("Sonora", 120)], column: "2026")
-  expect renamed(homes_of([("Sonora", 30)]), since) is none
-}

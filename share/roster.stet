@@ -2,7 +2,8 @@
 // and not inside a row's longer name.
 import text_search { fold, Span }
 import unicode
-import ./pairings { Axis, Pairing, Trace }
+import ./comparison { Comparison, EarlierRow }
+import ./pairings { Axis, Pairing }
 import ./sheet { name_key, Sheet }
 
 // `keys` has those of its names, apart from an earlier one that's now another ordinary row's.
@@ -43,15 +44,14 @@ pub fn Roster.new(numbers: Sheet, made: [Pairing]) -> Roster {
   roster
 }
 
-// Takes in the numbers that a story was `approved` against, and the pairings `since`.
-pub fn Roster.recall(edit self, approved: Sheet, since: [Pairing]) {
-  (steps, ordinary_keys) = (pairings.steps_of(since), Set.of(@ordinary.map(row => row.keys[0])))
-  for row in approved.rows {
-    Trace { name, depth } = Trace { name: row.name }.after(:row, steps)
-    key = name_key(name)
-    if depth == 0 { _ = @approved_keys.add(key) }
-    if not row.is_summary and (depth > 0 or not ordinary_keys.has(key)) {
-      @departed_keys.append(@keys_of(name, depth: depth))
+// Takes in the rows that a story was approved with.
+pub fn Roster.recall(edit self, compared: Comparison) {
+  ordinary_keys = Set.of(@ordinary.map(row => row.keys[0]))
+  for EarlierRow { trace, was_summary } in compared.rows {
+    key = trace.key()
+    if key is some(it) { _ = @approved_keys.add(it) }
+    if not was_summary and not (key is some(it) and ordinary_keys.has(it)) {
+      @departed_keys.append(@keys_of(trace.name, depth: trace.depth))
     }
   }
 }

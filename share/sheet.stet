@@ -1,8 +1,5 @@
 // A small table of numbers, as an agency published it at one time.
 import text_search
-import ./meaning { counts_every_row, has_gained_a_row }
-import ./measures { Gap }
-import ./pairings { Pairing, Trace }
 
 pub const max_rows = 200
 pub const max_columns = 12
@@ -72,43 +69,6 @@ pub fn without(names: [Name], others: [Name]) -> List<Name> {
   keys = Set.of(others.map(name => name_key(name)))
   names.filter(name => not keys.has(name_key(name)))
 }
-
-// Why the `later` table can't count one of this one's ordinary rows, or none if it counts them all.
-// `since` has the pairings between the two.
-pub fn Sheet.row_lost_in(self, later: Sheet, since: [Pairing] = []) -> Gap? {
-  claim (result is none) == counts_every_row(self, later, since)
-
-  // The same names in the same order are usual, and much quicker to compare.
-  if since.is_empty() and @labels() == later.labels() { return none }
-
-  steps = pairings.steps_of(since)
-  kept = later.rows.map(row => (name_key(row.name), row.is_summary))
-  for row in @rows {
-    if row.is_summary { continue }
-    Trace { name, depth } = Trace { name: row.name }.after(:row, steps)
-    if depth > 0 { return :displaced(name) }
-    if kept.has((name_key(name), false)) { continue }
-    return if kept.has((name_key(name), true)) { :summary(name) } else { :no_row(name) }
-  }
-
-  none
-}
-
-// The `later` table's ordinary rows that weren't ordinary rows of this one.
-pub fn Sheet.rows_gained_in(self, later: Sheet, since: [Pairing]) -> List<Name> {
-  claim result.is_empty() == not has_gained_a_row(self, later, since)
-
-  steps = pairings.steps_of(since)
-  counted = @rows
-    .filter(row => not row.is_summary)
-    .map(row => Trace { name: row.name }.after(:row, steps))
-    .map(it => (name_key(it.name), it.depth))
-  later.rows
-    .filter(row => not row.is_summary and not counted.has((name_key(row.name), 0)))
-    .map(row => row.name)
-}
-
-fn Sheet.labels(self) -> List<(Name, Bool)> { @rows.map(row => (row.name, row.is_summary)) }
 
 // Returns a name that two columns or two rows share, since a tie couldn't tell them apart.
 pub fn Sheet.repeated_name(self) -> Text? {

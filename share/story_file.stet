@@ -1,11 +1,12 @@
 // All that the newsroom knows about one story, and what an editor would be approving. The page and
 // the server both work from this, so the page offers just what the server would accept.
+import ./comparison { Changes, Comparison }
 import ./credits { Credits }
 import ./manuscript { Manuscript, Stage }
 import ./meaning { has_gained_a_row, has_lost_a_row, is_true }
 import ./moved_claims { names_wrong_leader }
 import ./notes { Language }
-import ./pairings { Changes, changes_between, Lineage }
+import ./pairings { Lineage }
 import ./sheet { Name, Sheet }
 import ./wording { Article, Figure, Finding, Wording }
 
@@ -26,7 +27,7 @@ pub data StoryFile {
   revision: Int,  // This is the table's latest, whose numbers are in `sheet`.
   sheet: Sheet,
   published: Published?,
-  lineage: Lineage = Lineage {},  // Every tie in this file has followed all of it.
+  lineage: Lineage,  // Every tie in this file has followed all of it.
 
   // If nobody has saved a draft, `stage` is none, and `manuscript` is the published wording with
   // whatever corrections the app could draft.
@@ -46,7 +47,12 @@ pub fn StoryFile.headline(self) -> Text {
 // How the published statements stand against the latest numbers.
 pub fn StoryFile.findings(self) -> List<Finding> {
   published = @published else return []
-  published.wording.findings(published.sheet, @sheet, @lineage.since())
+  published.wording.findings(@comparison())
+}
+
+// How a draft's statements stand against the latest numbers alone.
+pub fn StoryFile.findings_in(self, draft: Wording) -> List<Finding> {
+  draft.findings(Comparison.unrevised(@sheet, @lineage))
 }
 
 // The numbers that the story was last approved against, or the latest if it never was.
@@ -54,10 +60,7 @@ pub fn StoryFile.earlier_sheet(self) -> read Sheet {
   if @published is some(published) { published.sheet } else { @sheet }
 }
 
-// The table's pairings and changed marks since then.
-pub fn StoryFile.table_changes(self) -> Changes {
-  changes_between(@earlier_sheet(), @lineage.since(), @sheet)
-}
+pub fn StoryFile.comparison(self) -> Comparison { Comparison(@earlier_sheet(), @sheet, @lineage) }
 
 // The flagged statements that the manuscript keeps, and that the latest numbers alone would pass.
 // An editor clears these flags by approving it.
@@ -77,7 +80,7 @@ pub fn StoryFile.newly_counted(self, findings: [Finding]) -> List<Name> {
     return []
   }
 
-  @earlier_sheet().rows_gained_in(@sheet, @lineage.since())
+  @comparison().gained_rows()
 }
 
 // Everything that a decision about a story depends on, including every word that readers would get.
@@ -122,7 +125,7 @@ pub fn StoryFile.note(self) -> Text {
 
 pub fn StoryFile.drafted_note(self, draft: Wording) -> Text {
   published = @published else return ""
-  notes.drafted(published.wording, draft, published.sheet, @sheet, @language, @lineage)
+  notes.drafted(published.wording, draft, @comparison(), @language)
 }
 
 pub table Obstacle        | message: Literal {
@@ -161,10 +164,7 @@ pub fn StoryFile.obstacle(self) -> Obstacle? {
   if draft.touched_figure() is some(figure) { return :touched(figure) }
 
   published = @published else return none
-  if names_wrong_leader(published.wording, draft, published.sheet, @sheet, @lineage) {
-    return :old_leader
-  }
-
+  if names_wrong_leader(self) { return :old_leader }
   if not @note().is_blank() { return none }
   if draft == published.wording and @kept_flags().is_empty() { return :no_change }
   if draft.article() == published.wording.article() { none } else { :no_note }

@@ -1,3 +1,4 @@
+import ./comparison { unpaired }
 import ./corrections { corrected }
 import ./measures { Measure }
 import ./pairings { Pairing, row_pairing }
@@ -20,6 +21,7 @@ fn file_of(published: Wording, draft: Wording, earlier: Sheet, latest: Sheet) ->
       approver: "Elena",
       sheet: earlier,
     },
+    lineage: Lineage {},
     manuscript: Manuscript { wording: draft },
     stage: :submitted,
     note_revision: 2,
@@ -48,7 +50,7 @@ test "of any mix of a story and its correction, only the one with the new leader
     ties: [Tie { ..fastest, kind: :highest(now) }],
   }
 
-  expect corrected(story, earlier, latest) == if was == "México" { story } else { draft }
+  expect corrected(story, unpaired(earlier, latest)) == if was == "México" { story } else { draft }
   mix = Wording {
     headline: each(story.headline, draft.headline),
     body: each(story.body, draft.body),
@@ -283,7 +285,7 @@ test "a story that's already published with a digit against a figure needs rewor
 // ## Routine corrections
 
 fn as_drafted(published: Wording, earlier: Sheet, latest: Sheet) -> StoryFile {
-  draft = corrected(published, earlier, latest)
+  draft = corrected(published, unpaired(earlier, latest))
   StoryFile { ..file_of(published, draft, earlier, latest), stage: none }
 }
 

@@ -1,4 +1,5 @@
 // What some words in a story say about its table, and whether that's true.
+import ./comparison { Comparison }
 import ./meaning {
   as_fraction, has_turned, is_displaced, is_highest, is_true, lacks_number, rounded_value,
   true_direction, true_figure, unrounded,
@@ -242,16 +243,16 @@ fn is_above_the_rest(values: [Ratio?], claimed: Size) -> Bool {
 
 // Checks words that were approved against earlier numbers, which may have had a row that's now
 // lost.
-pub fn Tie.recheck(self, words: Str, latest: Sheet, lost_row: Gap?) -> Verdict {
-  claim if @kind is not :value(_) and lost_row is not none {
+pub fn Tie.recheck(self, words: Str, compared: Comparison) -> Verdict {
+  claim if @kind is not :value(_) and compared.lost_row is not none {
     result is :incalculable(_)
   } else {
-    (result is :holds) == is_true(self, words, latest)
+    (result is :holds) == is_true(self, words, compared.latest)
   }
 
   // To go on without a row would be to count it as zero.
-  if @kind is not :value(_) and lost_row is some(gap) { return :incalculable(gap) }
-  @check(words, latest)
+  if @kind is not :value(_) and compared.lost_row is some(gap) { return :incalculable(gap) }
+  @check(words, compared.latest)
 }
 
 // The number behind a figure, before the story rounds it.

@@ -1,3 +1,4 @@
+import ./comparison { unpaired }
 import ./measures { rent, rise }
 import ./sheet { Number, rents, rents_of, with_summary }
 
@@ -60,7 +61,7 @@ test "a summary changes no verdict, and moves nothing, as it comes or goes" (
   (tie, words) =
     each((fastest, ""), (all_rents, "41"), (Tie { ..jaliscos_rise, kind: :total }, "7.9"))
   expect tie.check(words, marked) == tie.check(words, plain)
-  expect not tie.has_moved(plain, marked) and marked.row_lost_in(plain) is none
+  expect not tie.has_moved(plain, marked) and unpaired(marked, plain).lost_row is none
 }
 
 test "a summary has a value and a percent change, but no rank" {

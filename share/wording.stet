@@ -1,8 +1,8 @@
 // A story's text with its ties, and how each tied statement stands against a table.
+import ./comparison { Comparison }
 import ./mark_meaning { mark, opens_mark, unmarked, visible }
 import ./marks { Span }
 import ./meaning { has_lost_a_row, is_true, true_direction }
-import ./measures { Gap }
 import ./numbers { has_digit_beside }
 import ./pairings { Pairing }
 import ./sheet { Sheet }
@@ -119,8 +119,8 @@ pub fn Statement.check(self, numbers: Sheet) -> Verdict {
   if @tie is some(tie) { tie.check(@words, numbers) } else { :untied }
 }
 
-pub fn Statement.recheck(self, latest: Sheet, lost_row: Gap?) -> Verdict {
-  if @tie is some(tie) { tie.recheck(@words, latest, lost_row) } else { :untied }
+pub fn Statement.recheck(self, compared: Comparison) -> Verdict {
+  if @tie is some(tie) { tie.recheck(@words, compared) } else { :untied }
 }
 
 pub fn Statement.lacks_direction(self) -> Bool { @tie is some(tie) and tie.lacks_direction() }
@@ -236,21 +236,17 @@ pub fn Outcome.is_flagged(self) -> Bool { self is :changed | :overturned | :unch
 
 pub data Finding { statement: Statement, verdict: Verdict, outcome: Outcome }
 
-// Checks each statement against the `latest` numbers. The story was written from the `earlier`
-// ones, and its ties have followed the pairings `since`.
-pub fn Wording.findings(
-  self,
-  earlier: Sheet,
-  latest: Sheet,
-  since: [Pairing] = [],
-) -> List<Finding> {
+// Checks each statement against the latest numbers. The story was written from the earlier ones,
+// and its ties have followed the pairings since.
+pub fn Wording.findings(self, compared: Comparison) -> List<Finding> {
   claim result.map(finding => finding.statement) == @statements()
 
   // A statement is flagged just when it's no longer true, has lost a row or lacks a direction.
   claim every finding in result {
-    if finding.statement.tie is some(tie) and not has_lost_a_row(tie, earlier, latest, since) {
+    if finding.statement.tie is some(tie)
+        and not has_lost_a_row(tie, compared.earlier, compared.latest, compared.since) {
       finding.outcome.is_flagged()
-        == (tie.lacks_direction() or not is_true(tie, finding.statement.words, latest))
+        == (tie.lacks_direction() or not is_true(tie, finding.statement.words, compared.latest))
     } else {
       finding.outcome is :unchecked
     }
@@ -261,10 +257,10 @@ pub fn Wording.findings(
     if finding.outcome is :changed { finding.statement.tie?.kind is not some(:highest(_)) }
   }
 
-  before = pairings.renamed(earlier, since)
-  (is_revised, lost_row) = (before != latest, earlier.row_lost_in(latest, since))
+  before = compared.renamed()
+  is_revised = before != compared.latest
   @statements().map(statement => {
-    verdict = statement.recheck(latest, lost_row)
+    verdict = statement.recheck(compared)
     if verdict is :holds and statement.lacks_direction() {
       return Finding { statement, outcome: :unchecked, verdict }
     }
@@ -272,7 +268,7 @@ pub fn Wording.findings(
     has_moved = is_revised
       and statement.tie is some(tie)
       and before is some(numbers)
-      and tie.has_moved(numbers, latest)
+      and tie.has_moved(numbers, compared.latest)
     Finding { statement, outcome: outcome_of(verdict, has_moved), verdict }
   })
 }

@@ -1,3 +1,4 @@
+import ./comparison { unpaired }
 import ./measures { Measure }
 import ./sheet { Name, rents }
 import ./ties { all_rents, fastest, jaliscos_rise, Kind }
@@ -33,7 +34,7 @@ pub fn homes_story() -> Wording {
 }
 
 fn outcomes(latest: Sheet) -> List<Outcome> {
-  rents_story().findings(rents(), latest).map(finding => finding.outcome)
+  rents_story().findings(unpaired(rents(), latest)).map(finding => finding.outcome)
 }
 
 test "harmless movement is told from changed figures and overturned claims" {

@@ -3,6 +3,7 @@
 import calls
 import server/backend { User }
 import server/private_rows { Private }
+import ../share/comparison { Comparison }
 import ../share/corrections
 import ../share/credits { Credits }
 import ../share/manuscript { Manuscript }
@@ -169,7 +170,7 @@ fn manuscript_of(
 
     // This is worked out each time, and never saved, so it can't fall behind the table.
     (none, some(approved)) => Manuscript {
-      wording: corrections.corrected(approved.wording, approved.sheet, sheet, lineage),
+      wording: corrections.corrected(approved.wording, Comparison(approved.sheet, sheet, lineage)),
     }
     (none, none) => panic("a story has a draft until it's published")
   }
@@ -228,7 +229,7 @@ fn routine_correction(db: State, me: Journalist, id: Str) -> Routine? {
   Routine {
     proposal: file.proposal(),
     before: published.wording.article(),
-    table_changes: file.table_changes(),
+    table_changes: file.comparison().changes(),
   }
 }
 

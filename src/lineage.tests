@@ -1,6 +1,7 @@
 // Draws runs of revisions, and compares how stories are judged with a plain model, in which each
 // row and column is known by a number that never changes.
 import server/private_rows { Private }
+import ../share/comparison { unpaired }
 import ../share/corrections { corrected }
 import ../share/manuscript { Manuscript }
 import ../share/measures { Measure }
@@ -121,7 +122,7 @@ fn publish_and_draft(edit db: State, revision: Int, story: Wording) {
 }
 
 fn outcomes(story: Wording, earlier: Sheet, latest: Sheet) -> List<Outcome> {
-  story.findings(earlier, latest).map(it => it.outcome)
+  story.findings(unpaired(earlier, latest)).map(it => it.outcome)
 }
 
 fn is_counted_in(numbered: Sheet, row: Row) -> Bool {
@@ -132,8 +133,8 @@ fn is_counted_in(numbered: Sheet, row: Row) -> Bool {
 fn expect_as_in_model(db: State, revision: Int, earlier: Sheet, latest: Sheet) {
   (story, file) = (story_about(earlier, 0), access.story(db, an_editor(), "out {revision}"))
   expect file.findings().map(it => it.outcome) == outcomes(story, earlier, latest)
-  expect file.manuscript.wording.body == corrected(story, earlier, latest).body
-  expect file.earlier_sheet().rows_gained_in(file.sheet, file.lineage.since())
+  expect file.manuscript.wording.body == corrected(story, unpaired(earlier, latest)).body
+  expect file.comparison().gained_rows()
     == List
       .filled_by(latest.rows.size, at => at)
       .filter(

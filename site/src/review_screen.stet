@@ -1,7 +1,6 @@
 // One story as the newsroom sees it: how its statements stand, and what's proposed for it.
 import messages
 import widgets/tabs
-import ../../share/pairings { renamed }
 import ../../share/roster { Roster }
 import ../../share/story_file { StoryFile }
 import ../../share/wording { Finding, Wording }
@@ -35,13 +34,13 @@ view ReviewScreen(id: Text) at "/desk/{id}" in Newsroom {
   live shown: (Wording, List<Finding>) = match @file.published {
     some(published) if not (@wants_proposed and @has_two_versions) =>
       (published.wording, @file.findings())
-    else => (@file.manuscript.wording, @file.manuscript.wording.findings(@file.sheet, @file.sheet))
+    else => (@file.manuscript.wording, @file.findings_in(@file.manuscript.wording))
   }
 
   <Heading file={@file}/>
   <div class="with-aside">
     <div class="stack">
-      <ChangesSinceApproval changes={@file.table_changes()}/>
+      <ChangesSinceApproval changes={@file.comparison().changes()}/>
       if @status is not :published { <ProposalCard file={@file}/> }
       if @has_two_versions {
         <tabs.Tabs
@@ -87,7 +86,7 @@ view Heading(file: StoryFile) {
 
 // The flagged statements come first.
 view Findings(findings: List<Finding>, file: StoryFile) {
-  live earlier = renamed(file.earlier_sheet(), file.lineage.since())
+  live earlier = file.comparison().renamed()
   live roster = Roster(file.sheet, file.lineage.pairings)
 
   <aside class="stack">

@@ -7,9 +7,8 @@ import messages
 import router
 import ../../share/corrections
 import ../../share/manuscript { Note }
-import ../../share/pairings { Lineage }
 import ../../share/roster { Roster }
-import ../../share/sheet { Sheet }
+import ../../share/story_file { StoryFile }
 import ../../share/wording { Body, Finding, Headline, Statement, Wording }
 import ../../src/stories
 import ./layout { Newsroom }
@@ -55,7 +54,7 @@ view StoryEditor(id: Text) at "/desk/{id}/edit" in Newsroom {
     ties: @draft.wording.ties.value() else [],
   }.following(@file.lineage.pairings)
 
-  live findings = @story.findings(@file.sheet, @file.sheet)
+  live findings = @file.findings_in(@story)
 
   var target: Target? = none
 
@@ -144,9 +143,7 @@ view StoryEditor(id: Text) at "/desk/{id}/edit" in Newsroom {
     <Statements
       story={@story}
       findings={@findings}
-      earlier={@file.earlier_sheet()}
-      sheet={@file.sheet}
-      lineage={@file.lineage}
+      file={@file}
       on.retie={@target = :tied(value)}
       on.rewrite={rewrite(value)}
     />
@@ -186,14 +183,12 @@ view NoteField(edit note: Draft<Note>, drafted: Text) {
 view Statements(
   story: Wording,
   findings: List<Finding>,
-  earlier: Sheet,
-  sheet: Sheet,
-  lineage: Lineage,
+  file: StoryFile,
   on.retie: Statement,
   on.rewrite: Wording,
 ) {
-  live roster = Roster(sheet, lineage.pairings)
-  live updated = corrections.corrected(story, earlier, sheet, lineage)
+  live roster = Roster(file.sheet, file.lineage.pairings)
+  live updated = corrections.corrected(story, file.comparison())
 
   <aside class="stack">
     <h2>{say(:statements)}</h2>
@@ -204,7 +199,7 @@ view Statements(
     <ol class="findings" tabindex="-1">
       for at, card in cards(findings) key at {
         number = card.finding.statement.number
-        <FindingCard card={card} sheet={sheet} roster={@roster}>
+        <FindingCard card={card} sheet={file.sheet} roster={@roster}>
           <div class="row">
             if card.finding.statement.tie is not none {
               <button

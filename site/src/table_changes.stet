@@ -1,6 +1,6 @@
 // The pairings and the changed marks between two revisions of a table.
 import messages
-import ../../share/pairings { Changes }
+import ../../share/comparison { Changes }
 
 table Say                      | text: Literal? {
   since_approval               | `In the table, since this story was last approved`

@@ -5,10 +5,11 @@ import messages
 import router
 import extra/data_table
 import widgets/dialog
+import ../../share/comparison { Changes, Comparison }
 import ../../share/numbers { cell_text }
-import ../../share/pairings { renamed }
+import ../../share/pairings { Lineage }
 import ../../share/sheet { max_rows, Number, Sheet }
-import ../../src/tables { Saving }
+import ../../src/tables { Saving, TableView }
 import ./grid_rows { grid_row, letters }
 import ./layout { Newsroom }
 import ./routine_approval { RoutineApproval }
@@ -36,7 +37,7 @@ Say is translated
 view TableScreen(id: Text, revision: Int? = none) at "/tables/{id}" in Newsroom {
   live shown = await Server.tables.get(id, revision)
   live stories = await Server.tables.tied_stories(id)
-  live previous = @shown.previous else @shown.sheet
+  live previous = revision_before(@shown)
 
   <title>{@shown.sheet.title}</title>
   <header>
@@ -50,15 +51,8 @@ view TableScreen(id: Text, revision: Int? = none) at "/tables/{id}" in Newsroom 
   }
   <div class="with-aside">
     <div class="stack">
-      <TableChanges
-        heading={say(:changes)}
-        changes={pairings.changes_between(@previous, @shown.pairings, @shown.sheet)}
-      />
-      <Numbers
-        key={@shown.number}
-        sheet={@shown.sheet}
-        previous={renamed(@previous, @shown.pairings) else panic("a paired name is a new one")}
-      />
+      <TableChanges heading={say(:changes)} changes={@previous.changes}/>
+      <Numbers key={@shown.number} sheet={@shown.sheet} previous={@previous.renamed}/>
     </div>
     <aside class="stack">
       if not @stories.is_empty() and @shown.number == @shown.history.size {
@@ -69,6 +63,18 @@ view TableScreen(id: Text, revision: Int? = none) at "/tables/{id}" in Newsroom 
       <History id={id} history={@shown.history} current={@shown.number}/>
     </aside>
   </div>
+}
+
+// The numbers that a revision replaced, under its own names, and what it changed.
+data Previous { renamed: Sheet, changes: Changes }
+
+fn revision_before(shown: TableView) -> Previous {
+  (before, lineage) = (shown.previous else shown.sheet, Lineage { pairings: shown.pairings })
+  compared = Comparison(before, shown.sheet, lineage)
+  Previous {
+    renamed: compared.renamed() else panic("a paired name is a new one"),
+    changes: compared.changes(),
+  }
 }
 
 view DeleteButton(id: Text, latest: Int) {

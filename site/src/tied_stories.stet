@@ -1,5 +1,6 @@
 // The stories that use a table, and what some numbers would do to each that's published.
 import messages
+import ../../share/comparison { Comparison }
 import ../../share/pairings { Lineage, Pairing }
 import ../../share/sheet { Sheet }
 import ../../share/story_file { Published }
@@ -37,6 +38,7 @@ fn outcomes(
   unsaved: List<Pairing>,
 ) -> List<Outcome> {
   lineage = Lineage { ..saved, pairings: saved.pairings + unsaved }
-  findings = story.wording.following(lineage.pairings).findings(story.sheet, sheet, lineage.since())
+  compared = Comparison(story.sheet, sheet, lineage)
+  findings = story.wording.following(lineage.pairings).findings(compared)
   findings.map(finding => finding.outcome)
 }
