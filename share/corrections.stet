@@ -50,7 +50,9 @@ fn already_names(
   marks.paragraphs(story.whole_text()).any(paragraph => {
     pieces = marks.pieces(paragraph)
     pieces.any(piece => piece.tie == tie.number)
-      and roster.names_rival(pieces.map(piece => piece.words).join(""), old_leader, new_leader)
+      and roster.claim_about(old_leader, pieces.map(piece => piece.words).join(""))
+          .rival(only: new_leader)
+        is not none
   })
 }
 
@@ -79,7 +81,7 @@ fn with_new_leader(
     plain.add(piece.words)
     if piece.tie != tie.number { continue }
 
-    span = try roster.plain_mention(piece.words, old_leader)
+    span = try roster.claim_about(old_leader, piece.words).plain_mention()
     if needs_grammar(plain[..start + span.start], piece.words[span.start..span.end]) { return none }
     words = "{piece.words[..span.start]}{new_leader}{piece.words[span.end..]}"
 
@@ -119,8 +121,7 @@ fn says_more_of_leader(story: Wording, tie: Tie, row: Str, roster: Roster) -> Bo
       match other?.kind {
         some(:value(name)) => name_key(name) == name_key(row)
         some(:highest(name)) => name_key(name) == name_key(row)
-          and not (names.any(it => piece.words.contains(it))
-            and roster.is_named_in(piece.words, row))
+          and not roster.claim_about(row, piece.words).spell_own_row()
         some(:total) => false
         none =>
           numbers_in(piece.words).any(number => not is_year(number) and not labels.has(number))

@@ -16,10 +16,11 @@ pub fn names_wrong_leader(file: StoryFile) -> Bool {
   if claims.is_empty() { return false }
 
   compared = file.comparison()
-  var roster = Roster(compared.latest, compared.made)
-  if compared.lost_row is not none { roster.recall(compared) }
+  roster = Roster(compared.latest, compared.made)
+  departed = roster.departed(compared)
   suspects = claims.filter(it => {
-    it.tie?.kind is some(:highest(row)) and roster.names_only_rivals(it.words, row)
+    it.tie?.kind is some(:highest(row))
+      and roster.claim_about(row, it.words).name_only_rivals(departed)
   })
 
   if suspects.is_empty() { return false }

@@ -17,11 +17,6 @@ pub type Roster {
 
   // For each name, the earlier names of all that have been given it. The last of those has it now.
   earlier: Map<(Axis, Text), List<List<EarlierName>>> = Map(),
-
-  // Of the rows that a story was approved with: every name of those that have stopped being
-  // ordinary, and the latest name of each one. Both are empty until `recall` is called.
-  departed_keys: List<Text> = [],
-  approved_keys: Set<Text> = Set(),
 }
 
 pub fn Roster.new(numbers: Sheet, made: [Pairing]) -> Roster {
@@ -44,18 +39,6 @@ pub fn Roster.new(numbers: Sheet, made: [Pairing]) -> Roster {
   roster
 }
 
-// Takes in the rows that a story was approved with.
-pub fn Roster.recall(edit self, compared: Comparison) {
-  ordinary_keys = Set.of(@ordinary.map(row => row.keys[0]))
-  for EarlierRow { trace, was_summary } in compared.rows {
-    key = trace.key()
-    if key is some(it) { _ = @approved_keys.add(it) }
-    if not was_summary and not (key is some(it) and ordinary_keys.has(it)) {
-      @departed_keys.append(@keys_of(trace.name, depth: trace.depth))
-    }
-  }
-}
-
 pub fn Roster.count_ordinary(self) -> Size { @ordinary.size }
 
 // `depth` is as in a `Trace`.
@@ -74,54 +57,89 @@ fn Roster.keys_of(self, row: Str, depth: Size = 0) -> List<Text> {
   [key] + @earlier_names(:row, key, depth: depth).map(it => it.key)
 }
 
-pub fn Roster.is_named_in(self, words: Str, row: Str) -> Bool {
-  @has_any(fold(words), @keys_of(row))
+// ## What a claim's words name
+
+// The words of a claim about one row, which is their own. Any other ordinary row is a rival. `text`
+// is the words folded, as a key is, and `own` has the keys of that row's names, the latest first.
+pub type ClaimWords { roster: read Roster, written: Str, row: Str, text: Text, own: List<Text> }
+
+pub fn Roster.claim_about(self, row: Str, words: Str) -> ClaimWords {
+  ClaimWords { roster: self, written: words, row, text: fold(words), own: @keys_of(row) }
 }
 
-// Another ordinary row that's named in the words of a claim about `row`.
-pub fn Roster.rival_named_in(self, words: Str, row: Str) -> Text? {
-  (text, own) = (fold(words), @keys_of(row))
-  rival = try @ordinary.first_where(other => @has_rival(text, other, own))
+pub fn ClaimWords.name_own_row(self) -> Bool { @roster.has_any(@text, @own) }
+
+// This is stricter, for when a draft relies on the answer. In other capitals or accents a name may
+// be just a word, as "pan" is beside PAN, so one of the row's names has to be there as it's
+// spelled.
+pub fn ClaimWords.spell_own_row(self) -> Bool {
+  @roster.names_of(:row, @row).any(name => @written.contains(name)) and @name_own_row()
+}
+
+// The first rival that they name, in the table's order. `only` asks about just one of them.
+pub fn ClaimWords.rival(self, only: Str? = none, departed: Departed = Departed {}) -> Text? {
+  also_known = @own + departed.keys
+  rival = try @roster.ordinary.first_where(other => {
+    if only is some(name) and other.name != name { return false }
+    found = other.keys.filter(key => @text.contains(key) and not @own.has(key))
+    not found.is_empty() and @roster.has_any(@text, found, also_known: also_known)
+  })
+
   rival.name
 }
 
-// Whether the words around a claim about `row` name this one of its rivals.
-pub fn Roster.names_rival(self, words: Str, row: Str, rival: Str) -> Bool {
-  @ordinary.any(other => other.name == rival and @has_rival(fold(words), other, @keys_of(row)))
-}
-
-fn Roster.has_rival(self, text: Str, rival: KnownRow, own: [Text]) -> Bool {
-  found = rival.keys.filter(key => text.contains(key) and not own.has(key))
-  not found.is_empty() and @has_any(text, found, also_known: own + @departed_keys)
-}
-
-// Whether the words of a claim about `row` name a rival, and not that row. One that has left is no
-// rival of a row that came later, which may be the same one under a name that nobody paired.
-pub fn Roster.names_only_rivals(self, words: Str, row: Str) -> Bool {
-  (text, own) = (fold(words), @keys_of(row))
-  departed: [Text] = if @approved_keys.has(own[0]) { @departed_keys } else { [] }
-  if @has_any(text, own, also_known: departed) { return false }
-  @has_any(text, departed, also_known: departed) or @rival_named_in(words, row) is not none
-}
-
-// Where the words name this row, if they do so once, and name no rival.
-pub fn Roster.plain_mention(self, words: Str, row: Str) -> Span? {
-  (text, own) = (fold(words), @keys_of(row))
+// Where they name their own row, if they do so once, and name no rival.
+pub fn ClaimWords.plain_mention(self) -> Span? {
   var found = Map<Int, Text>()
-  for key in own {
-    for start in @mentions(text, key, own) { found[start] = key }
+  for key in @own {
+    for start in @roster.mentions(@text, key, @own) { found[start] = key }
   }
 
   [start] = found.keys() else return none
 
   // Folding changes the sizes of characters.
-  span = try text_search.find_all(words, try found.get(start))
-    .first_where(it => fold(words[..it.start]).size == start)
+  span = try text_search.find_all(@written, try found.get(start))
+    .first_where(it => fold(@written[..it.start]).size == start)
 
   // A tie has the spelling that its words were written with, until it follows a pairing.
-  is_as_tied = own.size > 1 or words[span.start..span.end] == row
-  if is_as_tied and @rival_named_in(words, row) is none { span } else { none }
+  is_as_tied = @own.size > 1 or @written[span.start..span.end] == @row
+  if is_as_tied and @rival() is none { span } else { none }
 }
+
+// ## Rivals that have left
+
+// `keys` has every name of the rows that were ordinary when a story was approved, and no longer
+// are. They only count as rivals of the `contemporaries`, which were in the table with them. A row
+// that came later may be one of them, under a name that nobody paired.
+pub type Departed { keys: List<Text> = [], contemporaries: Set<Text> = Set() }
+
+pub fn Roster.departed(self, compared: Comparison) -> Departed {
+  if compared.lost_row is none { return Departed {} }
+
+  var departed = Departed {}
+  ordinary_keys = Set.of(@ordinary.map(row => row.keys[0]))
+  for EarlierRow { trace, was_summary } in compared.rows {
+    if trace.key() is some(key) {
+      _ = departed.contemporaries.add(key)
+      if ordinary_keys.has(key) { continue }
+    }
+
+    if not was_summary {
+      departed.keys.append(@keys_of(trace.name, depth: trace.depth))
+    }
+  }
+
+  departed
+}
+
+// Whether they name a rival, even one that has left, and don't name their own row.
+pub fn ClaimWords.name_only_rivals(self, departed: Departed) -> Bool {
+  gone: [Text] = if departed.contemporaries.has(@own[0]) { departed.keys } else { [] }
+  if @roster.has_any(@text, @own, also_known: gone) { return false }
+  @roster.has_any(@text, gone, also_known: gone) or @rival(departed: departed) is not none
+}
+
+// ## Finding a name
 
 fn Roster.has_any(self, text: Str, keys: [Text], also_known: [Text] = []) -> Bool {
   keys.any(key => not @mentions(text, key, also_known).is_empty())

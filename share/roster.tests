@@ -30,7 +30,7 @@ test "a rival is known by any name that it has had, and a summary is no rival" {
     ("Ciudad de México encabeza", "CDMX", ""),
   )
 
-  expect (states().rival_named_in(words, row) else "") == rival
+  expect (states().claim_about(row, words).rival() else "") == rival
 }
 
 test "a row is plainly named by any one of its names, but not by two, or by a summary's" {
@@ -42,15 +42,16 @@ test "a row is plainly named by any one of its names, but not by two, or by a su
     ("Gana en el Valle de México", "Edomex", ""),
   )
 
-  expect (states().plain_mention(words, row).map(it => Text(words[it.start..it.end])) else "")
+  expect (states().claim_about(row, words).plain_mention().map(it => Text(words[it.start..it.end]))
+      else "")
     == mention
 }
 
 test "a name that has passed to another row is that row's, except in a claim about the first" {
   numbers = homes_of([("Edomex", 1), ("México", 2), ("Jalisco", 3)])
   roster = Roster(numbers, [row_pairing("México", "Edomex")])
-  expect roster.rival_named_in("Gana México", each("Edomex", "México")) is none
-  expect roster.rival_named_in("Gana México", "Jalisco") == "México"
+  expect roster.claim_about(each("Edomex", "México"), "Gana México").rival() is none
+  expect roster.claim_about("Jalisco", "Gana México").rival() == "México"
 }
 
 test "an ordinary row's earlier name is still a rival's, though a summary has it, or had it" {
@@ -58,15 +59,29 @@ test "an ordinary row's earlier name is still a rival's, though a summary has it
   made: List<Pairing> = [row_pairing("México", "Edomex"), row_pairing("México", "Nacional")]
   numbers = homes_of([("Edomex", 1), ("Jalisco", 2), (Name(summary), 3)], [summary])
   roster = Roster(numbers, made[..1 + later])
-  expect roster.rival_named_in("Jalisco supera a México", "Jalisco") == "Edomex"
-  expect roster.plain_mention("Jalisco supera a México", "Jalisco") is none
-  expect roster.rival_named_in("Gana México", "Edomex") is none
+  expect roster.claim_about("Jalisco", "Jalisco supera a México").rival() == "Edomex"
+  expect roster.claim_about("Jalisco", "Jalisco supera a México").plain_mention() is none
+  expect roster.claim_about("Edomex", "Gana México").rival() is none
 }
 
 test "a pairing that's undone still leaves an earlier name" {
   made: List<Pairing> = [row_pairing("Coahuila", "Son."), row_pairing("Son.", "Coahuila")]
   roster = Roster(homes_of([("Coahuila", 1), ("Jalisco", 2)]), made)
-  expect roster.rival_named_in("Jalisco supera a Son.", "Jalisco") == "Coahuila"
+  expect roster.claim_about("Jalisco", "Jalisco supera a Son.").rival() == "Coahuila"
+}
+
+test "a row is named whatever the capitals, but is only spelled by a whole name as it was written" {
+  (words, is_named, is_spelled) = each(
+    ("Gana Edomex", true, true),
+    ("Gana México", true, true),
+    ("Gana EDOMEX", true, false),
+    ("Gana Mexico", true, false),
+    ("Gana Edomexiquense", false, false),
+  )
+
+  roster = states()
+  claimed = roster.claim_about("Edomex", words)
+  expect claimed.name_own_row() == is_named and claimed.spell_own_row() == is_spelled
 }
 
 // ## Any words
@@ -114,10 +129,12 @@ test "words name just the rows that a reader would see in them" (parts: [Written
     meant = parts[..count].filter_map(it => it.meant())
     for own in Known.all.filter(it => not it.is_summary) {
       rival = Known.all.first_where(it => it != own and not it.is_summary and meant.has(it))
-      expect roster.rival_named_in(words, own.name) == rival.map(it => Text(it.name))
+      expect roster.claim_about(own.name, words).rival() == rival.map(it => Text(it.name))
 
       is_plain = rival is none and meant.count(it => it == own) == 1
-      expect roster.plain_mention(words, own.name).map(it => Text(words[it.start..it.end]))
+      expect roster.claim_about(own.name, words)
+          .plain_mention()
+          .map(it => Text(words[it.start..it.end]))
         == if is_plain { some(Text(own.name)) } else { none }
     }
   }

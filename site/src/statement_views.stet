@@ -98,7 +98,7 @@ pub view FindingCard(card: Card, sheet: Sheet, roster: Roster, children: view())
     if @statement.tie is some(tie) {
       <small class="muted">{tie_text(tie)}</small>
       if tie.kind is :highest(row)
-          and roster.rival_named_in(card.places.join("\n"), row) is some(rival) {
+          and roster.claim_about(row, card.places.join("\n")).rival() is some(rival) {
         <small class="warning">{say(:names_rival(rival, row))}</small>
       }
     }

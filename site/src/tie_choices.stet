@@ -22,7 +22,7 @@ pub fn guessed(words: Str, numbers: Sheet) -> Choices {
   is_figure = words.is_blank() or words.bytes.any(byte => byte.is_digit())
   rows = numbers.rows.filter(row => is_figure or not row.is_summary)
   roster = Roster(numbers, [])
-  named = rows.filter(row => roster.is_named_in(words, row.name))
+  named = rows.filter(row => roster.claim_about(row.name, words).name_own_row())
   decimals = (words.cut('.').1 else "").bytes.skip(0, ascii_set("0123456789"))
   last = numbers.columns.size - 1
   Choices {
