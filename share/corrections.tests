@@ -1,11 +1,12 @@
 import ./comparison { unpaired }
+import ./marks { Piece }
 import ./measures { Measure, rent, rise }
 import ./notes
 import ./pairings { column_pairing, Lineage, row_pairing }
 import ./rounding { Rounding }
-import ./sheet { homes_of, Number, rents, rents_of }
+import ./sheet { homes_of, Name, Number, rents, rents_of, Sheet }
 import ./ties { fastest, Kind, TieNumber }
-import ./wording { rents_story }
+import ./wording { Body, Headline, rents_story }
 
 test "changed figures and a new leader are written in" {
   revised = rents(jalisco: 12_000)

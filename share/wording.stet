@@ -1,7 +1,7 @@
 // A story's text with its ties, and how each tied statement stands against a table.
 import ./comparison { Comparison }
 import ./mark_meaning { mark, opens_mark, unmarked, visible }
-import ./marks { Span }
+import ./marks { Piece, Span }
 import ./meaning { has_lost_a_row, is_true, true_direction }
 import ./numbers { has_digit_beside }
 import ./pairings { Pairing }
@@ -227,6 +227,25 @@ pub fn Wording.following(self, made: [Pairing]) -> Wording {
 
   steps = pairings.steps_of(made)
   Wording { ..self, ties: @ties.map(tie => tie.following(steps)) }
+}
+
+// Puts `tie` in place of the one with its number, and rewrites its words. It's none if the story
+// would be too long.
+pub fn Wording.reworded(self, tie: Tie, rewrite: fn(Text) -> Text) -> Wording? {
+  Wording {
+    headline: try Headline.of(rewrite_marks(@headline, tie, rewrite)),
+    body: try Body.of(rewrite_marks(@body, tie, rewrite)),
+    ties: @ties.map(other => if other.number == tie.number { tie } else { other }),
+  }
+}
+
+fn rewrite_marks(text: Str, tie: Tie, rewrite: fn(Text) -> Text) -> Text {
+  marks.pieces(text)
+    .map(piece => {
+      if piece.tie != tie.number { return piece.marked() }
+      Piece { ..piece, words: rewrite(piece.words) }.marked()
+    })
+    .join("")
 }
 
 // What a revision has done to a statement. The last three are flagged.

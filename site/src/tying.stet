@@ -1,6 +1,5 @@
 // Tying the words that a writer has selected, and changing a tie or undoing it.
 import messages
-import ../../share/corrections
 import ../../share/marks { Piece }
 import ../../share/numbers { spans_of_numbers }
 import ../../share/sheet { Sheet }
@@ -62,7 +61,7 @@ pub fn tied(story: Wording, selection: Selection, tie: Tie, numbers: Sheet) -> W
 
 pub fn retied(story: Wording, tie: Tie, numbers: Sheet) -> Wording {
   figure = tie.figure_if_any(numbers)
-  corrections.reworded(story, tie, words => figure else words) else fail Problem.too_long
+  story.reworded(tie, words => figure else words) else fail Problem.too_long
 }
 
 // The words stay, and are no longer checked.
