@@ -133,7 +133,7 @@ pub view CellGrid(edit typed: TypedSheet) {
   }
 
   fn mark_ticked(is_summary: Bool) {
-    for row in @list.selected_rows() { @typed.mark(row.id, is_summary) }
+    for row in @list.selected_rows() { @typed.set_summary(row.id, is_summary) }
 
     @list.clear_selection()
   }

@@ -4,20 +4,17 @@ import messages
 import ../../share/numbers
 import ../../share/pairings { Axis, Pairing }
 import ../../share/sheet { max_columns, max_rows, name_key, Name, Number, Row, Sheet, Title }
+import ./summary_choices { SummaryChoices }
 
-// `id` stays with a row while others are added and removed. `keeps_mark` is for a summary that its
-// name wouldn't mark, which may be blank or another row's while it's being retyped.
-pub data TypedRow { id: Int, name: Text, cells: List<Text>, keeps_mark: Bool = false }
+// `id` stays with a row while others are added and removed.
+pub data TypedRow { id: Int, name: Text, cells: List<Text> }
 
 pub data TypedSheet {
   row_heading: Text,
   columns: List<Text>,
   rows: List<TypedRow> = [],
   base: Sheet? = none,  // This is the revision that it would replace.
-
-  // The marks that the person has set or cleared. They go by a name's key, since a paste can move
-  // the names.
-  marks: Map<Text, Bool> = Map(),
+  summary_choices: SummaryChoices = SummaryChoices(),
   chosen: List<Pairing> = [],
 }
 
@@ -74,7 +71,7 @@ pub fn from_pasted(text: Str) -> TypedSheet {
 }
 
 pub fn TypedSheet.replace_grid(edit self, pasted: TypedSheet) {
-  @leave_marks_with_names(@rows.map(row => row.id))
+  @summary_choices.unpin(@rows, @rows.map(row => row.id))
   (@row_heading, @columns, @rows) = (pasted.row_heading, pasted.columns, pasted.rows)
 }
 
@@ -119,44 +116,36 @@ pub fn TypedSheet.paired_twice(self) -> Name? {
   none
 }
 
-const usual_summaries: [Str] = ["nacional", "total", "total nacional", "estados unidos mexicanos"]
-
-// Whether each row is marked, in order.
+// Whether each row is a summary, in order.
 pub fn TypedSheet.summaries(self) -> List<Bool> {
-  known = @known_marks()
-  @rows.map(row => {
-    key = name_key(row.name)
-    row.keeps_mark or (known.get(key) else usual_summaries.has(key))
-  })
+  @summary_choices.decide(@rows, @base, @pairings())
 }
 
-fn TypedSheet.known_marks(self) -> Map<Text, Bool> {
-  var known = Map.of(@base?.rows else [], row => (name_key(row.name), row.is_summary))
-  for key, is_summary in @marks { known[key] = is_summary }
-
-  for Pairing { was, now, .. } in @pairings().filter(it => it.axis is :row) {
-    inherited = known.get(name_key(was)) else panic("a lost row is in the base")
-    _ = known.get_or_insert(name_key(now), inherited)
-  }
-
-  known
-}
-
-pub fn TypedSheet.mark(edit self, id: Int, is_summary: Bool) {
-  at = @rows.find_where(row => row.id == id) else return
-  if not is_summary { @rows[at].keeps_mark = false }
-  if not @rows[at].name.is_blank() { @marks[name_key(@rows[at].name)] = is_summary }
+pub fn TypedSheet.set_summary(edit self, id: Int, is_summary: Bool) {
+  row = @rows.first_where(it => it.id == id) else return
+  @summary_choices.choose(row, is_summary)
 }
 
 // Takes the rows that one edit, paste or Delete has changed in the grid.
 pub fn TypedSheet.change_rows(edit self, changed: [TypedRow]) {
-  is_retyping = (changed.size == 1 or changed.all(row => row.name.is_blank()))
-    and changed.all(row => @rows.any(it => it.id == row.id and it.cells == row.cells))
-  if is_retyping { return @keeping_summaries(typed => typed.put_rows(changed)) }
+  if @is_retyping(changed) {
+    before = @summaries()
+    @put_rows(changed)
+    @summary_choices.pin(@rows, before, @summaries())
+  } else {
+    renamed = changed.filter(row => @rows.any(it => it.id == row.id and it.name != row.name))
+    @summary_choices.unpin(@rows, renamed.map(row => row.id))
+    @put_rows(changed)
+  }
+}
 
-  renamed = changed.filter(row => @rows.any(it => it.id == row.id and it.name != row.name))
-  @leave_marks_with_names(renamed.map(row => row.id))
-  @put_rows(changed)
+// Whether these are still the same rows, and only their names are being mended. The grid doesn't
+// say what the person did, so this goes by what changed. A person retypes one name at a time,
+// though they may clear several first. Several new names at once were pasted, perhaps in another
+// order, and a name that changes along with its numbers is another row's.
+fn TypedSheet.is_retyping(self, changed: [TypedRow]) -> Bool {
+  if changed.size > 1 and changed.any(row => not row.name.is_blank()) { return false }
+  changed.all(row => @rows.any(it => it.id == row.id and it.cells == row.cells))
 }
 
 fn TypedSheet.put_rows(edit self, changed: [TypedRow]) {
@@ -169,33 +158,13 @@ fn TypedSheet.put_rows(edit self, changed: [TypedRow]) {
 
 // For someone who keeps their own numbers, though a colleague has saved the `latest`.
 pub fn TypedSheet.rebase(edit self, latest: Sheet) {
-  @keeping_summaries(typed => { typed.base = latest })
-}
-
-// Otherwise, mending a summary's spelling would add it to every total.
-fn TypedSheet.keeping_summaries(edit self, change: fn(edit TypedSheet)) {
   before = @summaries()
-  change(edit self)
-  for at, is_summary in @summaries() {
-    if before[at] and not is_summary { @rows[at].keeps_mark = true }
-  }
-}
-
-// These rows are about to be pasted over or removed, and their names may turn up in others.
-fn TypedSheet.leave_marks_with_names(edit self, ids: [Int]) {
-  for row in @rows.filter(row => row.keeps_mark and ids.has(row.id)) {
-    key = name_key(row.name)
-    is_its_own = not row.name.is_blank() and @rows.count(it => name_key(it.name) == key) == 1
-    if is_its_own { @marks[key] = true }
-  }
-
-  for edit row in @rows {
-    if ids.has(row.id) { row.keeps_mark = false }
-  }
+  @base = latest
+  @summary_choices.pin(@rows, before, @summaries())
 }
 
 pub fn TypedSheet.remove_rows(edit self, ids: [Int]) {
-  @leave_marks_with_names(ids)
+  @summary_choices.unpin(@rows, ids)
   @rows.retain(row => not ids.has(row.id))
 }
 

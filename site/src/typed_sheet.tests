@@ -29,7 +29,7 @@ test "a new row starts out marked just if it has one of the usual names" {
 
 test "a paste keeps the marks of the rows that stay, whether they were saved or just set" {
   var typed = from_saved(homes_of([("Norte", 1), ("Nacional", 2), ("Sur", 3)], ["Norte"]))
-  typed.mark(2, true)
+  typed.set_summary(2, true)
   typed.replace_grid(from_pasted("Estado,2026\nNacional,2\nColima,4\nSUR,3\nNORTE,1"))
   expect typed.summaries() == [false, false, true, true]
 }
@@ -41,7 +41,7 @@ test "a paired row keeps its mark, whatever its new name, until the person chang
   typed.pair(:row, "País", "República")
   typed.pair(:row, "Otros", "Total")
   is_summary = each(true, false)
-  typed.mark(0, is_summary)
+  typed.set_summary(0, is_summary)
   expect typed.summaries()[0] == is_summary
 }
 
@@ -54,7 +54,7 @@ fn with_retyped_summary(name: Str) -> TypedSheet {
 test "a retyped summary can still be marked either way" {
   var typed = with_retyped_summary(each("País", "", "Colima"))
   is_summary = each(true, false)
-  typed.mark(0, is_summary)
+  typed.set_summary(0, is_summary)
   expect typed.summaries()[0] == is_summary
 }
 
@@ -73,6 +73,20 @@ test "a retyped summary follows its new name through a paste, unless that was an
   }
 
   expect typed.summaries() == [false, is_its_own]
+}
+
+test "a person's choice for a name beats the saved table, which beats the usual names" {
+  var typed = from_saved(homes_of([("Total", 1), ("Norte", 2), ("Sur", 3)], ["Norte"]))
+  expect typed.summaries() == [false, true, false]
+  typed.set_summary(0, true)
+  typed.set_summary(1, false)
+  expect typed.summaries() == [true, false, false]
+
+  // A paired name takes the old one's choice, and not what was saved for it.
+  typed.replace_grid(from_pasted("Estado,2026 p/\nTodos,1\nNacional,2\nSur,3"))
+  typed.pair(:row, "Total", "Todos")
+  typed.pair(:row, "Norte", "Nacional")
+  expect typed.summaries() == [true, false, false]
 }
 
 test "a pairing lapses if its old name comes back, or its new one goes" {
@@ -96,7 +110,7 @@ fn with_summary_from(origin: Origin) -> TypedSheet {
   name = if origin is :usual_name { "Nacional" } else { "Región" }
   typed.replace_grid(from_pasted("Estado,2026 p/\nJalisco,1\nCoahuila,2\nSonora,3\n{name},6"))
   if origin is :paired { typed.pair(:row, "Norte", "Región") }
-  if origin is :ticked { typed.mark(3, true) }
+  if origin is :ticked { typed.set_summary(3, true) }
   typed
 }
 
