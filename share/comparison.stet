@@ -1,5 +1,6 @@
 // A table as a story last knew it, set beside the table as it is now. This is the one place where
 // the earlier rows are followed through the pairings, and all that judges a story takes the result.
+import json { Json }
 import ./meaning { counts_every_row, followed, has_gained_a_row, named }
 import ./measures { Gap }
 import ./pairings { Lineage, Pairing, Trace }
@@ -103,12 +104,15 @@ pub fn Comparison.renamed(self) -> Sheet? {
   Sheet { ..@earlier, columns, rows }
 }
 
-// What people have said of a table between two revisions. `marks` has the later rows that have
-// become summaries, come as summaries, or stopped being ones.
-pub data Changes { pairings: List<Pairing>, marks: List<Row> }
+// What people have said of a table between two revisions. `reclassified` has the later rows that
+// have become summaries, come as summaries, or stopped being ones.
+pub data Changes { pairings: List<Pairing>, reclassified: List<Row> }
+
+// A page that's open during a deploy still expects the name that this field was first sent by.
+pub Changes is Json { reclassified as "marks" }
 
 pub fn Comparison.changes(self) -> Changes {
   summaries = @rows.filter(row => row.was_summary).map(row => row.trace.key())
-  marks = @latest.rows.filter(row => row.is_summary != summaries.has(name_key(row.name)))
-  Changes { pairings: @since, marks }
+  reclassified = @latest.rows.filter(row => row.is_summary != summaries.has(name_key(row.name)))
+  Changes { pairings: @since, reclassified }
 }

@@ -95,7 +95,7 @@ table Remark     | pattern: Str                                      | needs_old
 }
 
 test "a new leader is drafted just when it takes over nothing else that's said of the old one" {
-  names = State.all.filter(state => state.is_ordinary).map(state => Name(state.title))
+  names = State.all.filter(state => state.is_safe_to_draft).map(state => Name(state.title))
   (remark, was, now) = (each(Remark.all), each(names), each(names))
   if was == now { return }
 
@@ -277,7 +277,7 @@ type Position = Size where it < 3
 type Small = Int where -3 <= it <= 9
 
 // One name is inside another, and the later ones have what a mark is made of.
-table State       | title: Str                    | is_ordinary: Bool {
+table State       | title: Str                    | is_safe_to_draft: Bool {
   jalisco         | "Jalisco"                     | true
   baja            | "Baja California"             | true
   baja_sur        | "Baja California Sur"         | true
@@ -431,7 +431,7 @@ fn has_risen(numbers: Sheet, name: Str) -> Bool {
 fn may_need_a_person(story: Wording, tie: Tie, row: Name, leader: Str) -> Bool {
   story.statements().any(it => it.tie?.kind == tie.kind and it.words == Phrase.no_name.pattern)
     or story.ties.any(other => other.kind == :value(row))
-    or State.all.any(state => state.title == leader and not state.is_ordinary)
+    or State.all.any(state => state.title == leader and not state.is_safe_to_draft)
     or is_named_beside(story, tie, leader)
 }
 

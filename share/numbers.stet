@@ -6,7 +6,7 @@ import ./sheet { Amount, Number }
 pub data NotANumber {}
 
 // What agencies print where they have no number.
-const marks_for_missing: [Str] = [
+const symbols_for_missing: [Str] = [
   "", "-", "–", "—", "nd", "n/d", "n.d.", "na", "n/a", "n.a.", "ns", "n.s.", "n/e", "c", "*", "...",
   "…",
 ]
@@ -17,7 +17,7 @@ const signs: [Str] = ["-", "(-)", "+"]
 // footnote.
 pub fn read_cell(typed: Str) -> Number? {
   text = typed.replace("−", "-").replace("\u{a0}", " ").trim().lower_ascii()
-  if marks_for_missing.has(text) { return none }
+  if symbols_for_missing.has(text) { return none }
 
   signed = without_footnote(text) else text
   lead = signs.first_where(it => signed.starts_with(it)) else ""

@@ -86,7 +86,7 @@ test "a row is named whatever the capitals, but is only spelled by a whole name 
 
 // ## Any words
 
-// Some of these are inside others, or inside ordinary words.
+// Some of these are inside others, or inside everyday words.
 table Known | name: Str             | is_summary: Bool {
   pri       | "PRI"                 | false
   leon      | "León"                | false

@@ -24,7 +24,7 @@ pub fn rents_at(jalisco: Number, colima: Number) -> Sheet {
   Sheet { ..rents_of([("Jalisco", 100, jalisco), ("Colima", 100, colima)]), source: "INEGI" }
 }
 
-// A table of one column. The rows that are named in `summaries` are marked.
+// A table of one column. `summaries` names the rows that aren't ordinary.
 pub fn homes_of(rows: [(Name, Number?)], summaries: [Str] = [], column: Name = "2026 p/") -> Sheet {
   Sheet {
     title: "Homes",
@@ -45,9 +45,9 @@ pub fn homes(jalisco: Number = 100, sonora: Number? = 30) -> Sheet {
 }
 
 pub fn with_summary(numbers: Sheet, name: Name, cells: List<Number?>) -> Sheet {
-  var marked = numbers
-  marked.rows.insert(0, Row { name, cells, is_summary: true })
-  marked
+  var extended = numbers
+  extended.rows.insert(0, Row { name, cells, is_summary: true })
+  extended
 }
 
 test "a name is found whatever its capitals and accents, but not by a part of it" {

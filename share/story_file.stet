@@ -134,7 +134,7 @@ pub table Obstacle        | message: Literal {
   flagged                 | "Some tied words aren’t true of the table, or can’t be checked. Reword them or change their ties."
   no_direction            | "A claim about a percent change has no direction, so it has to be tied again."
   touched(figure: Figure) | `A digit touches the figure “{figure}” (tie {number}), so readers would see another number.`
-  old_leader              | "A claim’s tie is new or has moved, but its text still names the old leader or another rival. Name the tie’s own row in the tied words."
+  wrong_leader            | "A claim’s tie is new or has moved, but its text still names the old leader or another rival. Name the tie’s own row in the tied words."
   no_change               | "This is the same as what readers already see."
   no_note                 | "The wording has changed, so readers need a note that says how."
 }
@@ -154,7 +154,7 @@ pub fn StoryFile.obstacle(self) -> Obstacle? {
     and not @manuscript.wording.lacks_direction()
     and @manuscript.wording.touched_figure() is none
   claim if @published is none { (result is none) == is_ready }
-  claim if not @note().is_blank() { (result is none | some(:old_leader)) == is_ready }
+  claim if not @note().is_blank() { (result is none | some(:wrong_leader)) == is_ready }
 
   draft = @manuscript.wording
   if draft.body.is_blank() { return :no_text }
@@ -164,7 +164,7 @@ pub fn StoryFile.obstacle(self) -> Obstacle? {
   if draft.touched_figure() is some(figure) { return :touched(figure) }
 
   published = @published else return none
-  if names_wrong_leader(self) { return :old_leader }
+  if names_wrong_leader(self) { return :wrong_leader }
   if not @note().is_blank() { return none }
   if draft == published.wording and @kept_flags().is_empty() { return :no_change }
   if draft.article() == published.wording.article() { none } else { :no_note }

@@ -69,7 +69,7 @@ test "the old leader's name is refused if the lead was lost in a fall" {
     ties: [Tie { ..fastest, kind: :highest("Jalisco"), direction: :fall }],
   }
 
-  expect file_of(story, draft, earlier, latest).obstacle() == :old_leader
+  expect file_of(story, draft, earlier, latest).obstacle() == :wrong_leader
 }
 
 test "the old leader's earlier name is refused, unless the new one is named in some way" {
@@ -81,7 +81,7 @@ test "the old leader's earlier name is refused, unless the new one is named in s
   var draft = Wording { ..story, body: Body("[[1|{words}]].") }
   draft.ties[0].kind = :highest("West")
   file = file_of(story, draft, rents(), rents_of([("East", 9, 10), ("West", 9, 12)]))
-  expect (StoryFile { ..file, lineage }.obstacle() == :old_leader) == is_refused
+  expect (StoryFile { ..file, lineage }.obstacle() == :wrong_leader) == is_refused
 }
 
 // ## Any move of a claim's tie
@@ -168,7 +168,7 @@ test "a claim that names only rivals is refused just when it moves to another ro
   is_flagged = leader != 0 or fates[..3].any(fate => not fate.is_ordinary)
   is_moved = row != 0 or (is_flagged and column is :another)
   is_refused = names_a_rival and not named[row] and is_moved
-  expect file.obstacle() == if is_refused { some(Obstacle.old_leader) } else { none }
+  expect file.obstacle() == if is_refused { some(Obstacle.wrong_leader) } else { none }
 }
 
 test "a claim can't pass for another that was published with its new row, and has been deleted" {
@@ -191,7 +191,7 @@ test "a claim can't pass for another that was published with its new row, and ha
   )
 
   expect file_of(story, Wording { ..story, body, ties: [tie] }, earlier, latest).obstacle()
-    == :old_leader
+    == :wrong_leader
 }
 
 test "a claim that's left alone isn't refused because another with its words is deleted" {
@@ -210,7 +210,7 @@ test "a claim that's left alone isn't refused because another with its words is 
 
 test "a claim that's added in a correction can't name only rivals" {
   (words, obstacle) =
-    each(("Jalisco led", some(Obstacle.old_leader)), ("Yucatán beat Jalisco", none))
+    each(("Jalisco led", some(Obstacle.wrong_leader)), ("Yucatán beat Jalisco", none))
   draft = Wording { headline: "Rents", body: Body("[[1|{words}]]."), ties: [fastest] }
   var file = file_of(Wording { headline: "Rents", body: "Text." }, draft, rents(), rents())
   file.manuscript.note = "A claim was added."
@@ -222,7 +222,7 @@ test "a rival that has left keeps its earlier names, though another has taken it
   story = Wording { headline: "Rents", body: "[[1|Yucatán led]].", ties: [fastest] }.following(made)
   draft = Wording { ..story, ties: [Tie { ..fastest, kind: :highest("Jalisco") }] }
   file = file_of(story, draft, rents(), rents_of([("East", 9, 10), ("Jalisco", 9, 12)]))
-  expect StoryFile { ..file, lineage: Lineage { pairings: made } }.obstacle() == :old_leader
+  expect StoryFile { ..file, lineage: Lineage { pairings: made } }.obstacle() == :wrong_leader
 }
 
 test "a longer name still hides a shorter one once its row has left" {
@@ -241,7 +241,7 @@ test "a longer name still hides a shorter one once its row has left" {
   }
 
   draft = Wording { ..story, ties: [Tie { ..fastest, kind: :highest(Name(now)) }] }
-  expect (file_of(story, draft, earlier, latest).obstacle() == :old_leader) == is_refused
+  expect (file_of(story, draft, earlier, latest).obstacle() == :wrong_leader) == is_refused
 }
 
 // ## Digits

@@ -57,18 +57,18 @@ test "a summary changes no verdict, and moves nothing, as it comes or goes" (
   end: Number?,
 ) {
   plain = rents(jalisco: each(11_000, 11_250, 12_000))
-  marked = with_summary(plain, "Nacional", [start, end])
+  extended = with_summary(plain, "Nacional", [start, end])
   (tie, words) =
     each((fastest, ""), (all_rents, "41"), (Tie { ..jaliscos_rise, kind: :total }, "7.9"))
-  expect tie.check(words, marked) == tie.check(words, plain)
-  expect not tie.has_moved(plain, marked) and unpaired(marked, plain).lost_row is none
+  expect tie.check(words, extended) == tie.check(words, plain)
+  expect not tie.has_moved(plain, extended) and unpaired(extended, plain).lost_row is none
 }
 
 test "a summary has a value and a percent change, but no rank" {
-  marked = with_summary(rents(), "Norte", [100, 150])
-  expect Tie { number: 1, measure: rent, kind: :value("Norte") }.check("150", marked) is :holds
-  expect Tie { ..jaliscos_rise, kind: :value("Norte") }.check("50.0", marked) is :holds
-  expect Tie { ..fastest, kind: :highest("Norte") }.check("", marked)
+  extended = with_summary(rents(), "Norte", [100, 150])
+  expect Tie { number: 1, measure: rent, kind: :value("Norte") }.check("150", extended) is :holds
+  expect Tie { ..jaliscos_rise, kind: :value("Norte") }.check("50.0", extended) is :holds
+  expect Tie { ..fastest, kind: :highest("Norte") }.check("", extended)
     == :incalculable(:summary("Norte"))
 }
 

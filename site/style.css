@@ -29,8 +29,8 @@ fieldset[name=code] { display: contents }
 
 td ins, .credit-change ins { padding: .1rem .3rem; border-radius: 3px; background: light-dark(#fdeec8, #4d3a12); font-weight: 600; text-decoration: none }
 .missing { color: var(--muted-foreground); font-style: italic }
-tr:has(.summary-mark) { --row-background: light-dark(#e9eff7, #1d2a3a); font-weight: 600 }
-.summary-mark { margin-inline-start: .35rem; box-shadow: inset 0 0 0 1px }
+tr:has(.summary-badge) { --row-background: light-dark(#e9eff7, #1d2a3a); font-weight: 600 }
+.summary-badge { margin-inline-start: .35rem; box-shadow: inset 0 0 0 1px }
 .headings { display: flex; flex-flow: row wrap; gap: .5rem }
 .headings > :is(input, .input) { width: 10.5rem }
 /* A scrollbar that appeared during a click would move the grid sideways. */

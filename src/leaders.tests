@@ -40,7 +40,7 @@ test "the old leader's words can't be tied to the new one, whatever else has cha
     team = with_coahuila_leading()
     team.revise(numbers)
     team.write(saying(coahuila_leads, [:highest("Jalisco")], column))
-    team.expect_refused(Obstacle.old_leader.message)
+    team.expect_refused(Obstacle.wrong_leader.message)
     expect team.review_tab().is_disabled("Approve the correction")
 
     team.write(saying("[[1|Jalisco encabeza.]]", [:highest("Jalisco")], column))
@@ -72,7 +72,7 @@ test "a drafted leader that's overtaken while a reporter is typing can't be appr
 
     expect team.file().manuscript.wording
       == saying("[[1|Jalisco encabeza.]] Habrá más datos.", [:highest("Sonora")])
-    team.expect_refused(Obstacle.old_leader.message)
+    team.expect_refused(Obstacle.wrong_leader.message)
   })
 }
 
@@ -114,7 +114,7 @@ test "“primer” doesn't name PRI, so Morena's words can't be tied to PRI and 
     team = with_spanish_published(saying(morena_is_first, [:highest("Morena")]), parties())
     team.revise(parties(pri: 130))
     team.write(saying(morena_is_first, [:highest("PRI")]), "Una aclaración.")
-    team.expect_refused(Obstacle.old_leader.message)
+    team.expect_refused(Obstacle.wrong_leader.message)
   })
 }
 
@@ -148,7 +148,7 @@ test "Baja California Sur doesn't name Baja California" {
     states.rows[2].cells[0] = 130
     team.revise(states)
     team.write(saying(words, [:highest("Baja California")]))
-    team.expect_refused(Obstacle.old_leader.message)
+    team.expect_refused(Obstacle.wrong_leader.message)
   })
 }
 

@@ -23,7 +23,7 @@ type Small = Int where 1 <= it <= 5
 data Line { name: Name, left_at: Int? = none, is_summary: Bool = false, size: Small = 1 }
 
 // Each is about the line that has the name at this spot, or about the name itself if none has.
-type Move = rename(from: Spot, to: Spot) | come_or_go(Spot) | turn_mark(Spot) | resize(Spot, Small)
+type Move = rename(from: Spot, to: Spot) | come_or_go(Spot) | reclassify(Spot) | resize(Spot, Small)
 
 data Release { rows: [Move; 2], columns: [Move; 1] }
 
@@ -46,7 +46,7 @@ fn make_moves(edit lines: List<Line>, axis: Axis, moves: [Move], time: Int) -> L
         paired.push(Pairing { axis, was: names[from], now: names[to] })
       }
       :come_or_go(spot) => if touched.add(spot) { come_or_go(edit lines, spot, time) }
-      :turn_mark(spot) => {
+      :reclassify(spot) => {
         at = holder(lines, spot) else continue
         if has_other_ordinary(lines, at) { lines[at].is_summary = not lines[at].is_summary }
       }

@@ -273,16 +273,16 @@ fn total_and_value() -> (Cast, Cast) {
   (a, a.another_published(saying("Jalisco tiene [[1|100]].", [:value("Jalisco")])))
 }
 
-fn with_the_nation(is_marked: Bool) -> Sheet {
+fn with_the_nation(is_summary: Bool) -> Sheet {
   var numbers = homes(jalisco: 110)
-  numbers.rows.push(sheet.Row { name: "Nacional 1/", cells: [260], is_summary: is_marked })
+  numbers.rows.push(sheet.Row { name: "Nacional 1/", cells: [260], is_summary })
   numbers
 }
 
 test "a total that has gained a row waits for its own screen, which names the row" {
   play(() => {
     (a, b) = total_and_value()
-    a.revise(with_the_nation(is_marked: false))
+    a.revise(with_the_nation(is_summary: false))
     approve_all(a.table_tab(), 1)
     expect texts([a, b]) == ["Suman 250. (0)", "Jalisco tiene 110. (1)"]
 
@@ -299,9 +299,9 @@ test "a total that has gained a row waits for its own screen, which names the ro
 test "a total is routine once its new row is made a summary, which the confirmation lists" {
   play(() => {
     (a, b) = total_and_value()
-    a.revise(with_the_nation(is_marked: false))
+    a.revise(with_the_nation(is_summary: false))
     b.approve()
-    a.revise(with_the_nation(is_marked: true))
+    a.revise(with_the_nation(is_summary: true))
     expect a.review_tab().count(css(".proposal .alert")) == 0
 
     tab = a.table_tab()

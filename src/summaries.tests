@@ -13,27 +13,27 @@ import ./tables
 
 with scenarios, test_tabs
 
-test "a pasted row for the nation starts out marked, and is counted only if that's cleared" {
-  is_cleared = each(false, true)
+test "a pasted row for the nation starts out as a summary, and is counted only if it's made ordinary" {
+  is_made_ordinary = each(false, true)
   play(() => {
     team = with_homes_story()
     tab = team.revise_tab()
     paste_table(tab, "Estado,2026 p/\nNACIONAL,250\nJalisco,100\nCoahuila,120\nSonora,30")
-    expect tab.texts(css("td:has(.summary-mark)")) == ["NACIONAL summary"]
-    if is_cleared {
+    expect tab.texts(css("td:has(.summary-badge)")) == ["NACIONAL summary"]
+    if is_made_ordinary {
       tab.click(in_row("250", role(:checkbox)))
       tab.click("Mark as ordinary")
     }
 
     tab.click("Save the table")
-    expect tab.is_visible("Revision 2") and tab.is_visible("summary") != is_cleared
+    expect tab.is_visible("Revision 2") and tab.is_visible("summary") != is_made_ordinary
     expect team.outcomes()
-      == if is_cleared { [:changed, :overturned, :unchanged] } else { all_match }
-    expect team.drafted()[0] == if is_cleared { "Suman 500." } else { "Suman 250." }
+      == if is_made_ordinary { [:changed, :overturned, :unchanged] } else { all_match }
+    expect team.drafted()[0] == if is_made_ordinary { "Suman 500." } else { "Suman 250." }
   })
 }
 
-test "marking every row is refused" {
+test "a table in which every row is a summary is refused" {
   play(() => {
     team = with_homes_story()
     tab = team.revise_tab()
@@ -160,7 +160,7 @@ test "my summary stays one when I keep my numbers, though a colleague has remove
   })
 }
 
-test "a mark stays with a name that's retyped, or that a pasted block moves" {
+test "a summary stays one when its name is retyped, and when a pasted block then moves it" {
   play(() => {
     (ana, _) = invited("ana", :reporter)
     id = ana.send(Server.tables.add(with_summary(rents_of([("Colima", 1, 2)]), "Nrte", [3, 4])))
@@ -198,7 +198,7 @@ fn open_with_summary(origin: Origin) -> (Cast, BrowserTab) {
 }
 
 fn badges(tab: BrowserTab) -> List<Bool> {
-  List.filled_by(4, row => tab.count(css("tr[aria-rowindex='{row + 2}'] .summary-mark")) == 1)
+  List.filled_by(4, row => tab.count(css("tr[aria-rowindex='{row + 2}'] .summary-badge")) == 1)
 }
 
 // site/src/typed_sheet.tests draws such steps in any order.
@@ -206,21 +206,21 @@ test "however a row became a summary, it stays one through each kind of retyping
   origin = each(Origin.all)
   play(() => {
     (team, tab) = open_with_summary(origin)
-    marks: List<Bool> = [false, false, false, true]
+    expected: List<Bool> = [false, false, false, true]
     team.revise(homes_of(three_states + [("Norte", 1), ("Nacional", 1), ("Región", 1)]))
     wait(2s)
     tab.click("Keep my numbers")
-    expect badges(tab) == marks
+    expect badges(tab) == expected
 
     retype(tab, cell(3), "Jalisco")
-    expect badges(tab) == marks
+    expect badges(tab) == expected
 
     tab.click(cell(0))
     for key in ["shift+arrowdown", "shift+arrowdown", "shift+arrowdown", "delete"] {
       tab.press(key)
     }
 
-    expect badges(tab) == marks
+    expect badges(tab) == expected
     for row in 0..4 { retype(tab, cell(row), "Fila {row}") }
 
     tab.click("Save the table")

@@ -50,7 +50,7 @@ test "a revision shows what it changed, and the earlier numbers are kept" with t
   })
 }
 
-test "a revision shows its pairings and marks, and compares paired cells" with test_tabs {
+test "a revision shows its pairings and summaries, and compares paired cells" with test_tabs {
   play(() => {
     (ana, _) = invited("ana", :reporter)
     id = ana.send(

@@ -224,8 +224,8 @@
   "site/src/sheet_grid.Say.column: Column {number}": "Columna {number}",
   "site/src/sheet_grid.Say.columns: Column headings": "Encabezados de las columnas",
   "site/src/sheet_grid.Say.hint: Click a cell and type, or paste a block. A blank cell is missing, and never counts as zero.": "Haz clic en una celda y escribe, o pega un bloque. Una celda vacía es un dato faltante y nunca cuenta como cero.",
-  "site/src/sheet_grid.Say.mark: Mark as summaries": "Marcar como resumen",
-  "site/src/sheet_grid.Say.mark_hint: Tick a row to mark it as a summary, such as the nation or a region. Totals and rankings leave those out.": "Selecciona una fila para marcarla como resumen, como el país o una región. Esas filas no entran en los totales ni en las clasificaciones.",
+  "site/src/sheet_grid.Say.make_ordinary: Mark as ordinary": "Marcar como ordinarias",
+  "site/src/sheet_grid.Say.make_summaries: Mark as summaries": "Marcar como resumen",
   "site/src/sheet_grid.Say.numbers: Numbers": "Números",
   "site/src/sheet_grid.Say.paste: Paste a whole table": "Pegar una tabla entera",
   "site/src/sheet_grid.Say.paste_hint: Put the headings in the first row, and the names in the first column. This replaces all that’s in the grid.": "Pon los encabezados en la primera fila y los nombres en la primera columna. Esto reemplaza toda la cuadrícula.",
@@ -234,7 +234,7 @@
   "site/src/sheet_grid.Say.remove_rows: Remove the ticked rows": "Quitar las filas seleccionadas",
   "site/src/sheet_grid.Say.row_example: State": "Estado",
   "site/src/sheet_grid.Say.row_heading: Heading for the rows": "Encabezado de las filas",
-  "site/src/sheet_grid.Say.unmark: Mark as ordinary": "Marcar como ordinarias",
+  "site/src/sheet_grid.Say.summary_hint: Tick a row to mark it as a summary, such as the nation or a region. Totals and rankings leave those out.": "Selecciona una fila para marcarla como resumen, como el país o una región. Esas filas no entran en los totales ni en las clasificaciones.",
   "site/src/sheet_grid.Say.use_pasted: Use these cells": "Usar estas celdas",
   "site/src/sign_in.Say.again: Sign in again": "Vuelve a entrar",
   "site/src/sign_in.Say.as_visitor: Continue as a visitor": "Seguir como visitante",
@@ -303,10 +303,10 @@
   "site/src/story_editor.Say.untie_number: Untie {number}": "Desvincular {number}",
   "site/src/story_editor.Say.update: Update from the table": "Actualizar desde la tabla",
   "site/src/table_changes.Say.column: The column “{was}” was renamed “{now}”.": "La columna “{was}” pasó a llamarse “{now}”.",
-  "site/src/table_changes.Say.marked: “{row}” was marked as a summary.": "“{row}” se marcó como resumen.",
+  "site/src/table_changes.Say.now_ordinary: “{row}” is no longer marked as a summary.": "“{row}” dejó de ser una fila de resumen.",
+  "site/src/table_changes.Say.now_summary: “{row}” was marked as a summary.": "“{row}” se marcó como resumen.",
   "site/src/table_changes.Say.row: The row “{was}” was renamed “{now}”.": "La fila “{was}” pasó a llamarse “{now}”.",
   "site/src/table_changes.Say.since_approval: In the table, since this story was last approved": "En la tabla, desde la última aprobación de esta nota",
-  "site/src/table_changes.Say.unmarked: “{row}” is no longer marked as a summary.": "“{row}” dejó de ser una fila de resumen.",
   "site/src/table_editor.Say.effects: If you save these numbers": "Si guardas estos números",
   "site/src/table_editor.Say.keep_mine: Keep my numbers": "Conservar mis números",
   "site/src/table_editor.Say.leave: Leave without saving this table?": "¿Salir sin guardar esta tabla?",

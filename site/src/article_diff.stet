@@ -1,4 +1,4 @@
-// Two versions of a story, with the words that differ marked.
+// Two versions of a story, with the words that differ highlighted.
 import extra/diff_view
 import extra/prose_diff { Paragraph, Span }
 import ../../share/wording { Article }

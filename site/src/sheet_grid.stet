@@ -21,9 +21,9 @@ table Say                    | text: Literal? {
   add_column                 | `Add a column`
   add_row                    | `Add a row`
   remove_rows                | `Remove the ticked rows`
-  mark                       | `Mark as summaries`
-  unmark                     | `Mark as ordinary`
-  mark_hint                  | `Tick a row to mark it as a summary, such as the nation or a region. Totals and rankings leave those out.`
+  make_summaries             | `Mark as summaries`
+  make_ordinary              | `Mark as ordinary`
+  summary_hint               | `Tick a row to mark it as a summary, such as the nation or a region. Totals and rankings leave those out.`
   numbers                    | `Numbers`
   hint                       | `Click a cell and type, or paste a block. A blank cell is missing, and never counts as zero.`
   paste                      | `Paste a whole table`
@@ -77,10 +77,10 @@ fn room_for(words: Str) -> Int { 9 * words.char_count() + 24 }
 
 const badge_width = 80
 
-fn grid_columns(typed: TypedSheet, marks: [Bool]) -> List<data_table.Column> {
+fn grid_columns(typed: TypedSheet, summaries: [Bool]) -> List<data_table.Column> {
   var names_width = 200
   for at, row in typed.rows {
-    needed = room_for(row.name) + if marks[at] { badge_width } else { 0 }
+    needed = room_for(row.name) + if summaries[at] { badge_width } else { 0 }
     names_width = max(names_width, needed)
   }
 
@@ -108,8 +108,8 @@ fn is_one_cell(pasted: Str) -> Bool {
 pub view CellGrid(edit typed: TypedSheet) {
   var is_pasting = false
   var held_columns: List<data_table.Column>? = none
-  live marks = @typed.summaries()
-  live columns = @held_columns else grid_columns(@typed, @marks)
+  live summaries = @typed.summaries()
+  live columns = @held_columns else grid_columns(@typed, @summaries)
   live rows = @typed.rows.map(row => grid_row(row.id, row.name, row.cells, Text("")))
   live list =
     data_table.table(@rows, row => "{row.id}", @columns, is_paged: false, selectable: true)
@@ -132,7 +132,7 @@ pub view CellGrid(edit typed: TypedSheet) {
     @cursor.paste(TextEvent { ..event, in_text_field: false })
   }
 
-  fn mark_ticked(is_summary: Bool) {
+  fn set_ticked(is_summary: Bool) {
     for row in @list.selected_rows() { @typed.set_summary(row.id, is_summary) }
 
     @list.clear_selection()
@@ -152,15 +152,15 @@ pub view CellGrid(edit typed: TypedSheet) {
         <Icon name={icons.plus}/>{say(:add_row)}
       </button>
       if not @list.selected.is_empty() {
-        <button type="button" on.click={mark_ticked(true)}>{say(:mark)}</button>
-        <button type="button" on.click={mark_ticked(false)}>{say(:unmark)}</button>
+        <button type="button" on.click={set_ticked(true)}>{say(:make_summaries)}</button>
+        <button type="button" on.click={set_ticked(false)}>{say(:make_ordinary)}</button>
         <button type="button" on.click={remove_ticked()}>{say(:remove_rows)}</button>
       }
       <button type="button" class="end" on.click={@is_pasting = true}>
         <Icon name={icons.clipboard_paste}/>{say(:paste)}
       </button>
     </div>
-    <small class="muted">"{say(:hint)} {say(:mark_hint)}"</small>
+    <small class="muted">"{say(:hint)} {say(:summary_hint)}"</small>
     <grid.Grid
       class="sheet-grid"
       table={@list}
@@ -175,7 +175,7 @@ pub view CellGrid(edit typed: TypedSheet) {
           <TypedCell typed={row.cells()[at]}/>
         } else {
           position = @typed.rows.find_where(it => it.id == row.id)
-          <RowName name={row.name} is_summary={position is some(at) and @marks[at]}/>
+          <RowName name={row.name} is_summary={position is some(at) and @summaries[at]}/>
         }
       }
     </grid.Grid>

@@ -134,7 +134,7 @@ view Numbers(sheet: Sheet, previous: Sheet) {
 pub view RowName(name: Text, is_summary: Bool) {
   {name}
   if is_summary {
-    " " <span class="badge primary summary-mark">{say(:summary)}</span>
+    " " <span class="badge primary summary-badge">{say(:summary)}</span>
   }
 }
 

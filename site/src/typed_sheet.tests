@@ -21,20 +21,20 @@ test "a table that's opened and saved is unchanged" (cell: Number?) {
   expect from_saved(rents(jalisco: cell)).read("Rents", "Housing survey") == rents(jalisco: cell)
 }
 
-test "a new row starts out marked just if it has one of the usual names" {
+test "a new row starts out as a summary just if it has one of the usual names" {
   usual = each("Nacional", " TOTAL ", "Total Nacional", "Estados Unidos Mexicanos")
   expect from_pasted("Estado,2026\n{usual},3\nTotal norte,2\nMéxico,1").summaries()
     == [true, false, false]
 }
 
-test "a paste keeps the marks of the rows that stay, whether they were saved or just set" {
+test "the summaries that a paste keeps stay summaries, whether they were saved or just chosen" {
   var typed = from_saved(homes_of([("Norte", 1), ("Nacional", 2), ("Sur", 3)], ["Norte"]))
   typed.set_summary(2, true)
   typed.replace_grid(from_pasted("Estado,2026\nNacional,2\nColima,4\nSUR,3\nNORTE,1"))
   expect typed.summaries() == [false, false, true, true]
 }
 
-test "a paired row keeps its mark, whatever its new name, until the person changes it" {
+test "a paired row stays a summary or ordinary, whatever its new name, until the person changes it" {
   var typed = from_saved(homes_of([("País", 1), ("Otros", 2)], ["País"]))
   typed.replace_grid(from_pasted("Estado,2026 p/\nRepública,1\nTotal,2"))
   expect typed.pairings().is_empty() and typed.summaries() == [false, true]
@@ -51,7 +51,7 @@ fn with_retyped_summary(name: Str) -> TypedSheet {
   typed
 }
 
-test "a retyped summary can still be marked either way" {
+test "a retyped summary can still be made a summary or ordinary" {
   var typed = with_retyped_summary(each("País", "", "Colima"))
   is_summary = each(true, false)
   typed.set_summary(0, is_summary)
@@ -116,8 +116,8 @@ fn with_summary_from(origin: Origin) -> TypedSheet {
 
 type Spot = Size where it < 4
 
-// `may_mark` is for a name that a summary usually has, or that one has had here.
-table NewName | text: Str | may_mark: Bool {
+// `suits_a_summary` is for a name that a summary usually has, or that one has had here.
+table NewName | text: Str | suits_a_summary: Bool {
   blank       | ""        | false
   fresh       | "Colima"  | false
   taken       | "Jalisco" | false
@@ -145,13 +145,15 @@ test "no retyping, and no keeping of my numbers, turns a summary into an ordinar
   steps: List<Step>,
 ) {
   var typed = with_summary_from(origin)
-  var marks: List<Bool> = [false, false, false, true], may_gain = [false; 4]
+  var expected: List<Bool> = [false, false, false, true], may_gain = [false; 4]
   for step in steps {
     take_step(edit typed, step)
-    if step is :retype(row, name) { may_gain[row] = name.may_mark }
+    if step is :retype(row, name) { may_gain[row] = name.suits_a_summary }
     shown = typed.summaries()
-    for row in 0..4 { marks[row] = marks[row] or (may_gain[row] and shown[row]) }
+    for row in 0..4 {
+      expected[row] = expected[row] or (may_gain[row] and shown[row])
+    }
 
-    expect shown == marks
+    expect shown == expected
   }
 }
