@@ -1,7 +1,7 @@
 // A table as a story last knew it, set beside the table as it is now. This is the one place where
 // the earlier rows are followed through the pairings, and all that judges a story takes the result.
 import json { Json }
-import ./meaning { counts_every_row, followed, has_gained_a_row, named }
+import ./meaning { counts_every_row, followed, has_gained_a_row, named, was_counted }
 import ./measures { Gap }
 import ./pairings { Lineage, Pairing, Trace }
 import ./sheet { name_key, Name, Row, Sheet }
@@ -34,11 +34,17 @@ spec fn are_followed(rows: [EarlierRow], earlier: Sheet, since: [Pairing]) -> Bo
 }
 
 pub fn Comparison.new(earlier: Sheet, latest: Sheet, lineage: Lineage) -> Comparison {
+  claim identical(result.earlier, earlier) and identical(result.latest, latest)
+  claim identical(result.since, lineage.since())
+
   compare(earlier, latest, lineage.pairings, lineage.since())
 }
 
 // For judging a draft by the latest numbers alone.
 pub fn Comparison.unrevised(latest: Sheet, lineage: Lineage) -> Comparison {
+  claim identical(result.earlier, latest) and identical(result.latest, latest)
+  claim result.since.is_empty()
+
   compare(latest, latest, lineage.pairings, [])
 }
 
@@ -53,13 +59,18 @@ fn compare(earlier: Sheet, latest: Sheet, made: [Pairing], since: [Pairing]) -> 
 }
 
 fn first_lost(rows: [EarlierRow], latest: Sheet) -> Gap? {
-  // The same names in the same order are usual, and much quicker to compare than their keys.
-  if rows == latest.rows.map(row => EarlierRow {
-    trace: Trace { name: row.name },
-    was_summary: row.is_summary,
-  }) {
-    return none
+  claim (result is none) == every row in rows {
+    row.was_summary or any kept in latest.rows {
+      not kept.is_summary and named(kept.name) == row.trace.place()
+    }
   }
+
+  // The same names in the same order are usual, and much quicker to compare than their keys.
+  unmoved = latest.rows.map(row => {
+    EarlierRow { trace: Trace { name: row.name }, was_summary: row.is_summary }
+  })
+
+  if rows == unmoved { return none }
 
   kept = latest.rows.map(row => (name_key(row.name), row.is_summary))
   for row in rows {
@@ -73,11 +84,22 @@ fn first_lost(rows: [EarlierRow], latest: Sheet) -> Gap? {
   none
 }
 
+// The keys that find the earlier summaries in the latest table, or else the earlier ordinary rows.
+fn Comparison.keys_where(self, was_summary: Bool) -> List<Text> {
+  @rows
+    .filter(row => row.was_summary == was_summary and not row.trace.is_displaced())
+    .map(row => name_key(row.trace.name))
+}
+
 // The latest table's ordinary rows that weren't ordinary rows of the earlier one.
 pub fn Comparison.gained_rows(self) -> List<Name> {
   claim result.is_empty() == not has_gained_a_row(@earlier, @latest, @since)
 
-  counted = @rows.filter(row => not row.was_summary).map(row => row.trace.key())
+  counted = @keys_where(was_summary: false)
+  prove every row in @latest.rows {
+    counted.has(name_key(row.name)) == was_counted(row, @earlier, @since)
+  }
+
   @latest.rows
     .filter(row => not row.is_summary and not counted.has(name_key(row.name)))
     .map(row => row.name)
@@ -112,7 +134,7 @@ pub data Changes { pairings: List<Pairing>, reclassified: List<Row> }
 pub Changes is Json { reclassified as "marks" }
 
 pub fn Comparison.changes(self) -> Changes {
-  summaries = @rows.filter(row => row.was_summary).map(row => row.trace.key())
+  summaries = @keys_where(was_summary: true)
   reclassified = @latest.rows.filter(row => row.is_summary != summaries.has(name_key(row.name)))
   Changes { pairings: @since, reclassified }
 }

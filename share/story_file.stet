@@ -46,6 +46,15 @@ pub fn StoryFile.headline(self) -> Text {
 
 // How the published statements stand against the latest numbers.
 pub fn StoryFile.findings(self) -> List<Finding> {
+  // One that's checked has all its rows, and if it isn't flagged then it's true.
+  claim every finding in result {
+    if finding.outcome is not :unchecked and @published is some(published) {
+      finding.statement.tie is some(tie)
+        and not has_lost_a_row(tie, published.sheet, @sheet, @lineage.since())
+        and (finding.outcome.is_flagged() or is_true(tie, finding.statement.words, @sheet))
+    }
+  }
+
   published = @published else return []
   published.wording.findings(@comparison())
 }
@@ -155,6 +164,12 @@ pub fn StoryFile.obstacle(self) -> Obstacle? {
     and @manuscript.wording.touched_figure() is none
   claim if @published is none { (result is none) == is_ready }
   claim if not @note().is_blank() { (result is none | some(:wrong_leader)) == is_ready }
+
+  // Nothing else is ever passed, and nor are new words without a note.
+  claim if result is none { is_ready }
+  claim if result is none and @published is some(last) and @note().is_blank() {
+    @manuscript.wording.article() == last.wording.article()
+  }
 
   draft = @manuscript.wording
   if draft.body.is_blank() { return :no_text }
