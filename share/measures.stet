@@ -82,6 +82,9 @@ fn Columns.measure(self, rows: [Row]) -> Ratio {
 pub fn Measure.total(self, numbers: Sheet) -> Ratio {
   claim succeeds == (totaled(self, numbers) is not none)
   claim if succeeds { totaled(self, numbers) == as_fraction(result) }
+
+  // Missing data never counts as zero. The first claim says so too, but only through `totaled`, so
+  // it would miss a slip that `sum_of` shared with the code.
   claim if succeeds {
     every row in 0..numbers.rows.size {
       numbers.rows[row].is_summary or not lacks_number(self, numbers, row)

@@ -162,16 +162,12 @@ fn Wording.touched_figure_in(self, text: Str) -> Figure? {
 pub fn Wording.is_true_of(self, numbers: Sheet) -> Bool {
   // The store's rule and the code that keeps it both call this, so it has claims of its own.
   claim if result {
-    every statement in @statements() {
-      statement.tie is some(tie) and tie.check(statement.words, numbers) is :holds
-    }
-  }
-
-  claim if result {
     covers_marks(@statements(), @headline) and covers_marks(@statements(), @body)
   }
 
-  // Nothing that was tied to a rise passes unless its row rises.
+  // Nothing that was tied to a rise passes unless its row rises. The last claim says so too, but
+  // only through `is_true` and `has_turned`, so it would miss a slip that those shared with the
+  // code.
   claim every statement in @statements() {
     if result
         and statement.tie is some(tie)
