@@ -70,13 +70,14 @@ pub fn Roster.claim_about(self, row: Str, words: Str) -> ClaimWords {
 pub fn ClaimWords.name_own_row(self) -> Bool { @roster.has_any(@text, @own) }
 
 // This is stricter, for when a draft relies on the answer. In other capitals or accents a name may
-// be just a word, as "pan" is beside PAN, so one of the row's names has to be there as it's
-// spelled.
+// be just a word, as "pan" is beside PAN, so the words also need one of the row's names letter for
+// letter. That test can use `contains`, since it only narrows the test of whole words.
 pub fn ClaimWords.spell_own_row(self) -> Bool {
   @roster.names_of(:row, @row).any(name => @written.contains(name)) and @name_own_row()
 }
 
-// The first rival that they name, in the table's order. `only` asks about just one of them.
+// The first rival that they name, in the table's order. `only` asks about just one of them. A
+// `departed` row is never the answer, but its name still hides a shorter one.
 pub fn ClaimWords.rival(self, only: Str? = none, departed: Departed = Departed {}) -> Text? {
   also_known = @own + departed.keys
   rival = try @roster.ordinary.first_where(other => {
