@@ -52,7 +52,7 @@ None.
 ### Names and pairings
 - Rows and columns are found by name, so their order, capitals and accents change nothing. The app never takes a renamed one for the same one, unless a person pairs the names.
 - A revision may pair a name that it loses with one that it gains: row with row, column with column, one to one. Every tie then follows, even one that's still unsaved in an open editor. Cards and drafted notes use the latest names, and no story's words change.
-- If a paired name comes back, it's another row or column. If several have gone unpaired by one name, the last is the one that comes back. A pairing that gives its name to another doesn't bring it back.
+- If a paired name comes back, it's another row or column. An unpaired name that comes back unpaired is the same one again, and if several have gone by that name, it's the last. A pairing that gives its name to another doesn't bring it back.
 - The review screen lists each pairing since the story was last approved, and each row that has since become a summary, come as one or stopped being one. A revision's page lists the same, since the revision before.
 
 ### Stories and their ties
